@@ -1,3 +1,3 @@
-import ./sweep
+import ./timing
 
 fn main() {}

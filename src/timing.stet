@@ -1,0 +1,93 @@
+// Where each line and frame lies in the stream, and which part of a line is kept at a given delay.
+// A position counts one channel's samples, so it's the same for every channel.
+import ./sweep { Layout, LineSamples }
+
+// The digitizer's clock needn't be locked to the mirror, so a line may last a fraction of a sample
+// more than a whole number.
+pub type LineLength = Decimal(9) where 2 <= it <= 16_777_216
+const units_per_sample = 1_000_000_000
+
+pub type Rows = Int where 1 <= it <= 1 << 24
+pub type Flyback = Int where 0 <= it <= 1 << 24
+pub type Direction = rightward | leftward
+
+pub fn Direction.opposite(self) -> Direction {
+  if self is :rightward { :leftward } else { :rightward }
+}
+
+// A frame is `rows` lines of picture, and then `flyback` lines while the beam returns to the top.
+pub data Timing {
+  line_length: LineLength,
+  rows: Rows,
+  flyback: Flyback = 0,
+  start: Size = 0,
+  first_line: Direction = :rightward,
+}
+
+// A row of a frame. Its start is counted from the frame's first sample.
+pub data Line { start: Size, direction: Direction }
+
+pub fn Timing.line_samples(self) -> LineSamples { @line_length.units / units_per_sample }
+
+// Each start is worked out from the beginning of the stream, so that rounding never builds up.
+fn Timing.line_start(self, line: Size) -> Int {
+  @start + Int(i128(line) * i128(@line_length.units) / units_per_sample)
+}
+
+// No sample is in two lines.
+pub proof fn lines_never_overlap(timing: Timing, earlier: Size, later: Size) {
+  require earlier < later
+  claim timing.line_start(earlier) + timing.line_samples() <= timing.line_start(later)
+}
+
+fn Timing.top_line(self, frame: Size) -> Size { frame * (@rows + @flyback) }
+pub fn Timing.frame_start(self, frame: Size) -> Int { @line_start(@top_line(frame)) }
+
+pub fn Timing.frame_end(self, frame: Size) -> Int {
+  @line_start(@top_line(frame) + @rows - 1) + @line_samples()
+}
+
+// The mirror never pauses, so after an odd number of lines, a frame starts the other way.
+pub fn Timing.lines(self, frame: Size) -> List<Line> {
+  top = @top_line(frame)
+  origin = @frame_start(frame)
+  List.filled_by(@rows, row => Line {
+    start: @line_start(top + row) - origin,
+    direction: if (top + row) % 2 == 0 { @first_line } else { @first_line.opposite() },
+  })
+}
+
+// Counts the frames whose rows are all in a stream. The last one doesn't need its flyback.
+pub fn Timing.whole_frames(self, samples: Size) -> Size {
+  var frames = 0
+  while @frame_end(frames) <= samples { frames += 1 }
+  frames
+}
+
+// The largest delay, of either sign, that the turnarounds have room for.
+pub fn delay_limit(layout: Layout) -> Int {
+  2 * min(layout.first_kept(), layout.line_samples - layout.end_of_kept())
+}
+
+// Where a line's kept samples start. A signal that lags the mirror by n samples is pushed n to the
+// right on one line and n to the left on the next, so the delay between the two directions is 2n,
+// and each direction makes up for half of it.
+pub fn window_start(layout: Layout, direction: Direction, delay: Int) -> Int {
+  require -delay_limit(layout) <= delay <= delay_limit(layout)
+
+  // No delay makes a line borrow samples from its neighbor.
+  claim 0 <= result and result + layout.kept() <= layout.line_samples
+
+  half = delay.floor_div(2)
+  match direction {
+    :rightward => layout.first_kept() + half
+    :leftward => layout.line_samples - layout.end_of_kept() + (delay - half)
+  }
+}
+
+// The two windows move by the whole delay between them, even if it's odd.
+pub proof fn windows_move_by_the_delay(layout: Layout, delay: Int) {
+  require -delay_limit(layout) <= delay <= delay_limit(layout)
+  claim window_start(layout, :rightward, delay) + window_start(layout, :leftward, delay)
+    == window_start(layout, :rightward, 0) + window_start(layout, :leftward, 0) + delay
+}
