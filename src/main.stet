@@ -1,3 +1,3 @@
-import ./timing
+import ./gather
 
 fn main() {}
