@@ -1,3 +1,3 @@
-import ./gather
+import ./picture
 
 fn main() {}

@@ -26,3 +26,15 @@ pub fn totals(layout: Layout, direction: Direction, kept: [Int]) -> List<Int> {
 
   pixels
 }
+
+// Drops a line's turnarounds. A leftward line makes up for the odd sample of a delay.
+pub fn kept_samples(layout: Layout, direction: Direction, delay: Int, line: [Int]) -> List<Int> {
+  lag = (if direction is :rightward { delay } else { delay + 1 }).floor_div(2)
+  var kept = List<Int>()
+  for i, value in line {
+    place = if direction is :rightward { i - lag } else { line.size - 1 - (i - lag) }
+    if layout.edges[0] <= place < layout.edges[layout.edges.size - 1] { kept.push(value) }
+  }
+
+  kept
+}

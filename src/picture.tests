@@ -1,0 +1,56 @@
+import random
+import ./plain
+import ./samples { Format }
+import ./timing { Direction, Line }
+
+fn decoded(picture: [u8], value: PixelValue, format: Format) -> List<Int> {
+  match value {
+    :mean => plain.channel_of(picture, Format { is_signed: format.is_signed }, 0)
+    :total => List.filled_by(picture.size / 4, p => Int(i32.wrap(picture.load_le32(4 * p))))
+  }
+}
+
+fn rounded_mean(total: Int, count: Int) -> Int { (2 * total + count).floor_div(2 * count) }
+
+test "every channel's picture matches the plain version's" (
+  seed: u64,
+  is_signed: Bool,
+  value: PixelValue,
+  directions: [Direction; 3],
+) {
+  var rng = random.new(seed)
+  format = Format { channels: rng.between(1, 5), is_signed }
+  size = rng.between(20, 120)
+  layout = Layout(:sine, size, rng.between(1, size / 3), 0.85)
+  delay = rng.between(-timing.delay_limit(layout), timing.delay_limit(layout))
+  lines = List.filled_by(3, row => Line { start: row * (size + 1), direction: directions[row] })
+  bytes = rng.bytes((3 * size + 2) * format.tick_bytes())
+
+  pictures = Straightener(layout, value).pictures(Frame { bytes, format, lines }, delay)
+  expect pictures.size == format.channels
+  for channel, picture in pictures {
+    recorded = plain.channel_of(bytes, format, channel)
+    var expected = List<Int>()
+    for line in lines {
+      kept = plain.kept_samples(layout, line.direction, delay, recorded[line.start..][..size])
+      for p, total in plain.totals(layout, line.direction, kept) {
+        count = layout.edges[p + 1] - layout.edges[p]
+        expected.push(if value is :total { total } else { rounded_mean(total, count) })
+      }
+    }
+
+    expect decoded(picture, value, format) == expected
+  }
+}
+
+test "a mean is exact on both sides of a half, for the smallest and largest pixels" {
+  count = each(1, 2, 3, 7, 49, 32_767, 32_768)
+  for base in [-32_768, -1, 0, 32_766, 65_534] {
+    for extra in [0, (count - 1) / 2, count / 2, (count + 1) / 2, count] {
+      total = base * count + extra
+      var pixel = [u8(0); 2]
+      store_means([i32(total)], [F64(count)], [1.0 / F64(count)], edit pixel)
+      expect decoded(pixel, :mean, Format { is_signed: base < 0 }) == [rounded_mean(total, count)]
+    }
+  }
+}
