@@ -1,3 +1,126 @@
-import ./picture
+// The command line.
+import cli
+import cores
+import io
+import system
+import ./picture { PixelValue, Straightener }
+import ./recording { Recording }
+import ./results
+import ./samples { Channels, Format }
+import ./sweep { Fill, Layout, Shape, Trace, Width }
+import ./tiff
+import ./timing { Direction, Flyback, LineLength, Rows, Timing }
 
-fn main() {}
+// Rebuilds straight pictures from a microscope whose beam sweeps both ways. STREAM holds 16-bit
+// little-endian samples, with the channels interleaved. FOLDER must be new or empty. Every count of
+// samples is for one channel.
+data Options {
+  stream: cli.File,
+  folder: cli.File,
+  line_samples: LineLength,  // samples from one turning point to the next, such as 2520.4
+  lines: Rows,  // lines in a picture, counting both directions
+  width: Width,  // pixels in a line
+  flyback: Flyback = 0,  // lines to drop after each picture
+  start: Size = 0,  // samples before the first line
+  first_line: Direction = :rightward,  // which way the first line goes
+  channels: Channels = 1,  // detector channels in the stream
+  signed: Bool,  // the samples are signed
+  sweep: cli.File?,  // the beam's positions through one rightward sweep, if it isn't a sine
+  fill: Fill = 0.9,  // the share of the beam's travel to keep; the rest is turnaround
+  pixel: PixelValue = :mean,  // write each pixel's 16-bit mean, or its 32-bit total
+  delay: Int,  // the delay between the two directions, in samples
+}
+
+Options is cli.Cli {
+  stream as "STREAM",
+  folder as "FOLDER",
+  line_samples as "--line-samples N",
+  first_line as "--first-line",
+  sweep as "--sweep FILE",
+  fill as "--fill SHARE",
+  pixel as "--pixel"
+}
+
+// Settings that can't work together, with the message for the user.
+type BadSetting { message: Text }
+
+fn read_shape(file: cli.File?) -> Shape {
+  named = file else return :sine
+  text = io.read_text(named.path())
+  :measured(Trace.parse(text) catch e { fail BadSetting { message: "--sweep: {e}" } })
+}
+
+fn lay_out(options: Options, line_samples: sweep.LineSamples) -> Layout {
+  shape = read_shape(options.sweep)
+  Layout(shape, line_samples, options.width, options.fill) catch e {
+    fail BadSetting {
+      message: match e {
+        :empty_pixel => "some pixels would get no sample: lower --width, or raise --fill"
+        :crowded_pixel =>
+          "a pixel would get over {sweep.max_pixel_samples} samples: raise --width, or lower --fill"
+      },
+    }
+  }
+}
+
+fn run(options: Options) {
+  format = Format { channels: options.channels, is_signed: options.signed }
+  line_timing = Timing {
+    line_length: options.line_samples,
+    rows: options.lines,
+    flyback: options.flyback,
+    start: options.start,
+    first_line: options.first_line,
+  }
+
+  layout = lay_out(options, line_timing.line_samples())
+  limit = timing.delay_limit(layout)
+  if not (-limit <= options.delay <= limit) {
+    fail BadSetting {
+      message: "the turnarounds only have room for a delay from {-limit} to {limit}: "
+        + "lower --fill, or move --start",
+    }
+  }
+
+  source = Recording.open(options.stream.path(), format, line_timing)
+  if source.frames == 0 {
+    fail BadSetting { message: "the stream is shorter than one frame" }
+  }
+
+  stack = tiff.Stack {
+    width: options.width,
+    height: options.lines,
+    pages: source.frames,
+    pixel_bytes: options.pixel.bytes,
+    is_signed: options.signed,
+  }
+
+  straightener = Straightener(layout, options.pixel)
+  results.write(options.folder.path(), stack, options.channels, (edit output) => {
+    _ = cores.map(List.filled_by(source.frames, index => index), index => {
+      source.with_frame(index, frame => {
+        output.add_pictures(index, straightener.pictures(frame, options.delay))
+      })
+    })
+  })
+
+  if source.leftover_bytes > 0 {
+    warn("ignored the last {source.leftover_bytes.with_noun("byte", "bytes")}, less than a frame")
+  }
+
+  Console.print("Straightened {source.frames.with_noun("frame", "frames")}.")
+}
+
+fn warn(message: Str) { io.print_error("straighten: {message}") }
+
+fn main() -> u8 {
+  options = cli.read<Options>("straighten") catch e { return cli.report(e) }
+  run(options) catch e {
+    return match e {
+      BadSetting(bad) => io.report(2, "straighten: {system.unquoted_line(bad.message)}")
+      io.Error(error) => io.report(1, "straighten: {error}")
+    }
+  }
+
+  0
+}

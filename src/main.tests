@@ -1,0 +1,128 @@
+// These tests run the real main on a simulated machine.
+import server/scenarios {
+  CommandResult, main_host, read_file, read_file_bytes, run_command, start_command, write_file,
+}
+import ./plain
+
+// Two frames of two lines, each with six samples.
+const tiny = "in out --line-samples 6 --lines 2 --width 2 --sweep steady --fill 0.67"
+
+fn stream_of(values: [Int]) -> List<u8> {
+  var bytes = List<u8>()
+  for value in values { bytes.put_le16(u16.wrap(value)) }
+  bytes
+}
+
+fn counting(count: Size) -> List<u8> { stream_of(List.filled_by(count, i => 10 * i)) }
+
+fn with_tool(scene: fn()) {
+  scenarios.run(main, autostart: false, files: [("steady", "0\n1\n")], () => {
+    write_file("in", counting(24))
+    scene()
+  })
+}
+
+// Follows a classic TIFF's chain of directories, and returns each page's pixels as 16-bit numbers.
+fn pages(path: Str, is_signed: Bool = false) -> List<List<Int>> {
+  file = read_file_bytes(path) else panic("{path} is missing")
+  var found = List<List<Int>>(), at = Int(file.load_le32(4))
+  while at != 0 {
+    var fields = Map<Int, Int>()
+    count = Int(file.load_le16(at))
+    for field in file[at + 2..][..12 * count].chunks(12) {
+      fields[Int(field.load_le16(0))] = Int(field.load_le32(8))
+    }
+
+    found.push(plain.channel_of(file[fields[273]..][..fields[279]], Format { is_signed }, 0))
+    at = Int(file.load_le32(at + 2 + 12 * count))
+  }
+
+  found
+}
+
+fn has_no_stack() -> Bool {
+  ["out/channel-1.tif", "out/channel-1.tif.partial"].all(path => read_file_bytes(path) is none)
+}
+
+test "alternate lines are reversed, and the turnarounds are dropped" with scenarios {
+  with_tool(() => {
+    expect run_command("{tiny} --delay 0") == CommandResult { stdout: "Straightened 2 frames.\n" }
+    expect pages("out/channel-1.tif") == [[15, 35, 95, 75], [135, 155, 215, 195]]
+  })
+}
+
+test "a delay, a start, flyback and a leftward first line all move the windows" with scenarios {
+  with_tool(() => {
+    write_file("in", counting(31))
+    expect run_command("{tiny} --delay -2 --start 1 --flyback 1 --first-line leftward")
+      == CommandResult { stdout: "Straightened 2 frames.\n" }
+    expect pages("out/channel-1.tif") == [[35, 15, 75, 95], [195, 215, 275, 255]]
+  })
+}
+
+test "each channel gets its own stack, of signed totals if asked" with scenarios {
+  with_tool(() => {
+    write_file("in", stream_of(List.filled_by(24, i => if i % 2 == 0 { 7 } else { -3 })))
+    expect run_command("{tiny} --delay 0 --channels 2 --signed --pixel total").exit_code == 0
+    expect pages("out/channel-1.tif", true) == [[14, 0, 14, 0, 14, 0, 14, 0]]
+    expect pages("out/channel-2.tif", true) == [[-6, -1, -6, -1, -6, -1, -6, -1]]
+  })
+}
+
+test "a frame that was cut short is reported" with scenarios {
+  with_tool(() => {
+    write_file("in", counting(24)[..47])
+    expect run_command("{tiny} --delay 0") == CommandResult {
+      stdout: "Straightened 1 frame.\n",
+      stderr: "straighten: ignored the last 23 bytes, less than a frame\n",
+    }
+  })
+}
+
+fn expect_refusal(arguments: Str, exit_code: u8, message: Str) {
+  outcome = run_command(arguments)
+  expect (outcome.exit_code, outcome.stdout) == (exit_code, "")
+  expect outcome.stderr.contains(message)
+  expect has_no_stack()
+}
+
+test "settings that can't work are refused" with scenarios {
+  with_tool(() => {
+    expect_refusal("{tiny} --delay 3", 2, "room for a delay from -2 to 2")
+    expect_refusal("{tiny} --delay 0 --start 13", 2, "shorter than one frame")
+    expect_refusal("{tiny} --delay 0 --start {1 << 56} --channels 256", 2, "shorter than one")
+    expect_refusal("{tiny} --delay 0 --channels 0", 2, "--channels")
+    expect_refusal("in out --line-samples 6 --lines 2 --width 6 --delay 0", 2, "get no sample")
+    expect_refusal("in out --line-samples 99999 --lines 2 --width 1 --delay 0", 2, "over 32768")
+    expect_refusal("no out --line-samples 6 --lines 2 --width 2 --delay 0", 1, "no such file")
+    write_file("steady", "0\n1\n0.5\n")
+    expect_refusal("{tiny} --delay 0", 2, "--sweep: the beam turns back at line 3")
+  })
+}
+
+test "earlier results are never overwritten" with scenarios {
+  with_tool(() => {
+    expect run_command("{tiny} --delay 0").exit_code == 0
+    before = pages("out/channel-1.tif")
+    again = run_command("{tiny} --delay 2")
+    expect again.exit_code == 1 and again.stderr.contains("empty")
+    expect pages("out/channel-1.tif") == before
+  })
+}
+
+test "of two runs into one folder, just one writes there" with scenarios {
+  with_tool(() => {
+    (first, second) = (start_command("{tiny} --delay 0"), start_command("{tiny} --delay 2"))
+    codes = (first.wait_for_exit(1m), second.wait_for_exit(1m))
+    expect codes == (0, 1) or codes == (1, 0)
+    expect pages("out/channel-1.tif")[0]
+      == if codes.0 == 0 { [15, 35, 95, 75] } else { [25, 45, 105, 85] }
+  })
+}
+
+test "a full disk leaves no picture behind" with scenarios {
+  with_tool(() => {
+    main_host().edit_disk((edit disk) => { disk.free_bytes = 200 })
+    expect_refusal("{tiny} --delay 0", 1, "channel-1.tif")
+  })
+}

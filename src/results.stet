@@ -1,0 +1,72 @@
+// The output folder. A file has ".partial" on its name until all of them are complete.
+import io
+import ./tiff
+
+pub type Results {
+  folder: Path,
+  stack: tiff.Stack,
+  channel_files: List<io.File>,
+  names: List<Text>,
+}
+
+// Runs `fill`, and then gives its files their real names. If anything fails, they're removed. The
+// folder has to be new or empty, so nothing is overwritten, and two runs' files are never mixed.
+pub fn write<T: Owned, E>(
+  folder: Path,
+  stack: tiff.Stack,
+  channels: Size,
+  fill: fn(edit Results) -> T fails E | io.Error,
+) -> T {
+  io.make_folders(folder)
+  _lock = io.lock("{folder}/", wait: 0s)
+  if not io.list_names(folder).is_empty() { fail io.error(folder, :not_empty) }
+
+  var results = Results { folder, stack, channel_files: [], names: [] }
+  {
+    for channel in 1..=channels { results.start_stack("channel-{channel}.tif") }
+    answer = fill(edit results)
+    results.publish()
+    answer
+  } catch e {
+    results.discard()
+    fail e
+  }
+}
+
+fn Results.create(edit self, name: Str) -> io.File {
+  file = io.create_new("{@folder}/{name}.partial", replacing: none)
+  @names.push(name)
+  file
+}
+
+fn Results.start_stack(edit self, name: Str) {
+  file = @create(name)
+  file.write_at(0, @stack.header())
+  @channel_files.push(file)
+}
+
+// Several cores may call this at once, for different frames.
+pub fn Results.add_pictures(self, frame: Size, pictures: [List<u8>]) {
+  require pictures.size == @channel_files.size
+
+  directory = @stack.directory(frame)
+  for channel, file in @channel_files {
+    file.write_at(@stack.directory_start(frame), directory)
+    file.write_at(@stack.pixels_start(frame), pictures[channel])
+  }
+}
+
+fn Results.publish(self) {
+  for file in @channel_files { file.sync() }
+  for name in @names {
+    io.rename_new("{@folder}/{name}.partial", "{@folder}/{name}")
+  }
+}
+
+fn Results.discard(self) {
+  for name in @names {
+    for suffix in [".partial", ""] {
+      io.remove("{@folder}/{name}{suffix}") catch e { Log.line("couldn't clean up {e}") }
+    }
+  }
+}
