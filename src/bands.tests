@@ -1,0 +1,47 @@
+import ./samples { Format }
+import ./timing { Line }
+
+fn bands_of(
+  rows: Size,
+  size: Size,
+  format: Format,
+  sample: fn(Int, Int, Int) -> Int,
+) -> List<List<Band>> {
+  var bytes = List<u8>()
+  for row in 0..rows {
+    for i in 0..size {
+      for channel in 0..format.channels { bytes.put_le16(u16.wrap(sample(row, i, channel))) }
+    }
+  }
+
+  lines = List.filled_by(rows, row => Line { start: row * size, direction: :rightward })
+  of_frame(Frame { bytes, format, lines }, size)
+}
+
+test "both sums of every band are centered on the same height" {
+  rows = each(3, 4, 130, 131, 300, 1001)
+  bands = bands_of(rows, 1, Format {}, (row, _, _) => row)[0]
+  for band in bands { expect band.even[1] == 2 * band.odd[1] }
+
+  // Every odd row that has a row below it is in one band.
+  expect bands.sum(band => Int(band.odd[1])) == ((rows - 1) / 2).pow(2)
+}
+
+test "a frame of under three rows has no bands" {
+  expect bands_of(each(1, 2), 4, Format {}, (_, i, _) => i)[0].is_empty()
+}
+
+test "each channel has its own bands, and a signed one may cross zero" {
+  bands = bands_of(3, 4, Format { channels: 2, is_signed: true }, (_, i, channel) => {
+    if channel == 0 { 10 * i - 15 } else { 7 }
+  })
+
+  expect (slope(bands[0][0].odd, 2, 2), slope(bands[0][0].even, 2, 1)) == (40.0, 20.0)
+  expect slope(bands[1][0].odd, 2, 2) == 0.0
+}
+
+test "the steepest slope fits" {
+  band =
+    bands_of(387, 2 * max_span, Format {}, (_, i, _) => if i < max_span { 0 } else { 65_535 })[0][0]
+  expect slope(band.even, max_span, max_span) == F32(2 * max_odd_rows * max_span * 65_535)
+}
