@@ -1,0 +1,49 @@
+import random
+
+fn band_of(even: [Int], odd: [Int]) -> Band {
+  Band {
+    even: List.filled_by(even.size + 1, n => u32(even[..n].sum())),
+    odd: List.filled_by(odd.size + 1, n => u32(odd[..n].sum())),
+  }
+}
+
+fn plain_slope(line: [Int], at: Int, span: Int) -> F64 {
+  F64(line[at..at + span].sum() - line[at - span..at].sum())
+}
+
+test "the curve matches a plain correlation with the reversed line" (seed: u64) {
+  var rng = random.new(seed)
+  (size, span, reach) = (rng.between(100, 140), rng.between(1, 5), rng.between(0, 40))
+  grid = Grid.of(size, rng.below(30), span, reach) else panic("there's room")
+  lines = List.filled_by(4, _ => List.filled_by(size, _ => rng.below(65_536)))
+  curve = grid.curve([band_of(lines[0], lines[1]), band_of(lines[2], lines[3])])
+  expect curve.size == 2 * reach + 1
+  for i, found in curve {
+    var both = 0.0, evens = 0.0, odds = 0.0
+    for top in [0, 2] {
+      reversed = lines[top + 1].reversed()
+      for at in grid.first..=size - grid.first by span {
+        even = plain_slope(lines[top], at + i - reach, span)
+        odd = plain_slope(reversed, at, span)
+        (both, evens, odds) = (both + even * odd, evens + even * even, odds + odd * odd)
+      }
+    }
+
+    expect (found - both / (evens * odds).sqrt()).abs() < 1e-5
+  }
+}
+
+test "a spike that's two samples late in each direction matches at a delay of four" {
+  even = List.filled_by(40, i => Int(i == 15 + 2))
+  odd = List.filled_by(40, i => Int(i == 39 - 15 + 2))
+  grid = Grid.of(40, 0, 1, 6) else panic("there's room")
+  channel = [band_of(even, odd), band_of(even, odd)]
+  expect grid.curve(channel)[6 + 4] == 1.0
+  expect grid.evidence(channel, 4) == Evidence { support: 2.0, same_way_match: 0.5 }
+}
+
+test "flat lines match nowhere, and a short line has no grid" {
+  grid = Grid.of(20, 0, 2, 1) else panic("there's room")
+  expect grid.curve([band_of([5; 20], [5; 20])]) == [0.0, 0.0, 0.0]
+  expect Grid.of(5, 0, 2, 1) is none
+}
