@@ -1,0 +1,101 @@
+// Finds a frame's delay, and decides whether to trust it. A wrong delay that's reported as measured
+// does more harm than a borrowed one, so a frame has to pass every test here.
+import ./bands { Band, Span, max_span }
+import ./correlation { Evidence, Grid }
+import ./frame { Frame }
+import ./sweep { Layout }
+import ./timing
+
+// Standard errors by which a match has to beat chance. The best of a thousand delays in pure noise
+// seldom passes 4.5, but a recording has many blank frames: 6.5 let about one in 100,000 through.
+const min_significance = 7.5
+
+// A photon or two that happen to line up can match perfectly, but can't give this much support.
+const min_support = 2.0
+
+// At the true delay, lines match about as well as lines that go the same way. A chance alignment of
+// real objects, as when the true delay is out of range, falls well short of that.
+const min_share_of_same_way_match = 0.7
+
+// Standard errors by which the best delay has to beat all those that aren't close to it.
+const min_lead = 3.0
+
+// Correlations that are closer than this may differ only by rounding.
+const resolution = 1e-5
+
+pub data Measurement {
+  delay: Int,       // in whole samples
+  fine_delay: F64,  // to a fraction of a sample, for the chart
+  correlation: F64,
+}
+
+// Delays from `-max_delay` to `max_delay` are tried, in each of `channels`.
+pub data Search { layout: Layout, max_delay: Size, channels: List<Size> }
+
+// The widest search that the turnarounds have room for, and that leaves half a line to compare.
+pub fn widest_search(layout: Layout) -> Size {
+  min(timing.delay_limit(layout), layout.line_samples / 4)
+}
+
+pub fn usual_search(layout: Layout) -> Size { min(widest_search(layout), layout.line_samples / 8) }
+
+data Candidate { measurement: Measurement, significance: F64 }
+
+// Returns the delay in the channel that shows it most clearly, or none if the frame is too blank.
+// Fine detail is tried first, as it's more exact. Coarser detail shows through more noise.
+pub fn Search.measure(self, frame: Frame) -> Measurement? {
+  line_samples = @layout.line_samples
+  channels = bands.of_frame(frame, line_samples)
+  fine_span: Span = (line_samples / 256).clamp(2, max_span / 4)
+  for span in [fine_span, 4 * fine_span] {
+    // Looking one delay further shows whether the best one in range is really a peak.
+    grid = try Grid.of(line_samples, timing.delay_limit(@layout) / 2, span, @max_delay + 1)
+    candidates = @channels.filter_map(channel => candidate(grid, channels[channel]))
+    if candidates.max_by(found => found.significance) is some(best) { return best.measurement }
+  }
+
+  none
+}
+
+fn candidate(grid: Grid, channel: [Band]) -> Candidate? {
+  curve = grid.curve(channel)
+  peak = curve.find_max_by(height => height) else panic("a curve has at least one delay")
+  if peak == 0 or peak == curve.size - 1 { return none }
+
+  delay = peak - grid.reach
+  correlation = curve[peak]
+  evidence = grid.evidence(channel, delay)
+  if evidence.support < min_support { return none }
+  if correlation < min_share_of_same_way_match * evidence.same_way_match { return none }
+
+  significance = evidence.support / max(1.0 - correlation * correlation, resolution).sqrt()
+  if significance < min_significance or has_rival(curve, peak, grid.span, evidence) { return none }
+
+  // The top of the parabola through the peak and its neighbors.
+  offset = (curve[peak + 1] - curve[peak - 1]) / (2.0 * sharpness(curve, peak))
+  Candidate {
+    measurement: Measurement { delay, fine_delay: F64(delay) + offset, correlation },
+    significance,
+  }
+}
+
+// This is above zero, since the peak is the first of the highest points.
+fn sharpness(curve: [F64], peak: Size) -> F64 {
+  (curve[peak] - curve[peak - 1]) + (curve[peak] - curve[peak + 1])
+}
+
+// Whether a delay that's over a span away does nearly as well, as with a ripple or a smooth glow,
+// or the curve may still be rising where the search ends.
+fn has_rival(curve: [F64], peak: Size, span: Span, evidence: Evidence) -> Bool {
+  standard_error = (1.0 - curve[peak]) * curve[peak] / evidence.support
+  in_doubt = curve[peak] - min_lead * standard_error - resolution
+  if curve[0] > in_doubt or curve[curve.size - 1] > in_doubt { return true }
+
+  // A rival's own top may fall between two whole delays, and be missed by this much.
+  hidden = sharpness(curve, peak) / 4.0
+  for i, height in curve {
+    if (i - peak).abs() > span and height + hidden > in_doubt { return true }
+  }
+
+  false
+}

@@ -1,0 +1,95 @@
+import math
+import random
+import ./microscope { Scene, digitize, scan, spots }
+import ./samples { Format }
+import ./timing { Timing }
+
+const size = 256
+const rows = 32
+
+fn measured(channels: [List<F64>], noise: F64, seed: u64 = 1) -> Measurement? {
+  layout = Layout(:sine, size, 64, 0.9)
+  bytes = digitize(channels, noise, seed)
+  lines = Timing { line_length: 256, rows: channels[0].size / size }.lines(0)
+  search = Search {
+    layout,
+    max_delay: usual_search(layout),
+    channels: List.filled_by(channels.size, channel => channel),
+  }
+
+  search.measure(Frame { bytes, format: Format { channels: channels.size }, lines })
+}
+
+fn cells(seed: u64) -> Scene { spots(seed, 12, rows, 0.025) }
+
+test "any delay in range is found, to a fraction of a sample" (seed: u64) {
+  delay = 64.0 * random.new(seed).float() - 32.0
+  found = measured([scan(cells(seed), size, rows, delay)], 20.0, seed) else panic("not measured")
+  expect (found.fine_delay - delay).abs() < 0.3
+  expect (F64(found.delay) - found.fine_delay).abs() <= 0.5
+}
+
+test "the ends of the range are found, and the delays just past them aren't" {
+  (delay, expected) = each((32.0, some(32)), (-32.0, some(-32)), (33.0, none), (-33.0, none))
+  expect measured([scan(cells(1), size, rows, delay)], 0.0)?.delay == expected
+}
+
+test "a frame that starts leftward has the same delay" {
+  expect measured([copy scan(cells(1), size, rows, 7.0)[size..]], 20.0)?.delay == 7
+}
+
+test "a slanted edge isn't mistaken for a delay" {
+  expect measured([scan(:slanted_edges, size, rows, -5.0)], 5.0)?.delay == -5
+}
+
+test "one bright bead is enough" {
+  expect measured([scan(:spots([(0.4, 15.0, 0.03)]), size, rows, 9.0)], 2.0)?.delay == 9
+}
+
+test "a dim frame is measured from its coarser detail" {
+  found = measured([scan(spots(1, 12, rows, 0.05), size, rows, 9.0)], 400.0) else panic("blank")
+  expect (found.delay - 9).abs() <= 1
+}
+
+test "a blank channel doesn't spoil a good one" {
+  (dark, lit) = (scan(:dark, size, rows, 0.0), scan(cells(2), size, rows, -12.0))
+  expect measured(each([dark, lit], [lit, dark]), 20.0)?.delay == -12
+}
+
+test "a frame with nothing to line up is too blank" {
+  expect measured([scan(each(Scene.dark, :level_stripes), size, rows, 6.0)], each(0.0, 30.0))
+    is none
+  expect measured([scan(cells(1), size, 2, 6.0)], 0.0) is none
+}
+
+test "noise is too blank, even if the amplifier smooths it" (seed: u64, smoothing: u8) {
+  var rng = random.new(seed), level = 0.0
+  light = List.filled_by(size * rows, _ => {
+    level += (rng.normal() - level) / F64(1 + smoothing % 16)
+    level
+  })
+
+  expect measured([light], 0.0) is none
+}
+
+test "two stray photons that line up are too blank" {
+  var light = scan(:dark, size, rows, 0.0)
+  light[4 * size + 100] = 1.0
+  light[5 * size + 160] = 1.0
+  expect measured([light], 0.0) is none
+}
+
+test "a ripple from the electronics, which matches at many delays, isn't trusted" {
+  period = each(8.0, 12.8, 16.0, 25.6)
+  ripple = List.filled_by(size * rows, i => (2.0 * math.pi * F64(i) / period).sin())
+  expect measured([ripple], each(0.0, 50.0)) is none
+}
+
+test "a grating is measured, since the sweep's slowing tells its bars apart" {
+  expect measured([scan(:grating(0.08), size, rows, 11.0)], 20.0)?.delay == 11
+}
+
+test "a delay that's out of range isn't replaced by a chance match" (seed: u64) {
+  delay = 40.0 + 30.0 * random.new(seed).float()
+  expect measured([scan(cells(seed), size, rows, delay)], 20.0, seed) is none
+}

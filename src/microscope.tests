@@ -1,0 +1,59 @@
+// A simulated microscope with a sine sweep, for tests. It shares no code with the program.
+import math { pi }
+import random
+
+// x runs from 0 to 1 across the beam's whole travel.
+pub type Scene =
+  | dark
+  | spots(List<(F64, F64, F64)>)  // each one's x, row and radius in x
+  | slanted_edges
+  | level_stripes
+  | grating(F64)  // its period
+
+pub fn spots(seed: u64, count: Size, rows: Size, radius: F64) -> Scene {
+  var rng = random.new(seed)
+  :spots(List.filled_by(count, _ => (0.15 + 0.7 * rng.float(), F64(rows) * rng.float(), radius)))
+}
+
+// From 0 to about 1. A row is a hundredth of the travel high.
+fn Scene.brightness(self, x: F64, row: Int) -> F64 {
+  match self {
+    :dark => 0.0
+    :spots(all_spots) => {
+      var light = 0.0
+      for (spot_x, spot_row, radius) in all_spots {
+        distance = ((x - spot_x).powi(2) + ((F64(row) - spot_row) / 100.0).powi(2)) / radius.powi(2)
+        if distance < 9.0 { light += (-distance).exp() }
+      }
+
+      light
+    }
+    :slanted_edges => (1.0 + (60.0 * (0.04 - (x - 0.3 - 0.012 * F64(row)).abs())).tanh()) / 2.0
+    :level_stripes => F64(row / 3 % 2)
+    :grating(period) => (1.0 + (2.0 * pi * x / period).sin()) / 2.0
+  }
+}
+
+// One channel of a frame that starts rightward. The signal lags the mirror by half of `delay`.
+pub fn scan(scene: Scene, line_samples: Size, rows: Size, delay: F64) -> List<F64> {
+  var light = List<F64>()
+  for i in 0..rows * line_samples {
+    time = (F64(i) + 0.5 - delay / 2.0) / F64(line_samples)
+    light.push(scene.brightness((1.0 - (pi * time).cos()) / 2.0, i / line_samples))
+  }
+
+  light
+}
+
+// Interleaves the channels. Full brightness is 1,000 above a background of 10,000.
+pub fn digitize(channels: [List<F64>], noise: F64, seed: u64) -> List<u8> {
+  var rng = random.new(seed), bytes = List<u8>()
+  for i in 0..channels[0].size {
+    for channel in channels {
+      level = 10_000.0 + 1000.0 * channel[i] + noise * rng.normal()
+      bytes.put_le16(u16(level.round().to_int_clamped(0, 65_535)))
+    }
+  }
+
+  bytes
+}
