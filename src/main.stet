@@ -3,6 +3,7 @@ import cli
 import cores
 import io
 import system
+import ./drift
 import ./picture { PixelValue, Straightener }
 import ./recording { Recording }
 import ./results

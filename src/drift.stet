@@ -1,0 +1,97 @@
+// The delay that each frame is straightened with, and where it came from.
+import ./measure { Measurement }
+
+pub type Choice = measured(Measurement) | borrowed(delay: Int, from: Size) | given(Int)
+
+pub fn Choice.delay(self) -> Int {
+  match self {
+    :measured(measurement) => measurement.delay
+    :borrowed(delay, _) | :given(delay) => delay
+  }
+}
+
+// Whether `source` is the reliable frame that's nearest to `frame`. The earlier one wins a tie.
+spec fn is_nearest(found: [Measurement?], frame: Int, source: Int) -> Bool {
+  0 <= source < found.size and found[source] is not none and every other in 0..found.size {
+    if found[other] is not none {
+      (source - frame).abs() < (other - frame).abs()
+        or ((source - frame).abs() == (other - frame).abs() and source <= other)
+    }
+  }
+}
+
+spec fn is_right(found: [Measurement?], frame: Int, choice: Choice) -> Bool {
+  0 <= frame < found.size and match choice {
+    :measured(measurement) => identical(found[frame], some(measurement))
+    :borrowed(delay, from) =>
+      found[frame] is none and is_nearest(found, frame, from) and found[from]?.delay == delay
+    :given(_) => false
+  }
+}
+
+// `found` has none for each frame that's too blank. Returns none if there's nothing to borrow.
+pub fn fill_blanks(found: [Measurement?]) -> List<Choice>? {
+  claim (result is none) == every measurement in found { measurement is none }
+  claim if result is some(choices) {
+    choices.size == found.size
+      and every frame in 0..found.size { is_right(found, frame, choices[frame]) }
+  }
+
+  var source = try next_reliable(found, 0)
+  var next = next_reliable(found, source + 1), choices = List<Choice>()
+  for frame, own in found {
+    invariant 0 <= source < found.size and found[source] is not none
+    invariant is_next_reliable(found, source + 1, next)
+    invariant is_nearest(found, frame - 1, source)
+    invariant choices.size == frame
+    invariant every done in 0..frame { is_right(found, done, choices[done]) }
+
+    if next is some(later) and later - frame < frame - source {
+      source = later
+      next = next_reliable(found, source + 1)
+    }
+
+    lender = found[source] else panic("the source is a reliable frame")
+    choices.push(
+      if own is some(measurement) {
+        :measured(measurement)
+      } else {
+        :borrowed(lender.delay, source)
+      }
+    )
+  }
+
+  choices
+}
+
+spec fn is_next_reliable(found: [Measurement?], from: Int, next: Int?) -> Bool {
+  (every i in 0..found.size {
+    if from <= i < (next else found.size) { found[i] is none }
+  }) and if next is some(at) { 0 <= from <= at < found.size and found[at] is not none }
+}
+
+fn next_reliable(found: [Measurement?], from: Size) -> Int? {
+  claim is_next_reliable(found, from, result)
+
+  for frame in from..found.size {
+    if found[frame] is not none { return frame }
+  }
+
+  none
+}
+
+// Frames are numbered from 1, as picture viewers number a stack's pages.
+pub fn csv(choices: [Choice]) -> Text {
+  var text = "frame,delay,status,borrowed_from,measured_delay,correlation\n"
+  for frame, choice in choices {
+    details = match choice {
+      :measured(found) => "measured,,{found.fine_delay.to_fixed(2)},{found.correlation.to_fixed(3)}"
+      :borrowed(_, from) => "borrowed,{from + 1},,"
+      :given(_) => "given,,,"
+    }
+
+    text.add("{frame + 1},{choice.delay()},{details}\n")
+  }
+
+  text
+}
