@@ -1,10 +1,11 @@
 // The command line.
 import cli
-import cores
 import io
 import system
-import ./drift
+import ./drift { Choice }
+import ./measure { Search }
 import ./picture { PixelValue, Straightener }
+import ./pipeline { Delays, NothingToBorrow }
 import ./recording { Recording }
 import ./results
 import ./samples { Channels, Format }
@@ -29,8 +30,13 @@ data Options {
   sweep: cli.File?,  // the beam's positions through one rightward sweep, if it isn't a sine
   fill: Fill = 0.9,  // the share of the beam's travel to keep; the rest is turnaround
   pixel: PixelValue = :mean,  // write each pixel's 16-bit mean, or its 32-bit total
-  delay: Int,  // the delay between the two directions, in samples
+  delay: Int?,  // use this delay between the two directions, in samples, and measure nothing
+  max_delay: Size?,  // look for delays up to this, of either sign (default: an eighth of a line)
+  measure_channel: Channels?,  // measure only this channel (default: each frame's clearest)
 }
+  where delay is none or (max_delay is none and measure_channel is none),
+    "--delay measures nothing, so it can't go with --max-delay or --measure-channel",
+    (measure_channel else 1) <= channels, "--measure-channel is above --channels"
 
 Options is cli.Cli {
   stream as "STREAM",
@@ -64,6 +70,30 @@ fn lay_out(options: Options, line_samples: sweep.LineSamples) -> Layout {
   }
 }
 
+fn choose_delays(options: Options, layout: Layout) -> Delays {
+  if options.delay is some(delay) {
+    limit = timing.delay_limit(layout)
+    if -limit <= delay <= limit { return :fixed(delay) }
+    fail BadSetting {
+      message: "the turnarounds only have room for a delay from {-limit} to {limit}: "
+        + "lower --fill, or move --start",
+    }
+  }
+
+  max_delay = options.max_delay else measure.usual_search(layout)
+  widest = measure.widest_search(layout)
+  if max_delay > widest {
+    fail BadSetting { message: "these lines only have room for a --max-delay of up to {widest}" }
+  }
+
+  channels: List<Size> = match options.measure_channel {
+    some(number) => [number - 1]
+    none => List.filled_by(options.channels, channel => channel)
+  }
+
+  :searched(Search { layout, max_delay, channels })
+}
+
 fn run(options: Options) {
   format = Format { channels: options.channels, is_signed: options.signed }
   line_timing = Timing {
@@ -75,14 +105,7 @@ fn run(options: Options) {
   }
 
   layout = lay_out(options, line_timing.line_samples())
-  limit = timing.delay_limit(layout)
-  if not (-limit <= options.delay <= limit) {
-    fail BadSetting {
-      message: "the turnarounds only have room for a delay from {-limit} to {limit}: "
-        + "lower --fill, or move --start",
-    }
-  }
-
+  delays = choose_delays(options, layout)
   source = Recording.open(options.stream.path(), format, line_timing)
   if source.frames == 0 {
     fail BadSetting { message: "the stream is shorter than one frame" }
@@ -97,19 +120,31 @@ fn run(options: Options) {
   }
 
   straightener = Straightener(layout, options.pixel)
-  results.write(options.folder.path(), stack, options.channels, (edit output) => {
-    _ = cores.map(List.filled_by(source.frames, index => index), index => {
-      source.with_frame(index, frame => {
-        output.add_pictures(index, straightener.pictures(frame, options.delay))
-      })
-    })
+  choices = results.write(options.folder.path(), stack, options.channels, (edit output) => {
+    used = pipeline.straighten(source, straightener, delays, output)
+    output.add_text("delays.csv", drift.csv(used))
+    used
   })
 
   if source.leftover_bytes > 0 {
     warn("ignored the last {source.leftover_bytes.with_noun("byte", "bytes")}, less than a frame")
   }
 
-  Console.print("Straightened {source.frames.with_noun("frame", "frames")}.")
+  Console.print(summary(choices))
+}
+
+fn summary(choices: [Choice]) -> Text {
+  delays = choices.map(choice => choice.delay())
+  (some(low), some(high)) = (delays.min(), delays.max()) else panic("a run has at least one frame")
+  range = if low == high { "a delay of {low}" } else { "delays from {low} to {high}" }
+  var text = "Straightened {choices.size.with_noun("frame", "frames")}, with {range}."
+  borrowed = choices.count(choice => choice is :borrowed(_, _))
+  if borrowed > 0 {
+    text.add("\n{borrowed.with_noun("frame was", "frames were")} too blank to measure, ")
+    text.add("and borrowed a delay: see delays.csv.")
+  }
+
+  text
 }
 
 fn warn(message: Str) { io.print_error("straighten: {message}") }
@@ -119,6 +154,10 @@ fn main() -> u8 {
   run(options) catch e {
     return match e {
       BadSetting(bad) => io.report(2, "straighten: {system.unquoted_line(bad.message)}")
+      NothingToBorrow(tried) => io.report(
+        3,
+        "straighten: no frame shows a clear delay of up to {tried.max_delay} samples: check the timing, raise --max-delay, or give --delay",
+      )
       io.Error(error) => io.report(1, "straighten: {error}")
     }
   }

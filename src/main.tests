@@ -1,7 +1,9 @@
 // These tests run the real main on a simulated machine.
+import random
 import server/scenarios {
   CommandResult, main_host, read_file, read_file_bytes, run_command, start_command, write_file,
 }
+import ./microscope { Scene }
 import ./plain
 
 // Two frames of two lines, each with six samples.
@@ -46,7 +48,8 @@ fn has_no_stack() -> Bool {
 
 test "alternate lines are reversed, and the turnarounds are dropped" with scenarios {
   with_tool(() => {
-    expect run_command("{tiny} --delay 0") == CommandResult { stdout: "Straightened 2 frames.\n" }
+    expect run_command("{tiny} --delay 0")
+      == CommandResult { stdout: "Straightened 2 frames, with a delay of 0.\n" }
     expect pages("out/channel-1.tif") == [[15, 35, 95, 75], [135, 155, 215, 195]]
   })
 }
@@ -55,7 +58,7 @@ test "a delay, a start, flyback and a leftward first line all move the windows" 
   with_tool(() => {
     write_file("in", counting(31))
     expect run_command("{tiny} --delay -2 --start 1 --flyback 1 --first-line leftward")
-      == CommandResult { stdout: "Straightened 2 frames.\n" }
+      == CommandResult { stdout: "Straightened 2 frames, with a delay of -2.\n" }
     expect pages("out/channel-1.tif") == [[35, 15, 75, 95], [195, 215, 275, 255]]
   })
 }
@@ -73,7 +76,7 @@ test "a frame that was cut short is reported" with scenarios {
   with_tool(() => {
     write_file("in", counting(24)[..47])
     expect run_command("{tiny} --delay 0") == CommandResult {
-      stdout: "Straightened 1 frame.\n",
+      stdout: "Straightened 1 frame, with a delay of 0.\n",
       stderr: "straighten: ignored the last 23 bytes, less than a frame\n",
     }
   })
@@ -95,6 +98,9 @@ test "settings that can't work are refused" with scenarios {
     expect_refusal("in out --line-samples 6 --lines 2 --width 6 --delay 0", 2, "get no sample")
     expect_refusal("in out --line-samples 99999 --lines 2 --width 1 --delay 0", 2, "over 32768")
     expect_refusal("no out --line-samples 6 --lines 2 --width 2 --delay 0", 1, "no such file")
+    expect_refusal("{tiny} --max-delay 2", 2, "--max-delay of up to 1")
+    expect_refusal("{tiny} --delay 0 --max-delay 1", 2, "--delay measures nothing")
+    expect_refusal("{tiny} --measure-channel 2", 2, "above --channels")
     write_file("steady", "0\n1\n0.5\n")
     expect_refusal("{tiny} --delay 0", 2, "--sweep: the beam turns back at line 3")
   })
@@ -124,5 +130,71 @@ test "a full disk leaves no picture behind" with scenarios {
   with_tool(() => {
     main_host().edit_disk((edit disk) => { disk.free_bytes = 200 })
     expect_refusal("{tiny} --delay 0", 1, "channel-1.tif")
+  })
+}
+
+const scanned = "--line-samples 256 --lines 32 --width 64"
+
+// Each frame has the same spots at its own delay, or is dark if it has none.
+fn drifting(delays: [Int?]) -> List<F64> {
+  delays.flat_map(delay => {
+    scene: Scene = if delay is none { :dark } else { microscope.spots(1, 12, 32, 0.025) }
+    microscope.scan(scene, 256, 32, F64(delay else 0))
+  })
+}
+
+// The first four columns of delays.csv, without its heading.
+fn reported(folder: Str) -> List<Text> {
+  text = read_file("{folder}/delays.csv") else panic("the table is missing")
+  text.lines()[1..].map(line => line.split(',').list()[..4].join(","))
+}
+
+test "each frame is straightened with the delay that's reported for it" with scenarios {
+  with_tool(() => {
+    write_file("in", microscope.digitize([drifting([none, 6, none, none, -9])], 20.0, 1))
+    expect run_command("in out {scanned}") == CommandResult {
+      stdout: "Straightened 5 frames, with delays from -9 to 6.\n"
+        + "3 frames were too blank to measure, and borrowed a delay: see delays.csv.\n",
+    }
+
+    expect reported("out")
+      == ["1,6,borrowed,2", "2,6,measured,", "3,6,borrowed,2", "4,-9,borrowed,5", "5,-9,measured,"]
+
+    expect run_command("in early {scanned} --delay 6").exit_code == 0
+    expect run_command("in late {scanned} --delay -9").exit_code == 0
+    expect pages("out/channel-1.tif")
+      == pages("early/channel-1.tif")[..3] + pages("late/channel-1.tif")[3..]
+  })
+}
+
+test "the delay can be taken from one channel alone" with scenarios {
+  with_tool(() => {
+    write_file("in", microscope.digitize([drifting([4]), drifting([10])], 20.0, 1))
+    for (channel, delay) in [(1, 4), (2, 10)] {
+      command = "in out{channel} {scanned} --channels 2 --measure-channel {channel}"
+      expect run_command(command).exit_code == 0
+      expect reported("out{channel}") == ["1,{delay},measured,"]
+    }
+  })
+}
+
+test "with no frame to borrow from, the run fails, and can be tried again" with scenarios {
+  with_tool(() => {
+    write_file("in", microscope.digitize([drifting([none, 50])], 20.0, 1))
+    expect_refusal("in out {scanned}", 3, "no frame shows a clear delay of up to 32 samples")
+    expect run_command("in out {scanned} --max-delay 64").exit_code == 0
+    expect reported("out") == ["1,50,borrowed,2", "2,50,measured,"]
+  })
+}
+
+test "any small recording and settings end with an answer or a message" (seed: u64) with scenarios {
+  var rng = random.new(seed)
+  command = "in out --line-samples {rng.between(2, 40)}.{rng.below(10)} --lines {rng.between(1, 9)}"
+    + " --width {rng.between(1, 4)} --fill 0.{rng.between(3, 9)} --channels {rng.between(1, 5)}"
+    + " --flyback {rng.below(3)} --start {rng.below(9)}"
+  with_tool(() => {
+    write_file("in", rng.bytes(rng.below(4000)))
+    outcome = run_command(command)
+    expect outcome.exit_code == 0 or (outcome.exit_code is 2 | 3 and has_no_stack())
   })
 }

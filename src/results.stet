@@ -56,6 +56,12 @@ pub fn Results.add_pictures(self, frame: Size, pictures: [List<u8>]) {
   }
 }
 
+pub fn Results.add_text(edit self, name: Str, text: Str) {
+  file = @create(name)
+  file.add(text)
+  file.sync()
+}
+
 fn Results.publish(self) {
   for file in @channel_files { file.sync() }
   for name in @names {
