@@ -80,6 +80,18 @@ fn next_reliable(found: [Measurement?], from: Size) -> Int? {
   none
 }
 
+// The lowest and the highest delay.
+pub fn delay_range(choices: [Choice]) -> (Int, Int) {
+  require not choices.is_empty()
+
+  var low = choices[0].delay(), high = low
+  for choice in choices {
+    (low, high) = (min(low, choice.delay()), max(high, choice.delay()))
+  }
+
+  (low, high)
+}
+
 // Frames are numbered from 1, as picture viewers number a stack's pages.
 pub fn csv(choices: [Choice]) -> Text {
   var text = "frame,delay,status,borrowed_from,measured_delay,correlation\n"

@@ -2,6 +2,7 @@
 import cli
 import io
 import system
+import ./chart
 import ./drift { Choice }
 import ./measure { Search }
 import ./picture { PixelValue, Straightener }
@@ -123,6 +124,7 @@ fn run(options: Options) {
   choices = results.write(options.folder.path(), stack, options.channels, (edit output) => {
     used = pipeline.straighten(source, straightener, delays, output)
     output.add_text("delays.csv", drift.csv(used))
+    output.add_text("drift.svg", chart.svg(used).text())
     used
   })
 
@@ -134,8 +136,7 @@ fn run(options: Options) {
 }
 
 fn summary(choices: [Choice]) -> Text {
-  delays = choices.map(choice => choice.delay())
-  (some(low), some(high)) = (delays.min(), delays.max()) else panic("a run has at least one frame")
+  (low, high) = drift.delay_range(choices)
   range = if low == high { "a delay of {low}" } else { "delays from {low} to {high}" }
   var text = "Straightened {choices.size.with_noun("frame", "frames")}, with {range}."
   borrowed = choices.count(choice => choice is :borrowed(_, _))

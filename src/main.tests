@@ -159,6 +159,7 @@ test "each frame is straightened with the delay that's reported for it" with sce
 
     expect reported("out")
       == ["1,6,borrowed,2", "2,6,measured,", "3,6,borrowed,2", "4,-9,borrowed,5", "5,-9,measured,"]
+    expect read_file("out/drift.svg")?.contains("too blank, so borrowed (3)") == true
 
     expect run_command("in early {scanned} --delay 6").exit_code == 0
     expect run_command("in late {scanned} --delay -9").exit_code == 0

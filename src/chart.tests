@@ -1,0 +1,23 @@
+import ./measure { Measurement }
+
+fn ticks(low: F64, high: F64) -> List<Int> { Axis { low, high, start: 0.0, end: 1.0 }.ticks() }
+
+test "ticks are round numbers on the axis" {
+  expect ticks(0.5, 1.5) == [1]
+  expect ticks(-7.0, 8.0) == [-6, -4, -2, 0, 2, 4, 6, 8]
+  expect ticks(0.5, 3200.5) == [500, 1000, 1500, 2000, 2500, 3000]
+}
+
+test "measured and borrowed frames get different marks, at their delays" {
+  found = Measurement { delay: 3, fine_delay: 3.4, correlation: 0.9 }
+  text = svg([:measured(found), :borrowed(3, 0)]).text()
+  expect text.contains(`d="M70 215H470V215H870"`)
+  expect text.contains(`d="M270 157h0"`)
+  expect text.contains(`d="M670 215m-4 -4l8 8m0 -8l-8 8"`)
+  expect text.contains("too blank, so borrowed (1)")
+}
+
+test "any delays can be drawn" (first: i32, rest: List<i32>) {
+  text = svg([Choice.given(first)] + rest.map(delay => Choice.given(delay))).text()
+  expect text.ends_with("</svg>\n") and not text.contains("NaN")
+}
