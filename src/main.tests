@@ -199,3 +199,13 @@ test "any small recording and settings end with an answer or a message" (seed: u
     expect outcome.exit_code == 0 or (outcome.exit_code is 2 | 3 and has_no_stack())
   })
 }
+
+test "frames that are read in batches stay in order" with scenarios {
+  with_tool(() => {
+    write_file("in", counting(650))
+    command = "in out --line-samples 6.5 --lines 1 --width 1 --sweep steady --fill 1 --delay 0"
+    expect run_command(command).exit_code == 0
+    expect pages("out/channel-1.tif").map(page => page[0])
+      == List.filled_by(100, frame => 10 * (13 * frame / 2) + 25)
+  })
+}

@@ -1,5 +1,4 @@
 // Takes every frame from the recording to the results, on all cores.
-import cores
 import ./drift { Choice }
 import ./measure { Search }
 import ./picture { Straightener }
@@ -21,23 +20,22 @@ pub fn straighten(
     :fixed(delay) => List.filled(source.frames, Choice.given(delay))
     :searched(search) => {
       // A frame that can be measured is straightened while it's in memory, so it's read only once.
-      found = cores.map(frames, index => source.with_frame(index, frame => {
+      found = source.map_frames(frames, (index, frame) => {
         measurement = search.measure(frame)
         if measurement is some(own) {
           output.add_pictures(index, straightener.pictures(frame, own.delay))
         }
 
         measurement
-      }))
+      })
 
       drift.fill_blanks(found) else fail NothingToBorrow { max_delay: search.max_delay }
     }
   }
 
-  _ = cores.map(frames.filter(index => choices[index] is not :measured(_)), index => {
-    source.with_frame(index, frame => {
-      output.add_pictures(index, straightener.pictures(frame, choices[index].delay()))
-    })
+  remaining = frames.filter(index => choices[index] is not :measured(_))
+  _ = source.map_frames(remaining, (index, frame) => {
+    output.add_pictures(index, straightener.pictures(frame, choices[index].delay()))
   })
 
   choices

@@ -1,4 +1,5 @@
 // The stream on disk. It's read a frame at a time, so it may be far larger than memory.
+import cores
 import io
 import ./frame { Frame }
 import ./samples { Format }
@@ -27,16 +28,27 @@ pub fn Recording.open(path: Path, format: Format, timing: Timing) -> Recording {
   Recording { file, format, timing, frames, leftover_bytes }
 }
 
-pub fn Recording.with_frame<T: Owned, E>(
+// Returns what `work` makes of each of these frames, using all cores. A batch of frames shares one
+// buffer, since clearing a new one takes as long as reading into it.
+pub fn Recording.map_frames<T: Copy + Owned>(
   self,
-  index: Size,
-  work: fn(Frame) -> T fails E | io.Error,
-) -> T {
-  require index < @frames
+  indexes: [Int],
+  work: concurrent fn(Int, Frame) -> T fails io.Error,
+) -> List<T> {
+  batch_size = (indexes.size / 32).clamp(1, 32)
+  batches = cores.map(indexes.chunks(batch_size).map(batch => copy batch), batch => {
+    var buffer = List<u8>(), answers = List<T>()
+    for index in batch {
+      start = @timing.frame_start(index) * @format.tick_bytes()
+      size = @timing.frame_end(index) * @format.tick_bytes() - start
+      if buffer.size < size { buffer.grow_to(size, 0) }
+      if @file.read_at(start, edit buffer[..size]) < size { fail @file.error(:changed) }
+      lines = @timing.lines(index)
+      answers.push(work(index, Frame { bytes: buffer[..size], format: @format, lines }))
+    }
 
-  start = @timing.frame_start(index) * @format.tick_bytes()
-  end = @timing.frame_end(index) * @format.tick_bytes()
-  bytes = @file.read_exact(start, end - start) else fail @file.error(:changed)
-  lines = @timing.lines(index)
-  work(Frame { bytes, format: @format, lines })
+    answers
+  })
+
+  batches.flat_map(answers => answers)
 }
