@@ -209,3 +209,18 @@ test "frames that are read in batches stay in order" with scenarios {
       == List.filled_by(100, frame => 10 * (13 * frame / 2) + 25)
   })
 }
+
+test "after a kill, a power cut or a failing disk, a finished name is a whole file" with scenarios {
+  with_tool(() => {
+    simulate(() => { _ = run_command("{tiny} --delay 0") })
+    if read_file_bytes("out/channel-1.tif") is not none {
+      expect pages("out/channel-1.tif") == [[15, 35, 95, 75], [135, 155, 215, 195]]
+    }
+
+    if read_file("out/delays.csv") is not none {
+      expect reported("out") == ["1,0,given,", "2,0,given,"]
+    }
+
+    expect read_file_bytes("in") == counting(24)
+  })
+}
