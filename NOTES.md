@@ -18,3 +18,22 @@
 5. A frame that's too blank to measure takes the delay of the nearest reliable frame, and I'm told.
 6. My recording and my earlier results are never overwritten, and a failed run leaves nothing that
    looks like a finished picture.
+
+## Other rules that a user would notice
+- A delay is applied in whole samples, half to each direction, and leftward lines take the odd one.
+  Samples are never split or interpolated. All channels of a frame share its delay.
+- A line with a fractional length starts at the sample in which its true start falls.
+- Directions alternate through the flyback too, so a frame may start either way.
+- A mean is rounded to the nearest whole number, and a half upward.
+- A width that would leave a pixel with no sample is refused. So is one that would give a pixel over
+  32,768, since its total has to fit in 32 bits.
+- A line has at most 2^24 samples, a frame 2^24 lines and a stream 256 channels, so that sizes can't
+  overflow. Each core holds a whole frame in memory.
+- A delay can't exceed twice the shorter turnaround, and a search can't exceed a quarter of a line.
+- A frame counts as too blank if it has under three lines, if several delays fit it equally well,
+  or if its delay is beyond the search.
+- A last frame that's cut short is left out, with a warning, and the run still succeeds.
+- The stream has to be a file and not a pipe, since blank frames are read twice.
+- A sweep file may have blank lines, and comments that start with `#`.
+- Frames and channels are numbered from 1. A stack of 4 GiB or more is a BigTIFF.
+- A run that's killed leaves files that end in `.partial`. Empty the folder before using it again.
