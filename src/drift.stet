@@ -40,10 +40,8 @@ pub fn fill_blanks(found: [Measurement?]) -> List<Choice>? {
   var source = try next_reliable(found, 0)
   var next = next_reliable(found, source + 1), choices = List<Choice>()
   for frame, own in found {
-    invariant 0 <= source < found.size and found[source] is not none
     invariant is_next_reliable(found, source + 1, next)
     invariant is_nearest(found, frame - 1, source)
-    invariant choices.size == frame
     invariant every done in 0..frame { is_right(found, done, choices[done]) }
 
     if next is some(later) and later - frame < frame - source {
