@@ -5,6 +5,7 @@ import server/scenarios {
 }
 import ./microscope { Scene }
 import ./plain
+import ./slides
 
 // Two frames of two lines, each with six samples.
 const tiny = "in out --line-samples 6 --lines 2 --width 2 --sweep steady --fill 0.67"
@@ -222,5 +223,19 @@ test "after a kill, a power cut or a failing disk, a finished name is a whole fi
     }
 
     expect read_file_bytes("in") == counting(24)
+  })
+}
+
+test "a slide of a few beads gets the delay at which its lines mesh" with scenarios {
+  (slide, line_samples, delay) = each(
+    (slides.meshes_at_13, 1024, 13),
+    (slides.meshes_at_minus_29, 2048, -29),
+    (slides.crowded_at_13, 1024, 13),
+  )
+
+  with_tool(() => {
+    write_file("in", slides.recording(slide, line_samples, 16))
+    expect run_command("in out --line-samples {line_samples} --lines 16 --width 512")
+      == CommandResult { stdout: "Straightened 1 frame, with a delay of {delay}.\n" }
   })
 }
