@@ -1,16 +1,25 @@
 import math
 import random
-import ./microscope { Scene, digitize, scan, spots }
+import ./microscope { Bead, Scene, digitize, scan, scan_beads, spots }
 import ./samples { Format }
-import ./timing { Timing }
+import ./timing { Line }
 
 const size = 256
 const rows = 32
 
-fn measured(channels: [List<F64>], noise: F64, seed: u64 = 1) -> Measurement? {
-  layout = Layout(:sine, size, 64, 0.9)
+fn measured(
+  channels: [List<F64>],
+  noise: F64,
+  seed: u64 = 1,
+  line_samples: Size = size,
+) -> Measurement? {
+  layout = Layout(:sine, line_samples, 64, 0.9)
   bytes = digitize(channels, noise, seed)
-  lines = Timing { line_length: 256, rows: channels[0].size / size }.lines(0)
+  lines = List.filled_by(channels[0].size / line_samples, row => Line {
+    start: row * line_samples,
+    direction: if row % 2 == 0 { :rightward } else { :leftward },
+  })
+
   search = Search {
     layout,
     max_delay: usual_search(layout),
@@ -92,4 +101,53 @@ test "a grating is measured, since the sweep's slowing tells its bars apart" {
 test "a delay that's out of range isn't replaced by a chance match" (seed: u64) {
   delay = 40.0 + 30.0 * random.new(seed).float()
   expect measured([scan(cells(seed), size, rows, delay)], 20.0, seed) is none
+}
+
+// With this noise, a bead is bright if its peak is at least 0.5.
+const slide_noise = 10.0
+const slide_rows = 16
+
+data Specimen { line_samples: Size, width: F64, beads: List<Bead>, delay: F64 }
+
+fn between(edit rng: random.Rng, low: F64, high: F64) -> F64 { low + (high - low) * rng.float() }
+
+// Separate bright beads, anywhere in the picture, at a delay within the search. Most are as small
+// and as faint as a bright bead may be.
+fn draw_slide(edit rng: random.Rng, count: Size) -> Specimen {
+  line_samples = 512 << rng.below(3)
+  length = F64(line_samples)
+  width = 2.0 + 10.0 * rng.float().powi(3)
+  var beads = List<Bead>()
+  while beads.size < count {
+    time = length * between(edit rng, 0.15, 0.85)
+    if beads.any(other => (other.time - time).abs() < 3.0 * width) { continue }
+    peak = 0.5 + 20.0 * rng.float().powi(4)
+    height = if rng.chance(0.7) { 3 } else { rng.between(4, slide_rows) }
+    (upper, lower) = (between(edit rng, 0.2, 1.0), between(edit rng, 0.2, 1.0))
+    peaks = [upper * peak].list() + List.filled(height - 2, peak) + [lower * peak]
+    beads.push(Bead { time, width, top: rng.between(0, slide_rows - height), peaks })
+  }
+
+  Specimen {
+    line_samples,
+    width,
+    beads,
+    delay: (length / 8.0 - 1.0) * between(edit rng, -1.0, 1.0),
+  }
+}
+
+fn Specimen.light(self) -> List<F64> { scan_beads(@beads, @line_samples, slide_rows, @delay) }
+
+fn Specimen.measured(self, light: List<F64>, seed: u64) -> Measurement? {
+  measured([light], slide_noise, seed, @line_samples)
+}
+
+fn Specimen.meshes_at(self, delay: Int) -> Bool {
+  (F64(delay) - @delay).abs() <= max(@width / 4.0, 1.0)
+}
+
+test "a measured delay makes the lines mesh, however few and thin the things in them" (seed: u64) {
+  var rng = random.new(seed)
+  slide = draw_slide(edit rng, 1 + Int(seed % 5))
+  if slide.measured(slide.light(), seed) is some(found) { expect slide.meshes_at(found.delay) }
 }

@@ -45,6 +45,28 @@ pub fn scan(scene: Scene, line_samples: Size, rows: Size, delay: F64) -> List<F6
   light
 }
 
+// A bead, or a thin fibre if it's tall. Its time is in a rightward line, and its width is at half
+// its height. Both are in samples. It has a peak for each row that it lights, from `top` down.
+pub data Bead { time: F64, width: F64, top: Size, peaks: List<F64> }
+
+// Like `scan`, for things so small that they're best placed by the sample.
+pub fn scan_beads(beads: [Bead], line_samples: Size, rows: Size, delay: F64) -> List<F64> {
+  var light = List.filled(rows * line_samples, 0.0)
+  for bead in beads {
+    for row in bead.top..bead.top + bead.peaks.size {
+      time = if row % 2 == 0 { bead.time } else { F64(line_samples) - bead.time }
+      center = F64(row * line_samples) + time + delay / 2.0
+      from = (center - 3.0 * bead.width).to_int_clamped(0, light.size)
+      for i in from..(center + 3.0 * bead.width).to_int_clamped(0, light.size) {
+        distance = 2.0 * (F64(i) + 0.5 - center) / bead.width
+        light[i] += bead.peaks[row - bead.top] * F64(0.5).pow(distance * distance)
+      }
+    }
+  }
+
+  light
+}
+
 // Interleaves the channels. Full brightness is 1,000 above a background of 10,000.
 pub fn digitize(channels: [List<F64>], noise: F64, seed: u64) -> List<u8> {
   var rng = random.new(seed), bytes = List<u8>()
