@@ -14,7 +14,8 @@
    the delay.
 2. My pixel totals are exactly those that a plain, sample-by-sample version gets.
 3. Nothing from one detector channel ever shows up in another channel's picture.
-4. When a frame's delay is reported as measured, it's the delay that makes its lines mesh.
+4. When a frame's delay is reported as measured, it's the delay that makes its lines mesh, however
+   small or sparse the things in it are.
 5. A frame that's too blank to measure takes the delay of the nearest reliable frame, and I'm told.
 6. My recording and my earlier results are never overwritten, and a failed run leaves nothing that
    looks like a finished picture.

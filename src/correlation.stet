@@ -34,26 +34,43 @@ fn Grid.odd_slope(self, band: Band, cell: Int) -> F32 {
 }
 
 // The correlation of the slopes at each delay from `-reach` up. It's 0 where there are no slopes.
+// It's quick, but its peak is only right to within a span: something narrower gives the same slope
+// wherever it is in a cell.
 pub fn Grid.curve(self, channel: [Band]) -> List<F64> {
-  delays = 2 * @reach + 1
+  @correlate(channel, -@reach, @reach, @span)
+}
+
+// The correlation at each delay from `low` to `high`, with the slopes compared at every sample.
+pub fn Grid.close_up(self, channel: [Band], low: Int, high: Int) -> List<F64> {
+  @correlate(channel, low, high, 1)
+}
+
+fn Grid.correlate(self, channel: [Band], low: Int, high: Int, step: Span) -> List<F64> {
+  require -@reach <= low <= high <= @reach
+
+  delays = high - low + 1
   padded = delays.round_up(block)
-  times = (@cells - 1) * @span + delays
+  extent = (@cells - 1) * @span
+  times = extent + delays
   var even = List.filled(times - delays + padded, F32(0)), even_squares = copy even
-  var odd = List.filled(@cells, F32(0)), odd_energy = 0.0
+  var odd = List.filled(extent / step + 1, F32(0)), odd_squares = copy odd
   var products = List.filled(padded, F32(0)), even_energies = copy products
   for band in channel {
-    from = @first - @reach - @span
+    from = @first + low - @span
     fill_slopes(band.even[from..], @span, edit even[..times], edit even_squares[..times])
-    for cell in 0..@cells {
-      odd[cell] = @odd_slope(band, cell)
-      odd_energy += F64(odd[cell]) * F64(odd[cell])
-    }
-
-    add_products(odd, even, @span, edit products)
+    fill_reversed_slopes(
+      band.odd[..=@line_samples - @first + @span],
+      @span,
+      step,
+      edit odd,
+      edit odd_squares,
+    )
+    add_products(odd, even, step, edit products)
   }
 
+  odd_energy = odd_squares.sum(square => F64(square))
   odd.fill(1.0)
-  add_products(odd, even_squares, @span, edit even_energies)
+  add_products(odd, even_squares, step, edit even_energies)
   List.filled_by(delays, i => normalized(F64(products[i]), F64(even_energies[i]), odd_energy))
 }
 
@@ -71,8 +88,28 @@ simd fn fill_slopes(sums: [u32], span: Span, edit slopes: [F32], edit squares: [
   }
 }
 
-// Adds `weights[c] * values[c * span + i]` to `totals[i]`, for every c and i.
-simd fn add_products(weights: [F32], values: [F32], span: Span, edit totals: [F32]) {
+// The same for a line that goes the other way, at every `step` samples back from its end.
+simd fn fill_reversed_slopes(
+  sums: [u32],
+  span: Span,
+  step: Span,
+  edit slopes: [F32],
+  edit squares: [F32],
+) {
+  require slopes.size + 2 * span <= sums.size, squares.size == slopes.size
+
+  last = sums.size - 1 - span
+  if step == 1 {  // Only a constant step can be vectorized.
+    for i in 0..slopes.size { slopes[i] = -slope(sums, last - i, span) }
+  } else {
+    for i in 0..slopes.size { slopes[i] = -slope(sums, last - i * step, span) }
+  }
+
+  for i in 0..slopes.size { squares[i] += slopes[i] * slopes[i] }
+}
+
+// Adds `weights[c] * values[c * step + i]` to `totals[i]`, for every c and i.
+simd fn add_products(weights: [F32], values: [F32], step: Span, edit totals: [F32]) {
   for start in 0..totals.size by block {
     var sums = [[F32(0); 8]; block / 8], at = start
     for weight in weights {
@@ -81,7 +118,7 @@ simd fn add_products(weights: [F32], values: [F32], span: Span, edit totals: [F3
         for k in 0..8 { sums[v][k] = weight.mul_add(window[8 * v + k], sums[v][k]) }
       }
 
-      at += span
+      at += step
     }
 
     edit part = totals[start..start + block]

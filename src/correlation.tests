@@ -33,6 +33,23 @@ test "the curve matches a plain correlation with the reversed line" (seed: u64) 
   }
 }
 
+test "a close-up matches a plain correlation at every sample" (seed: u64) {
+  var rng = random.new(seed)
+  (size, span, low) = (rng.between(100, 140), rng.between(1, 5), rng.between(-40, 40))
+  grid = Grid.of(size, rng.below(30), span, 40) else panic("there's room")
+  lines = List.filled_by(2, _ => List.filled_by(size, _ => rng.below(65_536)))
+  reversed = lines[1].reversed()
+  for i, found in grid.close_up([band_of(lines[0], lines[1])], low, rng.between(low, 40)) {
+    var both = 0.0, evens = 0.0, odds = 0.0
+    for at in grid.first..=grid.first + (grid.cells - 1) * span {
+      (even, odd) = (plain_slope(lines[0], at + low + i, span), plain_slope(reversed, at, span))
+      (both, evens, odds) = (both + even * odd, evens + even * even, odds + odd * odd)
+    }
+
+    expect (found - both / (evens * odds).sqrt()).abs() < 1e-5
+  }
+}
+
 test "a spike that's two samples late in each direction matches at a delay of four" {
   even = List.filled_by(40, i => Int(i == 15 + 2))
   odd = List.filled_by(40, i => Int(i == 39 - 15 + 2))

@@ -23,6 +23,9 @@ const min_lead = 3.0
 // Correlations that are closer than this may differ only by rounding.
 const resolution = 1e-5
 
+// The top of a peak is the part with over this share of its height.
+const top_share = 0.97
+
 pub data Measurement {
   delay: Int,       // in whole samples
   fine_delay: F64,  // to a fraction of a sample, for the chart
@@ -39,44 +42,77 @@ pub fn widest_search(layout: Layout) -> Size {
 
 pub fn usual_search(layout: Layout) -> Size { min(widest_search(layout), layout.line_samples / 8) }
 
-data Candidate { measurement: Measurement, significance: F64 }
+// A channel whose slopes show a delay, which is only right to within a span.
+data Candidate { channel: Size, delay: Int, significance: F64 }
 
 // Returns the delay in the channel that shows it most clearly, or none if the frame is too blank.
 // Fine detail is tried first, as it's more exact. Coarser detail shows through more noise.
 pub fn Search.measure(self, frame: Frame) -> Measurement? {
-  line_samples = @layout.line_samples
-  channels = bands.of_frame(frame, line_samples)
-  fine_span: Span = (line_samples / 256).clamp(2, max_span / 4)
-  for span in [fine_span, 4 * fine_span] {
-    // Looking one delay further shows whether the best one in range is really a peak.
-    grid = try Grid.of(line_samples, timing.delay_limit(@layout) / 2, span, @max_delay + 1)
-    candidates = @channels.filter_map(channel => candidate(grid, channels[channel]))
-    if candidates.max_by(found => found.significance) is some(best) { return best.measurement }
+  channels = bands.of_frame(frame, @layout.line_samples)
+  for coarseness in [1, 4] {
+    grid = try @grid(coarseness)
+    candidates = @channels.filter_map(channel => candidate(grid, channels, channel))
+    if candidates.max_by(found => found.significance) is some(best) {
+      return @refine(grid, channels[best.channel], best.delay)
+    }
   }
 
   none
 }
 
-fn candidate(grid: Grid, channel: [Band]) -> Candidate? {
-  curve = grid.curve(channel)
-  peak = curve.find_max_by(height => height) else panic("a curve has at least one delay")
-  if peak == 0 or peak == curve.size - 1 { return none }
+fn Search.grid(self, coarseness: Int) -> Grid? {
+  span = coarseness * (@layout.line_samples / 256).clamp(2, max_span / 4)
 
+  // Looking one delay further shows whether the best one in range is really a peak.
+  Grid.of(@layout.line_samples, timing.delay_limit(@layout) / 2, span, @max_delay + 1)
+}
+
+// Returns none for a delay that's beyond the search.
+fn Search.whole_delay(self, fine_delay: F64) -> Int? {
+  fine_delay.round().to_int(-@max_delay, @max_delay)
+}
+
+// Looks closely at the delays around a rough one.
+fn Search.refine(self, grid: Grid, channel: [Band], rough: Int) -> Measurement? {
+  reach = 3 * grid.span / 2 + 1
+  low = max(rough - reach, -grid.reach)
+  curve = grid.close_up(channel, low, min(rough + reach, grid.reach))
+  peak = try inner_peak(curve)
+  fine_delay = F64(low) + try middle_of_top(curve, peak)
+  Measurement { delay: try @whole_delay(fine_delay), fine_delay, correlation: curve[peak] }
+}
+
+// Returns none if the curve is highest at an end, where it may still be rising.
+fn inner_peak(curve: [F64]) -> Size? {
+  peak = curve.find_max_by(height => height) else panic("a curve has at least one delay")
+  if peak == 0 or peak == curve.size - 1 { none } else { peak }
+}
+
+// The point halfway between a peak's two sides. A thin, slanted fibre gives a flat top, whose
+// highest point could be anywhere on it.
+fn middle_of_top(curve: [F64], peak: Size) -> F64? {
+  just_below = min(top_share * curve[peak], min(curve[peak - 1], curve[peak + 1]))
+  level = max(just_below, max(curve[0], curve[curve.size - 1]))
+  first = try curve.find_where(height => height > level)
+  last = try curve.find_last_where(height => height > level)
+  rise = F64(first) - (curve[first] - level) / (curve[first] - curve[first - 1])
+  fall = F64(last) + (curve[last] - level) / (curve[last] - curve[last + 1])
+  (rise + fall) / 2.0
+}
+
+fn candidate(grid: Grid, channels: [List<Band>], channel: Size) -> Candidate? {
+  curve = grid.curve(channels[channel])
+  peak = try inner_peak(curve)
   delay = peak - grid.reach
   correlation = curve[peak]
-  evidence = grid.evidence(channel, delay)
+  evidence = grid.evidence(channels[channel], delay)
   if evidence.support < min_support { return none }
   if correlation < min_share_of_same_way_match * evidence.same_way_match { return none }
 
   significance = evidence.support / max(1.0 - correlation * correlation, resolution).sqrt()
   if significance < min_significance or has_rival(curve, peak, grid.span, evidence) { return none }
 
-  // The top of the parabola through the peak and its neighbors.
-  offset = (curve[peak + 1] - curve[peak - 1]) / (2.0 * sharpness(curve, peak))
-  Candidate {
-    measurement: Measurement { delay, fine_delay: F64(delay) + offset, correlation },
-    significance,
-  }
+  Candidate { channel, delay, significance }
 }
 
 // This is above zero, since the peak is the first of the highest points.
