@@ -231,11 +231,35 @@ test "a slide of a few beads gets the delay at which its lines mesh" with scenar
     (slides.meshes_at_13, 1024, 13),
     (slides.meshes_at_minus_29, 2048, -29),
     (slides.crowded_at_13, 1024, 13),
+    (slides.meshes_at_20, 1024, 20),
   )
 
   with_tool(() => {
     write_file("in", slides.recording(slide, line_samples, 16))
     expect run_command("in out --line-samples {line_samples} --lines 16 --width 512")
       == CommandResult { stdout: "Straightened 1 frame, with a delay of {delay}.\n" }
+  })
+}
+
+test "beads are measured beside a dark channel, and a dark frame borrows from them" with scenarios {
+  with_tool(() => {
+    write_file("in", slides.recording(slides.with_a_dark_frame, 1024, 45, channels: 2))
+    settings = "--line-samples 1024 --lines 15 --width 512 --channels 2 --first-line leftward"
+    expect run_command("in out {settings}") == CommandResult {
+      stdout: "Straightened 3 frames, with delays from -8 to -5.\n"
+        + "1 frame was too blank to measure, and borrowed a delay: see delays.csv.\n",
+    }
+
+    expect reported("out") == ["1,-8,measured,", "2,-8,borrowed,1", "3,-5,measured,"]
+  })
+}
+
+test "beads that mesh beyond the search, and stray photons, are too blank" with scenarios {
+  with_tool(() => {
+    command = "in out --line-samples 1024 --lines 16 --width 512"
+    write_file("in", slides.recording(slides.meshes_at_20, 1024, 16))
+    expect_refusal("{command} --max-delay 10", 3, "no frame shows a clear delay")
+    write_file("in", slides.recording(slides.stray_photons, 1024, 16))
+    expect_refusal(command, 3, "no frame shows a clear delay")
   })
 }

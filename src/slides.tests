@@ -65,6 +65,73 @@ pub const crowded_at_13 = """
   9 636  1 4 6 4 1
   """
 
+// 16 lines of 1,024 samples.
+pub const meshes_at_20 = """
+  3 387  1 1 1
+  4 652  1 3 9 12 8 3
+  5 385  1 8 24 37 27 10 2
+  6 407  1 4 7 5 2
+  6 652  1 7 21 28 18 6 1
+  7 386  1 3 5 4 1
+  7 631  1 8 23 30 19 6 1
+  8 406  1 6 22 35 26 9 1
+  8 684  1 1 1
+  9 355  1 5 11 11 6 2
+  9 632  3 7 10 6 2
+  10 409  1 1
+  10 682  1 5 19 35 33 16 4 1
+  11 355  3 12 25 26 14 4 1
+  12 683  1 3 5 5 2 1
+  """
+
+// Three frames of 15 lines of 1,024 samples, of which the first goes leftward.
+pub const with_a_dark_frame = """
+  1 372  2 3 3 1
+  2 639  2 10 22 24 13 3
+  3 370  1 7 26 48 44 19 4
+  4 639  2 10 22 24 13 3
+  5 372  2 3 3 1
+  5 540  1 1
+  6 473  2 7 10 6 1
+  7 537  1 5 20 35 26 8 1
+  8 472  1 7 22 30 17 4
+  9 538  1 4 7 5 2
+  9 655  1 1 1
+  10 356  1 3 8 12 8 3 1
+  11 653  2 12 33 47 33 12 2
+  12 356  2 12 33 47 33 12 2
+  13 653  1 3 8 12 8 3 1
+  14 358  1 1 1
+  31 373  1 2 3 2 1
+  32 640  1 5 16 25 19 7 1
+  33 372  3 14 38 50 32 10 1
+  34 640  1 5 16 25 19 7 1
+  35 373  1 2 3 2 1
+  35 541  1 1
+  36 474  1 5 10 8 3 1
+  37 539  2 11 29 33 16 3
+  38 474  3 14 29 26 10 2
+  39 540  2 6 6 3 1
+  39 657  1 1
+  40 358  1 5 11 11 5 1
+  41 654  1 5 22 43 43 22 5 1
+  42 357  1 5 22 43 43 22 5 1
+  43 655  1 5 11 11 5 1
+  44 360  1 1
+  """
+
+// 16 lines of 1,024 samples.
+pub const stray_photons = """
+  1 300  45
+  3 710  45
+  4 322  45
+  6 455  45
+  9 820  45
+  11 240  45
+  12 600  45
+  14 515  45
+  """
+
 // The beads are in the last channel. Every sample has 26 levels of noise, above 9,025.
 pub fn recording(slide: Str, line_samples: Size, rows: Size, channels: Size = 1) -> List<u8> {
   var rng = random.new(1)
