@@ -151,3 +151,29 @@ test "a measured delay makes the lines mesh, however few and thin the things in 
   slide = draw_slide(edit rng, 1 + Int(seed % 5))
   if slide.measured(slide.light(), seed) is some(found) { expect slide.meshes_at(found.delay) }
 }
+
+type Arrangement = scattered | in_a_row | in_a_column
+
+// In a row, each bead also lines up with its neighbor, at the wrong delay.
+fn Specimen.arrange(edit self, arrangement: Arrangement, edit rng: random.Rng) {
+  first = copy @beads[0]
+  spacing = between(edit rng, 3.0 * @width, 0.7 * F64(@line_samples / @beads.size))
+  match arrangement {
+    :scattered => {}
+    :in_a_row => for i, edit bead in @beads {
+      bead = Bead { ..first, time: 0.15 * F64(@line_samples) + F64(i) * spacing }
+    }
+    :in_a_column =>
+      @beads = List.filled_by(3, i => { Bead { ..first, top: 1 + 5 * i, peaks: first.peaks[..3] } })
+  }
+}
+
+test "three or more bright beads are measured" (seed: u64, arrangement: Arrangement) {
+  var rng = random.new(seed)
+  var slide = draw_slide(edit rng, 3 + Int(seed % 4))
+  slide.arrange(arrangement, edit rng)
+  var light = slide.light()
+  for _ in 0..rng.below(8) { light[rng.below(light.size)] += 0.1 }  // Stray photons.
+  found = slide.measured(light, seed) else panic("not measured")
+  expect slide.meshes_at(found.delay)
+}
