@@ -1,0 +1,180 @@
+// Finds the places where one channel's lines stand out from their background.
+import ./frame { Frame }
+
+// In standard deviations of the noise, which alone lights about one sample in 4,000.
+const lit_level = 3.5
+
+// The noise is judged from up to this many samples in each of this many rows.
+const noise_samples = 64
+const noise_rows = 8
+
+// The background is worked out for blocks of a line. It follows whatever is wider than twice this
+// many of them, so a glow or a large cell is background, and a bead isn't.
+const background_reach = 4
+const wanted_blocks = 64
+const min_block = 16
+
+// Shot noise leaves holes in a bead, so a spot goes on past this many dark samples.
+const max_gap = 2
+
+// Two spots that touch are parted where the light falls to this share of the fainter one's peak.
+const valley_share = 0.35
+
+// A peak is a spike if both of its neighbors have under this share of its height. A bead that's two
+// samples wide has a neighbor with at least half.
+const spike_share = 0.2
+
+// Times and widths are in samples.
+pub data Spot {
+  row: Size,
+  time: F64,   // of its center, from the start of its line
+  width: F64,  // at half its height
+  light: F64,  // its total above the background
+  is_spike: Bool,
+}
+
+// Returns the spots in the order that they were recorded. It stops after the row in which their
+// widths add up to `enough`.
+pub fn find(frame: Frame, line_samples: Size, channel: Size, enough: F64) -> List<Spot> {
+  var samples = List.filled(line_samples, u16(0)), heights = List.filled(line_samples, F32(0))
+  var deviations = List<F32>()
+  for row in 0..frame.lines.size by frame.lines.size.ceil_div(noise_rows) {
+    read_line(frame, row, channel, edit samples)
+    subtract_background(samples, edit heights)
+    for i in 0..line_samples by line_samples.ceil_div(noise_samples) {
+      deviations.push(heights[i].abs())
+    }
+  }
+
+  // Beads hardly move the median, which for normal noise is 0.6745 standard deviations. If there's
+  // no noise, a single count is lit.
+  deviations.sort_by(deviation => deviation)
+  threshold = max(lit_level * deviations[deviations.size / 2] / 0.6745, 0.5)
+
+  var spots = List<Spot>(), covered = 0.0
+  for row in 0..frame.lines.size {
+    read_line(frame, row, channel, edit samples)
+    if peak_over_mean(samples) <= threshold { continue }
+    subtract_background(samples, edit heights)
+    earlier = spots.size
+    add_spots(row, heights, threshold, edit spots)
+    covered += spots[earlier..].sum(spot => spot.width)
+    if covered >= enough { break }
+  }
+
+  spots
+}
+
+// A stride that's a constant lets the usual formats be read with vectors.
+simd fn read_line(frame: Frame, row: Size, channel: Size, edit samples: [u16]) {
+  line = frame.ticks(row, 0, samples.size)[2 * channel..]
+  sign_bit = frame.format.sign_bit()
+  match frame.format.tick_bytes() {
+    2 => pick(line, 2, sign_bit, edit samples)
+    4 => pick(line, 4, sign_bit, edit samples)
+    stride => pick(line, stride, sign_bit, edit samples)
+  }
+}
+
+inline fn pick(line: [u8], stride: Size, sign_bit: u16, edit samples: [u16]) {
+  require line.size >= stride * (samples.size - 1) + 2
+
+  for i in 0..samples.size { samples[i] = line.load_le16(stride * i) ^ sign_bit }
+}
+
+inline fn mean(samples: [u16]) -> F32 {
+  require samples.size <= 1 << 24
+
+  var total: u64 = 0
+  for sample in samples { total += u64(sample) }
+  F32(total) / F32(samples.size)
+}
+
+simd fn peak_over_mean(samples: [u16]) -> F32 {
+  var peak: u16 = 0
+  for sample in samples { peak = max(peak, sample) }
+  F32(peak) - mean(samples)
+}
+
+// Taking the lowest mean near each block erases the beads, and the highest of those restores the
+// rest. That looks one block further, so that the upper end of a sloping block isn't lit.
+simd fn subtract_background(samples: [u16], edit heights: [F32]) {
+  block = samples.size.ceil_div(wanted_blocks).round_up(min_block)
+  var means = List<F32>()
+  for part in samples.chunks(block) { means.push(mean(part)) }
+  floors = pick_nearby(means, background_reach, (a, b) => if a < b { a } else { b })
+  levels = pick_nearby(floors, background_reach + 1, (a, b) => if a > b { a } else { b })
+  for b, level in levels {
+    part = samples.chunk_up_to(b, block)
+    edit above = heights[b * block..][..part.size]
+    for i in 0..part.size { above[i] = F32(part[i]) - level }
+  }
+}
+
+inline fn pick_nearby(values: [F32], reach: Size, choose: fn(F32, F32) -> F32) -> List<F32> {
+  var chosen = copy values
+  for step in 1..=min(reach, values.size) {
+    for i in 0..values.size - step { chosen[i] = choose(chosen[i], values[i + step]) }
+    for i in 0..values.size - step { chosen[i + step] = choose(chosen[i + step], values[i]) }
+  }
+
+  chosen
+}
+
+simd fn next_lit(heights: [F32], from: Size, threshold: F32) -> Int? {
+  for i, height in heights[from..] {
+    if height > threshold { return from + i }
+  }
+
+  none
+}
+
+fn add_spots(row: Size, heights: [F32], threshold: F32, edit spots: List<Spot>) {
+  var end = 0
+  while next_lit(heights, end, threshold) is some(start) {
+    end = start + 1
+    while heights[end..].first_items(max_gap + 1).any(height => height > threshold) { end += 1 }
+
+    // A faint spot has much of its light in the samples just beside the lit ones.
+    add_run(row, heights, max(start - 1, 0), min(end + 1, heights.size), edit spots)
+  }
+}
+
+// Parts a run of lit samples at its valleys. It's smoothed first, so that a hole isn't one.
+fn add_run(row: Size, heights: [F32], first: Size, end: Size, edit spots: List<Spot>) {
+  var start = first, peak: F32 = 0.0, valley: F32 = 0.0, valley_at = first
+  for i in first + 1..end - 1 {
+    height = max(heights[i - 1], 0.0) + 2.0 * max(heights[i], 0.0) + max(heights[i + 1], 0.0)
+    if valley < valley_share * min(peak, height) {
+      spots.push(describe(row, heights[start..valley_at], start))
+      (start, peak) = (valley_at, 0.0)
+    }
+
+    if height > peak or height < valley {
+      (peak, valley, valley_at) = (max(peak, height), height, i)
+    }
+  }
+
+  spots.push(describe(row, heights[start..end], start))
+}
+
+fn describe(row: Size, heights: [F32], start: Size) -> Spot {
+  var light = 0.0, moment = 0.0, squares = 0.0, peak = 0
+  for i, signed in heights {
+    height = F64(max(signed, 0.0))
+    light += height
+    moment += height * (F64(i) + 0.5)
+    squares += height * height
+    if signed > heights[peak] { peak = i }
+  }
+
+  shoulder = max(heights.get(peak - 1) else 0.0, heights.get(peak + 1) else 0.0)
+  Spot {
+    row,
+    time: F64(start) + moment / light,
+    // The width of a bell curve that has the same sum, and the same sum of squares.
+    width: 0.664 * light * light / squares,
+    light,
+    is_spike: shoulder < spike_share * heights[peak],
+  }
+}

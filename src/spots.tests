@@ -1,0 +1,80 @@
+import random
+import ./microscope { Bead, digitize, scan_beads }
+import ./samples { Format }
+import ./timing { Line }
+
+const size = 512
+
+fn spots_in(bytes: [u8], format: Format, channel: Size, enough: F64 = 1e9) -> List<Spot> {
+  rows = bytes.size / format.tick_bytes() / size
+  lines = List.filled_by(rows, row => Line { start: row * size, direction: :rightward })
+  find(Frame { bytes, format, lines }, size, channel, enough)
+}
+
+fn line_of(beads: [(F64, F64, F64)]) -> List<F64> {
+  all_beads = beads.map(((time, width, peak)) => Bead { time, width, top: 0, peaks: [peak] })
+  scan_beads(all_beads, size, 1, 0.0)
+}
+
+fn spots_of(light: List<F64>) -> List<Spot> { spots_in(digitize([light], 0.0, 1), Format {}, 0) }
+
+test "a bead is one spot, with its own center, width and light" {
+  width = each(2.0, 5.0, 20.0)
+  [spot] = spots_of(line_of([(200.3, width, 1.0)])) else panic("not one spot")
+  expect (spot.time - 200.3).abs() < 0.01 and (spot.width - width).abs() < 0.05
+  expect (spot.light / (1064.5 * width) - 1.0).abs() < 0.01 and not spot.is_spike
+}
+
+test "beads that touch are parted" {
+  found = spots_of(line_of([(200.0, 4.0, 1.0), (210.0, 4.0, 5.0)]))
+  expect found.map(spot => spot.time.round()) == [200.0, 210.0]
+}
+
+test "a lone photon is a spike, and a hole doesn't part a bead" {
+  var light = line_of([(200.5, 12.0, 1.0)])
+  (light[200], light[300]) = (0.0, 5.0)
+  expect spots_of(light).map(spot => spot.is_spike) == [false, true]
+}
+
+test "a slope or a broad cell is background, and a bead on it isn't" {
+  var light = line_of([(200.0, 3.0, 2.0)])
+  is_slope = each(true, false)
+  for i, edit level in light {
+    level += if is_slope { F64(i) / 1000.0 } else if 101 <= i < 333 { 1.0 } else { 0.0 }
+  }
+
+  expect spots_of(light).map(spot => spot.time.round()) == [200.0]
+}
+
+test "noise lights few samples" (seed: u64) {
+  expect spots_in(digitize([List.filled(16 * size, 0.0)], 50.0, seed), Format {}, 0).size < 30
+}
+
+test "each channel has its own spots, and a signed one may cross zero" {
+  format = Format { channels: each(1, 2, 3), is_signed: true }
+  var bytes = List<u8>()
+  for i in 0..size {
+    for channel in 0..format.channels {
+      bytes.put_le16(u16.wrap(if i == 100 + 50 * channel { 7 } else { -3 }))
+    }
+  }
+
+  for channel in 0..format.channels {
+    expect spots_in(bytes, format, channel).map(spot => (spot.time, spot.light))
+      == [(100.5 + 50.0 * F64(channel), 10.0)]
+  }
+}
+
+test "the search stops once it has enough" {
+  bytes = digitize([line_of([(200.0, 4.0, 1.0)]).repeat(5)], 0.0, 1)
+  expect spots_in(bytes, Format {}, 0, enough: 10.0).map(spot => spot.row) == [0, 1, 2]
+}
+
+test "whatever the samples, each spot has light and they're in order" (seed: u64) {
+  var rng = random.new(seed)
+  light =
+    List.filled_by(2 * size, _ => if rng.chance(0.2) { 20.0 * rng.float() - 5.0 } else { 0.0 })
+  found = spots_of(light)
+  expect found.all(spot => spot.light > 0.0 and 0.0 < spot.time < F64(size))
+  expect found.is_sorted_by(spot => (spot.row, spot.time))
+}
