@@ -1,0 +1,205 @@
+// Finds the delay at which a frame's beads mesh, however few and small they are.
+//
+// Two lines that sweep the same way show a bead at the same time, whatever the delay. It has to be
+// in the line between them too, so each spot there that could be it is a vote for a delay.
+import ./spots { Spot }
+
+// Three beads give this many crossings, even if each lights only three lines.
+const min_crossings = 3
+
+// Any more would only take longer.
+const max_crossings = 256
+
+// Stray photons and the grain of a dim specimen can agree by chance, but they leave unexplained
+// much else that's nearly as bright. A delay has to explain this much of it.
+const min_share_of_crossings = 0.8
+const min_share_of_spots = 0.66
+const nearly_as_bright = 1.0 / 3.0
+
+// What's steady in all of a frame's first rows is no bead, and may be interference.
+const streak_rows = 14
+
+pub data Match {
+  delay: F64,
+  tolerance: F64,  // the beads can't tell it from a delay that's this close
+  crossings: Size,
+  has_rival: Bool,  // another delay fits as well
+}
+
+// One channel's spots, in the order that they were recorded. Those within `margin` of a line's ends
+// are outside the picture.
+pub data Slide { spots: [Spot], line_samples: Size, margin: Size, max_delay: Size }
+
+// Two spots at the same time with one line between them, and the votes of that line.
+data Crossing {
+  light: F64,  // of the fainter spot
+  width: F64,
+  votes: List<Vote>,
+}
+
+data Vote { delay: F64, light: F64 }
+
+// Returns the delay that the beads agree on, even if it's beyond the search, or none if there are
+// too few. The brightest crossings vote first, since the faintest may be noise.
+pub fn Slide.line_up(self) -> Match? {
+  crossings = @crossings()
+  if crossings.size < min_crossings { return none }
+
+  var voters = min_crossings
+  while voters < crossings.size {
+    if @elect(crossings, voters) is some(found) and not found.has_rival { return found }
+    voters *= 2
+  }
+
+  @elect(crossings, crossings.size)
+}
+
+// Takes the delay that most of the first `voters` crossings fit, and checks it against the rest.
+fn Slide.elect(self, crossings: [Crossing], voters: Size) -> Match? {
+  winner = @most_voted(crossings[..voters])
+  backers = crossings[..voters].filter(crossing => crossing.fits(winner))
+  if backers.size < min_crossings { return none }
+
+  (rough, _) = consensus(backers, winner)
+  agreeing = crossings.filter(crossing => crossing.fits(rough))
+  (delay, spread) = consensus(agreeing, rough)
+
+  // A bead's outer lines may be as faint as the noise, so spots are compared with its middle one.
+  var spot_floor = F64.infinity()
+  for backer in backers {
+    spot_floor = min(spot_floor, nearly_as_bright * backer.nearest(rough).light)
+  }
+
+  floor = min(spot_floor, backers[backers.size - 1].light)
+  explained = agreeing.count(crossing => crossing.light >= floor)
+  bright = crossings.count(crossing => crossing.light >= floor)
+  if F64(explained) < min_share_of_crossings * F64(bright) { return none }
+  if not @meshes(delay, spot_floor) { return none }
+
+  // This is well inside a quarter of a bead's width, unless the votes themselves aren't.
+  tolerance = max(1.5 * spread, backers[0].width / 8.0)
+  Match { delay, tolerance, crossings: agreeing.size, has_rival: has_rival(backers, delay) }
+}
+
+// The brightest comes first.
+fn Slide.crossings(self) -> List<Crossing> {
+  var pairs = List<(Size, Size)>()
+  for above, upper in @spots {
+    (from, to) = @near(upper.row + 2, upper.time, 1.5 + upper.width / 2.0)
+    if @spots[from..to].find_max_by(spot => spot.light) is some(i) and @could_be_bead(upper) {
+      pairs.push((above, from + i))
+    }
+  }
+
+  pairs.sort_by(((above, below)) => -min(@spots[above].light, @spots[below].light))
+  pairs.first_items(max_crossings).filter_map(((above, below)) => @crossing(above, below))
+}
+
+// Returns none if nothing between the two spots could be the middle of a bead.
+fn Slide.crossing(self, above: Size, below: Size) -> Crossing? {
+  (upper, lower) = (@spots[above], @spots[below])
+  light = min(upper.light, lower.light)
+  mirrored = F64(@line_samples) - (upper.time + lower.time) / 2.0
+  (from, to) = @near(upper.row + 1, mirrored, F64(@line_samples))
+  var votes = List<Vote>()
+  for i in from..to {
+    middle = @spots[i]
+    if middle.is_spike or middle.light < light / 2.0 or i == above or i == below { continue }
+
+    // A bead's middle comes between its two sides. Near the search, other spots vote too, so that
+    // a train of pulses ties with itself.
+    delay = @position(middle.row - upper.row - 1, middle.time) - mirrored
+    if above < i < below or delay.abs() <= F64(2 * @max_delay) {
+      votes.push(Vote { delay, light: middle.light })
+    }
+  }
+
+  if votes.is_empty() { return none }
+  Crossing { light, width: max(upper.width, lower.width), votes }
+}
+
+// How far a vote may be from the true delay. A line of a fractional length starts up to a sample
+// early, and shot noise moves a wide spot.
+fn leeway(width: F64) -> F64 { 1.0 + width / 5.0 }
+
+fn Crossing.nearest(self, delay: F64) -> Vote {
+  @votes.min_by(vote => (vote.delay - delay).abs()) else panic("a crossing has a vote")
+}
+
+fn Crossing.fits(self, delay: F64) -> Bool {
+  (@nearest(delay).delay - delay).abs() <= leeway(@width)
+}
+
+// A whole delay that the most crossings fit, from up to a line either way.
+fn Slide.most_voted(self, crossings: [Crossing]) -> F64 {
+  var tally = List.filled(2 * @line_samples, u16(0))
+  for crossing in crossings {
+    var end = 0  // The votes are in order, and no crossing counts twice for a delay.
+    for vote in crossing.votes {
+      at = F64(@line_samples) + vote.delay
+      start = (at - leeway(crossing.width)).ceil().to_int_clamped(end, tally.size)
+      end = (at + leeway(crossing.width) + 1.0).floor().to_int_clamped(start, tally.size)
+      for i in start..end { tally[i] += 1 }
+    }
+  }
+
+  best = tally.find_max_by(count => count) else panic("a line has samples")
+  F64(best - @line_samples)
+}
+
+// The median of the votes near `rough`, and their mean distance from it. Brighter ones weigh more.
+fn consensus(crossings: [Crossing], rough: F64) -> (F64, F64) {
+  var votes = crossings.map(crossing => (crossing.nearest(rough).delay, crossing.light.sqrt()))
+  votes.sort_by(((delay, _)) => delay)
+  total = votes.sum(((_, weight)) => weight)
+  var median = rough, seen = 0.0
+  for (delay, weight) in votes {
+    if seen < total / 2.0 { median = delay }
+    seen += weight
+  }
+
+  (median, votes.sum(((delay, weight)) => weight * (delay - median).abs()) / total)
+}
+
+// Whether every backer has another vote, at the same distance from the one for `delay`.
+fn has_rival(backers: [Crossing], delay: F64) -> Bool {
+  backers[0].votes.any(other => {
+    shift = other.delay - backers[0].nearest(delay).delay
+    shift != 0.0 and backers.all(backer => backer.fits(backer.nearest(delay).delay + shift))
+  })
+}
+
+// Whether most spots with this much light touch one in the line above or below.
+fn Slide.meshes(self, delay: F64, min_light: F64) -> Bool {
+  bright =
+    @spots.filter(spot => spot.light >= min_light and not spot.is_spike and @could_be_bead(spot))
+  meshed = bright.count(spot => {
+    mirrored = F64(@line_samples) - spot.time + delay
+    [spot.row - 1, spot.row + 1].any(row => {
+      (from, to) = @near(row, mirrored, leeway(spot.width))
+      from < to
+    })
+  })
+
+  F64(meshed) >= min_share_of_spots * F64(bright.size)
+}
+
+fn Slide.could_be_bead(self, spot: Spot) -> Bool {
+  if spot.time < F64(@margin) or spot.time > F64(@line_samples - @margin) { return false }
+  for row in spot.row % 2..streak_rows by 2 {
+    (from, to) = @near(row, spot.time, leeway(spot.width))
+    if @spots[from..to].all(other => other.light < spot.light / 2.0) { return true }
+  }
+
+  false
+}
+
+// The indexes of the spots within `reach` of a time, which may run on into the next line.
+fn Slide.near(self, row: Int, time: F64, reach: F64) -> (Size, Size) {
+  center = @position(row, time)
+  from = @spots.partition_point(spot => @position(spot.row, spot.time) < center - reach)
+  after = @spots[from..].find_where(spot => @position(spot.row, spot.time) > center + reach)
+  (from, from + (after else @spots.size - from))
+}
+
+fn Slide.position(self, row: Int, time: F64) -> F64 { F64(row * @line_samples) + time }

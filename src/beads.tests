@@ -1,0 +1,64 @@
+const size = 1000
+
+// A bead's three lines, from `top` down.
+fn bead(top: Size, time: F64, delay: F64) -> List<Spot> {
+  List.filled_by(3, i => Spot {
+    row: top + i,
+    time: delay / 2.0 + if (top + i) % 2 == 0 { time } else { F64(size) - time },
+    width: 3.0,
+    light: if i == 1 { 100.0 } else { 40.0 },
+    is_spike: false,
+  })
+}
+
+fn matched(found: [Spot]) -> Match? {
+  in_order = found.sorted_by(spot => (spot.row, spot.time))
+  Slide { spots: in_order, line_samples: size, margin: 80, max_delay: 125 }.line_up()
+}
+
+fn three_beads(delay: F64) -> List<Spot> {
+  bead(0, 300.0, delay) + bead(3, 700.0, delay) + bead(4, 450.0, delay)
+}
+
+test "three beads give their delay, even beyond the search, and two don't" {
+  delay = each(-200.0, 0.0, 12.5, 200.0)
+  expect matched(three_beads(delay))
+    == Match { delay, tolerance: 0.375, crossings: 3, has_rival: false }
+  expect matched(three_beads(delay)[..6]) is none
+}
+
+test "evenly spaced beads each line up with themselves" {
+  found = matched([300.0, 320.0, 340.0, 360.0].flat_map(time => bead(2, time, 7.0)))
+  expect (found?.delay, found?.has_rival) == (some(7.0), some(false))
+}
+
+test "if every bead could be either of two spots, the delay has a rival" {
+  beads = three_beads(7.0)
+  doubles = [1, 4, 7].map(i => Spot { ..beads[i], time: beads[i].time + 30.0 })
+  expect matched(beads + doubles)?.has_rival == true
+}
+
+test "photons aren't beads, and don't hide them" {
+  expect matched(three_beads(7.0).map(spot => Spot { ..spot, is_spike: true })) is none
+  photons = List.filled_by(40, i => {
+    Spot { row: i % 8, time: F64(101 + 19 * i), width: 0.7, light: 100.0, is_spike: true }
+  })
+
+  expect matched(three_beads(7.0) + photons)?.delay == 7.0
+}
+
+test "a few spots that line up among many that don't are chance" {
+  (light, expected) = each((100.0, none), (10.0, some(7.0)))
+  others = List.filled_by(10, i => {
+    Spot { row: 8 + i, time: F64(100 + 31 * i), width: 3.0, light, is_spike: false }
+  })
+
+  expect matched(three_beads(7.0) + others)?.delay == expected
+}
+
+test "a glitch in every line isn't a bead, and doesn't hide them" {
+  time = each(20.0, 520.0)
+  glitch = List.filled_by(16, row => Spot { row, time, width: 3.0, light: 500.0, is_spike: false })
+  expect matched(glitch) is none
+  expect matched(three_beads(7.0) + glitch)?.delay == 7.0
+}
