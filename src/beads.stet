@@ -16,7 +16,8 @@ const min_share_of_crossings = 0.8
 const min_share_of_spots = 0.66
 const nearly_as_bright = 1.0 / 3.0
 
-// What's steady in all of a frame's first rows is no bead, and may be interference.
+// A streak is steady through this many rows from the top of a frame. It may be interference, so it
+// can back a delay that a bead votes for, but has no say of its own.
 const streak_rows = 14
 
 pub data Match {
@@ -32,7 +33,7 @@ pub data Slide { spots: [Spot], line_samples: Size, margin: Size, max_delay: Siz
 
 // Two spots at the same time with one line between them, and the votes of that line.
 data Crossing {
-  light: F64,  // of the fainter spot
+  light: F64,  // of the fainter spot, or zero in a streak
   width: F64,
   votes: List<Vote>,
 }
@@ -58,7 +59,7 @@ pub fn Slide.line_up(self) -> Match? {
 fn Slide.elect(self, crossings: [Crossing], voters: Size) -> Match? {
   winner = @most_voted(crossings[..voters])
   backers = crossings[..voters].filter(crossing => crossing.fits(winner))
-  if backers.size < min_crossings { return none }
+  if backers.size < min_crossings or backers[0].light == 0.0 { return none }
 
   (rough, _) = consensus(backers, winner)
   agreeing = crossings.filter(crossing => crossing.fits(rough))
@@ -81,30 +82,33 @@ fn Slide.elect(self, crossings: [Crossing], voters: Size) -> Match? {
   Match { delay, tolerance, crossings: agreeing.size, has_rival: has_rival(backers, delay) }
 }
 
-// The brightest comes first.
+// The one with the most light comes first.
 fn Slide.crossings(self) -> List<Crossing> {
-  var pairs = List<(Size, Size)>()
+  var pairs = List<(Size, Size, F64)>()
   for above, upper in @spots {
+    if not @is_in_picture(upper) { continue }
     (from, to) = @near(upper.row + 2, upper.time, 1.5 + upper.width / 2.0)
-    if @spots[from..to].find_max_by(spot => spot.light) is some(i) and @could_be_bead(upper) {
-      pairs.push((above, from + i))
+    if @spots[from..to].find_max_by(spot => spot.light) is some(i) {
+      light = if @is_streak(upper) { 0.0 } else { min(upper.light, @spots[from + i].light) }
+      pairs.push((above, from + i, light))
     }
   }
 
-  pairs.sort_by(((above, below)) => -min(@spots[above].light, @spots[below].light))
-  pairs.first_items(max_crossings).filter_map(((above, below)) => @crossing(above, below))
+  pairs.sort_by(((_, _, light)) => -light)
+  pairs.first_items(max_crossings)
+    .filter_map(((above, below, light)) => @crossing(above, below, light))
 }
 
 // Returns none if nothing between the two spots could be the middle of a bead.
-fn Slide.crossing(self, above: Size, below: Size) -> Crossing? {
+fn Slide.crossing(self, above: Size, below: Size, light: F64) -> Crossing? {
   (upper, lower) = (@spots[above], @spots[below])
-  light = min(upper.light, lower.light)
+  min_light = min(upper.light, lower.light) / 2.0
   mirrored = F64(@line_samples) - (upper.time + lower.time) / 2.0
   (from, to) = @near(upper.row + 1, mirrored, F64(@line_samples))
   var votes = List<Vote>()
   for i in from..to {
     middle = @spots[i]
-    if middle.is_spike or middle.light < light / 2.0 or i == above or i == below { continue }
+    if middle.is_spike or middle.light < min_light or i == above or i == below { continue }
 
     // A bead's middle comes between its two sides. Near the search, other spots vote too, so that
     // a train of pulses ties with itself.
@@ -171,8 +175,10 @@ fn has_rival(backers: [Crossing], delay: F64) -> Bool {
 
 // Whether most spots with this much light touch one in the line above or below.
 fn Slide.meshes(self, delay: F64, min_light: F64) -> Bool {
-  bright =
-    @spots.filter(spot => spot.light >= min_light and not spot.is_spike and @could_be_bead(spot))
+  bright = @spots.filter(spot => {
+    spot.light >= min_light and not spot.is_spike and @is_in_picture(spot) and not @is_streak(spot)
+  })
+
   meshed = bright.count(spot => {
     mirrored = F64(@line_samples) - spot.time + delay
     [spot.row - 1, spot.row + 1].any(row => {
@@ -184,14 +190,17 @@ fn Slide.meshes(self, delay: F64, min_light: F64) -> Bool {
   F64(meshed) >= min_share_of_spots * F64(bright.size)
 }
 
-fn Slide.could_be_bead(self, spot: Spot) -> Bool {
-  if spot.time < F64(@margin) or spot.time > F64(@line_samples - @margin) { return false }
+fn Slide.is_in_picture(self, spot: Spot) -> Bool {
+  F64(@margin) <= spot.time <= F64(@line_samples - @margin)
+}
+
+fn Slide.is_streak(self, spot: Spot) -> Bool {
   for row in spot.row % 2..streak_rows by 2 {
     (from, to) = @near(row, spot.time, leeway(spot.width))
-    if @spots[from..to].all(other => other.light < spot.light / 2.0) { return true }
+    if @spots[from..to].all(other => other.light < spot.light / 2.0) { return false }
   }
 
-  false
+  true
 }
 
 // The indexes of the spots within `reach` of a time, which may run on into the next line.

@@ -1,8 +1,8 @@
 const size = 1000
 
-// A bead's three lines, from `top` down.
-fn bead(top: Size, time: F64, delay: F64) -> List<Spot> {
-  List.filled_by(3, i => Spot {
+// A bead's lines, from `top` down.
+fn bead(top: Size, time: F64, delay: F64, rows: Size = 3) -> List<Spot> {
+  List.filled_by(rows, i => Spot {
     row: top + i,
     time: delay / 2.0 + if (top + i) % 2 == 0 { time } else { F64(size) - time },
     width: 3.0,
@@ -61,4 +61,8 @@ test "a glitch in every line isn't a bead, and doesn't hide them" {
   glitch = List.filled_by(16, row => Spot { row, time, width: 3.0, light: 500.0, is_spike: false })
   expect matched(glitch) is none
   expect matched(three_beads(7.0) + glitch)?.delay == 7.0
+}
+
+test "a bead that's as tall as a glitch counts beside two small ones" {
+  expect matched(bead(0, 200.0, 7.0, rows: 16) + three_beads(7.0)[..6])?.delay == 7.0
 }
