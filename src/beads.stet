@@ -110,10 +110,10 @@ fn Slide.crossing(self, above: Size, below: Size, light: F64) -> Crossing? {
     middle = @spots[i]
     if middle.is_spike or middle.light < min_light or i == above or i == below { continue }
 
-    // A bead's middle comes between its two sides. Near the search, other spots vote too, so that
+    // A bead's middle comes between its two sides. Within the search, other spots vote too, so that
     // a train of pulses ties with itself.
     delay = @position(middle.row - upper.row - 1, middle.time) - mirrored
-    if above < i < below or delay.abs() <= F64(2 * @max_delay) {
+    if above < i < below or delay.abs() <= F64(@max_delay) {
       votes.push(Vote { delay, light: middle.light })
     }
   }

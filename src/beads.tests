@@ -66,3 +66,8 @@ test "a glitch in every line isn't a bead, and doesn't hide them" {
 test "a bead that's as tall as a glitch counts beside two small ones" {
   expect matched(bead(0, 200.0, 7.0, rows: 16) + three_beads(7.0)[..6])?.delay == 7.0
 }
+
+test "a row of beads near a turn isn't tied with its own mirror image" {
+  found = matched([150.0, 170.0, 190.0, 210.0].flat_map(time => bead(8, time, -120.0)))
+  expect (found?.delay, found?.has_rival) == (some(-120.0), some(false))
+}
