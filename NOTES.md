@@ -1,13 +1,11 @@
 # Notes
 
 ## Open questions about the spec
-- **What do the facility's files look like?** The spec names no format. The stream is taken to be
-  bare 16-bit little-endian samples with the channels interleaved, and the pictures are TIFF stacks.
-- **What if no frame is reliable?** There's nothing to borrow, so the run fails, writes no pictures
-  and suggests `--delay`. It doesn't guess zero.
-- **Is the return sweep the mirror of the outward one?** It's taken to be: one shape serves both.
-- **How blank is too blank?** The thresholds in src/measure.stet were chosen on simulated
-  recordings, and haven't met a real microscope.
+- **How faint may a bead's outer lines be?** A bright bead lights three lines. A line is taken to be
+  lit if it has a fifth of the bead's peak, which is ten times the noise. Fainter ones mostly count too.
+- **Is a thin streak from the top of a frame a bead?** If it's steady for 13 lines, it can't be told
+  from a glitch in every line, and rule 5 comes first. So a frame with nothing else in it is measured
+  as fibres are, and may borrow.
 
 ## Rules that must always hold
 1. Every sample that's kept lands in exactly one pixel. None is lost or counted twice, whatever
@@ -21,9 +19,12 @@
    looks like a finished picture.
 
 ## Other rules that a user would notice
+- The stream is bare 16-bit samples, and the return sweep is taken to mirror the outward one.
+- If no frame is reliable, the run fails, writes no pictures and suggests `--delay`.
 - A delay is applied in whole samples, half to each direction, and leftward lines take the odd one.
   Samples are never split or interpolated. All channels of a frame share its delay.
-- A line with a fractional length starts at the sample in which its true start falls.
+- A line with a fractional length starts at the sample in which its true start falls. A measured
+  delay makes up for that, so it may be up to two samples more than the signal's own.
 - Directions alternate through the flyback too, so a frame may start either way.
 - A mean is rounded to the nearest whole number, and a half upward.
 - A width that would leave a pixel with no sample is refused. So is one that would give a pixel over

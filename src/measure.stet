@@ -1,8 +1,10 @@
 // Finds a frame's delay, and decides whether to trust it. A wrong delay that's reported as measured
 // does more harm than a borrowed one, so a frame has to pass every test here.
 import ./bands { Band, Span, max_span }
+import ./beads { Match, Slide }
 import ./correlation { Evidence, Grid }
 import ./frame { Frame }
+import ./spots
 import ./sweep { Layout }
 import ./timing
 
@@ -46,9 +48,38 @@ pub fn usual_search(layout: Layout) -> Size { min(widest_search(layout), layout.
 data Candidate { channel: Size, delay: Int, significance: F64 }
 
 // Returns the delay in the channel that shows it most clearly, or none if the frame is too blank.
-// Fine detail is tried first, as it's more exact. Coarser detail shows through more noise.
+// Slopes suit a picture with much in it, and show a dim one through its noise. A few small beads
+// hardly move them, so beads are matched one by one.
 pub fn Search.measure(self, frame: Frame) -> Measurement? {
   channels = bands.of_frame(frame, @layout.line_samples)
+  if @by_slopes(channels) is some(found) { return found }
+
+  var matches = List<(Size, Match)>()
+  for channel in @channels {
+    matched = @by_beads(frame, channel, F64.infinity()) else continue
+    if @whole_delay(matched.delay) is not none and not matched.has_rival {
+      matches.push((channel, matched))
+    }
+  }
+
+  (channel, best) = try matches.max_by(((_, matched)) => matched.crossings)
+  delay = try @whole_delay(best.delay)
+  grid = try @grid(1)
+  correlation = grid.close_up(channels[channel], delay, delay)[0]
+  Measurement { delay, fine_delay: best.delay, correlation }
+}
+
+fn Search.by_beads(self, frame: Frame, channel: Size, enough: F64) -> Match? {
+  line_samples = @layout.line_samples
+  found = spots.find(frame, line_samples, channel, enough)
+
+  // A delay moves the picture's edge up to half as far into the turnaround.
+  margin = (timing.delay_limit(@layout) - @max_delay) / 2
+  Slide { spots: found, line_samples, margin, max_delay: @max_delay }.line_up()
+}
+
+// Fine detail is tried first, as it's more exact. Coarser detail shows through more noise.
+fn Search.by_slopes(self, channels: [List<Band>]) -> Measurement? {
   for coarseness in [1, 4] {
     grid = try @grid(coarseness)
     candidates = @channels.filter_map(channel => candidate(grid, channels, channel))

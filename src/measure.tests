@@ -156,6 +156,8 @@ type Arrangement = scattered | in_a_row | in_a_column
 
 // In a row, each bead also lines up with its neighbor, at the wrong delay.
 fn Specimen.arrange(edit self, arrangement: Arrangement, edit rng: random.Rng) {
+  // A frame of nothing but streaks from its top can't be told from interference (see NOTES.md).
+  @beads[0].peaks.truncate(12)
   first = copy @beads[0]
   spacing = between(edit rng, 3.0 * @width, 0.7 * F64(@line_samples / @beads.size))
   match arrangement {
