@@ -179,3 +179,11 @@ test "three or more bright beads are measured" (seed: u64, arrangement: Arrangem
   found = slide.measured(light, seed) else panic("not measured")
   expect slide.meshes_at(found.delay)
 }
+
+test "beads that mesh beyond the search aren't lined up with their neighbors" {
+  beads = [400.0, 500.0, 600.0].map(time => {
+    Bead { time, width: 10.0, top: 2, peaks: List.filled(30, 1.0) }
+  })
+
+  expect measured([scan_beads(beads, 1024, 34, 190.0)], slide_noise, 1, 1024) is none
+}
