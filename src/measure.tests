@@ -187,3 +187,14 @@ test "beads that mesh beyond the search aren't lined up with their neighbors" {
 
   expect measured([scan_beads(beads, 1024, 34, 190.0)], slide_noise, 1, 1024) is none
 }
+
+test "beads get no wrong delay, wherever the right one is" (seed: u64, arrangement: Arrangement) {
+  var rng = random.new(seed)
+  var slide = draw_slide(edit rng, 3 + Int(seed % 4))
+  slide.arrange(arrangement, edit rng)
+  slide.delay *= 2.5
+  var light = slide.light()
+  (ripple, period) = (between(edit rng, 0.0, 0.01), between(edit rng, 5.0, 100.0))
+  for i, edit level in light { level += ripple * (2.0 * math.pi * F64(i) / period).sin() }
+  if slide.measured(light, seed) is some(found) { expect slide.meshes_at(found.delay) }
+}
