@@ -28,6 +28,10 @@ const resolution = 1e-5
 // The top of a peak is the part with over this share of its height.
 const top_share = 0.97
 
+// To check a delay that the slopes show, spots that cover this many samples are plenty. Finding all
+// of those in a picture of cells would take several times as long as the rest of the work.
+const enough_to_check = 4096.0
+
 pub data Measurement {
   delay: Int,       // in whole samples
   fine_delay: F64,  // to a fraction of a sample, for the chart
@@ -46,23 +50,34 @@ pub fn usual_search(layout: Layout) -> Size { min(widest_search(layout), layout.
 
 // A channel whose slopes show a delay, which is only right to within a span.
 data Candidate { channel: Size, delay: Int, significance: F64 }
+data Reading { channel: Size, measurement: Measurement }
 
 // Returns the delay in the channel that shows it most clearly, or none if the frame is too blank.
 // Slopes suit a picture with much in it, and show a dim one through its noise. A few small beads
-// hardly move them, so beads are matched one by one.
+// hardly move them, so beads are matched one by one, and have the last word.
 pub fn Search.measure(self, frame: Frame) -> Measurement? {
   channels = bands.of_frame(frame, @layout.line_samples)
-  if @by_slopes(channels) is some(found) { return found }
-
+  var by_slopes = @by_slopes(channels)
+  enough = if by_slopes is none { F64.infinity() } else { enough_to_check }
   var matches = List<(Size, Match)>()
   for channel in @channels {
-    matched = @by_beads(frame, channel, F64.infinity()) else continue
+    matched = @by_beads(frame, channel, enough) else continue
     if @whole_delay(matched.delay) is not none and not matched.has_rival {
       matches.push((channel, matched))
+    } else if by_slopes?.channel == channel {
+      by_slopes = none  // The slopes lined up one bead with another.
     }
   }
 
-  (channel, best) = try matches.max_by(((_, matched)) => matched.crossings)
+  (channel, best) =
+    matches.max_by(((_, matched)) => matched.crossings) else return by_slopes?.measurement
+
+  // Where the two agree, the slopes are closer, since they use the whole frame.
+  if by_slopes?.measurement is some(found)
+      and (found.fine_delay - best.delay).abs() <= best.tolerance {
+    return found
+  }
+
   delay = try @whole_delay(best.delay)
   grid = try @grid(1)
   correlation = grid.close_up(channels[channel], delay, delay)[0]
@@ -79,12 +94,13 @@ fn Search.by_beads(self, frame: Frame, channel: Size, enough: F64) -> Match? {
 }
 
 // Fine detail is tried first, as it's more exact. Coarser detail shows through more noise.
-fn Search.by_slopes(self, channels: [List<Band>]) -> Measurement? {
+fn Search.by_slopes(self, channels: [List<Band>]) -> Reading? {
   for coarseness in [1, 4] {
     grid = try @grid(coarseness)
     candidates = @channels.filter_map(channel => candidate(grid, channels, channel))
     if candidates.max_by(found => found.significance) is some(best) {
-      return @refine(grid, channels[best.channel], best.delay)
+      measurement = try @refine(grid, channels[best.channel], best.delay)
+      return Reading { channel: best.channel, measurement }
     }
   }
 

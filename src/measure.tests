@@ -198,3 +198,10 @@ test "beads get no wrong delay, wherever the right one is" (seed: u64, arrangeme
   for i, edit level in light { level += ripple * (2.0 * math.pi * F64(i) / period).sin() }
   if slide.measured(light, seed) is some(found) { expect slide.meshes_at(found.delay) }
 }
+
+test "beads beyond the search in one channel don't spoil another" {
+  beads =
+    [80.0, 110.0, 170.0].map(time => Bead { time, width: 3.0, top: 4, peaks: [0.5, 1.0, 0.5] })
+  channels = [scan_beads(beads, size, rows, 50.0), scan(cells(2), size, rows, -12.0)]
+  expect measured(channels, slide_noise)?.delay == -12
+}
