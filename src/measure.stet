@@ -25,8 +25,9 @@ const min_lead = 3.0
 // Correlations that are closer than this may differ only by rounding.
 const resolution = 1e-5
 
-// The top of a peak is the part with over this share of its height.
+// The top of a peak has over this share of its height, and of its rise above the delays around it.
 const top_share = 0.97
+const top_share_of_rise = 0.75
 
 // To check a delay that the slopes show, spots that cover this many samples are plenty. Finding all
 // of those in a picture of cells would take several times as long as the rest of the work.
@@ -138,8 +139,9 @@ fn inner_peak(curve: [F64]) -> Size? {
 // The point halfway between a peak's two sides. A thin, slanted fibre gives a flat top, whose
 // highest point could be anywhere on it.
 fn middle_of_top(curve: [F64], peak: Size) -> F64? {
-  just_below = min(top_share * curve[peak], min(curve[peak - 1], curve[peak + 1]))
-  level = max(just_below, max(curve[0], curve[curve.size - 1]))
+  base = max(curve[0], curve[curve.size - 1])
+  top = max(top_share * curve[peak], base + top_share_of_rise * (curve[peak] - base))
+  level = max(base, min(top, min(curve[peak - 1], curve[peak + 1])))
   first = try curve.find_where(height => height > level)
   last = try curve.find_last_where(height => height > level)
   rise = F64(first) - (curve[first] - level) / (curve[first] - curve[first - 1])

@@ -205,3 +205,10 @@ test "beads beyond the search in one channel don't spoil another" {
   channels = [scan_beads(beads, size, rows, 50.0), scan(cells(2), size, rows, -12.0)]
   expect measured(channels, slide_noise)?.delay == -12
 }
+
+test "a flat top has a middle, and a glow's high, lopsided base doesn't pull a bead's peak aside" {
+  fibre = [0.2, 0.6, 0.91, 0.9, 0.9, 0.9, 0.9, 0.6, 0.2]
+  expect middle_of_top(fibre, 2)?.round() == 4.0
+  bead_on_glow = [0.96, 0.96, 0.98, 1.0, 0.98, 0.975, 0.974, 0.973, 0.972, 0.96]
+  expect middle_of_top(bead_on_glow, 3)?.round() == 3.0
+}
