@@ -108,7 +108,8 @@ fn Slide.crossing(self, above: Size, below: Size, light: F64) -> Crossing? {
   var votes = List<Vote>()
   for i in from..to {
     middle = @spots[i]
-    if middle.is_spike or middle.light < min_light or i == above or i == below { continue }
+    if middle.is_spike or middle.is_faint or middle.light < min_light { continue }
+    if i == above or i == below { continue }
 
     // A bead's middle comes between its two sides. Within the search, other spots vote too, so that
     // a train of pulses ties with itself.

@@ -212,3 +212,15 @@ test "a flat top has a middle, and a glow's high, lopsided base doesn't pull a b
   bead_on_glow = [0.96, 0.96, 0.98, 1.0, 0.98, 0.975, 0.974, 0.973, 0.972, 0.96]
   expect middle_of_top(bead_on_glow, 3)?.round() == 3.0
 }
+
+test "a train of pulses is too blank" {
+  period = 2048.0 / F64(each(20, 57, 116, 128))
+  for start in 0..30 {
+    pulses = List.filled_by(1024 * slide_rows, i => {
+      turns = (F64(i) + F64(start) / 1.7) / period
+      (-((turns - turns.round()) * period).powi(2) / 3.0).exp()
+    })
+
+    expect measured([pulses], slide_noise, u64(start), 1024) is none
+  }
+}

@@ -31,6 +31,7 @@ pub data Spot {
   width: F64,  // at half its height
   light: F64,  // its total above the background
   is_spike: Bool,
+  is_faint: Bool = false,  // its peak is under twice what it takes to be lit
 }
 
 // Returns the spots in the order that they were recorded. It stops after the row in which their
@@ -136,17 +137,24 @@ fn add_spots(row: Size, heights: [F32], threshold: F32, edit spots: List<Spot>) 
     while heights[end..].first_items(max_gap + 1).any(height => height > threshold) { end += 1 }
 
     // A faint spot has much of its light in the samples just beside the lit ones.
-    add_run(row, heights, max(start - 1, 0), min(end + 1, heights.size), edit spots)
+    add_run(row, heights, threshold, max(start - 1, 0), min(end + 1, heights.size), edit spots)
   }
 }
 
 // Parts a run of lit samples at its valleys. It's smoothed first, so that a hole isn't one.
-fn add_run(row: Size, heights: [F32], first: Size, end: Size, edit spots: List<Spot>) {
+fn add_run(
+  row: Size,
+  heights: [F32],
+  threshold: F32,
+  first: Size,
+  end: Size,
+  edit spots: List<Spot>,
+) {
   var start = first, peak: F32 = 0.0, valley: F32 = 0.0, valley_at = first
   for i in first + 1..end - 1 {
     height = max(heights[i - 1], 0.0) + 2.0 * max(heights[i], 0.0) + max(heights[i + 1], 0.0)
     if valley < valley_share * min(peak, height) {
-      spots.push(describe(row, heights[start..valley_at], start))
+      spots.push(describe(row, heights[start..valley_at], start, threshold))
       (start, peak) = (valley_at, 0.0)
     }
 
@@ -155,10 +163,10 @@ fn add_run(row: Size, heights: [F32], first: Size, end: Size, edit spots: List<S
     }
   }
 
-  spots.push(describe(row, heights[start..end], start))
+  spots.push(describe(row, heights[start..end], start, threshold))
 }
 
-fn describe(row: Size, heights: [F32], start: Size) -> Spot {
+fn describe(row: Size, heights: [F32], start: Size, threshold: F32) -> Spot {
   var light = 0.0, moment = 0.0, squares = 0.0, peak = 0
   for i, signed in heights {
     height = F64(max(signed, 0.0))
@@ -176,5 +184,6 @@ fn describe(row: Size, heights: [F32], start: Size) -> Spot {
     width: 0.664 * light * light / squares,
     light,
     is_spike: shoulder < spike_share * heights[peak],
+    is_faint: heights[peak] < 2.0 * threshold,
   }
 }
