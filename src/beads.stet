@@ -152,18 +152,20 @@ fn Slide.most_voted(self, crossings: [Crossing]) -> F64 {
   F64(best - @line_samples)
 }
 
-// The median of the votes near `rough`, and their mean distance from it. Brighter ones weigh more.
+// The mean of the middle half of the votes near `rough`, which evens out shot noise and ignores a
+// spoiled spot, and the votes' mean distance from it. Brighter ones weigh more.
 fn consensus(crossings: [Crossing], rough: F64) -> (F64, F64) {
   var votes = crossings.map(crossing => (crossing.nearest(rough).delay, crossing.light.sqrt()))
   votes.sort_by(((delay, _)) => delay)
   total = votes.sum(((_, weight)) => weight)
-  var median = rough, seen = 0.0
+  var mean = 0.0, seen = 0.0
   for (delay, weight) in votes {
-    if seen < total / 2.0 { median = delay }
-    seen += weight
+    before = seen
+    seen += weight / total
+    mean += 2.0 * (seen.clamp(0.25, 0.75) - before.clamp(0.25, 0.75)) * delay
   }
 
-  (median, votes.sum(((delay, weight)) => weight * (delay - median).abs()) / total)
+  (mean, votes.sum(((delay, weight)) => weight * (delay - mean).abs()) / total)
 }
 
 // Whether every backer has another vote, at the same distance from the one for `delay`.

@@ -20,9 +20,16 @@ const max_gap = 2
 // Two spots that touch are parted where the light falls to this share of the fainter one's peak.
 const valley_share = 0.35
 
+// Shot noise makes valleys too. Pieces are one spot if their centers are closer than this share of
+// the sum of their widths.
+const min_distance = 0.85
+
 // A peak is a spike if both of its neighbors have under this share of its height. A bead that's two
 // samples wide has a neighbor with at least half.
 const spike_share = 0.2
+
+// A bell curve's width at half its height, in standard deviations.
+const width_in_deviations = 2.355
 
 // Times and widths are in samples.
 pub data Spot {
@@ -131,30 +138,56 @@ simd fn next_lit(heights: [F32], from: Size, threshold: F32) -> Int? {
 }
 
 fn add_spots(row: Size, heights: [F32], threshold: F32, edit spots: List<Spot>) {
-  var end = 0
+  for (start, end) in pieces(heights, threshold) {
+    spot = describe(row, heights[start..end], start, threshold)
+    if edit spots.last() is some(last)
+        and last.row == row
+        and spot.time - last.time < min_distance * (spot.width + last.width) {
+      last = joined(last, spot)
+    } else {
+      spots.push(spot)
+    }
+  }
+}
+
+fn joined(a: Spot, b: Spot) -> Spot {
+  light = a.light + b.light
+  time = (a.light * a.time + b.light * b.time) / light
+  spread = [a, b].sum(part => {
+    part.light * (part.width.powi(2) + (width_in_deviations * (part.time - time)).powi(2))
+  })
+
+  Spot {
+    row: a.row,
+    time,
+    width: (spread / light).sqrt(),
+    light,
+    is_spike: a.is_spike and b.is_spike,
+    is_faint: a.is_faint and b.is_faint,
+  }
+}
+
+// Where each piece of the lit samples starts and ends.
+fn pieces(heights: [F32], threshold: F32) -> List<(Size, Size)> {
+  var found = List<(Size, Size)>(), end = 0
   while next_lit(heights, end, threshold) is some(start) {
     end = start + 1
     while heights[end..].first_items(max_gap + 1).any(height => height > threshold) { end += 1 }
 
     // A faint spot has much of its light in the samples just beside the lit ones.
-    add_run(row, heights, threshold, max(start - 1, 0), min(end + 1, heights.size), edit spots)
+    part_at_valleys(heights, max(start - 1, 0), min(end + 1, heights.size), edit found)
   }
+
+  found
 }
 
-// Parts a run of lit samples at its valleys. It's smoothed first, so that a hole isn't one.
-fn add_run(
-  row: Size,
-  heights: [F32],
-  threshold: F32,
-  first: Size,
-  end: Size,
-  edit spots: List<Spot>,
-) {
+// The heights are smoothed, so that a single hole isn't a valley.
+fn part_at_valleys(heights: [F32], first: Size, end: Size, edit found: List<(Size, Size)>) {
   var start = first, peak: F32 = 0.0, valley: F32 = 0.0, valley_at = first
   for i in first + 1..end - 1 {
     height = max(heights[i - 1], 0.0) + 2.0 * max(heights[i], 0.0) + max(heights[i + 1], 0.0)
     if valley < valley_share * min(peak, height) {
-      spots.push(describe(row, heights[start..valley_at], start, threshold))
+      found.push((start, valley_at))
       (start, peak) = (valley_at, 0.0)
     }
 
@@ -163,25 +196,26 @@ fn add_run(
     }
   }
 
-  spots.push(describe(row, heights[start..end], start, threshold))
+  found.push((start, end))
 }
 
 fn describe(row: Size, heights: [F32], start: Size, threshold: F32) -> Spot {
-  var light = 0.0, moment = 0.0, squares = 0.0, peak = 0
+  var light = 0.0, moment = 0.0, second_moment = 0.0, peak = 0
   for i, signed in heights {
     height = F64(max(signed, 0.0))
     light += height
-    moment += height * (F64(i) + 0.5)
-    squares += height * height
+    moment += height * F64(i)
+    second_moment += height * F64(i) * F64(i)
     if signed > heights[peak] { peak = i }
   }
 
+  center = moment / light
   shoulder = max(heights.get(peak - 1) else 0.0, heights.get(peak + 1) else 0.0)
   Spot {
     row,
-    time: F64(start) + moment / light,
-    // The width of a bell curve that has the same sum, and the same sum of squares.
-    width: 0.664 * light * light / squares,
+    time: F64(start) + center + 0.5,
+    // Even a single sample has a variance of a twelfth.
+    width: width_in_deviations * max(second_moment / light - center * center, 1.0 / 12.0).sqrt(),
     light,
     is_spike: shoulder < spike_share * heights[peak],
     is_faint: heights[peak] < 2.0 * threshold,

@@ -78,3 +78,10 @@ test "whatever the samples, each spot has light and they're in order" (seed: u64
   expect found.all(spot => spot.light > 0.0 and 0.0 < spot.time < F64(size))
   expect found.is_sorted_by(spot => (spot.row, spot.time))
 }
+
+test "a grainy bead with a deep valley is one spot" {
+  photons = [2, 1, 1, 3, 0, 2, 7, 2, 0, 3, 6, 4, 1, 7, 5, 1, 4, 3, 3, 1, 1, 0, 2]
+  var light = List.filled(size, 0.0)
+  for i, count in photons { light[200 + i] = F64(count) / 10.0 }
+  expect spots_of(light).map(spot => spot.light) == [5900.0]
+}
