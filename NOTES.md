@@ -34,6 +34,10 @@
 - A delay can't exceed twice the shorter turnaround, and a search can't exceed a quarter of a line.
 - A frame counts as too blank if it has under three lines, if several delays fit it equally well,
   or if its delay is beyond the search.
+- Where a frame's beads and the rest of its picture disagree about the delay, the beads decide. A bead
+  has to be brighter than its background, and under about an eighth of a line across.
+- The correlation in delays.csv is that of the whole frame, so it may be low for a few beads on a
+  noisy background, even though they were measured well.
 - A last frame that's cut short is left out, with a warning, and the run still succeeds.
 - The stream has to be a file and not a pipe, since blank frames are read twice.
 - A sweep file may have blank lines, and comments that start with `#`.

@@ -224,3 +224,10 @@ test "a train of pulses is too blank" {
     expect measured([pulses], slide_noise, u64(start), 1024) is none
   }
 }
+
+test "one bead that lights five lines is enough, and so are two that light four" {
+  five = [Bead { time: 300.0, width: 2.0, top: 3, peaks: [0.1, 0.3, 0.5, 0.3, 0.1] }].list()
+  fours = [300.0, 650.0].map(time => Bead { time, width: 2.0, top: 3, peaks: [0.1, 0.5, 0.5, 0.1] })
+  light = scan_beads(each(five, fours), 1024, slide_rows, 21.0)
+  expect measured([light], slide_noise, 1, 1024)?.delay == 21
+}
