@@ -3,6 +3,7 @@ import random
 import server/scenarios {
   CommandResult, main_host, read_file, read_file_bytes, run_command, start_command, write_file,
 }
+import ./grainy
 import ./microscope { Scene }
 import ./plain
 import ./slides
@@ -261,5 +262,31 @@ test "beads that mesh beyond the search, and stray photons, are too blank" with 
     expect_refusal("{command} --max-delay 10", 3, "no frame shows a clear delay")
     write_file("in", slides.recording(slides.stray_photons, 1024, 16))
     expect_refusal(command, 3, "no frame shows a clear delay")
+  })
+}
+
+test "grainy cells, fibres and beads get the delay at which their lines mesh" with scenarios {
+  (file, settings, delay) = each(
+    (grainy.cells_at_17, "--line-samples 4096 --lines 16", 17),
+    (grainy.cells_at_minus_23, "--line-samples 4096 --lines 16", -23),
+    (grainy.cells_at_40, "--line-samples 4096 --lines 24", 40),
+    (grainy.fibres_at_minus_12, "--line-samples 4096 --lines 24", -12),
+    (grainy.beads_at_minus_35, "--line-samples 2048 --lines 16", -35),
+  )
+
+  with_tool(() => {
+    write_file("in", grainy.recording(file))
+    expect run_command("in out {settings} --width 256")
+      == CommandResult { stdout: "Straightened 1 frame, with a delay of {delay}.\n" }
+  })
+}
+
+test "a grainy second channel leaves the delay that the bright one shows" with scenarios {
+  settings = "--line-samples 2048 --lines 24 --width 256 --channels 2"
+  choice = each("", " --measure-channel 1")
+  with_tool(() => {
+    write_file("in", grainy.recording(grainy.bright_and_grainy_at_31))
+    expect run_command("in out {settings}{choice}")
+      == CommandResult { stdout: "Straightened 1 frame, with a delay of 31.\n" }
   })
 }

@@ -1,0 +1,24 @@
+// Recordings of grainy specimens that a facility sent in, for tests. Each file has a byte for every
+// sample, which is its height in steps of 256.
+import gzip
+import random
+
+// Each is one frame, of lines that are 4,096 samples long.
+pub const cells_at_17: [u8] = embed "recordings/cells-at-17.gz"
+pub const cells_at_minus_23: [u8] = embed "recordings/cells-at-minus-23.gz"
+pub const cells_at_40: [u8] = embed "recordings/cells-at-40.gz"
+pub const fibres_at_minus_12: [u8] = embed "recordings/fibres-at-minus-12.gz"
+
+// These have lines of 2,048 samples. The first has two channels.
+pub const bright_and_grainy_at_31: [u8] = embed "recordings/bright-and-grainy-at-31.gz"
+pub const beads_at_minus_35: [u8] = embed "recordings/beads-at-minus-35.gz"
+
+// Every sample has 26 levels of noise, above 9,025.
+pub fn recording(file: [u8]) -> List<u8> {
+  var rng = random.new(1), bytes = List<u8>()
+  for height in gzip.decompress(file) {
+    bytes.put_le16(u16(9025 + rng.below(26) + 256 * Int(height)))
+  }
+
+  bytes
+}
