@@ -1,6 +1,6 @@
 import math
 import random
-import ./microscope { Bead, Scene, digitize, scan, scan_beads, spots }
+import ./microscope { Bead, Scene, count_photons, digitize, scan, scan_beads, spots }
 import ./samples { Format }
 import ./timing { Line }
 
@@ -230,4 +230,71 @@ test "one bead that lights five lines is enough, and so are two that light four"
   fours = [300.0, 650.0].map(time => Bead { time, width: 2.0, top: 3, peaks: [0.1, 0.5, 0.5, 0.1] })
   light = scan_beads(each(five, fours), 1024, slide_rows, 21.0)
   expect measured([light], slide_noise, 1, 1024)?.delay == 21
+}
+
+// Frames with shot noise are as short as a facility records, since that leaves the least to go on.
+const grainy_size = 2048
+const grainy_noise = 3.0
+
+type Tissue = discs | rings | fibres
+
+fn draw_tissue(edit rng: random.Rng, tissue: Tissue, count: Size) -> Scene {
+  things = List.filled_by(count, _ => {
+    x = between(edit rng, 0.15, 0.85)
+    match tissue {
+      :discs => (x, between(edit rng, 0.0, 16.0), between(edit rng, 0.03, 0.1))
+      :rings => (x, between(edit rng, 0.0, 16.0), between(edit rng, 0.012, 0.024))
+      :fibres => (x, between(edit rng, -0.8, 0.8), between(edit rng, 0.0015, 0.003))
+    }
+  })
+
+  match tissue {
+    :discs => :discs(things)
+    :rings => :rings(things)
+    :fibres => :fibres(things)
+  }
+}
+
+// The search ends at 256. Close to that, a broad peak can't be told from one that's beyond it.
+fn draw_delay(edit rng: random.Rng) -> F64 { between(edit rng, -220.0, 220.0) }
+
+// The scene is on a faint background.
+fn grainy(edit rng: random.Rng, scene: Scene, delay: F64, photons: F64) -> List<F64> {
+  light = scan(scene, grainy_size, slide_rows, delay).map(level => level + 0.02)
+  count_photons(light, photons, edit rng)
+}
+
+fn error_in(channels: [List<F64>], delay: F64, seed: u64) -> F64? {
+  found = try measured(channels, grainy_noise, seed, grainy_size)
+  (found.fine_delay - delay).abs()
+}
+
+fn error_in_crowded(seed: u64, tissue: Tissue) -> F64? {
+  var rng = random.new(seed)
+  delay = draw_delay(edit rng)
+  scene = draw_tissue(edit rng, tissue, if tissue is :rings { 16 } else { 8 })
+  light = grainy(edit rng, scene, delay, 3.0 + 40.0 * rng.float().powi(6))
+  error_in([light], delay, seed)
+}
+
+// It's the odd frame that goes wrong, so each draw is of several.
+fn several(seed: u64) -> List<u64> { List.filled_by(8, i => seed *% 8 +% u64(i)) }
+
+test "cells and fibres are measured closely, grainy or not" (seed: u64, tissue: Tissue) {
+  for frame in several(seed) {
+    expect (error_in_crowded(frame, tissue) else panic("not measured")) < 4.0
+  }
+}
+
+test "a grainy channel doesn't spoil a clear one, of cells or beads" (seed: u64, tissue: Tissue) {
+  var rng = random.new(seed)
+  var slide = draw_slide(edit rng, 4)
+  while slide.line_samples != grainy_size { slide = draw_slide(edit rng, 4) }
+  slide.arrange(:scattered, edit rng)
+  cells = draw_tissue(edit rng, :rings, 16)
+  clear = if rng.chance(0.5) { slide.light() } else { grainy(edit rng, cells, slide.delay, 20.0) }
+  other = draw_tissue(edit rng, tissue, rng.between(2, 6))
+  var channels = [clear, grainy(edit rng, other, slide.delay, between(edit rng, 0.5, 3.0))].list()
+  rng.shuffle(edit channels)
+  expect (error_in(channels, slide.delay, seed) else panic("not measured")) < 0.75
 }

@@ -6,6 +6,9 @@ import random
 pub type Scene =
   | dark
   | spots(List<(F64, F64, F64)>)  // each one's x, row and radius in x
+  | discs(List<(F64, F64, F64)>)  // the same, for cells with sharp edges
+  | rings(List<(F64, F64, F64)>)  // and for cells of which only the walls are bright
+  | fibres(List<(F64, F64, F64)>)  // each one's x in the top row, slant and half width
   | slanted_edges
   | level_stripes
   | grating(F64)  // its period
@@ -15,7 +18,9 @@ pub fn spots(seed: u64, count: Size, rows: Size, radius: F64) -> Scene {
   :spots(List.filled_by(count, _ => (0.15 + 0.7 * rng.float(), F64(rows) * rng.float(), radius)))
 }
 
-// From 0 to about 1. A row is a hundredth of the travel high.
+const tissue_row = 1.0 / 256.0
+
+// From 0 to about 1. A row is a hundredth of the travel high, or `tissue_row` for cells and fibres.
 fn Scene.brightness(self, x: F64, row: Int) -> F64 {
   match self {
     :dark => 0.0
@@ -28,10 +33,21 @@ fn Scene.brightness(self, x: F64, row: Int) -> F64 {
 
       light
     }
+    :discs(cells) => cells.sum(cell => bell(30.0 * max(radii_from(cell, x, row) - 1.0, 0.0)))
+    :rings(cells) => cells.sum(cell => bell(4.0 * (radii_from(cell, x, row) - 1.0)))
+    :fibres(fibres) =>
+      fibres.sum(((top_x, slant, width)) => bell((x - top_x - slant * F64(row) * tissue_row) / width))
     :slanted_edges => (1.0 + (60.0 * (0.04 - (x - 0.3 - 0.012 * F64(row)).abs())).tanh()) / 2.0
     :level_stripes => F64(row / 3 % 2)
     :grating(period) => (1.0 + (2.0 * pi * x / period).sin()) / 2.0
   }
+}
+
+fn bell(distance: F64) -> F64 { if distance.abs() < 3.0 { (-distance * distance).exp() } else { 0.0 } }
+
+fn radii_from(cell: (F64, F64, F64), x: F64, row: Int) -> F64 {
+  (across, down) = (x - cell.0, (F64(row) - cell.1) * tissue_row)
+  (across * across + down * down).sqrt() / cell.2
 }
 
 // One channel of a frame that starts rightward. The signal lags the mirror by half of `delay`.
@@ -65,6 +81,17 @@ pub fn scan_beads(beads: [Bead], line_samples: Size, rows: Size, delay: F64) -> 
   }
 
   light
+}
+
+// Adds shot noise, with this many photons a sample at full brightness. Each photon gives about a
+// tenth of full brightness.
+pub fn count_photons(light: [F64], photons: F64, edit rng: random.Rng) -> List<F64> {
+  light.map(level => {
+    var count = 0.0, odds = rng.float()
+    limit = (-photons * level).exp()
+    while odds > limit { (count, odds) = (count + 1.0, odds * rng.float()) }
+    if count == 0.0 { 0.0 } else { max(count + 0.35 * count.sqrt() * rng.normal(), 0.0) / 10.0 }
+  })
 }
 
 // Interleaves the channels. Full brightness is 1,000 above a background of 10,000.
