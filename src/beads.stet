@@ -16,6 +16,13 @@ const min_share_of_crossings = 0.8
 const min_share_of_spots = 0.66
 const nearly_as_bright = 1.0 / 3.0
 
+// The grain of cells and fibres still passes those tests now and then. So a match is only certain
+// if its spots are smooth, their votes are this close, and it meshes this share of the light. Spots
+// that are far fainter than its own don't count, since they may be stray photons.
+const max_certain_spread = 1.25
+const min_certain_share = 0.9
+const far_fainter = 0.1
+
 // A streak is steady through this many rows from the top of a frame. It may be interference, so it
 // can back a delay that a bead votes for, but has no say of its own.
 const streak_rows = 14
@@ -24,7 +31,9 @@ pub data Match {
   delay: F64,
   tolerance: F64,  // the beads can't tell it from a delay that's this close
   crossings: Size,
-  has_rival: Bool,  // another delay fits as well
+  has_rival: Bool,    // another delay fits as well
+  meshed_share: F64,  // of the light in all but the faintest spots
+  is_certain: Bool,
 }
 
 // One channel's spots, in the order that they were recorded. Those within `margin` of a line's ends
@@ -38,7 +47,7 @@ data Crossing {
   votes: List<Vote>,
 }
 
-data Vote { delay: F64, light: F64 }
+data Vote { delay: F64, light: F64, is_grainy: Bool }
 
 // Returns the delay that the beads agree on, even if it's beyond the search, or none if there are
 // too few. The brightest crossings vote first, since the faintest may be noise.
@@ -66,11 +75,9 @@ fn Slide.elect(self, crossings: [Crossing], voters: Size) -> Match? {
   (delay, spread) = consensus(agreeing, rough)
 
   // A bead's outer lines may be as faint as the noise, so spots are compared with its middle one.
-  var spot_floor = F64.infinity()
-  for backer in backers {
-    spot_floor = min(spot_floor, nearly_as_bright * backer.nearest(rough).light)
-  }
-
+  middles = backers.map(backer => backer.nearest(rough))
+  faintest = middles.min_by(middle => middle.light) else panic("there are backers")
+  spot_floor = nearly_as_bright * faintest.light
   floor = min(spot_floor, backers[backers.size - 1].light)
   explained = agreeing.count(crossing => crossing.light >= floor)
   bright = crossings.count(crossing => crossing.light >= floor)
@@ -79,7 +86,17 @@ fn Slide.elect(self, crossings: [Crossing], voters: Size) -> Match? {
 
   // This is well inside a quarter of a bead's width, unless the votes themselves aren't.
   tolerance = max(1.5 * spread, backers[0].width / 8.0)
-  Match { delay, tolerance, crossings: agreeing.size, has_rival: has_rival(backers, delay) }
+  meshed_share = @meshed_share(delay, far_fainter * faintest.light)
+  is_smooth = 2 * middles.count(middle => middle.is_grainy) < middles.size
+  is_certain = is_smooth and spread <= max_certain_spread and meshed_share > min_certain_share
+  Match {
+    delay,
+    tolerance,
+    crossings: agreeing.size,
+    has_rival: has_rival(backers, delay),
+    meshed_share,
+    is_certain,
+  }
 }
 
 // The one with the most light comes first.
@@ -115,7 +132,7 @@ fn Slide.crossing(self, above: Size, below: Size, light: F64) -> Crossing? {
     // a train of pulses ties with itself.
     delay = @position(middle.row - upper.row - 1, middle.time) - mirrored
     if above < i < below or delay.abs() <= F64(@max_delay) {
-      votes.push(Vote { delay, light: middle.light })
+      votes.push(Vote { delay, light: middle.light, is_grainy: middle.is_grainy })
     }
   }
 
@@ -176,21 +193,32 @@ fn has_rival(backers: [Crossing], delay: F64) -> Bool {
   })
 }
 
-// Whether most spots with this much light touch one in the line above or below.
+// Whether most spots with this much light mesh.
 fn Slide.meshes(self, delay: F64, min_light: F64) -> Bool {
-  bright = @spots.filter(spot => {
+  bright = @bright_spots(min_light)
+  F64(bright.count(spot => @is_meshed(spot, delay))) >= min_share_of_spots * F64(bright.size)
+}
+
+fn Slide.meshed_share(self, delay: F64, min_light: F64) -> F64 {
+  bright = @bright_spots(min_light)
+  if bright.is_empty() { return 0.0 }
+  meshed = bright.filter(spot => @is_meshed(spot, delay))
+  meshed.sum(spot => spot.light) / bright.sum(spot => spot.light)
+}
+
+fn Slide.bright_spots(self, min_light: F64) -> List<Spot> {
+  @spots.filter(spot => {
     spot.light >= min_light and not spot.is_spike and @is_in_picture(spot) and not @is_streak(spot)
   })
+}
 
-  meshed = bright.count(spot => {
-    mirrored = F64(@line_samples) - spot.time + delay
-    [spot.row - 1, spot.row + 1].any(row => {
-      (from, to) = @near(row, mirrored, leeway(spot.width))
-      from < to
-    })
+// Whether a spot touches one in the line above or below.
+fn Slide.is_meshed(self, spot: Spot, delay: F64) -> Bool {
+  mirrored = F64(@line_samples) - spot.time + delay
+  [spot.row - 1, spot.row + 1].any(row => {
+    (from, to) = @near(row, mirrored, leeway(spot.width))
+    from < to
   })
-
-  F64(meshed) >= min_share_of_spots * F64(bright.size)
 }
 
 fn Slide.is_in_picture(self, spot: Spot) -> Bool {

@@ -22,8 +22,15 @@ fn three_beads(delay: F64) -> List<Spot> {
 
 test "three beads give their delay, even beyond the search, and two don't" {
   delay = each(-200.0, 0.0, 12.5, 200.0)
-  expect matched(three_beads(delay))
-    == Match { delay, tolerance: 0.375, crossings: 3, has_rival: false }
+  expect matched(three_beads(delay)) == Match {
+    delay,
+    tolerance: 0.375,
+    crossings: 3,
+    has_rival: false,
+    meshed_share: 1.0,
+    is_certain: true,
+  }
+
   expect matched(three_beads(delay)[..6]) is none
 }
 
@@ -70,4 +77,20 @@ test "a bead that's as tall as a glitch counts beside two small ones" {
 test "a row of beads near a turn isn't tied with its own mirror image" {
   found = matched([150.0, 170.0, 190.0, 210.0].flat_map(time => bead(8, time, -120.0)))
   expect (found?.delay, found?.has_rival) == (some(-120.0), some(false))
+}
+
+test "grainy spots aren't certain, and nor are wide ones whose votes differ" {
+  expect matched(three_beads(7.0).map(spot => Spot { ..spot, is_grainy: true }))?.is_certain
+    == false
+  uneven = bead(0, 300.0, 4.0) + bead(3, 700.0, 7.0) + bead(4, 450.0, 10.0)
+  expect matched(uneven.map(spot => Spot { ..spot, width: 30.0 }))?.is_certain == false
+}
+
+test "a match isn't certain if it leaves much light unmeshed, unless that's far fainter" {
+  (light, is_certain) = each((20.0, false), (9.0, true))
+  others = List.filled_by(10, i => {
+    Spot { row: 8 + i, time: F64(100 + 31 * i), width: 3.0, light, is_spike: false }
+  })
+
+  expect matched(three_beads(7.0) + others)?.is_certain == is_certain
 }

@@ -5,9 +5,9 @@ import random
 // x runs from 0 to 1 across the beam's whole travel.
 pub type Scene =
   | dark
-  | spots(List<(F64, F64, F64)>)  // each one's x, row and radius in x
-  | discs(List<(F64, F64, F64)>)  // the same, for cells with sharp edges
-  | rings(List<(F64, F64, F64)>)  // and for cells of which only the walls are bright
+  | spots(List<(F64, F64, F64)>)   // each one's x, row and radius in x
+  | discs(List<(F64, F64, F64)>)   // the same, for cells with sharp edges
+  | rings(List<(F64, F64, F64)>)   // and for cells of which only the walls are bright
   | fibres(List<(F64, F64, F64)>)  // each one's x in the top row, slant and half width
   | slanted_edges
   | level_stripes
@@ -35,15 +35,18 @@ fn Scene.brightness(self, x: F64, row: Int) -> F64 {
     }
     :discs(cells) => cells.sum(cell => bell(30.0 * max(radii_from(cell, x, row) - 1.0, 0.0)))
     :rings(cells) => cells.sum(cell => bell(4.0 * (radii_from(cell, x, row) - 1.0)))
-    :fibres(fibres) =>
-      fibres.sum(((top_x, slant, width)) => bell((x - top_x - slant * F64(row) * tissue_row) / width))
+    :fibres(fibres) => fibres.sum(
+      ((top_x, slant, width)) => bell((x - top_x - slant * F64(row) * tissue_row) / width)
+    )
     :slanted_edges => (1.0 + (60.0 * (0.04 - (x - 0.3 - 0.012 * F64(row)).abs())).tanh()) / 2.0
     :level_stripes => F64(row / 3 % 2)
     :grating(period) => (1.0 + (2.0 * pi * x / period).sin()) / 2.0
   }
 }
 
-fn bell(distance: F64) -> F64 { if distance.abs() < 3.0 { (-distance * distance).exp() } else { 0.0 } }
+fn bell(distance: F64) -> F64 {
+  if distance.abs() < 3.0 { (-distance * distance).exp() } else { 0.0 }
+}
 
 fn radii_from(cell: (F64, F64, F64), x: F64, row: Int) -> F64 {
   (across, down) = (x - cell.0, (F64(row) - cell.1) * tissue_row)

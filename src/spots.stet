@@ -28,6 +28,10 @@ const min_distance = 0.85
 // samples wide has a neighbor with at least half.
 const spike_share = 0.2
 
+// A smooth spot rises once and falls once. It's grainy if its other rises add up to more than this
+// share of its light.
+const grain_share = 0.025
+
 // A bell curve's width at half its height, in standard deviations.
 const width_in_deviations = 2.355
 
@@ -39,6 +43,7 @@ pub data Spot {
   light: F64,  // its total above the background
   is_spike: Bool,
   is_faint: Bool = false,  // its peak is under twice what it takes to be lit
+  is_grainy: Bool = false,
 }
 
 // Returns the spots in the order that they were recorded. It stops after the row in which their
@@ -164,6 +169,7 @@ fn joined(a: Spot, b: Spot) -> Spot {
     light,
     is_spike: a.is_spike and b.is_spike,
     is_faint: a.is_faint and b.is_faint,
+    is_grainy: true,
   }
 }
 
@@ -200,12 +206,14 @@ fn part_at_valleys(heights: [F32], first: Size, end: Size, edit found: List<(Siz
 }
 
 fn describe(row: Size, heights: [F32], start: Size, threshold: F32) -> Spot {
-  var light = 0.0, moment = 0.0, second_moment = 0.0, peak = 0
+  var light = 0.0, moment = 0.0, second_moment = 0.0, peak = 0, climb = 0.0, before = 0.0
   for i, signed in heights {
     height = F64(max(signed, 0.0))
     light += height
     moment += height * F64(i)
     second_moment += height * F64(i) * F64(i)
+    climb += max(height - before, 0.0)
+    before = height
     if signed > heights[peak] { peak = i }
   }
 
@@ -219,5 +227,6 @@ fn describe(row: Size, heights: [F32], start: Size, threshold: F32) -> Spot {
     light,
     is_spike: shoulder < spike_share * heights[peak],
     is_faint: heights[peak] < 2.0 * threshold,
+    is_grainy: climb - F64(heights[peak]) > grain_share * light,
   }
 }

@@ -85,3 +85,10 @@ test "a grainy bead with a deep valley is one spot" {
   for i, count in photons { light[200 + i] = F64(count) / 10.0 }
   expect spots_of(light).map(spot => spot.light) == [5900.0]
 }
+
+test "a spot is grainy if it rises a second time" {
+  (photons, is_grainy) = each(([1, 4, 9, 7, 6, 3, 1], false), ([1, 4, 9, 5, 8, 3, 1], true))
+  var light = List.filled(size, 0.0)
+  for i, count in photons { light[200 + i] = F64(count) / 10.0 }
+  expect spots_of(light).map(spot => spot.is_grainy) == [is_grainy]
+}
