@@ -1,11 +1,7 @@
 # Notes
 
 ## Open questions about the spec
-- **How faint may a bead's outer lines be?** A bright bead lights three lines. A line is taken to be
-  lit if it has a fifth of the bead's peak, which is ten times the noise. Fainter ones mostly count too.
-- **Is a thin streak from the top of a frame a bead?** If it's steady for 13 lines, it can't be told
-  from a glitch in every line, and rule 5 comes first. So a frame with nothing else in it is measured
-  as fibres are, and may borrow.
+None.
 
 ## Rules that must always hold
 1. Every sample that's kept lands in exactly one pixel. None is lost or counted twice, whatever
@@ -13,7 +9,7 @@
 2. My pixel totals are exactly those that a plain, sample-by-sample version gets.
 3. Nothing from one detector channel ever shows up in another channel's picture.
 4. When a frame's delay is reported as measured, it's the delay that makes its lines mesh, however
-   small or sparse the things in it are.
+   small or sparse the things in it are, and however grainy the picture is.
 5. A frame that's too blank to measure takes the delay of the nearest reliable frame, and I'm told.
 6. My recording and my earlier results are never overwritten, and a failed run leaves nothing that
    looks like a finished picture.
@@ -34,8 +30,13 @@
 - A delay can't exceed twice the shorter turnaround, and a search can't exceed a quarter of a line.
 - A frame counts as too blank if it has under three lines, if several delays fit it equally well,
   or if its delay is beyond the search.
-- Where a frame's beads and the rest of its picture disagree about the delay, the beads decide. A bead
-  has to be brighter than its background, and under about an eighth of a line across.
+- Where a channel's beads and the rest of its picture disagree about the delay, the beads decide only
+  if they're smooth and account for nearly all that stands out. Otherwise they may be grain.
+- Grainy beads still decide over a channel that's less clear than theirs.
+- A bead has to be brighter than its background, and under about an eighth of a line across. It lights
+  a line if that has a fifth of its peak.
+- A frame of nothing but streaks that are steady for 13 lines from its top can't be told from
+  interference, so it's measured as fibres are, and may borrow.
 - The correlation in delays.csv is that of the whole frame, so it may be low for a few beads on a
   noisy background, even though they were measured well.
 - A last frame that's cut short is left out, with a warning, and the run still succeeds.

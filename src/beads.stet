@@ -29,8 +29,8 @@ const streak_rows = 14
 
 pub data Match {
   delay: F64,
-  tolerance: F64,  // the beads can't tell it from a delay that's this close
-  crossings: Size,
+  tolerance: F64,     // the beads can't tell it from a delay that's this close
+  error: F64,         // roughly how far off the delay may be
   has_rival: Bool,    // another delay fits as well
   meshed_share: F64,  // of the light in all but the faintest spots
   is_certain: Bool,
@@ -89,10 +89,13 @@ fn Slide.elect(self, crossings: [Crossing], voters: Size) -> Match? {
   meshed_share = @meshed_share(delay, far_fainter * faintest.light)
   is_smooth = 2 * middles.count(middle => middle.is_grainy) < middles.size
   is_certain = is_smooth and spread <= max_certain_spread and meshed_share > min_certain_share
+
+  // A few grainy spots may agree closely by luck.
+  scatter = if is_certain { 1.5 * spread } else { tolerance }
   Match {
     delay,
     tolerance,
-    crossings: agreeing.size,
+    error: 1.5 * scatter / F64(agreeing.size).sqrt(),
     has_rival: has_rival(backers, delay),
     meshed_share,
     is_certain,

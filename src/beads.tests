@@ -25,7 +25,7 @@ test "three beads give their delay, even beyond the search, and two don't" {
   expect matched(three_beads(delay)) == Match {
     delay,
     tolerance: 0.375,
-    crossings: 3,
+    error: 0.0,
     has_rival: false,
     meshed_share: 1.0,
     is_certain: true,

@@ -51,38 +51,55 @@ pub fn usual_search(layout: Layout) -> Size { min(widest_search(layout), layout.
 
 // A channel whose slopes show a delay, which is only right to within a span.
 data Candidate { channel: Size, delay: Int, significance: F64 }
-data Reading { channel: Size, measurement: Measurement }
+
+// One channel's delay. Its error is roughly how far off it may be, and only serves to rank it.
+data Reading { channel: Size, measurement: Measurement, error: F64 }
 
 // Returns the delay in the channel that shows it most clearly, or none if the frame is too blank.
 // Slopes suit a picture with much in it, and show a dim one through its noise. A few small beads
-// hardly move them, so beads are matched one by one, and have the last word.
+// hardly move them, so beads are matched one by one. But grain can pass for beads, so a match
+// has to earn its say.
 pub fn Search.measure(self, frame: Frame) -> Measurement? {
   channels = bands.of_frame(frame, @layout.line_samples)
   var by_slopes = @by_slopes(channels)
   enough = if by_slopes is none { F64.infinity() } else { enough_to_check }
-  var matches = List<(Size, Match)>()
+  var by_beads = List<(Reading, Match)>()
   for channel in @channels {
     matched = @by_beads(frame, channel, enough) else continue
-    if @whole_delay(matched.delay) is not none and not matched.has_rival {
-      matches.push((channel, matched))
+    if @reading_of(matched, channels, channel) is some(reading) {
+      by_beads.push((reading, matched))
     } else if by_slopes?.channel == channel {
       by_slopes = none  // The slopes lined up one bead with another.
     }
   }
 
-  (channel, best) =
-    matches.max_by(((_, matched)) => matched.crossings) else return by_slopes?.measurement
-
-  // Where the two agree, the slopes are closer, since they use the whole frame.
-  if by_slopes?.measurement is some(found)
-      and (found.fine_delay - best.delay).abs() <= best.tolerance {
-    return found
+  if by_slopes is some(slopes) {
+    by_beads.retain(((reading, matched)) => overrules(reading, matched, slopes))
   }
 
-  delay = try @whole_delay(best.delay)
+  (best, _) = by_beads.min_by(((reading, _)) => reading.error) else return by_slopes?.measurement
+  best.measurement
+}
+
+// The slopes are usually closer, since they use the whole frame. But a ripple, a glow or the next
+// bead can mislead them, and they may be from a grainier channel.
+fn overrules(by_beads: Reading, matched: Match, by_slopes: Reading) -> Bool {
+  disagrees = (by_slopes.measurement.fine_delay - matched.delay).abs() > matched.tolerance
+  is_clearer_channel = by_beads.channel != by_slopes.channel
+    and by_beads.error < by_slopes.error
+    and (matched.is_certain
+      or by_beads.measurement.correlation >= by_slopes.measurement.correlation)
+  (disagrees and matched.is_certain) or is_clearer_channel
+}
+
+// Returns none if the beads mesh beyond the search, or at several delays.
+fn Search.reading_of(self, matched: Match, channels: [List<Band>], channel: Size) -> Reading? {
+  if matched.has_rival { return none }
+  delay = try @whole_delay(matched.delay)
   grid = try @grid(1)
   correlation = grid.close_up(channels[channel], delay, delay)[0]
-  Measurement { delay, fine_delay: best.delay, correlation }
+  measurement = Measurement { delay, fine_delay: matched.delay, correlation }
+  Reading { channel, measurement, error: matched.error }
 }
 
 fn Search.by_beads(self, frame: Frame, channel: Size, enough: F64) -> Match? {
@@ -101,7 +118,8 @@ fn Search.by_slopes(self, channels: [List<Band>]) -> Reading? {
     candidates = @channels.filter_map(channel => candidate(grid, channels, channel))
     if candidates.max_by(found => found.significance) is some(best) {
       measurement = try @refine(grid, channels[best.channel], best.delay)
-      return Reading { channel: best.channel, measurement }
+      error = F64(grid.span) / best.significance
+      return Reading { channel: best.channel, measurement, error }
     }
   }
 
