@@ -298,3 +298,14 @@ test "a grainy channel doesn't spoil a clear one, of cells or beads" (seed: u64,
   rng.shuffle(edit channels)
   expect (error_in(channels, slide.delay, seed) else panic("not measured")) < 0.75
 }
+
+fn error_in_sparse(seed: u64, tissue: Tissue) -> F64? {
+  var rng = random.new(seed)
+  delay = draw_delay(edit rng)
+  scene = draw_tissue(edit rng, tissue, rng.between(1, 3))
+  error_in([grainy(edit rng, scene, delay, between(edit rng, 1.0, 5.0))], delay, seed)
+}
+
+test "a dim cell that the slopes can't measure doesn't get its delay from its grain" {
+  expect (error_in_sparse(each(30, 160, 2071), :discs) else 0.0) < 6.0
+}
