@@ -309,3 +309,9 @@ fn error_in_sparse(seed: u64, tissue: Tissue) -> F64? {
 test "a dim cell that the slopes can't measure doesn't get its delay from its grain" {
   expect (error_in_sparse(each(30, 160, 2071), :discs) else 0.0) < 6.0
 }
+
+test "however sparse and dim the specimen, a measured delay meshes" (seed: u64, tissue: Tissue) {
+  for frame in several(seed) {
+    if error_in_sparse(frame, tissue) is some(error) { expect error < 6.0 }
+  }
+}
