@@ -32,7 +32,8 @@ None.
   or if its delay is beyond the search.
 - Where a channel's beads and the rest of its picture disagree about the delay, the beads decide only
   if they're smooth and account for nearly all that stands out. Otherwise they may be grain.
-- Grainy beads still decide over a channel that's less clear than theirs.
+- Grainy beads count only if the whole frame bears out their delay, or they're small and nearly all
+  mesh. Then they also decide over a channel that's less clear than theirs.
 - A bead has to be brighter than its background, and under about an eighth of a line across. It lights
   a line if that has a fifth of its peak.
 - A frame of nothing but streaks that are steady for 13 lines from its top can't be told from

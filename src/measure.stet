@@ -33,6 +33,16 @@ const top_share_of_rise = 0.75
 // of those in a picture of cells would take several times as long as the rest of the work.
 const enough_to_check = 4096.0
 
+// A bead match that isn't certain needs the whole frame to correlate at its delay. The more light
+// it leaves unmeshed, the more it needs, between these bounds.
+const min_backing = 0.25
+const ample_backing = 0.65
+
+// A few small beads may hardly move that correlation. They do without it if they mesh this share of
+// the light, and have a tolerance of up to this many samples.
+const min_unbacked_share = 0.95
+const max_unbacked_tolerance = 2.0
+
 pub data Measurement {
   delay: Int,       // in whole samples
   fine_delay: F64,  // to a fraction of a sample, for the chart
@@ -67,7 +77,9 @@ pub fn Search.measure(self, frame: Frame) -> Measurement? {
   for channel in @channels {
     matched = @by_beads(frame, channel, enough) else continue
     if @reading_of(matched, channels, channel) is some(reading) {
-      by_beads.push((reading, matched))
+      if is_convincing(matched, reading.measurement.correlation) {
+        by_beads.push((reading, matched))
+      }
     } else if by_slopes?.channel == channel {
       by_slopes = none  // The slopes lined up one bead with another.
     }
@@ -79,6 +91,13 @@ pub fn Search.measure(self, frame: Frame) -> Measurement? {
 
   (best, _) = by_beads.min_by(((reading, _)) => reading.error) else return by_slopes?.measurement
   best.measurement
+}
+
+fn is_convincing(matched: Match, correlation: F64) -> Bool {
+  backing = min(min_backing + 2.0 * (1.0 - matched.meshed_share), ample_backing)
+  matched.is_certain
+    or correlation >= backing
+    or (matched.meshed_share > min_unbacked_share and matched.tolerance <= max_unbacked_tolerance)
 }
 
 // The slopes are usually closer, since they use the whole frame. But a ripple, a glow or the next
