@@ -315,3 +315,7 @@ test "however sparse and dim the specimen, a measured delay meshes" (seed: u64, 
     if error_in_sparse(frame, tissue) is some(error) { expect error < 6.0 }
   }
 }
+
+test "cells don't borrow because their grain lines up beyond the search" {
+  expect (error_in_crowded(each(446, 1829), :discs) else panic("not measured")) < 4.0
+}
