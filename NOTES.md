@@ -29,7 +29,8 @@ None.
   overflow. Each core holds a whole frame in memory.
 - A delay can't exceed twice the shorter turnaround, and a search can't exceed a quarter of a line.
 - A frame counts as too blank if it has under three lines, if several delays fit it equally well,
-  or if its delay is beyond the search.
+  or if its delay is beyond the search. Grainy beads show that only if the whole frame matches at
+  their delay too.
 - Where a channel's beads and the rest of its picture disagree about the delay, the beads decide only
   if they're smooth and account for nearly all that stands out. Otherwise they may be grain.
 - Grainy beads count only if the whole frame bears out their delay, or they're small and nearly all

@@ -43,6 +43,9 @@ const ample_backing = 0.65
 const min_unbacked_share = 0.95
 const max_unbacked_tolerance = 2.0
 
+// Evenly spaced beads correlate about as well at their own delay as where the slopes lined them up.
+const min_share_of_slopes_match = 0.6
+
 pub data Measurement {
   delay: Int,       // in whole samples
   fine_delay: F64,  // to a fraction of a sample, for the chart
@@ -63,7 +66,7 @@ pub fn usual_search(layout: Layout) -> Size { min(widest_search(layout), layout.
 data Candidate { channel: Size, delay: Int, significance: F64 }
 
 // One channel's delay. Its error is roughly how far off it may be, and only serves to rank it.
-data Reading { channel: Size, measurement: Measurement, error: F64 }
+data Reading { channel: Size, measurement: Measurement, error: F64, coarseness: Int = 1 }
 
 // Returns the delay in the channel that shows it most clearly, or none if the frame is too blank.
 // Slopes suit a picture with much in it, and show a dim one through its noise. A few small beads
@@ -80,8 +83,10 @@ pub fn Search.measure(self, frame: Frame) -> Measurement? {
       if is_convincing(matched, reading.measurement.correlation) {
         by_beads.push((reading, matched))
       }
-    } else if by_slopes?.channel == channel {
-      by_slopes = none  // The slopes lined up one bead with another.
+    } else if by_slopes is some(slopes)
+        and slopes.channel == channel
+        and @discredits(matched, slopes, channels[channel]) {
+      by_slopes = none
     }
   }
 
@@ -111,11 +116,22 @@ fn overrules(by_beads: Reading, matched: Match, by_slopes: Reading) -> Bool {
   (disagrees and matched.is_certain) or is_clearer_channel
 }
 
+// Whether beads that give no reading show that the slopes lined up one of them with another. If
+// they might be grain, the whole frame has to match at their delay too, and on a peak of its own.
+fn Search.discredits(self, matched: Match, by_slopes: Reading, channel: [Band]) -> Bool {
+  if matched.is_certain { return true }
+  found = by_slopes.measurement
+  delay = matched.delay.round().to_int() else panic("beads vote within a line either way")
+  grid = @grid(by_slopes.coarseness, max(@max_delay, delay.abs())) else return false
+  (delay - found.delay).abs() > grid.span
+    and grid.close_up(channel, delay, delay)[0] >= min_share_of_slopes_match * found.correlation
+}
+
 // Returns none if the beads mesh beyond the search, or at several delays.
 fn Search.reading_of(self, matched: Match, channels: [List<Band>], channel: Size) -> Reading? {
   if matched.has_rival { return none }
   delay = try @whole_delay(matched.delay)
-  grid = try @grid(1)
+  grid = try @grid(1, @max_delay)
   correlation = grid.close_up(channels[channel], delay, delay)[0]
   measurement = Measurement { delay, fine_delay: matched.delay, correlation }
   Reading { channel, measurement, error: matched.error }
@@ -133,23 +149,23 @@ fn Search.by_beads(self, frame: Frame, channel: Size, enough: F64) -> Match? {
 // Fine detail is tried first, as it's more exact. Coarser detail shows through more noise.
 fn Search.by_slopes(self, channels: [List<Band>]) -> Reading? {
   for coarseness in [1, 4] {
-    grid = try @grid(coarseness)
+    grid = try @grid(coarseness, @max_delay)
     candidates = @channels.filter_map(channel => candidate(grid, channels, channel))
     if candidates.max_by(found => found.significance) is some(best) {
       measurement = try @refine(grid, channels[best.channel], best.delay)
       error = F64(grid.span) / best.significance
-      return Reading { channel: best.channel, measurement, error }
+      return Reading { channel: best.channel, measurement, error, coarseness }
     }
   }
 
   none
 }
 
-fn Search.grid(self, coarseness: Int) -> Grid? {
+fn Search.grid(self, coarseness: Int, max_delay: Size) -> Grid? {
   span = coarseness * (@layout.line_samples / 256).clamp(2, max_span / 4)
 
   // Looking one delay further shows whether the best one in range is really a peak.
-  Grid.of(@layout.line_samples, timing.delay_limit(@layout) / 2, span, @max_delay + 1)
+  Grid.of(@layout.line_samples, timing.delay_limit(@layout) / 2, span, max_delay + 1)
 }
 
 // Returns none for a delay that's beyond the search.

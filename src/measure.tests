@@ -319,3 +319,13 @@ test "however sparse and dim the specimen, a measured delay meshes" (seed: u64, 
 test "cells don't borrow because their grain lines up beyond the search" {
   expect (error_in_crowded(each(446, 1829), :discs) else panic("not measured")) < 4.0
 }
+
+test "grainy beads that mesh beyond the search aren't lined up with their neighbors either" {
+  beads = [400.0, 500.0, 600.0, 700.0].map(time => {
+    Bead { time, width: 20.0, top: 2, peaks: List.filled(30, 1.0) }
+  })
+
+  var rng = random.new(each(0..5))
+  light = count_photons(scan_beads(beads, 1024, 34, 190.0), 6.0, edit rng)
+  expect measured([light], grainy_noise, 1, 1024) is none
+}
