@@ -1,7 +1,9 @@
 # Notes
 
 ## Open questions about the spec
-None.
+- **Should a very dim, blurry frame borrow?** With under a photon a sample, or no sharp edge, the
+  best delay can be several samples out, though that's small beside the blur. Rule 4 could be read to
+  make it borrow. It's measured, since cells and fibres are to be measured at any brightness.
 
 ## Rules that must always hold
 1. Every sample that's kept lands in exactly one pixel. None is lost or counted twice, whatever
