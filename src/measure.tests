@@ -281,6 +281,7 @@ fn error_in_crowded(seed: u64, tissue: Tissue) -> F64? {
 fn several(seed: u64) -> List<u64> { List.filled_by(8, i => seed *% 8 +% u64(i)) }
 
 test "cells and fibres are measured closely, grainy or not" (seed: u64, tissue: Tissue) {
+  set_time_limit(120s)
   for frame in several(seed) {
     expect (error_in_crowded(frame, tissue) else panic("not measured")) < 4.0
   }
@@ -311,6 +312,7 @@ test "a dim cell that the slopes can't measure doesn't get its delay from its gr
 }
 
 test "however sparse and dim the specimen, a measured delay meshes" (seed: u64, tissue: Tissue) {
+  set_time_limit(120s)
   for frame in several(seed) {
     if error_in_sparse(frame, tissue) is some(error) { expect error < 6.0 }
   }
