@@ -1,6 +1,7 @@
 import math
 import random
 import ./microscope { Bead, Scene, count_photons, digitize, scan, scan_beads, spots }
+import ./plain_measure
 import ./samples { Format }
 import ./timing { Line }
 
@@ -330,4 +331,51 @@ test "grainy beads that mesh beyond the search aren't lined up with their neighb
   var rng = random.new(each(0..5))
   light = count_photons(scan_beads(beads, 1024, 34, 190.0), 6.0, edit rng)
   expect measured([light], grainy_noise, 1, 1024) is none
+}
+
+// A frame of any kind that the tests above draw, on lines of any length.
+fn draw_light(edit rng: random.Rng, line_samples: Size, height: Size, delay: F64) -> List<F64> {
+  beads = List.filled_by(rng.between(1, 8), _ => {
+    top = rng.below(height)
+    Bead {
+      time: F64(line_samples) * between(edit rng, 0.1, 0.9),
+      width: between(edit rng, 2.0, 12.0),
+      top,
+      peaks: List.filled(min(rng.between(3, 8), height - top), between(edit rng, 0.3, 3.0)),
+    }
+  })
+
+  light = match rng.below(6) {
+    0 => List.filled(line_samples * height, 0.002)
+    1 => scan(spots(u64(rng.below(99)), 12, height, 0.025), line_samples, height, delay)
+    2 | 3 => scan(draw_tissue(edit rng, Tissue.all[rng.below(3)], 6), line_samples, height, delay)
+    else => scan_beads(beads, line_samples, height, delay)
+  }
+
+  if rng.chance(0.3) {
+    light
+  } else {
+    count_photons(light, 0.5 + 20.0 * rng.float().powi(3), edit rng)
+  }
+}
+
+test "any frame gets just the plain version's measurement" (seed: u64, is_signed: Bool) {
+  set_time_limit(120s)
+  var rng = random.new(seed)
+  (line_samples, height) = (rng.between(40, 1200), rng.between(1, 24))
+  layout = Layout(:sine, line_samples, 4, between(edit rng, 0.7, 0.99))
+  max_delay = rng.between(widest_search(layout) / 4, widest_search(layout))
+  delay = F64(max_delay) * between(edit rng, -1.3, 1.3)
+  channels =
+    List.filled_by(rng.between(1, 3), _ => draw_light(edit rng, line_samples, height, delay))
+  frame = Frame {
+    bytes: digitize(channels, 30.0 * rng.float().powi(2), seed),
+    format: Format { channels: channels.size, is_signed },
+    lines: List.filled_by(height, row => Line { start: row * line_samples, direction: :rightward }),
+  }
+
+  skipped = rng.below(min(channels.size, 2))
+  searched: List<Size> = List.filled_by(channels.size - skipped, i => skipped + i)
+  expect Search { layout, max_delay, channels: searched }.measure(frame)
+    == plain_measure.Search { layout, max_delay, channels: searched }.measure(frame)
 }

@@ -1,0 +1,182 @@
+// The plain version of src/measure.stet, which has to give just the same answers. The rules and
+// their numbers are explained there.
+import ./beads { Match }
+import ./frame { Frame }
+import ./measure { Measurement }
+import ./plain_beads { Slide }
+import ./plain_slopes { Band, Evidence, Grid }
+import ./plain_spots
+import ./sweep { Layout }
+import ./timing
+
+const min_significance = 7.5
+const min_support = 2.0
+const min_share_of_same_way_match = 0.7
+const min_lead = 3.0
+const resolution = 1e-5
+const top_share = 0.97
+const top_share_of_rise = 0.75
+const enough_to_check = 4096.0
+const min_backing = 0.25
+const ample_backing = 0.65
+const min_unbacked_share = 0.95
+const max_unbacked_tolerance = 2.0
+const min_share_of_slopes_match = 0.6
+
+pub data Search { layout: Layout, max_delay: Size, channels: List<Size> }
+
+data Candidate { channel: Size, delay: Int, significance: F64 }
+
+data Reading { channel: Size, measurement: Measurement, error: F64, coarseness: Int = 1 }
+
+pub fn Search.measure(self, frame: Frame) -> Measurement? {
+  channels = List.filled_by(frame.format.channels, channel => {
+    plain_slopes.bands(frame, @layout.line_samples, channel)
+  })
+
+  var by_slopes = @by_slopes(channels)
+  enough = if by_slopes is none { F64.infinity() } else { enough_to_check }
+  var by_beads = List<(Reading, Match)>()
+  for channel in @channels {
+    matched = @by_beads(frame, channel, enough) else continue
+    if @reading_of(matched, channels, channel) is some(reading) {
+      if is_convincing(matched, reading.measurement.correlation) {
+        by_beads.push((reading, matched))
+      }
+    } else if by_slopes is some(slopes)
+        and slopes.channel == channel
+        and @discredits(matched, slopes, channels[channel]) {
+      by_slopes = none
+    }
+  }
+
+  if by_slopes is some(slopes) {
+    by_beads.retain(((reading, matched)) => overrules(reading, matched, slopes))
+  }
+
+  (best, _) = by_beads.min_by(((reading, _)) => reading.error) else return by_slopes?.measurement
+  best.measurement
+}
+
+fn is_convincing(matched: Match, correlation: F64) -> Bool {
+  backing = min(min_backing + 2.0 * (1.0 - matched.meshed_share), ample_backing)
+  matched.is_certain
+    or correlation >= backing
+    or (matched.meshed_share > min_unbacked_share and matched.tolerance <= max_unbacked_tolerance)
+}
+
+fn overrules(by_beads: Reading, matched: Match, by_slopes: Reading) -> Bool {
+  disagrees = (by_slopes.measurement.fine_delay - matched.delay).abs() > matched.tolerance
+  is_clearer_channel = by_beads.channel != by_slopes.channel
+    and by_beads.error < by_slopes.error
+    and (matched.is_certain
+      or by_beads.measurement.correlation >= by_slopes.measurement.correlation)
+  (disagrees and matched.is_certain) or is_clearer_channel
+}
+
+fn Search.discredits(self, matched: Match, by_slopes: Reading, channel: [Band]) -> Bool {
+  if matched.is_certain { return true }
+  found = by_slopes.measurement
+  delay = matched.delay.round().to_int() else panic("beads vote within a line either way")
+  grid = @grid(by_slopes.coarseness, max(@max_delay, delay.abs())) else return false
+  (delay - found.delay).abs() > grid.span
+    and grid.close_up(channel, delay, delay)[0] >= min_share_of_slopes_match * found.correlation
+}
+
+fn Search.reading_of(self, matched: Match, channels: [List<Band>], channel: Size) -> Reading? {
+  if matched.has_rival { return none }
+  delay = try @whole_delay(matched.delay)
+  grid = try @grid(1, @max_delay)
+  correlation = grid.close_up(channels[channel], delay, delay)[0]
+  measurement = Measurement { delay, fine_delay: matched.delay, correlation }
+  Reading { channel, measurement, error: matched.error }
+}
+
+fn Search.by_beads(self, frame: Frame, channel: Size, enough: F64) -> Match? {
+  line_samples = @layout.line_samples
+  found = plain_spots.find(frame, line_samples, channel, enough)
+
+  margin = (timing.delay_limit(@layout) - @max_delay) / 2
+  Slide { spots: found, line_samples, margin, max_delay: @max_delay }.line_up()
+}
+
+fn Search.by_slopes(self, channels: [List<Band>]) -> Reading? {
+  for coarseness in [1, 4] {
+    grid = try @grid(coarseness, @max_delay)
+    candidates = @channels.filter_map(channel => candidate(grid, channels, channel))
+    if candidates.max_by(found => found.significance) is some(best) {
+      measurement = try @refine(grid, channels[best.channel], best.delay)
+      error = F64(grid.span) / best.significance
+      return Reading { channel: best.channel, measurement, error, coarseness }
+    }
+  }
+
+  none
+}
+
+fn Search.grid(self, coarseness: Int, max_delay: Size) -> Grid? {
+  span = coarseness * (@layout.line_samples / 256).clamp(2, 1024)
+
+  Grid.of(@layout.line_samples, timing.delay_limit(@layout) / 2, span, max_delay + 1)
+}
+
+fn Search.whole_delay(self, fine_delay: F64) -> Int? {
+  fine_delay.round().to_int(-@max_delay, @max_delay)
+}
+
+fn Search.refine(self, grid: Grid, channel: [Band], rough: Int) -> Measurement? {
+  reach = 3 * grid.span / 2 + 1
+  low = max(rough - reach, -grid.reach)
+  curve = grid.close_up(channel, low, min(rough + reach, grid.reach))
+  peak = try inner_peak(curve)
+  fine_delay = F64(low) + try middle_of_top(curve, peak)
+  Measurement { delay: try @whole_delay(fine_delay), fine_delay, correlation: curve[peak] }
+}
+
+fn inner_peak(curve: [F64]) -> Size? {
+  peak = curve.find_max_by(height => height) else panic("a curve has at least one delay")
+  if peak == 0 or peak == curve.size - 1 { none } else { peak }
+}
+
+fn middle_of_top(curve: [F64], peak: Size) -> F64? {
+  base = max(curve[0], curve[curve.size - 1])
+  top = max(top_share * curve[peak], base + top_share_of_rise * (curve[peak] - base))
+  level = max(base, min(top, min(curve[peak - 1], curve[peak + 1])))
+  first = try curve.find_where(height => height > level)
+  last = try curve.find_last_where(height => height > level)
+  rise = F64(first) - (curve[first] - level) / (curve[first] - curve[first - 1])
+  fall = F64(last) + (curve[last] - level) / (curve[last] - curve[last + 1])
+  (rise + fall) / 2.0
+}
+
+fn candidate(grid: Grid, channels: [List<Band>], channel: Size) -> Candidate? {
+  curve = grid.curve(channels[channel])
+  peak = try inner_peak(curve)
+  delay = peak - grid.reach
+  correlation = curve[peak]
+  evidence = grid.evidence(channels[channel], delay)
+  if evidence.support < min_support { return none }
+  if correlation < min_share_of_same_way_match * evidence.same_way_match { return none }
+
+  significance = evidence.support / max(1.0 - correlation * correlation, resolution).sqrt()
+  if significance < min_significance or has_rival(curve, peak, grid.span, evidence) { return none }
+
+  Candidate { channel, delay, significance }
+}
+
+fn sharpness(curve: [F64], peak: Size) -> F64 {
+  (curve[peak] - curve[peak - 1]) + (curve[peak] - curve[peak + 1])
+}
+
+fn has_rival(curve: [F64], peak: Size, span: Int, evidence: Evidence) -> Bool {
+  standard_error = (1.0 - curve[peak]) * curve[peak] / evidence.support
+  in_doubt = curve[peak] - min_lead * standard_error - resolution
+  if curve[0] > in_doubt or curve[curve.size - 1] > in_doubt { return true }
+
+  hidden = sharpness(curve, peak) / 4.0
+  for i, height in curve {
+    if (i - peak).abs() > span and height + hidden > in_doubt { return true }
+  }
+
+  false
+}

@@ -1,0 +1,114 @@
+// The plain version of src/bands.stet and src/correlation.stet, which they have to match to the
+// last bit. So it adds in the same order and with the same precision, but shares none of their
+// code.
+import ./frame { Frame }
+
+// One channel of a band, as running sums that start with a zero.
+pub data Band { even: List<Int>, odd: List<Int> }
+
+pub fn bands(frame: Frame, line_samples: Size, channel: Size) -> List<Band> {
+  odd_rows = (frame.lines.size - 1) / 2
+  height = 2 * odd_rows.ceil_div(64).clamp(1, 4)
+  var found = List<Band>()
+  for top in 0..2 * odd_rows by height {
+    bottom = min(top + height, 2 * odd_rows)
+    var even = List.filled(line_samples + 1, 0), odd = copy even
+    for row in top..=bottom {
+      weight = if row % 2 == 1 or row == top or row == bottom { 1 } else { 2 }
+      edit sums = if row % 2 == 1 { odd } else { even }
+      var sum = 0
+      for i, sample in samples(frame, row, line_samples, channel) {
+        sum += weight * sample
+        sums[i + 1] += sum
+      }
+    }
+
+    found.push(Band { even, odd })
+  }
+
+  found
+}
+
+// A signed sample is raised, so that it isn't negative.
+pub fn samples(frame: Frame, row: Size, line_samples: Size, channel: Size) -> List<Int> {
+  List.filled_by(line_samples, i => {
+    word =
+      frame.bytes.load_le16(2 * ((frame.lines[row].start + i) * frame.format.channels + channel))
+    if frame.format.is_signed { Int(i16.wrap(word)) + 32_768 } else { Int(word) }
+  })
+}
+
+fn slope(sums: [Int], at: Int, span: Int) -> F32 {
+  F32(sums[at + span] - 2 * sums[at] + sums[at - span])
+}
+
+pub data Grid { line_samples: Size, span: Int, reach: Size, first: Size, cells: Size }
+
+pub fn Grid.of(line_samples: Size, margin: Size, span: Int, reach: Size) -> Grid? {
+  first = max(margin, reach) + span
+  if 2 * first > line_samples { return none }
+  Grid { line_samples, span, reach, first, cells: (line_samples - 2 * first) / span + 1 }
+}
+
+pub fn Grid.curve(self, channel: [Band]) -> List<F64> {
+  @correlate(channel, -@reach, @reach, @span)
+}
+
+pub fn Grid.close_up(self, channel: [Band], low: Int, high: Int) -> List<F64> {
+  @correlate(channel, low, high, 1)
+}
+
+fn Grid.correlate(self, channel: [Band], low: Int, high: Int, step: Int) -> List<F64> {
+  extent = (@cells - 1) * @span
+  var products = List.filled(high - low + 1, F32(0))
+  var even_squares = List.filled(extent + products.size, F32(0))
+  var odd_squares = List.filled(extent / step + 1, F32(0))
+  for band in channel {
+    even = List.filled_by(even_squares.size, i => slope(band.even, @first + low + i, @span))
+    odd = List.filled_by(odd_squares.size, i => {
+      -slope(band.odd, @line_samples - @first - i * step, @span)
+    })
+
+    for i, value in even { even_squares[i] += value * value }
+    for i, value in odd { odd_squares[i] += value * value }
+    for delay, edit product in products {
+      var sum = F32(0)
+      for i, weight in odd { sum = weight.mul_add(even[i * step + delay], sum) }
+      product += sum
+    }
+  }
+
+  odd_energy = odd_squares.sum(square => F64(square))
+  List.filled_by(products.size, delay => {
+    var even_energy = F32(0)
+    for i in 0..odd_squares.size { even_energy += even_squares[i * step + delay] }
+    normalized(F64(products[delay]), F64(even_energy), odd_energy)
+  })
+}
+
+fn normalized(product: F64, energy: F64, other_energy: F64) -> F64 {
+  if energy > 0.0 and other_energy > 0.0 { product / (energy * other_energy).sqrt() } else { 0.0 }
+}
+
+pub data Evidence { support: F64, same_way_match: F64 }
+
+pub fn Grid.evidence(self, channel: [Band], delay: Int) -> Evidence {
+  var products = 0.0, squared_products = 0.0, same_way = 0.0, energy = 0.0
+  var above = List.filled(@cells, 0.0)
+  for band in channel {
+    for cell in 0..@cells {
+      odd = F64(-slope(band.odd, @line_samples - @first - cell * @span, @span))
+      product = odd * F64(slope(band.even, @first + cell * @span + delay, @span))
+      products += product
+      squared_products += product * product
+      same_way += odd * above[cell]
+      energy += odd * odd
+      above[cell] = odd
+    }
+  }
+
+  Evidence {
+    support: normalized(products, squared_products, 1.0),
+    same_way_match: normalized(same_way, energy, energy),
+  }
+}
