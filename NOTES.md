@@ -28,7 +28,7 @@
 - A width that would leave a pixel with no sample is refused. So is one that would give a pixel over
   32,768, since its total has to fit in 32 bits.
 - A line has at most 2^24 samples, a frame 2^24 lines and a stream 256 channels, so that sizes can't
-  overflow. Each core holds a whole frame in memory.
+  overflow. Each core holds a frame's pictures and its bands in memory.
 - A delay can't exceed twice the shorter turnaround, and a search can't exceed a quarter of a line.
 - A frame counts as too blank if it has under three lines, if several delays fit it equally well,
   or if its delay is beyond the search. Grainy beads show that only if the whole frame matches at
@@ -44,7 +44,7 @@
 - The correlation in delays.csv is that of the whole frame, so it may be low for a few beads on a
   noisy background, even though they were measured well.
 - A last frame that's cut short is left out, with a warning, and the run still succeeds.
-- The stream has to be a file and not a pipe, since blank frames are read twice.
+- The stream has to be a file and not a pipe, since parts of it are read twice.
 - A sweep file may have blank lines, and comments that start with `#`.
 - Frames and channels are numbered from 1. A stack of 4 GiB or more is a BigTIFF.
 - A run that's killed leaves files that end in `.partial`. Empty the folder before using it again.

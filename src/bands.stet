@@ -3,7 +3,7 @@
 // A band has a few odd rows, and the even rows that lie around them and sweep the other way. The
 // even rows at its top and bottom count half as much as the others, so both sums are centered on
 // the same height. Otherwise a slanted edge would look like a delay.
-import ./frame { Frame }
+import ./frame { Strip }
 
 // A band is taller in a taller frame, up to this many odd rows. More would blur small objects away.
 const max_odd_rows = 4
@@ -17,37 +17,48 @@ pub type Span = Int where 1 <= it <= max_span
 // start with a zero, and wrap on purpose, since only their differences are used.
 pub data Band { even: List<u32>, odd: List<u32> }
 
-// Returns each channel's bands, from the top down. A frame needs three rows to have any.
-pub fn of_frame(frame: Frame, line_samples: Size) -> List<List<Band>> {
-  channels = frame.format.channels
-  odd_rows = (frame.lines.size - 1) / 2
-  height = 2 * odd_rows.ceil_div(wanted_bands).clamp(1, max_odd_rows)
-  sign_bit = frame.format.sign_bit()
+// Each band is this many rows below the last, and shares its top row with that one's bottom.
+pub fn pitch(rows: Size) -> Size {
+  2 * ((rows - 1) / 2).ceil_div(wanted_bands).clamp(1, max_odd_rows)
+}
 
-  var bands = List.filled(channels, List<Band>())
-  var even = List.filled(line_samples * channels, u32(0)), odd = copy even
-  for top in 0..2 * odd_rows by height {
-    bottom = min(top + height, 2 * odd_rows)
-    even.fill(0)
-    odd.fill(0)
-    for row in top..=bottom {
-      line = frame.ticks(row, 0, line_samples)
-      if row % 2 == 1 {
-        add_line(line, sign_bit, 1, edit odd)
-      } else {
-        add_line(line, sign_bit, if row == top or row == bottom { 1 } else { 2 }, edit even)
-      }
-    }
+// Each channel's bands, from the top down. Their memory serves one frame after another.
+pub type Bands { pub readonly channels: List<List<Band>>, even: List<u32>, odd: List<u32> }
 
-    for channel in 0..channels {
-      bands[channel].push(Band {
-        even: running_sums(even, channel, channels),
-        odd: running_sums(odd, channel, channels),
-      })
+// A frame needs three rows to have any.
+pub fn Bands.new(rows: Size, line_samples: Size, channels: Size) -> Bands {
+  count = ((rows - 1) / 2 * 2).ceil_div(pitch(rows))
+  Bands {
+    channels: List.filled_by(channels, _ => List.filled_by(count, _ => Band {
+      even: List.filled(line_samples + 1, 0),
+      odd: List.filled(line_samples + 1, 0),
+    })),
+    even: List.filled(line_samples * channels, 0),
+    odd: List.filled(line_samples * channels, 0),
+  }
+}
+
+// Sums the band that starts at the top of a strip, if the strip is tall enough for one.
+pub fn Bands.set(edit self, index: Size, strip: Strip) {
+  bottom = (strip.lines.size - 1) / 2 * 2
+  if bottom == 0 { return }
+
+  sign_bit = strip.format.sign_bit()
+  @even.fill(0)
+  @odd.fill(0)
+  for row in 0..=bottom {
+    line = strip.ticks(row, 0, @even.size / @channels.size)
+    if row % 2 == 1 {
+      add_line(line, sign_bit, 1, edit @odd)
+    } else {
+      add_line(line, sign_bit, if row == 0 or row == bottom { 1 } else { 2 }, edit @even)
     }
   }
 
-  bands
+  for channel, edit bands in @channels {
+    running_sums(@even, channel, strip.format.channels, edit bands[index].even)
+    running_sums(@odd, channel, strip.format.channels, edit bands[index].odd)
+  }
 }
 
 // The channels stay interleaved here, each in its own places.
@@ -59,14 +70,12 @@ simd fn add_line(line: [u8], sign_bit: u16, weight: u32, edit sums: [u32]) {
   }
 }
 
-fn running_sums(interleaved: [u32], channel: Size, channels: Size) -> List<u32> {
-  var sums = List.filled(interleaved.size / channels + 1, u32(0)), sum: u32 = 0
+fn running_sums(interleaved: [u32], channel: Size, channels: Size, edit sums: [u32]) {
+  var sum: u32 = 0
   for i in 1..sums.size {
     sum = sum +% interleaved[(i - 1) * channels + channel]
     sums[i] = sum
   }
-
-  sums
 }
 
 // How much brighter the `span` samples from `at` are than the `span` samples before them. Slopes

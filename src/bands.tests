@@ -1,3 +1,4 @@
+import ./frame { Frame }
 import ./samples { Format }
 import ./timing { Line }
 
@@ -15,7 +16,13 @@ fn bands_of(
   }
 
   lines = List.filled_by(rows, row => Line { start: row * size, direction: :rightward })
-  of_frame(Frame { bytes, format, lines }, size)
+  var frame = Strip { bytes, format, lines }, bands = Bands(rows, size, format.channels)
+  for top in 0..rows by pitch(rows) {
+    end = min(top + pitch(rows) + 1, rows)
+    frame.with_strip(top, end, strip => bands.set(top / pitch(rows), strip))
+  }
+
+  bands.channels
 }
 
 test "both sums of every band are centered on the same height" {

@@ -120,7 +120,7 @@ fn run(options: Options) {
     is_signed: options.signed,
   }
 
-  straightener = Straightener(layout, options.pixel)
+  straightener = Straightener(layout, format, options.pixel)
   choices = results.write(options.folder.path(), stack, options.channels, (edit output) => {
     used = pipeline.straighten(source, straightener, delays, output)
     output.add_text("delays.csv", drift.csv(used))

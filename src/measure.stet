@@ -1,10 +1,10 @@
 // Finds a frame's delay, and decides whether to trust it. A wrong delay that's reported as measured
 // does more harm than a borrowed one, so a frame has to pass every test here.
-import ./bands { Band, Span, max_span }
+import ./bands { Band, Bands, Span, max_span }
 import ./beads { Match, Slide }
 import ./correlation { Evidence, Grid }
 import ./frame { Frame }
-import ./spots
+import ./spots { Finder, Spot, Workspace }
 import ./sweep { Layout }
 import ./timing
 
@@ -68,17 +68,61 @@ data Candidate { channel: Size, delay: Int, significance: F64 }
 // One channel's delay. Its error is roughly how far off it may be, and only serves to rank it.
 data Reading { channel: Size, measurement: Measurement, error: F64, coarseness: Int = 1 }
 
+// Measures one frame after another, in the same memory.
+pub type Meter { search: Search, bands: Bands, finders: List<Finder>, space: Workspace }
+
+pub fn Meter.new(search: Search, rows: Size, channels: Size) -> Meter {
+  line_samples = search.layout.line_samples
+  Meter {
+    search,
+    bands: Bands(rows, line_samples, channels),
+    finders: search.channels.map(channel => Finder(channel)),
+    space: Workspace(line_samples),
+  }
+}
+
 // Returns the delay in the channel that shows it most clearly, or none if the frame is too blank.
+pub fn Meter.measure(edit self, edit frame: any Frame) -> Measurement? {
+  rows = frame.rows()
+  pitch = bands.pitch(rows)
+  spots.start(edit @finders, edit frame, edit @space)
+  for top in 0..rows by pitch {
+    frame.with_strip(top, min(top + pitch + 1, rows), strip => {
+      @bands.set(top / pitch, strip)
+      for edit finder in @finders { finder.search(strip, top, enough_to_check, edit @space) }
+    })
+  }
+
+  by_slopes = @search.by_slopes(@bands.channels)
+  if by_slopes is none { @find_other_spots(edit frame) }
+  @search.decide(by_slopes, @bands.channels, @finders)
+}
+
+// With no delay to check, the beads have to show one, so they're all needed.
+fn Meter.find_other_spots(edit self, edit frame: any Frame) {
+  rows = frame.rows()
+  pitch = bands.pitch(rows)
+  first = @finders.map(finder => finder.rows_searched).min() else rows
+  for top in first..rows by pitch {
+    frame.with_strip(top, min(top + pitch, rows), strip => {
+      for edit finder in @finders { finder.search(strip, top, F64.infinity(), edit @space) }
+    })
+  }
+}
+
 // Slopes suit a picture with much in it, and show a dim one through its noise. A few small beads
 // hardly move them, so beads are matched one by one. But grain can pass for beads, so a match
 // has to earn its say.
-pub fn Search.measure(self, frame: Frame) -> Measurement? {
-  channels = bands.of_frame(frame, @layout.line_samples)
-  var by_slopes = @by_slopes(channels)
-  enough = if by_slopes is none { F64.infinity() } else { enough_to_check }
-  var by_beads = List<(Reading, Match)>()
-  for channel in @channels {
-    matched = @by_beads(frame, channel, enough) else continue
+fn Search.decide(
+  self,
+  from_slopes: Reading?,
+  channels: [List<Band>],
+  finders: [Finder],
+) -> Measurement? {
+  var by_slopes = from_slopes, by_beads = List<(Reading, Match)>()
+  for finder in finders {
+    channel = finder.channel
+    matched = @by_beads(finder.spots) else continue
     if @reading_of(matched, channels, channel) is some(reading) {
       if is_convincing(matched, reading.measurement.correlation) {
         by_beads.push((reading, matched))
@@ -137,13 +181,15 @@ fn Search.reading_of(self, matched: Match, channels: [List<Band>], channel: Size
   Reading { channel, measurement, error: matched.error }
 }
 
-fn Search.by_beads(self, frame: Frame, channel: Size, enough: F64) -> Match? {
-  line_samples = @layout.line_samples
-  found = spots.find(frame, line_samples, channel, enough)
-
+fn Search.by_beads(self, found: [Spot]) -> Match? {
   // A delay moves the picture's edge up to half as far into the turnaround.
   margin = (timing.delay_limit(@layout) - @max_delay) / 2
-  Slide { spots: found, line_samples, margin, max_delay: @max_delay }.line_up()
+  Slide {
+    spots: found,
+    line_samples: @layout.line_samples,
+    margin,
+    max_delay: @max_delay,
+  }.line_up()
 }
 
 // Fine detail is tried first, as it's more exact. Coarser detail shows through more noise.

@@ -1,5 +1,6 @@
 import math
 import random
+import ./frame { Strip }
 import ./microscope { Bead, Scene, count_photons, digitize, scan, scan_beads, spots }
 import ./plain_measure
 import ./samples { Format }
@@ -7,6 +8,11 @@ import ./timing { Line }
 
 const size = 256
 const rows = 32
+
+fn Search.measure(self, whole: Strip) -> Measurement? {
+  var frame = whole, meter = Meter(self, whole.lines.size, whole.format.channels)
+  meter.measure(edit frame)
+}
 
 fn measured(
   channels: [List<F64>],
@@ -27,7 +33,7 @@ fn measured(
     channels: List.filled_by(channels.size, channel => channel),
   }
 
-  search.measure(Frame { bytes, format: Format { channels: channels.size }, lines })
+  search.measure(Strip { bytes, format: Format { channels: channels.size }, lines })
 }
 
 fn cells(seed: u64) -> Scene { spots(seed, 12, rows, 0.025) }
@@ -368,7 +374,7 @@ test "any frame gets just the plain version's measurement" (seed: u64, is_signed
   delay = F64(max_delay) * between(edit rng, -1.3, 1.3)
   channels =
     List.filled_by(rng.between(1, 3), _ => draw_light(edit rng, line_samples, height, delay))
-  frame = Frame {
+  frame = Strip {
     bytes: digitize(channels, 30.0 * rng.float().powi(2), seed),
     format: Format { channels: channels.size, is_signed },
     lines: List.filled_by(height, row => Line { start: row * line_samples, direction: :rightward }),

@@ -1,8 +1,8 @@
-// Turns a frame into a straight picture for each channel.
-import ./frame { Frame }
+// Turns a frame's lines into a straight picture for each channel.
 import ./gather { Gatherer, Plan }
+import ./samples { Format }
 import ./sweep { Layout }
-import ./timing
+import ./timing { Direction }
 
 // What a pixel holds. Pixels near the edges gather more samples, so their totals look brighter.
 pub table PixelValue | bytes: Size {
@@ -12,7 +12,8 @@ pub table PixelValue | bytes: Size {
 
 // All that's worked out once, and used for every frame.
 pub type Straightener {
-  layout: Layout,
+  pub readonly layout: Layout,
+  format: Format,
   value: PixelValue,
   rightward: Plan,
   leftward: Plan,
@@ -20,11 +21,12 @@ pub type Straightener {
   reciprocals: List<F64>,
 }
 
-pub fn Straightener.new(layout: Layout, value: PixelValue) -> Straightener {
+pub fn Straightener.new(layout: Layout, format: Format, value: PixelValue) -> Straightener {
   counts = List.filled_by(layout.width(), pixel => F64(layout.samples_in(pixel)))
   reciprocals = counts.map(count => 1.0 / count)
   Straightener {
     layout,
+    format,
     value,
     rightward: Plan(layout, :rightward),
     leftward: Plan(layout, :leftward),
@@ -33,27 +35,30 @@ pub fn Straightener.new(layout: Layout, value: PixelValue) -> Straightener {
   }
 }
 
-// Returns each channel's pixels, row after row, as little-endian numbers that are signed if the
-// samples are.
-pub fn Straightener.pictures(self, frame: Frame, delay: Int) -> List<List<u8>> {
-  row_bytes = @layout.width() * @value.bytes
-  var pictures =
-    List.filled_by(frame.format.channels, _ => { List.filled(frame.lines.size * row_bytes, u8(0)) })
-  var gatherer = Gatherer(@layout.width())
-  for row, line in frame.lines {
-    plan = if line.direction is :rightward { @rightward } else { @leftward }
-    window = frame.ticks(row, timing.window_start(@layout, line.direction, delay), @layout.kept())
-    for channel in 0..frame.format.channels {
-      gatherer.gather(plan, window, frame.format, channel)
-      edit pixels = pictures[channel][row * row_bytes..(row + 1) * row_bytes]
-      match @value {
-        :mean => store_means(gatherer.totals, @counts, @reciprocals, edit pixels)
-        :total => store_totals(gatherer.totals, edit pixels)
-      }
+// Each channel's pixels, row after row, as little-endian numbers that are signed if the samples
+// are.
+pub type Canvas { pub readonly pictures: List<List<u8>>, gatherer: Gatherer }
+
+pub fn Straightener.canvas(self, rows: Size) -> Canvas {
+  Canvas {
+    pictures: List.filled_by(@format.channels, _ => List.filled(rows * @row_bytes(), u8(0))),
+    gatherer: Gatherer(@layout.width()),
+  }
+}
+
+fn Straightener.row_bytes(self) -> Size { @layout.width() * @value.bytes }
+
+// Draws a row of every channel's picture. `window` is its line's kept samples.
+pub fn Straightener.draw(self, row: Size, direction: Direction, window: [u8], edit canvas: Canvas) {
+  plan = if direction is :rightward { @rightward } else { @leftward }
+  for channel, edit picture in canvas.pictures {
+    canvas.gatherer.gather(plan, window, @format, channel)
+    edit pixels = picture.chunk(row, @row_bytes())
+    match @value {
+      :mean => store_means(canvas.gatherer.totals, @counts, @reciprocals, edit pixels)
+      :total => store_totals(canvas.gatherer.totals, edit pixels)
     }
   }
-
-  pictures
 }
 
 // Rounds each mean to the nearest whole number, and a half upward. Multiplying is much faster than

@@ -1,7 +1,7 @@
 import random
+import ./frame { Strip }
 import ./plain
-import ./samples { Format }
-import ./timing { Direction, Line }
+import ./timing { Line }
 
 fn decoded(picture: [u8], value: PixelValue, format: Format) -> List<Int> {
   match value {
@@ -26,7 +26,15 @@ test "every channel's picture matches the plain version's" (
   lines = List.filled_by(3, row => Line { start: row * (size + 1), direction: directions[row] })
   bytes = rng.bytes((3 * size + 2) * format.tick_bytes())
 
-  pictures = Straightener(layout, value).pictures(Frame { bytes, format, lines }, delay)
+  straightener = Straightener(layout, format, value)
+  var canvas = straightener.canvas(lines.size)
+  for row, line in lines {
+    from = timing.window_start(layout, line.direction, delay)
+    window = Strip { bytes, format, lines }.ticks(row, from, layout.kept())
+    straightener.draw(row, line.direction, window, edit canvas)
+  }
+
+  pictures = canvas.pictures
   expect pictures.size == format.channels
   for channel, picture in pictures {
     recorded = plain.channel_of(bytes, format, channel)

@@ -1,7 +1,7 @@
 // The plain version of src/measure.stet, which has to give just the same answers. The rules and
 // their numbers are explained there.
 import ./beads { Match }
-import ./frame { Frame }
+import ./frame { Strip }
 import ./measure { Measurement }
 import ./plain_beads { Slide }
 import ./plain_slopes { Band, Evidence, Grid }
@@ -29,7 +29,7 @@ data Candidate { channel: Size, delay: Int, significance: F64 }
 
 data Reading { channel: Size, measurement: Measurement, error: F64, coarseness: Int = 1 }
 
-pub fn Search.measure(self, frame: Frame) -> Measurement? {
+pub fn Search.measure(self, frame: Strip) -> Measurement? {
   channels = List.filled_by(frame.format.channels, channel => {
     plain_slopes.bands(frame, @layout.line_samples, channel)
   })
@@ -92,7 +92,7 @@ fn Search.reading_of(self, matched: Match, channels: [List<Band>], channel: Size
   Reading { channel, measurement, error: matched.error }
 }
 
-fn Search.by_beads(self, frame: Frame, channel: Size, enough: F64) -> Match? {
+fn Search.by_beads(self, frame: Strip, channel: Size, enough: F64) -> Match? {
   line_samples = @layout.line_samples
   found = plain_spots.find(frame, line_samples, channel, enough)
 

@@ -1,12 +1,12 @@
 // The plain version of src/bands.stet and src/correlation.stet, which they have to match to the
 // last bit. So it adds in the same order and with the same precision, but shares none of their
 // code.
-import ./frame { Frame }
+import ./frame { Strip }
 
 // One channel of a band, as running sums that start with a zero.
 pub data Band { even: List<Int>, odd: List<Int> }
 
-pub fn bands(frame: Frame, line_samples: Size, channel: Size) -> List<Band> {
+pub fn bands(frame: Strip, line_samples: Size, channel: Size) -> List<Band> {
   odd_rows = (frame.lines.size - 1) / 2
   height = 2 * odd_rows.ceil_div(64).clamp(1, 4)
   var found = List<Band>()
@@ -30,7 +30,7 @@ pub fn bands(frame: Frame, line_samples: Size, channel: Size) -> List<Band> {
 }
 
 // A signed sample is raised, so that it isn't negative.
-pub fn samples(frame: Frame, row: Size, line_samples: Size, channel: Size) -> List<Int> {
+pub fn samples(frame: Strip, row: Size, line_samples: Size, channel: Size) -> List<Int> {
   List.filled_by(line_samples, i => {
     word =
       frame.bytes.load_le16(2 * ((frame.lines[row].start + i) * frame.format.channels + channel))

@@ -1,6 +1,6 @@
 // The plain version of src/spots.stet, which has to give just the same answers. The rules and their
 // numbers are explained there.
-import ./frame { Frame }
+import ./frame { Strip }
 import ./plain_slopes
 import ./spots { Spot }
 
@@ -17,7 +17,7 @@ const spike_share = 0.2
 const grain_share = 0.025
 const width_in_deviations = 2.355
 
-pub fn find(frame: Frame, line_samples: Size, channel: Size, enough: F64) -> List<Spot> {
+pub fn find(frame: Strip, line_samples: Size, channel: Size, enough: F64) -> List<Spot> {
   var deviations = List<F32>()
   for row in 0..frame.lines.size by frame.lines.size.ceil_div(noise_rows) {
     heights = above_background(plain_slopes.samples(frame, row, line_samples, channel))

@@ -1,9 +1,8 @@
-// The stream on disk. It's read a frame at a time, so it may be far larger than memory.
-import cores
+// The stream on disk. It's read a few lines at a time, so it may be far larger than memory.
 import io
-import ./frame { Frame }
+import ./frame { Frame, Strip }
 import ./samples { Format }
-import ./timing { Timing }
+import ./timing { Line, Timing }
 
 pub type Recording {
   file: io.File,
@@ -28,27 +27,56 @@ pub fn Recording.open(path: Path, format: Format, timing: Timing) -> Recording {
   Recording { file, format, timing, frames, leftover_bytes }
 }
 
-// Returns what `work` makes of each of these frames, using all cores. A batch of frames shares one
-// buffer, since clearing a new one takes as long as reading into it.
-pub fn Recording.map_frames<T: Copy + Owned>(
-  self,
-  indexes: [Int],
-  work: concurrent fn(Int, Frame) -> T fails io.Error,
-) -> List<T> {
-  batch_size = (indexes.size / 32).clamp(1, 32)
-  batches = cores.map(indexes.chunks(batch_size).map(batch => copy batch), batch => {
-    var buffer = List<u8>(), answers = List<T>()
-    for index in batch {
-      start = @timing.frame_start(index) * @format.tick_bytes()
-      size = @timing.frame_end(index) * @format.tick_bytes() - start
-      if buffer.size < size { buffer.grow_to(size, 0) }
-      if @file.read_at(start, edit buffer[..size]) < size { fail @file.error(:changed) }
-      lines = @timing.lines(index)
-      answers.push(work(index, Frame { bytes: buffer[..size], format: @format, lines }))
-    }
+// A read takes at least this much, if the frame has it, so that short lines share a system call.
+const min_read_bytes = 8192
 
-    answers
-  })
+// Reads from one frame at a time. `buffer[..held]` has the stream's bytes from `held_from` on.
+pub type Reader {
+  recording: read Recording,
+  pub readonly lines: List<Line> = [],
+  frame_start: Size = 0,
+  frame_end: Size = 0,
+  buffer: List<u8> = [],
+  held_from: Size = 0,
+  held: Size = 0,
+}
 
-  batches.flat_map(answers => answers)
+pub fn Recording.reader(self) -> Reader { Reader { recording: self } }
+
+pub fn Reader.turn_to(edit self, frame: Size) {
+  @lines = @recording.timing.lines(frame)
+  @frame_start = @recording.timing.frame_start(frame)
+  @frame_end = @recording.timing.frame_end(frame)
+}
+
+// Passes on `count` ticks of a row, with every channel's sample for each.
+pub fn Reader.with_ticks(edit self, row: Size, from: Size, count: Size, use: fn([u8])) {
+  (start, end) = @fetch(@lines[row].start + from, count)
+  use(@buffer[start..end])
+}
+
+pub Reader is Frame {
+  fn rows(self) -> Size { @lines.size }
+
+  fn with_strip(edit self, top: Size, end: Size, use: fn(Strip)) fails io.Error {
+    count = @lines[end - 1].start + @recording.timing.line_samples() - @lines[top].start
+    (from, to) = @fetch(@lines[top].start, count)
+    use(Strip { bytes: @buffer[from..to], format: @recording.format, lines: @lines[top..end] })
+  }
+}
+
+// Reads these ticks of the frame, unless they're held already. Returns their place in the buffer.
+fn Reader.fetch(edit self, first: Size, count: Size) -> (Size, Size) {
+  tick_bytes = @recording.format.tick_bytes()
+  (start, wanted) = ((@frame_start + first) * tick_bytes, count * tick_bytes)
+  if start < @held_from or start + wanted > @held_from + @held {
+    size = max(wanted, min(min_read_bytes, @frame_end * tick_bytes - start))
+    if @buffer.size < size { @buffer = List.filled(size + size / 64, 0) }
+    @held = 0
+    file = @recording.file
+    if file.read_at(start, edit @buffer[..size]) < size { fail file.error(:changed) }
+    (@held_from, @held) = (start, size)
+  }
+
+  (start - @held_from, start - @held_from + wanted)
 }

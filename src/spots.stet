@@ -1,5 +1,5 @@
 // Finds the places where one channel's lines stand out from their background.
-import ./frame { Frame }
+import ./frame { Frame, Strip }
 
 // In standard deviations of the noise, which alone lights about one sample in 4,000.
 const lit_level = 3.5
@@ -46,43 +46,72 @@ pub data Spot {
   is_grainy: Bool = false,
 }
 
-// Returns the spots in the order that they were recorded. It stops after the row in which their
-// widths add up to `enough`.
-pub fn find(frame: Frame, line_samples: Size, channel: Size, enough: F64) -> List<Spot> {
-  var samples = List.filled(line_samples, u16(0)), heights = List.filled(line_samples, F32(0))
-  var deviations = List<F32>()
-  for row in 0..frame.lines.size by frame.lines.size.ceil_div(noise_rows) {
-    read_line(frame, row, channel, edit samples)
-    subtract_background(samples, edit heights)
-    for i in 0..line_samples by line_samples.ceil_div(noise_samples) {
-      deviations.push(heights[i].abs())
-    }
+// One channel's spots in the rows that have been searched, in the order that they were recorded.
+pub type Finder {
+  pub readonly channel: Size,
+  pub readonly spots: List<Spot> = [],
+  pub readonly rows_searched: Size = 0,
+  covered: F64 = 0.0,  // the sum of their widths
+  threshold: F32 = 0.0,
+}
+
+pub fn Finder.new(channel: Size) -> Finder { Finder { channel } }
+
+// Room for the work on one line, which all channels share.
+pub type Workspace { samples: List<u16>, heights: List<F32> }
+
+pub fn Workspace.new(line_samples: Size) -> Workspace {
+  Workspace { samples: List.filled(line_samples, 0), heights: List.filled(line_samples, 0.0) }
+}
+
+// Readies each finder for a new frame, by judging the noise in its channel.
+pub fn start(edit finders: [Finder], edit frame: any Frame, edit space: Workspace) {
+  line_samples = space.samples.size
+  var deviations = List.filled(finders.size, List<F32>())
+  for row in 0..frame.rows() by frame.rows().ceil_div(noise_rows) {
+    frame.with_strip(row, row + 1, strip => {
+      for f, finder in finders {
+        read_line(strip, 0, finder.channel, edit space.samples)
+        subtract_background(space.samples, edit space.heights)
+        for i in 0..line_samples by line_samples.ceil_div(noise_samples) {
+          deviations[f].push(space.heights[i].abs())
+        }
+      }
+    })
   }
 
-  // Beads hardly move the median, which for normal noise is 0.6745 standard deviations. If there's
-  // no noise, a single count is lit.
+  for f, edit finder in finders {
+    finder = Finder { channel: finder.channel, threshold: threshold_for(edit deviations[f]) }
+  }
+}
+
+// Beads hardly move the median, which for normal noise is 0.6745 standard deviations. If there's no
+// noise, a single count is lit.
+fn threshold_for(edit deviations: [F32]) -> F32 {
   deviations.sort_by(deviation => deviation)
-  threshold = max(lit_level * deviations[deviations.size / 2] / 0.6745, 0.5)
+  max(lit_level * deviations[deviations.size / 2] / 0.6745, 0.5)
+}
 
-  var spots = List<Spot>(), covered = 0.0
-  for row in 0..frame.lines.size {
-    read_line(frame, row, channel, edit samples)
-    if peak_over_mean(samples) <= threshold { continue }
-    subtract_background(samples, edit heights)
-    earlier = spots.size
-    add_spots(row, heights, threshold, edit spots)
-    covered += spots[earlier..].sum(spot => spot.width)
-    if covered >= enough { break }
+// Searches those rows of a strip that come next. The strip starts at row `top` of the frame. It
+// stops after the row in which the spots' widths add up to `enough`.
+pub fn Finder.search(edit self, strip: Strip, top: Size, enough: F64, edit space: Workspace) {
+  while @covered < enough and top <= @rows_searched < top + strip.lines.size {
+    row = @rows_searched
+    @rows_searched += 1
+    read_line(strip, row - top, @channel, edit space.samples)
+    if peak_over_mean(space.samples) <= @threshold { continue }
+    subtract_background(space.samples, edit space.heights)
+    earlier = @spots.size
+    add_spots(row, space.heights, @threshold, edit @spots)
+    @covered += @spots[earlier..].sum(spot => spot.width)
   }
-
-  spots
 }
 
 // A stride that's a constant lets the usual formats be read with vectors.
-simd fn read_line(frame: Frame, row: Size, channel: Size, edit samples: [u16]) {
-  line = frame.ticks(row, 0, samples.size)[2 * channel..]
-  sign_bit = frame.format.sign_bit()
-  match frame.format.tick_bytes() {
+simd fn read_line(strip: Strip, row: Size, channel: Size, edit samples: [u16]) {
+  line = strip.ticks(row, 0, samples.size)[2 * channel..]
+  sign_bit = strip.format.sign_bit()
+  match strip.format.tick_bytes() {
     2 => pick(line, 2, sign_bit, edit samples)
     4 => pick(line, 4, sign_bit, edit samples)
     stride => pick(line, stride, sign_bit, edit samples)

@@ -8,7 +8,10 @@ const size = 512
 fn spots_in(bytes: [u8], format: Format, channel: Size, enough: F64 = 1e9) -> List<Spot> {
   rows = bytes.size / format.tick_bytes() / size
   lines = List.filled_by(rows, row => Line { start: row * size, direction: :rightward })
-  find(Frame { bytes, format, lines }, size, channel, enough)
+  var frame = Strip { bytes, format, lines }, finders = [Finder(channel)], space = Workspace(size)
+  start(edit finders, edit frame, edit space)
+  finders[0].search(frame, 0, enough, edit space)
+  finders[0].spots
 }
 
 fn line_of(beads: [(F64, F64, F64)]) -> List<F64> {
