@@ -13,6 +13,11 @@ pub fn Strip.ticks(self, row: Size, from: Size, count: Size) -> [u8] {
   @bytes[start * tick_bytes..(start + count) * tick_bytes]
 }
 
+// The first `count` rows, or all of them if there are fewer.
+pub fn Strip.first_rows(self, count: Size) -> Strip {
+  Strip { ..self, lines: @lines.first_items(count) }
+}
+
 // A frame is worked on a strip at a time, since a strip fits in a core's own cache.
 pub trait Frame {
   rows(self) -> Size

@@ -170,6 +170,38 @@ test "each frame is straightened with the delay that's reported for it" with sce
   })
 }
 
+test "whatever delay was guessed for a frame, its pictures have the reported one" (seed: u64)
+    with scenarios {
+  set_time_limit(120s)
+  var rng = random.new(seed)
+  usual = rng.between(-9, 9)
+  delays: List<Int?> = List.filled_by(12, frame => {
+    if frame != 3 and rng.chance(0.3) { none } else { usual + rng.between(-1, 2) }
+  })
+
+  stream = microscope.digitize([drifting(delays)], 20.0, seed)
+  samples = plain.channel_of(stream, Format {}, 0)
+  layout = Layout(:sine, 256, 64, 0.9)
+  with_tool(() => {
+    write_file("in", stream)
+    expect run_command("in out {scanned} --pixel total").exit_code == 0
+    written = pages("out/channel-1.tif")
+    for frame, row in reported("out") {
+      delay = row.split(',').get(1)?.to_int() else panic("no delay")
+      var expected = List<Int>()
+      for line in 32 * frame..32 * (frame + 1) {
+        direction = Direction.all[line % 2]
+        kept = plain.kept_samples(layout, direction, delay, samples.chunk(line, 256))
+        for total in plain.totals(layout, direction, kept) {
+          expected.extend([total % 65_536, total / 65_536])
+        }
+      }
+
+      expect written[frame] == expected
+    }
+  })
+}
+
 test "the delay can be taken from one channel alone" with scenarios {
   with_tool(() => {
     write_file("in", microscope.digitize([drifting([4]), drifting([10])], 20.0, 1))

@@ -3,7 +3,7 @@
 import ./bands { Band, Bands, Span, max_span }
 import ./beads { Match, Slide }
 import ./correlation { Evidence, Grid }
-import ./frame { Frame }
+import ./frame { Frame, Strip }
 import ./spots { Finder, Spot, Workspace }
 import ./sweep { Layout }
 import ./timing
@@ -82,13 +82,15 @@ pub fn Meter.new(search: Search, rows: Size, channels: Size) -> Meter {
 }
 
 // Returns the delay in the channel that shows it most clearly, or none if the frame is too blank.
-pub fn Meter.measure(edit self, edit frame: any Frame) -> Measurement? {
+// `share` is shown every row once as it goes by, in strips, each with the number of its top row.
+pub fn Meter.measure(edit self, edit frame: any Frame, share: fn(Size, Strip)) -> Measurement? {
   rows = frame.rows()
   pitch = bands.pitch(rows)
   spots.start(edit @finders, edit frame, edit @space)
   for top in 0..rows by pitch {
     frame.with_strip(top, min(top + pitch + 1, rows), strip => {
       @bands.set(top / pitch, strip)
+      share(top, strip.first_rows(pitch))
       for edit finder in @finders { finder.search(strip, top, enough_to_check, edit @space) }
     })
   }

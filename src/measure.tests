@@ -11,7 +11,7 @@ const rows = 32
 
 fn Search.measure(self, whole: Strip) -> Measurement? {
   var frame = whole, meter = Meter(self, whole.lines.size, whole.format.channels)
-  meter.measure(edit frame)
+  meter.measure(edit frame, (_, _) => {})
 }
 
 fn measured(

@@ -1,6 +1,10 @@
 // Takes every frame from the recording to the results, on all cores.
+//
+// Reading a frame costs far more than drawing it. So a frame is drawn while it's being measured, at
+// the delay that the frames before it suggest, and only lines that turn out wrong are read again.
 import cores
 import ./drift { Choice }
+import ./frame { Strip }
 import ./measure { Measurement, Meter, Search }
 import ./picture { Canvas, Straightener }
 import ./recording { Reader, Recording }
@@ -10,21 +14,39 @@ import ./timing
 pub type Delays = fixed(Int) | searched(Search)
 pub data NothingToBorrow { max_delay: Size }
 
-// The frames of one pass, which cores take one at a time, and what was found in each.
-type Ledger { dealt: Size = 0, found: List<Measurement?> }
+// The newest measurement has this share in the forecast. A dim frame's own delay is mostly noise.
+const newest_share = 0.125
 
-locked port Jobs = Ledger { next, record, findings }
+// The frames of one pass, which cores take one at a time, and what has come of them.
+type Ledger { dealt: Size = 0, outcomes: List<Outcome>, forecast: F64? = none }
 
-fn Ledger.new(jobs: Size) -> Ledger { Ledger { found: List.filled(jobs, none) } }
+// `written_at` is the delay of the frame's pictures in the results, if it has any yet.
+data Outcome { measurement: Measurement? = none, written_at: Int? = none }
+
+locked port Jobs = Ledger { next, record, guess, all_outcomes }
+
+fn Ledger.new(jobs: Size) -> Ledger { Ledger { outcomes: List.filled(jobs, Outcome {}) } }
 
 fn Ledger.next(edit self) -> Size? {
-  if @dealt >= @found.size { return none }
+  if @dealt >= @outcomes.size { return none }
   @dealt += 1
   @dealt - 1
 }
 
-fn Ledger.record(edit self, job: Size, found: Measurement?) { @found[job] = found }
-fn Ledger.findings(self) -> List<Measurement?> { @found }
+fn Ledger.record(edit self, job: Size, outcome: Outcome) {
+  @outcomes[job] = outcome
+  if outcome.measurement is some(found) {
+    before = @forecast else found.fine_delay
+    @forecast = before + newest_share * (found.fine_delay - before)
+  }
+}
+
+// It depends on which cores finished first, so it must never decide an answer.
+fn Ledger.guess(self, max_delay: Size) -> Int? {
+  (try @forecast).round().to_int(-max_delay, max_delay)
+}
+
+fn Ledger.all_outcomes(self) -> List<Outcome> { @outcomes }
 
 // Writes each frame's pictures, and returns the delays that they were straightened with.
 pub fn straighten(
@@ -33,22 +55,27 @@ pub fn straighten(
   delays: Delays,
   output: Results,
 ) -> List<Choice> {
-  choices = match delays {
-    :fixed(delay) => List.filled(source.frames, Choice.given(delay))
-    :searched(search) => drift.fill_blanks(measure_all(source, straightener, search, output))
-      else fail NothingToBorrow { max_delay: search.max_delay }
+  (choices, outcomes) = match delays {
+    :fixed(delay) =>
+      (List.filled(source.frames, Choice.given(delay)), List.filled(source.frames, Outcome {}))
+    :searched(search) => {
+      measured = measure_all(source, straightener, search, output)
+      filled = drift.fill_blanks(measured.map(outcome => outcome.measurement))
+        else fail NothingToBorrow { max_delay: search.max_delay }
+      (filled, measured)
+    }
   }
 
   remaining = List
     .filled_by(source.frames, frame => frame)
-    .filter(frame => choices[frame] is not :measured(_))
+    .filter(frame => outcomes[frame].written_at != choices[frame].delay())
   with Jobs = Ledger(remaining.size) {
     cores.each(workers_for(remaining.size), _ => {
       var reader = source.reader(), canvas = straightener.canvas(source.timing.rows)
       while Jobs.next() is some(job) {
         frame = remaining[job]
         reader.turn_to(frame)
-        draw(straightener, edit reader, choices[frame].delay(), edit canvas)
+        redraw(straightener, edit reader, none, choices[frame].delay(), edit canvas)
         output.add_pictures(frame, canvas.pictures)
       }
     })
@@ -57,40 +84,71 @@ pub fn straighten(
   choices
 }
 
-// Also writes the pictures of each frame that could be measured.
+// Also writes each frame's pictures. A blank one's are at the guess, which it's likely to borrow.
 fn measure_all(
   source: Recording,
   straightener: Straightener,
   search: Search,
   output: Results,
-) -> List<Measurement?> {
+) -> List<Outcome> {
   with Jobs = Ledger(source.frames) {
     cores.each(workers_for(source.frames), _ => {
       var reader = source.reader(), canvas = straightener.canvas(source.timing.rows)
       var meter = Meter(search, source.timing.rows, source.format.channels)
       while Jobs.next() is some(frame) {
         reader.turn_to(frame)
-        measurement = meter.measure(edit reader)
+        guess = Jobs.guess(search.max_delay)
+        measurement = meter.measure(edit reader, (top, strip) => {
+          if guess is some(delay) { draw_strip(straightener, strip, top, delay, edit canvas) }
+        })
+
         if measurement is some(own) {
-          draw(straightener, edit reader, own.delay, edit canvas)
-          output.add_pictures(frame, canvas.pictures)
+          redraw(straightener, edit reader, guess, own.delay, edit canvas)
         }
 
-        Jobs.record(frame, measurement)
+        written_at = measurement?.delay else guess
+        if written_at is not none { output.add_pictures(frame, canvas.pictures) }
+        Jobs.record(frame, Outcome { measurement, written_at })
       }
     })
 
-    Jobs.findings()
+    Jobs.all_outcomes()
   }
 }
 
 fn workers_for(jobs: Size) -> Int { min(jobs, min(cores.count(), cores.most_threads)) }
 
-fn draw(straightener: Straightener, edit reader: Reader, delay: Int, edit canvas: Canvas) {
+fn draw_strip(
+  straightener: Straightener,
+  strip: Strip,
+  top: Size,
+  delay: Int,
+  edit canvas: Canvas,
+) {
+  layout = straightener.layout
+  for row, line in strip.lines {
+    window = strip.ticks(row, timing.window_start(layout, line.direction, delay), layout.kept())
+    straightener.draw(top + row, line.direction, window, edit canvas)
+  }
+}
+
+// Draws the lines that aren't right yet. A change of one sample moves just one direction's lines.
+fn redraw(
+  straightener: Straightener,
+  edit reader: Reader,
+  drawn_at: Int?,
+  delay: Int,
+  edit canvas: Canvas,
+) {
   layout = straightener.layout
   for row in 0..reader.lines.size {
     direction = reader.lines[row].direction
-    reader.with_ticks(row, timing.window_start(layout, direction, delay), layout.kept(), window => {
+    from = timing.window_start(layout, direction, delay)
+    if drawn_at is some(earlier) and timing.window_start(layout, direction, earlier) == from {
+      continue
+    }
+
+    reader.with_ticks(row, from, layout.kept(), window => {
       straightener.draw(row, direction, window, edit canvas)
     })
   }
