@@ -38,11 +38,11 @@ pub fn Bands.new(rows: Size, line_samples: Size, channels: Size) -> Bands {
   }
 }
 
-// Sums the band that starts at the top of a strip, if the strip is tall enough for one.
+// Sums the band that starts at the top of a strip.
 pub fn Bands.set(edit self, index: Size, strip: Strip) {
-  bottom = (strip.lines.size - 1) / 2 * 2
-  if bottom == 0 { return }
+  require strip.lines.size >= 3
 
+  bottom = (strip.lines.size - 1) / 2 * 2
   sign_bit = strip.format.sign_bit()
   @even.fill(0)
   @odd.fill(0)

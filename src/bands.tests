@@ -17,7 +17,7 @@ fn bands_of(
 
   lines = List.filled_by(rows, row => Line { start: row * size, direction: :rightward })
   var frame = Strip { bytes, format, lines }, bands = Bands(rows, size, format.channels)
-  for top in 0..rows by pitch(rows) {
+  for top in 0..rows - 2 by pitch(rows) {
     end = min(top + pitch(rows) + 1, rows)
     frame.with_strip(top, end, strip => bands.set(top / pitch(rows), strip))
   }

@@ -3,14 +3,15 @@
 // If the delay is d, the slope at time t of one line is the slope at time `line_samples - t + d` of
 // the next, with its sign changed. That holds for any shape of sweep and for either direction, so
 // the delay is found in the raw samples, before they're gathered into pixels.
+import chip { VectorWidth }
+import cpu/simd512
 import ./bands { Band, Span, slope }
-
-// The delays that are worked on at once. They fill eight vectors, which stay in registers.
-const block = 64
+import ./products { Adjacent, Strided }
 
 // The odd rows' slopes are compared at `cells` times, which are `span` apart, with those of the
 // even rows, at every delay from `-reach` to `reach`.
 pub type Grid {
+  vectors: VectorWidth,
   line_samples: Size,
   pub readonly span: Span,
   pub readonly reach: Size,
@@ -19,59 +20,112 @@ pub type Grid {
 }
 
 // Leaves out `margin` samples at each end of the line. Returns none if that leaves no room.
-pub fn Grid.of(line_samples: Size, margin: Size, span: Span, reach: Size) -> Grid? {
+pub fn Grid.of(
+  vectors: VectorWidth,
+  line_samples: Size,
+  margin: Size,
+  span: Span,
+  reach: Size,
+) -> Grid? {
   first = max(margin, reach) + span
   if 2 * first > line_samples { return none }
-  Grid { line_samples, span, reach, first, cells: (line_samples - 2 * first) / span + 1 }
+  Grid { vectors, line_samples, span, reach, first, cells: (line_samples - 2 * first) / span + 1 }
 }
 
-fn Grid.even_slope(self, band: Band, cell: Int, delay: Int) -> F32 {
-  slope(band.even, @first + cell * @span + delay, @span)
+// From the first cell's time to the last one's.
+fn Grid.extent(self) -> Size { (@cells - 1) * @span }
+
+// The sums that the even rows' slopes come from, for the first cell at this delay and onward.
+fn Grid.even_sums(self, band: Band, delay: Int) -> [u32] { band.even[@first + delay - @span..] }
+
+// The odd rows go the other way, so the first cell's slope comes from the end of these.
+fn Grid.odd_sums(self, band: Band) -> [u32] { band.odd[..=@line_samples - @first + @span] }
+
+// Compares one channel's slopes in each cell, at every delay. It takes the bands one at a time, so
+// that each can be added while it's still in the cache.
+pub type Survey {
+  pub readonly grid: Grid,
+  products: Strided,
+  even_squares: List<F32>,
+  odd_squares: List<F32>,
+  odd_slopes: List<F32> = [],  // at each cell of each band
 }
 
-fn Grid.odd_slope(self, band: Band, cell: Int) -> F32 {
-  -slope(band.odd, @line_samples - @first - cell * @span, @span)
+pub fn Survey.new(grid: Grid) -> Survey {
+  delays = 2 * grid.reach + 1
+  Survey {
+    grid,
+    products: Strided(grid.vectors, grid.cells, grid.span, delays),
+    even_squares: List.filled(grid.extent() + delays, 0.0),
+    odd_squares: List.filled(grid.cells, 0.0),
+  }
+}
+
+pub fn Grid.survey(self, channel: [Band]) -> Survey {
+  var survey = Survey(self)
+  for band in channel { survey.add(band) }
+  survey
+}
+
+pub fn Survey.restart(edit self) {
+  @products.clear()
+  @even_squares.fill(0.0)
+  @odd_squares.fill(0.0)
+  @odd_slopes.clear()
+}
+
+pub fn Survey.add(edit self, band: Band) {
+  grid = @grid
+  @products.add((edit odd, edit even) => {
+    fill_slopes(grid.even_sums(band, -grid.reach), grid.span, edit even, edit @even_squares)
+    fill_reversed_cells(grid.odd_sums(band), grid.span, edit odd, edit @odd_squares)
+    @odd_slopes.extend(odd)
+  })
 }
 
 // The correlation of the slopes at each delay from `-reach` up. It's 0 where there are no slopes.
 // It's quick, but its peak is only right to within a span: something narrower gives the same slope
 // wherever it is in a cell.
-pub fn Grid.curve(self, channel: [Band]) -> List<F64> {
-  @correlate(channel, -@reach, @reach, @span)
+pub fn Survey.curve(self) -> List<F64> {
+  var energies = Strided(@grid.vectors, @grid.cells, @grid.span, 2 * @grid.reach + 1)
+  energies.add((edit ones, edit squares) => {
+    ones.fill(1.0)
+    squares.copy_from(@even_squares)
+  })
+
+  correlations(@products.totals(), energies.totals(), @odd_squares)
 }
 
 // The correlation at each delay from `low` to `high`, with the slopes compared at every sample.
 pub fn Grid.close_up(self, channel: [Band], low: Int, high: Int) -> List<F64> {
-  @correlate(channel, low, high, 1)
-}
-
-fn Grid.correlate(self, channel: [Band], low: Int, high: Int, step: Span) -> List<F64> {
   require -@reach <= low <= high <= @reach
 
-  delays = high - low + 1
-  padded = delays.round_up(block)
-  extent = (@cells - 1) * @span
-  times = extent + delays
-  var even = List.filled(times - delays + padded, F32(0)), even_squares = copy even
-  var odd = List.filled(extent / step + 1, F32(0)), odd_squares = copy odd
-  var products = List.filled(padded, F32(0)), even_energies = copy products
+  (times, delays) = (@extent() + 1, high - low + 1)
+  var even_squares = List.filled(times - 1 + delays, F32(0))
+  var odd_squares = List.filled(times, F32(0))
+  var sums = Adjacent(@vectors, times, delays)
   for band in channel {
-    from = @first + low - @span
-    fill_slopes(band.even[from..], @span, edit even[..times], edit even_squares[..times])
-    fill_reversed_slopes(
-      band.odd[..=@line_samples - @first + @span],
-      @span,
-      step,
-      edit odd,
-      edit odd_squares,
-    )
-    add_products(odd, even, step, edit products)
+    sums.add((edit odd, edit even) => {
+      fill_slopes(@even_sums(band, low), @span, edit even, edit even_squares)
+      fill_reversed_slopes(@odd_sums(band), @span, edit odd, edit odd_squares)
+    })
   }
 
+  products = sums.finish()
+  sums.add((edit ones, edit squares) => {
+    ones.fill(1.0)
+    squares.copy_from(even_squares)
+  })
+
+  correlations(products, sums.finish(), odd_squares)
+}
+
+fn correlations(products: [F32], even_energies: [F32], odd_squares: [F32]) -> List<F64> {
   odd_energy = odd_squares.sum(square => F64(square))
-  odd.fill(1.0)
-  add_products(odd, even_squares, step, edit even_energies)
-  List.filled_by(delays, i => normalized(F64(products[i]), F64(even_energies[i]), odd_energy))
+  List.filled_by(
+    products.size,
+    i => normalized(F64(products[i]), F64(even_energies[i]), odd_energy),
+  )
 }
 
 fn normalized(product: F64, energy: F64, other_energy: F64) -> F64 {
@@ -82,49 +136,33 @@ fn normalized(product: F64, energy: F64, other_energy: F64) -> F64 {
 simd fn fill_slopes(sums: [u32], span: Span, edit slopes: [F32], edit squares: [F32]) {
   require slopes.size + 2 * span <= sums.size, squares.size == slopes.size
 
+  simd512.enable()
   for i in 0..slopes.size {
     slopes[i] = slope(sums, i + span, span)
     squares[i] += slopes[i] * slopes[i]
   }
 }
 
-// The same for a line that goes the other way, at every `step` samples back from its end.
-simd fn fill_reversed_slopes(
-  sums: [u32],
-  span: Span,
-  step: Span,
-  edit slopes: [F32],
-  edit squares: [F32],
-) {
+// The same for a line that goes the other way, at every time back from its end.
+simd fn fill_reversed_slopes(sums: [u32], span: Span, edit slopes: [F32], edit squares: [F32]) {
   require slopes.size + 2 * span <= sums.size, squares.size == slopes.size
 
+  simd512.enable()
   last = sums.size - 1 - span
-  if step == 1 {  // Only a constant step can be vectorized.
-    for i in 0..slopes.size { slopes[i] = -slope(sums, last - i, span) }
-  } else {
-    for i in 0..slopes.size { slopes[i] = -slope(sums, last - i * step, span) }
+  for i in 0..slopes.size {
+    slopes[i] = -slope(sums, last - i, span)
+    squares[i] += slopes[i] * slopes[i]
   }
-
-  for i in 0..slopes.size { squares[i] += slopes[i] * slopes[i] }
 }
 
-// Adds `weights[c] * values[c * step + i]` to `totals[i]`, for every c and i.
-simd fn add_products(weights: [F32], values: [F32], step: Span, edit totals: [F32]) {
-  for start in 0..totals.size by block {
-    var sums = [[F32(0); 8]; block / 8], at = start
-    for weight in weights {
-      window = values[at..at + block]
-      for v in 0..block / 8 {
-        for k in 0..8 { sums[v][k] = weight.mul_add(window[8 * v + k], sums[v][k]) }
-      }
+// The same for just the cells' times.
+fn fill_reversed_cells(sums: [u32], span: Span, edit slopes: [F32], edit squares: [F32]) {
+  require squares.size == slopes.size
 
-      at += step
-    }
-
-    edit part = totals[start..start + block]
-    for v in 0..block / 8 {
-      for k in 0..8 { part[8 * v + k] += sums[v][k] }
-    }
+  last = sums.size - 1 - span
+  for i in 0..slopes.size {
+    slopes[i] = -slope(sums, last - i * span, span)
+    squares[i] += slopes[i] * slopes[i]
   }
 }
 
@@ -137,15 +175,18 @@ pub data Evidence {
   same_way_match: F64,
 }
 
-pub fn Grid.evidence(self, channel: [Band], delay: Int) -> Evidence {
-  require -@reach <= delay <= @reach
+// `channel` has the bands that were added.
+pub fn Survey.evidence(self, channel: [Band], delay: Int) -> Evidence {
+  require -@grid.reach <= delay <= @grid.reach
 
+  (cells, span) = (@grid.cells, @grid.span)
   var products = 0.0, squared_products = 0.0, same_way = 0.0, energy = 0.0
-  var above = List.filled(@cells, 0.0)
-  for band in channel {
-    for cell in 0..@cells {
-      odd = F64(@odd_slope(band, cell))
-      product = odd * F64(@even_slope(band, cell, delay))
+  var above = List.filled(cells, 0.0)
+  for b, band in channel {
+    sums = @grid.even_sums(band, delay)
+    for cell, odd_slope in @odd_slopes.chunk(b, cells) {
+      odd = F64(odd_slope)
+      product = odd * F64(slope(sums, (cell + 1) * span, span))
       products += product
       squared_products += product * product
       same_way += odd * above[cell]

@@ -7,14 +7,19 @@ fn band_of(even: [Int], odd: [Int]) -> Band {
   }
 }
 
+fn Grid.curve(self, channel: [Band]) -> List<F64> { @survey(channel).curve() }
+
 fn plain_slope(line: [Int], at: Int, span: Int) -> F64 {
   F64(line[at..at + span].sum() - line[at - span..at].sum())
 }
 
-test "the curve matches a plain correlation with the reversed line" (seed: u64) {
+test "the curve matches a plain correlation with the reversed line" (
+  seed: u64,
+  vectors: VectorWidth,
+) {
   var rng = random.new(seed)
   (size, span, reach) = (rng.between(100, 140), rng.between(1, 5), rng.between(0, 40))
-  grid = Grid.of(size, rng.below(30), span, reach) else panic("there's room")
+  grid = Grid.of(vectors, size, rng.below(30), span, reach) else panic("there's room")
   lines = List.filled_by(4, _ => List.filled_by(size, _ => rng.below(65_536)))
   curve = grid.curve([band_of(lines[0], lines[1]), band_of(lines[2], lines[3])])
   expect curve.size == 2 * reach + 1
@@ -33,10 +38,10 @@ test "the curve matches a plain correlation with the reversed line" (seed: u64) 
   }
 }
 
-test "a close-up matches a plain correlation at every sample" (seed: u64) {
+test "a close-up matches a plain correlation at every sample" (seed: u64, vectors: VectorWidth) {
   var rng = random.new(seed)
   (size, span, low) = (rng.between(100, 140), rng.between(1, 5), rng.between(-40, 40))
-  grid = Grid.of(size, rng.below(30), span, 40) else panic("there's room")
+  grid = Grid.of(vectors, size, rng.below(30), span, 40) else panic("there's room")
   lines = List.filled_by(2, _ => List.filled_by(size, _ => rng.below(65_536)))
   reversed = lines[1].reversed()
   for i, found in grid.close_up([band_of(lines[0], lines[1])], low, rng.between(low, 40)) {
@@ -53,14 +58,14 @@ test "a close-up matches a plain correlation at every sample" (seed: u64) {
 test "a spike that's two samples late in each direction matches at a delay of four" {
   even = List.filled_by(40, i => Int(i == 15 + 2))
   odd = List.filled_by(40, i => Int(i == 39 - 15 + 2))
-  grid = Grid.of(40, 0, 1, 6) else panic("there's room")
+  grid = Grid.of(:bytes64, 40, 0, 1, 6) else panic("there's room")
   channel = [band_of(even, odd), band_of(even, odd)]
   expect grid.curve(channel)[6 + 4] == 1.0
-  expect grid.evidence(channel, 4) == Evidence { support: 2.0, same_way_match: 0.5 }
+  expect grid.survey(channel).evidence(channel, 4) == Evidence { support: 2.0, same_way_match: 0.5 }
 }
 
 test "flat lines match nowhere, and a short line has no grid" {
-  grid = Grid.of(20, 0, 2, 1) else panic("there's room")
+  grid = Grid.of(:bytes64, 20, 0, 2, 1) else panic("there's room")
   expect grid.curve([band_of([5; 20], [5; 20])]) == [0.0, 0.0, 0.0]
-  expect Grid.of(5, 0, 2, 1) is none
+  expect Grid.of(:bytes64, 5, 0, 2, 1) is none
 }

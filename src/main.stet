@@ -1,4 +1,5 @@
 // The command line.
+import chip { Chip }
 import cli
 import io
 import system
@@ -92,7 +93,7 @@ fn choose_delays(options: Options, layout: Layout) -> Delays {
     none => List.filled_by(options.channels, channel => channel)
   }
 
-  :searched(Search { layout, max_delay, channels })
+  :searched(Search { layout, max_delay, channels, vectors: Chip.vector_width() })
 }
 
 fn run(options: Options) {

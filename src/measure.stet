@@ -1,8 +1,9 @@
 // Finds a frame's delay, and decides whether to trust it. A wrong delay that's reported as measured
 // does more harm than a borrowed one, so a frame has to pass every test here.
+import chip { VectorWidth }
 import ./bands { Band, Bands, Span, max_span }
 import ./beads { Match, Slide }
-import ./correlation { Evidence, Grid }
+import ./correlation { Evidence, Grid, Survey }
 import ./frame { Frame, Strip }
 import ./spots { Finder, Spot, Workspace }
 import ./sweep { Layout }
@@ -21,6 +22,9 @@ const min_share_of_same_way_match = 0.7
 
 // Standard errors by which the best delay has to beat all those that aren't close to it.
 const min_lead = 3.0
+
+// Coarse detail is this many times as wide as fine detail.
+const coarse = 4
 
 // Correlations that are closer than this may differ only by rounding.
 const resolution = 1e-5
@@ -53,7 +57,7 @@ pub data Measurement {
 }
 
 // Delays from `-max_delay` to `max_delay` are tried, in each of `channels`.
-pub data Search { layout: Layout, max_delay: Size, channels: List<Size> }
+pub data Search { layout: Layout, max_delay: Size, channels: List<Size>, vectors: VectorWidth }
 
 // The widest search that the turnarounds have room for, and that leaves half a line to compare.
 pub fn widest_search(layout: Layout) -> Size {
@@ -69,13 +73,20 @@ data Candidate { channel: Size, delay: Int, significance: F64 }
 data Reading { channel: Size, measurement: Measurement, error: F64, coarseness: Int = 1 }
 
 // Measures one frame after another, in the same memory.
-pub type Meter { search: Search, bands: Bands, finders: List<Finder>, space: Workspace }
+pub type Meter {
+  search: Search,
+  bands: Bands,
+  surveys: List<Survey>,  // of fine detail in each channel that's searched, if the lines have room
+  finders: List<Finder>,
+  space: Workspace,
+}
 
 pub fn Meter.new(search: Search, rows: Size, channels: Size) -> Meter {
   line_samples = search.layout.line_samples
   Meter {
     search,
     bands: Bands(rows, line_samples, channels),
+    surveys: search.channels.filter_map(_ => Survey(try search.grid(1, search.max_delay))),
     finders: search.channels.map(channel => Finder(channel)),
     space: Workspace(line_samples),
   }
@@ -86,18 +97,24 @@ pub fn Meter.new(search: Search, rows: Size, channels: Size) -> Meter {
 pub fn Meter.measure(edit self, edit frame: any Frame, share: fn(Size, Strip)) -> Measurement? {
   rows = frame.rows()
   pitch = bands.pitch(rows)
+  for edit survey in @surveys { survey.restart() }
   spots.start(edit @finders, edit frame, edit @space)
   for top in 0..rows by pitch {
     frame.with_strip(top, min(top + pitch + 1, rows), strip => {
-      @bands.set(top / pitch, strip)
+      if strip.lines.size >= 3 { @add_band(top / pitch, strip) }
       share(top, strip.first_rows(pitch))
       for edit finder in @finders { finder.search(strip, top, enough_to_check, edit @space) }
     })
   }
 
-  by_slopes = @search.by_slopes(@bands.channels)
+  by_slopes = @search.by_slopes(@bands.channels, @surveys)
   if by_slopes is none { @find_other_spots(edit frame) }
   @search.decide(by_slopes, @bands.channels, @finders)
+}
+
+fn Meter.add_band(edit self, index: Size, strip: Strip) {
+  @bands.set(index, strip)
+  for i, edit survey in @surveys { survey.add(@bands.channels[@search.channels[i]][index]) }
 }
 
 // With no delay to check, the beads have to show one, so they're all needed.
@@ -195,25 +212,27 @@ fn Search.by_beads(self, found: [Spot]) -> Match? {
 }
 
 // Fine detail is tried first, as it's more exact. Coarser detail shows through more noise.
-fn Search.by_slopes(self, channels: [List<Band>]) -> Reading? {
-  for coarseness in [1, 4] {
-    grid = try @grid(coarseness, @max_delay)
-    candidates = @channels.filter_map(channel => candidate(grid, channels, channel))
-    if candidates.max_by(found => found.significance) is some(best) {
-      measurement = try @refine(grid, channels[best.channel], best.delay)
-      error = F64(grid.span) / best.significance
-      return Reading { channel: best.channel, measurement, error, coarseness }
-    }
+fn Search.by_slopes(self, channels: [List<Band>], fine: [Survey]) -> Reading? {
+  if @clearest(channels, fine) is some(best) { return @refine(channels, best, 1) }
+  grid = try @grid(coarse, @max_delay)
+  surveys = @channels.map(channel => grid.survey(channels[channel]))
+  @refine(channels, try @clearest(channels, surveys), coarse)
+}
+
+fn Search.clearest(self, channels: [List<Band>], surveys: [Survey]) -> Candidate? {
+  var candidates = List<Candidate>()
+  for i, survey in surveys {
+    if candidate(survey, channels, @channels[i]) is some(found) { candidates.push(found) }
   }
 
-  none
+  try candidates.max_by(found => found.significance)
 }
 
 fn Search.grid(self, coarseness: Int, max_delay: Size) -> Grid? {
   span = coarseness * (@layout.line_samples / 256).clamp(2, max_span / 4)
 
   // Looking one delay further shows whether the best one in range is really a peak.
-  Grid.of(@layout.line_samples, timing.delay_limit(@layout) / 2, span, max_delay + 1)
+  Grid.of(@vectors, @layout.line_samples, timing.delay_limit(@layout) / 2, span, max_delay + 1)
 }
 
 // Returns none for a delay that's beyond the search.
@@ -222,13 +241,20 @@ fn Search.whole_delay(self, fine_delay: F64) -> Int? {
 }
 
 // Looks closely at the delays around a rough one.
-fn Search.refine(self, grid: Grid, channel: [Band], rough: Int) -> Measurement? {
+fn Search.refine(self, channels: [List<Band>], rough: Candidate, coarseness: Int) -> Reading? {
+  grid = try @grid(coarseness, @max_delay)
   reach = 3 * grid.span / 2 + 1
-  low = max(rough - reach, -grid.reach)
-  curve = grid.close_up(channel, low, min(rough + reach, grid.reach))
+  low = max(rough.delay - reach, -grid.reach)
+  curve = grid.close_up(channels[rough.channel], low, min(rough.delay + reach, grid.reach))
   peak = try inner_peak(curve)
   fine_delay = F64(low) + try middle_of_top(curve, peak)
-  Measurement { delay: try @whole_delay(fine_delay), fine_delay, correlation: curve[peak] }
+  delay = try @whole_delay(fine_delay)
+  Reading {
+    channel: rough.channel,
+    measurement: Measurement { delay, fine_delay, correlation: curve[peak] },
+    error: F64(grid.span) / rough.significance,
+    coarseness,
+  }
 }
 
 // Returns none if the curve is highest at an end, where it may still be rising.
@@ -250,12 +276,13 @@ fn middle_of_top(curve: [F64], peak: Size) -> F64? {
   (rise + fall) / 2.0
 }
 
-fn candidate(grid: Grid, channels: [List<Band>], channel: Size) -> Candidate? {
-  curve = grid.curve(channels[channel])
+fn candidate(survey: Survey, channels: [List<Band>], channel: Size) -> Candidate? {
+  grid = survey.grid
+  curve = survey.curve()
   peak = try inner_peak(curve)
   delay = peak - grid.reach
   correlation = curve[peak]
-  evidence = grid.evidence(channels[channel], delay)
+  evidence = survey.evidence(channels[channel], delay)
   if evidence.support < min_support { return none }
   if correlation < min_share_of_same_way_match * evidence.same_way_match { return none }
 

@@ -31,6 +31,7 @@ fn measured(
     layout,
     max_delay: usual_search(layout),
     channels: List.filled_by(channels.size, channel => channel),
+    vectors: :bytes64,
   }
 
   search.measure(Strip { bytes, format: Format { channels: channels.size }, lines })
@@ -365,7 +366,11 @@ fn draw_light(edit rng: random.Rng, line_samples: Size, height: Size, delay: F64
   }
 }
 
-test "any frame gets just the plain version's measurement" (seed: u64, is_signed: Bool) {
+test "any frame gets just the plain version's measurement" (
+  seed: u64,
+  is_signed: Bool,
+  vectors: VectorWidth,
+) {
   set_time_limit(120s)
   var rng = random.new(seed)
   (line_samples, height) = (rng.between(40, 1200), rng.between(1, 24))
@@ -382,6 +387,6 @@ test "any frame gets just the plain version's measurement" (seed: u64, is_signed
 
   skipped = rng.below(min(channels.size, 2))
   searched: List<Size> = List.filled_by(channels.size - skipped, i => skipped + i)
-  expect Search { layout, max_delay, channels: searched }.measure(frame)
+  expect Search { layout, max_delay, channels: searched, vectors }.measure(frame)
     == plain_measure.Search { layout, max_delay, channels: searched }.measure(frame)
 }

@@ -1,0 +1,231 @@
+// The sums of products that a correlation is made of, which are most of the arithmetic in a run.
+//
+// Each sum adds its terms in order, with one rounding for each, so the answers are the same at any
+// vector width. The lists are padded with zeros, which add nothing. A vector that's loaded from an
+// odd address costs as much as two multiplications, so both loops here use each load several times.
+import chip { VectorWidth }
+import cpu/simd512
+
+// A tile is `vectors` wide and up to `rows` tall, and all of it stays in registers.
+table Tile | lanes: Size | vectors: Size | rows: Size {
+  narrow   | 8           | 5             | 2
+  wide     | 16          | 6             | 3
+}
+
+// For each i, totals `weights[c] * values[c * step + i]` over every c, and over many lines.
+//
+// The totals are laid out in rows, each `shift` steps on from the last. So every row of a tile uses
+// the same values, with weights that are `shift` further back.
+pub type Strided {
+  tile: Tile,
+  count: Size,
+  step: Size,
+  shift: Size,
+  weights: List<F32>,  // with room for the lower rows to run off either end
+  values: List<F32>,
+  rows: List<F32>,
+}
+
+pub fn Strided.new(width: VectorWidth, weights: Size, step: Size, count: Size) -> Strided {
+  require weights > 0, step > 0, count > 0
+
+  tile: Tile = if width is :bytes64 { :wide } else { :narrow }
+  row_size = tile.lanes * tile.vectors
+  shift = row_size / step
+  period = if shift > 0 { shift * step } else { row_size }
+  rows = count.ceil_div(period)
+  Strided {
+    tile,
+    count,
+    step,
+    shift,
+    weights: List.filled(weights + 2 * (tile.rows - 1) * shift, 0.0),
+    values: List.filled((weights - 1) * step + (rows - 1) * period + row_size, 0.0),
+    rows: List.filled(rows * row_size, 0.0),
+  }
+}
+
+fn Strided.row_size(self) -> Size { @tile.lanes * @tile.vectors }
+
+// How many totals of each row count. The rest repeat the next row's.
+fn Strided.period(self) -> Size {
+  if @shift > 0 { @shift * @step } else { @row_size() }
+}
+
+// Adds a line, whose weights and values `fill` has to set.
+pub fn Strided.add(edit self, fill: fn(edit [F32], edit [F32])) {
+  margin = (@tile.rows - 1) * @shift
+  size = @weights.size - 2 * margin
+  fill(edit @weights[margin..margin + size], edit @values[..(size - 1) * @step + @count])
+
+  (rows, period) = (@rows.size / @row_size(), @period())
+  tallest = if @shift > 0 { @tile.rows } else { 1 }
+  for top in 0..rows by tallest {
+    height = min(tallest, rows - top)
+    lead = (height - 1) * @shift
+    weights = @weights[margin - lead..margin + size + lead]
+    values = @values[top * period..]
+    edit totals = @rows[top * @tile.lanes * @tile.vectors..]
+    match (@tile, height) {
+      (:wide, 3) => add_tile<16, 6, 3>(weights, values, @step, @shift, edit totals)
+      (:wide, 2) => add_tile<16, 6, 2>(weights, values, @step, @shift, edit totals)
+      (:wide, _) => add_tile<16, 6, 1>(weights, values, @step, @shift, edit totals)
+      (:narrow, 2) => add_tile<8, 5, 2>(weights, values, @step, @shift, edit totals)
+      (:narrow, _) => add_tile<8, 5, 1>(weights, values, @step, @shift, edit totals)
+    }
+  }
+}
+
+pub fn Strided.clear(edit self) { @rows.fill(0.0) }
+
+pub fn Strided.totals(self) -> List<F32> {
+  var found = List<F32>()
+  for row in @rows.chunks(@row_size()) { found.extend(row[..@period()]) }
+  found.truncate(@count)
+  found
+}
+
+simd fn add_tile<lanes, vectors, rows>(
+  weights: [F32],
+  values: [F32],
+  step: Size,
+  shift: Size,
+  edit totals: [F32],
+) {
+  if lanes == 16 { simd512.enable() }
+  var sums = [[[F32(0); lanes]; vectors]; rows], at: Size = 0
+  for c in 0..weights.size - (rows - 1) * shift {
+    window = values[at..][..lanes * vectors]
+    for row in 0..rows {
+      weight = weights[c + (rows - 1 - row) * shift]
+      for v in 0..vectors {
+        for k in 0..lanes {
+          sums[row][v][k] = weight.mul_add(window[lanes * v + k], sums[row][v][k])
+        }
+      }
+    }
+
+    at += step
+  }
+
+  edit part = totals[..rows * vectors * lanes]
+  for row in 0..rows {
+    for v in 0..vectors {
+      for k in 0..lanes { part[(row * vectors + v) * lanes + k] += sums[row][v][k] }
+    }
+  }
+}
+
+// One line's weights, and its values dealt out to four lists in turn.
+type Dealt { weights: List<F32>, phases: [List<F32>; 4] }
+
+// The same totals as `Strided` has for a step of one, but quicker if there are only a few dozen.
+//
+// Four vectors hold every fourth total each, so a vector of every fourth value serves four weights
+// in a row. Two lines go side by side, since each addition has to wait for the one before it.
+pub type Adjacent {
+  lanes: Size,
+  count: Size,
+  size: Size,
+  values: List<F32>,
+  lines: [Dealt; 2],
+  waiting: Bool = false,  // the first line is filled, but not added
+  totals: List<F32>,
+}
+
+pub fn Adjacent.new(width: VectorWidth, weights: Size, count: Size) -> Adjacent {
+  require weights > 0, count > 0
+
+  lanes = if width is :bytes64 { 16 } else { 8 }
+  (size, padded) = (weights.round_up(4), count.round_up(4 * lanes))
+  phase = List.filled((size + padded) / 4, F32(0))
+  line = Dealt { weights: List.filled(size, 0.0), phases: [phase, phase, phase, phase] }
+  Adjacent {
+    lanes,
+    count,
+    size: weights,
+    values: List.filled(size + padded, 0.0),
+    lines: [line, line],
+    totals: List.filled(padded, 0.0),
+  }
+}
+
+// Adds a line, whose weights and values `fill` has to set.
+pub fn Adjacent.add(edit self, fill: fn(edit [F32], edit [F32])) {
+  edit line = @lines[Int(@waiting)]
+  fill(edit line.weights[..@size], edit @values[..@size - 1 + @count])
+  deal(@values, edit line.phases[0], edit line.phases[1], edit line.phases[2], edit line.phases[3])
+  if @waiting { @add_both() } else { @waiting = true }
+}
+
+// Returns the totals, and starts them again from zero.
+pub fn Adjacent.finish(edit self) -> List<F32> {
+  if @waiting {
+    @lines[1].weights.fill(0.0)
+    @add_both()
+  }
+
+  found = copy @totals[..@count]
+  @totals.fill(0.0)
+  found
+}
+
+fn Adjacent.add_both(edit self) {
+  for start in 0..@totals.size by 4 * @lanes {
+    if @lanes == 16 {
+      add_pair<16>(@lines, start / 4, edit @totals[start..])
+    } else {
+      add_pair<8>(@lines, start / 4, edit @totals[start..])
+    }
+  }
+
+  @waiting = false
+}
+
+simd fn deal(values: [F32], edit a: [F32], edit b: [F32], edit c: [F32], edit d: [F32]) {
+  require values.size == 4 * a.size, b.size == a.size, c.size == a.size, d.size == a.size
+
+  simd512.enable()
+  for i in 0..a.size {
+    (a[i], b[i], c[i], d[i]) =
+      (values[4 * i], values[4 * i + 1], values[4 * i + 2], values[4 * i + 3])
+  }
+}
+
+simd fn add_pair<lanes>(lines: [Dealt; 2], first: Size, edit totals: [F32]) {
+  if lanes == 16 { simd512.enable() }
+  fours = lines[0].weights.size / 4
+  var sums = [[[F32(0); lanes]; 4]; 2], windows = [[[F32(0); lanes]; 4]; 2]
+  for line in 0..2 {
+    for phase in 0..3 {
+      load(lines[line].phases[phase], first, edit windows[line][phase])
+    }
+  }
+
+  for four in 0..fours {
+    for line in 0..2 {
+      weights = lines[line].weights[4 * four..][..4]
+      for c in 0..4 {
+        phase = (c + 3) % 4
+        load(lines[line].phases[phase], first + four + (c + 3) / 4, edit windows[line][phase])
+        for j in 0..4 {
+          for k in 0..lanes {
+            sums[line][j][k] = weights[c].mul_add(windows[line][(c + j) % 4][k], sums[line][j][k])
+          }
+        }
+      }
+    }
+  }
+
+  edit part = totals[..4 * lanes]
+  for line in 0..2 {
+    for j in 0..4 {
+      for k in 0..lanes { part[4 * k + j] += sums[line][j][k] }
+    }
+  }
+}
+
+inline fn load<lanes>(values: [F32], at: Size, edit vector: [F32; lanes]) {
+  part = values[at..][..lanes]
+  for k in 0..lanes { vector[k] = part[k] }
+}
