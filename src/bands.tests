@@ -1,3 +1,5 @@
+import random
+import ./plain_slopes
 import ./frame { Frame }
 import ./samples { Format }
 import ./timing { Line }
@@ -16,7 +18,12 @@ fn bands_of(
   }
 
   lines = List.filled_by(rows, row => Line { start: row * size, direction: :rightward })
-  var frame = Strip { bytes, format, lines }, bands = Bands(rows, size, format.channels)
+  summed(Bands(:bytes64, rows, size, 0, format.channels), Strip { bytes, format, lines })
+}
+
+fn summed(take bands: Bands, whole: Strip) -> List<List<Band>> {
+  var frame = whole
+  rows = frame.rows()
   for top in 0..rows - 2 by pitch(rows) {
     end = min(top + pitch(rows) + 1, rows)
     frame.with_strip(top, end, strip => bands.set(top / pitch(rows), strip))
@@ -51,4 +58,20 @@ test "the steepest slope fits" {
   band =
     bands_of(387, 2 * max_span, Format {}, (_, i, _) => if i < max_span { 0 } else { 65_535 })[0][0]
   expect slope(band.even, max_span, max_span) == F32(2 * max_odd_rows * max_span * 65_535)
+}
+
+test "the sums are the plain version's" (seed: u64, is_signed: Bool, vectors: VectorWidth) {
+  var rng = random.new(seed)
+  format = Format { channels: each(1, 2, 3), is_signed }
+  (rows, size) = (each(rng.between(3, 300), rng.between(387, 400)), rng.between(2, 50))
+  margin = rng.below(size / 2)
+  lines = List.filled_by(rows, row => Line { start: row * size + row / 3, direction: :rightward })
+  bytes = rng.bytes(rows * (size + 1) * format.tick_bytes())
+  frame = Strip { bytes, format, lines }
+  for channel, found in summed(Bands(vectors, rows, size, margin, format.channels), frame) {
+    expected = plain_slopes.bands(frame, size, channel)
+    expect found.map(band => band.even.map(sum => Int(sum))) == expected.map(band => band.even)
+    expect found.map(band => band.odd.map(sum => Int(sum)))
+      == expected.map(band => band.odd[margin..=size - margin].map(sum => sum - band.odd[margin]))
+  }
 }

@@ -39,7 +39,9 @@ fn Grid.extent(self) -> Size { (@cells - 1) * @span }
 fn Grid.even_sums(self, band: Band, delay: Int) -> [u32] { band.even[@first + delay - @span..] }
 
 // The odd rows go the other way, so the first cell's slope comes from the end of these.
-fn Grid.odd_sums(self, band: Band) -> [u32] { band.odd[..=@line_samples - @first + @span] }
+fn Grid.odd_sums(self, band: Band) -> [u32] {
+  band.odd[..=@line_samples - @first + @span - band.odd_from]
+}
 
 // Compares one channel's slopes in each cell, at every delay. It takes the bands one at a time, so
 // that each can be added while it's still in the cache.

@@ -85,7 +85,7 @@ pub fn Meter.new(search: Search, rows: Size, channels: Size) -> Meter {
   line_samples = search.layout.line_samples
   Meter {
     search,
-    bands: Bands(rows, line_samples, channels),
+    bands: Bands(search.vectors, rows, line_samples, search.margin(), channels),
     surveys: search.channels.filter_map(_ => Survey(try search.grid(1, search.max_delay))),
     finders: search.channels.map(channel => Finder(channel)),
     space: Workspace(line_samples),
@@ -228,11 +228,14 @@ fn Search.clearest(self, channels: [List<Band>], surveys: [Survey]) -> Candidate
   try candidates.max_by(found => found.significance)
 }
 
+// The shorter turnaround. Slopes aren't compared this close to a line's ends.
+fn Search.margin(self) -> Size { timing.delay_limit(@layout) / 2 }
+
 fn Search.grid(self, coarseness: Int, max_delay: Size) -> Grid? {
   span = coarseness * (@layout.line_samples / 256).clamp(2, max_span / 4)
 
   // Looking one delay further shows whether the best one in range is really a peak.
-  Grid.of(@vectors, @layout.line_samples, timing.delay_limit(@layout) / 2, span, max_delay + 1)
+  Grid.of(@vectors, @layout.line_samples, @margin(), span, max_delay + 1)
 }
 
 // Returns none for a delay that's beyond the search.
