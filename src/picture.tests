@@ -16,6 +16,7 @@ test "every channel's picture matches the plain version's" (
   seed: u64,
   is_signed: Bool,
   value: PixelValue,
+  vectors: VectorWidth,
   directions: [Direction; 3],
 ) {
   var rng = random.new(seed)
@@ -26,12 +27,12 @@ test "every channel's picture matches the plain version's" (
   lines = List.filled_by(3, row => Line { start: row * (size + 1), direction: directions[row] })
   bytes = rng.bytes((3 * size + 2) * format.tick_bytes())
 
-  straightener = Straightener(layout, format, value)
+  straightener = Straightener(vectors, layout, format, value)
   var canvas = straightener.canvas(lines.size)
   for row, line in lines {
     from = timing.window_start(layout, line.direction, delay)
     window = Strip { bytes, format, lines }.ticks(row, from, layout.kept())
-    straightener.draw(row, line.direction, window, edit canvas)
+    straightener.draw(row, line.direction, [window], edit canvas)
   }
 
   pictures = canvas.pictures
@@ -51,14 +52,47 @@ test "every channel's picture matches the plain version's" (
   }
 }
 
+test "lines that are drawn together come out as they do one at a time" (
+  seed: u64,
+  vectors: VectorWidth,
+) {
+  var rng = random.new(seed)
+  (layout, format) = (Layout(:sine, 90, 21, 0.85), Format { channels: rng.between(1, 5) })
+  (lines, size) = (rng.between(1, 9), layout.kept() * format.tick_bytes())
+  bytes = rng.bytes(lines * size)
+  straightener = Straightener(vectors, layout, format, :total)
+  var together = straightener.canvas(2 * lines), singly = straightener.canvas(2 * lines)
+  straightener.draw(1, :leftward, bytes.chunks(size).list(), edit together)
+  for line in 0..lines {
+    straightener.draw(1 + 2 * line, :leftward, [bytes.chunk(line, size)], edit singly)
+  }
+
+  expect together.pictures == singly.pictures
+}
+
 test "a mean is exact on both sides of a half, for the smallest and largest pixels" {
-  count = each(1, 2, 3, 7, 49, 32_767, 32_768)
+  count = each(1, 2, 3, 7, 49, 63, 64, 65, 32_767, 32_768)
   for base in [-32_768, -1, 0, 32_766, 65_534] {
     for extra in [0, (count - 1) / 2, count / 2, (count + 1) / 2, count] {
       total = base * count + extra
       var pixel = [u8(0); 2]
-      store_means([i32(total)], [F64(count)], [1.0 / F64(count)], edit pixel)
+      Divisors([count]).store_means([i32(total)], edit pixel)
       expect decoded(pixel, :mean, Format { is_signed: base < 0 }) == [rounded_mean(total, count)]
+    }
+  }
+}
+
+test "single precision gives every mean exactly, on both sides of its half" {
+  set_time_limit(120s)
+  for count in 1..=max_single_count {
+    divisors = Divisors([count])
+    var pixel = [u8(0); 2]
+    for mean in -32_768..65_535 {
+      below_half = mean * count + (count - 1) / 2
+      for up in 0..2 {
+        divisors.store_means([i32(below_half + up)], edit pixel)
+        expect pixel.load_le16(0) == u16.wrap(mean + up)
+      }
     }
   }
 }

@@ -126,9 +126,13 @@ fn draw_strip(
   edit canvas: Canvas,
 ) {
   layout = straightener.layout
-  for row, line in strip.lines {
-    window = strip.ticks(row, timing.window_start(layout, line.direction, delay), layout.kept())
-    straightener.draw(top + row, line.direction, window, edit canvas)
+  for first, line in strip.lines.first_items(2) {
+    from = timing.window_start(layout, line.direction, delay)
+    windows = List.filled_by(
+      (strip.lines.size - first).ceil_div(2),
+      n => strip.ticks(first + 2 * n, from, layout.kept()),
+    )
+    straightener.draw(top + first, line.direction, windows, edit canvas)
   }
 }
 
@@ -149,7 +153,7 @@ fn redraw(
     }
 
     reader.with_ticks(row, from, layout.kept(), window => {
-      straightener.draw(row, direction, window, edit canvas)
+      straightener.draw(row, direction, [window], edit canvas)
     })
   }
 }
