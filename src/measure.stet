@@ -1,11 +1,12 @@
 // Finds a frame's delay, and decides whether to trust it. A wrong delay that's reported as measured
 // does more harm than a borrowed one, so a frame has to pass every test here.
 import chip { VectorWidth }
+import ./background { Scanner }
 import ./bands { Band, Bands, Span, max_span }
 import ./beads { Match, Slide }
 import ./correlation { Evidence, Grid, Survey }
 import ./frame { Frame, Strip }
-import ./spots { Finder, Spot, Workspace }
+import ./spots { Finder, Spot }
 import ./sweep { Layout }
 import ./timing
 
@@ -78,7 +79,7 @@ pub type Meter {
   bands: Bands,
   surveys: List<Survey>,  // of fine detail in each channel that's searched, if the lines have room
   finders: List<Finder>,
-  space: Workspace,
+  scanner: Scanner,
 }
 
 pub fn Meter.new(search: Search, rows: Size, channels: Size) -> Meter {
@@ -88,7 +89,7 @@ pub fn Meter.new(search: Search, rows: Size, channels: Size) -> Meter {
     bands: Bands(search.vectors, rows, line_samples, search.margin(), channels),
     surveys: search.channels.filter_map(_ => Survey(try search.grid(1, search.max_delay))),
     finders: search.channels.map(channel => Finder(channel)),
-    space: Workspace(line_samples),
+    scanner: Scanner(line_samples),
   }
 }
 
@@ -98,12 +99,12 @@ pub fn Meter.measure(edit self, edit frame: any Frame, share: fn(Size, Strip)) -
   rows = frame.rows()
   pitch = bands.pitch(rows)
   for edit survey in @surveys { survey.restart() }
-  spots.start(edit @finders, edit frame, edit @space)
+  spots.start(edit @finders, edit frame, edit @scanner)
   for top in 0..rows by pitch {
     frame.with_strip(top, min(top + pitch + 1, rows), strip => {
       if strip.lines.size >= 3 { @add_band(top / pitch, strip) }
       share(top, strip.first_rows(pitch))
-      for edit finder in @finders { finder.search(strip, top, enough_to_check, edit @space) }
+      spots.search(edit @finders, strip, top, enough_to_check, edit @scanner)
     })
   }
 
@@ -124,7 +125,7 @@ fn Meter.find_other_spots(edit self, edit frame: any Frame) {
   first = @finders.map(finder => finder.rows_searched).min() else rows
   for top in first..rows by pitch {
     frame.with_strip(top, min(top + pitch, rows), strip => {
-      for edit finder in @finders { finder.search(strip, top, F64.infinity(), edit @space) }
+      spots.search(edit @finders, strip, top, F64.infinity(), edit @scanner)
     })
   }
 }

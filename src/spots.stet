@@ -1,4 +1,6 @@
 // Finds the places where one channel's lines stand out from their background.
+import sorted
+import ./background { Scanner }
 import ./frame { Frame, Strip }
 
 // In standard deviations of the noise, which alone lights about one sample in 4,000.
@@ -7,15 +9,6 @@ const lit_level = 3.5
 // The noise is judged from up to this many samples in each of this many rows.
 const noise_samples = 64
 const noise_rows = 8
-
-// The background is worked out for blocks of a line. It follows whatever is wider than twice this
-// many of them, so a glow or a large cell is background, and a bead isn't.
-const background_reach = 4
-const wanted_blocks = 64
-const min_block = 16
-
-// Shot noise leaves holes in a bead, so a spot goes on past this many dark samples.
-const max_gap = 2
 
 // Two spots that touch are parted where the light falls to this share of the fainter one's peak.
 const valley_share = 0.35
@@ -57,130 +50,71 @@ pub type Finder {
 
 pub fn Finder.new(channel: Size) -> Finder { Finder { channel } }
 
-// Room for the work on one line, which all channels share.
-pub type Workspace { samples: List<u16>, heights: List<F32> }
-
-pub fn Workspace.new(line_samples: Size) -> Workspace {
-  Workspace { samples: List.filled(line_samples, 0), heights: List.filled(line_samples, 0.0) }
-}
-
 // Readies each finder for a new frame, by judging the noise in its channel.
-pub fn start(edit finders: [Finder], edit frame: any Frame, edit space: Workspace) {
-  line_samples = space.samples.size
-  var deviations = List.filled(finders.size, List<F32>())
+pub fn start(edit finders: [Finder], edit frame: any Frame, edit scanner: Scanner) {
+  step = scanner.line_samples().ceil_div(noise_samples)
+  var heights = List.filled(finders.size, List<F32>())
   for row in 0..frame.rows() by frame.rows().ceil_div(noise_rows) {
     frame.with_strip(row, row + 1, strip => {
       for f, finder in finders {
-        read_line(strip, 0, finder.channel, edit space.samples)
-        subtract_background(space.samples, edit space.heights)
-        for i in 0..line_samples by line_samples.ceil_div(noise_samples) {
-          deviations[f].push(space.heights[i].abs())
-        }
+        scanner.sample(strip, 0, finder.channel, step, edit heights[f])
       }
     })
   }
 
   for f, edit finder in finders {
-    finder = Finder { channel: finder.channel, threshold: threshold_for(edit deviations[f]) }
+    finder.spots.clear()
+    (finder.rows_searched, finder.covered) = (0, 0.0)
+    finder.threshold = threshold_for(heights[f])
   }
 }
 
 // Beads hardly move the median, which for normal noise is 0.6745 standard deviations. If there's no
 // noise, a single count is lit.
-fn threshold_for(edit deviations: [F32]) -> F32 {
-  deviations.sort_by(deviation => deviation)
+fn threshold_for(heights: [F32]) -> F32 {
+  var deviations = heights.map(height => height.abs())
+  sorted.select_nth(edit deviations, deviations.size / 2, (a, b) => a < b)
   max(lit_level * deviations[deviations.size / 2] / 0.6745, 0.5)
 }
 
-// Searches those rows of a strip that come next. The strip starts at row `top` of the frame. It
-// stops after the row in which the spots' widths add up to `enough`.
-pub fn Finder.search(edit self, strip: Strip, top: Size, enough: F64, edit space: Workspace) {
-  while @covered < enough and top <= @rows_searched < top + strip.lines.size {
-    row = @rows_searched
-    @rows_searched += 1
-    read_line(strip, row - top, @channel, edit space.samples)
-    if peak_over_mean(space.samples) <= @threshold { continue }
-    subtract_background(space.samples, edit space.heights)
-    earlier = @spots.size
-    add_spots(row, space.heights, @threshold, edit @spots)
-    @covered += @spots[earlier..].sum(spot => spot.width)
-  }
-}
-
-// A stride that's a constant lets the usual formats be read with vectors.
-simd fn read_line(strip: Strip, row: Size, channel: Size, edit samples: [u16]) {
-  line = strip.ticks(row, 0, samples.size)[2 * channel..]
-  sign_bit = strip.format.sign_bit()
-  match strip.format.tick_bytes() {
-    2 => pick(line, 2, sign_bit, edit samples)
-    4 => pick(line, 4, sign_bit, edit samples)
-    stride => pick(line, stride, sign_bit, edit samples)
-  }
-}
-
-inline fn pick(line: [u8], stride: Size, sign_bit: u16, edit samples: [u16]) {
-  require line.size >= stride * (samples.size - 1) + 2
-
-  for i in 0..samples.size { samples[i] = line.load_le16(stride * i) ^ sign_bit }
-}
-
-inline fn mean(samples: [u16]) -> F32 {
-  require samples.size <= 1 << 24
-
-  var total: u64 = 0
-  for sample in samples { total += u64(sample) }
-  F32(total) / F32(samples.size)
-}
-
-simd fn peak_over_mean(samples: [u16]) -> F32 {
-  var peak: u16 = 0
-  for sample in samples { peak = max(peak, sample) }
-  F32(peak) - mean(samples)
-}
-
-// Taking the lowest mean near each block erases the beads, and the highest of those restores the
-// rest. That looks one block further, so that the upper end of a sloping block isn't lit.
-simd fn subtract_background(samples: [u16], edit heights: [F32]) {
-  block = samples.size.ceil_div(wanted_blocks).round_up(min_block)
-  var means = List<F32>()
-  for part in samples.chunks(block) { means.push(mean(part)) }
-  floors = pick_nearby(means, background_reach, (a, b) => if a < b { a } else { b })
-  levels = pick_nearby(floors, background_reach + 1, (a, b) => if a > b { a } else { b })
-  for b, level in levels {
-    part = samples.chunk_up_to(b, block)
-    edit above = heights[b * block..][..part.size]
-    for i in 0..part.size { above[i] = F32(part[i]) - level }
-  }
-}
-
-inline fn pick_nearby(values: [F32], reach: Size, choose: fn(F32, F32) -> F32) -> List<F32> {
-  var chosen = copy values
-  for step in 1..=min(reach, values.size) {
-    for i in 0..values.size - step { chosen[i] = choose(chosen[i], values[i + step]) }
-    for i in 0..values.size - step { chosen[i + step] = choose(chosen[i + step], values[i]) }
-  }
-
-  chosen
-}
-
-simd fn next_lit(heights: [F32], from: Size, threshold: F32) -> Int? {
-  for i, height in heights[from..] {
-    if height > threshold { return from + i }
-  }
-
-  none
-}
-
-fn add_spots(row: Size, heights: [F32], threshold: F32, edit spots: List<Spot>) {
-  for (start, end) in pieces(heights, threshold) {
-    spot = describe(row, heights[start..end], start, threshold)
-    if edit spots.last() is some(last)
-        and last.row == row
-        and spot.time - last.time < min_distance * (spot.width + last.width) {
-      last = joined(last, spot)
-    } else {
-      spots.push(spot)
+// Has each finder search those rows of a strip that it comes to next. The strip starts at row `top`
+// of the frame. A finder stops after the row in which its spots' widths add up to `enough`.
+pub fn search(edit finders: [Finder], strip: Strip, top: Size, enough: F64, edit scanner: Scanner) {
+  for row in top..top + strip.lines.size {
+    for edit finder in finders {
+      if finder.rows_searched != row or finder.covered >= enough { continue }
+      scanner.scan(strip, row - top, finder.channel, finder.threshold)
+      earlier = finder.spots.size
+      add_spots(row, scanner, finder.threshold, edit finder.spots)
+      finder.covered += finder.spots[earlier..].sum(spot => spot.width)
+      finder.rows_searched += 1
     }
+  }
+}
+
+simd fn add_spots(row: Size, scanner: Scanner, threshold: F32, edit spots: List<Spot>) {
+  for run in 0..scanner.runs() {
+    (start, heights) = scanner.run(run)
+
+    // Most are one photon, which has no valley, and is described with no loop.
+    if heights.size == 3 {
+      add_piece(describe(row, heights[..3], start, threshold), edit spots)
+      continue
+    }
+
+    part_at_valleys(heights, (from, to) => {
+      add_piece(describe(row, heights[from..to], start + from, threshold), edit spots)
+    })
+  }
+}
+
+inline fn add_piece(spot: Spot, edit spots: List<Spot>) {
+  if edit spots.last() is some(last)
+      and last.row == spot.row
+      and spot.time - last.time < min_distance * (spot.width + last.width) {
+    last = joined(last, spot)
+  } else {
+    spots.push(spot)
   }
 }
 
@@ -202,60 +136,56 @@ fn joined(a: Spot, b: Spot) -> Spot {
   }
 }
 
-// Where each piece of the lit samples starts and ends.
-fn pieces(heights: [F32], threshold: F32) -> List<(Size, Size)> {
-  var found = List<(Size, Size)>(), end = 0
-  while next_lit(heights, end, threshold) is some(start) {
-    end = start + 1
-    while heights[end..].first_items(max_gap + 1).any(height => height > threshold) { end += 1 }
-
-    // A faint spot has much of its light in the samples just beside the lit ones.
-    part_at_valleys(heights, max(start - 1, 0), min(end + 1, heights.size), edit found)
-  }
-
-  found
-}
-
 // The heights are smoothed, so that a single hole isn't a valley.
-fn part_at_valleys(heights: [F32], first: Size, end: Size, edit found: List<(Size, Size)>) {
-  var start = first, peak: F32 = 0.0, valley: F32 = 0.0, valley_at = first
-  for i in first + 1..end - 1 {
-    height = max(heights[i - 1], 0.0) + 2.0 * max(heights[i], 0.0) + max(heights[i + 1], 0.0)
-    if valley < valley_share * min(peak, height) {
-      found.push((start, valley_at))
+inline fn part_at_valleys(heights: [F32], piece: fn(Size, Size)) {
+  var start = 0, peak: F32 = 0.0, valley: F32 = 0.0, valley_at = 0
+  for i in 1..heights.size - 1 {
+    height = light_of(heights[i - 1]) + 2.0 * light_of(heights[i]) + light_of(heights[i + 1])
+    if valley < valley_share * (if peak < height { peak } else { height }) {
+      piece(start, valley_at)
       (start, peak) = (valley_at, 0.0)
     }
 
-    if height > peak or height < valley {
-      (peak, valley, valley_at) = (max(peak, height), height, i)
-    }
+    // Grain makes this too hard to predict for a branch.
+    moves = (height > peak) | (height < valley)
+    valley = if moves { height } else { valley }
+    valley_at += (i - valley_at) * Int(moves)
+    peak = if height > peak { height } else { peak }
   }
 
-  found.push((start, end))
+  piece(start, heights.size)
 }
 
-fn describe(row: Size, heights: [F32], start: Size, threshold: F32) -> Spot {
-  var light = 0.0, moment = 0.0, second_moment = 0.0, peak = 0, climb = 0.0, before = 0.0
+// This is quicker than `max`, which also looks for NaNs.
+inline fn light_of(height: F32) -> F32 {
+  if height > 0.0 { height } else { 0.0 }
+}
+
+inline fn describe(row: Size, heights: [F32], start: Size, threshold: F32) -> Spot {
+  var light = 0.0, moment = 0.0, second_moment = 0.0, climb = 0.0, before = 0.0
+  var peak = 0, peak_height = heights[0]
   for i, signed in heights {
-    height = F64(max(signed, 0.0))
+    height = F64(light_of(signed))
     light += height
     moment += height * F64(i)
     second_moment += height * F64(i) * F64(i)
-    climb += max(height - before, 0.0)
+    climb += if height - before > 0.0 { height - before } else { 0.0 }
     before = height
-    if signed > heights[peak] { peak = i }
+    peak += (i - peak) * Int(signed > peak_height)
+    peak_height = if signed > peak_height { signed } else { peak_height }
   }
 
   center = moment / light
-  shoulder = max(heights.get(peak - 1) else 0.0, heights.get(peak + 1) else 0.0)
+  variance = second_moment / light - center * center
+  (left, right) = (heights.get(peak - 1) else 0.0, heights.get(peak + 1) else 0.0)
   Spot {
     row,
     time: F64(start) + center + 0.5,
     // Even a single sample has a variance of a twelfth.
-    width: width_in_deviations * max(second_moment / light - center * center, 1.0 / 12.0).sqrt(),
+    width: width_in_deviations * (if variance > 1.0 / 12.0 { variance } else { 1.0 / 12.0 }).sqrt(),
     light,
-    is_spike: shoulder < spike_share * heights[peak],
-    is_faint: heights[peak] < 2.0 * threshold,
-    is_grainy: climb - F64(heights[peak]) > grain_share * light,
+    is_spike: (if left > right { left } else { right }) < spike_share * peak_height,
+    is_faint: peak_height < 2.0 * threshold,
+    is_grainy: climb - F64(peak_height) > grain_share * light,
   }
 }

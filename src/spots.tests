@@ -1,5 +1,6 @@
 import random
 import ./microscope { Bead, digitize, scan_beads }
+import ./plain_spots
 import ./samples { Format }
 import ./timing { Line }
 
@@ -8,9 +9,13 @@ const size = 512
 fn spots_in(bytes: [u8], format: Format, channel: Size, enough: F64 = 1e9) -> List<Spot> {
   rows = bytes.size / format.tick_bytes() / size
   lines = List.filled_by(rows, row => Line { start: row * size, direction: :rightward })
-  var frame = Strip { bytes, format, lines }, finders = [Finder(channel)], space = Workspace(size)
-  start(edit finders, edit frame, edit space)
-  finders[0].search(frame, 0, enough, edit space)
+  find(Strip { bytes, format, lines }, size, channel, enough)
+}
+
+fn find(whole: Strip, line_samples: Size, channel: Size, enough: F64) -> List<Spot> {
+  var frame = whole, finders = [Finder(channel)], scanner = Scanner(line_samples)
+  start(edit finders, edit frame, edit scanner)
+  search(edit finders, frame, 0, enough, edit scanner)
   finders[0].spots
 }
 
@@ -94,4 +99,23 @@ test "a spot is grainy if it rises a second time" {
   var light = List.filled(size, 0.0)
   for i, count in photons { light[200 + i] = F64(count) / 10.0 }
   expect spots_of(light).map(spot => spot.is_grainy) == [is_grainy]
+}
+
+test "the spots are just the plain version's" (seed: u64, is_signed: Bool) {
+  var rng = random.new(seed), bytes = List<u8>()
+  (line_samples, rows) = (2 + rng.below(1 << rng.between(4, 12)), rng.between(1, 10))
+  format = Format { channels: rng.between(1, 3), is_signed }
+  (base, noise, crowding) =
+    (rng.below(65_536), 1 + rng.below(1 << rng.below(7)), rng.float().powi(4))
+  var glow = 0.0
+  for _ in 0..line_samples * rows * format.channels {
+    glow = 0.7 * glow * rng.float() + if rng.chance(crowding) { 2000.0 * rng.float() } else { 0.0 }
+    bytes.put_le16(u16.wrap(base + rng.below(noise) + glow.to_int_clamped(0, 65_535)))
+  }
+
+  lines = List.filled_by(rows, row => Line { start: row * line_samples, direction: :rightward })
+  (channel, enough) = (rng.below(format.channels), 2000.0 * rng.float())
+  frame = Strip { bytes, format, lines }
+  expect find(frame, line_samples, channel, enough)
+    == plain_spots.find(frame, line_samples, channel, enough)
 }

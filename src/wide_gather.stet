@@ -6,6 +6,7 @@
 // up into one lane of a vector of totals.
 import cpu/simd512
 import ./samples { Format }
+import ./folding { halved }
 import ./sweep { Layout }
 import ./timing { Direction }
 
@@ -179,8 +180,9 @@ simd fn add_blocks<lines, channels, pixels>(plan: Plan, windows: [[u8]], edit to
 
     next += Int(block.rounds)
     for line in 0..lines {
-      first = halved<1>(joined(pairs[line][0], pairs[line][1]))
-      var sums = halved<pixels>(joined(first, halved<1>(joined(pairs[line][2], pairs[line][3]))))
+      first = halved(pairs[line][0], pairs[line][1], 1, (x, y) => x +% y)
+      second = halved(pairs[line][2], pairs[line][3], 1, (x, y) => x +% y)
+      var sums = halved(first, second, pixels, (x, y) => x +% y)
       for k in 0..16 { sums[k] = sums[k] +% block.raise[k] }
       for channel in 0..channels {
         edit part = totals[(line * channels + channel) * stride + b * pixels..][..pixels]
@@ -202,22 +204,4 @@ inline fn add_pairs(line: [u8], at: Size, shuffle: Shuffle, lower: u16, edit pai
         +% i32(picked[2 * k + 1]) * i32(shuffle.weights[2 * k + 1])
     )
   }
-}
-
-inline fn joined(first: [i32; 16], second: [i32; 16]) -> [i32; 32] {
-  var both = [i32(0); 32]
-  for k in 0..16 { both[k] = first[k] }
-  for k in 0..16 { both[16 + k] = second[k] }
-  both
-}
-
-// Adds each two neighbors, and deals the sums out in turn to runs of `run` lanes.
-inline fn halved<run>(values: [i32; 32]) -> [i32; 16] {
-  var sums = [i32(0); 16]
-  for k in 0..16 {
-    pair = k % run * (16 / run) + k / run
-    sums[k] = values[2 * pair] +% values[2 * pair + 1]
-  }
-
-  sums
 }
