@@ -6,6 +6,7 @@
 import chip { VectorWidth }
 import cpu/simd512
 import ./frame { Strip }
+import ./running { RunningSum }
 
 // A band is taller in a taller frame, up to this many odd rows. More would blur small objects away.
 const max_odd_rows = 4
@@ -171,31 +172,6 @@ simd fn sum_both<rows, inner_weight>(
       second[i + 1] = second[i + 1] +% (tick >> 16) *% weight
     }
   }
-}
-
-// The sum of all the earlier values, in each lane.
-type RunningSum<lanes> { carry: [u32; lanes] }
-
-inline fn RunningSum.new<lanes>() -> RunningSum<lanes> { RunningSum { carry: [0; lanes] } }
-inline fn RunningSum.so_far(self) -> u32 { @carry[0] }
-
-// Stores the sum of all that came before each of these values.
-inline fn RunningSum.store(edit self, values: [u32; lanes], edit sums: [u32]) {
-  require sums.size == lanes
-
-  var running = plus_shifted(plus_shifted(plus_shifted(values, 1), 2), 4)
-  if lanes > 8 { running = plus_shifted(running, 8) }
-  for k in 0..lanes { sums[k] = @carry[k] +% running[k] -% values[k] }
-  for k in 0..lanes { @carry[k] = @carry[k] +% running[lanes - 1] }
-}
-
-inline fn plus_shifted<lanes>(values: [u32; lanes], distance: Size) -> [u32; lanes] {
-  var sums = [u32(0); lanes]
-  for k in 0..lanes {
-    sums[k] = values[k] +% if k >= distance { values[k - distance] } else { 0 }
-  }
-
-  sums
 }
 
 // How much brighter the `span` samples from `at` are than the `span` samples before them. Slopes

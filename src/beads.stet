@@ -2,6 +2,8 @@
 //
 // Two lines that sweep the same way show a bead at the same time, whatever the delay. It has to be
 // in the line between them too, so each spot there that could be it is a vote for a delay.
+import ./places { Places }
+import ./running { RunningSum }
 import ./spots { Spot }
 
 // Three beads give this many crossings, even if each lights only three lines.
@@ -40,48 +42,53 @@ pub data Match {
 // are outside the picture.
 pub data Slide { spots: [Spot], line_samples: Size, margin: Size, max_delay: Size }
 
+// A slide, with what makes its spots quick to look up.
+data Indexed { slide: Slide, spots: [Spot], places: Places }
+
 // Two spots at the same time with one line between them, and the votes of that line.
 data Crossing {
   light: F64,  // of the fainter spot, or zero in a streak
   width: F64,
-  votes: List<Vote>,
+  votes: List<Vote>,  // in order of their delays
 }
 
-data Vote { delay: F64, light: F64, is_grainy: Bool }
+data Vote { delay: F64, spot: Size }
+
+// A spot that's fit to be the middle of a bead.
+data Middle { spot: Size, row: Size, time: F64, light: F64 }
 
 // Returns the delay that the beads agree on, even if it's beyond the search, or none if there are
 // too few. The brightest crossings vote first, since the faintest may be noise.
 pub fn Slide.line_up(self) -> Match? {
-  crossings = @crossings()
+  indexed = Indexed { slide: self, spots: @spots, places: Places(@spots, @line_samples) }
+  crossings = indexed.crossings()
   if crossings.size < min_crossings { return none }
 
-  var voters = min_crossings
-  while voters < crossings.size {
-    if @elect(crossings, voters) is some(found) and not found.has_rival { return found }
-    voters *= 2
+  var tally = Tally(@line_samples), voters = min_crossings, counted = 0
+  loop {
+    for crossing in crossings[counted..voters] { tally.add(crossing) }
+    found = indexed.confirm(crossings, voters, tally.most_voted())
+    if voters == crossings.size or found?.has_rival == false { return found }
+    (counted, voters) = (voters, min(2 * voters, crossings.size))
   }
-
-  @elect(crossings, crossings.size)
 }
 
-// Takes the delay that most of the first `voters` crossings fit, and checks it against the rest.
-fn Slide.elect(self, crossings: [Crossing], voters: Size) -> Match? {
-  winner = @most_voted(crossings[..voters])
-  backers = crossings[..voters].filter(crossing => crossing.fits(winner))
+// Checks the delay that most of the first `voters` crossings fit against the rest.
+fn Indexed.confirm(self, crossings: [Crossing], voters: Size, winner: F64) -> Match? {
+  backers = fitting(crossings[..voters], winner)
   if backers.size < min_crossings or backers[0].light == 0.0 { return none }
-
   (rough, _) = consensus(backers, winner)
-  agreeing = crossings.filter(crossing => crossing.fits(rough))
-  (delay, spread) = consensus(agreeing, rough)
 
   // A bead's outer lines may be as faint as the noise, so spots are compared with its middle one.
-  middles = backers.map(backer => backer.nearest(rough))
+  middles = backers.map(backer => @spots[backer.nearest(rough).spot])
   faintest = middles.min_by(middle => middle.light) else panic("there are backers")
   spot_floor = nearly_as_bright * faintest.light
   floor = min(spot_floor, backers[backers.size - 1].light)
-  explained = agreeing.count(crossing => crossing.light >= floor)
-  bright = crossings.count(crossing => crossing.light >= floor)
-  if F64(explained) < min_share_of_crossings * F64(bright) { return none }
+  bright = crossings[..crossings.partition_point(crossing => crossing.light >= floor)]
+  if not most_fit(bright, rough) { return none }
+
+  agreeing = fitting(crossings, rough)
+  (delay, spread) = consensus(agreeing, rough)
   if not @meshes(delay, spot_floor) { return none }
 
   // This is well inside a quarter of a bead's width, unless the votes themselves aren't.
@@ -102,79 +109,145 @@ fn Slide.elect(self, crossings: [Crossing], voters: Size) -> Match? {
   }
 }
 
+fn fitting(crossings: [Crossing], delay: F64) -> List<read Crossing> {
+  var found = List<read Crossing>()
+  for crossing in crossings {
+    if crossing.fits(delay) { found.push(crossing) }
+  }
+
+  found
+}
+
+// Whether enough of these fit a delay. In a picture of cells, the first few show that they don't.
+fn most_fit(crossings: [Crossing], delay: F64) -> Bool {
+  var at_most = crossings.size
+  for crossing in crossings {
+    at_most -= Int(not crossing.fits(delay))
+    if F64(at_most) < min_share_of_crossings * F64(crossings.size) { return false }
+  }
+
+  true
+}
+
 // The one with the most light comes first.
-fn Slide.crossings(self) -> List<Crossing> {
-  var pairs = List<(Size, Size, F64)>()
+simd fn Indexed.crossings(self) -> List<Crossing> {
+  var pairs = List<(Size, Size, F64)>(), middles = List<Middle>()
   for above, upper in @spots {
-    if not @is_in_picture(upper) { continue }
-    (from, to) = @near(upper.row + 2, upper.time, 1.5 + upper.width / 2.0)
-    if @spots[from..to].find_max_by(spot => spot.light) is some(i) {
-      light = if @is_streak(upper) { 0.0 } else { min(upper.light, @spots[from + i].light) }
-      pairs.push((above, from + i, light))
+    (from, to) = @places.near(upper.row + 2, upper.time, 1.5 + upper.width / 2.0)
+    if from < to and @is_in_picture(upper) {
+      below = from + (@spots[from..to].find_max_by(spot => spot.light) else panic("there's one"))
+      light = if @is_streak(upper) { 0.0 } else { min(upper.light, @spots[below].light) }
+      pairs.push((above, below, light))
+    }
+
+    if not (upper.is_spike | upper.is_faint) {
+      middles.push(Middle { spot: above, row: upper.row, time: upper.time, light: upper.light })
     }
   }
 
   pairs.sort_by(((_, _, light)) => -light)
+  var room = List.filled(middles.size, Vote { delay: 0.0, spot: 0 })
   pairs.first_items(max_crossings)
-    .filter_map(((above, below, light)) => @crossing(above, below, light))
+    .filter_map(((above, below, light)) => @crossing(above, below, light, middles, edit room))
 }
 
 // Returns none if nothing between the two spots could be the middle of a bead.
-fn Slide.crossing(self, above: Size, below: Size, light: F64) -> Crossing? {
-  (upper, lower) = (@spots[above], @spots[below])
+inline fn Indexed.crossing(
+  self,
+  above: Size,
+  below: Size,
+  light: F64,
+  middles: [Middle],
+  edit room: [Vote],
+) -> Crossing? {
+  (upper, lower, line_samples) = (@spots[above], @spots[below], @slide.line_samples)
   min_light = min(upper.light, lower.light) / 2.0
-  mirrored = F64(@line_samples) - (upper.time + lower.time) / 2.0
-  (from, to) = @near(upper.row + 1, mirrored, F64(@line_samples))
-  var votes = List<Vote>()
-  for i in from..to {
-    middle = @spots[i]
-    if middle.is_spike or middle.is_faint or middle.light < min_light { continue }
-    if i == above or i == below { continue }
+  mirrored = F64(line_samples) - (upper.time + lower.time) / 2.0
+  center = places.position(line_samples, upper.row + 1, mirrored)
+  from = @places.first_from(center - F64(line_samples))
+  to = @places.first_beyond(center + F64(line_samples))
+
+  // Every vote is stored, and then kept or overwritten, since a branch would be hard to predict.
+  var count = 0
+  for middle in middles[middles.partition_point(middle => middle.spot < from)..] {
+    i = middle.spot
+    if i >= to { break }
 
     // A bead's middle comes between its two sides. Within the search, other spots vote too, so that
     // a train of pulses ties with itself.
-    delay = @position(middle.row - upper.row - 1, middle.time) - mirrored
-    if above < i < below or delay.abs() <= F64(@max_delay) {
-      votes.push(Vote { delay, light: middle.light, is_grainy: middle.is_grainy })
-    }
+    delay = places.position(line_samples, middle.row - upper.row - 1, middle.time) - mirrored
+    is_placed = ((above < i) & (i < below)) | (delay.abs() <= F64(@slide.max_delay))
+    room[count] = Vote { delay, spot: i }
+    count += Int(is_placed & (middle.light >= min_light) & (i != above) & (i != below))
   }
 
-  if votes.is_empty() { return none }
-  Crossing { light, width: max(upper.width, lower.width), votes }
+  if count == 0 { return none }
+  Crossing { light, width: max(upper.width, lower.width), votes: room[..count].list() }
 }
 
 // How far a vote may be from the true delay. A line of a fractional length starts up to a sample
 // early, and shot noise moves a wide spot.
 fn leeway(width: F64) -> F64 { 1.0 + width / 5.0 }
 
+// The earlier vote wins a tie.
 fn Crossing.nearest(self, delay: F64) -> Vote {
-  @votes.min_by(vote => (vote.delay - delay).abs()) else panic("a crossing has a vote")
+  after = @votes.partition_point(vote => vote.delay < delay)
+  var early = max(after - 1, 0)
+  while early > 0 and @votes[early - 1].delay == @votes[early].delay { early -= 1 }
+  late = min(after, @votes.size - 1)
+  is_late = (@votes[late].delay - delay).abs() < (@votes[early].delay - delay).abs()
+  @votes[early + (late - early) * Int(is_late)]
 }
 
 fn Crossing.fits(self, delay: F64) -> Bool {
   (@nearest(delay).delay - delay).abs() <= leeway(@width)
 }
 
-// A whole delay that the most crossings fit, from up to a line either way.
-fn Slide.most_voted(self, crossings: [Crossing]) -> F64 {
-  var tally = List.filled(2 * @line_samples, u16(0))
-  for crossing in crossings {
-    var end = 0  // The votes are in order, and no crossing counts twice for a delay.
-    for vote in crossing.votes {
-      at = F64(@line_samples) + vote.delay
-      start = (at - leeway(crossing.width)).ceil().to_int_clamped(end, tally.size)
-      end = (at + leeway(crossing.width) + 1.0).floor().to_int_clamped(start, tally.size)
-      for i in start..end { tally[i] += 1 }
+// How many crossings fit each whole delay, from up to a line either way. It's kept as the change
+// from each delay to the next, which wraps if it's downward.
+type Tally { line_samples: Size, changes: List<u32> }
+
+fn Tally.new(line_samples: Size) -> Tally {
+  Tally { line_samples, changes: List.filled((2 * line_samples + 1).round_up(8), 0) }
+}
+
+simd fn Tally.add(edit self, crossing: Crossing) {
+  (reach, delays) = (leeway(crossing.width), 2 * @line_samples)
+  var end = 0  // The votes are in order, and no crossing counts twice for a delay.
+  for vote in crossing.votes {
+    at = F64(@line_samples) + vote.delay
+    start = max((at - reach).ceil().to_int_clamped(0, delays), end)
+    end = max((at + reach + 1.0).floor().to_int_clamped(0, delays), start)
+    @changes[start] = @changes[start] +% 1
+    @changes[end] = @changes[end] -% 1
+  }
+}
+
+// The lowest delay that the most crossings fit.
+simd fn Tally.most_voted(self) -> F64 {
+  var total = RunningSum<8>.new(), best: u32 = 0, best_at = 0
+  for v in 0..@changes.size / 8 {
+    part = @changes[8 * v..][..8]
+    var changes = [u32(0); 8], counts = [u32(0); 8], better: u32 = 0
+    for k in 0..8 { changes[k] = part[k] }
+    total.store(changes, edit counts)
+    for k in 0..8 { counts[k] = counts[k] +% changes[k] }
+    for k in 0..8 {
+      better |= if counts[k] > best { u32(1) << k } else { 0 }
+    }
+
+    if better == 0 { continue }
+    for k in 0..8 {
+      if counts[k] > best { (best, best_at) = (counts[k], 8 * v + k) }
     }
   }
 
-  best = tally.find_max_by(count => count) else panic("a line has samples")
-  F64(best - @line_samples)
+  F64(best_at - @line_samples)
 }
 
 // The mean of the middle half of the votes near `rough`, which evens out shot noise and ignores a
 // spoiled spot, and the votes' mean distance from it. Brighter ones weigh more.
-fn consensus(crossings: [Crossing], rough: F64) -> (F64, F64) {
+fn consensus(crossings: [read Crossing], rough: F64) -> (F64, F64) {
   var votes = crossings.map(crossing => (crossing.nearest(rough).delay, crossing.light.sqrt()))
   votes.sort_by(((delay, _)) => delay)
   total = votes.sum(((_, weight)) => weight)
@@ -189,7 +262,7 @@ fn consensus(crossings: [Crossing], rough: F64) -> (F64, F64) {
 }
 
 // Whether every backer has another vote, at the same distance from the one for `delay`.
-fn has_rival(backers: [Crossing], delay: F64) -> Bool {
+fn has_rival(backers: [read Crossing], delay: F64) -> Bool {
   backers[0].votes.any(other => {
     shift = other.delay - backers[0].nearest(delay).delay
     shift != 0.0 and backers.all(backer => backer.fits(backer.nearest(delay).delay + shift))
@@ -197,52 +270,53 @@ fn has_rival(backers: [Crossing], delay: F64) -> Bool {
 }
 
 // Whether most spots with this much light mesh.
-fn Slide.meshes(self, delay: F64, min_light: F64) -> Bool {
-  bright = @bright_spots(min_light)
-  F64(bright.count(spot => @is_meshed(spot, delay))) >= min_share_of_spots * F64(bright.size)
+fn Indexed.meshes(self, delay: F64, min_light: F64) -> Bool {
+  var bright = 0, meshed = 0
+  for spot in @spots {
+    if not @is_bright(spot, min_light) { continue }
+    bright += 1
+    meshed += Int(@is_meshed(spot, delay))
+  }
+
+  F64(meshed) >= min_share_of_spots * F64(bright)
 }
 
-fn Slide.meshed_share(self, delay: F64, min_light: F64) -> F64 {
-  bright = @bright_spots(min_light)
-  if bright.is_empty() { return 0.0 }
-  meshed = bright.filter(spot => @is_meshed(spot, delay))
-  meshed.sum(spot => spot.light) / bright.sum(spot => spot.light)
+fn Indexed.meshed_share(self, delay: F64, min_light: F64) -> F64 {
+  var bright = 0.0, meshed = 0.0
+  for spot in @spots {
+    if not @is_bright(spot, min_light) { continue }
+    bright += spot.light
+    if @is_meshed(spot, delay) { meshed += spot.light }
+  }
+
+  if bright == 0.0 { 0.0 } else { meshed / bright }
 }
 
-fn Slide.bright_spots(self, min_light: F64) -> List<Spot> {
-  @spots.filter(spot => {
-    spot.light >= min_light and not spot.is_spike and @is_in_picture(spot) and not @is_streak(spot)
-  })
+inline fn Indexed.is_bright(self, spot: Spot, min_light: F64) -> Bool {
+  ((spot.light >= min_light) & (not spot.is_spike))
+    and @is_in_picture(spot)
+    and not @is_streak(spot)
 }
 
 // Whether a spot touches one in the line above or below.
-fn Slide.is_meshed(self, spot: Spot, delay: F64) -> Bool {
-  mirrored = F64(@line_samples) - spot.time + delay
+fn Indexed.is_meshed(self, spot: Spot, delay: F64) -> Bool {
+  mirrored = F64(@slide.line_samples) - spot.time + delay
   [spot.row - 1, spot.row + 1].any(row => {
-    (from, to) = @near(row, mirrored, leeway(spot.width))
+    (from, to) = @places.near(row, mirrored, leeway(spot.width))
     from < to
   })
 }
 
-fn Slide.is_in_picture(self, spot: Spot) -> Bool {
-  F64(@margin) <= spot.time <= F64(@line_samples - @margin)
+fn Indexed.is_in_picture(self, spot: Spot) -> Bool {
+  F64(@slide.margin) <= spot.time <= F64(@slide.line_samples - @slide.margin)
 }
 
-fn Slide.is_streak(self, spot: Spot) -> Bool {
-  for row in spot.row % 2..streak_rows by 2 {
-    (from, to) = @near(row, spot.time, leeway(spot.width))
+// The lowest row is tried first, since it's the likeliest to be empty or not to have been searched.
+fn Indexed.is_streak(self, spot: Spot) -> Bool {
+  for pair in reverse 0..streak_rows / 2 {
+    (from, to) = @places.near(2 * pair + spot.row % 2, spot.time, leeway(spot.width))
     if @spots[from..to].all(other => other.light < spot.light / 2.0) { return false }
   }
 
   true
 }
-
-// The indexes of the spots within `reach` of a time, which may run on into the next line.
-fn Slide.near(self, row: Int, time: F64, reach: F64) -> (Size, Size) {
-  center = @position(row, time)
-  from = @spots.partition_point(spot => @position(spot.row, spot.time) < center - reach)
-  after = @spots[from..].find_where(spot => @position(spot.row, spot.time) > center + reach)
-  (from, from + (after else @spots.size - from))
-}
-
-fn Slide.position(self, row: Int, time: F64) -> F64 { F64(row * @line_samples) + time }

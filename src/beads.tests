@@ -1,3 +1,6 @@
+import random
+import ./plain_beads
+
 const size = 1000
 
 // A bead's lines, from `top` down.
@@ -93,4 +96,31 @@ test "a match isn't certain if it leaves much light unmeshed, unless that's far 
   })
 
   expect matched(three_beads(7.0) + others)?.is_certain == is_certain
+}
+
+test "any beads among any grain get just the plain version's match" (seed: u64) {
+  var rng = random.new(seed), found = List<Spot>()
+  (rows, delay) = (rng.between(3, 20), F64(rng.between(-150, 150)))
+  for _ in 0..rng.below(12) {
+    found += bead(rng.below(rows), F64(rng.between(100, 900)), delay, rng.between(3, 16))
+  }
+
+  // Round numbers make ties, in light and between votes.
+  jitter = F64(rng.below(3))
+  for edit spot in found { spot.time += jitter * F64(rng.between(-2, 2)) / 2.0 }
+  for _ in 0..rng.below(1 << rng.below(11)) {
+    found.push(Spot {
+      row: rng.below(rows),
+      time: F64(rng.between(1, 2 * size - 1)) / 2.0,
+      width: F64(rng.between(1, 15)),
+      light: F64(1 << rng.below(8)),
+      is_spike: rng.chance(0.2),
+      is_faint: rng.chance(0.2),
+      is_grainy: rng.chance(0.5),
+    })
+  }
+
+  found.sort_by(spot => (spot.row, spot.time))
+  expect matched(found)
+    == plain_beads.Slide { spots: found, line_samples: size, margin: 80, max_delay: 125 }.line_up()
 }
