@@ -6,7 +6,7 @@
 import chip { VectorWidth }
 import cpu/simd512
 import ./bands { Band, Span, slope }
-import ./products { Adjacent, Strided }
+import ./products { Adjacent, Strided, side_by_side, stretch }
 
 // The odd rows' slopes are compared at `cells` times, which are `span` apart, with those of the
 // even rows, at every delay from `-reach` to `reach`.
@@ -113,21 +113,50 @@ pub fn Grid.close_up(self, channel: [Band], low: Int, high: Int) -> List<F64> {
     })
   }
 
-  products = sums.finish()
+  totals = sums.finish()
   sums.add((edit ones, edit squares) => {
     ones.fill(1.0)
     squares.copy_from(even_squares)
   })
 
-  correlations(products, sums.finish(), odd_squares)
+  correlations(totals, sums.finish(), odd_squares)
 }
 
-fn correlations(products: [F32], even_energies: [F32], odd_squares: [F32]) -> List<F64> {
+// The same for just one delay. Each band's sum has to wait for its last term, so several bands go
+// side by side, a stretch of the line at a time.
+pub fn Grid.correlation_at(self, channel: [Band], delay: Int) -> F64 {
+  require -@reach <= delay <= @reach
+
+  times = @extent() + 1
+  var even_squares = List.filled(times, F32(0)), odd_squares = copy even_squares, product = F32(0)
+  var even = [[F32(0); stretch]; side_by_side], odd = copy even
+  for group in channel.chunks(side_by_side) {
+    var sums = [F32(0); side_by_side]
+    for from in 0..times by stretch {
+      size = min(stretch, times - from)
+      for b, band in group {
+        (ahead, behind) = (@even_sums(band, delay), @odd_sums(band))
+        fill_slopes(ahead[from..], @span, edit even[b][..size], edit even_squares[from..][..size])
+        fill_reversed_slopes(
+          behind[..behind.size - from],
+          @span,
+          edit odd[b][..size],
+          edit odd_squares[from..][..size],
+        )
+      }
+
+      products.add_side_by_side(odd, even, size, edit sums)
+    }
+
+    for sum in sums[..group.size] { product += sum }
+  }
+
+  correlations([product], [even_squares.sum()], odd_squares)[0]
+}
+
+fn correlations(totals: [F32], even_energies: [F32], odd_squares: [F32]) -> List<F64> {
   odd_energy = odd_squares.sum(square => F64(square))
-  List.filled_by(
-    products.size,
-    i => normalized(F64(products[i]), F64(even_energies[i]), odd_energy),
-  )
+  List.filled_by(totals.size, i => normalized(F64(totals[i]), F64(even_energies[i]), odd_energy))
 }
 
 fn normalized(product: F64, energy: F64, other_energy: F64) -> F64 {
@@ -182,14 +211,14 @@ pub fn Survey.evidence(self, channel: [Band], delay: Int) -> Evidence {
   require -@grid.reach <= delay <= @grid.reach
 
   (cells, span) = (@grid.cells, @grid.span)
-  var products = 0.0, squared_products = 0.0, same_way = 0.0, energy = 0.0
+  var total = 0.0, squared_products = 0.0, same_way = 0.0, energy = 0.0
   var above = List.filled(cells, 0.0)
   for b, band in channel {
     sums = @grid.even_sums(band, delay)
     for cell, odd_slope in @odd_slopes.chunk(b, cells) {
       odd = F64(odd_slope)
       product = odd * F64(slope(sums, (cell + 1) * span, span))
-      products += product
+      total += product
       squared_products += product * product
       same_way += odd * above[cell]
       energy += odd * odd
@@ -198,7 +227,7 @@ pub fn Survey.evidence(self, channel: [Band], delay: Int) -> Evidence {
   }
 
   Evidence {
-    support: normalized(products, squared_products, 1.0),
+    support: normalized(total, squared_products, 1.0),
     same_way_match: normalized(same_way, energy, energy),
   }
 }

@@ -69,3 +69,15 @@ test "flat lines match nowhere, and a short line has no grid" {
   expect grid.curve([band_of([5; 20], [5; 20])]) == [0.0, 0.0, 0.0]
   expect Grid.of(:bytes64, 5, 0, 2, 1) is none
 }
+
+test "the correlation at one delay is exactly the close-up's" (seed: u64, vectors: VectorWidth) {
+  var rng = random.new(seed)
+  (size, span, delay) = (rng.between(100, 1100), rng.between(1, 5), rng.between(-40, 40))
+  grid = Grid.of(vectors, size, rng.below(30), span, 40) else panic("there's room")
+  channel = List.filled_by(rng.below(20), _ => Band {
+    even: List.filled_by(size + 1, _ => u32(rng.below(1 << 20))),
+    odd: List.filled_by(size + 1, _ => u32(rng.below(1 << 20))),
+  })
+
+  expect grid.correlation_at(channel, delay) == grid.close_up(channel, delay, delay)[0]
+}

@@ -143,10 +143,8 @@ fn Search.decide(
   for finder in finders {
     channel = finder.channel
     matched = @by_beads(finder.spots) else continue
-    if @reading_of(matched, channels, channel) is some(reading) {
-      if is_convincing(matched, reading.measurement.correlation) {
-        by_beads.push((reading, matched))
-      }
+    if @reading_of(matched, channel) is some(reading) {
+      by_beads.push((reading, matched))
     } else if by_slopes is some(slopes)
         and slopes.channel == channel
         and @discredits(matched, slopes, channels[channel]) {
@@ -154,12 +152,23 @@ fn Search.decide(
     }
   }
 
-  if by_slopes is some(slopes) {
-    by_beads.retain(((reading, matched)) => overrules(reading, matched, slopes))
+  // A correlation takes a pass over the whole frame, so it's only worked out for a reading that
+  // would win if it were high enough.
+  by_beads.sort_by(((reading, _)) => reading.error)
+  for (hoped, matched) in by_beads {
+    if not has_its_say(hoped, matched, by_slopes) { continue }
+    grid = @grid(1, @max_delay) else panic("a reading has a grid")
+    correlation = grid.correlation_at(channels[hoped.channel], hoped.measurement.delay)
+    reading = Reading { ..hoped, measurement: Measurement { ..hoped.measurement, correlation } }
+    if has_its_say(reading, matched, by_slopes) { return reading.measurement }
   }
 
-  (best, _) = by_beads.min_by(((reading, _)) => reading.error) else return by_slopes?.measurement
-  best.measurement
+  by_slopes?.measurement
+}
+
+fn has_its_say(by_beads: Reading, matched: Match, by_slopes: Reading?) -> Bool {
+  if by_slopes is some(slopes) and not overrules(by_beads, matched, slopes) { return false }
+  is_convincing(matched, by_beads.measurement.correlation)
 }
 
 fn is_convincing(matched: Match, correlation: F64) -> Bool {
@@ -188,16 +197,15 @@ fn Search.discredits(self, matched: Match, by_slopes: Reading, channel: [Band]) 
   delay = matched.delay.round().to_int() else panic("beads vote within a line either way")
   grid = @grid(by_slopes.coarseness, max(@max_delay, delay.abs())) else return false
   (delay - found.delay).abs() > grid.span
-    and grid.close_up(channel, delay, delay)[0] >= min_share_of_slopes_match * found.correlation
+    and grid.correlation_at(channel, delay) >= min_share_of_slopes_match * found.correlation
 }
 
-// Returns none if the beads mesh beyond the search, or at several delays.
-fn Search.reading_of(self, matched: Match, channels: [List<Band>], channel: Size) -> Reading? {
-  if matched.has_rival { return none }
+// Returns none if the beads mesh beyond the search, or at several delays. The reading's correlation
+// isn't known yet, and is given as infinite.
+fn Search.reading_of(self, matched: Match, channel: Size) -> Reading? {
+  if matched.has_rival or @grid(1, @max_delay) is none { return none }
   delay = try @whole_delay(matched.delay)
-  grid = try @grid(1, @max_delay)
-  correlation = grid.close_up(channels[channel], delay, delay)[0]
-  measurement = Measurement { delay, fine_delay: matched.delay, correlation }
+  measurement = Measurement { delay, fine_delay: matched.delay, correlation: F64.infinity() }
   Reading { channel, measurement, error: matched.error }
 }
 

@@ -229,3 +229,27 @@ inline fn load<lanes>(values: [F32], at: Size, edit vector: [F32; lanes]) {
   part = values[at..][..lanes]
   for k in 0..lanes { vector[k] = part[k] }
 }
+
+pub const side_by_side = 8
+pub const stretch = 448
+
+// Adds the products of the first `size` weights and values of each line to that line's sum.
+pub simd fn add_side_by_side(
+  weights: [[F32; stretch]; side_by_side],
+  values: [[F32; stretch]; side_by_side],
+  size: Size,
+  edit sums: [F32; side_by_side],
+) {
+  require size <= stretch
+
+  var (a, b, c, d, e, f, g, h) =
+    (sums[0], sums[1], sums[2], sums[3], sums[4], sums[5], sums[6], sums[7])
+  for i in 0..size {
+    (a, b) = (weights[0][i].mul_add(values[0][i], a), weights[1][i].mul_add(values[1][i], b))
+    (c, d) = (weights[2][i].mul_add(values[2][i], c), weights[3][i].mul_add(values[3][i], d))
+    (e, f) = (weights[4][i].mul_add(values[4][i], e), weights[5][i].mul_add(values[5][i], f))
+    (g, h) = (weights[6][i].mul_add(values[6][i], g), weights[7][i].mul_add(values[7][i], h))
+  }
+
+  sums = [a, b, c, d, e, f, g, h]
+}
