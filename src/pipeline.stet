@@ -3,6 +3,8 @@
 // Reading a frame costs far more than drawing it. So a frame is drawn while it's being measured, at
 // the delay that the frames before it suggest, and only lines that turn out wrong are read again.
 import cores
+import io
+import tasks
 import ./drift { Choice }
 import ./frame { Strip }
 import ./measure { Measurement, Meter, Search }
@@ -18,12 +20,12 @@ pub data NothingToBorrow { max_delay: Size }
 const newest_share = 0.125
 
 // The frames of one pass, which cores take one at a time, and what has come of them.
-type Ledger { dealt: Size = 0, outcomes: List<Outcome>, forecast: F64? = none }
+type Ledger { dealt: Size = 0, done: Size = 0, outcomes: List<Outcome>, forecast: F64? = none }
 
 // `written_at` is the delay of the frame's pictures in the results, if it has any yet.
 data Outcome { measurement: Measurement? = none, written_at: Int? = none }
 
-locked port Jobs = Ledger { next, record, guess, all_outcomes }
+locked port Jobs = Ledger { next, record, progress, guess, all_outcomes }
 
 fn Ledger.new(jobs: Size) -> Ledger { Ledger { outcomes: List.filled(jobs, Outcome {}) } }
 
@@ -35,6 +37,7 @@ fn Ledger.next(edit self) -> Size? {
 
 fn Ledger.record(edit self, job: Size, outcome: Outcome) {
   @outcomes[job] = outcome
+  @done += 1
   if outcome.measurement is some(found) {
     before = @forecast else found.fine_delay
     @forecast = before + newest_share * (found.fine_delay - before)
@@ -46,6 +49,7 @@ fn Ledger.guess(self, max_delay: Size) -> Int? {
   (try @forecast).round().to_int(-max_delay, max_delay)
 }
 
+fn Ledger.progress(self) -> Size { @done }
 fn Ledger.all_outcomes(self) -> List<Outcome> { @outcomes }
 
 // Writes each frame's pictures, and returns the delays that they were straightened with.
@@ -70,13 +74,14 @@ pub fn straighten(
     .filled_by(source.frames, frame => frame)
     .filter(frame => outcomes[frame].written_at != choices[frame].delay())
   with Jobs = Ledger(remaining.size) {
-    cores.each(workers_for(remaining.size), _ => {
+    on_all_cores(remaining.size, output, () => {
       var reader = source.reader(), canvas = straightener.canvas(source.timing.rows)
       while Jobs.next() is some(job) {
         frame = remaining[job]
         reader.turn_to(frame)
         redraw(straightener, edit reader, none, choices[frame].delay(), edit canvas)
         output.add_pictures(frame, canvas.pictures)
+        Jobs.record(job, Outcome { written_at: choices[frame].delay() })
       }
     })
   }
@@ -92,7 +97,7 @@ fn measure_all(
   output: Results,
 ) -> List<Outcome> {
   with Jobs = Ledger(source.frames) {
-    cores.each(workers_for(source.frames), _ => {
+    on_all_cores(source.frames, output, () => {
       var reader = source.reader(), canvas = straightener.canvas(source.timing.rows)
       var meter = Meter(search, source.timing.rows, source.format.channels)
       while Jobs.next() is some(frame) {
@@ -116,7 +121,24 @@ fn measure_all(
   }
 }
 
-fn workers_for(jobs: Size) -> Int { min(jobs, min(cores.count(), cores.most_threads)) }
+// Runs `work` on each core. If there's much to write, one more thread keeps sending it to the disk,
+// so that the last sync has little left to wait for.
+fn on_all_cores(jobs: Size, output: Results, work: concurrent fn() fails io.Error) {
+  workers = min(jobs, min(cores.count(), cores.most_threads))
+  batch = output.frames_per_sync()
+  cores.each(workers + Int(jobs > batch), thread => {
+    if thread < workers { return work() }
+    var synced = 0
+    while Jobs.progress() < jobs {
+      if Jobs.progress() - synced >= batch {
+        synced = Jobs.progress()
+        output.sync_pictures()
+      } else if tasks.sleep(1ms) is not :woke {
+        return
+      }
+    }
+  })
+}
 
 fn draw_strip(
   straightener: Straightener,

@@ -7,6 +7,7 @@ pub type Results {
   stack: tiff.Stack,
   channel_files: List<io.File>,
   names: List<Text>,
+  sync_bytes: Size,
 }
 
 // Runs `fill`, and then gives its files their real names. If anything fails, they're removed. The
@@ -15,13 +16,14 @@ pub fn write<T: Owned, E>(
   folder: Path,
   stack: tiff.Stack,
   channels: Size,
+  sync_bytes: Size = 32 << 20,  // the pictures that are worth a sync before the end
   fill: fn(edit Results) -> T fails E | io.Error,
 ) -> T {
   io.make_folders(folder)
   _lock = io.lock("{folder}/", wait: 0s)
   if not io.list_names(folder).is_empty() { fail io.error(folder, :not_empty) }
 
-  var results = Results { folder, stack, channel_files: [], names: [] }
+  var results = Results { folder, stack, channel_files: [], names: [], sync_bytes }
   {
     for channel in 1..=channels { results.start_stack("channel-{channel}.tif") }
     answer = fill(edit results)
@@ -56,6 +58,15 @@ pub fn Results.add_pictures(self, frame: Size, pictures: [List<u8>]) {
   }
 }
 
+// How many frames' pictures are worth a sync of their own.
+pub fn Results.frames_per_sync(self) -> Size {
+  @sync_bytes.ceil_div(@stack.strip_bytes() * @channel_files.size)
+}
+
+pub fn Results.sync_pictures(self) {
+  for file in @channel_files { file.sync() }
+}
+
 pub fn Results.add_text(edit self, name: Str, text: Str) {
   file = @create(name)
   file.add(text)
@@ -63,7 +74,7 @@ pub fn Results.add_text(edit self, name: Str, text: Str) {
 }
 
 fn Results.publish(self) {
-  for file in @channel_files { file.sync() }
+  @sync_pictures()
   for name in @names {
     io.rename_new("{@folder}/{name}.partial", "{@folder}/{name}")
   }

@@ -23,7 +23,7 @@ fn Kind.directory_bytes(self) -> Size {
   @count_bytes + field_count * (4 + 2 * @offset_bytes) + @offset_bytes
 }
 
-fn Stack.strip_bytes(self) -> Size { @width * @height * @pixel_bytes }
+pub fn Stack.strip_bytes(self) -> Size { @width * @height * @pixel_bytes }
 
 fn Stack.page_start_as(self, kind: Kind, page: Size) -> Int {
   kind.header_bytes + page * (kind.directory_bytes() + @strip_bytes())
