@@ -32,6 +32,8 @@ pub fn Grid.of(
   Grid { vectors, line_samples, span, reach, first, cells: (line_samples - 2 * first) / span + 1 }
 }
 
+fn Grid.delays(self) -> Size { 2 * @reach + 1 }
+
 // From the first cell's time to the last one's.
 fn Grid.extent(self) -> Size { (@cells - 1) * @span }
 
@@ -45,20 +47,38 @@ fn Grid.odd_sums(self, band: Band) -> [u32] {
 
 // Compares one channel's slopes in each cell, at every delay. It takes the bands one at a time, so
 // that each can be added while it's still in the cache.
+//
+// In a clear picture, the first few bands show that no distant delay can come near the peak,
+// however well the rest match there. So if the last frame was clear, the survey narrows to the
+// delays around its peak, and gives only a ceiling for the others. If that settles nothing, it can
+// be completed.
 pub type Survey {
   pub readonly grid: Grid,
   products: Strided,
   even_squares: List<F32>,
   odd_squares: List<F32>,
   odd_slopes: List<F32> = [],  // at each cell of each band
+  focus: Focus? = none,
+  narrowed: Narrowing? = none,
 }
 
+// The places in the curve to narrow to, once the odd rows' squares add up to `energy`.
+data Focus { from: Size, to: Size, energy: F64 }
+
+// What had been added when the survey narrowed.
+data Narrowing { from: Size, to: Size, bands: Size, even_squares: List<F32>, odd_energy: F64 }
+
+// A survey waits this much longer to narrow than the last frame needed, and for at least this share
+// of the energy. If that's over the most, it isn't worth the risk.
+const caution = 1.25
+const min_early_share = 0.1
+const max_early_share = 0.85
+
 pub fn Survey.new(grid: Grid) -> Survey {
-  delays = 2 * grid.reach + 1
   Survey {
     grid,
-    products: Strided(grid.vectors, grid.cells, grid.span, delays),
-    even_squares: List.filled(grid.extent() + delays, 0.0),
+    products: Strided(grid.vectors, grid.cells, grid.span, grid.delays()),
+    even_squares: List.filled(grid.extent() + grid.delays(), 0.0),
     odd_squares: List.filled(grid.cells, 0.0),
   }
 }
@@ -74,29 +94,110 @@ pub fn Survey.restart(edit self) {
   @even_squares.fill(0.0)
   @odd_squares.fill(0.0)
   @odd_slopes.clear()
+  @narrowed = none
 }
 
 pub fn Survey.add(edit self, band: Band) {
   grid = @grid
-  @products.add((edit odd, edit even) => {
+  @products.load((edit odd, edit even) => {
     fill_slopes(grid.even_sums(band, -grid.reach), grid.span, edit even, edit @even_squares)
     fill_reversed_cells(grid.odd_sums(band), grid.span, edit odd, edit @odd_squares)
     @odd_slopes.extend(odd)
   })
+
+  if @narrowed is some(early) { return @products.add(early.from, early.to) }
+  @products.add(0, grid.delays())
+  focus = @focus else return
+  odd_energy = energy_of(@odd_squares)
+  if odd_energy >= focus.energy {
+    @narrowed = Narrowing {
+      from: focus.from,
+      to: focus.to,
+      bands: @odd_slopes.size / grid.cells,
+      even_squares: @even_squares,
+      odd_energy,
+    }
+  }
+}
+
+// Adds what narrowing left out, in the order that it would have had. `channel` has all the bands.
+pub fn Survey.complete(edit self, channel: [Band]) {
+  early = @narrowed.take() else return
+  grid = @grid
+  var unwanted = early.even_squares
+  for b in early.bands..channel.size {
+    @products.load((edit odd, edit even) => {
+      fill_slopes(grid.even_sums(channel[b], -grid.reach), grid.span, edit even, edit unwanted)
+      odd.copy_from(@odd_slopes.chunk(b, grid.cells))
+    })
+
+    @products.add(0, early.from)
+    @products.add(early.to, grid.delays())
+  }
+
+  @focus = none
+}
+
+pub fn Survey.is_complete(self) -> Bool { @narrowed is none }
+
+// Whether the curve is exact at a delay, and at the one on each side.
+pub fn Survey.is_exact_around(self, delay: Int) -> Bool {
+  early = @narrowed else return true
+  early.from < delay + @grid.reach < early.to - 1
 }
 
 // The correlation of the slopes at each delay from `-reach` up. It's 0 where there are no slopes.
 // It's quick, but its peak is only right to within a span: something narrower gives the same slope
-// wherever it is in a cell.
+// wherever it is in a cell. At a delay that the survey has left, it's a ceiling for the
+// correlation.
 pub fn Survey.curve(self) -> List<F64> {
-  var energies = Strided(@grid.vectors, @grid.cells, @grid.span, 2 * @grid.reach + 1)
-  energies.add((edit ones, edit squares) => {
+  (energies, odd_energy) = (@grid.energies(@even_squares), energy_of(@odd_squares))
+  var curve = correlations(@products.totals(), energies, odd_energy)
+  early = @narrowed else return curve
+
+  // The later bands can't match better than perfectly. This is four times what rounding can hide.
+  rounding = F64(@grid.cells + @odd_slopes.size / @grid.cells + 2) / F64(1 << 22)
+  later_odd = 1.0 - early.odd_energy / odd_energy + rounding
+  for i, early_energy in @grid.energies(early.even_squares) {
+    if early.from <= i < early.to or energies[i] == 0.0 or odd_energy == 0.0 { continue }
+    later_even = 1.0 - F64(early_energy) / F64(energies[i]) + rounding
+    curve[i] += (later_even * later_odd).sqrt() + 2.0 * rounding
+  }
+
+  curve
+}
+
+// Expects the next frame to be like this one, whose `curve` has a clear peak. It only affects
+// speed.
+pub fn Survey.expect_peak(edit self, curve: [F64], peak: Size) {
+  reach = 2 * @grid.span
+  (from, to) = @products.widened(max(peak - reach, 0), min(peak + reach + 1, curve.size))
+  rival = max(curve[..from].max() else 0.0, curve[to..].max() else 0.0)
+
+  // A ceiling falls from 1 about in step with the share of the energy that it has seen.
+  odd_energy = energy_of(@odd_squares)
+  seen = if @narrowed is some(early) { early.odd_energy / odd_energy } else { 1.0 }
+  share = min_early_share + caution * seen * (1.0 - curve[peak]) / (1.0 - rival)
+  @focus = if share <= max_early_share {
+    Focus { from, to, energy: share * odd_energy }
+  } else {
+    none
+  }
+}
+
+// At each delay, the sum of the squares that fall on the cells.
+fn Grid.energies(self, even_squares: [F32]) -> List<F32> {
+  var sums = Strided(@vectors, @cells, @span, @delays())
+  sums.load((edit ones, edit squares) => {
     ones.fill(1.0)
-    squares.copy_from(@even_squares)
+    squares.copy_from(even_squares)
   })
 
-  correlations(@products.totals(), energies.totals(), @odd_squares)
+  sums.add(0, @delays())
+  sums.totals()
 }
+
+fn energy_of(squares: [F32]) -> F64 { squares.sum(square => F64(square)) }
 
 // The correlation at each delay from `low` to `high`, with the slopes compared at every sample.
 pub fn Grid.close_up(self, channel: [Band], low: Int, high: Int) -> List<F64> {
@@ -119,7 +220,7 @@ pub fn Grid.close_up(self, channel: [Band], low: Int, high: Int) -> List<F64> {
     squares.copy_from(even_squares)
   })
 
-  correlations(totals, sums.finish(), odd_squares)
+  correlations(totals, sums.finish(), energy_of(odd_squares))
 }
 
 // The same for just one delay. Each band's sum has to wait for its last term, so several bands go
@@ -151,11 +252,10 @@ pub fn Grid.correlation_at(self, channel: [Band], delay: Int) -> F64 {
     for sum in sums[..group.size] { product += sum }
   }
 
-  correlations([product], [even_squares.sum()], odd_squares)[0]
+  correlations([product], [even_squares.sum()], energy_of(odd_squares))[0]
 }
 
-fn correlations(totals: [F32], even_energies: [F32], odd_squares: [F32]) -> List<F64> {
-  odd_energy = odd_squares.sum(square => F64(square))
+simd fn correlations(totals: [F32], even_energies: [F32], odd_energy: F64) -> List<F64> {
   List.filled_by(totals.size, i => normalized(F64(totals[i]), F64(even_energies[i]), odd_energy))
 }
 

@@ -81,3 +81,36 @@ test "the correlation at one delay is exactly the close-up's" (seed: u64, vector
 
   expect grid.correlation_at(channel, delay) == grid.close_up(channel, delay, delay)[0]
 }
+
+// Bands whose rows match perfectly, at `early` in the first few and at `late` in the rest.
+fn matching(edit rng: random.Rng, size: Size, early: Int, late: Int) -> List<Band> {
+  change = rng.between(1, 11)
+  List.filled_by(12, b => {
+    (delay, height) = (if b < change { early } else { late }, 1 << rng.between(12, 15))
+    even = List.filled_by(size, _ => rng.below(height))
+    band_of(even, List.filled_by(size, i => even.get(size - 1 - i + delay) else 0))
+  })
+}
+
+test "a narrowed survey never understates a match, and completing it is exact" (
+  seed: u64,
+  vectors: VectorWidth,
+) {
+  var rng = random.new(seed)
+  grid = Grid.of(vectors, 500, 0, rng.between(1, 5), 120) else panic("there's room")
+  usual = rng.between(-120, 120)
+  var survey = grid.survey(matching(edit rng, 500, usual, usual))
+  survey.expect_peak(survey.curve(), usual + 120)
+
+  channel = matching(edit rng, 500, usual, rng.between(-120, 120))
+  survey.restart()
+  for band in channel { survey.add(band) }
+  expect not survey.is_complete()
+  exact = grid.curve(channel)
+  for i, height in survey.curve() {
+    expect if survey.is_exact_around(i - 120) { height == exact[i] } else { height >= exact[i] }
+  }
+
+  survey.complete(channel)
+  expect survey.curve() == exact
+}

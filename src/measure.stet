@@ -108,7 +108,7 @@ pub fn Meter.measure(edit self, edit frame: any Frame, share: fn(Size, Strip)) -
     })
   }
 
-  by_slopes = @search.by_slopes(@bands.channels, @surveys)
+  by_slopes = @search.by_slopes(@bands.channels, edit @surveys)
   if by_slopes is none { @find_other_spots(edit frame) }
   @search.decide(by_slopes, @bands.channels, @finders)
 }
@@ -221,17 +221,17 @@ fn Search.by_beads(self, found: [Spot]) -> Match? {
 }
 
 // Fine detail is tried first, as it's more exact. Coarser detail shows through more noise.
-fn Search.by_slopes(self, channels: [List<Band>], fine: [Survey]) -> Reading? {
-  if @clearest(channels, fine) is some(best) { return @refine(channels, best, 1) }
+fn Search.by_slopes(self, channels: [List<Band>], edit fine: [Survey]) -> Reading? {
+  if @clearest(channels, edit fine) is some(best) { return @refine(channels, best, 1) }
   grid = try @grid(coarse, @max_delay)
-  surveys = @channels.map(channel => grid.survey(channels[channel]))
-  @refine(channels, try @clearest(channels, surveys), coarse)
+  var surveys = @channels.map(channel => grid.survey(channels[channel]))
+  @refine(channels, try @clearest(channels, edit surveys), coarse)
 }
 
-fn Search.clearest(self, channels: [List<Band>], surveys: [Survey]) -> Candidate? {
+fn Search.clearest(self, channels: [List<Band>], edit surveys: [Survey]) -> Candidate? {
   var candidates = List<Candidate>()
-  for i, survey in surveys {
-    if candidate(survey, channels, @channels[i]) is some(found) { candidates.push(found) }
+  for i, edit survey in surveys {
+    if candidate(edit survey, channels, @channels[i]) is some(found) { candidates.push(found) }
   }
 
   try candidates.max_by(found => found.significance)
@@ -288,11 +288,26 @@ fn middle_of_top(curve: [F64], peak: Size) -> F64? {
   (rise + fall) / 2.0
 }
 
-fn candidate(survey: Survey, channels: [List<Band>], channel: Size) -> Candidate? {
-  grid = survey.grid
+// A peak that passes every test against a survey's ceilings would pass against the heights below
+// them.
+fn candidate(edit survey: Survey, channels: [List<Band>], channel: Size) -> Candidate? {
   curve = survey.curve()
+  if clear_peak(survey, curve, channels, channel) is some(found) {
+    survey.expect_peak(curve, found.delay + survey.grid.reach)
+    return found
+  }
+
+  if survey.is_complete() { return none }
+  survey.complete(channels[channel])
+  candidate(edit survey, channels, channel)
+}
+
+fn clear_peak(survey: Survey, curve: [F64], channels: [List<Band>], channel: Size) -> Candidate? {
+  grid = survey.grid
   peak = try inner_peak(curve)
   delay = peak - grid.reach
+  if not survey.is_exact_around(delay) { return none }
+
   correlation = curve[peak]
   evidence = survey.evidence(channels[channel], delay)
   if evidence.support < min_support { return none }

@@ -390,3 +390,29 @@ test "any frame gets just the plain version's measurement" (
   expect Search { layout, max_delay, channels: searched, vectors }.measure(frame)
     == plain_measure.Search { layout, max_delay, channels: searched }.measure(frame)
 }
+
+test "a frame's measurement doesn't depend on the frames before it" (
+  seed: u64,
+  vectors: VectorWidth,
+) {
+  set_time_limit(120s)
+  var rng = random.new(seed)
+  layout = Layout(:sine, 768, 64, 0.9)
+  (max_delay, channels) = (widest_search(layout), List<Size>.filled(1, 0))
+  var meter = Meter(Search { layout, max_delay, channels, vectors }, 24, 1)
+  lines = List.filled_by(24, row => Line { start: row * 768, direction: :rightward })
+  var delay = 0.0
+  for _ in 0..5 {
+    delay = if rng.chance(0.7) { delay + rng.normal() } else { between(edit rng, -200.0, 200.0) }
+    light = if rng.chance(0.7) {
+      scan(spots(seed, 12, 24, 0.01), 768, 24, delay)
+    } else {
+      draw_light(edit rng, 768, 24, delay)
+    }
+
+    bytes = digitize([light], 20.0, seed)
+    var frame = Strip { bytes, format: Format {}, lines }
+    expected = plain_measure.Search { layout, max_delay, channels }.measure(frame)
+    expect meter.measure(edit frame, (_, _) => {}) == expected
+  }
+}

@@ -52,16 +52,27 @@ fn Strided.period(self) -> Size {
   if @shift > 0 { @shift * @step } else { @row_size() }
 }
 
-// Adds a line, whose weights and values `fill` has to set.
-pub fn Strided.add(edit self, fill: fn(edit [F32], edit [F32])) {
+// Has `fill` set the weights and values of the next line.
+pub fn Strided.load(edit self, fill: fn(edit [F32], edit [F32])) {
   margin = (@tile.rows - 1) * @shift
   size = @weights.size - 2 * margin
   fill(edit @weights[margin..margin + size], edit @values[..(size - 1) * @step + @count])
+}
 
-  (rows, period) = (@rows.size / @row_size(), @period())
+// Widens a range of the totals to one that can be added to by itself.
+pub fn Strided.widened(self, from: Size, to: Size) -> (Size, Size) {
+  (from / @period() * @period(), min(to.round_up(@period()), @count))
+}
+
+// Adds that line to the totals in a range, which `widened` has to leave as it is.
+pub fn Strided.add(edit self, from: Size, to: Size) {
+  if from == to { return }
+  margin = (@tile.rows - 1) * @shift
+  (size, period) = (@weights.size - 2 * margin, @period())
+  end = to.ceil_div(period)
   tallest = if @shift > 0 { @tile.rows } else { 1 }
-  for top in 0..rows by tallest {
-    height = min(tallest, rows - top)
+  for top in from / period..end by tallest {
+    height = min(tallest, end - top)
     lead = (height - 1) * @shift
     weights = @weights[margin - lead..margin + size + lead]
     values = @values[top * period..]

@@ -30,10 +30,14 @@ test "strided totals are exactly a plain loop's, for any step" (seed: u64, width
     var expected = List.filled(count, F32(0))
     for _ in 0..rng.below(4) {
       line = draw_line(edit rng, size, step, edit expected)
-      sums.add((edit weights, edit values) => {
+      sums.load((edit weights, edit values) => {
         weights.copy_from(line.0)
         values.copy_from(line.1)
       })
+
+      start = rng.below(count)
+      (from, to) = sums.widened(start, rng.between(start + 1, count))
+      for (low, high) in [(from, to), (0, from), (to, count)] { sums.add(low, high) }
     }
 
     expect sums.totals() == expected
