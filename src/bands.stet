@@ -160,6 +160,10 @@ simd fn sum_both<rows, inner_weight>(
     for k in 0..16 { lower[k] = both[k] -% (upper[k] <<% 16) }
     first_total.store(lower, edit first[at..][..16])
     second_total.store(upper, edit second[at..][..16])
+
+    // These sums haven't been touched since the last frame, so they've left the cache.
+    first.prefetch(at + 512)
+    second.prefetch(at + 512)
   }
 
   (first[whole], second[whole]) = (first_total.so_far(), second_total.so_far())

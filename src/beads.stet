@@ -2,6 +2,7 @@
 //
 // Two lines that sweep the same way show a bead at the same time, whatever the delay. It has to be
 // in the line between them too, so each spot there that could be it is a vote for a delay.
+import cpu/simd512
 import ./places { Places }
 import ./running { RunningSum }
 import ./spots { Spot }
@@ -55,7 +56,10 @@ data Crossing {
 data Vote { delay: F64, spot: Size }
 
 // A spot that's fit to be the middle of a bead.
-data Middle { spot: Size, row: Size, time: F64, light: F64 }
+data Middle { spot: Size, row_start: F64, time: F64, light: F64 }
+
+// `before` says how many of them come before each spot.
+type Middles { all: List<Middle>, before: List<Size> }
 
 // Returns the delay that the beads agree on, even if it's beyond the search, or none if there are
 // too few. The brightest crossings vote first, since the faintest may be noise.
@@ -131,24 +135,57 @@ fn most_fit(crossings: [Crossing], delay: F64) -> Bool {
 
 // The one with the most light comes first.
 simd fn Indexed.crossings(self) -> List<Crossing> {
-  var pairs = List<(Size, Size, F64)>(), middles = List<Middle>()
-  for above, upper in @spots {
-    (from, to) = @places.near(upper.row + 2, upper.time, 1.5 + upper.width / 2.0)
-    if from < to and @is_in_picture(upper) {
-      below = from + (@spots[from..to].find_max_by(spot => spot.light) else panic("there's one"))
-      light = if @is_streak(upper) { 0.0 } else { min(upper.light, @spots[below].light) }
-      pairs.push((above, below, light))
-    }
-
-    if not (upper.is_spike | upper.is_faint) {
-      middles.push(Middle { spot: above, row: upper.row, time: upper.time, light: upper.light })
-    }
+  var pairs = List<(Size, Size, F64)>()
+  for above in @indexes_where(
+    upper => @places.has_near(upper.row + 2, upper.time, pair_reach(upper))
+  ) {
+    upper = @spots[above]
+    if not @is_in_picture(upper) { continue }
+    (from, to) = @places.near(upper.row + 2, upper.time, pair_reach(upper))
+    below = from + (@spots[from..to].find_max_by(spot => spot.light) else panic("there's one"))
+    light = if @is_streak(upper) { 0.0 } else { min(upper.light, @spots[below].light) }
+    pairs.push((above, below, light))
   }
 
+  middles = @middles()
   pairs.sort_by(((_, _, light)) => -light)
-  var room = List.filled(middles.size, Vote { delay: 0.0, spot: 0 })
+  var room = List.filled(middles.all.size, Vote { delay: 0.0, spot: 0 })
   pairs.first_items(max_crossings)
     .filter_map(((above, below, light)) => @crossing(above, below, light, middles, edit room))
+}
+
+fn Indexed.middles(self) -> Middles {
+  var before = List<Size>.filled(@spots.size + 1, 0)
+  for i, spot in @spots {
+    before[i + 1] = before[i] + Int(not (spot.is_spike | spot.is_faint))
+  }
+
+  all = @indexes_where(spot => not (spot.is_spike | spot.is_faint)).map(i => Middle {
+    spot: i,
+    row_start: places.position(@slide.line_samples, @spots[i].row, 0.0),
+    time: @spots[i].time,
+    light: @spots[i].light,
+  })
+
+  Middles { all, before }
+}
+
+inline fn Middles.between(self, from: Size, to: Size) -> [Middle] {
+  @all[@before[from]..@before[to]]
+}
+
+inline fn pair_reach(upper: Spot) -> F64 { 1.5 + upper.width / 2.0 }
+
+// Every index is stored, and then kept or overwritten, since a branch would be hard to predict.
+inline fn Indexed.indexes_where(self, is_wanted: fn(Spot) -> Bool) -> List<Size> {
+  var found = List<Size>.filled(@spots.size, 0), count = 0
+  for i, spot in @spots {
+    found[count] = i
+    count += Int(is_wanted(spot))
+  }
+
+  found.truncate(count)
+  found
 }
 
 // Returns none if nothing between the two spots could be the middle of a bead.
@@ -157,7 +194,7 @@ inline fn Indexed.crossing(
   above: Size,
   below: Size,
   light: F64,
-  middles: [Middle],
+  middles: Middles,
   edit room: [Vote],
 ) -> Crossing? {
   (upper, lower, line_samples) = (@spots[above], @spots[below], @slide.line_samples)
@@ -167,18 +204,21 @@ inline fn Indexed.crossing(
   from = @places.first_from(center - F64(line_samples))
   to = @places.first_beyond(center + F64(line_samples))
 
-  // Every vote is stored, and then kept or overwritten, since a branch would be hard to predict.
+  // A bead's middle comes between its two sides. Within the search, other spots vote too, so that a
+  // train of pulses ties with itself. Votes are kept or overwritten, as indexes are above.
+  row_start = places.position(line_samples, upper.row + 1, 0.0)
   var count = 0
-  for middle in middles[middles.partition_point(middle => middle.spot < from)..] {
-    i = middle.spot
-    if i >= to { break }
-
-    // A bead's middle comes between its two sides. Within the search, other spots vote too, so that
-    // a train of pulses ties with itself.
-    delay = places.position(line_samples, middle.row - upper.row - 1, middle.time) - mirrored
-    is_placed = ((above < i) & (i < below)) | (delay.abs() <= F64(@slide.max_delay))
-    room[count] = Vote { delay, spot: i }
-    count += Int(is_placed & (middle.light >= min_light) & (i != above) & (i != below))
+  for (start, end, reach) in [
+    (from, min(above, to), F64(@slide.max_delay)),
+    (max(above + 1, from), min(below, to), F64.infinity()),
+    (max(below + 1, from), to, F64(@slide.max_delay)),
+  ] {
+    if start >= end { continue }
+    for middle in middles.between(start, end) {
+      delay = (middle.row_start - row_start) + middle.time - mirrored
+      room[count] = Vote { delay, spot: middle.spot }
+      count += Int((middle.light >= min_light) & (delay.abs() <= reach))
+    }
   }
 
   if count == 0 { return none }
@@ -208,7 +248,7 @@ fn Crossing.fits(self, delay: F64) -> Bool {
 type Tally { line_samples: Size, changes: List<u32> }
 
 fn Tally.new(line_samples: Size) -> Tally {
-  Tally { line_samples, changes: List.filled((2 * line_samples + 1).round_up(8), 0) }
+  Tally { line_samples, changes: List.filled((2 * line_samples + 1).round_up(16), 0) }
 }
 
 simd fn Tally.add(edit self, crossing: Crossing) {
@@ -225,20 +265,21 @@ simd fn Tally.add(edit self, crossing: Crossing) {
 
 // The lowest delay that the most crossings fit.
 simd fn Tally.most_voted(self) -> F64 {
-  var total = RunningSum<8>.new(), best: u32 = 0, best_at = 0
-  for v in 0..@changes.size / 8 {
-    part = @changes[8 * v..][..8]
-    var changes = [u32(0); 8], counts = [u32(0); 8], better: u32 = 0
-    for k in 0..8 { changes[k] = part[k] }
+  simd512.enable()
+  var total = RunningSum<16>.new(), best: u32 = 0, best_at = 0
+  for v in 0..@changes.size / 16 {
+    part = @changes[16 * v..][..16]
+    var changes = [u32(0); 16], counts = [u32(0); 16], better: u32 = 0
+    for k in 0..16 { changes[k] = part[k] }
     total.store(changes, edit counts)
-    for k in 0..8 { counts[k] = counts[k] +% changes[k] }
-    for k in 0..8 {
+    for k in 0..16 { counts[k] = counts[k] +% changes[k] }
+    for k in 0..16 {
       better |= if counts[k] > best { u32(1) << k } else { 0 }
     }
 
     if better == 0 { continue }
-    for k in 0..8 {
-      if counts[k] > best { (best, best_at) = (counts[k], 8 * v + k) }
+    for k in 0..16 {
+      if counts[k] > best { (best, best_at) = (counts[k], 16 * v + k) }
     }
   }
 
@@ -301,10 +342,7 @@ inline fn Indexed.is_bright(self, spot: Spot, min_light: F64) -> Bool {
 // Whether a spot touches one in the line above or below.
 fn Indexed.is_meshed(self, spot: Spot, delay: F64) -> Bool {
   mirrored = F64(@slide.line_samples) - spot.time + delay
-  [spot.row - 1, spot.row + 1].any(row => {
-    (from, to) = @places.near(row, mirrored, leeway(spot.width))
-    from < to
-  })
+  [spot.row - 1, spot.row + 1].any(row => @places.has_near(row, mirrored, leeway(spot.width)))
 }
 
 fn Indexed.is_in_picture(self, spot: Spot) -> Bool {

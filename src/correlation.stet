@@ -57,6 +57,7 @@ pub type Survey {
   products: Strided,
   even_squares: List<F32>,
   odd_squares: List<F32>,
+  edges: List<u32>,
   odd_slopes: List<F32> = [],  // at each cell of each band
   focus: Focus? = none,
   narrowed: Narrowing? = none,
@@ -80,6 +81,7 @@ pub fn Survey.new(grid: Grid) -> Survey {
     products: Strided(grid.vectors, grid.cells, grid.span, grid.delays()),
     even_squares: List.filled(grid.extent() + grid.delays(), 0.0),
     odd_squares: List.filled(grid.cells, 0.0),
+    edges: List.filled(grid.cells + 2, 0),
   }
 }
 
@@ -101,7 +103,7 @@ pub fn Survey.add(edit self, band: Band) {
   grid = @grid
   @products.load((edit odd, edit even) => {
     fill_slopes(grid.even_sums(band, -grid.reach), grid.span, edit even, edit @even_squares)
-    fill_reversed_cells(grid.odd_sums(band), grid.span, edit odd, edit @odd_squares)
+    fill_reversed_cells(grid.odd_sums(band), grid.span, edit @edges, edit odd, edit @odd_squares)
     @odd_slopes.extend(odd)
   })
 
@@ -286,14 +288,30 @@ simd fn fill_reversed_slopes(sums: [u32], span: Span, edit slopes: [F32], edit s
   }
 }
 
-// The same for just the cells' times.
-fn fill_reversed_cells(sums: [u32], span: Span, edit slopes: [F32], edit squares: [F32]) {
-  require squares.size == slopes.size
+// The same for just the cells' times. `edges` is room for two more numbers than there are cells.
+simd fn fill_reversed_cells(
+  sums: [u32],
+  span: Span,
+  edit edges: [u32],
+  edit slopes: [F32],
+  edit squares: [F32],
+) {
+  require squares.size == slopes.size, edges.size == slopes.size + 2
 
-  last = sums.size - 1 - span
+  simd512.enable()
+  pick_edges(sums, sums.size - 1, -span, edit edges)
   for i in 0..slopes.size {
-    slopes[i] = -slope(sums, last - i * span, span)
+    slopes[i] = -slope(edges, i + 1, 1)
     squares[i] += slopes[i] * slopes[i]
+  }
+}
+
+// Picks out every `step`th sum, so that each is read once and not for three slopes.
+inline fn pick_edges(sums: [u32], first: Int, step: Int, edit edges: [u32]) {
+  var at = first
+  for edit edge in edges {
+    edge = sums[at]
+    at = at +% step
   }
 }
 
@@ -307,22 +325,27 @@ pub data Evidence {
 }
 
 // `channel` has the bands that were added.
-pub fn Survey.evidence(self, channel: [Band], delay: Int) -> Evidence {
+pub simd fn Survey.evidence(self, channel: [Band], delay: Int) -> Evidence {
   require -@grid.reach <= delay <= @grid.reach
 
-  (cells, span) = (@grid.cells, @grid.span)
+  cells = @grid.cells
   var total = 0.0, squared_products = 0.0, same_way = 0.0, energy = 0.0
-  var above = List.filled(cells, 0.0)
+  var edges = List.filled(cells + 2, u32(0)), darkness = List.filled(cells, F32(0))
   for b, band in channel {
-    sums = @grid.even_sums(band, delay)
-    for cell, odd_slope in @odd_slopes.chunk(b, cells) {
-      odd = F64(odd_slope)
-      product = odd * F64(slope(sums, (cell + 1) * span, span))
+    pick_edges(@grid.even_sums(band, delay), 0, @grid.span, edit edges)
+    odd_slopes = @odd_slopes.chunk(b, cells)
+    above = if b > 0 { @odd_slopes.chunk(b - 1, cells) } else { darkness[..] }
+
+    // The bands have left the cache by now, so the next one is fetched during these sums.
+    next = @grid.even_sums(channel[min(b + 1, channel.size - 1)], delay)
+    for cell in 0..cells {
+      next.prefetch(cell * @grid.span)
+      odd = F64(odd_slopes[cell])
+      product = odd * F64(slope(edges, cell + 1, 1))
       total += product
       squared_products += product * product
-      same_way += odd * above[cell]
+      same_way += odd * F64(above[cell])
       energy += odd * odd
-      above[cell] = odd
     }
   }
 

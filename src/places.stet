@@ -44,8 +44,18 @@ pub inline fn Places.near(self, row: Int, time: F64, reach: F64) -> (Size, Size)
   center = position(@line_samples, row, time)
   from = @first_from(center - reach)
   var to = from
-  while to < @count and not (@positions[to] > center + reach) { to += 1 }
+  for next in @positions[from..@count] {
+    if next > center + reach { break }
+    to += 1
+  }
+
   (from, to)
+}
+
+pub inline fn Places.has_near(self, row: Int, time: F64, reach: F64) -> Bool {
+  center = position(@line_samples, row, time)
+  first = @first_from(center - reach)
+  (first < @count) & (not (@positions[first] > center + reach))
 }
 
 // The first spot that isn't before a position.

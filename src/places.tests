@@ -21,6 +21,7 @@ test "the spots near a time are those that a plain search finds" (seed: u64) {
     distances = spots.map(spot => F64(100 * (spot.row - row)) + spot.time - time)
     (from, to) = (distances.count(d => d < -reach), distances.count(d => d <= reach))
     expect places.near(row, time, reach) == (from, to)
+    expect places.has_near(row, time, reach) == (from < to)
     expect places.first_beyond(F64(100 * row) + time + reach) == to
   }
 }
