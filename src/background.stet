@@ -171,7 +171,7 @@ simd fn Profile.find_levels(edit self, samples: Samples) -> F32 {
 
   var means = [F32(0); max_blocks], total = 0, peak: u32 = 0
   if block <= 1 << 16 {
-    totals = across_lanes(@sums, (a, b) => a +% b)
+    totals = across_lanes(@sums, blocks, (a, b) => a +% b)
     for b in 0..max_blocks {
       means[b] = F32(totals[b]) / F32(block)
       total += Int(totals[b])
@@ -189,7 +189,7 @@ simd fn Profile.find_levels(edit self, samples: Samples) -> F32 {
   floors =
     pick_nearby<floor_reach>(means, blocks, F32.infinity(), (a, b) => if a < b { a } else { b })
   @levels = pick_nearby<level_reach>(floors, blocks, 0.0, (a, b) => if a > b { a } else { b })
-  @peaks = across_lanes(@tops, (a, b) => max(a, b))
+  @peaks = across_lanes(@tops, blocks, (a, b) => max(a, b))
   for b in 0..max_blocks { peak = max(peak, @peaks[b]) }
   F32(peak) - F32(total) / F32(size)
 }
@@ -197,10 +197,12 @@ simd fn Profile.find_levels(edit self, samples: Samples) -> F32 {
 // Boils each block's vector down to one number.
 inline fn across_lanes(
   vectors: [Vector; max_blocks],
+  blocks: Size,
   join: fn(u32, u32) -> u32,
 ) -> [u32; max_blocks] {
   var found = [u32(0); max_blocks]
   for first in 0..max_blocks by lanes {
+    if first >= blocks { continue }
     var level = [[u32(0); lanes]; lanes / 2]
     for i in 0..8 {
       level[i] = halved(vectors[first + 2 * i], vectors[first + 2 * i + 1], 1, join)

@@ -6,18 +6,21 @@ import cores
 import io
 import tasks
 import ./drift { Choice }
-import ./frame { Strip }
+import ./frame { Frame, Strip }
 import ./measure { Measurement, Meter, Search }
 import ./picture { Canvas, Straightener }
 import ./recording { Reader, Recording }
 import ./results { Results }
-import ./timing
+import ./timing { Direction }
+import ./wide_gather { lines_at_once }
 
 pub type Delays = fixed(Int) | searched(Search)
 pub data NothingToBorrow { max_delay: Size }
 
 // The newest measurement has this share in the forecast. A dim frame's own delay is mostly noise.
 const newest_share = 0.125
+
+const strip_rows = 2 * lines_at_once
 
 // The frames of one pass, which cores take one at a time, and what has come of them.
 type Ledger { dealt: Size = 0, done: Size = 0, outcomes: List<Outcome>, forecast: F64? = none }
@@ -167,15 +170,24 @@ fn redraw(
   edit canvas: Canvas,
 ) {
   layout = straightener.layout
-  for row in 0..reader.lines.size {
-    direction = reader.lines[row].direction
-    from = timing.window_start(layout, direction, delay)
-    if drawn_at is some(earlier) and timing.window_start(layout, direction, earlier) == from {
-      continue
-    }
+  stale = Direction.all.filter(direction => {
+    drawn_at.map(earlier => timing.window_start(layout, direction, earlier))
+      != timing.window_start(layout, direction, delay)
+  })
 
-    reader.with_ticks(row, from, layout.kept(), window => {
-      straightener.draw(row, direction, [window], edit canvas)
-    })
+  rows = reader.rows()
+  if stale.size == 2 {
+    for top in 0..rows by strip_rows {
+      reader.with_strip(top, min(top + strip_rows, rows), strip => {
+        draw_strip(straightener, strip, top, delay, edit canvas)
+      })
+    }
+  } else if stale.first() is some(direction) {
+    from = timing.window_start(layout, direction, delay)
+    for row in Int(reader.lines[0].direction != direction)..rows by 2 {
+      reader.with_ticks(row, from, layout.kept(), window => {
+        straightener.draw(row, direction, [window], edit canvas)
+      })
+    }
   }
 }

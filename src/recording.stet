@@ -28,7 +28,9 @@ pub fn Recording.open(path: Path, format: Format, timing: Timing) -> Recording {
 }
 
 // A read takes at least this much, if the frame has it, so that short lines share a system call.
-const min_read_bytes = 8192
+// Whoever reads several rows at once is going through them all, so more is read ahead for them.
+const min_row_bytes = 8 << 10
+const min_strip_bytes = 64 << 10
 
 // Reads from one frame at a time. `buffer[..held]` has the stream's bytes from `held_from` on.
 pub type Reader {
@@ -51,7 +53,7 @@ pub fn Reader.turn_to(edit self, frame: Size) {
 
 // Passes on `count` ticks of a row, with every channel's sample for each.
 pub fn Reader.with_ticks(edit self, row: Size, from: Size, count: Size, use: fn([u8])) {
-  (start, end) = @fetch(@lines[row].start + from, count)
+  (start, end) = @fetch(@lines[row].start + from, count, min_row_bytes)
   use(@buffer[start..end])
 }
 
@@ -60,17 +62,18 @@ pub Reader is Frame {
 
   fn with_strip(edit self, top: Size, end: Size, use: fn(Strip)) fails io.Error {
     count = @lines[end - 1].start + @recording.timing.line_samples() - @lines[top].start
-    (from, to) = @fetch(@lines[top].start, count)
+    at_least = if end - top > 1 { min_strip_bytes } else { min_row_bytes }
+    (from, to) = @fetch(@lines[top].start, count, at_least)
     use(Strip { bytes: @buffer[from..to], format: @recording.format, lines: @lines[top..end] })
   }
 }
 
 // Reads these ticks of the frame, unless they're held already. Returns their place in the buffer.
-fn Reader.fetch(edit self, first: Size, count: Size) -> (Size, Size) {
+fn Reader.fetch(edit self, first: Size, count: Size, min_bytes: Size) -> (Size, Size) {
   tick_bytes = @recording.format.tick_bytes()
   (start, wanted) = ((@frame_start + first) * tick_bytes, count * tick_bytes)
   if start < @held_from or start + wanted > @held_from + @held {
-    size = max(wanted, min(min_read_bytes, @frame_end * tick_bytes - start))
+    size = max(wanted, min(min_bytes, @frame_end * tick_bytes - start))
     if @buffer.size < size { @buffer = List.filled(size + size / 64, 0) }
     @held = 0
     file = @recording.file
