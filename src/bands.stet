@@ -3,7 +3,6 @@
 // A band has a few odd rows, and the even rows that lie around them and sweep the other way. The
 // even rows at its top and bottom count half as much as the others, so both sums are centered on
 // the same height. Otherwise a slanted edge would look like a delay.
-import chip { VectorWidth }
 import cpu/simd512
 import ./frame { Strip }
 import ./running { RunningSum }
@@ -29,20 +28,13 @@ pub fn pitch(rows: Size) -> Size {
 // Each channel's bands, from the top down. Their memory serves one frame after another.
 pub type Bands {
   pub readonly channels: List<List<Band>>,
-  vectors: VectorWidth,
   line_samples: Size,
   margin: Size,
   interleaved: List<u32>,  // the sums of one direction's rows, for any but two channels
 }
 
 // A frame needs three rows to have any. The odd rows lose `margin` samples at each end.
-pub fn Bands.new(
-  vectors: VectorWidth,
-  rows: Size,
-  line_samples: Size,
-  margin: Size,
-  channels: Size,
-) -> Bands {
+pub fn Bands.new(rows: Size, line_samples: Size, margin: Size, channels: Size) -> Bands {
   count = ((rows - 1) / 2 * 2).ceil_div(pitch(rows))
   Bands {
     channels: List.filled_by(channels, _ => List.filled_by(count, _ => Band {
@@ -50,7 +42,6 @@ pub fn Bands.new(
       odd: List.filled(line_samples - 2 * margin + 1, 0),
       odd_from: margin,
     })),
-    vectors,
     line_samples,
     margin,
     interleaved: List.filled(line_samples * channels, 0),
@@ -66,7 +57,7 @@ pub fn Bands.set(edit self, index: Size, strip: Strip) {
   even = List.filled_by(odd_rows + 1, n => strip.ticks(2 * n, 0, @line_samples))
   odd = List.filled_by(odd_rows, n => strip.ticks(2 * n + 1, @margin, odd_samples))
   sign_bit = strip.format.sign_bit()
-  if @channels.size == 2 and odd_rows == max_odd_rows and @vectors is :bytes64 {
+  if @channels.size == 2 and odd_rows == max_odd_rows {
     @channels.edit_two(0, 1, (edit first, edit second) => {
       sum_both<5, 2>(even, sign_bit, edit first[index].even, edit second[index].even)
       sum_both<4, 1>(odd, sign_bit, edit first[index].odd, edit second[index].odd)

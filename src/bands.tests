@@ -18,7 +18,7 @@ fn bands_of(
   }
 
   lines = List.filled_by(rows, row => Line { start: row * size, direction: :rightward })
-  summed(Bands(:bytes64, rows, size, 0, format.channels), Strip { bytes, format, lines })
+  summed(Bands(rows, size, 0, format.channels), Strip { bytes, format, lines })
 }
 
 fn summed(take bands: Bands, whole: Strip) -> List<List<Band>> {
@@ -60,7 +60,7 @@ test "the steepest slope fits" {
   expect slope(band.even, max_span, max_span) == F32(2 * max_odd_rows * max_span * 65_535)
 }
 
-test "the sums are the plain version's" (seed: u64, is_signed: Bool, vectors: VectorWidth) {
+test "the sums are the plain version's" (seed: u64, is_signed: Bool) {
   var rng = random.new(seed)
   format = Format { channels: each(1, 2, 3), is_signed }
   (rows, size) = (each(rng.between(3, 300), rng.between(387, 400)), rng.between(2, 50))
@@ -68,7 +68,7 @@ test "the sums are the plain version's" (seed: u64, is_signed: Bool, vectors: Ve
   lines = List.filled_by(rows, row => Line { start: row * size + row / 3, direction: :rightward })
   bytes = rng.bytes(rows * (size + 1) * format.tick_bytes())
   frame = Strip { bytes, format, lines }
-  for channel, found in summed(Bands(vectors, rows, size, margin, format.channels), frame) {
+  for channel, found in summed(Bands(rows, size, margin, format.channels), frame) {
     expected = plain_slopes.bands(frame, size, channel)
     expect found.map(band => band.even.map(sum => Int(sum))) == expected.map(band => band.even)
     expect found.map(band => band.odd.map(sum => Int(sum)))

@@ -3,7 +3,6 @@
 // If the delay is d, the slope at time t of one line is the slope at time `line_samples - t + d` of
 // the next, with its sign changed. That holds for any shape of sweep and for either direction, so
 // the delay is found in the raw samples, before they're gathered into pixels.
-import chip { VectorWidth }
 import cpu/simd512
 import ./bands { Band, Span, slope }
 import ./products { Adjacent, Strided, side_by_side, stretch }
@@ -11,7 +10,6 @@ import ./products { Adjacent, Strided, side_by_side, stretch }
 // The odd rows' slopes are compared at `cells` times, which are `span` apart, with those of the
 // even rows, at every delay from `-reach` to `reach`.
 pub type Grid {
-  vectors: VectorWidth,
   line_samples: Size,
   pub readonly span: Span,
   pub readonly reach: Size,
@@ -20,16 +18,10 @@ pub type Grid {
 }
 
 // Leaves out `margin` samples at each end of the line. Returns none if that leaves no room.
-pub fn Grid.of(
-  vectors: VectorWidth,
-  line_samples: Size,
-  margin: Size,
-  span: Span,
-  reach: Size,
-) -> Grid? {
+pub fn Grid.of(line_samples: Size, margin: Size, span: Span, reach: Size) -> Grid? {
   first = max(margin, reach) + span
   if 2 * first > line_samples { return none }
-  Grid { vectors, line_samples, span, reach, first, cells: (line_samples - 2 * first) / span + 1 }
+  Grid { line_samples, span, reach, first, cells: (line_samples - 2 * first) / span + 1 }
 }
 
 fn Grid.delays(self) -> Size { 2 * @reach + 1 }
@@ -78,7 +70,7 @@ const max_early_share = 0.85
 pub fn Survey.new(grid: Grid) -> Survey {
   Survey {
     grid,
-    products: Strided(grid.vectors, grid.cells, grid.span, grid.delays()),
+    products: Strided(grid.cells, grid.span, grid.delays()),
     even_squares: List.filled(grid.extent() + grid.delays(), 0.0),
     odd_squares: List.filled(grid.cells, 0.0),
     edges: List.filled(grid.cells + 2, 0),
@@ -189,7 +181,7 @@ pub fn Survey.expect_peak(edit self, curve: [F64], peak: Size) {
 
 // At each delay, the sum of the squares that fall on the cells.
 fn Grid.energies(self, even_squares: [F32]) -> List<F32> {
-  var sums = Strided(@vectors, @cells, @span, @delays())
+  var sums = Strided(@cells, @span, @delays())
   sums.load((edit ones, edit squares) => {
     ones.fill(1.0)
     squares.copy_from(even_squares)
@@ -208,7 +200,7 @@ pub fn Grid.close_up(self, channel: [Band], low: Int, high: Int) -> List<F64> {
   (times, delays) = (@extent() + 1, high - low + 1)
   var even_squares = List.filled(times - 1 + delays, F32(0))
   var odd_squares = List.filled(times, F32(0))
-  var sums = Adjacent(@vectors, times, delays)
+  var sums = Adjacent(times, delays)
   for band in channel {
     sums.add((edit odd, edit even) => {
       fill_slopes(@even_sums(band, low), @span, edit even, edit even_squares)

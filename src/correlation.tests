@@ -13,13 +13,10 @@ fn plain_slope(line: [Int], at: Int, span: Int) -> F64 {
   F64(line[at..at + span].sum() - line[at - span..at].sum())
 }
 
-test "the curve matches a plain correlation with the reversed line" (
-  seed: u64,
-  vectors: VectorWidth,
-) {
+test "the curve matches a plain correlation with the reversed line" (seed: u64) {
   var rng = random.new(seed)
   (size, span, reach) = (rng.between(100, 140), rng.between(1, 5), rng.between(0, 40))
-  grid = Grid.of(vectors, size, rng.below(30), span, reach) else panic("there's room")
+  grid = Grid.of(size, rng.below(30), span, reach) else panic("there's room")
   lines = List.filled_by(4, _ => List.filled_by(size, _ => rng.below(65_536)))
   curve = grid.curve([band_of(lines[0], lines[1]), band_of(lines[2], lines[3])])
   expect curve.size == 2 * reach + 1
@@ -38,10 +35,10 @@ test "the curve matches a plain correlation with the reversed line" (
   }
 }
 
-test "a close-up matches a plain correlation at every sample" (seed: u64, vectors: VectorWidth) {
+test "a close-up matches a plain correlation at every sample" (seed: u64) {
   var rng = random.new(seed)
   (size, span, low) = (rng.between(100, 140), rng.between(1, 5), rng.between(-40, 40))
-  grid = Grid.of(vectors, size, rng.below(30), span, 40) else panic("there's room")
+  grid = Grid.of(size, rng.below(30), span, 40) else panic("there's room")
   lines = List.filled_by(2, _ => List.filled_by(size, _ => rng.below(65_536)))
   reversed = lines[1].reversed()
   for i, found in grid.close_up([band_of(lines[0], lines[1])], low, rng.between(low, 40)) {
@@ -58,22 +55,22 @@ test "a close-up matches a plain correlation at every sample" (seed: u64, vector
 test "a spike that's two samples late in each direction matches at a delay of four" {
   even = List.filled_by(40, i => Int(i == 15 + 2))
   odd = List.filled_by(40, i => Int(i == 39 - 15 + 2))
-  grid = Grid.of(:bytes64, 40, 0, 1, 6) else panic("there's room")
+  grid = Grid.of(40, 0, 1, 6) else panic("there's room")
   channel = [band_of(even, odd), band_of(even, odd)]
   expect grid.curve(channel)[6 + 4] == 1.0
   expect grid.survey(channel).evidence(channel, 4) == Evidence { support: 2.0, same_way_match: 0.5 }
 }
 
 test "flat lines match nowhere, and a short line has no grid" {
-  grid = Grid.of(:bytes64, 20, 0, 2, 1) else panic("there's room")
+  grid = Grid.of(20, 0, 2, 1) else panic("there's room")
   expect grid.curve([band_of([5; 20], [5; 20])]) == [0.0, 0.0, 0.0]
-  expect Grid.of(:bytes64, 5, 0, 2, 1) is none
+  expect Grid.of(5, 0, 2, 1) is none
 }
 
-test "the correlation at one delay is exactly the close-up's" (seed: u64, vectors: VectorWidth) {
+test "the correlation at one delay is exactly the close-up's" (seed: u64) {
   var rng = random.new(seed)
   (size, span, delay) = (rng.between(100, 1100), rng.between(1, 5), rng.between(-40, 40))
-  grid = Grid.of(vectors, size, rng.below(30), span, 40) else panic("there's room")
+  grid = Grid.of(size, rng.below(30), span, 40) else panic("there's room")
   channel = List.filled_by(rng.below(20), _ => Band {
     even: List.filled_by(size + 1, _ => u32(rng.below(1 << 20))),
     odd: List.filled_by(size + 1, _ => u32(rng.below(1 << 20))),
@@ -92,12 +89,9 @@ fn matching(edit rng: random.Rng, size: Size, early: Int, late: Int) -> List<Ban
   })
 }
 
-test "a narrowed survey never understates a match, and completing it is exact" (
-  seed: u64,
-  vectors: VectorWidth,
-) {
+test "a narrowed survey never understates a match, and completing it is exact" (seed: u64) {
   var rng = random.new(seed)
-  grid = Grid.of(vectors, 500, 0, rng.between(1, 5), 120) else panic("there's room")
+  grid = Grid.of(500, 0, rng.between(1, 5), 120) else panic("there's room")
   usual = rng.between(-120, 120)
   var survey = grid.survey(matching(edit rng, 500, usual, usual))
   survey.expect_peak(survey.curve(), usual + 120)

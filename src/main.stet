@@ -1,5 +1,4 @@
 // The command line.
-import chip { Chip, VectorWidth }
 import cli
 import io
 import system
@@ -72,7 +71,7 @@ fn lay_out(options: Options, line_samples: sweep.LineSamples) -> Layout {
   }
 }
 
-fn choose_delays(options: Options, layout: Layout, vectors: VectorWidth) -> Delays {
+fn choose_delays(options: Options, layout: Layout) -> Delays {
   if options.delay is some(delay) {
     limit = timing.delay_limit(layout)
     if -limit <= delay <= limit { return :fixed(delay) }
@@ -93,7 +92,7 @@ fn choose_delays(options: Options, layout: Layout, vectors: VectorWidth) -> Dela
     none => List.filled_by(options.channels, channel => channel)
   }
 
-  :searched(Search { layout, max_delay, channels, vectors })
+  :searched(Search { layout, max_delay, channels })
 }
 
 fn run(options: Options) {
@@ -107,8 +106,7 @@ fn run(options: Options) {
   }
 
   layout = lay_out(options, line_timing.line_samples())
-  vectors = Chip.vector_width()
-  delays = choose_delays(options, layout, vectors)
+  delays = choose_delays(options, layout)
   source = Recording.open(options.stream.path(), format, line_timing)
   if source.frames == 0 {
     fail BadSetting { message: "the stream is shorter than one frame" }
@@ -122,7 +120,7 @@ fn run(options: Options) {
     is_signed: options.signed,
   }
 
-  straightener = Straightener(vectors, layout, format, options.pixel)
+  straightener = Straightener(layout, format, options.pixel)
   choices = results.write(options.folder.path(), stack, options.channels, (edit output) => {
     used = pipeline.straighten(source, straightener, delays, output)
     output.add_text("delays.csv", drift.csv(used))

@@ -1,6 +1,5 @@
 // Finds a frame's delay, and decides whether to trust it. A wrong delay that's reported as measured
 // does more harm than a borrowed one, so a frame has to pass every test here.
-import chip { VectorWidth }
 import ./background { Scanner }
 import ./bands { Band, Bands, Span, max_span }
 import ./beads { Match, Slide }
@@ -58,7 +57,7 @@ pub data Measurement {
 }
 
 // Delays from `-max_delay` to `max_delay` are tried, in each of `channels`.
-pub data Search { layout: Layout, max_delay: Size, channels: List<Size>, vectors: VectorWidth }
+pub data Search { layout: Layout, max_delay: Size, channels: List<Size> }
 
 // The widest search that the turnarounds have room for, and that leaves half a line to compare.
 pub fn widest_search(layout: Layout) -> Size {
@@ -86,7 +85,7 @@ pub fn Meter.new(search: Search, rows: Size, channels: Size) -> Meter {
   line_samples = search.layout.line_samples
   Meter {
     search,
-    bands: Bands(search.vectors, rows, line_samples, search.margin(), channels),
+    bands: Bands(rows, line_samples, search.margin(), channels),
     surveys: search.channels.filter_map(_ => Survey(try search.grid(1, search.max_delay))),
     finders: search.channels.map(channel => Finder(channel)),
     scanner: Scanner(line_samples),
@@ -244,7 +243,7 @@ fn Search.grid(self, coarseness: Int, max_delay: Size) -> Grid? {
   span = coarseness * (@layout.line_samples / 256).clamp(2, max_span / 4)
 
   // Looking one delay further shows whether the best one in range is really a peak.
-  Grid.of(@vectors, @layout.line_samples, @margin(), span, max_delay + 1)
+  Grid.of(@layout.line_samples, @margin(), span, max_delay + 1)
 }
 
 // Returns none for a delay that's beyond the search.

@@ -31,7 +31,6 @@ fn measured(
     layout,
     max_delay: usual_search(layout),
     channels: List.filled_by(channels.size, channel => channel),
-    vectors: :bytes64,
   }
 
   search.measure(Strip { bytes, format: Format { channels: channels.size }, lines })
@@ -366,11 +365,7 @@ fn draw_light(edit rng: random.Rng, line_samples: Size, height: Size, delay: F64
   }
 }
 
-test "any frame gets just the plain version's measurement" (
-  seed: u64,
-  is_signed: Bool,
-  vectors: VectorWidth,
-) {
+test "any frame gets just the plain version's measurement" (seed: u64, is_signed: Bool) {
   set_time_limit(120s)
   var rng = random.new(seed)
   (line_samples, height) = (rng.between(40, 1200), rng.between(1, 24))
@@ -387,19 +382,16 @@ test "any frame gets just the plain version's measurement" (
 
   skipped = rng.below(min(channels.size, 2))
   searched: List<Size> = List.filled_by(channels.size - skipped, i => skipped + i)
-  expect Search { layout, max_delay, channels: searched, vectors }.measure(frame)
+  expect Search { layout, max_delay, channels: searched }.measure(frame)
     == plain_measure.Search { layout, max_delay, channels: searched }.measure(frame)
 }
 
-test "a frame's measurement doesn't depend on the frames before it" (
-  seed: u64,
-  vectors: VectorWidth,
-) {
+test "a frame's measurement doesn't depend on the frames before it" (seed: u64) {
   set_time_limit(120s)
   var rng = random.new(seed)
   layout = Layout(:sine, 768, 64, 0.9)
   (max_delay, channels) = (widest_search(layout), List<Size>.filled(1, 0))
-  var meter = Meter(Search { layout, max_delay, channels, vectors }, 24, 1)
+  var meter = Meter(Search { layout, max_delay, channels }, 24, 1)
   lines = List.filled_by(24, row => Line { start: row * 768, direction: :rightward })
   var delay = 0.0
   for _ in 0..5 {

@@ -1,5 +1,4 @@
 // Turns a frame's lines into a straight picture for each channel.
-import chip { VectorWidth }
 import cpu/simd512
 import ./gather { Gatherer }
 import ./samples { Format }
@@ -25,24 +24,19 @@ pub type Straightener {
   divisors: Divisors,
 }
 
-pub fn Straightener.new(
-  vectors: VectorWidth,
-  layout: Layout,
-  format: Format,
-  value: PixelValue,
-) -> Straightener {
+pub fn Straightener.new(layout: Layout, format: Format, value: PixelValue) -> Straightener {
   Straightener {
     layout,
     format,
     value,
-    rightward: plan_for(vectors, layout, :rightward, format),
-    leftward: plan_for(vectors, layout, :leftward, format),
+    rightward: plan_for(layout, :rightward, format),
+    leftward: plan_for(layout, :leftward, format),
     divisors: Divisors(List.filled_by(layout.width(), pixel => layout.samples_in(pixel))),
   }
 }
 
-fn plan_for(vectors: VectorWidth, layout: Layout, direction: Direction, format: Format) -> Plan {
-  if vectors is :bytes64 and wide_gather.suits(layout, format) {
+fn plan_for(layout: Layout, direction: Direction, format: Format) -> Plan {
+  if wide_gather.suits(layout, format) {
     :wide(wide_gather.Plan(layout, direction, format))
   } else {
     :narrow(gather.Plan(layout, direction))

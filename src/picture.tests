@@ -16,7 +16,6 @@ test "every channel's picture matches the plain version's" (
   seed: u64,
   is_signed: Bool,
   value: PixelValue,
-  vectors: VectorWidth,
   directions: [Direction; 3],
 ) {
   var rng = random.new(seed)
@@ -27,7 +26,7 @@ test "every channel's picture matches the plain version's" (
   lines = List.filled_by(3, row => Line { start: row * (size + 1), direction: directions[row] })
   bytes = rng.bytes((3 * size + 2) * format.tick_bytes())
 
-  straightener = Straightener(vectors, layout, format, value)
+  straightener = Straightener(layout, format, value)
   var canvas = straightener.canvas(lines.size)
   for row, line in lines {
     from = timing.window_start(layout, line.direction, delay)
@@ -52,15 +51,12 @@ test "every channel's picture matches the plain version's" (
   }
 }
 
-test "lines that are drawn together come out as they do one at a time" (
-  seed: u64,
-  vectors: VectorWidth,
-) {
+test "lines that are drawn together come out as they do one at a time" (seed: u64) {
   var rng = random.new(seed)
   (layout, format) = (Layout(:sine, 90, 21, 0.85), Format { channels: rng.between(1, 5) })
   (lines, size) = (rng.between(1, 9), layout.kept() * format.tick_bytes())
   bytes = rng.bytes(lines * size)
-  straightener = Straightener(vectors, layout, format, :total)
+  straightener = Straightener(layout, format, :total)
   var together = straightener.canvas(2 * lines), singly = straightener.canvas(2 * lines)
   straightener.draw(1, :leftward, bytes.chunks(size).list(), edit together)
   for line in 0..lines {

@@ -13,7 +13,7 @@ fn run_with_syncs() {
   layout = Layout(:sine, 2, 1, 1.0)
   source = Recording.open("in", Format {}, Timing { line_length: 2, rows: 1 })
   stack = tiff.Stack { width: 1, height: 1, pages: 10, pixel_bytes: 2, is_signed: false }
-  straightener = Straightener(:bytes64, layout, Format {}, :mean)
+  straightener = Straightener(layout, Format {}, :mean)
   _ = results.write("out", stack, 1, sync_bytes: 4, (edit output) => {
     straighten(source, straightener, :fixed(0), output)
   })

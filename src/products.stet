@@ -1,23 +1,22 @@
 // The sums of products that a correlation is made of, which are most of the arithmetic in a run.
 //
-// Each sum adds its terms in order, with one rounding for each, so the answers are the same at any
-// vector width. The lists are padded with zeros, which add nothing. A vector that's loaded from an
+// Each sum adds its terms in order, with one rounding for each, so the answers are the same on any
+// processor. The lists are padded with zeros, which add nothing. A vector that's loaded from an
 // odd address costs as much as two multiplications, so both loops here use each load several times.
-import chip { VectorWidth }
 import cpu/simd512
 
-// A tile is `vectors` wide and up to `rows` tall, and all of it stays in registers.
-table Tile | lanes: Size | vectors: Size | rows: Size {
-  narrow   | 8           | 5             | 2
-  wide     | 16          | 6             | 3
-}
+const lanes = 16
+
+// A tile of totals is this wide and up to this tall. With AVX-512, all of it stays in registers.
+const tile_vectors = 6
+const tile_rows = 3
+const row_size = lanes * tile_vectors
 
 // For each i, totals `weights[c] * values[c * step + i]` over every c, and over many lines.
 //
 // The totals are laid out in rows, each `shift` steps on from the last. So every row of a tile uses
 // the same values, with weights that are `shift` further back.
 pub type Strided {
-  tile: Tile,
   count: Size,
   step: Size,
   shift: Size,
@@ -26,35 +25,30 @@ pub type Strided {
   rows: List<F32>,
 }
 
-pub fn Strided.new(width: VectorWidth, weights: Size, step: Size, count: Size) -> Strided {
+pub fn Strided.new(weights: Size, step: Size, count: Size) -> Strided {
   require weights > 0, step > 0, count > 0
 
-  tile: Tile = if width is :bytes64 { :wide } else { :narrow }
-  row_size = tile.lanes * tile.vectors
   shift = row_size / step
   period = if shift > 0 { shift * step } else { row_size }
   rows = count.ceil_div(period)
   Strided {
-    tile,
     count,
     step,
     shift,
-    weights: List.filled(weights + 2 * (tile.rows - 1) * shift, 0.0),
+    weights: List.filled(weights + 2 * (tile_rows - 1) * shift, 0.0),
     values: List.filled((weights - 1) * step + (rows - 1) * period + row_size, 0.0),
     rows: List.filled(rows * row_size, 0.0),
   }
 }
 
-fn Strided.row_size(self) -> Size { @tile.lanes * @tile.vectors }
-
 // How many totals of each row count. The rest repeat the next row's.
 fn Strided.period(self) -> Size {
-  if @shift > 0 { @shift * @step } else { @row_size() }
+  if @shift > 0 { @shift * @step } else { row_size }
 }
 
 // Has `fill` set the weights and values of the next line.
 pub fn Strided.load(edit self, fill: fn(edit [F32], edit [F32])) {
-  margin = (@tile.rows - 1) * @shift
+  margin = (tile_rows - 1) * @shift
   size = @weights.size - 2 * margin
   fill(edit @weights[margin..margin + size], edit @values[..(size - 1) * @step + @count])
 }
@@ -67,22 +61,20 @@ pub fn Strided.widened(self, from: Size, to: Size) -> (Size, Size) {
 // Adds that line to the totals in a range, which `widened` has to leave as it is.
 pub fn Strided.add(edit self, from: Size, to: Size) {
   if from == to { return }
-  margin = (@tile.rows - 1) * @shift
+  margin = (tile_rows - 1) * @shift
   (size, period) = (@weights.size - 2 * margin, @period())
   end = to.ceil_div(period)
-  tallest = if @shift > 0 { @tile.rows } else { 1 }
+  tallest = if @shift > 0 { tile_rows } else { 1 }
   for top in from / period..end by tallest {
     height = min(tallest, end - top)
     lead = (height - 1) * @shift
     weights = @weights[margin - lead..margin + size + lead]
     values = @values[top * period..]
-    edit totals = @rows[top * @tile.lanes * @tile.vectors..]
-    match (@tile, height) {
-      (:wide, 3) => add_tile<16, 6, 3>(weights, values, @step, @shift, edit totals)
-      (:wide, 2) => add_tile<16, 6, 2>(weights, values, @step, @shift, edit totals)
-      (:wide, _) => add_tile<16, 6, 1>(weights, values, @step, @shift, edit totals)
-      (:narrow, 2) => add_tile<8, 5, 2>(weights, values, @step, @shift, edit totals)
-      (:narrow, _) => add_tile<8, 5, 1>(weights, values, @step, @shift, edit totals)
+    edit totals = @rows[top * row_size..]
+    match height {
+      1 => add_tile<1>(weights, values, @step, @shift, edit totals)
+      2 => add_tile<2>(weights, values, @step, @shift, edit totals)
+      else => add_tile<tile_rows>(weights, values, @step, @shift, edit totals)
     }
   }
 }
@@ -91,25 +83,19 @@ pub fn Strided.clear(edit self) { @rows.fill(0.0) }
 
 pub fn Strided.totals(self) -> List<F32> {
   var found = List<F32>()
-  for row in @rows.chunks(@row_size()) { found.extend(row[..@period()]) }
+  for row in @rows.chunks(row_size) { found.extend(row[..@period()]) }
   found.truncate(@count)
   found
 }
 
-simd fn add_tile<lanes, vectors, rows>(
-  weights: [F32],
-  values: [F32],
-  step: Size,
-  shift: Size,
-  edit totals: [F32],
-) {
-  if lanes == 16 { simd512.enable() }
-  var sums = [[[F32(0); lanes]; vectors]; rows], at: Size = 0
+simd fn add_tile<rows>(weights: [F32], values: [F32], step: Size, shift: Size, edit totals: [F32]) {
+  simd512.enable()
+  var sums = [[[F32(0); lanes]; tile_vectors]; rows], at: Size = 0
   for c in 0..weights.size - (rows - 1) * shift {
-    window = values[at..][..lanes * vectors]
+    window = values[at..][..row_size]
     for row in 0..rows {
       weight = weights[c + (rows - 1 - row) * shift]
-      for v in 0..vectors {
+      for v in 0..tile_vectors {
         for k in 0..lanes {
           sums[row][v][k] = weight.mul_add(window[lanes * v + k], sums[row][v][k])
         }
@@ -119,10 +105,12 @@ simd fn add_tile<lanes, vectors, rows>(
     at += step
   }
 
-  edit part = totals[..rows * vectors * lanes]
+  edit part = totals[..rows * row_size]
   for row in 0..rows {
-    for v in 0..vectors {
-      for k in 0..lanes { part[(row * vectors + v) * lanes + k] += sums[row][v][k] }
+    for v in 0..tile_vectors {
+      for k in 0..lanes {
+        part[(row * tile_vectors + v) * lanes + k] += sums[row][v][k]
+      }
     }
   }
 }
@@ -135,7 +123,6 @@ type Dealt { weights: List<F32>, phases: [List<F32>; 4] }
 // Four vectors hold every fourth total each, so a vector of every fourth value serves four weights
 // in a row. Two lines go side by side, since each addition has to wait for the one before it.
 pub type Adjacent {
-  lanes: Size,
   count: Size,
   size: Size,
   values: List<F32>,
@@ -144,15 +131,13 @@ pub type Adjacent {
   totals: List<F32>,
 }
 
-pub fn Adjacent.new(width: VectorWidth, weights: Size, count: Size) -> Adjacent {
+pub fn Adjacent.new(weights: Size, count: Size) -> Adjacent {
   require weights > 0, count > 0
 
-  lanes = if width is :bytes64 { 16 } else { 8 }
   (size, padded) = (weights.round_up(4), count.round_up(4 * lanes))
   phase = List.filled((size + padded) / 4, F32(0))
   line = Dealt { weights: List.filled(size, 0.0), phases: [phase, phase, phase, phase] }
   Adjacent {
-    lanes,
     count,
     size: weights,
     values: List.filled(size + padded, 0.0),
@@ -182,14 +167,7 @@ pub fn Adjacent.finish(edit self) -> List<F32> {
 }
 
 fn Adjacent.add_both(edit self) {
-  for start in 0..@totals.size by 4 * @lanes {
-    if @lanes == 16 {
-      add_pair<16>(@lines, start / 4, edit @totals[start..])
-    } else {
-      add_pair<8>(@lines, start / 4, edit @totals[start..])
-    }
-  }
-
+  for start in 0..@totals.size by 4 * lanes { add_pair(@lines, start / 4, edit @totals[start..]) }
   @waiting = false
 }
 
@@ -203,8 +181,8 @@ simd fn deal(values: [F32], edit a: [F32], edit b: [F32], edit c: [F32], edit d:
   }
 }
 
-simd fn add_pair<lanes>(lines: [Dealt; 2], first: Size, edit totals: [F32]) {
-  if lanes == 16 { simd512.enable() }
+simd fn add_pair(lines: [Dealt; 2], first: Size, edit totals: [F32]) {
+  simd512.enable()
   fours = lines[0].weights.size / 4
   var sums = [[[F32(0); lanes]; 4]; 2], windows = [[[F32(0); lanes]; 4]; 2]
   for line in 0..2 {
@@ -236,7 +214,7 @@ simd fn add_pair<lanes>(lines: [Dealt; 2], first: Size, edit totals: [F32]) {
   }
 }
 
-inline fn load<lanes>(values: [F32], at: Size, edit vector: [F32; lanes]) {
+inline fn load(values: [F32], at: Size, edit vector: [F32; lanes]) {
   part = values[at..][..lanes]
   for k in 0..lanes { vector[k] = part[k] }
 }

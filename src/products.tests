@@ -22,10 +22,10 @@ fn draw_line(
   (weights, values)
 }
 
-test "strided totals are exactly a plain loop's, for any step" (seed: u64, width: VectorWidth) {
+test "strided totals are exactly a plain loop's, for any step" (seed: u64) {
   var rng = random.new(seed)
   (size, step, count) = (rng.between(1, 12), rng.between(1, 110), rng.between(1, 700))
-  var sums = Strided(width, size, step, count)
+  var sums = Strided(size, step, count)
   for _ in 0..2 {
     var expected = List.filled(count, F32(0))
     for _ in 0..rng.below(4) {
@@ -45,10 +45,10 @@ test "strided totals are exactly a plain loop's, for any step" (seed: u64, width
   }
 }
 
-test "adjacent totals are exactly a plain loop's" (seed: u64, width: VectorWidth) {
+test "adjacent totals are exactly a plain loop's" (seed: u64) {
   var rng = random.new(seed)
   (size, count) = (rng.between(1, 80), rng.between(1, 140))
-  var sums = Adjacent(width, size, count)
+  var sums = Adjacent(size, count)
   for _ in 0..2 {
     var expected = List.filled(count, F32(0))
     for _ in 0..rng.below(6) {

@@ -1,5 +1,5 @@
-// Does the work of src/gather.stet several times as fast, for up to four channels on AVX-512,
-// which can shuffle 32 samples at once.
+// Does the work of src/gather.stet several times as fast, for up to four channels, since
+// AVX-512 can shuffle 32 samples at once. With only AVX2, the two take about as long.
 //
 // A shuffle fills four slots, each with up to eight samples of one pixel in one channel. A pixel
 // that has more takes several rounds. Four shuffles make a block, whose slots are then each added
