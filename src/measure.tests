@@ -408,3 +408,32 @@ test "a frame's measurement doesn't depend on the frames before it" (seed: u64) 
     expect meter.measure(edit frame, (_, _) => {}) == expected
   }
 }
+
+fn three_beads(top: Size, width: F64, height: Size, delay: F64) -> List<F64> {
+  beads = [300.0, 450.0, 700.0].map(time => Bead { time, width, top, peaks: [0.5, 1.0, 0.5] })
+  scan_beads(beads, 1024, height, delay)
+}
+
+test "if the slopes show nothing, beads are looked for below any number of stray photons" {
+  var light = three_beads(70, 3.0, 76, 21.0), rng = random.new(1)
+  for i in 0..68 * 1024 {
+    if i % 5 == 0 and rng.chance(0.5) { light[i] = 0.1 + 0.2 * rng.float() }
+  }
+
+  expect measured([light], 0.0, 1, 1024)?.delay == 21
+}
+
+test "of two channels of beads, the one whose votes agree better gives the delay" {
+  var uneven = three_beads(4, 3.0, 16, 22.0)
+  for i, level in scan_beads(
+    [Bead { time: 560.0, width: 3.0, top: 9, peaks: [0.5, 1.0, 0.5] }],
+    1024,
+    16,
+    23.0,
+  ) {
+    uneven[i] += level
+  }
+
+  even = three_beads(4, 3.0, 16, 20.0)
+  expect measured(each([even, uneven], [uneven, even]), 0.0, 1, 1024)?.delay == 20
+}

@@ -119,3 +119,13 @@ test "the spots are just the plain version's" (seed: u64, is_signed: Bool) {
   expect find(frame, line_samples, channel, enough)
     == plain_spots.find(frame, line_samples, channel, enough)
 }
+
+test "a line can be so long that a block's total needs over 32 bits" {
+  set_time_limit(120s)
+  line_samples = (1 << 22) + 100_001
+  var bytes = List.filled(2 * line_samples, u8(0xf0))
+  for at in [5, 3_000_000, line_samples - 1] { bytes.store_le16(2 * at, 0xffff) }
+  frame = Strip { bytes, format: Format {}, lines: [Line { start: 0, direction: :rightward }] }
+  found = find(frame, line_samples, 0, 1e9)
+  expect found.size == 3 and found == plain_spots.find(frame, line_samples, 0, 1e9)
+}
