@@ -28,7 +28,8 @@
 - A width that would leave a pixel with no sample is refused. So is one that would give a pixel over
   32,768, since its total has to fit in 32 bits.
 - A line has at most 2^24 samples, a frame 2^24 lines and a stream 256 channels, so that sizes can't
-  overflow. Each core holds a frame's pictures and its bands in memory.
+  overflow. Each core holds a frame's pictures in memory, and sums of its lines. Those take under
+  half as much as a 512-line frame, and up to twice as much as a short one.
 - A delay can't exceed twice the shorter turnaround, and a search can't exceed a quarter of a line.
 - A frame counts as too blank if it has under three lines, if several delays fit it equally well,
   or if its delay is beyond the search. Grainy beads show that only if the whole frame matches at
