@@ -42,6 +42,8 @@ fn Results.create(edit self, name: Str) -> io.File {
 }
 
 fn Results.start_stack(edit self, name: Str) {
+  claim before io.File.write_at(_, at, bytes) { at + bytes.size <= (old @stack).directory_start(0) }
+
   file = @create(name)
   file.write_at(0, @stack.header())
   @channel_files.push(file)
@@ -50,6 +52,33 @@ fn Results.start_stack(edit self, name: Str) {
 // Several cores may call this at once, for different frames.
 pub fn Results.add_pictures(self, frame: Size, pictures: [List<u8>]) {
   require pictures.size == @channel_files.size
+  require pictures.all(picture => picture.size == @stack.strip_bytes())
+
+  // Nothing is written outside this frame's page.
+  claim before io.File.write_at(_, at, bytes) {
+    @stack.directory_start(frame) <= at and at + bytes.size <= @stack.directory_start(frame + 1)
+  }
+
+  // A file only gets the page's directory and its own channel's picture, each in its place.
+  claim before io.File.write_at(file, at, bytes) {
+    (at == @stack.directory_start(frame) and bytes == @stack.directory(frame))
+      or (at == @stack.pixels_start(frame) and any channel in 0..pictures.size {
+        identical(file, @channel_files[channel]) and bytes == pictures[channel]
+      })
+  }
+
+  // All of the page is written, so if this is the second time, nothing is left of the first.
+  claim if succeeds {
+    every channel in 0..pictures.size {
+      any io.File.write_at(file, at, bytes) returned _ {
+        identical(file, @channel_files[channel])
+          and at == @stack.pixels_start(frame)
+          and bytes == pictures[channel]
+      }
+    }
+  }
+
+  claim never uses files except [io.File.write_at]
 
   directory = @stack.directory(frame)
   for channel, file in @channel_files {

@@ -39,7 +39,18 @@ pub fn Stack.pixels_start(self, page: Size) -> Int {
   @directory_start(page) + @kind().directory_bytes()
 }
 
+// A page's directory and pixels fill the file from its start to the next page's. So no byte belongs
+// to two pages, or to a page and the header.
+pub proof fn pages_never_overlap(stack: Stack, earlier: Size, later: Size) {
+  require earlier < later
+  claim stack.header().size <= stack.directory_start(earlier) < stack.pixels_start(earlier)
+  claim stack.pixels_start(earlier) + stack.strip_bytes() <= stack.directory_start(later)
+  claim stack.pixels_start(earlier) + stack.strip_bytes() == stack.directory_start(earlier + 1)
+}
+
 pub fn Stack.header(self) -> List<u8> {
+  claim result.size == @directory_start(0)
+
   match @kind() {
     :classic => ['I', 'I', 42, 0, 8, 0, 0, 0]
     :big => ['I', 'I', 43, 0, 8, 0, 0, 0, 16, 0, 0, 0, 0, 0, 0, 0]
@@ -48,6 +59,7 @@ pub fn Stack.header(self) -> List<u8> {
 
 pub fn Stack.directory(self, page: Size) -> List<u8> {
   require page < @pages
+  claim @directory_start(page) + result.size == @pixels_start(page)
 
   kind = @kind()
   offset_type: FieldType = if kind is :classic { :long } else { :long8 }
