@@ -4,16 +4,17 @@ import ./samples { Format }
 import ./sweep { Layout }
 import ./timing { Direction }
 
-// One channel's sample at a tick of a window, which is a line's kept samples.
+// A window is a line's kept samples. This is one of its 16-bit words, or 0 beyond its ends.
+pub spec fn word(window: [u8], index: Int) -> u16 {
+  if 0 <= index < window.size / 2 { window.load_le16(2 * index) } else { 0 }
+}
+
+pub spec fn value(raw: u16, format: Format) -> Int {
+  if format.is_signed and raw >= 32_768 { Int(raw) - 65_536 } else { Int(raw) }
+}
+
 pub spec fn sample(window: [u8], format: Format, channel: Int, tick: Int) -> Int {
-  opaque
-
-  claim -32_768 <= result <= 65_535
-
-  at = 2 * (tick * format.channels + channel)
-  if not (0 <= at <= window.size - 2) { return 0 }
-  word = Int(window[at]) + 256 * Int(window[at + 1])
-  if format.is_signed and word >= 32_768 { word - 65_536 } else { word }
+  value(word(window, tick * format.channels + channel), format)
 }
 
 // The sum of one channel's samples at the ticks in `from..to`.
