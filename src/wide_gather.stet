@@ -4,11 +4,14 @@
 // A shuffle fills four slots, each with up to eight samples of one pixel in one channel. A pixel
 // that has more takes several rounds. Four shuffles make a block, whose slots are then each added
 // up into one lane of a vector of totals.
+part proofs/wide_plan
+
 import cpu/simd512
 import ./samples { Format }
 import ./folding { halved }
 import ./sweep { Layout }
 import ./timing { Direction }
+import ./totals as model
 
 const window_words = 32
 const slot_words = 8
@@ -26,16 +29,26 @@ data Shuffle { picks: [Word; window_words], weights: [i16; window_words] }
 data Step { at: u32, shuffle: u32 }
 
 // Unsigned samples are lowered to be added as signed ones, and `raise` makes up for that.
-data Block { raise: [i32; block_slots], rounds: u32 }
+data Block {
+  raise: [i32; block_slots],
+  rounds: u32,
+  first_round: ProofOnly<Int>,
+  trail: ProofOnly<List<Slots>>,  // its slots at the start, and after each round
+}
 
 // The shuffles for the lines of one direction.
 pub type Plan {
-  format: Format,
+  pub readonly layout: ProofOnly<Layout>,
+  pub readonly direction: ProofOnly<Direction>,
+  pub readonly format: Format,
   window_bytes: Size,
-  shuffles: List<Shuffle> = [],
-  blocks: List<Block> = [],
-  rounds: List<[Step; 4]> = [],
+  shuffles: List<Shuffle>,
+  blocks: List<Block>,
+  rounds: List<[Step; 4]>,
 }
+  claim @format.channels <= 4 and @window_bytes == @layout.kept() * @format.tick_bytes()
+  claim @blocks.size == @layout.width().ceil_div(block_pixels(@format))
+  claim are_blocks(@layout, @direction, @format, @shuffles, @rounds, @blocks)
 
 pub fn suits(layout: Layout, format: Format) -> Bool {
   format.channels <= 4 and layout.kept() * format.channels >= window_words
@@ -46,82 +59,208 @@ fn slots_per_pixel(format: Format) -> Size {
   if format.channels == 3 { 4 } else { format.channels }
 }
 
-// The 16-bit words of the kept samples that a slot has yet to take: every `channels` from `next`
-// on.
-data Slot { next: Size = 0, end: Size = 0 }
+fn block_pixels(format: Format) -> Size { block_slots / slots_per_pixel(format) }
+
+// The ticks of one channel that a slot has yet to take.
+data Slot { channel: Size = 0, next: Size = 0, end: Size = 0 }
+type Slots = [Slot; block_slots]
+
+fn Slot.next_word(self, format: Format) -> Int { @next * format.channels + @channel }
+
+// For each lane, the word of the window that it takes, or `unused`.
+type Words = [u8; window_words]
+const unused = u8(window_words)
+
+// Each different shuffle is kept once.
+type Catalog { shuffles: List<Shuffle> = [], indexes: Map<Words, Size> = Map() }
+  claim every words, index in @indexes {
+    index < @shuffles.size and picks_words(@shuffles[index], words)
+  }
 
 pub fn Plan.new(layout: Layout, direction: Direction, format: Format) -> Plan {
   require suits(layout, format)
+  claim result.layout == layout and result.direction == direction and result.format == format
 
-  var plan = Plan { format, window_bytes: layout.kept() * format.tick_bytes() }
-  var known = Map<[u8; window_words], Size>()
-  pixel_slots = slots_per_pixel(format)
-  pixels = block_slots / pixel_slots
-  for first in 0..layout.width() by pixels {
-    var slots = [Slot {}; block_slots], block = Block { raise: [0; block_slots], rounds: 0 }
-    for p in 0..min(pixels, layout.width() - first) {
-      count = layout.samples_in(first + p)
-      start = match direction {
-        :rightward => layout.edges[first + p] - layout.first_kept()
-        :leftward => layout.end_of_kept() - layout.edges[first + p + 1]
-      }
+  var catalog = Catalog {}, blocks = List<Block>(), rounds = List<[Step; 4]>()
+  for b in 0..layout.width().ceil_div(block_pixels(format)) {
+    invariant blocks.size == b
+      and are_blocks(layout, direction, format, catalog.shuffles, rounds, blocks)
 
-      for channel in 0..format.channels {
-        slots[p * pixel_slots + channel] = Slot {
-          next: start * format.channels + channel,
-          end: (start + count) * format.channels,
-        }
-
-        if not format.is_signed { block.raise[channel * pixels + p] = i32(32_768 * count) }
-      }
-    }
-
-    while slots.any(slot => slot.next < slot.end) {
-      var round = [Step { at: 0, shuffle: 0 }; 4]
-      for i in 0..4 {
-        round[i] = plan.step_for(edit slots[4 * i..4 * i + 4], edit known)
-      }
-
-      plan.rounds.push(round)
-      block.rounds += 1
-    }
-
-    plan.blocks.push(block)
+    spec (shuffles_before, rounds_before) = (catalog.shuffles, rounds)
+    block = plan_block(layout, direction, format, b, edit catalog, edit rounds)
+    proof one_more_block(
+      layout, direction, format, shuffles_before, catalog.shuffles, rounds_before, rounds, blocks,
+      block,
+    )
+    blocks.push(block)
   }
 
-  plan
+  Plan {
+    layout: proof_only(layout),
+    direction: proof_only(direction),
+    format,
+    window_bytes: layout.kept() * format.tick_bytes(),
+    shuffles: catalog.shuffles,
+    blocks,
+    rounds,
+  }
+}
+
+fn plan_block(
+  layout: Layout,
+  direction: Direction,
+  format: Format,
+  b: Size,
+  edit catalog: Catalog,
+  edit rounds: List<[Step; 4]>,
+) -> Block {
+  require suits(layout, format), b * block_pixels(format) < layout.width()
+  claim (old catalog.shuffles).is_prefix_of(catalog.shuffles) and (old rounds).is_prefix_of(rounds)
+  claim result.first_round == old rounds.size and result.first_round + result.rounds == rounds.size
+  claim is_block(layout, direction, format, catalog.shuffles, rounds, b, result)
+
+  var (slots, raise) = fill_slots(layout, direction, format, b)
+  first_round = rounds.size
+  spec start = slots
+  spec var trail = [slots].list()
+  prove slots[0].next < slots[0].end
+  while slots.any(slot => slot.next < slot.end) {
+    invariant (old catalog.shuffles).is_prefix_of(catalog.shuffles)
+      and (old rounds).is_prefix_of(rounds)
+    invariant trail.size == rounds.size - first_round + 1
+      and trail[0] == start
+      and trail[trail.size - 1] == slots
+    invariant is_trail(format, catalog.shuffles, rounds, first_round, trail)
+
+    spec (shuffles_before, rounds_before) = (catalog.shuffles, rounds)
+    round = catalog.round_for(edit slots, format, layout.kept() * format.channels)
+    rounds.push(round)
+    proof one_more_round(
+      format, shuffles_before, catalog.shuffles, rounds_before, round, first_round, trail, slots,
+    )
+    spec trail = trail + [slots]
+  }
+
+  Block {
+    raise,
+    rounds: u32(rounds.size - first_round),
+    first_round: proof_only(first_round),
+    trail: proof_only(trail),
+  }
+}
+
+// Gives a slot to each channel of each of a block's pixels, and returns what to raise their sums
+// by.
+fn fill_slots(
+  layout: Layout,
+  direction: Direction,
+  format: Format,
+  b: Size,
+) -> (Slots, [i32; block_slots]) {
+  require format.channels <= 4
+  claim are_slots(layout, direction, format, b, result.0, result.1)
+
+  (pixel_slots, pixels) = (slots_per_pixel(format), block_pixels(format))
+  var slots = [Slot {}; block_slots], raise = [i32(0); block_slots]
+  for s in 0..block_slots {
+    invariant every earlier in 0..s { is_slot(layout, direction, format, b, earlier, slots, raise) }
+    invariant every later in s..block_slots { raise[sum_lane(format, later)] == 0 }
+
+    (p, channel) = (s / pixel_slots, s % pixel_slots)
+    pixel = b * pixels + p
+    if pixel >= layout.width() or channel >= format.channels { continue }
+    count = layout.samples_in(pixel)
+    next = match direction {
+      :rightward => layout.edges[pixel] - layout.first_kept()
+      :leftward => layout.end_of_kept() - layout.edges[pixel + 1]
+    }
+
+    slots[s] = Slot { channel, next, end: next + count }
+    if not format.is_signed { raise[channel * pixels + p] = i32(32_768 * count) }
+  }
+
+  (slots, raise)
+}
+
+fn Catalog.round_for(edit self, edit slots: Slots, format: Format, line_words: Size) -> [Step; 4] {
+  claim (old @shuffles).is_prefix_of(@shuffles)
+  claim is_round(format, @shuffles, result, old slots, slots)
+
+  var round = [Step { at: 0, shuffle: 0 }; 4]
+  for i in 0..4 {
+    invariant (old @shuffles).is_prefix_of(@shuffles)
+    invariant every s in 4 * i..block_slots { slots[s] == (old slots)[s] }
+    invariant every s in 0..4 * i {
+      takes(format, @shuffles, round[s / 4], s % 4, (old slots)[s], slots[s])
+    }
+
+    round[i] = @step_for(edit slots[4 * i..4 * i + 4], format, line_words)
+  }
+
+  round
 }
 
 // Gives four slots all that they can take from a window that starts at their earliest word.
-fn Plan.step_for(edit self, edit slots: [Slot], edit known: Map<[u8; window_words], Size>) -> Step {
-  var start = @window_bytes / 2 - window_words
+fn Catalog.step_for(edit self, edit slots: [Slot], format: Format, line_words: Size) -> Step {
+  require slots.size == 4
+  claim (old @shuffles).is_prefix_of(@shuffles)
+  claim every s in 0..4 {
+    takes(format, @shuffles, result, s, (old slots)[s], slots[s])
+  }
+
+  var start = line_words - window_words
   for slot in slots {
-    if slot.next < slot.end { start = min(start, slot.next) }
+    if slot.next < slot.end { start = min(start, slot.next_word(format)) }
   }
 
-  unused = u8(window_words)
   var words = [unused; window_words]
-  for s, edit slot in slots {
-    for lane in slot_words * s..slot_words * (s + 1) {
-      if slot.next >= min(slot.end, start + window_words) { break }
-      words[lane] = u8(slot.next - start)
-      slot.next += @format.channels
+  for s in 0..4 {
+    invariant every later in s..4 { slots[later] == (old slots)[later] }
+    invariant every lane in slot_words * s..window_words { words[lane] == unused }
+    invariant every earlier in 0..s {
+      has_words(
+        format,
+        words[slot_words * earlier..][..slot_words],
+        start,
+        (old slots)[earlier],
+        slots[earlier],
+      )
+    }
+
+    slots[s].fill(edit words[slot_words * s..][..slot_words], start, format)
+  }
+
+  Step { at: u32(2 * start), shuffle: u32(@index_of(words)) }
+}
+
+fn Slot.fill(edit self, edit words: [u8], start: Int, format: Format) {
+  proved require words.size == slot_words and every word in words { word == unused }
+  claim has_words(format, words, start, old self, self)
+
+  for lane in 0..slot_words {
+    invariant @next == old @next + lane and has_words(format, words, start, old self, self)
+
+    if @next >= @end or @next_word(format) >= start + window_words { break }
+    words[lane] = u8(@next_word(format) - start)
+    @next += 1
+  }
+}
+
+fn Catalog.index_of(edit self, words: Words) -> Size {
+  claim (old @shuffles).is_prefix_of(@shuffles)
+  claim result < @shuffles.size and picks_words(@shuffles[result], words)
+
+  if @indexes.get(words) is some(index) { return index }
+  var shuffle = Shuffle { picks: [0; window_words], weights: [0; window_words] }
+  for lane, word in words {
+    if word != unused {
+      (shuffle.picks[lane], shuffle.weights[lane]) = (u16(word), 1)
     }
   }
 
-  index = known.get_or_insert(words, @shuffles.size)
-  if index == @shuffles.size {
-    var shuffle = Shuffle { picks: [0; window_words], weights: [0; window_words] }
-    for lane, word in words {
-      if word != unused {
-        (shuffle.picks[lane], shuffle.weights[lane]) = (u16(word), 1)
-      }
-    }
-
-    @shuffles.push(shuffle)
-  }
-
-  Step { at: u32(2 * start), shuffle: u32(index) }
+  @indexes[words] = @shuffles.size
+  @shuffles.push(shuffle)
+  @shuffles.size - 1
 }
 
 // The room for each channel's totals, which includes the rest of the last block.
