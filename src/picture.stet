@@ -23,6 +23,15 @@ pub type Straightener {
   leftward: Plan,
   divisors: Divisors,
 }
+  claim is_plan(@rightward, @layout, :rightward, @format)
+  claim is_plan(@leftward, @layout, :leftward, @format)
+
+spec fn is_plan(plan: Plan, layout: Layout, direction: Direction, format: Format) -> Bool {
+  match plan {
+    :narrow(narrow) => narrow.layout == layout and narrow.direction == direction
+    :wide(wide) => wide.layout == layout and wide.direction == direction and wide.format == format
+  }
+}
 
 pub fn Straightener.new(layout: Layout, format: Format, value: PixelValue) -> Straightener {
   Straightener {

@@ -4,7 +4,7 @@
 // A shuffle fills four slots, each with up to eight samples of one pixel in one channel. A pixel
 // that has more takes several rounds. Four shuffles make a block, whose slots are then each added
 // up into one lane of a vector of totals.
-part proofs/wide_plan
+part proofs/wide_plan, proofs/wide_sums
 
 import cpu/simd512
 import ./samples { Format }
@@ -266,19 +266,51 @@ fn Catalog.index_of(edit self, words: Words) -> Size {
 // The room for each channel's totals, which includes the rest of the last block.
 pub fn padded(width: Size) -> Size { width.round_up(block_slots) }
 
-// Sets `totals` to the pixels of each line in turn, and within that of each channel. They go from
-// left to right, and are `padded`. A window is a line's kept samples.
+// `totals` has the pixels of each line in turn, and within that of each channel. They go from left
+// to right, and are `padded`.
+pub spec fn Plan.has_totals(self, windows: [[u8]], totals: [i32]) -> Bool {
+  every line in 0..windows.size {
+    every channel in 0..@format.channels {
+      every pixel in 0..@layout.width() {
+        totals.get((line * @format.channels + channel) * padded(@layout.width()) + pixel)
+            is some(total)
+          and total == model.of_pixel(@layout, @direction, windows[line], @format, channel, pixel)
+      }
+    }
+  }
+}
+
+// A window is a line's kept samples.
 pub fn Plan.gather(self, windows: [[u8]], edit totals: [i32]) {
   require windows.all(window => window.size == @window_bytes)
+  proved require totals.size == windows.size * @format.channels * padded(@layout.width())
+  claim @has_totals(windows, totals)
 
   line_size = totals.size / windows.size
   if windows.size == lines_at_once { return @gather_lines<lines_at_once>(windows, edit totals) }
+  prove line_size == @format.channels * padded(@layout.width())
   for line in 0..windows.size {
+    invariant @has_totals(windows[..line], totals[..line * line_size])
+
+    spec before = totals
     @gather_lines<1>(windows[line..=line], edit totals.chunk(line, line_size))
+    proof one_more_line(
+      self,
+      windows,
+      line,
+      before[..line * line_size],
+      totals[line * line_size..][..line_size],
+    )
+    prove totals[..(line + 1) * line_size]
+      == before[..line * line_size] + totals[line * line_size..][..line_size]
   }
 }
 
 fn Plan.gather_lines<lines>(self, windows: [[u8]], edit totals: [i32]) {
+  proved require totals.size == lines * @format.channels * padded(@layout.width())
+  proved require every window in windows { window.size == @window_bytes }
+  claim @has_totals(windows, totals)
+
   match @format.channels {
     1 => add_blocks<lines, 1, 16>(self, windows, edit totals)
     2 => add_blocks<lines, 2, 8>(self, windows, edit totals)
@@ -287,8 +319,15 @@ fn Plan.gather_lines<lines>(self, windows: [[u8]], edit totals: [i32]) {
   }
 }
 
+// The sums of each two neighboring lanes, for each of a block's four shuffles.
+type Pairs = [[i32; 16]; 4]
+
 simd fn add_blocks<lines, channels, pixels>(plan: Plan, windows: [[u8]], edit totals: [i32]) {
   require windows.size == lines
+  proved require channels == plan.format.channels, pixels == block_pixels(plan.format)
+  proved require totals.size == lines * channels * padded(plan.layout.width())
+  proved require every window in windows { window.size == plan.window_bytes }
+  claim plan.has_totals(windows, totals)
 
   simd512.enable()
   lower = plan.format.sign_bit() ^ 0x8000
@@ -298,41 +337,124 @@ simd fn add_blocks<lines, channels, pixels>(plan: Plan, windows: [[u8]], edit to
   // With all of them cut to one size, a step's bounds are checked once and not for each line.
   var cut = [windows[0][..plan.window_bytes]; lines]
   for line in 1..lines { cut[line] = windows[line][..plan.window_bytes] }
+  prove every line in 0..lines { cut[line] == windows[line] }
+  prove stride == padded(plan.layout.width())
   var next: Size = 0
   for b, block in plan.blocks {
+    invariant next == rounds_in(plan.blocks, b)
+    invariant every line in 0..lines {
+      has_pixels(plan, windows[line], totals, line, stride, b * pixels)
+    }
+
     var pairs = [[[i32(0); 16]; 4]; lines]
-    for i in 0..4 {
-      (at, shuffle) = (Int(rounds[next][i].at), shuffles[Int(rounds[next][i].shuffle)])
-      for line in 0..lines {
-        add_pairs(cut[line], at, shuffle, lower, edit pairs[line][i])
-      }
+    spec zeros = pairs
+    add_round(cut, rounds[next], shuffles, lower, edit pairs)
+    prove every line in 0..lines { has_added(plan, b, windows[line], 1, pairs[line]) } by {
+      nothing_is_added(plan, b, windows[line], zeros[line])
+      one_round_further(plan, b, windows[line], 0, zeros[line], pairs[line])
     }
 
     for later in next + 1..next + Int(block.rounds) {
-      for i in 0..4 {
-        (at, shuffle) = (Int(rounds[later][i].at), shuffles[Int(rounds[later][i].shuffle)])
-        for line in 0..lines {
-          add_pairs(cut[line], at, shuffle, lower, edit pairs[line][i])
-        }
+      invariant every line in 0..lines {
+        has_added(plan, b, windows[line], later - next, pairs[line])
+      }
+
+      spec before = pairs
+      add_round(cut, rounds[later], shuffles, lower, edit pairs)
+      prove every line in 0..lines {
+        has_added(plan, b, windows[line], later - next + 1, pairs[line])
+      } by {
+        one_round_further(plan, b, windows[line], later - next, before[line], pairs[line])
       }
     }
 
     next += Int(block.rounds)
     for line in 0..lines {
-      first = halved(pairs[line][0], pairs[line][1], 1, (x, y) => x +% y)
-      second = halved(pairs[line][2], pairs[line][3], 1, (x, y) => x +% y)
-      var sums = halved(first, second, pixels, (x, y) => x +% y)
-      for k in 0..16 { sums[k] = sums[k] +% block.raise[k] }
-      for channel in 0..channels {
-        edit part = totals[(line * channels + channel) * stride + b * pixels..][..pixels]
-        for k in 0..pixels { part[k] = sums[channel * pixels + k] }
+      invariant every other in 0..lines {
+        has_pixels(plan, windows[other], totals, other, stride, (b + Int(other < line)) * pixels)
+      }
+
+      sums = slot_sums<pixels>(pairs[line], block.raise)
+      proof sums_are_totals(plan, b, windows[line], pairs[line], sums)
+      spec before = totals
+      store_sums<channels, pixels>(sums, line * channels * stride + b * pixels, stride, edit totals)
+      proof one_block_further(plan, b, windows, line, stride, sums, before, totals)
+    }
+  }
+}
+
+inline fn add_round<lines>(
+  cut: [[u8]; lines],
+  round: [Step; 4],
+  shuffles: [Shuffle],
+  lower: u16,
+  edit pairs: [Pairs; lines],
+) {
+  claim every line in 0..lines {
+    adds_round(cut[line], round, shuffles, lower, (old pairs)[line], pairs[line])
+  }
+
+  for i in 0..4 {
+    invariant every line in 0..lines {
+      every j in 0..4 {
+        if j < i {
+          adds_step(cut[line], round[j], shuffles, lower, (old pairs)[line][j], pairs[line][j])
+        } else {
+          pairs[line][j] == (old pairs)[line][j]
+        }
       }
     }
+
+    (at, shuffle) = (Int(round[i].at), shuffles[Int(round[i].shuffle)])
+    for line in 0..lines {
+      invariant every other in 0..lines {
+        every j in 0..4 {
+          if j < i + Int(other < line) {
+            adds_step(cut[other], round[j], shuffles, lower, (old pairs)[other][j], pairs[other][j])
+          } else {
+            pairs[other][j] == (old pairs)[other][j]
+          }
+        }
+      }
+
+      add_pairs(cut[line], at, shuffle, lower, edit pairs[line][i])
+    }
+  }
+}
+
+// Adds up each slot's lanes. The sums come out channel by channel.
+inline fn slot_sums<pixels>(pairs: Pairs, raise: [i32; block_slots]) -> [i32; block_slots] {
+  claim are_slot_sums(pixels, pairs, raise, result)
+
+  first = halved(pairs[0], pairs[1], 1, (x, y) => x +% y)
+  second = halved(pairs[2], pairs[3], 1, (x, y) => x +% y)
+  var sums = halved(first, second, pixels, (x, y) => x +% y)
+  for k in 0..16 { sums[k] = sums[k] +% raise[k] }
+  sums
+}
+
+// The first channel's sums go at `at`, and each other's are `stride` further on.
+inline fn store_sums<channels, pixels>(
+  sums: [i32; block_slots],
+  at: Int,
+  stride: Int,
+  edit totals: [i32],
+) {
+  proved require stride >= pixels
+  claim stores(channels, pixels, sums, at, stride, old totals, totals)
+
+  for channel in 0..channels {
+    invariant stores(channel, pixels, sums, at, stride, old totals, totals)
+
+    edit part = totals[at + channel * stride..][..pixels]
+    for k in 0..pixels { part[k] = sums[channel * pixels + k] }
   }
 }
 
 // Shuffles a window, and adds each two neighboring lanes to one of `pairs`. No sum can overflow.
 inline fn add_pairs(line: [u8], at: Size, shuffle: Shuffle, lower: u16, edit pairs: [i32; 16]) {
+  claim if at % 2 == 0 { adds_pairs(line, at / 2, shuffle, lower, old pairs, pairs) }
+
   bytes = line[at..at + 2 * window_words]
   var words = [i16(0); window_words], picked = [i16(0); window_words]
   for k in 0..window_words { words[k] = i16.wrap(bytes.load_le16(2 * k) ^ lower) }
