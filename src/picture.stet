@@ -4,6 +4,7 @@ import ./gather { Gatherer }
 import ./samples { Format }
 import ./sweep { Layout }
 import ./timing { Direction }
+import ./totals as model
 import ./wide_gather { lines_at_once }
 
 // What a pixel holds. Pixels near the edges gather more samples, so their totals look brighter.
@@ -17,7 +18,7 @@ type Plan = narrow(gather.Plan) | wide(wide_gather.Plan)
 // All that's worked out once, and used for every frame.
 pub type Straightener {
   pub readonly layout: Layout,
-  format: Format,
+  pub readonly format: Format,
   value: PixelValue,
   rightward: Plan,
   leftward: Plan,
@@ -34,6 +35,8 @@ spec fn is_plan(plan: Plan, layout: Layout, direction: Direction, format: Format
 }
 
 pub fn Straightener.new(layout: Layout, format: Format, value: PixelValue) -> Straightener {
+  claim result.layout == layout and result.format == format and result.value == value
+
   Straightener {
     layout,
     format,
@@ -57,6 +60,8 @@ fn plan_for(layout: Layout, direction: Direction, format: Format) -> Plan {
 pub type Canvas { pub readonly pictures: List<List<u8>>, gatherer: Gatherer, totals: List<i32> }
 
 pub fn Straightener.canvas(self, rows: Size) -> Canvas {
+  claim result.pictures.size == @format.channels
+
   Canvas {
     pictures: List.filled_by(@format.channels, _ => List.filled(rows * @row_bytes(), u8(0))),
     gatherer: Gatherer(@layout.width()),
@@ -65,6 +70,65 @@ pub fn Straightener.canvas(self, rows: Size) -> Canvas {
 }
 
 fn Straightener.row_bytes(self) -> Size { @layout.width() * @value.bytes }
+
+spec fn Straightener.row_of(self, picture: [u8], row: Int) -> [u8] {
+  opaque
+
+  size = @layout.width() * @value.bytes
+  if 0 <= row and (row + 1) * size <= picture.size {
+    picture[row * size..(row + 1) * size]
+  } else {
+    []
+  }
+}
+
+spec fn Straightener.has_pixel(self, pixels: [u8], p: Int, total: Int) -> Bool {
+  i32.min_value() <= total <= i32.max_value() and match @value {
+    :mean => pixels.le16(2 * p) == @divisors.mean(p, i32(total))
+    :total => pixels.le32(4 * p) == u32.wrap(total)
+  }
+}
+
+spec fn Straightener.is_row(
+  self,
+  pixels: [u8],
+  direction: Direction,
+  window: [u8],
+  channel: Int,
+) -> Bool {
+  every p in 0..@layout.width() {
+    @has_pixel(pixels, p, model.of_pixel(@layout, direction, window, @format, channel, p))
+  }
+}
+
+// In a row of each channel's picture, every pixel has the plain total of that channel, or its mean.
+pub spec fn Straightener.shows(
+  self,
+  pictures: [List<u8>],
+  row: Int,
+  direction: Direction,
+  window: [u8],
+) -> Bool {
+  opaque
+
+  every channel, picture in pictures { @is_row(@row_of(picture, row), direction, window, channel) }
+}
+
+// Nothing has changed but `count` alternate rows, from `top` down.
+pub spec fn Straightener.keeps_others(
+  self,
+  before: [List<u8>],
+  pictures: [List<u8>],
+  top: Int,
+  count: Int,
+) -> Bool {
+  pictures.size == before.size and every channel in 0..pictures.size {
+    every row: Int {
+      (top <= row < top + 2 * count and (row - top) % 2 == 0)
+        or @row_of(pictures[channel], row) == @row_of(before[channel], row)
+    }
+  }
+}
 
 // Draws every other row of each channel's picture, from `top` down. A window is a line's kept
 // samples.
@@ -75,28 +139,99 @@ pub fn Straightener.draw(
   windows: [[u8]],
   edit canvas: Canvas,
 ) {
+  require canvas.pictures.size == @format.channels
+  claim every line, window in windows { @shows(canvas.pictures, top + 2 * line, direction, window) }
+  claim @keeps_others(old canvas.pictures, canvas.pictures, top, windows.size)
+
   match if direction is :rightward { @rightward } else { @leftward } {
     :narrow(plan) => for line, window in windows {
-      for channel, edit picture in canvas.pictures {
-        canvas.gatherer.gather(plan, window, @format, channel)
-        @store(canvas.gatherer.totals, edit picture.chunk(top + 2 * line, @row_bytes()))
+      invariant every done in 0..line {
+        @shows(canvas.pictures, top + 2 * done, direction, windows[done])
       }
+
+      invariant @keeps_others(old canvas.pictures, canvas.pictures, top, line)
+
+      @draw_narrow(plan, window, top + 2 * line, edit canvas)
     }
     :wide(plan) => for first in 0..windows.size by lines_at_once {
-      lines = windows[first..].first_items(lines_at_once)
-      stride = wide_gather.padded(@layout.width())
-      plan.gather(lines, edit canvas.totals[..lines.size * @format.channels * stride])
-      for line in 0..lines.size {
-        for channel, edit picture in canvas.pictures {
-          totals = canvas.totals.chunk(line * @format.channels + channel, stride)[..@layout.width()]
-          @store(totals, edit picture.chunk(top + 2 * (first + line), @row_bytes()))
-        }
+      invariant every done in 0..min(first, windows.size) {
+        @shows(canvas.pictures, top + 2 * done, direction, windows[done])
       }
+
+      invariant @keeps_others(old canvas.pictures, canvas.pictures, top, min(first, windows.size))
+
+      @draw_wide(plan, windows[first..].first_items(lines_at_once), top + 2 * first, edit canvas)
     }
   }
 }
 
-fn Straightener.store(self, totals: [i32], edit pixels: [u8]) {
+fn Straightener.draw_narrow(self, plan: gather.Plan, window: [u8], row: Size, edit canvas: Canvas) {
+  proved require plan.layout == @layout
+  claim @shows(canvas.pictures, row, plan.direction, window)
+  claim @keeps_others(old canvas.pictures, canvas.pictures, row, 1)
+
+  for channel in 0..canvas.pictures.size {
+    invariant @keeps_others(old canvas.pictures, canvas.pictures, row, 1)
+    invariant every done in 0..channel {
+      @is_row(@row_of(canvas.pictures[done], row), plan.direction, window, done)
+    }
+
+    canvas.gatherer.gather(plan, window, @format, channel)
+    @store(canvas.gatherer.totals, row, edit canvas.pictures[channel])
+  }
+}
+
+fn Straightener.draw_wide(
+  self,
+  plan: wide_gather.Plan,
+  windows: [[u8]],
+  top: Size,
+  edit canvas: Canvas,
+) {
+  proved require plan.layout == @layout,
+    plan.format == @format,
+    canvas.pictures.size == @format.channels
+  claim every line, window in windows {
+    @shows(canvas.pictures, top + 2 * line, plan.direction, window)
+  }
+
+  claim @keeps_others(old canvas.pictures, canvas.pictures, top, windows.size)
+
+  stride = wide_gather.padded(@layout.width())
+  edit totals = canvas.totals[..windows.size * @format.channels * stride]
+  plan.gather(windows, edit totals)
+  for line in 0..windows.size {
+    invariant every done in 0..line {
+      @shows(canvas.pictures, top + 2 * done, plan.direction, windows[done])
+    }
+
+    invariant @keeps_others(old canvas.pictures, canvas.pictures, top, line)
+
+    spec before = canvas.pictures
+    for channel in 0..@format.channels {
+      invariant @keeps_others(before, canvas.pictures, top + 2 * line, 1)
+      invariant every done in 0..channel {
+        @is_row(@row_of(canvas.pictures[done], top + 2 * line), plan.direction, windows[line], done)
+      }
+
+      own = totals.chunk(line * @format.channels + channel, stride)[..@layout.width()]
+      prove every p in 0..own.size {
+        own[p] == model.of_pixel(@layout, plan.direction, windows[line], @format, channel, p)
+      }
+
+      @store(own, top + 2 * line, edit canvas.pictures[channel])
+    }
+  }
+}
+
+fn Straightener.store(self, totals: [i32], row: Size, edit picture: [u8]) {
+  claim totals.size == @layout.width()
+    and every p, total in totals { @has_pixel(@row_of(picture, row), p, total) }
+  claim every other: Int {
+    other == row or @row_of(picture, other) == @row_of(old picture, other)
+  }
+
+  edit pixels = picture.chunk(row, @row_bytes())
   match @value {
     :mean => @divisors.store_means(totals, edit pixels)
     :total => store_totals(totals, edit pixels)
@@ -122,23 +257,40 @@ fn Divisors.new(counts: [Int]) -> Divisors {
 }
 
 // The low 16 bits of a mean are right for signed samples and for unsigned ones.
+inline fn single_mean(total: i32, reciprocal: F32, offset: F32) -> u16 {
+  u16.wrap(F32(total).mul_add(reciprocal, offset).floor().to_int_clamped(-32_768, 65_535))
+}
+
+inline fn double_mean(total: i32, reciprocal: F64, offset: F64) -> u16 {
+  u16.wrap((F64(total) * reciprocal + offset).floor().to_int_clamped(-32_768, 65_535))
+}
+
+// A pixel's mean comes from its own total and nothing else. That it's rounded right is only tested.
+spec fn Divisors.mean(self, p: Int, total: i32) -> u16 {
+  match self {
+    :single(factors) =>
+      single_mean(total, factors.reciprocals.get(p) else 0.0, factors.offsets.get(p) else 0.0)
+    :double(factors) =>
+      double_mean(total, factors.reciprocals.get(p) else 0.0, factors.offsets.get(p) else 0.0)
+  }
+}
+
 simd fn Divisors.store_means(self, totals: [i32], edit pixels: [u8]) {
   require pixels.size == 2 * totals.size
+  claim every p, total in totals { pixels.load_le16(2 * p) == @mean(p, total) }
 
   simd512.enable()
   match self {
     :single(factors) => {
       (reciprocals, offsets) = (factors.reciprocals[..totals.size], factors.offsets[..totals.size])
       for p in 0..totals.size {
-        mean = F32(totals[p]).mul_add(reciprocals[p], offsets[p]).floor()
-        pixels.store_le16(2 * p, u16.wrap(mean.to_int_clamped(-32_768, 65_535)))
+        pixels.store_le16(2 * p, single_mean(totals[p], reciprocals[p], offsets[p]))
       }
     }
     :double(factors) => {
       (reciprocals, offsets) = (factors.reciprocals[..totals.size], factors.offsets[..totals.size])
       for p in 0..totals.size {
-        mean = (F64(totals[p]) * reciprocals[p] + offsets[p]).floor()
-        pixels.store_le16(2 * p, u16.wrap(mean.to_int_clamped(-32_768, 65_535)))
+        pixels.store_le16(2 * p, double_mean(totals[p], reciprocals[p], offsets[p]))
       }
     }
   }
@@ -146,6 +298,7 @@ simd fn Divisors.store_means(self, totals: [i32], edit pixels: [u8]) {
 
 simd fn store_totals(totals: [i32], edit pixels: [u8]) {
   require pixels.size == 4 * totals.size
+  claim every p, total in totals { pixels.load_le32(4 * p) == u32.wrap(total) }
 
   for p in 0..totals.size { pixels.store_le32(4 * p, u32.wrap(totals[p])) }
 }

@@ -92,3 +92,20 @@ test "single precision gives every mean exactly, on both sides of its half" {
     }
   }
 }
+
+// The error grows with the total, so each size of pixel is tried where that's largest.
+test "double precision gives the extreme means exactly, for every size of pixel" {
+  set_time_limit(120s)
+  counts = List.filled_by(32_768, i => i + 1)
+  divisors = Divisors(counts)
+  var pixels = List.filled(2 * counts.size, u8(0))
+  for mean in [-32_768, -1, 0, 32_766, 65_534] {
+    for up in 0..2 {
+      divisors.store_means(
+        counts.map(count => i32(mean * count + (count - 1) / 2 + up)),
+        edit pixels,
+      )
+      for p in 0..counts.size { expect pixels.load_le16(2 * p) == u16.wrap(mean + up) }
+    }
+  }
+}
