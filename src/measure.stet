@@ -75,6 +75,7 @@ data Reading { channel: Size, measurement: Measurement, error: F64, coarseness: 
 // Measures one frame after another, in the same memory.
 pub type Meter {
   search: Search,
+  pub readonly pitch: Size,
   bands: Bands,
   surveys: List<Survey>,  // of fine detail in each channel that's searched, if the lines have room
   finders: List<Finder>,
@@ -85,6 +86,7 @@ pub fn Meter.new(search: Search, rows: Size, channels: Size) -> Meter {
   line_samples = search.layout.line_samples
   Meter {
     search,
+    pitch: bands.pitch(rows),
     bands: Bands(rows, line_samples, search.margin(), channels),
     surveys: search.channels.filter_map(_ => Survey(try search.grid(1, search.max_delay))),
     finders: search.channels.map(channel => Finder(channel)),
@@ -92,21 +94,21 @@ pub fn Meter.new(search: Search, rows: Size, channels: Size) -> Meter {
   }
 }
 
-// Returns the delay in the channel that shows it most clearly, or none if the frame is too blank.
-// `share` is shown every row once as it goes by, in strips, each with the number of its top row.
-pub fn Meter.measure(edit self, edit frame: any Frame, share: fn(Size, Strip)) -> Measurement? {
-  rows = frame.rows()
-  pitch = bands.pitch(rows)
+// A frame is measured by `start`, then `add` for each of its strips from the top down, and
+// `finish`.
+pub fn Meter.start(edit self, edit frame: any Frame) {
   for edit survey in @surveys { survey.restart() }
   spots.start(edit @finders, edit frame, edit @scanner)
-  for top in 0..rows by pitch {
-    frame.with_strip(top, min(top + pitch + 1, rows), strip => {
-      if strip.lines.size >= 3 { @add_band(top / pitch, strip) }
-      share(top, strip.first_rows(pitch))
-      spots.search(edit @finders, strip, top, enough_to_check, edit @scanner)
-    })
-  }
+}
 
+// The strips' tops are `pitch` rows apart, and each also has the first row of the next.
+pub fn Meter.add(edit self, top: Size, strip: Strip) {
+  if strip.lines.size >= 3 { @add_band(top / @pitch, strip) }
+  spots.search(edit @finders, strip, top, enough_to_check, edit @scanner)
+}
+
+// Returns the delay in the channel that shows it most clearly, or none if the frame is too blank.
+pub fn Meter.finish(edit self, edit frame: any Frame) -> Measurement? {
   by_slopes = @search.by_slopes(@bands.channels, edit @surveys)
   if by_slopes is none { @find_other_spots(edit frame) }
   @search.decide(by_slopes, @bands.channels, @finders)
@@ -120,10 +122,9 @@ fn Meter.add_band(edit self, index: Size, strip: Strip) {
 // With no delay to check, the beads have to show one, so they're all needed.
 fn Meter.find_other_spots(edit self, edit frame: any Frame) {
   rows = frame.rows()
-  pitch = bands.pitch(rows)
   first = @finders.map(finder => finder.rows_searched).min() else rows
-  for top in first..rows by pitch {
-    frame.with_strip(top, min(top + pitch, rows), strip => {
+  for top in first..rows by @pitch {
+    frame.with_strip(top, min(top + @pitch, rows), strip => {
       spots.search(edit @finders, strip, top, F64.infinity(), edit @scanner)
     })
   }

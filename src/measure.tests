@@ -9,9 +9,19 @@ import ./timing { Line }
 const size = 256
 const rows = 32
 
+fn Meter.measure(edit self, whole: Strip) -> Measurement? {
+  var frame = whole
+  @start(edit frame)
+  for top in 0..whole.lines.size by @pitch {
+    frame.with_strip(top, min(top + @pitch + 1, whole.lines.size), strip => @add(top, strip))
+  }
+
+  @finish(edit frame)
+}
+
 fn Search.measure(self, whole: Strip) -> Measurement? {
-  var frame = whole, meter = Meter(self, whole.lines.size, whole.format.channels)
-  meter.measure(edit frame, (_, _) => {})
+  var meter = Meter(self, whole.lines.size, whole.format.channels)
+  meter.measure(whole)
 }
 
 fn measured(
@@ -403,9 +413,9 @@ test "a frame's measurement doesn't depend on the frames before it" (seed: u64) 
     }
 
     bytes = digitize([light], 20.0, seed)
-    var frame = Strip { bytes, format: Format {}, lines }
+    frame = Strip { bytes, format: Format {}, lines }
     expected = plain_measure.Search { layout, max_delay, channels }.measure(frame)
-    expect meter.measure(edit frame, (_, _) => {}) == expected
+    expect meter.measure(frame) == expected
   }
 }
 

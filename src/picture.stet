@@ -114,6 +114,17 @@ pub spec fn Straightener.shows(
   every channel, picture in pictures { @is_row(@row_of(picture, row), direction, window, channel) }
 }
 
+pub spec fn Straightener.same_row(
+  self,
+  before: [List<u8>],
+  pictures: [List<u8>],
+  row: Int,
+) -> Bool {
+  pictures.size == before.size and every channel in 0..pictures.size {
+    @row_of(pictures[channel], row) == @row_of(before[channel], row)
+  }
+}
+
 // Nothing has changed but `count` alternate rows, from `top` down.
 pub spec fn Straightener.keeps_others(
   self,
@@ -122,11 +133,8 @@ pub spec fn Straightener.keeps_others(
   top: Int,
   count: Int,
 ) -> Bool {
-  pictures.size == before.size and every channel in 0..pictures.size {
-    every row: Int {
-      (top <= row < top + 2 * count and (row - top) % 2 == 0)
-        or @row_of(pictures[channel], row) == @row_of(before[channel], row)
-    }
+  every row: Int {
+    (top <= row < top + 2 * count and (row - top) % 2 == 0) or @same_row(before, pictures, row)
   }
 }
 

@@ -34,18 +34,51 @@ const min_strip_bytes = 64 << 10
 
 // Reads from one frame at a time. `buffer[..held]` has the stream's bytes from `held_from` on.
 pub type Reader {
-  recording: read Recording,
+  pub readonly recording: read Recording,
   pub readonly lines: List<Line> = [],
+  pub readonly frame: ProofOnly<Int> = proof_only(0),
   frame_start: Size = 0,
   frame_end: Size = 0,
   buffer: List<u8> = [],
   held_from: Size = 0,
   held: Size = 0,
 }
+  claim @lines.is_empty() or @lines.size == @recording.timing.rows
+  claim every row, line in @lines {
+    @frame_start + line.start == @recording.timing.start_of(@frame, row)
+      and line.direction == @recording.timing.direction_of(@frame, row)
+  }
+
+// Every read so far has found the file as it is in `stream`.
+pub spec fn Recording.holds(self, stream: [u8]) -> Bool { io.holds(@file.name, stream) }
+
+// A strip has a frame's rows from `top` on.
+pub spec fn Recording.has_lines(self, frame: Int, top: Int, strip: Strip) -> Bool {
+  strip.format == @format and every row, line in strip.lines {
+    line.direction == @timing.direction_of(frame, top + row)
+      and line.start - strip.lines[0].start
+        == @timing.start_of(frame, top + row) - @timing.start_of(frame, top)
+  }
+}
+
+pub spec fn Recording.has_bytes(self, stream: [u8], frame: Int, top: Int, strip: Strip) -> Bool {
+  strip.bytes.is_empty()
+    or appears_at(stream, strip.bytes, @timing.start_of(frame, top) * 2 * @format.channels)
+}
+
+pub spec fn Reader.agrees_with(self, stream: [u8]) -> Bool {
+  @held == 0
+    or (@held <= @buffer.size
+      and @held_from + @held <= stream.size
+      and @buffer[..@held] == stream[@held_from..@held_from + @held])
+}
 
 pub fn Recording.reader(self) -> Reader { Reader { recording: self } }
 
 pub fn Reader.turn_to(edit self, frame: Size) {
+  claim @frame == frame and @lines.size == @recording.timing.rows and @held == 0
+
+  (@frame, @held) = (proof_only(frame), 0)
   @lines = @recording.timing.lines(frame)
   @frame_start = @recording.timing.frame_start(frame)
   @frame_end = @recording.timing.frame_end(frame)
@@ -53,23 +86,54 @@ pub fn Reader.turn_to(edit self, frame: Size) {
 
 // Passes on `count` ticks of a row, with every channel's sample for each.
 pub fn Reader.with_ticks(edit self, row: Size, from: Size, count: Size, use: fn([u8])) {
-  (start, end) = @fetch(@lines[row].start + from, count, min_row_bytes)
-  use(@buffer[start..end])
+  @fetch(@lines[row].start + from, count, min_row_bytes)
+  use(@held_ticks(@lines[row].start + from, count))
+}
+
+// Reads the rows in `top..end`, for `strip` to return.
+pub fn Reader.load(edit self, top: Size, end: Size) {
+  claim every stream: List<u8> {
+    if succeeds and @recording.holds(stream) and (old self).agrees_with(stream) {
+      @agrees_with(stream)
+    }
+  }
+
+  at_least = if end - top > 1 { min_strip_bytes } else { min_row_bytes }
+  @fetch(@lines[top].start, @ticks_in(top, end), at_least)
+}
+
+pub fn Reader.strip(self, top: Size, end: Size) -> Strip {
+  claim result.lines.size == end - top and @recording.has_lines(@frame, top, result)
+  claim every stream: List<u8> {
+    if @agrees_with(stream) { @recording.has_bytes(stream, @frame, top, result) }
+  }
+
+  bytes = @held_ticks(@lines[top].start, @ticks_in(top, end))
+  Strip { bytes, format: @recording.format, lines: @lines[top..end] }
+}
+
+fn Reader.ticks_in(self, top: Size, end: Size) -> Size {
+  @lines[end - 1].start + @recording.timing.line_samples() - @lines[top].start
 }
 
 pub Reader is Frame {
   fn rows(self) -> Size { @lines.size }
 
   fn with_strip(edit self, top: Size, end: Size, use: fn(Strip)) fails io.Error {
-    count = @lines[end - 1].start + @recording.timing.line_samples() - @lines[top].start
-    at_least = if end - top > 1 { min_strip_bytes } else { min_row_bytes }
-    (from, to) = @fetch(@lines[top].start, count, at_least)
-    use(Strip { bytes: @buffer[from..to], format: @recording.format, lines: @lines[top..end] })
+    @load(top, end)
+    use(@strip(top, end))
   }
 }
 
-// Reads these ticks of the frame, unless they're held already. Returns their place in the buffer.
-fn Reader.fetch(edit self, first: Size, count: Size, min_bytes: Size) -> (Size, Size) {
+// Reads these ticks of the frame, unless they're held already.
+fn Reader.fetch(edit self, first: Size, count: Size, min_bytes: Size) {
+  claim never uses files except [files.read]
+  claim every stream: List<u8> {
+    if succeeds and @recording.holds(stream) and (old self).agrees_with(stream) {
+      @agrees_with(stream)
+    }
+  }
+
   tick_bytes = @recording.format.tick_bytes()
   (start, wanted) = ((@frame_start + first) * tick_bytes, count * tick_bytes)
   if start < @held_from or start + wanted > @held_from + @held {
@@ -80,6 +144,15 @@ fn Reader.fetch(edit self, first: Size, count: Size, min_bytes: Size) -> (Size, 
     if file.read_at(start, edit @buffer[..size]) < size { fail file.error(:changed) }
     (@held_from, @held) = (start, size)
   }
+}
 
-  (start - @held_from, start - @held_from + wanted)
+fn Reader.held_ticks(self, first: Size, count: Size) -> [u8] {
+  claim every stream: List<u8> {
+    if @agrees_with(stream) {
+      result == @recording.format.ticks(stream, @frame_start + first, count)
+    }
+  }
+
+  tick_bytes = @recording.format.tick_bytes()
+  @buffer[..@held][(@frame_start + first) * tick_bytes - @held_from..][..count * tick_bytes]
 }

@@ -10,3 +10,9 @@ pub fn Format.tick_bytes(self) -> Size { 2 * @channels }
 pub fn Format.sign_bit(self) -> u16 {
   if @is_signed { 0x8000 } else { 0 }
 }
+
+// `count` ticks of a stream, or nothing if it doesn't have them all.
+pub spec fn Format.ticks(self, stream: [u8], from: Int, count: Int) -> [u8] {
+  (start, end) = (from * 2 * @channels, (from + count) * 2 * @channels)
+  if 0 <= start <= end <= stream.size { stream[start..end] } else { [] }
+}

@@ -47,8 +47,24 @@ pub fn Timing.frame_end(self, frame: Size) -> Int {
   @line_start(@top_line(frame) + @rows - 1) + @line_samples()
 }
 
+// Where a row of a frame starts in the stream, and which way it goes.
+pub spec fn Timing.start_of(self, frame: Int, row: Int) -> Int {
+  opaque
+
+  @start + (frame * (@rows + @flyback) + row) * @line_length.units / units_per_sample
+}
+
+pub spec fn Timing.direction_of(self, frame: Int, row: Int) -> Direction {
+  if (frame * (@rows + @flyback) + row) % 2 == 0 { @first_line } else { @first_line.opposite() }
+}
+
 // The mirror never pauses, so after an odd number of lines, a frame starts the other way.
 pub fn Timing.lines(self, frame: Size) -> List<Line> {
+  claim result.size == @rows and every row, line in result {
+    @frame_start(frame) + line.start == @start_of(frame, row)
+      and line.direction == @direction_of(frame, row)
+  }
+
   top = @top_line(frame)
   origin = @frame_start(frame)
   List.filled_by(@rows, row => Line {
@@ -69,6 +85,14 @@ pub fn delay_limit(layout: Layout) -> Int {
   2 * min(layout.first_kept(), layout.line_samples - layout.end_of_kept())
 }
 
+// For claims, which can't call `window_start` with just any delay.
+pub spec fn kept_from(layout: Layout, direction: Direction, delay: Int) -> Int {
+  match direction {
+    :rightward => layout.first_kept() + delay.floor_div(2)
+    :leftward => layout.line_samples - layout.end_of_kept() + (delay + 1).floor_div(2)
+  }
+}
+
 // Where a line's kept samples start. A signal that lags the mirror by n samples is pushed n to the
 // right on one line and n to the left on the next, so the delay between the two directions is 2n,
 // and each direction makes up for half of it.
@@ -77,6 +101,7 @@ pub fn window_start(layout: Layout, direction: Direction, delay: Int) -> Int {
 
   // No delay makes a line borrow samples from its neighbor.
   claim 0 <= result and result + layout.kept() <= layout.line_samples
+  claim result == kept_from(layout, direction, delay)
 
   half = delay.floor_div(2)
   match direction {
