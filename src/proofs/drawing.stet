@@ -1,5 +1,5 @@
 // Why drawing a frame's strips, one after another, draws the frame.
-part of pipeline
+part of drawing
 
 spec fn alternates(strip: Strip) -> Bool {
   every row, line in strip.lines {
