@@ -8,6 +8,7 @@ import ./frame { Frame, Strip }
 import ./measure { Measurement, Meter }
 import ./picture { Canvas, Straightener }
 import ./recording { Reader, Recording }
+import ./results { Results }
 import ./sweep { Layout }
 import ./timing { Direction }
 import ./wide_gather { lines_at_once }
@@ -15,7 +16,7 @@ import ./wide_gather { lines_at_once }
 const strip_rows = 2 * lines_at_once
 
 // `written_at` is the delay of the frame's pictures in the results, if it has any yet.
-pub data Outcome { measurement: Measurement? = none, written_at: Int? = none }
+pub data Outcome { frame: Size, measurement: Measurement? = none, written_at: Int? = none }
 
 // A row of the pictures is drawn from the part of the stream that a delay keeps of its line.
 spec fn is_drawn(
@@ -53,6 +54,8 @@ spec fn are_drawn(
   }
 }
 
+// Measures a frame and writes its pictures. A blank one's are at the guess, which it's likely to
+// borrow. With no guess, it gets none yet.
 pub fn measure_frame(
   straightener: Straightener,
   edit meter: Meter,
@@ -60,14 +63,26 @@ pub fn measure_frame(
   frame: Size,
   guess: Int?,
   edit canvas: Canvas,
+  output: Results,
 ) -> Outcome {
-  claim if succeeds { result.written_at == (result.measurement?.delay else guess) }
+  claim if succeeds {
+    result.frame == frame and result.written_at == (result.measurement?.delay else guess)
+  }
+
+  claim if succeeds {
+    Results.add_pictures.calls.size == Int(result.written_at is not none)
+  }
+
+  // Whatever was guessed, what's written is drawn at the delay that's returned.
   claim every stream: List<u8> {
     if succeeds and reader.recording.holds(stream) and result.written_at is some(delay) {
-      are_drawn(
-        straightener, reader.recording, stream, frame, reader.recording.timing.rows, delay,
-        canvas.pictures,
-      )
+      any Results.add_pictures(_, page, pictures) returned _ {
+        page == frame
+          and are_drawn(
+            straightener, reader.recording, stream, frame, reader.recording.timing.rows, delay,
+            pictures,
+          )
+      }
     }
   }
 
@@ -127,27 +142,39 @@ pub fn measure_frame(
     redraw(straightener, edit reader, guess, own.delay, edit canvas)
   }
 
-  Outcome { measurement, written_at: measurement?.delay else guess }
+  written_at = measurement?.delay else guess
+  if written_at is not none { output.add_pictures(frame, canvas.pictures) }
+  Outcome { frame, measurement, written_at }
 }
 
-pub fn draw_frame(
+pub fn write_frame(
   straightener: Straightener,
   edit reader: Reader,
   frame: Size,
   delay: Int,
   edit canvas: Canvas,
-) {
+  output: Results,
+) -> Outcome {
+  claim if succeeds {
+    result.frame == frame and result.written_at == delay and Results.add_pictures.calls.size == 1
+  }
+
   claim every stream: List<u8> {
     if succeeds and reader.recording.holds(stream) {
-      are_drawn(
-        straightener, reader.recording, stream, frame, reader.recording.timing.rows, delay,
-        canvas.pictures,
-      )
+      any Results.add_pictures(_, page, pictures) returned _ {
+        page == frame
+          and are_drawn(
+            straightener, reader.recording, stream, frame, reader.recording.timing.rows, delay,
+            pictures,
+          )
+      }
     }
   }
 
   reader.turn_to(frame)
   redraw(straightener, edit reader, none, delay, edit canvas)
+  output.add_pictures(frame, canvas.pictures)
+  Outcome { frame, written_at: delay }
 }
 
 fn draw_strip(

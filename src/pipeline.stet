@@ -3,7 +3,7 @@
 import cores
 import io
 import tasks
-import ./drawing { Outcome, draw_frame, measure_frame }
+import ./drawing { Outcome, measure_frame, write_frame }
 import ./drift { Choice }
 import ./measure { Meter, Search }
 import ./picture { Straightener }
@@ -16,21 +16,38 @@ pub data NothingToBorrow { max_delay: Size }
 // The newest measurement has this share in the forecast. A dim frame's own delay is mostly noise.
 const newest_share = 0.125
 
-// The frames of one pass, which cores take one at a time, and what has come of them.
-type Ledger { dealt: Size = 0, done: Size = 0, outcomes: List<Outcome>, forecast: F64? = none }
+// The frames of one pass, which cores take one at a time, and what has come of every frame.
+type Ledger {
+  frames: List<Size>,
+  outcomes: List<Outcome>,
+  dealt: Size = 0,
+  done: Size = 0,
+  forecast: F64? = none,
+}
+  claim rises(@frames)
+
+spec fn rises(frames: [Size]) -> Bool {
+  every later in 0..frames.size {
+    every earlier in 0..later { frames[earlier] < frames[later] }
+  }
+}
 
 locked port Jobs = Ledger { next, record, progress, guess, all_outcomes }
 
-fn Ledger.new(jobs: Size) -> Ledger { Ledger { outcomes: List.filled(jobs, Outcome {}) } }
-
+// No frame is dealt twice in a pass, so two cores never write one page at once.
 fn Ledger.next(edit self) -> Size? {
-  if @dealt >= @outcomes.size { return none }
+  claim result == @frames.get(old @dealt) and @dealt == old @dealt + Int(result is not none)
+  claim if result is some(frame) { not @frames[..old @dealt].has(frame) }
+
+  frame = try @frames.get(@dealt)
   @dealt += 1
-  @dealt - 1
+  frame
 }
 
-fn Ledger.record(edit self, job: Size, outcome: Outcome) {
-  @outcomes[job] = outcome
+fn Ledger.record(edit self, outcome: Outcome) {
+  claim @dealt == old @dealt and @frames == old @frames
+
+  @outcomes[outcome.frame] = outcome
   @done += 1
   if outcome.measurement is some(found) {
     before = @forecast else found.fine_delay
@@ -53,9 +70,23 @@ pub fn straighten(
   delays: Delays,
   output: Results,
 ) -> List<Choice> {
+  claim never uses Results.add_pictures except [measure_frame, write_frame]
+
+  // The delays are the given one, or else just those that borrowing chose.
+  claim if succeeds {
+    match delays {
+      :fixed(delay) => every choice in result { choice is :given(given) and given == delay }
+      :searched(_) => any drift.fill_blanks(_) returned filled { identical(filled, some(result)) }
+    }
+  }
+
+  // The last pictures that were written for each frame have its delay.
+  claim if succeeds {
+    last write_the_rest returned outcomes and are_final(outcomes, result)
+  }
+
   (choices, outcomes) = match delays {
-    :fixed(delay) =>
-      (List.filled(source.frames, Choice.given(delay)), List.filled(source.frames, Outcome {}))
+    :fixed(delay) => (List.filled(source.frames, Choice.given(delay)), untouched(source.frames))
     :searched(search) => {
       measured = measure_all(source, straightener, search, output)
       filled = drift.fill_blanks(measured.map(outcome => outcome.measurement))
@@ -64,40 +95,73 @@ pub fn straighten(
     }
   }
 
-  remaining = List
-    .filled_by(source.frames, frame => frame)
-    .filter(frame => outcomes[frame].written_at != choices[frame].delay())
-  with Jobs = Ledger(remaining.size) {
-    on_all_cores(remaining.size, output, () => {
-      var reader = source.reader(), canvas = straightener.canvas(source.timing.rows)
-      while Jobs.next() is some(job) {
-        frame = remaining[job]
-        draw_frame(straightener, edit reader, frame, choices[frame].delay(), edit canvas)
-        output.add_pictures(frame, canvas.pictures)
-        Jobs.record(job, Outcome { written_at: choices[frame].delay() })
-      }
-    })
-  }
-
+  // A proof can't follow the cores' work through the ledger, so it's checked.
+  written = write_the_rest(source, straightener, outcomes, choices, output)
+  if not unfinished(written, choices).is_empty() { panic("every frame has its final pictures") }
   choices
 }
 
-// Also writes each frame's pictures. A blank one's are at the guess, which it's likely to borrow.
+fn write_the_rest(
+  source: Recording,
+  straightener: Straightener,
+  outcomes: [Outcome],
+  choices: [Choice],
+  output: Results,
+) -> List<Outcome> {
+  remaining = unfinished(outcomes, choices)
+  with Jobs = Ledger { frames: remaining, outcomes } {
+    on_all_cores(remaining.size, output, () => {
+      var reader = source.reader(), canvas = straightener.canvas(source.timing.rows)
+      while Jobs.next() is some(frame) {
+        delay = choices[frame].delay()
+        Jobs.record(write_frame(straightener, edit reader, frame, delay, edit canvas, output))
+      }
+    })
+
+    Jobs.all_outcomes()
+  }
+}
+
+spec fn are_final(outcomes: [Outcome], choices: [Choice]) -> Bool {
+  outcomes.size == choices.size
+    and every frame, choice in choices { outcomes[frame].written_at == choice.delay() }
+}
+
+fn untouched(frames: Size) -> List<Outcome> { List.filled_by(frames, frame => Outcome { frame }) }
+
+// The frames that have no pictures yet at their chosen delay.
+fn unfinished(outcomes: [Outcome], choices: [Choice]) -> List<Size> {
+  require outcomes.size == choices.size
+  claim rises(result) and result.is_empty() == are_final(outcomes, choices)
+  claim every frame, choice in choices {
+    result.has(frame) == (outcomes[frame].written_at != choice.delay())
+  }
+
+  var frames = List<Size>()
+  for frame, choice in choices {
+    if outcomes[frame].written_at != choice.delay() { frames.push(frame) }
+  }
+
+  frames
+}
+
+// Also writes most frames' pictures.
 fn measure_all(
   source: Recording,
   straightener: Straightener,
   search: Search,
   output: Results,
 ) -> List<Outcome> {
-  with Jobs = Ledger(source.frames) {
+  frames: List<Size> = List.filled_by(source.frames, frame => frame)
+  with Jobs = Ledger { frames, outcomes: untouched(source.frames) } {
     on_all_cores(source.frames, output, () => {
       var reader = source.reader(), canvas = straightener.canvas(source.timing.rows)
       var meter = Meter(search, source.timing.rows, source.format.channels)
       while Jobs.next() is some(frame) {
         guess = Jobs.guess(search.max_delay)
-        outcome = measure_frame(straightener, edit meter, edit reader, frame, guess, edit canvas)
-        if outcome.written_at is not none { output.add_pictures(frame, canvas.pictures) }
-        Jobs.record(frame, outcome)
+        Jobs.record(
+          measure_frame(straightener, edit meter, edit reader, frame, guess, edit canvas, output)
+        )
       }
     })
 
