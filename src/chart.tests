@@ -1,3 +1,4 @@
+import ./chart_reader
 import ./measure { Measurement }
 
 fn ticks(low: F64, high: F64) -> List<Int> { Axis { low, high, start: 0.0, end: 1.0 }.ticks() }
@@ -20,4 +21,27 @@ test "measured and borrowed frames get different marks, at their delays" {
 test "any delays can be drawn" (first: i32, rest: List<i32>) {
   text = svg([Choice.given(first)] + rest.map(delay => Choice.given(delay))).text()
   expect text.ends_with("</svg>\n") and not text.contains("NaN")
+}
+
+type Status = measured | borrowed | given
+
+test "read against its axis, the chart has each frame's delay and mark" (
+  first: (Status, i8),
+  rest: List<(Status, i8)>,
+) {
+  frames = [first] + rest
+  choices: List<Choice> = frames.map(((status, delay)) => match status {
+    :measured => :measured(Measurement { delay, fine_delay: F64(delay) - 0.3, correlation: 0.9 })
+    :borrowed => :borrowed(delay, 0)
+    :given => :given(delay)
+  })
+
+  plotted = chart_reader.frames_in(svg(choices).text())
+  expect plotted.size == frames.size
+  for i, (status, delay) in frames {
+    expect plotted[i].delay == Int(delay)
+    expect plotted[i].cross == if status is :borrowed { some(Int(delay)) } else { none }
+    expect (plotted[i].dot is not none) == (status is :measured)
+    if plotted[i].dot is some(height) { expect (height - (F64(delay) - 0.3)).abs() < 0.05 }
+  }
 }

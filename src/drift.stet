@@ -90,18 +90,31 @@ pub fn delay_range(choices: [Choice]) -> (Int, Int) {
   (low, high)
 }
 
-// Frames are numbered from 1, as picture viewers number a stack's pages.
-pub fn csv(choices: [Choice]) -> Text {
-  var text = "frame,delay,status,borrowed_from,measured_delay,correlation\n"
-  for frame, choice in choices {
-    details = match choice {
-      :measured(found) => "measured,,{found.fine_delay.to_fixed(2)},{found.correlation.to_fixed(3)}"
-      :borrowed(_, from) => "borrowed,{from + 1},,"
-      :given(_) => "given,,,"
-    }
+const heading = "frame,delay,status,borrowed_from,measured_delay,correlation\n"
 
-    text.add("{frame + 1},{choice.delay()},{details}\n")
+pub fn csv(choices: [Choice]) -> Text {
+  claim result.bytes
+    == heading.bytes
+      + range_list(0, choices.size).flat_map(frame => row(frame, choices[frame]).bytes)
+
+  var text: Text = heading
+  for frame, choice in choices { text.add(row(frame, choice)) }
+  text
+}
+
+// Frames are numbered from 1, as picture viewers number a stack's pages.
+fn row(frame: Size, choice: Choice) -> Text {
+  claim match choice {
+    :measured(found) => result.starts_with("{frame + 1},{found.delay},measured,,")
+    :borrowed(delay, from) => result == "{frame + 1},{delay},borrowed,{from + 1},,\n"
+    :given(delay) => result == "{frame + 1},{delay},given,,,\n"
   }
 
-  text
+  details = match choice {
+    :measured(found) => "measured,,{found.fine_delay.to_fixed(2)},{found.correlation.to_fixed(3)}"
+    :borrowed(_, from) => "borrowed,{from + 1},,"
+    :given(_) => "given,,,"
+  }
+
+  "{frame + 1},{choice.delay()},{details}\n"
 }

@@ -96,6 +96,15 @@ fn choose_delays(options: Options, layout: Layout) -> Delays {
 }
 
 fn run(options: Options) {
+  // The table and the chart are made from the delays that the pictures were drawn with.
+  claim pipeline.straighten.calls.size <= 1
+  claim before results.Results.add_text(_, name, text) {
+    any pipeline.straighten returned used {
+      (name == "delays.csv" and text == drift.csv(used))
+        or (name == "drift.svg" and text == chart.svg(used).text())
+    }
+  }
+
   format = Format { channels: options.channels, is_signed: options.signed }
   line_timing = Timing {
     line_length: options.line_samples,

@@ -3,9 +3,11 @@ import random
 import server/scenarios {
   CommandResult, main_host, read_file, read_file_bytes, run_command, start_command, write_file,
 }
+import ./chart_reader
 import ./grainy
 import ./microscope { Scene }
 import ./plain
+import ./scans
 import ./slides
 
 // Two frames of two lines, each with six samples.
@@ -198,6 +200,52 @@ test "whatever delay was guessed for a frame, its pictures have the reported one
       }
 
       expect written[frame] == expected
+    }
+  })
+}
+
+// The reliable frame that's nearest, found by looking further and further either way.
+fn nearest(found: [measure.Measurement?], frame: Size) -> Int {
+  for distance in 0..found.size {
+    for other in [frame - distance, frame + distance] {
+      if found.get(other) is some(some(_)) { return other }
+    }
+  }
+
+  panic("no frame is reliable")
+}
+
+test "in any order of the cores, the pictures, table and chart have the plain delays" (seed: u64)
+    with scenarios {
+  set_time_limit(120s)
+  var rng = random.new(seed)
+  usual = rng.between(-3, 3)
+  lags: List<Int?> = List.filled_by(9, frame => {
+    if frame != 4 and rng.chance(0.35) { none } else { usual + rng.between(-1, 1) }
+  })
+
+  (rows, channels, length) = (rng.between(8, 13), rng.between(1, 5), rng.below(scans.lengths.size))
+  scan = scans.draw(edit rng, rows, channels, scans.lengths[length], lags)
+  found = List.filled_by(lags.size, frame => scan.plain_measurement(frame))
+  command = "STET_CORES={rng.between(1, 4)} in out {scan.options()} --pixel total"
+  with_tool(() => {
+    write_file("in", scan.stream)
+    simulate(only: [], () => { expect run_command(command).exit_code == 0 })
+    table = reported("out")
+    chart = chart_reader.frames_in(read_file("out/drift.svg") else panic("the chart is missing"))
+    stacks = List.filled_by(channels, channel => pages("out/channel-{channel + 1}.tif"))
+    expect table.size == lags.size
+      and chart.size == lags.size
+      and stacks.all(stack => stack.size == lags.size)
+    for frame, own in found {
+      lender = nearest(found, frame)
+      delay = found[lender]?.delay else panic("it's reliable")
+      expect table[frame]
+        == "{frame + 1},{delay}," + if own is none { "borrowed,{lender + 1}" } else { "measured," }
+      expect (chart[frame].delay, chart[frame].cross is not none) == (delay, own is none)
+      for channel, stack in stacks {
+        expect stream_of(stack[frame]) == scan.plain_page(frame, channel, delay)
+      }
     }
   })
 }

@@ -1,0 +1,101 @@
+// Made-up recordings with any timing and channels, and what the plain versions make of them.
+import random
+import ./frame { Strip }
+import ./measure { Measurement }
+import ./plain
+import ./plain_measure
+import ./samples { Format }
+import ./sweep { Layout }
+import ./timing { Direction, Line, LineLength, Timing }
+
+pub const lengths: List<LineLength> = [150.5, 160, 171.3, 203.9, 217, 256.1]
+
+// A stream, and its settings. Lines are `tenths / 10` samples apart.
+pub data Scan { stream: List<u8>, format: Format, timing: Timing, tenths: Size, layout: Layout }
+
+pub fn Scan.lines(self, frame: Size) -> List<Line> {
+  List.filled_by(@timing.rows, row => {
+    line = frame * (@timing.rows + @timing.flyback) + row
+    is_rightward = (line % 2 == 0) == (@timing.first_line is :rightward)
+    Line {
+      start: @timing.start + line * @tenths / 10,
+      direction: if is_rightward { :rightward } else { :leftward },
+    }
+  })
+}
+
+// Every sample is noise, but one channel has stripes too, in each frame that has a lag.
+pub fn draw(
+  edit rng: random.Rng,
+  rows: Size,
+  channels: Size,
+  line_length: LineLength,
+  lags: [Int?],
+) -> Scan {
+  tenths = line_length.units / 100_000_000
+  size = tenths / 10
+  timing = Timing {
+    line_length,
+    rows,
+    flyback: rng.below(4),
+    start: rng.below(50),
+    first_line: Direction.all[rng.below(2)],
+  }
+
+  ticks = timing.start + lags.size * (rows + timing.flyback) * tenths / 10
+  var scan = Scan {
+    stream: rng.bytes(2 * channels * ticks).map(byte => byte % 4),
+    format: Format { channels, is_signed: rng.chance(0.5) },
+    timing,
+    tenths,
+    layout: Layout(:sine, size, rng.between(1, 24), 0.85),
+  }
+
+  (lit, stripes) = (rng.below(channels), rng.bytes(size / 4 + 1))
+  for frame, own in lags {
+    lag = own else continue
+    for line in scan.lines(frame) {
+      for i in 4..size - 4 {
+        place = if line.direction is :rightward { i - lag } else { size - 1 - i + lag }
+        scan.stream[2 * ((line.start + i) * channels + lit) + 1] = stripes[place / 4] / 2
+      }
+    }
+  }
+
+  scan
+}
+
+pub fn Scan.plain_page(self, frame: Size, channel: Size, delay: Int) -> List<u8> {
+  samples = plain.channel_of(@stream, @format, channel)
+  var page = List<u8>()
+  for line in @lines(frame) {
+    kept = plain.kept_samples(
+      @layout,
+      line.direction,
+      delay,
+      samples[line.start..][..@layout.line_samples],
+    )
+    for total in plain.totals(@layout, line.direction, kept) { page.put_le32(u32.wrap(total)) }
+  }
+
+  page
+}
+
+pub fn Scan.plain_measurement(self, frame: Size) -> Measurement? {
+  channels: List<Size> = List.filled_by(@format.channels, channel => channel)
+  search = plain_measure.Search {
+    layout: @layout,
+    max_delay: measure.usual_search(@layout),
+    channels,
+  }
+
+  search.measure(Strip { bytes: @stream, format: @format, lines: @lines(frame) })
+}
+
+// The command's options for reading it.
+pub fn Scan.options(self) -> Text {
+  "--line-samples {@tenths / 10}.{@tenths % 10} --lines {@timing.rows} --flyback {@timing.flyback}"
+    + " --start {@timing.start} --first-line {@timing.first_line.name} --channels {@format.channels}"
+    + " --width {@layout.width()} --fill 0.85"
+    + if @format.is_signed { " --signed" } else { "" }
+}
