@@ -1,10 +1,13 @@
 import random
 
 fn band_of(even: [Int], odd: [Int]) -> Band {
-  Band {
-    even: List.filled_by(even.size + 1, n => u32(even[..n].sum())),
-    odd: List.filled_by(odd.size + 1, n => u32(odd[..n].sum())),
-  }
+  Band { even: running_sums(even), odd: running_sums(odd) }
+}
+
+fn running_sums(line: [Int]) -> List<u32> {
+  var sums: List<u32> = [0]
+  for i, sample in line { sums.push(sums[i] + u32(sample)) }
+  sums
 }
 
 fn Grid.curve(self, channel: [Band]) -> List<F64> { @survey(channel).curve() }
@@ -103,6 +106,41 @@ test "a narrowed survey never understates a match, and completing it is exact" (
   exact = grid.curve(channel)
   for i, height in survey.curve() {
     expect if survey.is_exact_around(i - 120) { height == exact[i] } else { height >= exact[i] }
+  }
+
+  survey.complete(channel)
+  expect survey.curve() == exact
+}
+
+test "a ceiling holds for any span, margin and number of bands" (seed: u64) {
+  set_time_limit(120s)
+  var rng = random.new(seed)
+  span = if rng.chance(0.7) { rng.between(1, 12) } else { rng.between(13, 130) }
+  (reach, bands) = (rng.between(100, 250), rng.between(2, 24))
+  size = 2 * (reach + span) + span * rng.between(1, 40)
+  grid = Grid.of(size, rng.below(reach), span, reach) else panic("there's room")
+
+  // The later bands match perfectly at one delay, so that its ceiling has no slack.
+  (early, late) = (rng.between(-reach, reach), rng.between(-reach, reach))
+  (change, gain) = (rng.between(1, bands - 1), 1 << rng.below(9))
+  channel = List.filled_by(bands, b => {
+    (delay, height) = if b < change { (early, 1 << 9) } else { (late, gain << 7) }
+    even = List.filled_by(size, _ => rng.below(height))
+    band_of(even, List.filled_by(size, i => even.get(size - 1 - i + delay) else 0))
+  })
+
+  var survey = Survey(grid)
+  (from, to) = survey.products.widened(early + reach, early + reach + 1)
+  for b, band in channel {
+    if b == change - 1 { survey.focus = Focus { from, to, energy: 0.0 } }
+    survey.add(band)
+  }
+
+  expect not survey.is_complete()
+  exact = grid.curve(channel)
+  for i, height in survey.curve() {
+    expect if from <= i < to { height == exact[i] } else { height >= exact[i] }
+    if survey.is_exact_around(i - reach) { expect from <= i - 1 and i + 1 < to }
   }
 
   survey.complete(channel)

@@ -9,13 +9,17 @@ import ./timing { Line }
 const size = 256
 const rows = 32
 
-fn Meter.measure(edit self, whole: Strip) -> Measurement? {
+fn Meter.take_in(edit self, whole: Strip) {
   var frame = whole
   @start(edit frame)
   for top in 0..whole.lines.size by @pitch {
     frame.with_strip(top, min(top + @pitch + 1, whole.lines.size), strip => @add(top, strip))
   }
+}
 
+fn Meter.measure(edit self, whole: Strip) -> Measurement? {
+  var frame = whole
+  @take_in(whole)
   @finish(edit frame)
 }
 
@@ -446,4 +450,99 @@ test "of two channels of beads, the one whose votes agree better gives the delay
 
   even = three_beads(4, 3.0, 16, 20.0)
   expect measured(each([even, uneven], [uneven, even]), 0.0, 1, 1024)?.delay == 20
+}
+
+// One channel of a frame of sharp stripes, whose rows mesh at `early` above row `change`, and at
+// `late` from there down. That lower part is `gain` times as bright.
+data Stripes { early: Int, late: Int, change: Size = 0, gain: F64 = 1.0, noise: F64 = 0.01 }
+
+fn Stripes.light(self, edit rng: random.Rng, line_samples: Size, height: Size) -> List<F64> {
+  width = 2 * max(line_samples / 256, 2)
+  levels = List.filled_by(line_samples / width + 1, _ => rng.float())
+  List.filled_by(height * line_samples, i => {
+    (row, time) = (i / line_samples, i % line_samples)
+    (delay, gain) = if row < @change { (@early, 1.0) } else { (@late, @gain) }
+    place = if row % 2 == 0 { time } else { line_samples - 1 - time + delay }
+    gain * levels[place.floor_mod(line_samples) / width] + @noise * rng.float()
+  })
+}
+
+// Frames that may follow a clear one at `usual`. Most of them look just like it until they change.
+fn draw_stripes(edit rng: random.Rng, usual: Int, max_delay: Size, height: Size) -> Stripes {
+  (other, change) = (rng.between(-max_delay - 9, max_delay + 9), rng.between(height / 3, height))
+  match rng.below(7) {
+    0 => Stripes { early: usual, late: other }
+    1 => Stripes { early: usual, late: usual + rng.between(-1, 1) * rng.below(max_delay / 4 + 1) }
+    2 => Stripes {
+      early: usual,
+      late: other,
+      change: height / 2,
+      gain: between(edit rng, 0.9, 1.1),
+    }
+    3 => Stripes { early: usual, late: other, change, gain: 20.0 * rng.float().powi(2) }
+    4 => Stripes { early: usual, late: usual, gain: 0.0, change: rng.below(2) * change }
+    5 => Stripes { early: usual, late: usual, noise: 4.0 * rng.float() }
+    else => Stripes { early: usual, late: usual, gain: 20.0 * rng.float().powi(3) }
+  }
+}
+
+// Measures clear frames and surprising ones in turn. Each has to come out as it does for a new
+// meter, which drops no delays. Returns how many of the surprises had some dropped.
+fn expect_no_memory(
+  seed: u64,
+  line_samples: Size,
+  height: Size,
+  channels: Size,
+  surprises: Size,
+) -> Int {
+  var rng = random.new(seed), narrowed = 0
+  layout = Layout(:sine, line_samples, 4, between(edit rng, 0.7, 0.9))
+  (max_delay, skipped) =
+    (rng.between(line_samples / 6, line_samples / 4), rng.below(min(channels, 2)))
+  search = Search {
+    layout,
+    max_delay,
+    channels: List.filled_by(channels - skipped, i => skipped + i),
+  }
+
+  format = Format { channels, is_signed: rng.chance(0.5) }
+  lines = List.filled_by(height, row => Line { start: row * line_samples, direction: :rightward })
+  usual = List.filled_by(channels, _ => rng.between(-max_delay, max_delay))
+  clear = digitize(
+    usual.map(delay => Stripes { early: delay, late: delay }.light(edit rng, line_samples, height)),
+    0.0,
+    seed,
+  )
+  expected = search.measure(Strip { bytes: clear, format, lines })
+
+  var meter = Meter(search, height, channels)
+  for _ in 0..surprises {
+    expect meter.measure(Strip { bytes: clear, format, lines }) == expected
+    lights = usual.map(
+      delay => draw_stripes(edit rng, delay, max_delay, height)
+        .light(edit rng, line_samples, height)
+    )
+    bytes = digitize(lights, 0.0, seed)
+    var frame = Strip { bytes, format, lines }
+    meter.take_in(frame)
+    narrowed += Int(meter.surveys.any(survey => not survey.is_complete()))
+    expect meter.finish(edit frame) == search.measure(frame)
+  }
+
+  narrowed
+}
+
+test "dropping distant delays changes no measurement, for any size and channels" (seed: u64) {
+  set_time_limit(120s)
+  var rng = random.new(seed)
+  _ = expect_no_memory(seed, rng.between(300, 1400), rng.between(7, 30), rng.between(1, 4), 3)
+}
+
+// Tall frames have taller bands, and two channels have their own code for those. On the longest
+// lines, a span is wider than a row of the totals.
+test "nor does it for tall frames or long lines, and some are really dropped" {
+  set_time_limit(120s)
+  (line_samples, height, channels) =
+    each((400, 140, 3), (400, 270, 1), (400, 390, 2), (5051, 20, 2), (25_000, 13, 1))
+  expect expect_no_memory(1, line_samples, height, channels, 5) > 0
 }
