@@ -62,6 +62,9 @@ pub fn draw(
     }
   }
 
+  // The samples straddle the value at which signed and unsigned ones differ.
+  offset: u8 = if scan.format.is_signed { 0xc0 } else { 0x40 }
+  for at in 1..scan.stream.size by 2 { scan.stream[at] = scan.stream[at] +% offset }
   scan
 }
 
