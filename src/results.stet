@@ -7,6 +7,7 @@ pub type Results {
   stack: tiff.Stack,
   channel_files: List<io.File>,
   names: List<Text>,
+  renamed: Size = 0,  // how many of those may have their real names
   sync_bytes: Size,
 }
 
@@ -102,17 +103,25 @@ pub fn Results.add_text(edit self, name: Str, text: Str) {
   file.sync()
 }
 
-fn Results.publish(self) {
+fn Results.publish(edit self) {
   @sync_pictures()
-  for name in @names {
-    io.rename_new("{@folder}/{name}.partial", "{@folder}/{name}")
+  for name in copy @names {
+    io.rename_new("{@folder}/{name}.partial", "{@folder}/{name}") catch e {
+      // A rename that fails may still have happened, unless the name is someone else's.
+      if e.reason is not :exists { @renamed += 1 }
+      fail e
+    }
+
+    @renamed += 1
   }
 }
 
+// Removes just this run's files.
 fn Results.discard(self) {
-  for name in @names {
-    for suffix in [".partial", ""] {
-      io.remove("{@folder}/{name}{suffix}") catch e { Log.line("couldn't clean up {e}") }
-    }
-  }
+  for name in @names { remove("{@folder}/{name}.partial") }
+  for name in @names[..@renamed] { remove("{@folder}/{name}") }
+}
+
+fn remove(path: Path) {
+  io.remove(path) catch e { Log.line("couldn't clean up {e}") }
 }

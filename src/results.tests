@@ -26,3 +26,15 @@ test "cores that write pages at once, and write some again, leave just the last 
     expect Fs.files["out/channel-{channel + 1}.tif"] == stack.header() + pages.flatten()
   }
 }
+
+test "a file that someone puts in the folder during a run is never replaced or removed" {
+  (name, is_failing) = (each("channel-1.tif", "channel-2.tif", "delays.csv"), each(false, true))
+  expect write("out", stack, 2, (edit output) => {
+    output.add_text("delays.csv", "ours")
+    io.save("out/{name}", "theirs")
+    if is_failing { fail io.error("in", :changed) }
+  }) fails io.Error { .. }
+
+  expect io.list_names("out").map(left => "{left}") == [name]
+  expect io.read_text("out/{name}") == "theirs"
+}
