@@ -49,6 +49,24 @@ Options is cli.Cli {
   pixel as "--pixel"
 }
 
+// No file is ever replaced, or opened to write unless it's new. Only a failed run removes any.
+claim never uses files except [
+  files.read,
+  io.make_folders,
+  io.lock,
+  io.create_new,
+  io.rename_new,
+  io.File.write_at,
+  io.File.add,
+  io.File.sync,
+  results.Results.discard,
+]
+
+claim never uses results.Results.discard except [results.write]
+
+// Nothing else writes into a stack, so the claims on these two cover every byte of one.
+claim never uses io.File.write_at except [results.Results.start_stack, results.Results.add_pictures]
+
 // Settings that can't work together, with the message for the user.
 type BadSetting { message: Text }
 

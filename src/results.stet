@@ -20,6 +20,13 @@ pub fn write<T: Owned, E>(
   sync_bytes: Size = 32 << 20,  // the pictures that are worth a sync before the end
   fill: fn(edit Results) -> T fails E | io.Error,
 ) -> T {
+  // The results aren't started unless the folder is empty, or removed unless the run fails.
+  claim before Results.start_stack(_, _) {
+    any io.list_names(listed) returned names { listed == folder and names.is_empty() }
+  }
+
+  claim if succeeds { Results.discard never called }
+
   io.make_folders(folder)
   _lock = io.lock("{folder}/", wait: 0s)
   if not io.list_names(folder).is_empty() { fail io.error(folder, :not_empty) }
@@ -104,6 +111,13 @@ pub fn Results.add_text(edit self, name: Str, text: Str) {
 }
 
 fn Results.publish(edit self) {
+  // No file gets its real name until every stack is on the disk.
+  claim before io.rename_new(_, _, _) {
+    every file in old @channel_files {
+      any io.File.sync(synced) returned _ { identical(synced, file) }
+    }
+  }
+
   @sync_pictures()
   for name in copy @names {
     io.rename_new("{@folder}/{name}.partial", "{@folder}/{name}") catch e {
