@@ -42,6 +42,8 @@ pub fn fill_blanks(found: [Measurement?]) -> List<Choice>? {
   for frame, own in found {
     invariant is_next_reliable(found, source + 1, next)
     invariant is_nearest(found, frame - 1, source)
+
+    // The frames so far have their final choices.
     invariant every done in 0..frame { is_right(found, done, choices[done]) }
 
     if next is some(later) and later - frame < frame - source {

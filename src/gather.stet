@@ -62,7 +62,6 @@ pub fn Plan.new(layout: Layout, direction: Direction) -> Plan {
         and 0 <= picked <= lanes
         and done <= width
         and step.at == at
-      invariant done == width or first + picked <= last_samples[done]
       invariant is_step(layout, direction, step, first, done)
 
       lane = if direction is :rightward { picked } else { lanes - 1 - picked }
@@ -101,30 +100,13 @@ pub simd fn Gatherer.gather(edit self, plan: Plan, window: [u8], format: Format,
     else => pick_sums(plan, window, format, format.channels, channel, edit @sums)
   }
 
-  prove has_sums(plan, window, format, channel, @sums, plan.width)
   match plan.direction {
     :rightward => {
       @sums[0] = 0
-      prove every p in 0..=plan.width {
-        @sums[p] == u32.wrap(
-          model.sum(window, format, channel, 0, model.crossing(plan.layout, plan.direction, p))
-        )
-      } by {
-        cases p == 0
-      }
-
       subtract(@sums[1..plan.width + 1], @sums[..plan.width], edit @totals)
     }
     :leftward => {
       @sums[lanes + plan.width] = 0
-      prove every p in 0..=plan.width {
-        @sums[lanes + p] == u32.wrap(
-          model.sum(window, format, channel, 0, model.crossing(plan.layout, plan.direction, p))
-        )
-      } by {
-        cases p == plan.width
-      }
-
       subtract(@sums[lanes..lanes + plan.width], @sums[lanes + 1..], edit @totals)
     }
   }
@@ -153,6 +135,7 @@ inline fn pick_sums(
   whole = window.size / vector_bytes
   var carry = [u32(0); lanes]
   for i, step in steps[..whole] {
+    // `carry` has the running sum so far, and `sums` has it at the end of each pixel that's done.
     invariant has_reached(plan, window, format, channel, i, carry, sums)
 
     bytes = window[i * vector_bytes..][..vector_bytes]
@@ -161,7 +144,6 @@ inline fn pick_sums(
       values[k] = u32(bytes.load_le16(2 * (k * channels + channel)))
     }
 
-    prove every k in 0..lanes { is_raw(values[k], window, format, channel, lanes * i + k) }
     spec (carried, before) = (carry, sums)
     take_step(step, values, sign_bit, edit carry, edit sums)
     proof step_reaches_next(plan, window, format, channel, i, values, carried, carry, before, sums)
@@ -170,7 +152,6 @@ inline fn pick_sums(
   // No pixel ends in the lanes that the last few samples leave empty.
   rest = window[whole * vector_bytes..]
   prove whole == plan.kept / lanes and rest.size == plan.kept % lanes * 2 * channels
-  prove steps.size == whole + Int(not rest.is_empty())
   if not rest.is_empty() {
     var values = [u32(0); lanes]
     for k in 0..rest.size / (2 * channels) {
@@ -196,14 +177,11 @@ inline fn take_step(step: Step, raw: Vector, sign_bit: u32, edit carry: Vector, 
   var values = [u32(0); lanes], picked = [u32(0); lanes]
   for k in 0..lanes { values[k] = (raw[k] ^ sign_bit) -% sign_bit }
   running = running_sum(values)
-  prove every k in 0..lanes { values[k] == decoded(raw[k], sign_bit) }
   prove every k in 0..lanes { lane_sum(values, k) == raw_sum(raw, sign_bit, k) }
   for k in 0..lanes { picked[k] = running[Int(step.picks[k])] }
-  prove every k in 0..lanes { picked[k] == raw_sum(raw, sign_bit, step.picks[k]) }
 
   edit stored = sums[Int(step.at)..Int(step.at) + lanes]
   for k in 0..lanes { stored[k] = picked[k] +% carry[k] }
-  prove every k in 0..lanes { stored[k] == picked[k] +% carry[k] }
   for k in 0..lanes { carry[k] = carry[k] +% running[lanes - 1] }
 }
 

@@ -153,20 +153,12 @@ pub fn Straightener.draw(
 
   match if direction is :rightward { @rightward } else { @leftward } {
     :narrow(plan) => for line, window in windows {
-      invariant every done in 0..line {
-        @shows(canvas.pictures, top + 2 * done, direction, windows[done])
-      }
-
-      invariant @keeps_others(old canvas.pictures, canvas.pictures, top, line)
-
       @draw_narrow(plan, window, top + 2 * line, edit canvas)
     }
     :wide(plan) => for first in 0..windows.size by lines_at_once {
       invariant every done in 0..min(first, windows.size) {
         @shows(canvas.pictures, top + 2 * done, direction, windows[done])
       }
-
-      invariant @keeps_others(old canvas.pictures, canvas.pictures, top, min(first, windows.size))
 
       @draw_wide(plan, windows[first..].first_items(lines_at_once), top + 2 * first, edit canvas)
     }
@@ -179,7 +171,6 @@ fn Straightener.draw_narrow(self, plan: gather.Plan, window: [u8], row: Size, ed
   claim @keeps_others(old canvas.pictures, canvas.pictures, row, 1)
 
   for channel in 0..canvas.pictures.size {
-    invariant @keeps_others(old canvas.pictures, canvas.pictures, row, 1)
     invariant every done in 0..channel {
       @is_row(@row_of(canvas.pictures[done], row), plan.direction, window, done)
     }
@@ -209,15 +200,7 @@ fn Straightener.draw_wide(
   edit totals = canvas.totals[..windows.size * @format.channels * stride]
   plan.gather(windows, edit totals)
   for line in 0..windows.size {
-    invariant every done in 0..line {
-      @shows(canvas.pictures, top + 2 * done, plan.direction, windows[done])
-    }
-
-    invariant @keeps_others(old canvas.pictures, canvas.pictures, top, line)
-
-    spec before = canvas.pictures
     for channel in 0..@format.channels {
-      invariant @keeps_others(before, canvas.pictures, top + 2 * line, 1)
       invariant every done in 0..channel {
         @is_row(@row_of(canvas.pictures[done], top + 2 * line), plan.direction, windows[line], done)
       }

@@ -145,23 +145,6 @@ pub proof fn other_channels_never_show(
   prove every tick: Int {
     sample(window, format, channel, tick) == sample(other, format, channel, tick)
   }
-
-  same_sums(
-    window,
-    other,
-    format,
-    channel,
-    first_tick(layout, direction, pixel),
-    end_tick(layout, direction, pixel),
-  )
-}
-
-proof fn same_sums(window: [u8], other: [u8], format: Format, channel: Int, from: Int, to: Int) {
-  require every tick in from..to {
-    sample(window, format, channel, tick) == sample(other, format, channel, tick)
-  }
-
-  claim sum(window, format, channel, from, to) == sum(other, format, channel, from, to)
 }
 
 pub proof fn sums_join(
@@ -185,14 +168,4 @@ pub proof fn pixel_is_kept(layout: Layout, direction: Direction, pixel: Int) {
     <= layout.kept()
   claim end_tick(layout, direction, pixel) - first_tick(layout, direction, pixel)
     == layout.samples_in(pixel)
-
-  edges_rise(layout, 0, pixel)
-  edges_rise(layout, pixel + 1, layout.width())
-}
-
-pub proof fn edges_rise(layout: Layout, left: Int, right: Int) {
-  require 0 <= left <= right <= layout.width()
-  claim layout.edges[right] - layout.edges[left] >= right - left
-
-  if left < right { edges_rise(layout, left, right - 1) }
 }

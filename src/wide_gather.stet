@@ -86,12 +86,7 @@ pub fn Plan.new(layout: Layout, direction: Direction, format: Format) -> Plan {
     invariant blocks.size == b
       and are_blocks(layout, direction, format, catalog.shuffles, rounds, blocks)
 
-    spec (shuffles_before, rounds_before) = (catalog.shuffles, rounds)
     block = plan_block(layout, direction, format, b, edit catalog, edit rounds)
-    proof one_more_block(
-      layout, direction, format, shuffles_before, catalog.shuffles, rounds_before, rounds, blocks,
-      block,
-    )
     blocks.push(block)
   }
 
@@ -125,11 +120,11 @@ fn plan_block(
   spec var trail = [slots].list()
   prove slots[0].next < slots[0].end
   while slots.any(slot => slot.next < slot.end) {
-    invariant (old catalog.shuffles).is_prefix_of(catalog.shuffles)
-      and (old rounds).is_prefix_of(rounds)
     invariant trail.size == rounds.size - first_round + 1
       and trail[0] == start
       and trail[trail.size - 1] == slots
+
+    // Each round so far took just the ticks that its slots moved past.
     invariant is_trail(format, catalog.shuffles, rounds, first_round, trail)
 
     spec (shuffles_before, rounds_before) = (catalog.shuffles, rounds)
@@ -188,12 +183,6 @@ fn Catalog.round_for(edit self, edit slots: Slots, format: Format, line_words: S
 
   var round = [Step { at: 0, shuffle: 0 }; 4]
   for i in 0..4 {
-    invariant (old @shuffles).is_prefix_of(@shuffles)
-    invariant every s in 4 * i..block_slots { slots[s] == (old slots)[s] }
-    invariant every s in 0..4 * i {
-      takes(format, @shuffles, round[s / 4], s % 4, (old slots)[s], slots[s])
-    }
-
     round[i] = @step_for(edit slots[4 * i..4 * i + 4], format, line_words)
   }
 
@@ -216,7 +205,6 @@ fn Catalog.step_for(edit self, edit slots: [Slot], format: Format, line_words: S
   var words = [unused; window_words]
   for s in 0..4 {
     invariant every later in s..4 { slots[later] == (old slots)[later] }
-    invariant every lane in slot_words * s..window_words { words[lane] == unused }
     invariant every earlier in 0..s {
       has_words(
         format,
@@ -238,8 +226,6 @@ fn Slot.fill(edit self, edit words: [u8], start: Int, format: Format) {
   claim has_words(format, words, start, old self, self)
 
   for lane in 0..slot_words {
-    invariant @next == old @next + lane and has_words(format, words, start, old self, self)
-
     if @next >= @end or @next_word(format) >= start + window_words { break }
     words[lane] = u8(@next_word(format) - start)
     @next += 1
@@ -288,21 +274,10 @@ pub fn Plan.gather(self, windows: [[u8]], edit totals: [i32]) {
 
   line_size = totals.size / windows.size
   if windows.size == lines_at_once { return @gather_lines<lines_at_once>(windows, edit totals) }
-  prove line_size == @format.channels * padded(@layout.width())
   for line in 0..windows.size {
     invariant @has_totals(windows[..line], totals[..line * line_size])
 
-    spec before = totals
     @gather_lines<1>(windows[line..=line], edit totals.chunk(line, line_size))
-    proof one_more_line(
-      self,
-      windows,
-      line,
-      before[..line * line_size],
-      totals[line * line_size..][..line_size],
-    )
-    prove totals[..(line + 1) * line_size]
-      == before[..line * line_size] + totals[line * line_size..][..line_size]
   }
 }
 
@@ -395,16 +370,6 @@ inline fn add_round<lines>(
   }
 
   for i in 0..4 {
-    invariant every line in 0..lines {
-      every j in 0..4 {
-        if j < i {
-          adds_step(cut[line], round[j], shuffles, lower, (old pairs)[line][j], pairs[line][j])
-        } else {
-          pairs[line][j] == (old pairs)[line][j]
-        }
-      }
-    }
-
     (at, shuffle) = (Int(round[i].at), shuffles[Int(round[i].shuffle)])
     for line in 0..lines {
       invariant every other in 0..lines {
@@ -444,8 +409,6 @@ inline fn store_sums<channels, pixels>(
   claim stores(channels, pixels, sums, at, stride, old totals, totals)
 
   for channel in 0..channels {
-    invariant stores(channel, pixels, sums, at, stride, old totals, totals)
-
     edit part = totals[at + channel * stride..][..pixels]
     for k in 0..pixels { part[k] = sums[channel * pixels + k] }
   }

@@ -65,8 +65,6 @@ proof fn one_direction_more(
   } by {
     if row % 2 == first {
       prove windows[row / 2] == window_in(strip, straightener.layout, row, delay)
-    } else {
-      prove straightener.same_row(before, pictures, top + row)
     }
   }
 }
@@ -121,9 +119,4 @@ proof fn row_is_drawn(
     window_in(strip, straightener.layout, row, delay),
   )
   claim is_drawn(straightener, source, stream, frame, top + row, delay, pictures)
-
-  spec from = source.timing.start_of(frame, top + row)
-    + timing.kept_from(straightener.layout, strip.lines[row].direction, delay)
-  prove window_in(strip, straightener.layout, row, delay)
-    == source.format.ticks(stream, from, straightener.layout.kept())
 }

@@ -14,12 +14,6 @@ spec fn ticks_in(layout: Layout, direction: Direction, pixels: Int) -> Int {
 proof fn ticks_rise(layout: Layout, direction: Direction) {
   claim every n in 0..layout.width() {
     0 <= ticks_in(layout, direction, n) < ticks_in(layout, direction, n + 1) <= layout.kept()
-  } by {
-    model.pixel_is_kept(
-      layout,
-      direction,
-      if direction is :rightward { n } else { layout.width() - 1 - n },
-    )
   }
 }
 
@@ -209,7 +203,6 @@ proof fn difference_is_total(
       -% u32.wrap(model.sum(window, format, channel, 0, model.first_tick(layout, direction, pixel)))
   ) == model.of_pixel(layout, direction, window, format, channel, pixel)
 
-  model.pixel_is_kept(layout, direction, pixel)
   model.sums_join(
     window,
     format,

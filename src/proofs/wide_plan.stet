@@ -168,21 +168,6 @@ spec fn are_blocks(
   }
 }
 
-// Adding shuffles and rounds spoils none of the earlier ones.
-proof fn trail_stays(
-  format: Format,
-  shuffles: [Shuffle],
-  more_shuffles: [Shuffle],
-  rounds: [[Step; 4]],
-  more_rounds: [[Step; 4]],
-  first: Int,
-  trail: [Slots],
-) {
-  require shuffles.is_prefix_of(more_shuffles), rounds.is_prefix_of(more_rounds)
-  require is_trail(format, shuffles, rounds, first, trail)
-  claim is_trail(format, more_shuffles, more_rounds, first, trail)
-}
-
 proof fn one_more_round(
   format: Format,
   shuffles: [Shuffle],
@@ -199,38 +184,4 @@ proof fn one_more_round(
   require is_trail(format, shuffles, rounds, first, trail)
   require is_round(format, more_shuffles, round, trail[trail.size - 1], slots)
   claim is_trail(format, more_shuffles, rounds + [round], first, trail + [slots])
-
-  trail_stays(format, shuffles, more_shuffles, rounds, rounds + [round], first, trail)
-}
-
-proof fn one_more_block(
-  layout: Layout,
-  direction: Direction,
-  format: Format,
-  shuffles: [Shuffle],
-  more_shuffles: [Shuffle],
-  rounds: [[Step; 4]],
-  more_rounds: [[Step; 4]],
-  blocks: [Block],
-  block: Block,
-) {
-  require shuffles.is_prefix_of(more_shuffles), rounds.is_prefix_of(more_rounds)
-  require are_blocks(layout, direction, format, shuffles, rounds, blocks)
-  require block.first_round == rounds.size, block.first_round + block.rounds == more_rounds.size
-  require is_block(layout, direction, format, more_shuffles, more_rounds, blocks.size, block)
-  claim are_blocks(layout, direction, format, more_shuffles, more_rounds, blocks + [block])
-
-  prove every b in 0..blocks.size {
-    is_block(layout, direction, format, more_shuffles, more_rounds, b, blocks[b])
-  } by {
-    trail_stays(
-      format,
-      shuffles,
-      more_shuffles,
-      rounds,
-      more_rounds,
-      blocks[b].first_round,
-      blocks[b].trail,
-    )
-  }
 }

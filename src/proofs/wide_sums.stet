@@ -140,11 +140,8 @@ proof fn slot_gains_its_lanes(
   pairs: [i32; 16],
 ) {
   require 0 <= s < 4, adds_pairs(window, start, shuffle, lower, before, pairs)
-  claim slot_sum(pairs, s) == i32.wrap(
-    slot_sum(before, s) + lanes_sum(window, start, shuffle, lower, s, slot_words)
-  ) by {
-    unfold lanes_sum(window, start, shuffle, lower, s, slot_words) 9
-  }
+  claim slot_sum(pairs, s)
+    == i32.wrap(slot_sum(before, s) + lanes_sum(window, start, shuffle, lower, s, slot_words))
 }
 
 proof fn one_step_further(
@@ -295,9 +292,7 @@ proof fn sum_is_total(
   spec (block, pixels) = (plan.blocks[b], block_pixels(plan.format))
   spec s = p * slots_per_pixel(plan.format) + channel
   if b * pixels + p < plan.layout.width() {
-    prove 0 <= s < block_slots and sum_lane(plan.format, s) == channel * pixels + p by {
-      cases plan.format.channels
-    }
+    prove 0 <= s < block_slots and sum_lane(plan.format, s) == channel * pixels + p
 
     prove is_slot(plan.layout, plan.direction, plan.format, b, s, block.trail[0], block.raise)
     prove has_taken(
@@ -307,10 +302,6 @@ proof fn sum_is_total(
       block.trail[block.rounds][s],
       slot_sum(pairs[s / 4], s % 4),
     )
-    prove sums[channel * pixels + p]
-        == slot_sum(pairs[s / 4], s % 4) +% block.raise[channel * pixels + p] by {
-      cases plan.format.channels
-    }
 
     model.pixel_is_kept(plan.layout, plan.direction, b * pixels + p)
   }
@@ -399,11 +390,4 @@ proof fn one_block_further(
       (b + Int(other <= line)) * block_pixels(plan.format),
     )
   }
-}
-
-proof fn one_more_line(plan: Plan, windows: [[u8]], line: Int, earlier: [i32], last: [i32]) {
-  require 0 <= line < windows.size,
-    earlier.size == line * plan.format.channels * padded(plan.layout.width())
-  require plan.has_totals(windows[..line], earlier), plan.has_totals(windows[line..=line], last)
-  claim plan.has_totals(windows[..=line], earlier + last)
 }
