@@ -48,4 +48,6 @@
 - The stream has to be a file and not a pipe, since parts of it are read twice.
 - A sweep file may have blank lines, and comments that start with `#`.
 - Frames and channels are numbered from 1. A stack of 4 GiB or more is a BigTIFF.
+- If someone else puts a file in the folder during a run, it's left alone. If it has the name of one
+  of the results, the run fails.
 - A run that's killed leaves files that end in `.partial`. Empty the folder before using it again.
