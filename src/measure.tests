@@ -115,6 +115,19 @@ test "a ripple from the electronics, which matches at many delays, isn't trusted
   expect measured([ripple], each(0.0, 50.0)) is none
 }
 
+// The scanner's own electronics give a ripple with a whole number of `turns` in every two lines.
+fn ripple(turns: F64, phase: F64, line_samples: Size = size, height: Size = rows) -> List<F64> {
+  List.filled_by(line_samples * height, i => {
+    (math.pi * turns * F64(i) / F64(line_samples) + phase).sin()
+  })
+}
+
+test "a ripple that's too slow to match twice within the search isn't trusted either" {
+  slow = ripple(each(7.0, 8.0), 1.0)
+  expect measured([slow], 20.0) is none
+  expect measured([slow, scan(cells(2), size, rows, -12.0)], 20.0)?.delay == -12
+}
+
 test "a grating is measured, since the sweep's slowing tells its bars apart" {
   expect measured([scan(:grating(0.08), size, rows, 11.0)], 20.0)?.delay == 11
 }
