@@ -33,6 +33,7 @@ fn measured(
   noise: F64,
   seed: u64 = 1,
   line_samples: Size = size,
+  max_delay: Size? = none,
 ) -> Measurement? {
   layout = Layout(:sine, line_samples, 64, 0.9)
   bytes = digitize(channels, noise, seed)
@@ -43,7 +44,7 @@ fn measured(
 
   search = Search {
     layout,
-    max_delay: usual_search(layout),
+    max_delay: max_delay else usual_search(layout),
     channels: List.filled_by(channels.size, channel => channel),
   }
 
@@ -126,6 +127,15 @@ test "a ripple that's too slow to match twice within the search isn't trusted ei
   slow = ripple(each(7.0, 8.0), 1.0)
   expect measured([slow], 20.0) is none
   expect measured([slow, scan(cells(2), size, rows, -12.0)], 20.0)?.delay == -12
+}
+
+test "any ripple that keeps time with the lines is too blank, in any search" (seed: u64) {
+  var rng = random.new(seed)
+  (line_samples, height) = (rng.between(256, 1500), rng.between(3, 40))
+  turns = F64(rng.between(1, 1 << rng.between(2, 6))) + between(edit rng, -0.002, 0.002)
+  light = ripple(turns, between(edit rng, 0.0, 7.0), line_samples, height)
+  (noise, max_delay) = (1000.0 * rng.float().powi(3), rng.between(0, line_samples / 4))
+  expect measured([light], noise, seed, line_samples, max_delay) is none
 }
 
 test "a grating is measured, since the sweep's slowing tells its bars apart" {
