@@ -42,6 +42,8 @@
   a line if that has a fifth of its peak.
 - A frame of nothing but streaks that are steady for 13 lines from its top can't be told from
   interference, so it's measured as fibres are, and may borrow.
+- A smooth pattern that fills the lines, is steady from top to bottom and is its own mirror image
+  can't be told from a ripple in the electronics. With nothing else in the frame, it's too blank.
 - The correlation in delays.csv is that of the whole frame, so it may be low for a few beads on a
   noisy background, even though they were measured well.
 - A last frame that's cut short is left out, with a warning, and the run still succeeds.

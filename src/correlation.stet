@@ -14,7 +14,7 @@ pub type Grid {
   pub readonly span: Span,
   pub readonly reach: Size,
   first: Size,
-  cells: Size,
+  pub readonly cells: Size,
 }
 
 // Leaves out `margin` samples at each end of the line. Returns none if that leaves no room.
@@ -345,4 +345,23 @@ pub simd fn Survey.evidence(self, channel: [Band], delay: Int) -> Evidence {
     support: normalized(total, squared_products, 1.0),
     same_way_match: normalized(same_way, energy, energy),
   }
+}
+
+// How well the two directions match if neither is reversed, in bands that are half a frame apart.
+// A ripple that keeps time with the lines is near 1 or -1. A specimen isn't, unless it's the same
+// from top to bottom and is its own mirror image. `channel` has the bands that were added.
+pub fn Survey.unreversed_match(self, channel: [Band]) -> F64 {
+  grid = @grid
+  var product = 0.0, even_energy = 0.0, odd_energy = 0.0
+  for b, band in channel {
+    for cell, reversed in @odd_slopes.chunk((b + channel.size / 2) % channel.size, grid.cells) {
+      even = F64(slope(band.even, grid.line_samples - grid.first - cell * grid.span, grid.span))
+      odd = -F64(reversed)
+      product += even * odd
+      even_energy += even * even
+      odd_energy += odd * odd
+    }
+  }
+
+  normalized(product, even_energy, odd_energy)
 }

@@ -451,6 +451,15 @@ fn three_beads(top: Size, width: F64, height: Size, delay: F64) -> List<F64> {
   scan_beads(beads, 1024, height, delay)
 }
 
+test "beads on a steep glow in the middle of the picture aren't taken for a ripple" {
+  var light = three_beads(4, 6.0, 16, 21.0)
+  for i, edit level in light {
+    level += 5.0 * (math.pi * (F64(i) - 10.0) / 1024.0).sin().powi(2)
+  }
+
+  expect measured([light], 5.0, 1, 1024)?.delay == 21
+}
+
 test "if the slopes show nothing, beads are looked for below any number of stray photons" {
   var light = three_beads(70, 3.0, 76, 21.0), rng = random.new(1)
   for i in 0..68 * 1024 {

@@ -112,3 +112,19 @@ pub fn Grid.evidence(self, channel: [Band], delay: Int) -> Evidence {
     same_way_match: normalized(same_way, energy, energy),
   }
 }
+
+pub fn Grid.unreversed_match(self, channel: [Band]) -> F64 {
+  var product = 0.0, even_energy = 0.0, odd_energy = 0.0
+  for b, band in channel {
+    distant = channel[(b + channel.size / 2) % channel.size]
+    for cell in 0..@cells {
+      time = @line_samples - @first - cell * @span
+      (even, odd) = (F64(slope(band.even, time, @span)), F64(slope(distant.odd, time, @span)))
+      product += even * odd
+      even_energy += even * even
+      odd_energy += odd * odd
+    }
+  }
+
+  normalized(product, even_energy, odd_energy)
+}
