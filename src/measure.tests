@@ -578,3 +578,21 @@ test "nor does it for tall frames or long lines, and some are really dropped" {
     each((400, 140, 3), (400, 270, 1), (400, 390, 2), (5051, 20, 2), (25_000, 13, 1))
   expect expect_no_memory(1, line_samples, height, channels, 5) > 0
 }
+
+// Things that are darker than their background, as a detector with a falling output shows any.
+fn error_in_dark(seed: u64) -> F64? {
+  var rng = random.new(seed)
+  delay = draw_delay(edit rng)
+  count = rng.between(2, 6)
+  scene = match rng.below(3) {
+    0 => spots(seed, count, slide_rows, between(edit rng, 0.005, 0.03))
+    1 => draw_tissue(edit rng, :discs, count)
+    else => draw_tissue(edit rng, :fibres, count)
+  }
+
+  error_in([scan(scene, grainy_size, slide_rows, delay).map(level => -level)], delay, seed)
+}
+
+test "the gaps between dark things aren't taken for beads" {
+  expect (error_in_dark(each(174, 206, 690)) else panic("not measured")) < 1.0
+}
