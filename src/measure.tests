@@ -596,3 +596,10 @@ fn error_in_dark(seed: u64) -> F64? {
 test "the gaps between dark things aren't taken for beads" {
   expect (error_in_dark(each(174, 206, 690)) else panic("not measured")) < 1.0
 }
+
+test "a measured delay meshes things that are darker than their background" (seed: u64) {
+  set_time_limit(120s)
+  for frame in several(seed) {
+    if error_in_dark(frame) is some(error) { expect error < 1.0 }
+  }
+}
