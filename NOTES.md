@@ -39,7 +39,8 @@
 - Grainy beads count only if the whole frame bears out their delay, or they're small and nearly all
   mesh. Then they also decide over a channel that's less clear than theirs.
 - A bead has to be brighter than its background, and under about an eighth of a line across. It lights
-  a line if that has a fifth of its peak.
+  a line if that has a fifth of its peak. Beads aren't looked for in a line whose dark things stand
+  out more than its bright ones.
 - A frame of nothing but streaks that are steady for 13 lines from its top can't be told from
   interference, so it's measured as fibres are, and may borrow.
 - A smooth pattern that fills the lines, is steady from top to bottom and is its own mirror image

@@ -104,7 +104,7 @@ pub fn Scanner.sample(
 }
 
 // Finds the runs of a row that are more than `threshold` above its background. There are none
-// unless its peak is that far above its mean, too.
+// unless its peak is that far above its mean, too, and its background doesn't dip further below.
 pub fn Scanner.scan(edit self, strip: Strip, row: Size, channel: Size, threshold: F32) {
   @pick(strip, row, channel)
   samples = samples_of(strip, row, channel, @line.size, @picked)
@@ -147,7 +147,7 @@ inline fn Profile.height(self, samples: Samples, i: Size) -> F32 {
   F32(samples.at(i)) - @levels[i / @block]
 }
 
-// Returns how far the line's peak is above its mean.
+// Returns how far the line's peak is above its mean, or 0 if what stands out in it is dark.
 //
 // Taking the lowest mean near each block erases the beads, and the highest of those restores the
 // rest. That looks one block further, so that the upper end of a sloping block isn't lit.
@@ -191,7 +191,13 @@ simd fn Profile.find_levels(edit self, samples: Samples) -> F32 {
   @levels = pick_nearby<level_reach>(floors, blocks, 0.0, (a, b) => if a > b { a } else { b })
   @peaks = across_lanes(@tops, blocks, (a, b) => max(a, b))
   for b in 0..max_blocks { peak = max(peak, @peaks[b]) }
-  F32(peak) - F32(total) / F32(size)
+  mean = F32(total) / F32(size)
+  contrast = F32(peak) - mean
+
+  // Between two dark things the background dips, so the gap would be lit, and cut off at a block's
+  // edge. A background that only falls toward an end of the line isn't a dip.
+  deep = min(mean, min(means[0], means[blocks - 1])) - contrast
+  if masks.bitmask_x64(b => (b < blocks) & (@levels[b] < deep)) != 0 { 0.0 } else { contrast }
 }
 
 // Boils each block's vector down to one number.

@@ -32,7 +32,10 @@ pub fn find(frame: Strip, line_samples: Size, channel: Size, enough: F64) -> Lis
   var spots = List<Spot>(), covered = 0.0
   for row in 0..frame.lines.size {
     samples = plain_slopes.samples(frame, row, line_samples, channel)
-    if F32(samples.max() else 0) - mean(samples) <= threshold { continue }
+    if F32(samples.max() else 0) - mean(samples) <= threshold or is_mostly_dark(samples) {
+      continue
+    }
+
     earlier = spots.size
     add_spots(row, above_background(samples), threshold, edit spots)
     covered += spots[earlier..].sum(spot => spot.width)
@@ -44,12 +47,27 @@ pub fn find(frame: Strip, line_samples: Size, channel: Size, enough: F64) -> Lis
 
 fn mean(samples: [Int]) -> F32 { F32(samples.sum()) / F32(samples.size) }
 
-fn above_background(samples: [Int]) -> List<F32> {
-  block = samples.size.ceil_div(wanted_blocks).round_up(min_block)
-  means = samples.chunks(block).map(part => mean(part))
+fn block_size(samples: [Int]) -> Size { samples.size.ceil_div(wanted_blocks).round_up(min_block) }
+
+fn block_means(samples: [Int]) -> List<F32> {
+  samples.chunks(block_size(samples)).map(part => mean(part))
+}
+
+fn background(means: [F32]) -> List<F32> {
   floors = pick_nearby(means, background_reach, (a, b) => min(a, b))
-  levels = pick_nearby(floors, background_reach + 1, (a, b) => max(a, b))
+  pick_nearby(floors, background_reach + 1, (a, b) => max(a, b))
+}
+
+fn above_background(samples: [Int]) -> List<F32> {
+  (levels, block) = (background(block_means(samples)), block_size(samples))
   List.filled_by(samples.size, i => F32(samples[i]) - levels[i / block])
+}
+
+fn is_mostly_dark(samples: [Int]) -> Bool {
+  means = block_means(samples)
+  contrast = F32(samples.max() else 0) - mean(samples)
+  usual = min(mean(samples), min(means[0], means[means.size - 1]))
+  background(means).any(level => level < usual - contrast)
 }
 
 fn pick_nearby(values: [F32], reach: Size, choose: fn(F32, F32) -> F32) -> List<F32> {

@@ -54,6 +54,14 @@ test "a slope or a broad cell is background, and a bead on it isn't" {
   expect spots_of(light).map(spot => spot.time.round()) == [200.0]
 }
 
+test "the gap between two dark things isn't a spot, but a bead on a bright field is" {
+  expect spots_of(line_of([(200.0, 12.0, -1.0), (260.0, 12.0, -1.0)])).is_empty()
+
+  var light = line_of([(200.0, 3.0, 0.5)])
+  for edit level in light[64..448] { level += 5.0 }
+  expect spots_of(light).map(spot => spot.time.round()) == [200.0]
+}
+
 test "noise lights few samples" (seed: u64) {
   expect spots_in(digitize([List.filled(16 * size, 0.0)], 50.0, seed), Format {}, 0).size < 30
 }
