@@ -26,8 +26,10 @@ const min_lead = 3.0
 // A ripple fills every cell, so it has at least this share of the support that they could give.
 const min_ripple_fill = 0.6
 
-// Its lines match about as well if they aren't reversed: they miss by at most this share more.
-const ripple_slack = 0.5
+// Its lines match about as well if they aren't reversed. A peak has to beat that match by this many
+// standard errors, and by this share of what it leaves unmatched.
+const min_lead_over_ripple = 4.0
+const ripple_slack = 1.0 / 3.0
 
 // Coarse detail is this many times as wide as fine detail.
 const coarse = 4
@@ -321,7 +323,7 @@ fn clear_peak(survey: Survey, curve: [F64], channels: [List<Band>], channel: Siz
 
   significance = evidence.support / max(1.0 - correlation * correlation, resolution).sqrt()
   if significance < min_significance or has_rival(curve, peak, grid.span, evidence) { return none }
-  if may_be_ripple(survey, curve, peak, evidence, channels[channel]) { return none }
+  if may_be_ripple(survey, curve, peak, evidence.support, channels[channel]) { return none }
 
   Candidate { channel, delay, significance }
 }
@@ -331,16 +333,11 @@ fn sharpness(curve: [F64], peak: Size) -> F64 {
   (curve[peak] - curve[peak - 1]) + (curve[peak] - curve[peak + 1])
 }
 
-// A peak doesn't clearly beat a correlation that's above this.
-fn doubt_level(height: F64, evidence: Evidence) -> F64 {
-  standard_error = (1.0 - height) * height / evidence.support
-  height - min_lead * standard_error - resolution
-}
-
 // Whether a delay that's over a span away does nearly as well, as with a ripple or a smooth glow,
 // or the curve may still be rising where the search ends.
 fn has_rival(curve: [F64], peak: Size, span: Span, evidence: Evidence) -> Bool {
-  in_doubt = doubt_level(curve[peak], evidence)
+  standard_error = (1.0 - curve[peak]) * curve[peak] / evidence.support
+  in_doubt = curve[peak] - min_lead * standard_error - resolution
   if curve[0] > in_doubt or curve[curve.size - 1] > in_doubt { return true }
 
   // A rival's own top may fall between two whole delays, and be missed by this much.
@@ -354,17 +351,15 @@ fn has_rival(curve: [F64], peak: Size, span: Span, evidence: Evidence) -> Bool {
 
 // A slow ripple has no rival, since its next peak is beyond the search. That makes its own peak
 // broad, so a sharp one needn't be checked.
-fn may_be_ripple(
-  survey: Survey,
-  curve: [F64],
-  peak: Size,
-  evidence: Evidence,
-  channel: [Band],
-) -> Bool {
-  (correlation, reach) = (curve[peak], curve.size / 16)
-  slack = ripple_slack * (1.0 - correlation) * correlation
-  full_support = correlation * F64(survey.grid.cells * channel.size).sqrt()
-  curve[max(peak - reach, 0)..=min(peak + reach, curve.size - 1)].all(height => height > 0.0)
-    and evidence.support > min_ripple_fill * full_support
-    and survey.unreversed_match(channel).abs() > doubt_level(correlation, evidence) - slack
+fn may_be_ripple(survey: Survey, curve: [F64], peak: Size, support: F64, channel: [Band]) -> Bool {
+  reach = curve.size / 16
+  around = curve[max(peak - reach, 0)..=min(peak + reach, curve.size - 1)]
+  full_support = F64(survey.grid.cells * channel.size).sqrt()
+  if around.any(height => height <= 0.0) { return false }
+  if support <= min_ripple_fill * curve[peak] * full_support { return false }
+
+  unreversed = survey.unreversed_match(channel).abs()
+  standard_error = (1.0 - unreversed * unreversed) / full_support
+  slack = ripple_slack * (1.0 - unreversed) * unreversed
+  curve[peak] < unreversed + min_lead_over_ripple * standard_error + slack + resolution
 }

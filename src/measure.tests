@@ -129,13 +129,21 @@ test "a ripple that's too slow to match twice within the search isn't trusted ei
   expect measured([slow, scan(cells(2), size, rows, -12.0)], 20.0)?.delay == -12
 }
 
-test "any ripple that keeps time with the lines is too blank, in any search" (seed: u64) {
+fn measured_in_ripple(seed: u64) -> Measurement? {
   var rng = random.new(seed)
   (line_samples, height) = (rng.between(256, 1500), rng.between(3, 40))
   turns = F64(rng.between(1, 1 << rng.between(2, 6))) + between(edit rng, -0.002, 0.002)
   light = ripple(turns, between(edit rng, 0.0, 7.0), line_samples, height)
   (noise, max_delay) = (1000.0 * rng.float().powi(3), rng.between(0, line_samples / 4))
-  expect measured([light], noise, seed, line_samples, max_delay) is none
+  measured([light], noise, seed, line_samples, max_delay)
+}
+
+test "any ripple that keeps time with the lines is too blank, in any search" (seed: u64) {
+  expect measured_in_ripple(seed) is none
+}
+
+test "a noisy ripple in a short frame doesn't get through on a lucky peak" {
+  expect measured_in_ripple(each(10_883_903_243_465_605_606, 14_011_774_098_905_757_665)) is none
 }
 
 test "a grating is measured, since the sweep's slowing tells its bars apart" {

@@ -14,7 +14,8 @@ const min_support = 2.0
 const min_share_of_same_way_match = 0.7
 const min_lead = 3.0
 const min_ripple_fill = 0.6
-const ripple_slack = 0.5
+const min_lead_over_ripple = 4.0
+const ripple_slack = 1.0 / 3.0
 const resolution = 1e-5
 const top_share = 0.97
 const top_share_of_rise = 0.75
@@ -162,18 +163,7 @@ fn candidate(grid: Grid, channels: [List<Band>], channel: Size) -> Candidate? {
 
   significance = evidence.support / max(1.0 - correlation * correlation, resolution).sqrt()
   if significance < min_significance or has_rival(curve, peak, grid.span, evidence) { return none }
-
-  is_broad = List
-    .filled_by(curve.size, i => i)
-    .all(i => 16 * (i - peak).abs() > curve.size or curve[i] > 0.0)
-  slack = ripple_slack * (1.0 - correlation) * correlation
-  full_support = correlation * F64(grid.cells * channels[channel].size).sqrt()
-  unreversed = grid.unreversed_match(channels[channel]).abs()
-  if is_broad
-      and evidence.support > min_ripple_fill * full_support
-      and unreversed > doubt_level(correlation, evidence) - slack {
-    return none
-  }
+  if may_be_ripple(grid, curve, peak, evidence.support, channels[channel]) { return none }
 
   Candidate { channel, delay, significance }
 }
@@ -182,12 +172,9 @@ fn sharpness(curve: [F64], peak: Size) -> F64 {
   (curve[peak] - curve[peak - 1]) + (curve[peak] - curve[peak + 1])
 }
 
-fn doubt_level(height: F64, evidence: Evidence) -> F64 {
-  height - min_lead * ((1.0 - height) * height / evidence.support) - resolution
-}
-
 fn has_rival(curve: [F64], peak: Size, span: Int, evidence: Evidence) -> Bool {
-  in_doubt = doubt_level(curve[peak], evidence)
+  standard_error = (1.0 - curve[peak]) * curve[peak] / evidence.support
+  in_doubt = curve[peak] - min_lead * standard_error - resolution
   if curve[0] > in_doubt or curve[curve.size - 1] > in_doubt { return true }
 
   hidden = sharpness(curve, peak) / 4.0
@@ -196,4 +183,17 @@ fn has_rival(curve: [F64], peak: Size, span: Int, evidence: Evidence) -> Bool {
   }
 
   false
+}
+
+fn may_be_ripple(grid: Grid, curve: [F64], peak: Size, support: F64, channel: [Band]) -> Bool {
+  for i, height in curve {
+    if 16 * (i - peak).abs() <= curve.size and height <= 0.0 { return false }
+  }
+
+  full_support = F64(grid.cells * channel.size).sqrt()
+  unreversed = grid.unreversed_match(channel).abs()
+  standard_error = (1.0 - unreversed * unreversed) / full_support
+  slack = ripple_slack * (1.0 - unreversed) * unreversed
+  support > min_ripple_fill * curve[peak] * full_support
+    and curve[peak] < unreversed + min_lead_over_ripple * standard_error + slack + resolution
 }
