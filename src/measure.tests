@@ -611,3 +611,22 @@ test "a measured delay meshes things that are darker than their background" (see
     if error_in_dark(frame) is some(error) { expect error < 1.0 }
   }
 }
+
+// A calibration grid's row of grainy beads, evenly spaced in time as on a steady sweep.
+fn error_in_row(seed: u64) -> F64? {
+  var rng = random.new(seed)
+  (width, delay) = (between(edit rng, 6.0, 16.0), between(edit rng, -50.0, 50.0))
+  (spacing, count) = (width * between(edit rng, 3.0, 5.0), rng.between(10, 60))
+  first = between(edit rng, 100.0, 400.0)
+  times = List.filled_by(count, i => first + spacing * F64(i)).filter(time => time < 1950.0)
+  beads = times.map(time => {
+    Bead { time, width, top: 3, peaks: [0.3, 0.6, 0.9, 1.0, 0.9, 0.6, 0.3] }
+  })
+
+  light = scan_beads(beads, grainy_size, slide_rows, delay)
+  error_in([count_photons(light, between(edit rng, 5.0, 20.0), edit rng)], delay, seed)
+}
+
+test "grainy beads in a long row aren't lined up with their neighbors" {
+  expect (error_in_row(each(4, 48, 77)) else 0.0) < 2.0
+}
