@@ -630,3 +630,11 @@ fn error_in_row(seed: u64) -> F64? {
 test "grainy beads in a long row aren't lined up with their neighbors" {
   expect (error_in_row(each(4, 48, 77)) else 0.0) < 2.0
 }
+
+// A row's ends are all that tell its delay from the next, so luck still wins now and then.
+test "of many long rows of grainy beads, most are measured, and under 1 in 50 wrongly" {
+  set_time_limit(120s)
+  errors = List.filled_by(400, seed => u64(seed)).filter_map(seed => error_in_row(seed))
+  expect errors.size > 200
+  expect errors.count(error => error > 2.0) < 8
+}
