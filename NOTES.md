@@ -38,6 +38,8 @@
   if they're smooth and account for nearly all that stands out. Otherwise they may be grain.
 - Grainy beads count only if the whole frame bears out their delay, or they're small and nearly all
   mesh. Then they also decide over a channel that's less clear than theirs.
+- A long, evenly spaced row of grainy beads may borrow, if grain could account for its delay's lead
+  over the one that lines each bead up with its neighbor.
 - A bead has to be brighter than its background, and under about an eighth of a line across. It lights
   a line if that has a fifth of its peak. Beads aren't looked for in a line whose dark things stand
   out more than its bright ones.

@@ -19,6 +19,9 @@ const min_share_of_crossings = 0.8
 const min_share_of_spots = 0.66
 const nearly_as_bright = 1.0 / 3.0
 
+// Standard errors by which a delay has to fit more of the crossings than another that passes too.
+const min_lead = 3.0
+
 // The grain of cells and fibres still passes those tests now and then. So a match is only certain
 // if its spots are smooth, their votes are this close, and it meshes this share of the light. Spots
 // that are far fainter than its own don't count, since they may be stray photons.
@@ -32,10 +35,11 @@ const streak_rows = 14
 
 pub data Match {
   delay: F64,
-  tolerance: F64,     // the beads can't tell it from a delay that's this close
-  error: F64,         // roughly how far off the delay may be
-  has_rival: Bool,    // another delay fits as well
-  meshed_share: F64,  // of the light in all but the faintest spots
+  tolerance: F64,          // the beads can't tell it from a delay that's this close
+  error: F64,              // roughly how far off the delay may be
+  has_rival: Bool,         // another delay fits as well
+  has_close_second: Bool,  // another fits so nearly as well that grain may have decided
+  meshed_share: F64,       // of the light in all but the faintest spots
   is_certain: Bool,
 }
 
@@ -62,17 +66,24 @@ data Middle { spot: Size, row_start: F64, time: F64, light: F64 }
 type Middles { all: List<Middle>, before: List<Size> }
 
 // Returns the delay that the beads agree on, even if it's beyond the search, or none if there are
-// too few. The brightest crossings vote first, since the faintest may be noise.
+// too few. The brightest crossings vote first, since the faintest may be noise. A narrow win isn't
+// a delay to use, but it's returned if there's no other, since it may show the slopes to be wrong.
 pub fn Slide.line_up(self) -> Match? {
   indexed = Indexed { slide: self, spots: @spots, places: Places(@spots, @line_samples) }
   crossings = indexed.crossings()
   if crossings.size < min_crossings { return none }
 
   var tally = Tally(@line_samples), voters = min_crossings, counted = 0
+  var narrow_win: Match? = none
   loop {
     for crossing in crossings[counted..voters] { tally.add(crossing) }
     found = indexed.confirm(crossings, voters, tally.most_voted())
-    if voters == crossings.size or found?.has_rival == false { return found }
+    if found is some(winner) and not winner.has_rival {
+      if not winner.has_close_second { return winner }
+      narrow_win = winner
+    }
+
+    if voters == crossings.size { return found else narrow_win }
     (counted, voters) = (voters, min(2 * voters, crossings.size))
   }
 }
@@ -108,6 +119,7 @@ fn Indexed.confirm(self, crossings: [Crossing], voters: Size, winner: F64) -> Ma
     tolerance,
     error: 1.5 * scatter / F64(agreeing.size).sqrt(),
     has_rival: has_rival(backers, delay),
+    has_close_second: not is_smooth and has_close_second(backers, bright, delay),
     meshed_share,
     is_certain,
   }
@@ -308,6 +320,30 @@ fn has_rival(backers: [read Crossing], delay: F64) -> Bool {
     shift = other.delay - backers[0].nearest(delay).delay
     shift != 0.0 and backers.all(backer => backer.fits(backer.nearest(delay).delay + shift))
   })
+}
+
+// In a long row of beads, only those at its ends tell the delay from one that lines each bead up
+// with its neighbor. Grain can cost the true delay as many votes, even a backer's.
+fn has_close_second(backers: [read Crossing], bright: [Crossing], delay: F64) -> Bool {
+  backers[..min_crossings].any(backer => {
+    own = backer.nearest(delay).delay
+    backer.votes.any(other => {
+      (other.delay - own).abs() > backer.width and is_close(bright, delay, other.delay - own)
+    })
+  })
+}
+
+// Whether the crossings fit a delay about as well if it's shifted. The votes that only the shifted
+// one gets show how much is chance. A vote that's missing between two others may be, too.
+fn is_close(crossings: [Crossing], delay: F64, shift: F64) -> Bool {
+  if not most_fit(crossings, delay + shift) { return false }
+  won = crossings.count(crossing => {
+    crossing.fits(delay)
+      and not (crossing.fits(delay + shift) or crossing.fits(delay + 2.0 * shift))
+  })
+
+  lost = crossings.count(crossing => crossing.fits(delay + shift) and not crossing.fits(delay))
+  F64(won - lost) <= min_lead * F64(2 * lost).sqrt()
 }
 
 // Whether most spots with this much light mesh.

@@ -208,10 +208,10 @@ fn Search.discredits(self, matched: Match, by_slopes: Reading, channel: [Band]) 
     and grid.correlation_at(channel, delay) >= min_share_of_slopes_match * found.correlation
 }
 
-// Returns none if the beads mesh beyond the search, or at several delays. The reading's correlation
-// isn't known yet, and is given as infinite.
+// Returns none if the beads mesh beyond the search, or about as well at several delays. The
+// reading's correlation isn't known yet, and is given as infinite.
 fn Search.reading_of(self, matched: Match, channel: Size) -> Reading? {
-  if matched.has_rival or @grid(1, @max_delay) is none { return none }
+  if matched.has_rival or matched.has_close_second or @grid(1, @max_delay) is none { return none }
   delay = try @whole_delay(matched.delay)
   measurement = Measurement { delay, fine_delay: matched.delay, correlation: F64.infinity() }
   Reading { channel, measurement, error: matched.error }

@@ -8,6 +8,7 @@ const max_crossings = 256
 const min_share_of_crossings = 0.8
 const min_share_of_spots = 0.66
 const nearly_as_bright = 1.0 / 3.0
+const min_lead = 3.0
 const max_certain_spread = 1.25
 const min_certain_share = 0.9
 const far_fainter = 0.1
@@ -23,13 +24,17 @@ pub fn Slide.line_up(self) -> Match? {
   crossings = @crossings()
   if crossings.size < min_crossings { return none }
 
-  var voters = min_crossings
+  var voters = min_crossings, narrow_win: Match? = none
   while voters < crossings.size {
-    if @elect(crossings, voters) is some(found) and not found.has_rival { return found }
+    if @elect(crossings, voters) is some(found) and not found.has_rival {
+      if not found.has_close_second { return found }
+      narrow_win = found
+    }
+
     voters *= 2
   }
 
-  @elect(crossings, crossings.size)
+  @elect(crossings, crossings.size) else narrow_win
 }
 
 fn Slide.elect(self, crossings: [Crossing], voters: Size) -> Match? {
@@ -46,8 +51,8 @@ fn Slide.elect(self, crossings: [Crossing], voters: Size) -> Match? {
   spot_floor = nearly_as_bright * faintest.light
   floor = min(spot_floor, backers[backers.size - 1].light)
   explained = agreeing.count(crossing => crossing.light >= floor)
-  bright = crossings.count(crossing => crossing.light >= floor)
-  if F64(explained) < min_share_of_crossings * F64(bright) { return none }
+  bright = crossings.filter(crossing => crossing.light >= floor)
+  if F64(explained) < min_share_of_crossings * F64(bright.size) { return none }
   if not @meshes(delay, spot_floor) { return none }
 
   tolerance = max(1.5 * spread, backers[0].width / 8.0)
@@ -61,6 +66,7 @@ fn Slide.elect(self, crossings: [Crossing], voters: Size) -> Match? {
     tolerance,
     error: 1.5 * scatter / F64(agreeing.size).sqrt(),
     has_rival: has_rival(backers, delay),
+    has_close_second: not is_smooth and has_close_second(backers, bright, delay),
     meshed_share,
     is_certain,
   }
@@ -148,6 +154,29 @@ fn has_rival(backers: [Crossing], delay: F64) -> Bool {
     shift = other.delay - backers[0].nearest(delay).delay
     shift != 0.0 and backers.all(backer => backer.fits(backer.nearest(delay).delay + shift))
   })
+}
+
+fn has_close_second(backers: [Crossing], bright: [Crossing], delay: F64) -> Bool {
+  for backer in backers[..min_crossings] {
+    for other in backer.votes {
+      shift = other.delay - backer.nearest(delay).delay
+      if shift.abs() <= backer.width { continue }
+      var fit = 0, won = 0, lost = 0
+      for crossing in bright {
+        if crossing.fits(delay + shift) {
+          fit += 1
+          if not crossing.fits(delay) { lost += 1 }
+        } else if crossing.fits(delay) and not crossing.fits(delay + 2.0 * shift) {
+          won += 1
+        }
+      }
+
+      passes = F64(fit) >= min_share_of_crossings * F64(bright.size)
+      if passes and F64(won - lost) <= min_lead * F64(2 * lost).sqrt() { return true }
+    }
+  }
+
+  false
 }
 
 fn Slide.meshes(self, delay: F64, min_light: F64) -> Bool {

@@ -87,7 +87,7 @@ fn Search.discredits(self, matched: Match, by_slopes: Reading, channel: [Band]) 
 }
 
 fn Search.reading_of(self, matched: Match, channels: [List<Band>], channel: Size) -> Reading? {
-  if matched.has_rival { return none }
+  if matched.has_rival or matched.has_close_second { return none }
   delay = try @whole_delay(matched.delay)
   grid = try @grid(1, @max_delay)
   correlation = grid.close_up(channels[channel], delay, delay)[0]
