@@ -638,3 +638,7 @@ test "of many long rows of grainy beads, most are measured, and under 1 in 50 wr
   expect errors.size > 200
   expect errors.count(error => error > 2.0) < 8
 }
+
+test "a row of beads doesn't get a delay halfway between two that fit" {
+  expect (error_in_row(each(263, 502, 708)) else 0.0) < 2.0
+}
