@@ -265,6 +265,22 @@ test "a flat top has a middle, and a glow's high, lopsided base doesn't pull a b
   expect middle_of_top(bead_on_glow, 3)?.round() == 3.0
 }
 
+test "whatever peaks a curve has, the middle of its top is high up on it" (seed: u64) {
+  var rng = random.new(seed), curve = List.filled(100, 0.0)
+  for _ in 0..rng.between(1, 3) {
+    (center, width) = (between(edit rng, 20.0, 80.0), between(edit rng, 5.0, 15.0))
+    height = between(edit rng, 0.95, 1.0)
+    for i, edit level in curve {
+      level = max(level, height * (-((F64(i) - center) / width).powi(2)).exp())
+    }
+  }
+
+  peak = inner_peak(curve) else panic("the peaks are inside")
+  if middle_of_top(curve, peak) is some(middle) {
+    expect curve[middle.round().to_int_clamped(0, 99)] > 0.75 * curve[peak]
+  }
+}
+
 test "a train of pulses is too blank" {
   period = 2048.0 / F64(each(20, 57, 116, 128))
   for start in 0..30 {
