@@ -41,6 +41,9 @@ const resolution = 1e-5
 const top_share = 0.97
 const top_share_of_rise = 0.75
 
+// It's two tops if it dips by over this many times its own height between them.
+const max_dip = 3.0
+
 // To check a delay that the slopes show, spots that cover this many samples are plenty. Finding all
 // of those in a picture of cells would take several times as long as the rest of the work.
 const enough_to_check = 4096.0
@@ -284,13 +287,17 @@ fn inner_peak(curve: [F64]) -> Size? {
 }
 
 // The point halfway between a peak's two sides. A thin, slanted fibre gives a flat top, whose
-// highest point could be anywhere on it.
+// highest point could be anywhere on it. Returns none for two tops, as a row of beads may give,
+// since the lines don't mesh between them.
 fn middle_of_top(curve: [F64], peak: Size) -> F64? {
   base = max(curve[0], curve[curve.size - 1])
   top = max(top_share * curve[peak], base + top_share_of_rise * (curve[peak] - base))
   level = max(base, min(top, min(curve[peak - 1], curve[peak + 1])))
   first = try curve.find_where(height => height > level)
   last = try curve.find_last_where(height => height > level)
+  dip = level - (curve[first..=last].min() else panic("the top has a delay"))
+  if dip > max_dip * (curve[peak] - level) { return none }
+
   rise = F64(first) - (curve[first] - level) / (curve[first] - curve[first - 1])
   fall = F64(last) + (curve[last] - level) / (curve[last] - curve[last + 1])
   (rise + fall) / 2.0

@@ -19,6 +19,7 @@ const ripple_slack = 1.0 / 3.0
 const resolution = 1e-5
 const top_share = 0.97
 const top_share_of_rise = 0.75
+const max_dip = 3.0
 const enough_to_check = 4096.0
 const min_backing = 0.25
 const ample_backing = 0.65
@@ -147,6 +148,10 @@ fn middle_of_top(curve: [F64], peak: Size) -> F64? {
   level = max(base, min(top, min(curve[peak - 1], curve[peak + 1])))
   first = try curve.find_where(height => height > level)
   last = try curve.find_last_where(height => height > level)
+  if curve[first..=last].any(height => level - height > max_dip * (curve[peak] - level)) {
+    return none
+  }
+
   rise = F64(first) - (curve[first] - level) / (curve[first] - curve[first - 1])
   fall = F64(last) + (curve[last] - level) / (curve[last] - curve[last + 1])
   (rise + fall) / 2.0
