@@ -296,7 +296,7 @@ fn middle_of_top(curve: [F64], peak: Size) -> F64? {
   first = try curve.find_where(height => height > level)
   last = try curve.find_last_where(height => height > level)
   dip = level - (curve[first..=last].min() else panic("the top has a delay"))
-  if dip > max_dip * (curve[peak] - level) { return none }
+  if dip > max_dip * (curve[peak] - top) { return none }
 
   rise = F64(first) - (curve[first] - level) / (curve[first] - curve[first - 1])
   fall = F64(last) + (curve[last] - level) / (curve[last] - curve[last + 1])

@@ -265,6 +265,10 @@ test "a flat top has a middle, and a glow's high, lopsided base doesn't pull a b
   expect middle_of_top(bead_on_glow, 3)?.round() == 3.0
 }
 
+test "a sharp peak and another that's nearly as high have no middle" {
+  expect middle_of_top([0.0, 0.9, 1.0, 0.9, 0.7, 0.9, 0.98, 0.9, 0.0], 2) is none
+}
+
 test "whatever peaks a curve has, the middle of its top is high up on it" (seed: u64) {
   var rng = random.new(seed), curve = List.filled(100, 0.0)
   for _ in 0..rng.between(1, 3) {

@@ -148,7 +148,7 @@ fn middle_of_top(curve: [F64], peak: Size) -> F64? {
   level = max(base, min(top, min(curve[peak - 1], curve[peak + 1])))
   first = try curve.find_where(height => height > level)
   last = try curve.find_last_where(height => height > level)
-  if curve[first..=last].any(height => level - height > max_dip * (curve[peak] - level)) {
+  if curve[first..=last].any(height => level - height > max_dip * (curve[peak] - top)) {
     return none
   }
 
