@@ -131,7 +131,9 @@ fn Results.publish(edit self) {
 }
 
 // Removes just this run's files.
-fn Results.discard(self) {
+fn Results.discard(edit self) {
+  // A removal has to open the folder, and the run may have failed for too many open files.
+  @channel_files.clear()
   for name in @names { remove("{@folder}/{name}.partial") }
   for name in @names[..@renamed] { remove("{@folder}/{name}") }
 }

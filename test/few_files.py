@@ -13,7 +13,7 @@ def run(channels, limit):
     finished = subprocess.run(
         [os.environ["PROGRAM"], *arguments.split()],
         capture_output=True,
-        env={**os.environ, "STET_CORES": "2"},
+        env={**os.environ, "STET_CORES": "1"},  # A thread that can't start ends it like a kill.
         preexec_fn=lambda: resource.setrlimit(resource.RLIMIT_NOFILE, (limit, limit)),
     )
     return finished.returncode, sorted(os.listdir(folder))
@@ -26,7 +26,7 @@ outcome = run(100, 64)
 assert outcome == (1, []), outcome
 
 # Whichever step runs out of files, the results are all there, or else none is.
-complete = (0, ["channel-1.tif", "channel-2.tif", "channel-3.tif", "delays.csv", "drift.svg"])
-outcomes = [run(3, limit) for limit in [*range(8, 48), 256]]
+complete = (0, [f"channel-{n}.tif" for n in range(1, 9)] + ["delays.csv", "drift.svg"])
+outcomes = [run(8, limit) for limit in [*range(12, 48), 256]]
 assert all(outcome in (complete, (1, [])) for outcome in outcomes), outcomes
 assert outcomes[0] == (1, []) and outcomes[-1] == complete
