@@ -63,6 +63,8 @@ claim never uses files except [
 ]
 
 claim never uses results.Results.discard except [results.write]
+claim never uses io.rename_new except [results.Results.publish]
+claim never uses results.Results.publish except [results.write]
 
 // Nothing else writes into a stack, so the claims on these two cover every byte of one.
 claim never uses io.File.write_at except [results.Results.start_stack, results.Results.add_pictures]
@@ -121,6 +123,13 @@ fn run(options: Options) {
       (name == "delays.csv" and text == drift.csv(used))
         or (name == "drift.svg" and text == chart.svg(used).text())
     }
+  }
+
+  // No file gets its real name until the pictures, the table and the chart have all been written.
+  claim before results.Results.publish(_) {
+    pipeline.straighten returned _
+      and results.Results.add_text(name: "delays.csv") returned _
+      and results.Results.add_text(name: "drift.svg") returned _
   }
 
   format = Format { channels: options.channels, is_signed: options.signed }

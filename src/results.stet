@@ -83,6 +83,11 @@ pub fn Results.add_pictures(self, frame: Size, pictures: [List<u8>]) {
           and at == @stack.pixels_start(frame)
           and bytes == pictures[channel]
       }
+        and any io.File.write_at(file, at, bytes) returned _ {
+          identical(file, @channel_files[channel])
+            and at == @stack.directory_start(frame)
+            and bytes == @stack.directory(frame)
+        }
     }
   }
 
