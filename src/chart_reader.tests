@@ -21,6 +21,12 @@ pub fn frames_in(svg: Str) -> List<Plotted> {
     frames.push(Plotted { delay: whole(height(labels, number(level))) })
   }
 
+  // The numbers along the bottom count the steps from 1.
+  for line in svg.lines().filter(line => line.contains(`y="380"`)) {
+    middle = (number(between(line, ` x="`, `"`)) - left) / (right - left) * F64(steps.size)
+    expect whole(middle + 0.5) == whole(number(between(line, ">", "<")))
+  }
+
   for (frame, y) in marks(path(svg, "#1565c0"), "h", frames.size) {
     frames[frame].dot = height(labels, y)
   }
