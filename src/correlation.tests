@@ -102,7 +102,10 @@ test "a narrowed survey never understates a match, and completing it is exact" (
   channel = matching(edit rng, 500, usual, rng.between(-120, 120))
   survey.restart()
   for band in channel { survey.add(band) }
-  expect not survey.is_complete()
+
+  // It narrows unless this frame is far dimmer than the last.
+  focus = survey.focus else panic("the last frame was clear")
+  expect survey.is_complete() == (energy_of(survey.odd_squares) < focus.energy)
   exact = grid.curve(channel)
   for i, height in survey.curve() {
     expect if survey.is_exact_around(i - 120) { height == exact[i] } else { height >= exact[i] }
