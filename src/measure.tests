@@ -146,6 +146,19 @@ test "a noisy ripple in a short frame doesn't get through on a lucky peak" {
   expect measured_in_ripple(each(10_883_903_243_465_605_606, 14_011_774_098_905_757_665)) is none
 }
 
+// A pulse from the line clock, at the same time in every line.
+fn glitch(time: F64, width: F64, line_samples: Size = size, height: Size = rows) -> List<F64> {
+  List.filled_by(
+    line_samples * height,
+    i => (-((F64(i % line_samples) - time) / width).powi(2)).exp(),
+  )
+}
+
+test "a glitch near the middle of every line is too blank, and doesn't spoil another channel" {
+  expect measured([glitch(135.0, 1.5)], 10.0) is none
+  expect measured([glitch(135.0, 1.5), scan(cells(2), size, rows, -12.0)], 10.0)?.delay == -12
+}
+
 test "a grating is measured, since the sweep's slowing tells its bars apart" {
   expect measured([scan(:grating(0.08), size, rows, 11.0)], 20.0)?.delay == 11
 }
