@@ -159,6 +159,15 @@ test "a glitch near the middle of every line is too blank, and doesn't spoil ano
   expect measured([glitch(135.0, 1.5), scan(cells(2), size, rows, -12.0)], 10.0)?.delay == -12
 }
 
+test "any glitch that comes at the same time in every line is too blank" (seed: u64) {
+  var rng = random.new(seed)
+  (line_samples, height) = (rng.between(256, 1500), rng.between(14, 40))
+  (time, width) = (F64(line_samples) * between(edit rng, 0.4, 0.6), between(edit rng, 0.5, 20.0))
+  gain = between(edit rng, -2.0, 2.0)
+  light = glitch(time, width, line_samples, height).map(level => gain * level)
+  expect measured([light], 100.0 * rng.float(), seed, line_samples) is none
+}
+
 test "a grating is measured, since the sweep's slowing tells its bars apart" {
   expect measured([scan(:grating(0.08), size, rows, 11.0)], 20.0)?.delay == 11
 }
