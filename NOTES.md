@@ -43,10 +43,11 @@
 - A bead has to be brighter than its background, and under about an eighth of a line across. It lights
   a line if that has a fifth of its peak. Beads aren't looked for in a line whose dark things stand
   out more than its bright ones.
-- A frame of nothing but streaks that are steady for 13 lines from its top can't be told from
-  interference, so it's measured as fibres are, and may borrow.
-- A smooth pattern that fills the lines, is steady from top to bottom and is its own mirror image
-  can't be told from a ripple in the electronics. With nothing else in the frame, it's too blank.
+- A frame of nothing but streaks that are steady for 13 lines from its top is measured as fibres are,
+  and may borrow.
+- What's steady from top to bottom and is its own mirror image can't be told from a glitch or a ripple
+  in the electronics. So a frame of nothing but an upright fibre or a glow in the exact middle of the
+  picture is too blank, and a short frame of one dim cell there may be. A sharp grating is measured.
 - The correlation in delays.csv is that of the whole frame, so it may be low for a few beads on a
   noisy background, even though they were measured well.
 - A last frame that's cut short is left out, with a warning, and the run still succeeds.

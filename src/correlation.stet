@@ -348,8 +348,8 @@ pub simd fn Survey.evidence(self, channel: [Band], delay: Int) -> Evidence {
 }
 
 // How well the two directions match if neither is reversed, in bands that are half a frame apart.
-// A ripple that keeps time with the lines is near 1 or -1. A specimen isn't, unless it's the same
-// from top to bottom and is its own mirror image. `channel` has the bands that were added.
+// Interference that keeps time with the lines is near 1 or -1. A specimen isn't, unless it's the
+// same from top to bottom and is its own mirror image. `channel` has the bands that were added.
 pub fn Survey.unreversed_match(self, channel: [Band]) -> F64 {
   grid = @grid
   var product = 0.0, even_energy = 0.0, odd_energy = 0.0

@@ -23,13 +23,19 @@ const min_share_of_same_way_match = 0.7
 // Standard errors by which the best delay has to beat all those that aren't close to it.
 const min_lead = 3.0
 
-// A ripple fills every cell, so it has at least this share of the support that they could give.
+// A ripple fills every cell, so it has at least this share of the support that they could give at
+// its correlation.
 const min_ripple_fill = 0.6
 
-// Its lines match about as well if they aren't reversed. A peak has to beat that match by this many
-// standard errors, and by this share of what it leaves unmatched.
-const min_lead_over_ripple = 4.0
-const ripple_slack = 1.0 / 3.0
+// A glitch fills few, so it has under this share of what they could give at best. It's steady, so
+// each band matches the next at least this share as well as the two directions match.
+const max_glitch_fill = 0.6
+const min_glitch_steadiness = 0.5
+
+// Such interference matches about as well if no line is reversed. A peak has to beat that match by
+// this many standard errors, and by this share of what it leaves unmatched.
+const min_lead_over_interference = 4.0
+const interference_slack = 1.0 / 3.0
 
 // Coarse detail is this many times as wide as fine detail.
 const coarse = 4
@@ -330,7 +336,7 @@ fn clear_peak(survey: Survey, curve: [F64], channels: [List<Band>], channel: Siz
 
   significance = evidence.support / max(1.0 - correlation * correlation, resolution).sqrt()
   if significance < min_significance or has_rival(curve, peak, grid.span, evidence) { return none }
-  if may_be_ripple(survey, curve, peak, evidence.support, channels[channel]) { return none }
+  if may_be_interference(survey, curve, peak, evidence, channels[channel]) { return none }
 
   Candidate { channel, delay, significance }
 }
@@ -356,17 +362,26 @@ fn has_rival(curve: [F64], peak: Size, span: Span, evidence: Evidence) -> Bool {
   false
 }
 
-// A slow ripple has no rival, since its next peak is beyond the search. That makes its own peak
-// broad, so a sharp one needn't be checked.
-fn may_be_ripple(survey: Survey, curve: [F64], peak: Size, support: F64, channel: [Band]) -> Bool {
+// A glitch in every line has no rival, and nor has a slow ripple, whose next peak is beyond the
+// search. That makes its own peak broad. Only a frame that looks like one of those is checked.
+fn may_be_interference(
+  survey: Survey,
+  curve: [F64],
+  peak: Size,
+  evidence: Evidence,
+  channel: [Band],
+) -> Bool {
   reach = curve.size / 16
   around = curve[max(peak - reach, 0)..=min(peak + reach, curve.size - 1)]
   full_support = F64(survey.grid.cells * channel.size).sqrt()
-  if around.any(height => height <= 0.0) { return false }
-  if support <= min_ripple_fill * curve[peak] * full_support { return false }
+  is_like_ripple = evidence.support > min_ripple_fill * curve[peak] * full_support
+    and around.all(height => height > 0.0)
+  is_like_glitch = evidence.support < max_glitch_fill * full_support
+    and evidence.same_way_match > min_glitch_steadiness * curve[peak]
+  if not (is_like_ripple or is_like_glitch) { return false }
 
   unreversed = survey.unreversed_match(channel).abs()
   standard_error = (1.0 - unreversed * unreversed) / full_support
-  slack = ripple_slack * (1.0 - unreversed) * unreversed
-  curve[peak] < unreversed + min_lead_over_ripple * standard_error + slack + resolution
+  slack = interference_slack * (1.0 - unreversed) * unreversed
+  curve[peak] < unreversed + min_lead_over_interference * standard_error + slack + resolution
 }

@@ -14,8 +14,10 @@ const min_support = 2.0
 const min_share_of_same_way_match = 0.7
 const min_lead = 3.0
 const min_ripple_fill = 0.6
-const min_lead_over_ripple = 4.0
-const ripple_slack = 1.0 / 3.0
+const max_glitch_fill = 0.6
+const min_glitch_steadiness = 0.5
+const min_lead_over_interference = 4.0
+const interference_slack = 1.0 / 3.0
 const resolution = 1e-5
 const top_share = 0.97
 const top_share_of_rise = 0.75
@@ -168,7 +170,7 @@ fn candidate(grid: Grid, channels: [List<Band>], channel: Size) -> Candidate? {
 
   significance = evidence.support / max(1.0 - correlation * correlation, resolution).sqrt()
   if significance < min_significance or has_rival(curve, peak, grid.span, evidence) { return none }
-  if may_be_ripple(grid, curve, peak, evidence.support, channels[channel]) { return none }
+  if may_be_interference(grid, curve, peak, evidence, channels[channel]) { return none }
 
   Candidate { channel, delay, significance }
 }
@@ -190,15 +192,25 @@ fn has_rival(curve: [F64], peak: Size, span: Int, evidence: Evidence) -> Bool {
   false
 }
 
-fn may_be_ripple(grid: Grid, curve: [F64], peak: Size, support: F64, channel: [Band]) -> Bool {
+fn may_be_interference(
+  grid: Grid,
+  curve: [F64],
+  peak: Size,
+  evidence: Evidence,
+  channel: [Band],
+) -> Bool {
+  var is_broad = true
   for i, height in curve {
-    if 16 * (i - peak).abs() <= curve.size and height <= 0.0 { return false }
+    if 16 * (i - peak).abs() <= curve.size and height <= 0.0 { is_broad = false }
   }
 
   full_support = F64(grid.cells * channel.size).sqrt()
   unreversed = grid.unreversed_match(channel).abs()
   standard_error = (1.0 - unreversed * unreversed) / full_support
-  slack = ripple_slack * (1.0 - unreversed) * unreversed
-  support > min_ripple_fill * curve[peak] * full_support
-    and curve[peak] < unreversed + min_lead_over_ripple * standard_error + slack + resolution
+  slack = interference_slack * (1.0 - unreversed) * unreversed
+  fills_lines = evidence.support > min_ripple_fill * curve[peak] * full_support
+  is_sparse = evidence.support < max_glitch_fill * full_support
+  is_steady = evidence.same_way_match > min_glitch_steadiness * curve[peak]
+  ((fills_lines and is_broad) or (is_sparse and is_steady))
+    and curve[peak] < unreversed + min_lead_over_interference * standard_error + slack + resolution
 }
