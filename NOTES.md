@@ -4,6 +4,16 @@
 - **Should a very dim, blurry frame borrow?** With under a photon a sample, or no sharp edge, the
   best delay can be several samples out, though that's small beside the blur. Rule 4 could be read to
   make it borrow. It's measured, since cells and fibres are to be measured at any brightness.
+- **Should the program look for a better delay beyond the search?** If the true one is out there, a
+  dim row of beads or a pair of upright fibres can be lined up with each other and called measured,
+  which breaks rule 4. It only looks for beads there. Trying every delay would be slower, and would
+  make some frames of one or two fibres borrow. A wider `--max-delay` avoids it.
+- **Do stray photons count as noise, when a bead has to be fifty times that?** If each is a pulse
+  that's as wide and as bright as a bead, and they far outnumber the beads, the frame borrows. Lone
+  samples and fainter pulses do no harm.
+- **Should a run fail if only its summary can't be printed?** It exits with 101, or 141 on a closed
+  pipe, and keeps its results, which are complete. Rule 6 could be read to have it remove them, or
+  warn and succeed.
 
 ## Rules that must always hold
 1. Every sample that's kept lands in exactly one pixel. None is lost or counted twice, whatever
