@@ -1,19 +1,7 @@
 # Notes
 
 ## Open questions about the spec
-- **Should a very dim, blurry frame borrow?** With under a photon a sample, or no sharp edge, the
-  best delay can be several samples out, though that's small beside the blur. Rule 4 could be read to
-  make it borrow. It's measured, since cells and fibres are to be measured at any brightness.
-- **Should the program look for a better delay beyond the search?** If the true one is out there, a
-  dim row of beads or a pair of upright fibres can be lined up with each other and called measured,
-  which breaks rule 4. It only looks for beads there. Trying every delay would be slower, and would
-  make some frames of one or two fibres borrow. A wider `--max-delay` avoids it.
-- **Do stray photons count as noise, when a bead has to be fifty times that?** If each is a pulse
-  that's as wide and as bright as a bead, and they far outnumber the beads, the frame borrows. Lone
-  samples and fainter pulses do no harm.
-- **Should a run fail if only its summary can't be printed?** It exits with 101, or 141 on a closed
-  pipe, and keeps its results, which are complete. Rule 6 could be read to have it remove them, or
-  warn and succeed.
+None.
 
 ## Rules that must always hold
 1. Every sample that's kept lands in exactly one pixel. None is lost or counted twice, whatever
@@ -21,14 +9,29 @@
 2. My pixel totals are exactly those that a plain, sample-by-sample version gets.
 3. Nothing from one detector channel ever shows up in another channel's picture.
 4. When a frame's delay is reported as measured, it's the delay that makes its lines mesh, however
-   small or sparse the things in it are, and however grainy the picture is.
-5. A frame that's too blank to measure takes the delay of the nearest reliable frame, and I'm told.
+   small or sparse the things in it are, and however grainy the picture is. That's only promised
+   if the true delay is within the search.
+5. A frame that's too blank to measure, alone or in its pool, takes the delay of the nearest frame
+   that's measured or pooled, and I'm told.
 6. My recording and my earlier results are never overwritten, and a failed run leaves nothing that
    looks like a finished picture.
+7. Pooling only chooses delays. Each picture is exactly what `--delay` gives with that frame's
+   reported delay, and has no other frame's light in it.
+8. A clear frame's delay and pictures are the same with any `--pool`.
+9. A pool's frames share one delay, which is worked out from their samples and no others, and I'm
+   told that they were pooled.
 
 ## Other rules that a user would notice
 - The stream is bare 16-bit samples, and the return sweep is taken to mirror the outward one.
-- If no frame is reliable, the run fails, writes no pictures and suggests `--delay`.
+- If no frame is measured or pooled, the run fails, writes no pictures and suggests `--delay`. With
+  more than one group, it also suggests `--pool`, or a larger one.
+- A dim, blurry frame is measured, even if it may be several samples out. `--pool` is the remedy.
+- A pool of still cells, fibres or beads is measured about as well as one frame with all their
+  photons, whichever way its frames start, and with fractional lines. A specimen that moves between
+  frames isn't taken for a delay. Noise, ripple and glitches are too blank in a pool, as in a frame.
+- Memory doesn't grow with `--pool`, and a pooled run takes up to about twice as long as one without.
+- Stray photons count as noise. A bead slide may borrow if they're as wide and as bright as its beads,
+  and far outnumber them.
 - A delay is applied in whole samples, half to each direction, and leftward lines take the odd one.
   Samples are never split or interpolated. All channels of a frame share its delay.
 - A line with a fractional length starts at the sample in which its true start falls. A measured
