@@ -9,6 +9,7 @@ const bottom = 360.0
 
 const used_color = "#9aa3ad"
 const measured_color = "#1565c0"
+const pooled_color = "#1b7f4b"
 const borrowed_color = "#d95f02"
 
 // Puts the values from `low` to `high` at the coordinates from `start` to `end`.
@@ -35,7 +36,7 @@ pub fn svg(choices: [Choice]) -> Html {
   x = Axis { low: 0.5, high: F64(choices.size) + 0.5, start: left, end: right }
   y = Axis { low: F64(lowest - 1), high: F64(highest + 1), start: bottom, end: top }
 
-  var used = "", measured = "", borrowed = ""
+  var used = "", measured = "", pooled = "", borrowed = ""
   for index, choice in choices {
     frame = F64(index + 1)
     level = y.place(F64(choice.delay()))
@@ -43,6 +44,7 @@ pub fn svg(choices: [Choice]) -> Html {
     used.add("H{x.place(frame + 0.5)}")
     match choice {
       :measured(found) => measured.add(dot(x.place(frame), y.place(found.fine_delay)))
+      :pooled(found) => pooled.add(diamond(x.place(frame), y.place(found.fine_delay)))
       :borrowed(_, _) => borrowed.add(cross(x.place(frame), level))
       :given(_) => {}
     }
@@ -55,7 +57,7 @@ pub fn svg(choices: [Choice]) -> Html {
     <text x="{left}" y="28" font-size="17" font-weight="bold">Drift of the delay between the two directions</text>
     {legend(choices)}
     {axes(x, y)}
-    {marks(used, measured, borrowed, if choices.size <= 200 { 6 } else { 3 })}
+    {marks(used, measured, borrowed, if choices.size <= 200 { 6 } else { 3 })}{pools(choices, pooled)}
     </svg>
 
     """
@@ -63,6 +65,7 @@ pub fn svg(choices: [Choice]) -> Html {
 
 fn dot(x: Str, y: Str) -> Text { "M{x} {y}h0" }
 fn cross(x: Str, y: Str) -> Text { "M{x} {y}m-4 -4l8 8m0 -8l-8 8" }
+fn diamond(x: Str, y: Str) -> Text { "M{x} {y}m0 -4l4 4l-4 4l-4 -4z" }
 
 // Each series is one path, which keeps the chart of a long recording quick to draw.
 fn marks(used: Str, measured: Str, borrowed: Str, dot_size: Int) -> Html {
@@ -83,6 +86,18 @@ fn legend(choices: [Choice]) -> Html {
     <text x="96" y="52">delay used</text>
     <text x="220" y="52">measured ({measured})</text>
     <text x="392" y="52">too blank, so borrowed ({borrowed})</text>
+    """
+}
+
+// The pooled frames' key and their marks, if there are any.
+fn pools(choices: [Choice], pooled: Str) -> Html {
+  count = choices.count(choice => choice is :pooled(_))
+  if count == 0 { return "" }
+  """
+
+    <path d="{diamond("640", "48")}" fill="none" stroke="{pooled_color}" stroke-width="1.5"/>
+    <text x="652" y="52">pooled ({count.with_commas()})</text>
+    <path d="{pooled}" fill="none" stroke="{pooled_color}" stroke-width="1.5"/>
     """
 }
 

@@ -1,8 +1,8 @@
 // Reads drift.svg as a person would, against the numbers on its axis. It shares no code with
 // src/chart.stet.
 
-// What the chart shows for a frame. `dot` and `cross` are the heights of its marks.
-pub data Plotted { delay: Int, dot: F64? = none, cross: Int? = none }
+// What the chart shows for a frame. `dot`, `diamond` and `cross` are the heights of its marks.
+pub data Plotted { delay: Int, dot: F64? = none, diamond: F64? = none, cross: Int? = none }
 
 const left = 70.0
 const right = 870.0
@@ -29,6 +29,12 @@ pub fn frames_in(svg: Str) -> List<Plotted> {
 
   for (frame, y) in marks(path(svg, "#1565c0"), "h", frames.size) {
     frames[frame].dot = height(labels, y)
+  }
+
+  if svg.contains(">pooled (") {
+    for (frame, y) in marks(path(svg, "#1b7f4b"), "m", frames.size) {
+      frames[frame].diamond = height(labels, y)
+    }
   }
 
   for (frame, y) in marks(path(svg, "#d95f02"), "m", frames.size) {

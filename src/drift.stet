@@ -1,11 +1,15 @@
 // The delay that each frame is straightened with, and where it came from.
 import ./measure { Measurement }
 
-pub type Choice = measured(Measurement) | borrowed(delay: Int, from: Size) | given(Int)
+pub type Choice =
+  | measured(Measurement)
+  | pooled(Measurement)
+  | borrowed(delay: Int, from: Size)
+  | given(Int)
 
 pub fn Choice.delay(self) -> Int {
   match self {
-    :measured(measurement) => measurement.delay
+    :measured(measurement) | :pooled(measurement) => measurement.delay
     :borrowed(delay, _) | :given(delay) => delay
   }
 }
@@ -25,7 +29,7 @@ spec fn is_right(found: [Measurement?], frame: Int, choice: Choice) -> Bool {
     :measured(measurement) => identical(found[frame], some(measurement))
     :borrowed(delay, from) =>
       found[frame] is none and is_nearest(found, frame, from) and found[from]?.delay == delay
-    :given(_) => false
+    :pooled(_) | :given(_) => false
   }
 }
 
@@ -108,12 +112,14 @@ pub fn csv(choices: [Choice]) -> Text {
 fn row(frame: Size, choice: Choice) -> Text {
   claim match choice {
     :measured(found) => result.starts_with("{frame + 1},{found.delay},measured,,")
+    :pooled(found) => result.starts_with("{frame + 1},{found.delay},pooled,,")
     :borrowed(delay, from) => result == "{frame + 1},{delay},borrowed,{from + 1},,\n"
     :given(delay) => result == "{frame + 1},{delay},given,,,\n"
   }
 
   details = match choice {
     :measured(found) => "measured,,{found.fine_delay.to_fixed(2)},{found.correlation.to_fixed(3)}"
+    :pooled(found) => "pooled,,{found.fine_delay.to_fixed(2)},{found.correlation.to_fixed(3)}"
     :borrowed(_, from) => "borrowed,{from + 1},,"
     :given(_) => "given,,,"
   }

@@ -25,3 +25,7 @@ test "the table flags each borrowed delay, and says where it's from" {
 
     """
 }
+
+test "a pooled row has the pool's measurement, and no lender" {
+  expect csv([:pooled(measurement(7))]).lines()[1] == "1,7,pooled,,7.25,0.900"
+}

@@ -175,6 +175,11 @@ fn summary(choices: [Choice]) -> Text {
   (low, high) = drift.delay_range(choices)
   range = if low == high { "a delay of {low}" } else { "delays from {low} to {high}" }
   var text = "Straightened {choices.size.with_noun("frame", "frames")}, with {range}."
+  pooled = choices.count(choice => choice is :pooled(_))
+  if pooled > 0 {
+    text.add("\n{pooled.with_noun("frame", "frames")} shared a pooled delay: see delays.csv.")
+  }
+
   borrowed = choices.count(choice => choice is :borrowed(_, _))
   if borrowed > 0 {
     text.add("\n{borrowed.with_noun("frame was", "frames were")} too blank to measure, ")

@@ -370,3 +370,12 @@ test "a grainy second channel leaves the delay that the bright one shows" with s
       == CommandResult { stdout: "Straightened 1 frame, with a delay of 31.\n" }
   })
 }
+
+test "the summary counts the pooled frames, and then those that borrowed" {
+  found = measure.Measurement { delay: 5, fine_delay: 5.1, correlation: 0.5 }
+  expect summary([:borrowed(5, 1), :pooled(found), :pooled(found)]) == """
+    Straightened 3 frames, with a delay of 5.
+    2 frames shared a pooled delay: see delays.csv.
+    1 frame was too blank to measure, and borrowed a delay: see delays.csv.
+    """
+}
