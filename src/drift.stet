@@ -14,8 +14,11 @@ pub fn Choice.delay(self) -> Int {
   }
 }
 
+// The delay of a reliable frame, which is its own or its pool's.
+pub data Finding { measurement: Measurement, is_pooled: Bool = false }
+
 // Whether `source` is the reliable frame that's nearest to `frame`. The earlier one wins a tie.
-spec fn is_nearest(found: [Measurement?], frame: Int, source: Int) -> Bool {
+spec fn is_nearest(found: [Finding?], frame: Int, source: Int) -> Bool {
   0 <= source < found.size and found[source] is not none and every other in 0..found.size {
     if found[other] is not none {
       (source - frame).abs() < (other - frame).abs()
@@ -24,18 +27,20 @@ spec fn is_nearest(found: [Measurement?], frame: Int, source: Int) -> Bool {
   }
 }
 
-spec fn is_right(found: [Measurement?], frame: Int, choice: Choice) -> Bool {
+spec fn is_right(found: [Finding?], frame: Int, choice: Choice) -> Bool {
   0 <= frame < found.size and match choice {
-    :measured(measurement) => identical(found[frame], some(measurement))
-    :borrowed(delay, from) =>
-      found[frame] is none and is_nearest(found, frame, from) and found[from]?.delay == delay
-    :pooled(_) | :given(_) => false
+    :measured(measurement) => identical(found[frame], some(Finding { measurement }))
+    :pooled(measurement) => identical(found[frame], some(Finding { measurement, is_pooled: true }))
+    :borrowed(delay, from) => found[frame] is none
+      and is_nearest(found, frame, from)
+      and found[from]?.measurement.delay == delay
+    :given(_) => false
   }
 }
 
 // `found` has none for each frame that's too blank. Returns none if there's nothing to borrow.
-pub fn fill_blanks(found: [Measurement?]) -> List<Choice>? {
-  claim (result is none) == every measurement in found { measurement is none }
+pub fn fill_blanks(found: [Finding?]) -> List<Choice>? {
+  claim (result is none) == every finding in found { finding is none }
   claim if result is some(choices) {
     choices.size == found.size
       and every frame in 0..found.size { is_right(found, frame, choices[frame]) }
@@ -56,25 +61,23 @@ pub fn fill_blanks(found: [Measurement?]) -> List<Choice>? {
     }
 
     lender = found[source] else panic("the source is a reliable frame")
-    choices.push(
-      if own is some(measurement) {
-        :measured(measurement)
-      } else {
-        :borrowed(lender.delay, source)
-      }
-    )
+    choices.push(match own {
+      some(finding) if finding.is_pooled => :pooled(finding.measurement)
+      some(finding) => :measured(finding.measurement)
+      none => :borrowed(lender.measurement.delay, source)
+    })
   }
 
   choices
 }
 
-spec fn is_next_reliable(found: [Measurement?], from: Int, next: Int?) -> Bool {
+spec fn is_next_reliable(found: [Finding?], from: Int, next: Int?) -> Bool {
   (every i in 0..found.size {
     if from <= i < (next else found.size) { found[i] is none }
   }) and if next is some(at) { 0 <= from <= at < found.size and found[at] is not none }
 }
 
-fn next_reliable(found: [Measurement?], from: Size) -> Int? {
+fn next_reliable(found: [Finding?], from: Size) -> Int? {
   claim is_next_reliable(found, from, result)
 
   for frame in from..found.size {

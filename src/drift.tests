@@ -3,7 +3,9 @@ fn measurement(delay: Int) -> Measurement {
 }
 
 fn filled(delays: [Int?]) -> List<Choice>? {
-  fill_blanks(delays.map(delay => delay.map(samples => measurement(samples))))
+  fill_blanks(delays.map(delay => delay.map(samples => Finding {
+    measurement: measurement(samples),
+  })))
 }
 
 test "a blank frame borrows from the nearest reliable one, and from the earlier in a tie" {

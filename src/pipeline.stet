@@ -5,6 +5,7 @@ import io
 import tasks
 import ./drawing { Outcome, measure_frame, write_frame }
 import ./drift { Choice }
+import ./groups
 import ./measure { Meter, Search }
 import ./picture { Straightener }
 import ./recording { Recording }
@@ -89,7 +90,8 @@ pub fn straighten(
     :fixed(delay) => (List.filled(source.frames, Choice.given(delay)), untouched(source.frames))
     :searched(search) => {
       measured = measure_all(source, straightener, search, output)
-      filled = drift.fill_blanks(measured.map(outcome => outcome.measurement))
+      alone = measured.map(outcome => outcome.measurement)
+      filled = drift.fill_blanks(groups.findings(alone, 1, List.filled(alone.size, none)))
         else fail NothingToBorrow { max_delay: search.max_delay }
       (filled, measured)
     }

@@ -27,6 +27,28 @@ pub fn Recording.open(path: Path, format: Format, timing: Timing) -> Recording {
   Recording { file, format, timing, frames, leftover_bytes }
 }
 
+// Reads a frame's rows in `top..end` into `buffer`, and passes on each one's number and ticks.
+// Unlike a Reader, it costs nothing to go from one frame to another.
+pub fn Recording.each_row(
+  self,
+  frame: Size,
+  top: Size,
+  end: Size,
+  edit buffer: List<u8>,
+  use: fn(Size, [u8]),
+) {
+  require top < end <= @timing.rows
+
+  (first, tick_bytes) = (@timing.row_start(frame, top), @format.tick_bytes())
+  row_bytes = @timing.line_samples() * tick_bytes
+  size = (@timing.row_start(frame, end - 1) - first) * tick_bytes + row_bytes
+  buffer.grow_to(size, 0)
+  if @file.read_at(first * tick_bytes, edit buffer[..size]) < size { fail @file.error(:changed) }
+  for row in top..end {
+    use(row, buffer[(@timing.row_start(frame, row) - first) * tick_bytes..][..row_bytes])
+  }
+}
+
 // A read takes at least this much, if the frame has it, so that short lines share a system call.
 // Whoever reads several rows at once is going through them all, so more is read ahead for them.
 const min_row_bytes = 8 << 10

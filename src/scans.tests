@@ -4,6 +4,7 @@ import ./frame { Strip }
 import ./measure { Measurement }
 import ./plain
 import ./plain_measure
+import ./plain_overlay
 import ./samples { Format }
 import ./sweep { Layout }
 import ./timing { Direction, Line, LineLength, Timing }
@@ -93,6 +94,16 @@ pub fn Scan.plain_measurement(self, frame: Size) -> Measurement? {
   }
 
   search.measure(Strip { bytes: @stream, format: @format, lines: @lines(frame) })
+}
+
+pub fn Scan.plain_overlay(self, pool: [Size], margin: Size) -> List<u8> {
+  lines = pool.map(frame => @lines(frame))
+  var frames = List<Strip>()
+  for own in lines {
+    frames.push(Strip { bytes: @stream, format: @format, lines: own })
+  }
+
+  plain_overlay.samples(frames, @layout.line_samples, margin)
 }
 
 // The command's options for reading it.

@@ -43,6 +43,15 @@ pub proof fn lines_never_overlap(timing: Timing, earlier: Size, later: Size) {
 fn Timing.top_line(self, frame: Size) -> Size { frame * (@rows + @flyback) }
 pub fn Timing.frame_start(self, frame: Size) -> Int { @line_start(@top_line(frame)) }
 
+pub fn Timing.row_start(self, frame: Size, row: Size) -> Int { @line_start(@top_line(frame) + row) }
+
+// Whether two frames' top rows sweep the same way.
+pub fn Timing.start_alike(self, frame: Size, other: Size) -> Bool {
+  claim result == (@direction_of(frame, 0) == @direction_of(other, 0))
+
+  @top_line(frame) % 2 == @top_line(other) % 2
+}
+
 pub fn Timing.frame_end(self, frame: Size) -> Int {
   @line_start(@top_line(frame) + @rows - 1) + @line_samples()
 }
