@@ -13,6 +13,14 @@ pub const fibres_at_minus_12: [u8] = embed "recordings/fibres-at-minus-12.gz"
 pub const bright_and_grainy_at_31: [u8] = embed "recordings/bright-and-grainy-at-31.gz"
 pub const beads_at_minus_35: [u8] = embed "recordings/beads-at-minus-35.gz"
 
+// These have several frames to pool, with lines of 256 samples.
+pub const pool_dim: [u8] = embed "recordings/pool-dim.gz"
+pub const pool_drift: [u8] = embed "recordings/pool-drift.gz"
+pub const pool_odd: [u8] = embed "recordings/pool-odd.gz"
+pub const pool_mixed: [u8] = embed "recordings/pool-mixed.gz"
+pub const pool_shut: [u8] = embed "recordings/pool-shut.gz"
+pub const pool_bright: [u8] = embed "recordings/pool-bright.gz"
+
 // Every sample has 26 levels of noise, above 9,025.
 pub fn recording(file: [u8]) -> List<u8> {
   var rng = random.new(1), bytes = List<u8>()

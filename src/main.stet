@@ -4,6 +4,7 @@ import io
 import system
 import ./chart
 import ./drift { Choice }
+import ./groups { GroupSize }
 import ./measure { Search }
 import ./picture { PixelValue, Straightener }
 import ./pipeline { Delays, NothingToBorrow }
@@ -34,9 +35,11 @@ data Options {
   delay: Int?,  // use this delay between the two directions, in samples, and measure nothing
   max_delay: Size?,  // look for delays up to this, of either sign (default: an eighth of a line)
   measure_channel: Channels?,  // measure only this channel (default: each frame's clearest)
+  pool: GroupSize = 1,  // measure dim frames together, in groups of this many
 }
   where delay is none or (max_delay is none and measure_channel is none),
     "--delay measures nothing, so it can't go with --max-delay or --measure-channel",
+    delay is none or pool == 1, "--delay measures nothing, so it can't go with a --pool above 1",
     (measure_channel else 1) <= channels, "--measure-channel is above --channels"
 
 Options is cli.Cli {
@@ -112,7 +115,7 @@ fn choose_delays(options: Options, layout: Layout) -> Delays {
     none => List.filled_by(options.channels, channel => channel)
   }
 
-  :searched(Search { layout, max_delay, channels })
+  :searched(Search { layout, max_delay, channels }, options.pool)
 }
 
 fn run(options: Options) {
@@ -189,6 +192,15 @@ fn summary(choices: [Choice]) -> Text {
   text
 }
 
+fn advice(tried: NothingToBorrow) -> Text {
+  var text = "no frame shows a clear delay of up to {tried.max_delay} samples: check the timing, "
+  if tried.groups > 1 {
+    text.add(if tried.group_size == 1 { "try --pool, " } else { "try a larger --pool, " })
+  }
+
+  text + "raise --max-delay, or give --delay"
+}
+
 fn warn(message: Str) { io.print_error("straighten: {message}") }
 
 fn main() -> u8 {
@@ -196,10 +208,7 @@ fn main() -> u8 {
   run(options) catch e {
     return match e {
       BadSetting(bad) => io.report(2, "straighten: {system.unquoted_line(bad.message)}")
-      NothingToBorrow(tried) => io.report(
-        3,
-        "straighten: no frame shows a clear delay of up to {tried.max_delay} samples: check the timing, raise --max-delay, or give --delay",
-      )
+      NothingToBorrow(tried) => io.report(3, "straighten: {system.unquoted_line(advice(tried))}")
       io.Error(error) => io.report(1, "straighten: {error}")
     }
   }

@@ -105,6 +105,8 @@ test "settings that can't work are refused" with scenarios {
     expect_refusal("{tiny} --max-delay 2", 2, "--max-delay of up to 1")
     expect_refusal("{tiny} --delay 0 --max-delay 1", 2, "--delay measures nothing")
     expect_refusal("{tiny} --measure-channel 2", 2, "above --channels")
+    expect_refusal("{tiny} --pool 8 --delay 0", 2, "--delay measures nothing")
+    for bad in ["0", "-1", "2.5", "many"] { expect_refusal("{tiny} --pool {bad}", 2, "--pool") }
     write_file("steady", "0\n1\n0.5\n")
     expect_refusal("{tiny} --delay 0", 2, "--sweep: the beam turns back at line 3")
   })
@@ -274,7 +276,7 @@ test "any small recording and settings end with an answer or a message" (seed: u
   var rng = random.new(seed)
   command = "in out --line-samples {rng.between(2, 40)}.{rng.below(10)} --lines {rng.between(1, 9)}"
     + " --width {rng.between(1, 4)} --fill 0.{rng.between(3, 9)} --channels {rng.between(1, 5)}"
-    + " --flyback {rng.below(3)} --start {rng.below(9)}"
+    + " --flyback {rng.below(3)} --start {rng.below(9)} --pool {each(1, rng.between(2, 6))}"
   with_tool(() => {
     write_file("in", rng.bytes(rng.below(4000)))
     outcome = run_command(command)
@@ -378,4 +380,65 @@ test "the summary counts the pooled frames, and then those that borrowed" {
     2 frames shared a pooled delay: see delays.csv.
     1 frame was too blank to measure, and borrowed a delay: see delays.csv.
     """
+}
+
+// The rows of delays.csv, for runs of frames that have the same delay and status.
+fn rows_of(runs: [(Int, Str)]) -> List<Text> {
+  var rows = List<Text>()
+  for (count, row) in runs {
+    for _ in 0..count { rows.push("{rows.size + 1},{row}") }
+  }
+
+  rows
+}
+
+test "frames that are too dim alone show their delay together" with scenarios {
+  with_tool(() => {
+    write_file("in", grainy.recording(grainy.pool_dim))
+    expect_refusal("in out {scanned}", 3, "try --pool")
+    expect_refusal("in out {scanned} --pool 8 --max-delay 5", 3, "delay of up to 5 samples")
+    expect run_command("in out {scanned} --pool 8") == CommandResult {
+      stdout: "Straightened 8 frames, with a delay of 9.\n"
+        + "8 frames shared a pooled delay: see delays.csv.\n",
+    }
+  })
+}
+
+test "each group has its own pool, which leaves out its clear frames" with scenarios {
+  (file, size, expected) = each(
+    (grainy.pool_drift, 8, rows_of([(8, "-6,pooled,"), (11, "-3,pooled,")])),
+    (grainy.pool_shut, 8, rows_of([(8, "5,pooled,"), (8, "5,borrowed,8")])),
+    (grainy.pool_mixed, 10, rows_of([(1, "20,measured,"), (8, "7,pooled,"), (1, "20,measured,")])),
+    (
+      grainy.pool_bright,
+      4,
+      rows_of([(1, "4,measured,"), (1, "4,borrowed,1"), (1, "11,borrowed,4"), (1, "11,measured,")]),
+    ),
+  )
+
+  with_tool(() => {
+    write_file("in", grainy.recording(file))
+    expect run_command("in out {scanned} --pool {size}").exit_code == 0
+    expect reported("out") == expected
+  })
+}
+
+test "frames that start either way are pooled, in the channel that shows it" with scenarios {
+  command = "in out --line-samples 256 --lines 31 --width 64 --channels 2 --pool 50"
+  choice = each("", " --measure-channel 2")
+  with_tool(() => {
+    write_file("in", grainy.recording(grainy.pool_odd))
+    expect_refusal("{command} --measure-channel 1", 3, "no frame shows a clear delay")
+    expect run_command("{command}{choice}").exit_code == 0
+    expect reported("out") == rows_of([(10, "12,pooled,")])
+  })
+}
+
+test "more pooling is only suggested if there's more than one group" with scenarios {
+  (size, advice) = each((1, "try --pool, "), (2, "try a larger --pool, "), (3, ""), (1 << 62, ""))
+  with_tool(() => {
+    write_file("in", counting(60))
+    expect_refusal("{tiny} --pool {size}", 3, "check the timing, {advice}raise --max-delay")
+    expect run_command("{tiny} --pool 1 --delay 0").exit_code == 0
+  })
 }

@@ -131,6 +131,17 @@ pub fn Meter.finish(edit self, edit frame: any Frame) -> Measurement? {
   @search.decide(by_slopes, @bands.channels, @finders)
 }
 
+// Does all three, for a frame that isn't being drawn.
+pub fn Meter.measure_whole(edit self, edit frame: any Frame) -> Measurement? {
+  @start(edit frame)
+  rows = frame.rows()
+  for top in 0..rows by @pitch {
+    frame.with_strip(top, min(top + @pitch + 1, rows), strip => @add(top, strip))
+  }
+
+  @finish(edit frame)
+}
+
 fn Meter.add_band(edit self, index: Size, strip: Strip) {
   @bands.set(index, strip)
   for i, edit survey in @surveys { survey.add(@bands.channels[@search.channels[i]][index]) }
@@ -256,6 +267,9 @@ fn Search.clearest(self, channels: [List<Band>], edit surveys: [Survey]) -> Cand
 
 // The shorter turnaround. Slopes aren't compared this close to a line's ends.
 fn Search.margin(self) -> Size { timing.delay_limit(@layout) / 2 }
+
+// No delay in the search brings in the samples that are this close to a line's ends.
+pub fn Search.unused_margin(self) -> Size { max(@margin() - @max_delay - 1, 0) }
 
 fn Search.grid(self, coarseness: Int, max_delay: Size) -> Grid? {
   span = coarseness * (@layout.line_samples / 256).clamp(2, max_span / 4)

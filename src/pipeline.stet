@@ -5,14 +5,15 @@ import io
 import tasks
 import ./drawing { Outcome, measure_frame, write_frame }
 import ./drift { Choice }
-import ./groups
+import ./groups { GroupSize }
 import ./measure { Meter, Search }
 import ./picture { Straightener }
+import ./pools
 import ./recording { Recording }
 import ./results { Results }
 
-pub type Delays = fixed(Int) | searched(Search)
-pub data NothingToBorrow { max_delay: Size }
+pub type Delays = fixed(Int) | searched(Search, GroupSize)
+pub data NothingToBorrow { max_delay: Size, group_size: GroupSize, groups: Size }
 
 // The newest measurement has this share in the forecast. A dim frame's own delay is mostly noise.
 const newest_share = 0.125
@@ -77,7 +78,9 @@ pub fn straighten(
   claim if succeeds {
     match delays {
       :fixed(delay) => every choice in result { choice is :given(given) and given == delay }
-      :searched(_) => any drift.fill_blanks(_) returned filled { identical(filled, some(result)) }
+      :searched(_, _) => any drift.fill_blanks(_) returned filled {
+        identical(filled, some(result))
+      }
     }
   }
 
@@ -88,11 +91,12 @@ pub fn straighten(
 
   (choices, outcomes) = match delays {
     :fixed(delay) => (List.filled(source.frames, Choice.given(delay)), untouched(source.frames))
-    :searched(search) => {
+    :searched(search, group_size) => {
       measured = measure_all(source, straightener, search, output)
       alone = measured.map(outcome => outcome.measurement)
-      filled = drift.fill_blanks(groups.findings(alone, 1, List.filled(alone.size, none)))
-        else fail NothingToBorrow { max_delay: search.max_delay }
+      together = pools.measure_all(source, search, groups.pools(alone, group_size))
+      filled = drift.fill_blanks(groups.findings(alone, group_size, together))
+        else fail NothingToBorrow { max_delay: search.max_delay, group_size, groups: together.size }
       (filled, measured)
     }
   }

@@ -1,0 +1,26 @@
+// Finds the delay that each pool's frames show together, on all cores.
+import cores
+import ./measure { Measurement, Meter, Search }
+import ./overlay { Overlay }
+import ./recording { Recording }
+
+// `pools` has each one's frames.
+pub fn measure_all(source: Recording, search: Search, pools: [List<Size>]) -> List<Measurement?> {
+  claim never uses files except [files.read]
+
+  // If there aren't enough to go round, the cores share the adding up of each.
+  if pools.count(pool => pool.size >= 2) < cores.count() {
+    pools.map(pool => measure_pool(source, search, pool))
+  } else {
+    cores.map(pools, pool => measure_pool(source, search, pool))
+  }
+}
+
+fn measure_pool(source: Recording, search: Search, pool: [Size]) -> Measurement? {
+  claim if succeeds and pool.size < 2 { result is none }
+
+  if pool.size < 2 { return none }
+  var overlay = Overlay(source, pool, search.unused_margin())
+  var meter = Meter(search, overlay.rows(), source.format.channels)
+  meter.measure_whole(edit overlay)
+}
