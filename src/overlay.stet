@@ -111,15 +111,17 @@ fn add_batch(source: Recording, frames: [Size], first: Size, top: Size, end: Siz
   totals
 }
 
+// A batch is too small for a total to wrap, and a test for that would stop this being vectorized.
 simd fn add_samples(bytes: [u8], sign_bit: u16, edit totals: [u32]) {
   require bytes.size == 2 * totals.size
 
   simd512.enable()
-  for i in 0..totals.size { totals[i] += u32(bytes.load_le16(2 * i) ^ sign_bit) }
+  for i in 0..totals.size {
+    totals[i] = totals[i] +% u32(bytes.load_le16(2 * i) ^ sign_bit)
+  }
 }
 
 simd fn narrowed(totals: [u32], channels: Size, margin: Size) -> Row {
-  simd512.enable()
   block = block_ticks * channels
   var lows = List.filled(block, u32.max_value()), highs = List.filled(block, u32(0))
   for part in totals[margin * channels..totals.size - margin * channels].chunks(block) {
@@ -141,10 +143,8 @@ simd fn narrowed(totals: [u32], channels: Size, margin: Size) -> Row {
     part = totals[at..].first_items(block)
     edit samples = bytes[2 * at..][..2 * part.size]
     for k, total in part {
-      samples.store_le16(
-        2 * k,
-        u16(min(total.saturating_sub(floors[k]) >> Int(drops[k] & 31), 0xffff)),
-      )
+      level = total.saturating_sub(floors[k]) >> Int(drops[k] & 31)
+      samples.store_le16(2 * k, u16(min(level, 0xffff)))
     }
   }
 
