@@ -442,3 +442,68 @@ test "more pooling is only suggested if there's more than one group" with scenar
     expect run_command("{tiny} --pool 1 --delay 0").exit_code == 0
   })
 }
+
+// Each frame's measurement and status, by the plain versions and the rules as README.md gives them.
+fn plainly_pooled(
+  scan: scans.Scan,
+  frames: Size,
+  size: Size,
+) -> List<(measure.Measurement?, Text)> {
+  var found = List<(measure.Measurement?, Text)>()
+  while found.size < frames {
+    (first, left) = (found.size, frames - found.size)
+    var pool = List<Size>()
+    for frame in first..first + if left < 2 * size { left } else { size } {
+      own = scan.plain_measurement(frame)
+      found.push((own, "measured"))
+      if (own?.correlation else 0.0) < 0.7 { pool.push(frame) }
+    }
+
+    together = scan.plain_pooled(pool) else continue
+    for frame in pool { found[frame] = (together, "pooled") }
+  }
+
+  found
+}
+
+test "with any --pool and order of the cores, the delays and pictures are the plain ones" (
+  seed: u64,
+) with scenarios {
+  set_time_limit(120s)
+  var rng = random.new(seed)
+  usual = rng.between(-3, 3)
+  lags: List<Int?> = List.filled_by(11, frame => {
+    if frame != 4 and rng.chance(0.25) { none } else { usual + rng.between(-1, 1) }
+  })
+
+  (rows, channels, length) = (rng.between(10, 15), rng.between(1, 3), rng.below(scans.lengths.size))
+  var scan = scans.draw(edit rng, rows, channels, scans.lengths[length], lags)
+  for frame in 0..lags.size {
+    if frame != 4 { scan.speckle(edit rng, frame, 0.2 + 0.5 * rng.float()) }
+  }
+
+  size = rng.between(1, 6)
+  found = plainly_pooled(scan, lags.size, size)
+  command = "STET_CORES={rng.between(1, 4)} in out {scan.options()} --pixel total --pool {size}"
+  with_tool(() => {
+    write_file("in", scan.stream)
+    simulate(only: [], () => { expect run_command(command).exit_code == 0 })
+    table = read_file("out/delays.csv") else panic("the table is missing")
+    chart = chart_reader.frames_in(read_file("out/drift.svg") else panic("the chart is missing"))
+    stacks = List.filled_by(channels, channel => pages("out/channel-{channel + 1}.tif"))
+    for frame, (own, status) in found {
+      lender = nearest(found.map(((measurement, _)) => measurement), frame)
+      delay = found[lender].0?.delay else panic("it's reliable")
+      expect table.lines()[frame + 1]
+        == "{frame + 1},{delay}," + match own {
+          some(shown) => "{status},,{shown.fine_delay.to_fixed(2)},{shown.correlation.to_fixed(3)}"
+          none => "borrowed,{lender + 1},,"
+        }
+
+      expect (chart[frame].delay, chart[frame].diamond is not none) == (delay, status == "pooled")
+      for channel, stack in stacks {
+        expect stream_of(stack[frame]) == scan.plain_page(frame, channel, delay)
+      }
+    }
+  })
+}

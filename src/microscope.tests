@@ -64,6 +64,19 @@ pub fn scan(scene: Scene, line_samples: Size, rows: Size, delay: F64) -> List<F6
   light
 }
 
+// The same for a frame of each scene, with no flyback. A line may have a fraction of a sample.
+pub fn film(scenes: [Scene], line_length: F64, rows: Size, delay: F64) -> List<F64> {
+  var light = List<F64>()
+  for line in 0..scenes.size * rows {
+    while F64(light.size + 1) <= F64(line + 1) * line_length {
+      time = (F64(light.size) + 0.5 - delay / 2.0) / line_length
+      light.push(scenes[line / rows].brightness((1.0 - (pi * time).cos()) / 2.0, line % rows))
+    }
+  }
+
+  light
+}
+
 // A bead, or a thin fibre if it's tall. Its time is in a rightward line, and its width is at half
 // its height. Both are in samples. It has a peak for each row that it lights, from `top` down.
 pub data Bead { time: F64, width: F64, top: Size, peaks: List<F64> }

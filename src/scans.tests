@@ -69,6 +69,17 @@ pub fn draw(
   scan
 }
 
+// Swaps this share of a frame's samples for noise, which lowers its correlation.
+pub fn Scan.speckle(edit self, edit rng: random.Rng, frame: Size, share: F64) {
+  for line in @lines(frame) {
+    for i in line.start * @format.channels..(line.start + @layout.line_samples) * @format.channels {
+      if rng.chance(share) {
+        @stream[2 * i + 1] = u8(rng.below(128)) +% if @format.is_signed { 0xc0 } else { 0x40 }
+      }
+    }
+  }
+}
+
 pub fn Scan.plain_page(self, frame: Size, channel: Size, delay: Int) -> List<u8> {
   samples = plain.channel_of(@stream, @format, channel)
   var page = List<u8>()
@@ -85,15 +96,13 @@ pub fn Scan.plain_page(self, frame: Size, channel: Size, delay: Int) -> List<u8>
   page
 }
 
-pub fn Scan.plain_measurement(self, frame: Size) -> Measurement? {
+fn Scan.plain_search(self) -> plain_measure.Search {
   channels: List<Size> = List.filled_by(@format.channels, channel => channel)
-  search = plain_measure.Search {
-    layout: @layout,
-    max_delay: measure.usual_search(@layout),
-    channels,
-  }
+  plain_measure.Search { layout: @layout, max_delay: measure.usual_search(@layout), channels }
+}
 
-  search.measure(Strip { bytes: @stream, format: @format, lines: @lines(frame) })
+pub fn Scan.plain_measurement(self, frame: Size) -> Measurement? {
+  @plain_search().measure(Strip { bytes: @stream, format: @format, lines: @lines(frame) })
 }
 
 pub fn Scan.plain_overlay(self, pool: [Size], margin: Size) -> List<u8> {
@@ -104,6 +113,16 @@ pub fn Scan.plain_overlay(self, pool: [Size], margin: Size) -> List<u8> {
   }
 
   plain_overlay.samples(frames, @layout.line_samples, margin)
+}
+
+pub fn Scan.plain_pooled(self, pool: [Size]) -> Measurement? {
+  if pool.size < 2 { return none }
+  (search, size) = (@plain_search(), @layout.line_samples)
+  turnaround = min(@layout.first_kept(), size - @layout.end_of_kept())
+  bytes = @plain_overlay(pool, max(turnaround - search.max_delay - 1, 0))
+  rows = bytes.size / (2 * size * @format.channels)
+  lines = List.filled_by(rows, row => Line { start: row * size, direction: :rightward })
+  search.measure(Strip { bytes, format: Format { channels: @format.channels }, lines })
 }
 
 // The command's options for reading it.

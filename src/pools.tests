@@ -1,0 +1,105 @@
+import math
+import random
+import system { FakeDisk }
+import ./microscope { Scene, count_photons, digitize, film }
+import ./samples { Format }
+import ./sweep { Layout }
+import ./timing { Timing }
+
+with Fs, Disk, FileInfo, FileControl = FakeDisk.new()
+
+const length = 512.25
+
+// Measures all of a recording's frames as one pool. With an odd height, they start either way.
+fn pooled(light: List<F64>, rows: Size, noise: F64 = 3.0) -> Measurement? {
+  Fs.files["in"] = digitize([light], noise, 1)
+  source = Recording.open("in", Format {}, Timing { line_length: 512.25, rows })
+  search = Search { layout: Layout(:sine, 512, 64, 0.9), max_delay: 64, channels: [0] }
+  measure_all(source, search, [List.filled_by(source.frames, frame => frame)])[0]
+}
+
+fn between(edit rng: random.Rng, low: F64, high: F64) -> F64 { low + (high - low) * rng.float() }
+
+table Specimen | photons: F64 {
+  cells        | 0.12
+  fibres       | 0.2
+  beads        | 0.5
+}
+
+// The same seed gives the same things, which are then moved `across` and `down`.
+fn Specimen.scene(self, seed: u64, across: F64 = 0.0, down: F64 = 0.0) -> Scene {
+  var rng = random.new(seed)
+  places = List.filled_by(8, _ => (between(edit rng, 0.2, 0.8) + across, rng.float()))
+  match self {
+    :cells => :discs(places.map(((x, y)) => (x, 24.0 * y + down, 0.04)))
+    :fibres => :fibres(places.map(((x, y)) => (x, y - 0.5, 0.006)))
+    :beads => :spots(places.map(((x, y)) => (x, 3.0 + 18.0 * y + down, 0.015)))
+  }
+}
+
+fn error_in(light: List<F64>, rows: Size, delay: F64) -> F64? {
+  // Lines start 3/8 of a sample early on average, and end a quarter late, which the delay takes in.
+  ((try pooled(light, rows)).fine_delay - (delay + 1.0)).abs()
+}
+
+test "a pool is measured about as well as one frame with all its photons" {
+  set_time_limit(120s)
+  (specimen, rows) = (each(Specimen.all), each(24, 25))
+  var together = List<F64>(), at_once = List<F64>(), alone = 0
+  for number in 0..12 {
+    var rng = random.new(u64(number))
+    (scene, delay) = (specimen.scene(u64(100 + number)), between(edit rng, -40.0, 40.0))
+    light =
+      count_photons(film(List.filled(16, scene), length, rows, delay), specimen.photons, edit rng)
+    together.push(error_in(light, rows, delay) else panic("not measured"))
+
+    // A dark frame adds nothing to this one.
+    one = film([scene, :dark], length, 24, delay)
+    bright = count_photons(one, 16.0 * specimen.photons, edit rng)
+    at_once.push(error_in(bright, 24, delay) else panic("not measured"))
+    alone += Int(pooled(count_photons(one, specimen.photons, edit rng), 24) is not none)
+  }
+
+  expect alone <= 2
+  expect together.all(error => error < 1.5) and together.sum() < 1.5 * at_once.sum() + 0.5
+}
+
+test "a specimen that drifts, or goes to and fro with the direction, isn't taken for a delay" {
+  set_time_limit(120s)
+  (specimen, rows, is_drifting) = (each(Specimen.all), each(24, 25), each(true, false))
+  for number in 0..4 {
+    var rng = random.new(u64(number))
+    scenes = List.filled_by(8, frame => {
+      step = if is_drifting { F64(frame) / 4.0 } else { F64(frame % 2) }
+      specimen.scene(u64(100 + number), 0.025 * step, F64(number) * step)
+    })
+
+    light = count_photons(film(scenes, length, rows, 11.0), 8.0 * specimen.photons, edit rng)
+    expect (error_in(light, rows, 11.0) else panic("not measured")) < 1.5
+  }
+}
+
+type Blank = noise | stray_photons | ripple | glitch
+
+// In one frame, the faintest ripples and glitches are lost in the noise.
+test "noise, ripple and glitches are too blank in a pool" {
+  set_time_limit(120s)
+  kind = each(Blank.all)
+  for number in 0..50 {
+    var rng = random.new(u64(number))
+    (rows, frames) = (rng.between(14, 25), rng.between(2, 12))
+    (gain, turns) = (F64(0.003).pow(rng.float()), F64(rng.between(1, 40)))
+    (middle, width) = (between(edit rng, 0.45, 0.55), between(edit rng, 0.002, 0.02))
+    light = List.filled_by(513 * rows * frames, i => {
+      time = F64(i) / length
+      match kind {
+        :noise => gain * rng.normal()
+        :stray_photons => if rng.chance(0.1 * gain) { 1.0 } else { 0.0 }
+        :ripple => gain * (math.pi * turns * time + 100.0 * middle).sin()
+        :glitch => gain * (-((time - time.floor() - middle) / width).powi(2)).exp()
+      }
+    })
+
+    expect pooled(light, rows, noise: 10.0) is none
+  }
+}
