@@ -29,6 +29,22 @@ fn Grid.delays(self) -> Size { 2 * @reach + 1 }
 // From the first cell's time to the last one's.
 fn Grid.extent(self) -> Size { (@cells - 1) * @span }
 
+// The times in the even and in the odd rows whose slopes a cell compares.
+pub fn Grid.times(self, cell: Size, delay: Int) -> (Int, Int) {
+  (@first + cell * @span + delay, @line_samples - @first - cell * @span)
+}
+
+// What one band adds to the match at a delay.
+pub fn Grid.product(self, band: Band, delay: Int) -> F64 {
+  var total = 0.0
+  for cell in 0..@cells {
+    (even, odd) = @times(cell, delay)
+    total -= F64(slope(band.even, even, @span)) * F64(slope(band.odd, odd - band.odd_from, @span))
+  }
+
+  total
+}
+
 // The sums that the even rows' slopes come from, for the first cell at this delay and onward.
 fn Grid.even_sums(self, band: Band, delay: Int) -> [u32] { band.even[@first + delay - @span..] }
 

@@ -89,6 +89,9 @@ data Candidate { channel: Size, delay: Int, significance: F64 }
 // One channel's delay. Its error is roughly how far off it may be, and only serves to rank it.
 data Reading { channel: Size, measurement: Measurement, error: F64, coarseness: Int = 1 }
 
+// What shows a measurement. `bands` has each one's top and end rows, with the best match first.
+pub data Showing { measurement: Measurement, channel: Size, grid: Grid, bands: List<(Size, Size)> }
+
 // Measures one frame after another, in the same memory.
 pub type Meter {
   search: Search,
@@ -126,20 +129,34 @@ pub fn Meter.add(edit self, top: Size, strip: Strip) {
 
 // Returns the delay in the channel that shows it most clearly, or none if the frame is too blank.
 pub fn Meter.finish(edit self, edit frame: any Frame) -> Measurement? {
+  @best_reading(edit frame)?.measurement
+}
+
+fn Meter.best_reading(edit self, edit frame: any Frame) -> Reading? {
   by_slopes = @search.by_slopes(@bands.channels, edit @surveys)
   if by_slopes is none { @find_other_spots(edit frame) }
   @search.decide(by_slopes, @bands.channels, @finders)
 }
 
-// Does all three, for a frame that isn't being drawn.
-pub fn Meter.measure_whole(edit self, edit frame: any Frame) -> Measurement? {
+// Measures a frame that isn't being drawn, all in one call.
+pub fn Meter.measure_whole(edit self, edit frame: any Frame) -> Showing? {
   @start(edit frame)
   rows = frame.rows()
   for top in 0..rows by @pitch {
     frame.with_strip(top, min(top + @pitch + 1, rows), strip => @add(top, strip))
   }
 
-  @finish(edit frame)
+  Reading { measurement, channel, coarseness, .. } = try @best_reading(edit frame)
+  grid = @search.grid(coarseness, @search.max_delay) else panic("a reading has a grid")
+  products = @bands.channels[channel].map(band => grid.product(band, measurement.delay))
+  ranked = List.filled_by(products.size, index => index).sorted_by(index => -products[index])
+  last_even_row = (rows - 1) / 2 * 2
+  Showing {
+    measurement,
+    channel,
+    grid,
+    bands: ranked.map(index => (index * @pitch, min((index + 1) * @pitch, last_even_row) + 1)),
+  }
 }
 
 fn Meter.add_band(edit self, index: Size, strip: Strip) {
@@ -166,7 +183,7 @@ fn Search.decide(
   from_slopes: Reading?,
   channels: [List<Band>],
   finders: [Finder],
-) -> Measurement? {
+) -> Reading? {
   var by_slopes = from_slopes, by_beads = List<(Reading, Match)>()
   for finder in finders {
     channel = finder.channel
@@ -188,10 +205,10 @@ fn Search.decide(
     grid = @grid(1, @max_delay) else panic("a reading has a grid")
     correlation = grid.correlation_at(channels[hoped.channel], hoped.measurement.delay)
     reading = Reading { ..hoped, measurement: Measurement { ..hoped.measurement, correlation } }
-    if has_its_say(reading, matched, by_slopes) { return reading.measurement }
+    if has_its_say(reading, matched, by_slopes) { return reading }
   }
 
-  by_slopes?.measurement
+  by_slopes
 }
 
 fn has_its_say(by_beads: Reading, matched: Match, by_slopes: Reading?) -> Bool {

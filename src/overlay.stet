@@ -28,7 +28,13 @@ type Shift = Int where 0 <= it <= 16
 data Row { bytes: List<u8>, shifts: List<Shift> }
 
 // `shifts` has each channel's largest, which every row is brought to as it's read.
-pub type Overlay { summed: List<Row>, shifts: List<Shift>, lines: List<Line>, strip: List<u8> = [] }
+pub type Overlay {
+  pub readonly frames: List<Size>,
+  summed: List<Row>,
+  shifts: List<Shift>,
+  lines: List<Line>,
+  strip: List<u8> = [],
+}
 
 // Nothing within `margin` of a line's ends is measured, so a marker pulse there mustn't cost the
 // rest its low bits, and is cut off. This uses all the cores, unless it's called from one of
@@ -53,7 +59,7 @@ pub fn Overlay.new(source: Recording, pool: [Size], margin: Size) -> Overlay {
     tops,
     :in_order,
     List<Row>(),
-    top => add_up(source, frames, top, min(top + height, rows))
+    top => add_up(source, frames, pool[0], top, min(top + height, rows))
       .chunks(row_size)
       .map(totals => narrowed(totals, source.format.channels, margin)),
     (edit so_far, take more) => so_far.append(more),
@@ -61,6 +67,7 @@ pub fn Overlay.new(source: Recording, pool: [Size], margin: Size) -> Overlay {
 
   first_lines = timing.lines(pool[0])
   Overlay {
+    frames,
     shifts: List.filled_by(source.format.channels, channel => {
       summed.map(row => row.shifts[channel]).max() else panic("a frame has a row")
     }),
@@ -74,19 +81,20 @@ pub fn Overlay.new(source: Recording, pool: [Size], margin: Size) -> Overlay {
 
 // The totals of the rows in `top..end`. If there are so many frames that those could overflow, it's
 // the mean of several batches' totals.
-fn add_up(
+pub fn add_up(
   source: Recording,
   frames: [Size],
+  first: Size,
   top: Size,
   end: Size,
   batch_size: Size = max_exact_frames,
 ) -> List<u32> {
   batches = frames.size.ceil_div(batch_size)
-  if batches == 1 { return add_batch(source, frames, frames[0], top, end) }
+  if batches == 1 { return add_batch(source, frames, first, top, end) }
 
   var totals = List.filled((end - top) * source.timing.line_samples() * source.format.channels, 0)
   for batch in frames.chunks(batch_size) {
-    for i, part in add_batch(source, batch, frames[0], top, end) { totals[i] += Int(part) }
+    for i, part in add_batch(source, batch, first, top, end) { totals[i] += Int(part) }
   }
 
   totals.map(total => u32(total / batches))

@@ -60,7 +60,7 @@ test "more frames than a total has room for don't overflow it" {
 test "each batch is lined up with the first frame of them all" {
   samples = [2, 4, 0, 20, 40].flat_map(level => [0, level])
   source = recorded(samples, Timing { line_length: 2, rows: 2, flyback: 1 })
-  expect add_up(source, [0, 1], 0, 2, batch_size: 1) == [0, 21, 0, 12]
+  expect add_up(source, [0, 1], 0, 0, 2, batch_size: 1) == [0, 21, 0, 12]
 }
 
 test "any frames of any recording add up as in the plain version" (seed: u64) {

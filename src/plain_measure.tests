@@ -35,7 +35,41 @@ data Candidate { channel: Size, delay: Int, significance: F64 }
 
 data Reading { channel: Size, measurement: Measurement, error: F64, coarseness: Int = 1 }
 
-pub fn Search.measure(self, frame: Strip) -> Measurement? {
+pub fn Search.measure(self, frame: Strip) -> Measurement? { @reading(frame)?.measurement }
+
+// With the rule of src/movement.stet too. `half` gives the rows of totals that the even or the odd
+// frames have in a channel.
+pub fn Search.measure_pool(
+  self,
+  overlay: Strip,
+  half: fn(Int, Size) -> List<List<Int>>,
+) -> Measurement? {
+  reading = try @reading(overlay)
+  (grid, delay) = (try @grid(reading.coarseness, @max_delay), reading.measurement.delay)
+  whole = grid.slopes(plain_slopes.bands(overlay, @layout.line_samples, reading.channel), delay)
+  a = grid.slopes(plain_slopes.bands_of(half(0, reading.channel)), delay)
+  b = grid.slopes(plain_slopes.bands_of(half(1, reading.channel)), delay)
+  order = List
+    .filled_by(whole.size, band => band)
+    .sorted_by(band => -whole[band].sum(((even, odd)) => even * odd))
+  var within = 0.0, between = 0.0, variance = 0.0
+  for rank, band in order {
+    for cell in 0..grid.cells {
+      (p, q) = (a[band][cell], b[band][cell])
+      within += p.0 * p.1 + q.0 * q.1
+      between += p.0 * q.1 + q.0 * p.1
+      variance += ((p.0 - q.0) * (p.1 - q.1)).powi(2)
+    }
+
+    if (rank >= 3 or rank == order.size - 1) and 4.0 * within >= between {
+      return reading.measurement
+    }
+  }
+
+  if between - within > 2.0 * variance.sqrt() { none } else { reading.measurement }
+}
+
+fn Search.reading(self, frame: Strip) -> Reading? {
   channels = List.filled_by(frame.format.channels, channel => {
     plain_slopes.bands(frame, @layout.line_samples, channel)
   })
@@ -60,8 +94,8 @@ pub fn Search.measure(self, frame: Strip) -> Measurement? {
     by_beads.retain(((reading, matched)) => overrules(reading, matched, slopes))
   }
 
-  (best, _) = by_beads.min_by(((reading, _)) => reading.error) else return by_slopes?.measurement
-  best.measurement
+  (best, _) = by_beads.min_by(((reading, _)) => reading.error) else return by_slopes
+  best
 }
 
 fn is_convincing(matched: Match, correlation: F64) -> Bool {

@@ -5,7 +5,7 @@ import ./plain_slopes
 // Adds up the frames. The result is unsigned, and its rows follow each other with no gap.
 pub fn samples(pool: [Strip], line_samples: Size, margin: Size) -> List<u8> {
   channels = List.filled_by(pool[0].format.channels, channel => {
-    fitted(totals(pool, line_samples, channel), margin)
+    fitted(totals(pool, line_samples, channel, _ => true), margin)
   })
 
   var bytes = List<u8>()
@@ -16,10 +16,16 @@ pub fn samples(pool: [Strip], line_samples: Size, margin: Size) -> List<u8> {
   bytes
 }
 
-fn totals(pool: [Strip], line_samples: Size, channel: Size) -> List<List<Int>> {
+// `counts` says whether to add the frame at each place in the pool.
+pub fn totals(
+  pool: [Strip],
+  line_samples: Size,
+  channel: Size,
+  counts: fn(Size) -> Bool,
+) -> List<List<Int>> {
   height = pool[0].lines.size
   var rows = List.filled(height, List.filled(line_samples, 0))
-  for frame in pool {
+  for place, frame in pool {
     var lines =
       List.filled_by(height, row => plain_slopes.samples(frame, row, line_samples, channel))
     if frame.lines[0].direction != pool[0].lines[0].direction {
@@ -28,6 +34,7 @@ fn totals(pool: [Strip], line_samples: Size, channel: Size) -> List<List<Int>> {
       if height % 2 == 0 { lines.push(top) } else { rows.truncate(height - 1) }
     }
 
+    if not counts(place) { continue }
     for row, edit sums in rows {
       for i, sample in lines[row] { sums[i] += sample }
     }

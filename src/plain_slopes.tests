@@ -7,17 +7,21 @@ import ./frame { Strip }
 pub data Band { even: List<Int>, odd: List<Int> }
 
 pub fn bands(frame: Strip, line_samples: Size, channel: Size) -> List<Band> {
-  odd_rows = (frame.lines.size - 1) / 2
+  bands_of(List.filled_by(frame.lines.size, row => samples(frame, row, line_samples, channel)))
+}
+
+pub fn bands_of(rows: [List<Int>]) -> List<Band> {
+  odd_rows = (rows.size - 1) / 2
   height = 2 * odd_rows.ceil_div(64).clamp(1, 4)
   var found = List<Band>()
   for top in 0..2 * odd_rows by height {
     bottom = min(top + height, 2 * odd_rows)
-    var even = List.filled(line_samples + 1, 0), odd = copy even
+    var even = List.filled(rows[0].size + 1, 0), odd = copy even
     for row in top..=bottom {
       weight = if row % 2 == 1 or row == top or row == bottom { 1 } else { 2 }
       edit sums = if row % 2 == 1 { odd } else { even }
       var sum = 0
-      for i, sample in samples(frame, row, line_samples, channel) {
+      for i, sample in rows[row] {
         sum += weight * sample
         sums[i + 1] += sum
       }
@@ -88,6 +92,14 @@ fn Grid.correlate(self, channel: [Band], low: Int, high: Int, step: Int) -> List
 
 fn normalized(product: F64, energy: F64, other_energy: F64) -> F64 {
   if energy > 0.0 and other_energy > 0.0 { product / (energy * other_energy).sqrt() } else { 0.0 }
+}
+
+// The even and the odd rows' slopes, in each cell of each band.
+pub fn Grid.slopes(self, channel: [Band], delay: Int) -> List<List<(F64, F64)>> {
+  channel.map(band => List.filled_by(@cells, cell => {
+    time = @first + cell * @span
+    (F64(slope(band.even, time + delay, @span)), -F64(slope(band.odd, @line_samples - time, @span)))
+  }))
 }
 
 pub data Evidence { support: F64, same_way_match: F64 }

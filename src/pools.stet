@@ -1,6 +1,7 @@
 // Finds the delay that each pool's frames show together, on all cores.
 import cores
 import ./measure { Measurement, Meter, Search }
+import ./movement
 import ./overlay { Overlay }
 import ./recording { Recording }
 
@@ -22,5 +23,6 @@ fn measure_pool(source: Recording, search: Search, pool: [Size]) -> Measurement?
   if pool.size < 2 { return none }
   var overlay = Overlay(source, pool, search.unused_margin())
   var meter = Meter(search, overlay.rows(), source.format.channels)
-  meter.measure_whole(edit overlay)
+  shown = try meter.measure_whole(edit overlay)
+  if movement.explains(shown, source, overlay.frames) { none } else { shown.measurement }
 }

@@ -103,3 +103,32 @@ test "noise, ripple and glitches are too blank in a pool" {
     expect pooled(light, rows, noise: 10.0) is none
   }
 }
+
+// Beads that are about a line tall, and move `step` to the right in each frame. Their lines sweep
+// one way in one frame and the other way in the next, since it starts the other way or they go down
+// a row.
+fn error_in_thin(seed: u64, rows: Size, radius: F64, step: F64) -> F64? {
+  var rng = random.new(seed)
+  places = List.filled_by(20, _ => (between(edit rng, 0.2, 0.6), F64(2 * rng.between(1, 11))))
+  scenes: List<Scene> = List.filled_by(8, frame => {
+    down = F64(frame * (rows + 1) % 2)
+    :spots(places.map(((x, row)) => (x + step * F64(frame), row + down, radius)))
+  })
+
+  error_in(count_photons(film(scenes, length, rows, 11.0), 4.0, edit rng), rows, 11.0)
+}
+
+test "thin beads aren't lined up with where they were in the frame before" {
+  set_time_limit(120s)
+  (rows, radius) = (each(24, 25), each(0.005, 0.006, 0.008))
+  for seed in 0..10 {
+    expect (error_in_thin(u64(seed), rows, radius, 0.03) else 0.0) < 1.5
+  }
+}
+
+test "still beads that only just light three lines are measured, whichever lines they're on" {
+  rows = each(24, 25)
+  for seed in 0..10 {
+    expect (error_in_thin(u64(seed), rows, 0.008, 0.0) else panic("not measured")) < 0.5
+  }
+}

@@ -105,14 +105,18 @@ pub fn Scan.plain_measurement(self, frame: Size) -> Measurement? {
   @plain_search().measure(Strip { bytes: @stream, format: @format, lines: @lines(frame) })
 }
 
-pub fn Scan.plain_overlay(self, pool: [Size], margin: Size) -> List<u8> {
-  lines = pool.map(frame => @lines(frame))
+fn Scan.strips(self, lines: [List<Line>]) -> List<Strip> {
   var frames = List<Strip>()
   for own in lines {
     frames.push(Strip { bytes: @stream, format: @format, lines: own })
   }
 
-  plain_overlay.samples(frames, @layout.line_samples, margin)
+  frames
+}
+
+pub fn Scan.plain_overlay(self, pool: [Size], margin: Size) -> List<u8> {
+  lines = pool.map(frame => @lines(frame))
+  plain_overlay.samples(@strips(lines), @layout.line_samples, margin)
 }
 
 pub fn Scan.plain_pooled(self, pool: [Size]) -> Measurement? {
@@ -122,7 +126,11 @@ pub fn Scan.plain_pooled(self, pool: [Size]) -> Measurement? {
   bytes = @plain_overlay(pool, max(turnaround - search.max_delay - 1, 0))
   rows = bytes.size / (2 * size * @format.channels)
   lines = List.filled_by(rows, row => Line { start: row * size, direction: :rightward })
-  search.measure(Strip { bytes, format: Format { channels: @format.channels }, lines })
+  own_lines = pool.map(frame => @lines(frame))
+  overlay = Strip { bytes, format: Format { channels: @format.channels }, lines }
+  search.measure_pool(overlay, (parity, channel) => {
+    plain_overlay.totals(@strips(own_lines), size, channel, place => pool[place] % 2 == parity)
+  })
 }
 
 // The command's options for reading it.
