@@ -1,7 +1,10 @@
 # Notes
 
 ## Open questions about the spec
-None.
+- **Should a frame of a glitch and bright stray photons be too blank?** In about 1 short frame in 10,
+  they pass for beads, and it's measured with a correlation near 0, which breaks rule 4. It's left,
+  since `--pool 1` has to give the results that it did. Such a frame's pool is nearly always too blank,
+  so it keeps that delay with any `--pool`.
 
 ## Rules that must always hold
 1. Every sample that's kept lands in exactly one pixel. None is lost or counted twice, whatever
@@ -30,6 +33,11 @@ None.
   photons, whichever way its frames start, and with fractional lines. A specimen that moves between
   frames isn't taken for a delay. Noise, ripple and glitches are too blank in a pool, as in a frame.
 - Memory doesn't grow with `--pool`, and a pooled run takes up to about twice as long as one without.
+- A pool shows no delay if its odd frames only mesh with its even ones, and not by themselves. That
+  looks like movement, so a pool of two frames with a jump between them may show none.
+- If frames of just three lines start both ways, a pool is measured from those that start as its first
+  one does. They all share that delay.
+- A pool's correlation is that of its frames' sum, so it may be above 0.7, or below their own.
 - Stray photons count as noise. A bead slide may borrow if they're as wide and as bright as its beads,
   and far outnumber them.
 - A delay is applied in whole samples, half to each direction, and leftward lines take the odd one.
