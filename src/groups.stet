@@ -42,8 +42,6 @@ pub fn pools(alone: [Measurement?], size: GroupSize) -> List<List<Size>> {
 
   var found = List.filled(count(alone.size, size), List<Size>())
   for frame, own in alone {
-    invariant are_pools(found, alone, size, frame)
-
     if not is_clear(own) { found[group_of(frame, alone.size, size)].push(frame) }
   }
 

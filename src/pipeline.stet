@@ -84,6 +84,11 @@ pub fn straighten(
     }
   }
 
+  // Borrowing starts from just what the rules for pools chose.
+  claim before drift.fill_blanks(found) {
+    any groups.findings returned chosen { identical(chosen[..], found) }
+  }
+
   // The last pictures that were written for each frame have its delay.
   claim if succeeds {
     last write_the_rest returned outcomes and are_final(outcomes, result)
