@@ -1,10 +1,9 @@
 # Notes
 
 ## Open questions about the spec
-- **Should a frame of a glitch and bright stray photons be too blank?** In about 1 short frame in 10,
-  they pass for beads, and it's measured with a correlation near 0, which breaks rule 4. It's left,
-  since `--pool 1` has to give the results that it did. Such a frame's pool is nearly always too blank,
-  so it keeps that delay with any `--pool`.
+- **What should `--projection --pixel total` do if a total doesn't fit in 32 bits?** Wrapping or capping
+  it would break rules 1 and 2. So the run exits with 2, suggests `--pixel mean` and, by rule 6, leaves
+  no files, not even the stacks. The other choice is to keep those, and warn that there's no projection.
 
 ## Rules that must always hold
 1. Every sample that's kept lands in exactly one pixel. None is lost or counted twice, whatever
@@ -13,16 +12,19 @@
 3. Nothing from one detector channel ever shows up in another channel's picture.
 4. When a frame's delay is reported as measured, it's the delay that makes its lines mesh, however
    small or sparse the things in it are, and however grainy the picture is. That's only promised
-   if the true delay is within the search.
+   if the true delay is within the search. One fault breaks this, and is to be mended separately: a
+   frame of a glitch and stray photons should be too blank, and is sometimes measured.
 5. A frame that's too blank to measure, alone or in its pool, takes the delay of the nearest frame
    that's measured or pooled, and I'm told.
 6. My recording and my earlier results are never overwritten, and a failed run leaves nothing that
    looks like a finished picture.
-7. Pooling only chooses delays. Each picture is exactly what `--delay` gives with that frame's
+7. Pooling only chooses delays. Each page of a stack is exactly what `--delay` gives with that frame's
    reported delay, and has no other frame's light in it.
 8. A clear frame's delay and pictures are the same with any `--pool`.
 9. A pool's frames share one delay, which is worked out from their samples and no others, and I'm
    told that they were pooled.
+10. The stacks, the table and the chart are the same with `--projection` as without it.
+11. A projection shows each frame as it is in the finished stack, on any number of cores.
 
 ## Other rules that a user would notice
 - The stream is bare 16-bit samples, and the return sweep is taken to mirror the outward one.
@@ -32,7 +34,8 @@
 - A pool of still cells, fibres or beads is measured about as well as one frame with all their
   photons, whichever way its frames start, and with fractional lines. A specimen that moves between
   frames isn't taken for a delay. Noise, ripple and glitches are too blank in a pool, as in a frame.
-- Memory doesn't grow with `--pool`, and a pooled run takes up to about twice as long as one without.
+- Memory doesn't grow with `--pool`, and a pooled run takes up to about twice as long as one without,
+  or a little more with `--pool 2`.
 - A pool shows no delay if its odd frames only mesh with its even ones, and not by themselves. That
   looks like movement, so a pool of two frames with a jump between them may show none.
 - If frames of just three lines start both ways, a pool is measured from those that start as its first
@@ -46,6 +49,9 @@
   delay makes up for that, so it may be up to two samples more than the signal's own.
 - Directions alternate through the flyback too, so a frame may start either way.
 - A mean is rounded to the nearest whole number, and a half upward.
+- A projection's mean is that of the samples, and not of the stack's rounded means. Its total is only
+  refused if the whole recording's doesn't fit: in 0 to 2^32 - 1, or -2^31 to 2^31 - 1 if it's signed.
+- `--projection` adds no memory for each frame, and a run takes up to about twice as long with it.
 - A width that would leave a pixel with no sample is refused. So is one that would give a pixel over
   32,768, since its total has to fit in 32 bits.
 - A line has at most 2^24 samples, a frame 2^24 lines and a stream 256 channels, so that sizes can't
