@@ -171,10 +171,20 @@ pub fn write_frame(
     }
   }
 
-  reader.turn_to(frame)
-  redraw(straightener, edit reader, none, delay, edit canvas)
+  draw_frame(straightener, edit reader, frame, delay, edit canvas)
   output.add_pictures(frame, canvas.pictures)
   Outcome { frame, written_at: delay }
+}
+
+pub fn draw_frame(
+  straightener: Straightener,
+  edit reader: Reader,
+  frame: Size,
+  delay: Int,
+  edit canvas: Canvas,
+) {
+  reader.turn_to(frame)
+  redraw(straightener, edit reader, none, delay, edit canvas)
 }
 
 fn draw_strip(

@@ -96,6 +96,36 @@ pub fn Scan.plain_page(self, frame: Size, channel: Size, delay: Int) -> List<u8>
   page
 }
 
+// Gathers each pixel's samples from every frame, at that frame's delay, and only then divides.
+pub fn Scan.plain_projection(self, channel: Size, delays: [Int], is_mean: Bool) -> List<u8> {
+  (samples, width) = (plain.channel_of(@stream, @format, channel), @layout.width())
+  var totals = List.filled(@timing.rows * width, 0), counts = List.filled(@timing.rows * width, 0)
+  for frame, delay in delays {
+    for row, line in @lines(frame) {
+      recorded = samples[line.start..][..@layout.line_samples]
+      kept = plain.kept_samples(@layout, line.direction, delay, recorded)
+      for p, total in plain.totals(@layout, line.direction, kept) {
+        totals[row * width + p] += total
+      }
+
+      for p, count in plain.totals(@layout, line.direction, kept.map(_ => 1)) {
+        counts[row * width + p] += count
+      }
+    }
+  }
+
+  var page = List<u8>()
+  for at, total in totals {
+    if is_mean {
+      page.put_le16(u16.wrap((2 * total + counts[at]).floor_div(2 * counts[at])))
+    } else {
+      page.put_le32(u32.wrap(total))
+    }
+  }
+
+  page
+}
+
 fn Scan.plain_search(self) -> plain_measure.Search {
   channels: List<Size> = List.filled_by(@format.channels, channel => channel)
   plain_measure.Search { layout: @layout, max_delay: measure.usual_search(@layout), channels }
