@@ -8,6 +8,7 @@ import ./groups { GroupSize }
 import ./measure { Search }
 import ./picture { PixelValue, Straightener }
 import ./pipeline { Delays, NothingToBorrow }
+import ./projection { TotalTooLarge }
 import ./recording { Recording }
 import ./results
 import ./samples { Channels, Format }
@@ -36,6 +37,7 @@ data Options {
   max_delay: Size?,  // look for delays up to this, of either sign (default: an eighth of a line)
   measure_channel: Channels?,  // measure only this channel (default: each frame's clearest)
   pool: GroupSize = 1,  // measure dim frames together, in groups of this many
+  projection: Bool,  // also write one picture for each channel, with the samples of every frame
 }
   where delay is none or (max_delay is none and measure_channel is none),
     "--delay measures nothing, so it can't go with --max-delay or --measure-channel",
@@ -164,6 +166,10 @@ fn run(options: Options) {
     used = pipeline.straighten(source, straightener, delays, output)
     output.add_text("delays.csv", drift.csv(used))
     output.add_text("drift.svg", chart.svg(used).text())
+    if options.projection {
+      output.add_projections(projection.pictures(source, layout, options.pixel, used))
+    }
+
     used
   })
 
@@ -172,6 +178,10 @@ fn run(options: Options) {
   }
 
   Console.print(summary(choices))
+  if options.projection {
+    frames = choices.size.with_noun("frame", "frames")
+    Console.print("Projected {frames} into one picture for each channel.")
+  }
 }
 
 fn summary(choices: [Choice]) -> Text {
@@ -209,6 +219,10 @@ fn main() -> u8 {
     return match e {
       BadSetting(bad) => io.report(2, "straighten: {system.unquoted_line(bad.message)}")
       NothingToBorrow(tried) => io.report(3, "straighten: {system.unquoted_line(advice(tried))}")
+      TotalTooLarge(large) => io.report(
+        2,
+        "straighten: a projected total of {large.total} doesn't fit in 32 bits: use --pixel mean",
+      )
       io.Error(error) => io.report(1, "straighten: {error}")
     }
   }

@@ -47,7 +47,9 @@ fn pages(path: Str, is_signed: Bool = false) -> List<List<Int>> {
 }
 
 fn has_no_stack() -> Bool {
-  ["out/channel-1.tif", "out/channel-1.tif.partial"].all(path => read_file_bytes(path) is none)
+  ["channel-1.tif", "channel-1.tif.partial", "projection-1.tif", "projection-1.tif.partial"].all(
+    name => read_file_bytes("out/{name}") is none
+  )
 }
 
 test "alternate lines are reversed, and the turnarounds are dropped" with scenarios {
@@ -505,5 +507,94 @@ test "with any --pool and order of the cores, the delays and pictures are the pl
         expect stream_of(stack[frame]) == scan.plain_page(frame, channel, delay)
       }
     }
+  })
+}
+
+const two_pixels = "--line-samples 4 --lines 1 --width 2 --fill 1 --delay 0 --projection"
+
+test "a projection has the mean or the total of every whole frame" with scenarios {
+  (stream, stderr) = each(
+    ("AABACACADADAAAAA", ""),
+    ("AABACACADADAAAAAZZZZ", "straighten: ignored the last 4 bytes, less than a frame\n"),
+  )
+
+  stdout = "Straightened 2 frames, with a delay of 0.\n"
+    + "Projected 2 frames into one picture for each channel.\n"
+  with_tool(() => {
+    write_file("in", stream)
+    expect run_command("in out {two_pixels}") == CommandResult { stdout, stderr }
+    expect pages("out/projection-1.tif") == [[16_705, 16_708]]
+    expect run_command("in totals {two_pixels} --pixel total --signed")
+      == CommandResult { stdout, stderr }
+    expect pages("totals/projection-1.tif").map(page => stream_of(page))
+      == [concat([u32(66_821).le_bytes(), u32(66_830).le_bytes()])]
+  })
+}
+
+test "the projection of one frame is the same file as its stack" with scenarios {
+  pixel = each("", " --signed", " --pixel total", " --signed --pixel total")
+  with_tool(() => {
+    write_file("in", "AABACACADADAAAAA")
+    expect run_command("in out {two_pixels} --channels 2{pixel}") == CommandResult {
+      stdout: "Straightened 1 frame, with a delay of 0.\n"
+        + "Projected 1 frame into one picture for each channel.\n",
+    }
+
+    for channel in 1..=2 {
+      expect read_file_bytes("out/projection-{channel}.tif")
+        == read_file_bytes("out/channel-{channel}.tif")
+    }
+  })
+}
+
+test "the projection's line comes last in the summary, if the run finds a delay" with scenarios {
+  with_tool(() => {
+    write_file("in", grainy.recording(grainy.pool_shut))
+    expect run_command("in shut {scanned} --pool 8 --projection") == CommandResult {
+      stdout: "Straightened 16 frames, with a delay of 5.\n"
+        + "8 frames shared a pooled delay: see delays.csv.\n"
+        + "8 frames were too blank to measure, and borrowed a delay: see delays.csv.\n"
+        + "Projected 16 frames into one picture for each channel.\n",
+    }
+
+    write_file("in", grainy.recording(grainy.pool_dim))
+    expect_refusal("in out {scanned} --projection", 3, "try --pool")
+    expect run_command("in out {scanned} --pool 8 --pixel total --projection") == CommandResult {
+      stdout: "Straightened 8 frames, with a delay of 9.\n"
+        + "8 frames shared a pooled delay: see delays.csv.\n"
+        + "Projected 8 frames into one picture for each channel.\n",
+    }
+  })
+}
+
+// Each frame is one pixel of the most samples that it can have, which are all at one level.
+const one_pixel = "--line-samples 32768 --lines 1 --width 1 --fill 1 --delay 0 --projection"
+
+fn at_levels(levels: [Int]) -> List<u8> {
+  levels.flat_map(level => stream_of(List.filled(32_768, level)))
+}
+
+test "a projected total that needs over 32 bits is refused, but its mean isn't" with scenarios {
+  (level, sign) = each((65_535, ""), (32_767, " --signed"), (-32_768, " --signed"))
+  with_tool(() => {
+    write_file("in", at_levels([level, level, level]))
+    expect_refusal(
+      "in out {one_pixel}{sign} --pixel total",
+      2,
+      "total of {3 * 32_768 * level} doesn't fit in 32 bits: use --pixel mean",
+    )
+    expect run_command("in out {one_pixel}{sign}").exit_code == 0
+    expect pages("out/projection-1.tif", sign != "") == [[level]]
+  })
+}
+
+test "a projected total may use all 32 bits, and go beyond them on the way" with scenarios {
+  with_tool(() => {
+    write_file("in", at_levels([65_535, 65_535, 1]))
+    expect run_command("in out {one_pixel} --pixel total").exit_code == 0
+    expect pages("out/projection-1.tif") == [[0x8000, 0xffff]]
+    write_file("in", at_levels([-32_768, -32_768, -32_768, 32_767, 1]))
+    expect run_command("STET_CORES=1 in signed {one_pixel} --pixel total --signed").exit_code == 0
+    expect pages("signed/projection-1.tif") == [[0, 0x8000]]
   })
 }

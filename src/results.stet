@@ -115,6 +115,19 @@ pub fn Results.add_text(edit self, name: Str, text: Str) {
   file.sync()
 }
 
+// Each channel's picture gets a file of its own, which is a stack of one page.
+pub fn Results.add_projections(edit self, pictures: [List<u8>]) {
+  require pictures.all(picture => picture.size == @stack.strip_bytes())
+
+  single = tiff.Stack { ..@stack, pages: 1 }
+  for channel, picture in pictures {
+    file = @create("projection-{channel + 1}.tif")
+    file.add(single.header() + single.directory(0))
+    file.add(picture)
+    file.sync()
+  }
+}
+
 fn Results.publish(edit self) {
   // No file gets its real name until every stack is on the disk.
   claim before io.rename_new(_, _, _) {
