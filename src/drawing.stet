@@ -13,7 +13,7 @@ import ./sweep { Layout }
 import ./timing { Direction }
 import ./wide_gather { lines_at_once }
 
-const strip_rows = 2 * lines_at_once
+pub const strip_rows = 2 * lines_at_once
 
 // `written_at` is the delay of the frame's pictures in the results, if it has any yet.
 pub data Outcome { frame: Size, measurement: Measurement? = none, written_at: Int? = none }
@@ -171,20 +171,27 @@ pub fn write_frame(
     }
   }
 
-  draw_frame(straightener, edit reader, frame, delay, edit canvas)
+  reader.turn_to(frame)
+  redraw(straightener, edit reader, none, delay, edit canvas)
   output.add_pictures(frame, canvas.pictures)
   Outcome { frame, written_at: delay }
 }
 
-pub fn draw_frame(
+// Draws a frame's rows in `top..end` at the top of a canvas, which needs no room for the others.
+pub fn draw_rows(
   straightener: Straightener,
-  edit reader: Reader,
+  source: Recording,
   frame: Size,
+  top: Size,
+  end: Size,
   delay: Int,
+  edit buffer: List<u8>,
   edit canvas: Canvas,
 ) {
-  reader.turn_to(frame)
-  redraw(straightener, edit reader, none, delay, edit canvas)
+  size = source.read_rows(frame, top, end, edit buffer)
+  lines = source.timing.lines_from(frame, top, end - top)
+  strip = Strip { bytes: buffer[..size], format: source.format, lines }
+  draw_strip(straightener, strip, 0, delay, edit canvas)
 }
 
 fn draw_strip(

@@ -219,10 +219,8 @@ fn main() -> u8 {
     return match e {
       BadSetting(bad) => io.report(2, "straighten: {system.unquoted_line(bad.message)}")
       NothingToBorrow(tried) => io.report(3, "straighten: {system.unquoted_line(advice(tried))}")
-      TotalTooLarge(large) => io.report(
-        2,
-        "straighten: a projected total of {large.total} doesn't fit in 32 bits: use --pixel mean",
-      )
+      TotalTooLarge(_) =>
+        io.report(2, "straighten: a projected total doesn't fit in 32 bits: use --pixel mean")
       io.Error(error) => io.report(1, "straighten: {error}")
     }
   }

@@ -578,11 +578,8 @@ test "a projected total that needs over 32 bits is refused, but its mean isn't" 
   (level, sign) = each((65_535, ""), (32_767, " --signed"), (-32_768, " --signed"))
   with_tool(() => {
     write_file("in", at_levels([level, level, level]))
-    expect_refusal(
-      "in out {one_pixel}{sign} --pixel total",
-      2,
-      "total of {3 * 32_768 * level} doesn't fit in 32 bits: use --pixel mean",
-    )
+    message = "straighten: a projected total doesn't fit in 32 bits: use --pixel mean\n"
+    expect_refusal("in out {one_pixel}{sign} --pixel total", 2, message)
     expect run_command("in out {one_pixel}{sign}").exit_code == 0
     expect pages("out/projection-1.tif", sign != "") == [[level]]
   })

@@ -229,6 +229,22 @@ fn Straightener.store(self, totals: [i32], row: Size, edit picture: [u8]) {
   }
 }
 
+// Adds a row of a canvas of totals to each channel's sums.
+pub fn Straightener.add_row(self, canvas: Canvas, row: Size, edit sums: [List<Int>]) {
+  require @value is :total, sums.size == canvas.pictures.size
+
+  for channel, picture in canvas.pictures {
+    add_totals(picture.chunk(row, @row_bytes()), edit sums[channel])
+  }
+}
+
+// It takes 2^47 samples to make a sum wrap, and a test for that would stop this being vectorized.
+simd fn add_totals(pixels: [u8], edit sums: [Int]) {
+  require pixels.size == 4 * sums.size
+
+  for p in 0..sums.size { sums[p] = sums[p] +% Int(i32.wrap(pixels.load_le32(4 * p))) }
+}
+
 // A mean is rounded to the nearest whole number, and a half upward. Multiplying is much faster than
 // dividing, and just as exact here. Each offset keeps the quotient at least 1 / (2 * count) from a
 // whole number, and the product is off by less than a billionth, or by 1/170 in single precision.

@@ -1,16 +1,20 @@
 // Adds up every frame into one picture for each channel.
 //
 // It's a pass of its own, once the delays are final. The stacks can't be added up instead, since
-// their means have been rounded.
+// their means have been rounded. Each core takes a band of rows through all the frames, so the
+// cores share no sums, and those stay in the cache.
 import cores
-import ./drawing { draw_frame }
+import ./drawing { draw_rows, strip_rows }
 import ./drift { Choice }
 import ./picture { PixelValue, Straightener }
-import ./recording { Recording }
+import ./recording { Recording, min_strip_bytes }
 import ./sweep { Layout }
 
+// A band has about this many sums at most. Thinner ones would make a disk seek more.
+const band_pixels = 1 << 18
+
 // A total that a pixel's 32 bits can't hold.
-pub data TotalTooLarge { total: Int }
+pub data TotalTooLarge {}
 
 // Returns each channel's picture, in the form of a page of its stack.
 pub fn pictures(
@@ -19,77 +23,72 @@ pub fn pictures(
   value: PixelValue,
   choices: [Choice],
 ) -> List<List<u8>> {
-  add_up(source, layout, choices).map(totals => match value {
-    :mean => as_means(totals, layout, choices.size)
-    :total => as_totals(totals, source.format.is_signed)
+  (rows, format) = (source.timing.rows, source.format)
+  straightener = Straightener(layout, format, :total)
+  needed = (rows * layout.width() * format.channels).ceil_div(band_pixels)
+  count = min(needed.round_up(cores.count()), rows)
+  bands = cores.map(List.filled_by(count, band => band), band => {
+    sums = add_up(source, straightener, choices, band * rows / count, (band + 1) * rows / count)
+    List.filled_by(format.channels, channel => {
+      var pixels = List<u8>()
+      for row in sums {
+        match value {
+          :mean => put_means(row[channel], layout, choices.size, edit pixels)
+          :total => put_totals(row[channel], format.is_signed, edit pixels)
+        }
+      }
+
+      pixels
+    })
+  })
+
+  List.filled_by(format.channels, channel => {
+    var picture = List<u8>()
+    picture.reserve(rows * layout.width() * value.bytes)
+    for band in bands { picture.extend(band[channel]) }
+    picture
   })
 }
 
-// Each channel's totals, row after row. Each core adds up a run of frames by itself.
-fn add_up(source: Recording, layout: Layout, choices: [Choice]) -> List<List<Int>> {
-  require not choices.is_empty()
-
-  straightener = Straightener(layout, source.format, :total)
-  runs = min(choices.size, cores.count())
-  bounds = List.filled_by(runs + 1, run => run * choices.size / runs)
-  var parts = cores.map(List.filled_by(runs, run => run), run => {
-    add_up_run(source, straightener, choices, bounds[run], bounds[run + 1])
-  })
-
-  var totals = parts.pop() else panic("there's a run")
-  for part in parts {
-    for channel, more in part {
-      for at, total in more { totals[channel][at] += total }
-    }
-  }
-
-  totals
-}
-
-fn add_up_run(
+// For each of the rows in `top..end`, each channel's totals over all the frames.
+fn add_up(
   source: Recording,
   straightener: Straightener,
   choices: [Choice],
-  first: Size,
+  top: Size,
   end: Size,
-) -> List<List<Int>> {
-  pixels = source.timing.rows * straightener.layout.width()
-  var totals = List.filled_by(source.format.channels, _ => List.filled(pixels, 0))
-  var reader = source.reader(), canvas = straightener.canvas(source.timing.rows)
-  for frame in first..end {
-    draw_frame(straightener, edit reader, frame, choices[frame].delay(), edit canvas)
-    for channel, picture in canvas.pictures { add_picture(picture, edit totals[channel]) }
+) -> List<List<List<Int>>> {
+  line_bytes = source.timing.line_samples() * source.format.tick_bytes()
+  height = min(min_strip_bytes.ceil_div(line_bytes).round_up(strip_rows), end - top)
+  blank = List.filled(source.format.channels, List.filled(straightener.layout.width(), 0))
+  var sums = List.filled(end - top, blank)
+  var buffer = List<u8>(), canvas = straightener.canvas(height)
+  for frame, choice in choices {
+    for first in top..end by height {
+      last = min(first + height, end)
+      draw_rows(straightener, source, frame, first, last, choice.delay(), edit buffer, edit canvas)
+      for row in first..last {
+        straightener.add_row(canvas, row - first, edit sums[row - top])
+      }
+    }
   }
 
-  totals
-}
-
-// One frame's totals fit in an i32, whether its samples are signed or not.
-simd fn add_picture(picture: [u8], edit totals: [Int]) {
-  require picture.size == 4 * totals.size
-
-  for at in 0..totals.size { totals[at] += Int(i32.wrap(picture.load_le32(4 * at))) }
+  sums
 }
 
 // A mean is rounded to the nearest whole number, and a half upward. Its low 16 bits are right for
 // signed samples and for unsigned ones.
-fn as_means(totals: [Int], layout: Layout, frames: Size) -> List<u8> {
-  var picture = List.filled(2 * totals.size, u8(0))
-  for at, total in totals {
-    count = frames * layout.samples_in(at % layout.width())
-    picture.store_le16(2 * at, u16.wrap((total + count / 2).floor_div(count)))
+fn put_means(totals: [Int], layout: Layout, frames: Size, edit pixels: List<u8>) {
+  for p, total in totals {
+    count = frames * layout.samples_in(p)
+    pixels.put_le16(u16.wrap((total + count / 2).floor_div(count)))
   }
-
-  picture
 }
 
-fn as_totals(totals: [Int], is_signed: Bool) -> List<u8> {
-  var picture = List.filled(4 * totals.size, u8(0))
-  for at, total in totals {
+fn put_totals(totals: [Int], is_signed: Bool, edit pixels: List<u8>) {
+  for total in totals {
     fits = if is_signed { i32.of(total) is not none } else { u32.of(total) is not none }
-    if not fits { fail TotalTooLarge { total } }
-    picture.store_le32(4 * at, u32.wrap(total))
+    if not fits { fail TotalTooLarge {} }
+    pixels.put_le32(u32.wrap(total))
   }
-
-  picture
 }

@@ -27,8 +27,19 @@ pub fn Recording.open(path: Path, format: Format, timing: Timing) -> Recording {
   Recording { file, format, timing, frames, leftover_bytes }
 }
 
-// Reads a frame's rows in `top..end` into `buffer`, and passes on each one's number and ticks.
-// Unlike a Reader, it costs nothing to go from one frame to another.
+// Reads a frame's rows in `top..end` into the start of `buffer`, and returns how many bytes they
+// take. Unlike a Reader, it costs nothing to go from one frame to another.
+pub fn Recording.read_rows(self, frame: Size, top: Size, end: Size, edit buffer: List<u8>) -> Size {
+  require top < end <= @timing.rows
+
+  (first, tick_bytes) = (@timing.row_start(frame, top), @format.tick_bytes())
+  size = (@timing.row_start(frame, end - 1) + @timing.line_samples() - first) * tick_bytes
+  buffer.grow_to(size, 0)
+  if @file.read_at(first * tick_bytes, edit buffer[..size]) < size { fail @file.error(:changed) }
+  size
+}
+
+// Also passes on each row's number and ticks.
 pub fn Recording.each_row(
   self,
   frame: Size,
@@ -37,13 +48,9 @@ pub fn Recording.each_row(
   edit buffer: List<u8>,
   use: fn(Size, [u8]),
 ) {
-  require top < end <= @timing.rows
-
+  _ = @read_rows(frame, top, end, edit buffer)
   (first, tick_bytes) = (@timing.row_start(frame, top), @format.tick_bytes())
   row_bytes = @timing.line_samples() * tick_bytes
-  size = (@timing.row_start(frame, end - 1) - first) * tick_bytes + row_bytes
-  buffer.grow_to(size, 0)
-  if @file.read_at(first * tick_bytes, edit buffer[..size]) < size { fail @file.error(:changed) }
   for row in top..end {
     use(row, buffer[(@timing.row_start(frame, row) - first) * tick_bytes..][..row_bytes])
   }
@@ -52,7 +59,7 @@ pub fn Recording.each_row(
 // A read takes at least this much, if the frame has it, so that short lines share a system call.
 // Whoever reads several rows at once is going through them all, so more is read ahead for them.
 const min_row_bytes = 8 << 10
-const min_strip_bytes = 64 << 10
+pub const min_strip_bytes = 64 << 10
 
 // Reads from one frame at a time. `buffer[..held]` has the stream's bytes from `held_from` on.
 pub type Reader {

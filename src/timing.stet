@@ -74,9 +74,19 @@ pub fn Timing.lines(self, frame: Size) -> List<Line> {
       and line.direction == @direction_of(frame, row)
   }
 
-  top = @top_line(frame)
+  @lines_from(frame, 0, @rows)
+}
+
+// `count` of a frame's rows, from `first` down.
+pub fn Timing.lines_from(self, frame: Size, first: Size, count: Size) -> List<Line> {
+  claim result.size == count and every row, line in result {
+    @frame_start(frame) + line.start == @start_of(frame, first + row)
+      and line.direction == @direction_of(frame, first + row)
+  }
+
+  top = @top_line(frame) + first
   origin = @frame_start(frame)
-  List.filled_by(@rows, row => Line {
+  List.filled_by(count, row => Line {
     start: @line_start(top + row) - origin,
     direction: if (top + row) % 2 == 0 { @first_line } else { @first_line.opposite() },
   })
