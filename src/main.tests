@@ -595,3 +595,71 @@ test "a projected total may use all 32 bits, and go beyond them on the way" with
     expect pages("signed/projection-1.tif") == [[0, 0x8000]]
   })
 }
+
+test "a projection has each frame at its reported delay, and changes no other file" (seed: u64)
+    with scenarios {
+  set_time_limit(120s)
+  var rng = random.new(seed)
+  usual = rng.between(-3, 3)
+  lags: List<Int?> = List.filled_by(7, frame => {
+    if frame != 4 and rng.chance(0.25) { none } else { usual + rng.between(-1, 1) }
+  })
+
+  (rows, channels, length) = (rng.between(10, 15), rng.between(1, 3), rng.below(scans.lengths.size))
+  var scan = scans.draw(edit rng, rows, channels, scans.lengths[length], lags)
+  for frame in 0..lags.size {
+    if frame != 4 { scan.speckle(edit rng, frame, 0.7 * rng.float()) }
+  }
+
+  is_mean = rng.chance(0.5)
+  settings = "{scan.options()} --pool {rng.between(1, 4)}"
+    + if is_mean { "" } else { " --pixel total" }
+  command = "STET_CORES={rng.between(1, 4)} in out {settings} --projection"
+  with_tool(() => {
+    write_file("in", scan.stream)
+    expect run_command("in without {settings}").exit_code == 0
+    simulate(only: [], () => { expect run_command(command).exit_code == 0 })
+    stacks = List.filled_by(channels, channel => "channel-{channel + 1}.tif")
+    for name in stacks + ["delays.csv", "drift.svg"] {
+      expect read_file_bytes("out/{name}") == read_file_bytes("without/{name}")
+    }
+
+    expect read_file_bytes("without/projection-1.tif") is none
+    delays = reported("out").map(row => row.split(',').get(1)?.to_int() else panic("no delay"))
+    for channel in 0..channels {
+      expect pages("out/projection-{channel + 1}.tif").map(page => stream_of(page))
+        == [scan.plain_projection(channel, delays, is_mean)]
+    }
+  })
+}
+
+test "after a kill, a power cut or a failing disk, a projection is whole or missing"
+    with scenarios {
+  with_tool(() => {
+    simulate(() => {
+      if run_command("{tiny} --delay 0 --projection").exit_code == 0 {
+        expect read_file_bytes("out/projection-1.tif") is not none
+      }
+    })
+
+    if read_file_bytes("out/projection-1.tif") is not none {
+      expect pages("out/projection-1.tif") == [[75, 95, 155, 135]]
+    }
+  })
+}
+
+test "a disk with room for all but the projection is left with no picture" with scenarios {
+  with_tool(() => {
+    expect run_command("{tiny} --delay 0").exit_code == 0
+    room = ["channel-1.tif", "delays.csv", "drift.svg"].sum(name => {
+      read_file_bytes("out/{name}")?.size else panic("{name} is missing")
+    })
+
+    main_host().edit_disk((edit disk) => { disk.free_bytes = room })
+    outcome = run_command("{tiny.replace(" out ", " full ")} --delay 0 --projection")
+    expect outcome.exit_code == 1 and outcome.stderr.contains("projection-1.tif")
+    for name in ["channel-1.tif", "projection-1.tif", "projection-1.tif.partial"] {
+      expect read_file_bytes("full/{name}") is none
+    }
+  })
+}
