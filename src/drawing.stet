@@ -18,7 +18,21 @@ pub const strip_rows = 2 * lines_at_once
 // `written_at` is the delay of the frame's pictures in the results, if it has any yet.
 pub data Outcome { frame: Size, measurement: Measurement? = none, written_at: Int? = none }
 
-// A row of the pictures is drawn from the part of the stream that a delay keeps of its line.
+// The part of the stream that a delay keeps of a row's line.
+pub spec fn kept_of(
+  layout: Layout,
+  source: Recording,
+  stream: [u8],
+  frame: Int,
+  row: Int,
+  delay: Int,
+) -> [u8] {
+  direction = source.timing.direction_of(frame, row)
+  from = source.timing.start_of(frame, row) + timing.kept_from(layout, direction, delay)
+  source.format.ticks(stream, from, layout.kept())
+}
+
+// A row of the pictures is drawn from that.
 spec fn is_drawn(
   straightener: Straightener,
   source: Recording,
@@ -28,15 +42,8 @@ spec fn is_drawn(
   delay: Int,
   pictures: [List<u8>],
 ) -> Bool {
-  direction = source.timing.direction_of(frame, row)
-  from =
-    source.timing.start_of(frame, row) + timing.kept_from(straightener.layout, direction, delay)
-  straightener.shows(
-    pictures,
-    row,
-    direction,
-    source.format.ticks(stream, from, straightener.layout.kept()),
-  )
+  window = kept_of(straightener.layout, source, stream, frame, row, delay)
+  straightener.shows(pictures, row, source.timing.direction_of(frame, row), window)
 }
 
 // So are the first `rows` rows.
@@ -188,10 +195,47 @@ pub fn draw_rows(
   edit buffer: List<u8>,
   edit canvas: Canvas,
 ) {
+  claim every stream: List<u8> {
+    if succeeds and source.holds(stream) {
+      every row in top..end {
+        window = kept_of(straightener.layout, source, stream, frame, row, delay)
+        straightener.shows(
+          canvas.pictures,
+          row - top,
+          source.timing.direction_of(frame, row),
+          window,
+        )
+      }
+    }
+  }
+
   size = source.read_rows(frame, top, end, edit buffer)
   lines = source.timing.lines_from(frame, top, end - top)
   strip = Strip { bytes: buffer[..size], format: source.format, lines }
   draw_strip(straightener, strip, 0, delay, edit canvas)
+  prove source.has_lines(frame, top, strip)
+  prove every stream: List<u8> {
+    if source.holds(stream) {
+      every row in top..end {
+        window = kept_of(straightener.layout, source, stream, frame, row, delay)
+        straightener.shows(
+          canvas.pictures,
+          row - top,
+          source.timing.direction_of(frame, row),
+          window,
+        )
+      }
+    }
+  } by {
+    if source.holds(stream) {
+      prove every row in top..end {
+        window_in(strip, straightener.layout, row - top, delay)
+          == kept_of(straightener.layout, source, stream, frame, row, delay)
+      } by {
+        window_is_kept(straightener.layout, source, stream, frame, strip, top, row - top, delay)
+      }
+    }
+  }
 }
 
 fn draw_strip(

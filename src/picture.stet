@@ -229,9 +229,29 @@ fn Straightener.store(self, totals: [i32], row: Size, edit picture: [u8]) {
   }
 }
 
+pub spec fn is_sum(sum: Int, before: Int, more: Int) -> Bool {
+  if Int.min_value() <= before + more <= Int.max_value() { sum == before + more } else { true }
+}
+
 // Adds a row of a canvas of totals to each channel's sums.
 pub fn Straightener.add_row(self, canvas: Canvas, row: Size, edit sums: [List<Int>]) {
   require @value is :total, sums.size == canvas.pictures.size
+  claim every channel, own in sums { own.size == (old sums)[channel].size }
+  claim every direction: Direction {
+    every window: List<u8> {
+      if @shows(canvas.pictures, row, direction, window) {
+        every channel, own in sums {
+          every p, sum in own {
+            is_sum(
+              sum,
+              (old sums)[channel][p],
+              model.of_pixel(@layout, direction, window, @format, channel, p),
+            )
+          }
+        }
+      }
+    }
+  }
 
   for channel, picture in canvas.pictures {
     add_totals(picture.chunk(row, @row_bytes()), edit sums[channel])
@@ -241,6 +261,9 @@ pub fn Straightener.add_row(self, canvas: Canvas, row: Size, edit sums: [List<In
 // It takes 2^47 samples to make a sum wrap, and a test for that would stop this being vectorized.
 simd fn add_totals(pixels: [u8], edit sums: [Int]) {
   require pixels.size == 4 * sums.size
+  claim every p, sum in sums {
+    is_sum(sum, (old sums)[p], i32.wrap(pixels.load_le32(4 * p)))
+  }
 
   for p in 0..sums.size { sums[p] = sums[p] +% Int(i32.wrap(pixels.load_le32(4 * p))) }
 }

@@ -3,12 +3,15 @@
 // It's a pass of its own, once the delays are final. The stacks can't be added up instead, since
 // their means have been rounded. Each core takes a band of rows through all the frames, so the
 // cores share no sums, and those stay in the cache.
+part proofs/projection
+
 import cores
-import ./drawing { draw_rows, strip_rows }
+import ./drawing { draw_rows, kept_of, strip_rows }
 import ./drift { Choice }
 import ./picture { PixelValue, Straightener }
 import ./recording { Recording, min_strip_bytes }
 import ./sweep { Layout }
+import ./totals as model
 
 // A band has about this many sums at most. Thinner ones would make a disk seek more.
 const band_pixels = 1 << 18
@@ -58,16 +61,74 @@ fn add_up(
   top: Size,
   end: Size,
 ) -> List<List<List<Int>>> {
+  proved require straightener.format == source.format
+  claim if succeeds {
+    result.size == end - top
+      and has_shape(result, source.format.channels, straightener.layout.width())
+  }
+
+  claim every stream: List<u8> {
+    if succeeds and source.holds(stream) and choices.size <= max_frames {
+      every at, row in result {
+        has_totals(row, source, straightener.layout, stream, choices, choices.size, top + at)
+      }
+    }
+  }
+
   line_bytes = source.timing.line_samples() * source.format.tick_bytes()
   height = min(min_strip_bytes.ceil_div(line_bytes).round_up(strip_rows), end - top)
   blank = List.filled(source.format.channels, List.filled(straightener.layout.width(), 0))
   var sums = List.filled(end - top, blank)
   var buffer = List<u8>(), canvas = straightener.canvas(height)
+  spec layout = straightener.layout
   for frame, choice in choices {
+    invariant sums.size == end - top and has_shape(sums, source.format.channels, layout.width())
+    invariant every stream: List<u8> {
+      if source.holds(stream) and choices.size <= max_frames {
+        every at, own in sums {
+          has_totals(own, source, layout, stream, choices, frame, top + at)
+        }
+      }
+    }
+
     for first in top..end by height {
+      invariant sums.size == end - top and has_shape(sums, source.format.channels, layout.width())
+      invariant every stream: List<u8> {
+        if source.holds(stream) and choices.size <= max_frames {
+          every at, own in sums {
+            has_totals(
+              own,
+              source,
+              layout,
+              stream,
+              choices,
+              frame + Int(top + at < first),
+              top + at,
+            )
+          }
+        }
+      }
+
       last = min(first + height, end)
       draw_rows(straightener, source, frame, first, last, choice.delay(), edit buffer, edit canvas)
       for row in first..last {
+        invariant sums.size == end - top and has_shape(sums, source.format.channels, layout.width())
+        invariant every stream: List<u8> {
+          if source.holds(stream) and choices.size <= max_frames {
+            every at, own in sums {
+              has_totals(
+                own,
+                source,
+                layout,
+                stream,
+                choices,
+                frame + Int(top + at < row),
+                top + at,
+              )
+            }
+          }
+        }
+
         straightener.add_row(canvas, row - first, edit sums[row - top])
       }
     }

@@ -31,6 +31,17 @@ pub fn Recording.open(path: Path, format: Format, timing: Timing) -> Recording {
 // take. Unlike a Reader, it costs nothing to go from one frame to another.
 pub fn Recording.read_rows(self, frame: Size, top: Size, end: Size, edit buffer: List<u8>) -> Size {
   require top < end <= @timing.rows
+  claim never uses files except [files.read]
+  claim every stream: List<u8> {
+    if succeeds and @holds(stream) {
+      result <= buffer.size
+        and appears_at(
+          stream,
+          buffer[..result],
+          @timing.start_of(frame, top) * 2 * @format.channels,
+        )
+    }
+  }
 
   (first, tick_bytes) = (@timing.row_start(frame, top), @format.tick_bytes())
   size = (@timing.row_start(frame, end - 1) + @timing.line_samples() - first) * tick_bytes

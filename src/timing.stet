@@ -43,7 +43,11 @@ pub proof fn lines_never_overlap(timing: Timing, earlier: Size, later: Size) {
 fn Timing.top_line(self, frame: Size) -> Size { frame * (@rows + @flyback) }
 pub fn Timing.frame_start(self, frame: Size) -> Int { @line_start(@top_line(frame)) }
 
-pub fn Timing.row_start(self, frame: Size, row: Size) -> Int { @line_start(@top_line(frame) + row) }
+pub fn Timing.row_start(self, frame: Size, row: Size) -> Int {
+  claim result == @start_of(frame, row)
+
+  @line_start(@top_line(frame) + row)
+}
 
 // Whether two frames' top rows sweep the same way.
 pub fn Timing.start_alike(self, frame: Size, other: Size) -> Bool {
