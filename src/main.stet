@@ -130,6 +130,20 @@ fn run(options: Options) {
     }
   }
 
+  // So are the projections, and they're written before any file gets its real name.
+  claim before projection.pictures(_, _, value, used) {
+    value == options.pixel
+      and any pipeline.straighten returned chosen { identical(chosen[..], used) }
+  }
+
+  claim before results.Results.add_projections(_, pictures) {
+    options.projection and any projection.pictures returned made { made == pictures }
+  }
+
+  claim before results.Results.publish(_) {
+    not options.projection or results.Results.add_projections returned _
+  }
+
   // No file gets its real name until the pictures, the table and the chart have all been written.
   claim before results.Results.publish(_) {
     pipeline.straighten returned _
