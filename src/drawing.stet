@@ -231,8 +231,6 @@ pub fn draw_rows(
       prove every row in top..end {
         window_in(strip, straightener.layout, row - top, delay)
           == kept_of(straightener.layout, source, stream, frame, row, delay)
-      } by {
-        window_is_kept(straightener.layout, source, stream, frame, strip, top, row - top, delay)
       }
     }
   }

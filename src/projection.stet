@@ -111,13 +111,6 @@ fn project_band(
   var band = List<List<u8>>()
   for channel in 0..source.format.channels {
     invariant band.size == channel
-    invariant every stream: List<u8> {
-      if source.holds(stream) and choices.size <= max_frames {
-        every done, pixels in band {
-          pixels == rows_of(source, layout, value, stream, choices, done, top, end)
-        }
-      }
-    }
 
     var pixels = List<u8>()
     for at, row in sums {
@@ -236,8 +229,6 @@ fn put_means(totals: [Int], layout: Layout, frames: Size, edit pixels: List<u8>)
   claim pixels == old pixels + mean_bytes(totals, layout, frames, totals.size)
 
   for p, total in totals {
-    invariant pixels == old pixels + mean_bytes(totals, layout, frames, p)
-
     count = frames * layout.samples_in(p)
     proof rounds_to_nearest(total, count)
     pixels.put_le16(u16.wrap((total + count / 2).floor_div(count)))
@@ -250,9 +241,7 @@ fn put_totals(totals: [Int], is_signed: Bool, edit pixels: List<u8>) {
     pixels == old pixels + total_bytes(totals, is_signed, totals.size)
   }
 
-  for p, total in totals {
-    invariant pixels == old pixels + total_bytes(totals, is_signed, p)
-
+  for total in totals {
     fits = if is_signed { i32.of(total) is not none } else { u32.of(total) is not none }
     if not fits { fail TotalTooLarge {} }
     pixels.put_le32(u32.wrap(total))

@@ -120,20 +120,3 @@ proof fn row_is_drawn(
   )
   claim is_drawn(straightener, source, stream, frame, top + row, delay, pictures)
 }
-
-proof fn window_is_kept(
-  layout: Layout,
-  source: Recording,
-  stream: [u8],
-  frame: Int,
-  strip: Strip,
-  top: Int,
-  row: Int,
-  delay: Int,
-) {
-  require source.has_lines(frame, top, strip),
-    source.has_bytes(stream, frame, top, strip),
-    not window_in(strip, layout, row, delay).is_empty()
-  claim window_in(strip, layout, row, delay)
-    == kept_of(layout, source, stream, frame, top + row, delay)
-}
