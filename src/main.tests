@@ -605,7 +605,7 @@ test "a projection has each frame at its reported delay, and changes no other fi
     if frame != 4 and rng.chance(0.25) { none } else { usual + rng.between(-1, 1) }
   })
 
-  (rows, channels, length) = (rng.between(10, 15), rng.between(1, 3), rng.below(scans.lengths.size))
+  (rows, channels, length) = (rng.between(10, 26), rng.between(1, 3), rng.below(scans.lengths.size))
   var scan = scans.draw(edit rng, rows, channels, scans.lengths[length], lags)
   for frame in 0..lags.size {
     if frame != 4 { scan.speckle(edit rng, frame, 0.7 * rng.float()) }

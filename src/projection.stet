@@ -2,7 +2,8 @@
 //
 // It's a pass of its own, once the delays are final. The stacks can't be added up instead, since
 // their means have been rounded. Each core takes a band of rows through all the frames, so the
-// cores share no sums, and those stay in the cache.
+// cores share no sums, and those stay in the cache. If frames are too short to give each core a
+// strip, the cores divide the frames between them instead.
 part proofs/projection
 
 import cores
@@ -15,6 +16,9 @@ import ./totals as model
 
 // A band has about this many sums at most. Thinner ones would make a disk seek more.
 const band_pixels = 1 << 18
+
+// By row, channel and pixel.
+type Sums = List<List<List<Int>>>
 
 // A total that a pixel's 32 bits can't hold.
 pub data TotalTooLarge {}
@@ -39,14 +43,18 @@ pub fn pictures(
   (rows, format) = (source.timing.rows, source.format)
   straightener = Straightener(layout, format, :total)
   needed = (rows * layout.width() * format.channels).ceil_div(band_pixels)
-  count = min(needed.round_up(cores.count()), rows)
-  tops: List<Size> = List.filled_by(count + 1, band => band * rows / count)
-  bands = cores.map(List.filled_by(count, band => band), band => {
-    project_band(source, straightener, value, choices, tops[band], tops[band + 1])
-  })
+  runs = if rows < cores.count() * strip_rows { min(cores.count(), choices.size) } else { 1 }
+  count = min(if runs > 1 { needed } else { needed.round_up(cores.count()) }, rows)
+  (tops, numbers) = (even_cuts(rows, count), List.filled_by(count, band => band))
+  bands = if runs > 1 {
+    numbers.map(n => project_band(source, straightener, value, choices, runs, tops[n], tops[n + 1]))
+  } else {
+    cores.map(
+      numbers,
+      n => project_band(source, straightener, value, choices, 1, tops[n], tops[n + 1]),
+    )
+  }
 
-  prove tops[0] == 0 and tops[count] == rows
-  prove every at in 0..count { tops[at] <= tops[at + 1] }
   prove every stream: List<u8> {
     if source.holds(stream) and choices.size <= max_frames {
       every at, band in bands {
@@ -93,6 +101,7 @@ fn project_band(
   straightener: Straightener,
   value: PixelValue,
   choices: [Choice],
+  runs: Size,
   top: Size,
   end: Size,
 ) -> List<List<u8>> {
@@ -107,7 +116,7 @@ fn project_band(
   }
 
   layout = straightener.layout
-  sums = add_up(source, straightener, choices, top, end)
+  sums = add_up(source, straightener, choices, runs, top, end)
   var band = List<List<u8>>()
   for channel in 0..source.format.channels {
     invariant band.size == channel
@@ -138,88 +147,181 @@ fn project_band(
   band
 }
 
-// For each of the rows in `top..end`, each channel's totals over all the frames.
+// For each of the rows in `top..end`, each channel's totals over all the frames. Each of `runs`
+// cores adds up a run of those.
 fn add_up(
   source: Recording,
   straightener: Straightener,
   choices: [Choice],
+  runs: Size,
   top: Size,
   end: Size,
-) -> List<List<List<Int>>> {
+) -> Sums {
+  require runs > 0
   proved require straightener.format == source.format
   claim if succeeds {
-    result.size == end - top
-      and has_shape(result, source.format.channels, straightener.layout.width())
+    has_shape(result, end - top, source.format.channels, straightener.layout.width())
   }
 
   claim every stream: List<u8> {
     if succeeds and source.holds(stream) and choices.size <= max_frames {
-      every at, row in result {
-        has_totals(row, source, straightener.layout, stream, choices, choices.size, top + at)
+      has_totals(
+        result,
+        source,
+        straightener.layout,
+        stream,
+        choices,
+        0,
+        choices.size,
+        top,
+        ahead: 0,
+      )
+    }
+  }
+
+  if runs == 1 {
+    return add_up_run(source, straightener, choices, 0, choices.size, top, end)
+  }
+
+  starts = even_cuts(choices.size, runs)
+  parts = cores.map(List.filled_by(runs, run => run), run => {
+    add_up_run(source, straightener, choices, starts[run], starts[run + 1], top, end)
+  })
+
+  layout = straightener.layout
+  prove every part in parts {
+    has_shape(part, end - top, source.format.channels, layout.width())
+  }
+
+  prove every stream: List<u8> {
+    if source.holds(stream) and choices.size <= max_frames {
+      every run, part in parts {
+        has_totals(
+          part,
+          source,
+          layout,
+          stream,
+          choices,
+          starts[run],
+          starts[run + 1],
+          top,
+          ahead: 0,
+        )
       }
     }
   }
 
-  line_bytes = source.timing.line_samples() * source.format.tick_bytes()
-  height = min(min_strip_bytes.ceil_div(line_bytes).round_up(strip_rows), end - top)
-  blank = List.filled(source.format.channels, List.filled(straightener.layout.width(), 0))
-  var sums = List.filled(end - top, blank)
-  var buffer = List<u8>(), canvas = straightener.canvas(height)
-  spec layout = straightener.layout
-  for frame, choice in choices {
-    invariant sums.size == end - top and has_shape(sums, source.format.channels, layout.width())
+  var sums = no_sums(end - top, source.format.channels, layout.width())
+  for run, part in parts {
+    invariant has_shape(sums, end - top, source.format.channels, layout.width())
     invariant every stream: List<u8> {
       if source.holds(stream) and choices.size <= max_frames {
-        every at, own in sums {
-          has_totals(own, source, layout, stream, choices, frame, top + at)
-        }
+        has_totals(sums, source, layout, stream, choices, 0, starts[run], top, ahead: 0)
       }
     }
 
+    spec before = sums
+    sums = added(sums, part)
+    proof totals_add_up(
+      before,
+      part,
+      sums,
+      source,
+      layout,
+      choices,
+      starts[run],
+      starts[run + 1],
+      top,
+    )
+  }
+
+  sums
+}
+
+// Just the frames in `from..to`.
+fn add_up_run(
+  source: Recording,
+  straightener: Straightener,
+  choices: [Choice],
+  from: Size,
+  to: Size,
+  top: Size,
+  end: Size,
+) -> Sums {
+  proved require straightener.format == source.format
+  claim if succeeds {
+    has_shape(result, end - top, source.format.channels, straightener.layout.width())
+  }
+
+  claim every stream: List<u8> {
+    if succeeds and source.holds(stream) and choices.size <= max_frames {
+      has_totals(result, source, straightener.layout, stream, choices, from, to, top, ahead: 0)
+    }
+  }
+
+  layout = straightener.layout
+  line_bytes = source.timing.line_samples() * source.format.tick_bytes()
+  height = min(min_strip_bytes.ceil_div(line_bytes).round_up(strip_rows), end - top)
+  var sums = no_sums(end - top, source.format.channels, layout.width())
+  var buffer = List<u8>(), canvas = straightener.canvas(height)
+  for frame in from..to {
+    invariant has_shape(sums, end - top, source.format.channels, layout.width())
+    invariant every stream: List<u8> {
+      if source.holds(stream) and choices.size <= max_frames {
+        has_totals(sums, source, layout, stream, choices, from, frame, top, ahead: 0)
+      }
+    }
+
+    delay = choices[frame].delay()
     for first in top..end by height {
-      invariant sums.size == end - top and has_shape(sums, source.format.channels, layout.width())
+      invariant has_shape(sums, end - top, source.format.channels, layout.width())
       invariant every stream: List<u8> {
         if source.holds(stream) and choices.size <= max_frames {
-          every at, own in sums {
-            has_totals(
-              own,
-              source,
-              layout,
-              stream,
-              choices,
-              frame + Int(top + at < first),
-              top + at,
-            )
-          }
+          has_totals(sums, source, layout, stream, choices, from, frame, top, ahead: first - top)
         }
       }
 
       last = min(first + height, end)
-      draw_rows(straightener, source, frame, first, last, choice.delay(), edit buffer, edit canvas)
+      draw_rows(straightener, source, frame, first, last, delay, edit buffer, edit canvas)
       for row in first..last {
-        invariant sums.size == end - top and has_shape(sums, source.format.channels, layout.width())
+        invariant has_shape(sums, end - top, source.format.channels, layout.width())
         invariant every stream: List<u8> {
           if source.holds(stream) and choices.size <= max_frames {
-            every at, own in sums {
-              has_totals(
-                own,
-                source,
-                layout,
-                stream,
-                choices,
-                frame + Int(top + at < row),
-                top + at,
-              )
-            }
+            has_totals(sums, source, layout, stream, choices, from, frame, top, ahead: row - top)
           }
         }
 
         straightener.add_row(canvas, row - first, edit sums[row - top])
+        prove every stream: List<u8> {
+          if source.holds(stream) and choices.size <= max_frames {
+            is_row_total(sums[row - top], source, layout, stream, choices, from, frame + 1, row)
+          }
+        }
       }
     }
   }
 
   sums
+}
+
+// Where each of `parts` nearly equal parts starts, and then where the last one ends.
+fn even_cuts(size: Size, parts: Size) -> List<Size> {
+  require parts > 0
+  claim result.size == parts + 1 and result[0] == 0 and result[parts] == size
+  claim every at in 0..parts { result[at] <= result[at + 1] <= size }
+
+  List.filled_by(parts + 1, at => at * size / parts)
+}
+
+fn no_sums(rows: Size, channels: Size, width: Size) -> Sums {
+  List.filled(rows, List.filled(channels, List.filled(width, 0)))
+}
+
+fn added(sums: Sums, more: Sums) -> Sums {
+  List.filled_by(sums.size, row => List.filled_by(sums[row].size, channel => {
+    (own, other) = (sums[row][channel], more[row][channel])
+    List.filled_by(own.size, p => own[p] + other[p])
+  }))
 }
 
 // A mean is rounded to the nearest whole number, and a half upward. Its low 16 bits are right for

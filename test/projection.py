@@ -38,7 +38,7 @@ with open("in", "wb") as stream:
 for value in ["total", "mean"]:
     stacks.straighten(f"in {value} {SETTINGS} --pixel {value}")
     without = files(value)
-    for cores in [1, 2, 7]:
+    for cores in [1, 2, 7, 64]:  # With 64, they divide the frames and not the rows.
         os.environ["STET_CORES"] = str(cores)
         stacks.straighten(f"in {value}-on-{cores} {SETTINGS} --pixel {value} --projection")
         found = files(f"{value}-on-{cores}")

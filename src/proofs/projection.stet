@@ -4,26 +4,29 @@ part of projection
 // With no more frames than this, no sum can wrap.
 const max_frames = 1 << 32
 
-// A pixel's total over the first `frames` frames, each at its own delay.
+// A pixel's total over the frames in `from..to`, each at its own delay.
 spec fn total_of(
   source: Recording,
   layout: Layout,
   stream: [u8],
   choices: [Choice],
-  frames: Int,
+  from: Int,
+  to: Int,
   row: Int,
   channel: Int,
   p: Int,
 ) -> Int {
-  decreases frames
-  claim if frames >= 0 { -frames * (1 << 31) <= result <= frames * ((1 << 31) - 1) }
+  decreases to - from
+  claim if from <= to {
+    (from - to) * (1 << 31) <= result <= (to - from) * ((1 << 31) - 1)
+  }
 
-  if not (0 < frames <= choices.size and 0 <= p < layout.width()) { return 0 }
-  frame = frames - 1
+  if not (0 <= from < to <= choices.size and 0 <= p < layout.width()) { return 0 }
+  frame = to - 1
   direction = source.timing.direction_of(frame, row)
   window = kept_of(layout, source, stream, frame, row, choices[frame].delay())
   proof model.pixel_is_kept(layout, direction, p)
-  total_of(source, layout, stream, choices, frame, row, channel, p)
+  total_of(source, layout, stream, choices, from, frame, row, channel, p)
     + model.of_pixel(layout, direction, window, source.format, channel, p)
 }
 
@@ -36,7 +39,7 @@ spec fn totals_of(
   channel: Int,
 ) -> [Int] {
   range_list(0, layout.width())
-    .map(p => total_of(source, layout, stream, choices, choices.size, row, channel, p))
+    .map(p => total_of(source, layout, stream, choices, 0, choices.size, row, channel, p))
 }
 
 // The first `count` pixels of a row of means. Each is the nearest whole number, and a half goes up.
@@ -108,24 +111,105 @@ proof fn rows_join(
   }
 }
 
-spec fn has_shape(sums: [List<List<Int>>], channels: Int, width: Int) -> Bool {
-  every row in sums {
+// The sums of two runs of frames that meet add up to those of both.
+proof fn totals_add_up(
+  early: [List<List<Int>>],
+  late: [List<List<Int>>],
+  sums: [List<List<Int>>],
+  source: Recording,
+  layout: Layout,
+  choices: [Choice],
+  middle: Int,
+  to: Int,
+  top: Int,
+) {
+  require 0 <= middle <= to <= choices.size
+  require has_shape(early, sums.size, source.format.channels, layout.width()),
+    has_shape(late, sums.size, source.format.channels, layout.width()),
+    has_shape(sums, sums.size, source.format.channels, layout.width())
+  require every at, row in sums {
+    every channel, own in row {
+      every p, sum in own { sum == early[at][channel][p] + late[at][channel][p] }
+    }
+  }
+
+  claim every stream: List<u8> {
+    if has_totals(early, source, layout, stream, choices, 0, middle, top, ahead: 0)
+        and has_totals(late, source, layout, stream, choices, middle, to, top, ahead: 0) {
+      has_totals(sums, source, layout, stream, choices, 0, to, top, ahead: 0)
+    }
+  } by {
+    prove every at, row in sums {
+      every channel, own in row {
+        every p in 0..own.size {
+          total_of(source, layout, stream, choices, 0, middle, top + at, channel, p)
+              + total_of(source, layout, stream, choices, middle, to, top + at, channel, p)
+            == total_of(source, layout, stream, choices, 0, to, top + at, channel, p)
+        }
+      }
+    } by {
+      runs_join(source, layout, stream, choices, middle, to, top + at, channel, p)
+    }
+  }
+}
+
+proof fn runs_join(
+  source: Recording,
+  layout: Layout,
+  stream: [u8],
+  choices: [Choice],
+  middle: Int,
+  to: Int,
+  row: Int,
+  channel: Int,
+  p: Int,
+) {
+  require 0 <= middle <= to <= choices.size
+  claim total_of(source, layout, stream, choices, 0, middle, row, channel, p)
+      + total_of(source, layout, stream, choices, middle, to, row, channel, p)
+    == total_of(source, layout, stream, choices, 0, to, row, channel, p)
+
+  if middle < to {
+    runs_join(source, layout, stream, choices, middle, to - 1, row, channel, p)
+  }
+}
+
+spec fn has_shape(sums: [List<List<Int>>], rows: Int, channels: Int, width: Int) -> Bool {
+  sums.size == rows and every row in sums {
     row.size == channels and every own in row { own.size == width }
   }
 }
 
+// The rows from `top` down have the frames in `from..to`. The first `ahead` have the next one too.
 spec fn has_totals(
+  sums: [List<List<Int>>],
+  source: Recording,
+  layout: Layout,
+  stream: [u8],
+  choices: [Choice],
+  from: Int,
+  to: Int,
+  top: Int,
+  ahead: Int,
+) -> Bool {
+  every at, row in sums {
+    is_row_total(row, source, layout, stream, choices, from, to + Int(at < ahead), top + at)
+  }
+}
+
+spec fn is_row_total(
   sums: [List<Int>],
   source: Recording,
   layout: Layout,
   stream: [u8],
   choices: [Choice],
-  frames: Int,
+  from: Int,
+  to: Int,
   row: Int,
 ) -> Bool {
   every channel, own in sums {
     every p, sum in own {
-      sum == total_of(source, layout, stream, choices, frames, row, channel, p)
+      sum == total_of(source, layout, stream, choices, from, to, row, channel, p)
     }
   }
 }
