@@ -147,30 +147,7 @@ proof fn totals_add_up(
             == total_of(source, layout, stream, choices, 0, to, top + at, channel, p)
         }
       }
-    } by {
-      runs_join(source, layout, stream, choices, middle, to, top + at, channel, p)
     }
-  }
-}
-
-proof fn runs_join(
-  source: Recording,
-  layout: Layout,
-  stream: [u8],
-  choices: [Choice],
-  middle: Int,
-  to: Int,
-  row: Int,
-  channel: Int,
-  p: Int,
-) {
-  require 0 <= middle <= to <= choices.size
-  claim total_of(source, layout, stream, choices, 0, middle, row, channel, p)
-      + total_of(source, layout, stream, choices, middle, to, row, channel, p)
-    == total_of(source, layout, stream, choices, 0, to, row, channel, p)
-
-  if middle < to {
-    runs_join(source, layout, stream, choices, middle, to - 1, row, channel, p)
   }
 }
 
