@@ -52,6 +52,7 @@
 - A projection's mean is that of the samples, and not of the stack's rounded means. Its total is only
   refused if the whole recording's doesn't fit: in 0 to 2^32 - 1, or -2^31 to 2^31 - 1 if it's signed.
 - `--projection` adds no memory for each frame, and a run takes up to about twice as long with it.
+  A recording of just one huge frame takes up to three times.
 - A width that would leave a pixel with no sample is refused. So is one that would give a pixel over
   32,768, since its total has to fit in 32 bits.
 - A line has at most 2^24 samples, a frame 2^24 lines and a stream 256 channels, so that sizes can't
