@@ -73,3 +73,95 @@ README.md or NOTES.md names each of these. I tried them, and they could hurt a u
   2 were `measured` at 39, with a correlation over 0.7. Their delays were 47 and 55, and the search 40.
 - **A stream that's overwritten in place during a run isn't noticed.** The run exits with 0, with a stack
   of the old samples and a projection of the new ones.
+
+## 2027-01-09, second review, at 0a26393
+Four more bugs, all in finding the delay. The code is the same as above, so those three still stand.
+
+**Tried,** on simulated recordings:
+- Straight (triangle) sweeps and fills from 0.3 to 0.99. Grids, gratings, dot arrays and parallel fibres.
+  Beads that are tilted, wide, dark, crowded or beside a clump, and 300 random layouts of bead slides.
+- Amplifier tails, ringing and echoes, a digitizer's odd-and-even pattern, hum, flashes, light leaks in
+  the turnarounds, vignetting, photon counts, and a slow axis that moves during each line.
+- Pools with a stage step or a steady drift, 14 kinds of second channel beside a good one, and a
+  `--max-delay` close to the delay. No second channel moved a good delay by more than a few samples.
+- 480,000 blank frames of stray photons or faint noise, in lines of 256 to 900 samples. None was measured.
+- Odd paths, a file-size limit, 256 channels, 404,080 frames, a frame of 1.6 million lines, and lines of
+  16 million samples. Nothing panicked. The last took 28 s, and the others about 2 s at most.
+
+### Bugs
+Each input is one call of this Python, run with `--line-samples 900 --lines 128 --width 200`. It makes
+eight frames of a still specimen, and **the true delay is always 20.** With `linear=True`, add
+`--sweep line.txt`, a file with the two lines `0` and `1`.
+
+```python
+import random, struct
+from math import cos, pi, sqrt
+def record(name, scene, linear=False, grain=0, echo=0):
+    rng, out, past = random.Random(1), open(name, "wb"), [0] * 20
+    for t in range(8 * 128 * 900):
+        phase = (t + .5 - 20 / 2) / 900
+        x = 1 - abs(phase % 2 - 1) if linear else (1 - cos(pi * phase)) / 2
+        light = scene(x, t // 900 % 128)
+        past.append(light)
+        level = 1000 + light + echo * past.pop(0)
+        out.write(struct.pack("<H", round(rng.gauss(level, sqrt(100 + grain * light)))))
+    out.close()
+def beads(peak, wide, tall, tilt=0):  # The sizes are at half height.
+    return lambda x, y: sum(peak * 16 ** -(((x - a - tilt * (y - b)) / wide) ** 2 + ((y - b) / tall) ** 2)
+        for a, b in [(.3, 20.3), (.42, 90.6), (.55, 50.4), (.7, 105.7)])
+def grid(x, y):
+    bar = lambda u: 16 ** -((u % 1 - .5) / .15) ** 2
+    return 4000 * max(bar((x + .03) / .05), bar(y / 16))
+```
+
+**1. A bright calibration grid on a straight sweep is measured whole squares out, and differently in each frame.**
+- Input: `record("d", grid, linear=True, grain=100)`
+- Right: 20, or too blank, since NOTES.md says that of a frame which several delays fit equally well. The
+  same grid on a sine sweep gives 20.
+- Seen: all eight are `measured`, at **65, -25, 65, -70, -25, 65, 65, -25**, with a correlation of 0.9 and no
+  warning. The chart shows jumps that never happened, and seven pages have the grid half a square from
+  where it is. `--pool 8` changes nothing.
+- Things on the grid, which only mesh at 20, don't settle it:
+  `record("d1", lambda x, y: grid(x, y) + beads(2000, .02, 4)(x, y), linear=True, grain=100)` gives 65 or -25.
+- This isn't README.md's 1 in 150 for a row of grainy beads. With `grain=0`, all eight still get -25 or 65.
+  On slightly turned grids, in 512 lines of 2,520 samples, 20 of 24 frames were measured, and all 20 were
+  wrong, by over 100 samples as a rule, at 0.99. On a sine sweep it took a `--fill` of 0.3 to see it.
+
+**2. If the signal has an echo, bright beads are lined up with their echoes.**
+- Input: `record("e", beads(3000, .008, 2.5), echo=.3)`. The signal is repeated 20 samples later at 30% of
+  its height, as by a reflection in a cable.
+- Right: 20, to a quarter of a bead's width, which is just over one sample. README.md promises that for
+  three bright beads, and rule 4 does too. With no echo it gives 20.
+- Seen: every frame is `measured` at **40**, with a correlation of 0.52, so each bead is torn into two that are
+  20 samples apart. `--pool 8` gives 40 too.
+- With `echo=.25`, two frames get 20, at 0.88, and six get 40, at 0.44. So by the program's own figure, it
+  chose the worse match. With `echo=.5`, all get 40 at 0.75, and count as clear. Cells and fibres with a
+  30% echo were right, and so were nearly all beads with 20%.
+
+**3. Four bright beads aren't measured if they're wide, short and a little grainy.**
+- Input: `record("f", beads(600, .035, 2), grain=60)`
+- Right: 20, to 5 samples. By README.md they're bright: each lights three lines, at over fifty times the
+  noise. They're about 20 samples wide, and have ten photons a sample. README.md allows 1 frame in 150 to
+  borrow, at six.
+- Seen: it exits with 3, and writes no pictures, though `--pool 8` gives 20. On random slides of four such
+  beads, three lines tall, in 512 lines of 900 samples, 94 of 200 frames borrowed. None did if the beads
+  were six lines tall.
+
+**4. Four bright beads aren't measured if they're drawn out on a slant,** as by astigmatism or a flow.
+- Input: `record("g", beads(3000, .008, 2.5, tilt=.004))`. Each moves by half its width from line to line.
+- Right: 20, by README.md. They light three lines or more, at nearly 300 times the noise, with no grain.
+  With `tilt=.003` it gives 20.
+- Seen: it exits with 3. On random grainy slides like it, 76 of 100 frames borrowed. On a straight sweep 82
+  did, and 8 of the other 18 were over 3 samples out, where README.md allows under 2.
+
+### Known gaps, for the owner to decide
+- **Thin fibres that all slant one way are measured wrongly in most frames.** README.md says that one "can
+  be off by several samples". With eight bright ones that slant by their width in each line, on a straight
+  sweep, 59 of 100 frames were measured, and 56 of those were 3 to 10 samples out.
+- **A pool of three drifting beads can be wrong too.** README.md has only seen that with two. Of 480 pools
+  of 16 frames, 2 were `pooled` 5 samples out.
+- **A dim frame whose delay is just inside the search is too blank.** NOTES.md only says so of one that's
+  beyond it. Cells at 0.5 photons a sample, with a delay of 44, exit with 3 at `--max-delay 46`, and are all
+  measured at 50.
+- **`--fill 1` leaves no room to search, and the advice doesn't say so.** Clear cells exit with 3 and "raise
+  --max-delay", which is then refused. Neither message names the remedy, which is to lower `--fill`.
