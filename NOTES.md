@@ -1,9 +1,7 @@
 # Notes
 
 ## Open questions about the spec
-- **What should `--projection --pixel total` do if a total doesn't fit in 32 bits?** Wrapping or capping
-  it would break rules 1 and 2. So the run exits with 2, suggests `--pixel mean` and, by rule 6, leaves
-  no files, not even the stacks. The other choice is to keep those, and warn that there's no projection.
+None.
 
 ## Rules that must always hold
 1. Every sample that's kept lands in exactly one pixel. None is lost or counted twice, whatever
