@@ -21,6 +21,12 @@ pub const pool_mixed: [u8] = embed "recordings/pool-mixed.gz"
 pub const pool_shut: [u8] = embed "recordings/pool-shut.gz"
 pub const pool_bright: [u8] = embed "recordings/pool-bright.gz"
 
+// These have lines of 900 samples. The first has two channels, and a glitch in the second.
+pub const glitch_on_cells_at_20: [u8] = embed "recordings/glitch-on-cells-at-20.gz"
+pub const weak_glitch_at_minus_14: [u8] = embed "recordings/weak-glitch-at-minus-14.gz"
+pub const blanked_glow: [u8] = embed "recordings/blanked-glow.gz"
+pub const blanked_cells_at_60: [u8] = embed "recordings/blanked-cells-at-60.gz"
+
 // Every sample has 26 levels of noise, above 9,025.
 pub fn recording(file: [u8]) -> List<u8> {
   var rng = random.new(1), bytes = List<u8>()

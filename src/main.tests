@@ -663,3 +663,37 @@ test "a disk with room for all but the projection is left with no picture" with 
     }
   })
 }
+
+const troubled = "in out --line-samples 900 --width 128"
+
+fn expect_one_delay(file: [u8], settings: Str, delay: Int) {
+  with_tool(() => {
+    write_file("in", grainy.recording(file))
+    expect run_command("{troubled} {settings}")
+      == CommandResult { stdout: "Straightened 1 frame, with a delay of {delay}.\n" }
+  })
+}
+
+fn expect_too_blank(file: [u8], settings: Str) {
+  with_tool(() => {
+    write_file("in", grainy.recording(file))
+    expect_refusal("{troubled} {settings}", 3, "no frame shows a clear delay")
+  })
+}
+
+test "cells with a glitch get their own delay, and don't spoil a clean channel" with scenarios {
+  choice = each("", " --measure-channel 1", " --measure-channel 2")
+  expect_one_delay(grainy.glitch_on_cells_at_20, "--lines 64 --channels 2{choice}", 20)
+}
+
+test "a weak glitch does no harm" with scenarios {
+  expect_one_delay(grainy.weak_glitch_at_minus_14, "--lines 32", -14)
+}
+
+test "an even glow is too blank, though the laser is blanked late" with scenarios {
+  expect_too_blank(grainy.blanked_glow, "--lines 128")
+}
+
+test "clear cells get their own delay, though the laser is blanked late" with scenarios {
+  expect_one_delay(grainy.blanked_cells_at_60, "--lines 32", 60)
+}
