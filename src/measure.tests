@@ -684,3 +684,81 @@ test "of many long rows of grainy beads, most are measured, and under 1 in 50 wr
 test "a row of beads doesn't get a delay halfway between two that fit" {
   expect (error_in_row(each(263, 502, 708)) else 0.0) < 2.0
 }
+
+// Measures a frame, and checks that against the plain version.
+fn measured_twice(channels: [List<F64>], line_samples: Size, seed: u64) -> Measurement? {
+  layout = Layout(:sine, line_samples, 64, 0.9)
+  frame = Strip {
+    bytes: digitize(channels, slide_noise, seed),
+    format: Format { channels: channels.size },
+    lines: List.filled_by(channels[0].size / line_samples, row => {
+      Line { start: row * line_samples, direction: :rightward }
+    }),
+  }
+
+  (max_delay, all) = (usual_search(layout), List<Size>.filled_by(channels.size, i => i))
+  found = Search { layout, max_delay, channels: all }.measure(frame)
+  expect found == plain_measure.Search { layout, max_delay, channels: all }.measure(frame)
+  found
+}
+
+// The laser is meant to be on for the middle 90% of a sine's travel, and is a little early or late.
+fn badly_blanked(edit rng: random.Rng, light: [F64], line_samples: Size) -> List<F64> {
+  length = F64(line_samples)
+  late = length * between(edit rng, -0.015, 0.015)
+  microscope.blanked(light, length, 0.1436 * length + late, 0.8564 * length + late)
+}
+
+type Trouble = glitch | blanking
+
+// Adds grain too. A glitch is near enough to the middle of the line to mesh within the search.
+fn Trouble.spoil(self, edit rng: random.Rng, light: [F64], line_samples: Size) -> List<F64> {
+  length = F64(line_samples)
+  match self {
+    :glitch => {
+      (time, width) = (length * between(edit rng, 0.45, 0.55), between(edit rng, 0.7, 8.0))
+      gain = between(edit rng, -1.0, 1.0).powi(3) * 8.0
+      microscope.with_glitch(count_photons(light, 10.0, edit rng), length, time, width, gain)
+    }
+    :blanking => {
+      glow = between(edit rng, 0.2, 3.0)
+      lit = badly_blanked(edit rng, light.map(level => level + glow), line_samples)
+      count_photons(lit, 20.0, edit rng)
+    }
+  }
+}
+
+// Grain alone puts the widest of these cells up to four samples out.
+test "whatever the instrument adds to every line, a measured delay is the specimen's" {
+  set_time_limit(120s)
+  trouble = each(Trouble.all)
+  var count = 0
+  for number in 0..60 {
+    var rng = random.new(u64(number))
+    (line_samples, height) = (rng.between(600, 1200), rng.between(32, 72))
+    delay = between(edit rng, -60.0, 60.0)
+    scene = spots(u64(100 + number), 12, height, between(edit rng, 0.02, 0.06))
+    light = trouble.spoil(edit rng, scan(scene, line_samples, height, delay), line_samples)
+    found = measured_twice([light], line_samples, 1) else continue
+    expect (found.fine_delay - delay).abs() < 4.0
+    count += 1
+  }
+
+  expect count >= 40  // The rest are lost in the glow's grain, even with no blanking.
+}
+
+test "whatever the instrument adds is too blank by itself, and doesn't spoil a clean channel" {
+  set_time_limit(120s)
+  trouble = each(Trouble.all)
+  for number in 0..30 {
+    var rng = random.new(u64(number))
+    (line_samples, height) = (rng.between(600, 1200), rng.between(16, 160))
+    empty = trouble.spoil(edit rng, scan(:dark, line_samples, height, 0.0), line_samples)
+    expect measured_twice([empty], line_samples, 1) is none
+
+    clean = scan(spots(u64(100 + number), 12, height, 0.03), line_samples, height, 20.0)
+    channels = [trouble.spoil(edit rng, clean, line_samples), count_photons(clean, 10.0, edit rng)]
+    found = measured(channels, slide_noise, 1, line_samples) else panic("not measured")
+    expect (found.fine_delay - 20.0).abs() < 4.0
+  }
+}

@@ -122,3 +122,24 @@ pub fn digitize(channels: [List<F64>], noise: F64, seed: u64) -> List<u8> {
 
   bytes
 }
+
+// Adds a pulse from the electronics at the same time in every line.
+pub fn with_glitch(light: [F64], line_length: F64, time: F64, width: F64, gain: F64) -> List<F64> {
+  List.filled_by(
+    light.size,
+    i => light[i] + gain * bell((time_in_line(i, line_length) - time) / width),
+  )
+}
+
+// The laser is only on from one time to another in each line.
+pub fn blanked(light: [F64], line_length: F64, on: F64, off: F64) -> List<F64> {
+  List.filled_by(light.size, i => if on <= time_in_line(i, line_length) < off {
+    light[i]
+  } else {
+    0.0
+  })
+}
+
+fn time_in_line(sample: Size, line_length: F64) -> F64 {
+  F64(sample) - line_length * (F64(sample) / line_length).floor()
+}

@@ -132,3 +132,23 @@ test "still beads that only just light three lines are measured, whichever lines
     expect (error_in_thin(u64(seed), rows, 0.008, 0.0) else panic("not measured")) < 0.5
   }
 }
+
+test "a pool's delay is the specimen's, and not that of a glitch or the laser's blanking" {
+  set_time_limit(120s)
+  (specimen, is_glitch) = (each(Specimen.all), each(true, false))
+  for number in 0..8 {
+    var rng = random.new(u64(number))
+    (rows, delay) = (rng.between(24, 25), between(edit rng, -40.0, 40.0))
+    light = film(List.filled(16, specimen.scene(u64(100 + number))), length, rows, delay)
+    late = between(edit rng, -8.0, 8.0)
+    spoiled = if is_glitch {
+      dim = count_photons(light, 2.0 * specimen.photons, edit rng)
+      microscope.with_glitch(dim, length, 256.0 + 3.0 * late, 2.0, 0.3 * rng.float())
+    } else {
+      lit = microscope.blanked(light.map(level => level + 1.0), length, 74.0 + late, 439.0 + late)
+      count_photons(lit, 16.0 * specimen.photons, edit rng)
+    }
+
+    expect (error_in(spoiled, rows, delay) else panic("not measured")) < 2.0
+  }
+}
