@@ -5,6 +5,7 @@
 // the delay is found in the raw samples, before they're gathered into pixels.
 import cpu/simd512
 import ./bands { Band, Span, slope }
+import ./marks { Mark }
 import ./products { Adjacent, Strided, side_by_side, stretch }
 
 // The odd rows' slopes are compared at `cells` times, which are `span` apart, with those of the
@@ -15,6 +16,7 @@ pub type Grid {
   pub readonly reach: Size,
   first: Size,
   pub readonly cells: Size,
+  kept: List<F32> = [],  // 0 at each time whose slope is left out, or empty if none is
 }
 
 // Leaves out `margin` samples at each end of the line. Returns none if that leaves no room.
@@ -22,6 +24,36 @@ pub fn Grid.of(line_samples: Size, margin: Size, span: Span, reach: Size) -> Gri
   first = max(margin, reach) + span
   if 2 * first > line_samples { return none }
   Grid { line_samples, span, reach, first, cells: (line_samples - 2 * first) / span + 1 }
+}
+
+// Also leaves out every slope that has a marked sample in it, and at each delay, the one that it's
+// compared with. Otherwise a delay that puts mark on mark would have more left to match.
+pub fn Grid.without(self, marks: [Mark]) -> Grid {
+  if marks.is_empty() { return self }
+  var kept = List.filled(@line_samples + 1, F32(1))
+  for mark in marks {
+    kept[max(mark.from - @span + 1, 0)..min(mark.to + @span, kept.size)].fill(0.0)
+  }
+
+  Grid { ..self, kept }
+}
+
+fn Grid.weight(self, time: Int) -> F32 {
+  if @kept.is_empty() { 1.0 } else { @kept[time] }
+}
+
+// Zeroes the values that are left out. They're for times that are `step` apart, from `first` on.
+simd fn Grid.leave_out(self, first: Int, step: Int, edit values: [F32]) {
+  if @kept.is_empty() { return }
+  for i, edit value in values { value *= @kept[first + i * step] }
+}
+
+fn Grid.leave_out_even(self, delay: Int, edit values: [F32]) {
+  @leave_out(@first + delay, 1, edit values)
+}
+
+fn Grid.leave_out_odd(self, step: Int, edit values: [F32]) {
+  @leave_out(@line_samples - @first, -step, edit values)
 }
 
 fn Grid.delays(self) -> Size { 2 * @reach + 1 }
@@ -34,10 +66,16 @@ pub fn Grid.times(self, cell: Size, delay: Int) -> (Int, Int) {
   (@first + cell * @span + delay, @line_samples - @first - cell * @span)
 }
 
+pub fn Grid.compares(self, cell: Size, delay: Int) -> Bool {
+  (even, odd) = @times(cell, delay)
+  @weight(even) * @weight(odd) > 0.0
+}
+
 // What one band adds to the match at a delay.
 pub fn Grid.product(self, band: Band, delay: Int) -> F64 {
   var total = 0.0
   for cell in 0..@cells {
+    if not @compares(cell, delay) { continue }
     (even, odd) = @times(cell, delay)
     total -= F64(slope(band.even, even, @span)) * F64(slope(band.odd, odd - band.odd_from, @span))
   }
@@ -112,6 +150,8 @@ pub fn Survey.add(edit self, band: Band) {
   @products.load((edit odd, edit even) => {
     fill_slopes(grid.even_sums(band, -grid.reach), grid.span, edit even, edit @even_squares)
     fill_reversed_cells(grid.odd_sums(band), grid.span, edit @edges, edit odd, edit @odd_squares)
+    grid.leave_out_even(-grid.reach, edit even)
+    grid.leave_out_odd(grid.span, edit odd)
     @odd_slopes.extend(odd)
   })
 
@@ -161,6 +201,16 @@ pub fn Survey.is_exact_around(self, delay: Int) -> Bool {
 // wherever it is in a cell. At a delay that the survey has left, it's a ceiling for the
 // correlation.
 pub fn Survey.curve(self) -> List<F64> {
+  if not @grid.kept.is_empty() {
+    return @grid.kept_correlations(
+      @products.totals(),
+      @even_squares,
+      @odd_squares,
+      -@grid.reach,
+      @grid.span,
+    )
+  }
+
   (energies, odd_energy) = (@grid.energies(@even_squares), energy_of(@odd_squares))
   var curve = correlations(@products.totals(), energies, odd_energy)
   early = @narrowed else return curve
@@ -207,6 +257,35 @@ fn Grid.energies(self, even_squares: [F32]) -> List<F32> {
   sums.totals()
 }
 
+// If some slopes are left out, each direction's energy only counts where the other's is kept. The
+// delays start at `low`, and the odd rows' squares are `step` apart.
+fn Grid.kept_correlations(
+  self,
+  totals: [F32],
+  even_squares: [F32],
+  odd_squares: [F32],
+  low: Int,
+  step: Size,
+) -> List<F64> {
+  even = @kept_sums(List.filled(odd_squares.size, 1.0), even_squares, low, step)
+  odd = @kept_sums(odd_squares, List.filled(even_squares.size, 1.0), low, step)
+  List.filled_by(totals.size, i => normalized(F64(totals[i]), F64(even[i]), F64(odd[i])))
+}
+
+fn Grid.kept_sums(self, odd: [F32], even: [F32], low: Int, step: Size) -> List<F32> {
+  delays = even.size - (odd.size - 1) * step
+  var sums = Strided(odd.size, step, delays)
+  sums.load((edit weights, edit values) => {
+    weights.copy_from(odd)
+    values.copy_from(even)
+    @leave_out_odd(step, edit weights)
+    @leave_out_even(low, edit values)
+  })
+
+  sums.add(0, delays)
+  sums.totals()
+}
+
 fn energy_of(squares: [F32]) -> F64 { squares.sum(square => F64(square)) }
 
 // The correlation at each delay from `low` to `high`, with the slopes compared at every sample.
@@ -221,10 +300,16 @@ pub fn Grid.close_up(self, channel: [Band], low: Int, high: Int) -> List<F64> {
     sums.add((edit odd, edit even) => {
       fill_slopes(@even_sums(band, low), @span, edit even, edit even_squares)
       fill_reversed_slopes(@odd_sums(band), @span, edit odd, edit odd_squares)
+      @leave_out_even(low, edit even)
+      @leave_out_odd(1, edit odd)
     })
   }
 
   totals = sums.finish()
+  if not @kept.is_empty() {
+    return @kept_correlations(totals, even_squares, odd_squares, low, 1)
+  }
+
   sums.add((edit ones, edit squares) => {
     ones.fill(1.0)
     squares.copy_from(even_squares)
@@ -238,6 +323,7 @@ pub fn Grid.close_up(self, channel: [Band], low: Int, high: Int) -> List<F64> {
 pub fn Grid.correlation_at(self, channel: [Band], delay: Int) -> F64 {
   require -@reach <= delay <= @reach
 
+  if not @kept.is_empty() { return @close_up(channel, delay, delay)[0] }
   times = @extent() + 1
   var even_squares = List.filled(times, F32(0)), odd_squares = copy even_squares, product = F32(0)
   var even = [[F32(0); stretch]; side_by_side], odd = copy even
@@ -339,6 +425,7 @@ pub simd fn Survey.evidence(self, channel: [Band], delay: Int) -> Evidence {
   cells = @grid.cells
   var total = 0.0, squared_products = 0.0, same_way = 0.0, energy = 0.0
   var edges = List.filled(cells + 2, u32(0)), darkness = List.filled(cells, F32(0))
+  weights = List.filled_by(cells, cell => @grid.weight(@grid.times(cell, delay).0))
   for b, band in channel {
     pick_edges(@grid.even_sums(band, delay), 0, @grid.span, edit edges)
     odd_slopes = @odd_slopes.chunk(b, cells)
@@ -349,7 +436,7 @@ pub simd fn Survey.evidence(self, channel: [Band], delay: Int) -> Evidence {
     for cell in 0..cells {
       next.prefetch(cell * @grid.span)
       odd = F64(odd_slopes[cell])
-      product = odd * F64(slope(edges, cell + 1, 1))
+      product = odd * F64(weights[cell] * slope(edges, cell + 1, 1))
       total += product
       squared_products += product * product
       same_way += odd * F64(above[cell])
@@ -371,7 +458,8 @@ pub fn Survey.unreversed_match(self, channel: [Band]) -> F64 {
   var product = 0.0, even_energy = 0.0, odd_energy = 0.0
   for b, band in channel {
     for cell, reversed in @odd_slopes.chunk((b + channel.size / 2) % channel.size, grid.cells) {
-      even = F64(slope(band.even, grid.line_samples - grid.first - cell * grid.span, grid.span))
+      time = grid.times(cell, 0).1
+      even = F64(grid.weight(time) * slope(band.even, time, grid.span))
       odd = -F64(reversed)
       product += even * odd
       even_energy += even * even

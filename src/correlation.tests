@@ -149,3 +149,25 @@ test "a ceiling holds for any span, margin and number of bands" (seed: u64) {
   survey.complete(channel)
   expect survey.curve() == exact
 }
+
+test "nothing in a mark changes a correlation, and a perfect match stays perfect" (seed: u64) {
+  var rng = random.new(seed)
+  (size, span, delay) = (rng.between(200, 300), rng.between(1, 5), rng.between(-30, 30))
+  from = rng.below(size - 20)
+  mark = Mark { from, to: from + rng.between(1, 20) }
+  grid = (Grid.of(size, rng.below(30), span, 30) else panic("there's room")).without([mark])
+  even = List.filled_by(size, _ => rng.below(4096))
+  odd = List.filled_by(size, i => even.get(size - 1 - i + delay) else 0)
+  spoiled = [even, odd].map(line => {
+    List.filled_by(size, i => if mark.from <= i < mark.to { rng.below(65_536) } else { line[i] })
+  })
+
+  (clean, marked) = ([band_of(even, odd)], [band_of(spoiled[0], spoiled[1])])
+  expect grid.curve(marked) == grid.curve(clean)
+  expect grid.close_up(marked, -30, 30) == grid.close_up(clean, -30, 30)
+  expect grid.product(marked[0], 3) == grid.product(clean[0], 3)
+  expect grid.survey(marked).evidence(marked, 3) == grid.survey(clean).evidence(clean, 3)
+  expect grid.survey(marked).unreversed_match(marked) == grid.survey(clean).unreversed_match(clean)
+  expect (grid.curve(marked)[30 + delay] - 1.0).abs() < 1e-5
+  expect (grid.correlation_at(marked, delay) - 1.0).abs() < 1e-5
+}

@@ -45,6 +45,7 @@ fn slopes_of(totals: [u32], source: Recording, shown: Showing) -> List<(F64, F64
   (channels, span) = (source.format.channels, shown.grid.span)
   rows = totals.chunks(source.timing.line_samples() * channels).list()
   List.filled_by(shown.grid.cells, cell => {
+    if not shown.grid.compares(cell, shown.measurement.delay) { return (0.0, 0.0) }
     (even_time, odd_time) = shown.grid.times(cell, shown.measurement.delay)
     var even = 0, odd = 0
     for n, row in rows {

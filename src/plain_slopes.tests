@@ -2,6 +2,7 @@
 // last bit. So it adds in the same order and with the same precision, but shares none of their
 // code.
 import ./frame { Strip }
+import ./marks { Mark }
 
 // One channel of a band, as running sums that start with a zero.
 pub data Band { even: List<Int>, odd: List<Int> }
@@ -46,12 +47,27 @@ fn slope(sums: [Int], at: Int, span: Int) -> F32 {
   F32(sums[at + span] - 2 * sums[at] + sums[at - span])
 }
 
-pub data Grid { line_samples: Size, span: Int, reach: Size, first: Size, cells: Size }
+pub data Grid {
+  line_samples: Size,
+  span: Int,
+  reach: Size,
+  first: Size,
+  cells: Size,
+  marks: List<Mark> = [],
+}
 
 pub fn Grid.of(line_samples: Size, margin: Size, span: Int, reach: Size) -> Grid? {
   first = max(margin, reach) + span
   if 2 * first > line_samples { return none }
   Grid { line_samples, span, reach, first, cells: (line_samples - 2 * first) / span + 1 }
+}
+
+fn Grid.keeps(self, time: Int) -> Bool {
+  @marks.all(mark => time + @span <= mark.from or mark.to <= time - @span)
+}
+
+fn Grid.slope(self, sums: [Int], time: Int) -> F32 {
+  if @keeps(time) { slope(sums, time, @span) } else { 0.0 }
 }
 
 pub fn Grid.curve(self, channel: [Band]) -> List<F64> {
@@ -68,9 +84,9 @@ fn Grid.correlate(self, channel: [Band], low: Int, high: Int, step: Int) -> List
   var even_squares = List.filled(extent + products.size, F32(0))
   var odd_squares = List.filled(extent / step + 1, F32(0))
   for band in channel {
-    even = List.filled_by(even_squares.size, i => slope(band.even, @first + low + i, @span))
+    even = List.filled_by(even_squares.size, i => @slope(band.even, @first + low + i))
     odd = List.filled_by(odd_squares.size, i => {
-      -slope(band.odd, @line_samples - @first - i * step, @span)
+      -@slope(band.odd, @line_samples - @first - i * step)
     })
 
     for i, value in even { even_squares[i] += value * value }
@@ -84,9 +100,16 @@ fn Grid.correlate(self, channel: [Band], low: Int, high: Int, step: Int) -> List
 
   odd_energy = odd_squares.sum(square => F64(square))
   List.filled_by(products.size, delay => {
-    var even_energy = F32(0)
-    for i in 0..odd_squares.size { even_energy += even_squares[i * step + delay] }
-    normalized(F64(products[delay]), F64(even_energy), odd_energy)
+    var even_energy = F32(0), kept_odd_energy = F32(0)
+    for i, odd_square in odd_squares {
+      if not @keeps(@line_samples - @first - i * step) { continue }
+      if not @keeps(@first + low + i * step + delay) { continue }
+      even_energy += even_squares[i * step + delay]
+      kept_odd_energy += odd_square
+    }
+
+    other_energy = if @marks.is_empty() { odd_energy } else { F64(kept_odd_energy) }
+    normalized(F64(products[delay]), F64(even_energy), other_energy)
   })
 }
 
@@ -98,6 +121,7 @@ fn normalized(product: F64, energy: F64, other_energy: F64) -> F64 {
 pub fn Grid.slopes(self, channel: [Band], delay: Int) -> List<List<(F64, F64)>> {
   channel.map(band => List.filled_by(@cells, cell => {
     time = @first + cell * @span
+    if not (@keeps(time + delay) and @keeps(@line_samples - time)) { return (0.0, 0.0) }
     (F64(slope(band.even, time + delay, @span)), -F64(slope(band.odd, @line_samples - time, @span)))
   }))
 }
@@ -109,8 +133,8 @@ pub fn Grid.evidence(self, channel: [Band], delay: Int) -> Evidence {
   var above = List.filled(@cells, 0.0)
   for band in channel {
     for cell in 0..@cells {
-      odd = F64(-slope(band.odd, @line_samples - @first - cell * @span, @span))
-      product = odd * F64(slope(band.even, @first + cell * @span + delay, @span))
+      odd = F64(-@slope(band.odd, @line_samples - @first - cell * @span))
+      product = odd * F64(@slope(band.even, @first + cell * @span + delay))
       products += product
       squared_products += product * product
       same_way += odd * above[cell]
@@ -131,7 +155,7 @@ pub fn Grid.unreversed_match(self, channel: [Band]) -> F64 {
     distant = channel[(b + channel.size / 2) % channel.size]
     for cell in 0..@cells {
       time = @line_samples - @first - cell * @span
-      (even, odd) = (F64(slope(band.even, time, @span)), F64(slope(distant.odd, time, @span)))
+      (even, odd) = (F64(@slope(band.even, time)), F64(@slope(distant.odd, time)))
       product += even * odd
       even_energy += even * even
       odd_energy += odd * odd
