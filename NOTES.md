@@ -8,9 +8,10 @@ None.
    the delay.
 2. My pixel totals are exactly those that a plain, sample-by-sample version gets.
 3. Nothing from one detector channel ever shows up in another channel's picture.
-4. When a frame's delay is reported as measured, it's the delay that makes its lines mesh, however
-   small or sparse the things in it are, and however grainy the picture is. That's only promised
-   if the true delay is within the search. One fault breaks this, and is to be mended separately: a
+4. A delay that's reported as measured or pooled makes the specimen's lines mesh, and not those of
+   something that the instrument added, however small, sparse or grainy the specimen is. That's only
+   promised if the true delay is within the search.
+   One fault breaks this, and is to be mended separately: a
    frame of a glitch and stray photons should be too blank, and is sometimes measured.
 5. A frame that's too blank to measure, alone or in its pool, takes the delay of the nearest frame
    that's measured or pooled, and I'm told.
@@ -54,7 +55,7 @@ None.
 - A width that would leave a pixel with no sample is refused. So is one that would give a pixel over
   32,768, since its total has to fit in 32 bits.
 - A line has at most 2^24 samples, a frame 2^24 lines and a stream 256 channels, so that sizes can't
-  overflow. Each core holds a frame's pictures in memory, and sums of its lines. Those take under
+  overflow. Each core holds a frame's pictures in memory, and sums of its lines. Those take about
   half as much as a 512-line frame, and up to twice as much as a short one.
 - A delay can't exceed twice the shorter turnaround, and a search can't exceed a quarter of a line.
 - A frame counts as too blank if it has under three lines, if several delays fit it equally well,
@@ -74,8 +75,8 @@ None.
 - What's steady from top to bottom and is its own mirror image can't be told from a glitch or a ripple
   in the electronics. So a frame of nothing but an upright fibre or a glow in the exact middle of the
   picture is too blank, and a short frame of one dim cell there may be. A sharp grating is measured.
-- The correlation in delays.csv is that of the whole frame, so it may be low for a few beads on a
-  noisy background, even though they were measured well.
+- The correlation in delays.csv is that of the whole frame, less what was left out as the instrument's.
+  So it may be low for a few beads on a noisy background, even though they were measured well.
 - A last frame that's cut short is left out, with a warning, and the run still succeeds.
 - The stream has to be a file and not a pipe, since parts of it are read twice.
 - A sweep file may have blank lines, and comments that start with `#`.

@@ -137,7 +137,18 @@ pub fn Grid.survey(self, channel: [Band]) -> Survey {
   survey
 }
 
+// A frame's marks aren't known until all of its bands have been added, so this adds them again. It
+// doesn't narrow, since the ceilings only hold if every slope counts.
+pub fn Survey.redo_without(edit self, marks: [Mark], channel: [Band]) {
+  if marks.is_empty() { return }
+  @restart()
+  @focus = none
+  @grid = @grid.without(marks)
+  for band in channel { @add(band) }
+}
+
 pub fn Survey.restart(edit self) {
+  @grid.kept.clear()
   @products.clear()
   @even_squares.fill(0.0)
   @odd_squares.fill(0.0)

@@ -1,4 +1,140 @@
-// The parts of a line that the instrument has marked, which measuring can leave out.
+// Finds the parts of a line that the instrument has marked, so that measuring can leave them out.
+//
+// A glitch, or an edge of the laser's blanking, meshes with itself as well as any specimen does.
+// But it follows the clock and not the beam, so it's at the same time in both directions.
+import ./bands { Band }
 
 // The samples in `from..to` of every line.
 pub data Mark { from: Size, to: Size }
+
+// The bands are added up in at most this many tiers, so that a faint mark shows in a tall frame.
+const max_tiers = 16
+
+// In three quarters of the tiers, a steady step is over this many times the line's usual step. So a
+// glow or a ripple, which slopes nearly everywhere, has none.
+const min_steady_step = 2.5
+
+// Its lower quartile is at least this share of its upper one, as a tall cell's isn't.
+const min_steady_share = 0.4
+
+// The usual step is the upper quartile of up to this many, each the median of its tiers.
+const usual_steps = 32
+
+// The two directions' heights may differ by this share of their sum, beyond what chance explains.
+const max_mismatch = 0.1
+
+// Any more marks inside the picture are the bars of a grid that's its own mirror image.
+const max_marks = 4
+
+// Adds up one channel's bands as they come, since they soon leave the cache.
+pub type Tiers {
+  line_samples: Size,
+  block: Size,            // samples in a block
+  start: Size,            // the first block's first sample
+  outside: Size,          // blocks at each end that are in the turnaround
+  height: Size,           // bands in a tier. Any that are left over at the bottom aren't used.
+  even: List<List<F64>>,  // the light in each block of each tier
+  odd: List<List<F64>>,
+}
+
+// `margin` is the turnaround. The bands have to cover all but `start` samples at each end.
+pub fn Tiers.new(bands: Size, line_samples: Size, margin: Size, start: Size, block: Size) -> Tiers {
+  height = max(bands.ceil_div(max_tiers), 1)
+  tiers = List.filled(bands / height, List.filled((line_samples - 2 * start) / block, 0.0))
+  Tiers {
+    line_samples,
+    block,
+    start,
+    outside: (margin - start) / block,
+    height,
+    even: tiers,
+    odd: tiers,
+  }
+}
+
+pub fn Tiers.restart(edit self) {
+  for edit tier in @even { tier.fill(0.0) }
+  for edit tier in @odd { tier.fill(0.0) }
+}
+
+pub fn Tiers.add(edit self, index: Size, band: Band) {
+  tier = index / @height
+  if tier >= @even.size { return }
+  add_blocks(band.even[@start..], @block, edit @even[tier])
+  add_blocks(band.odd[@start - band.odd_from..], @block, edit @odd[tier])
+}
+
+simd fn add_blocks(sums: [u32], block: Size, edit light: [F64]) {
+  var before = sums[0], at: Size = 0
+  for edit total in light {
+    at += block
+    total += F64(sums[at] -% before)
+    before = sums[at]
+  }
+}
+
+pub fn Tiers.marks(self) -> List<Mark> {
+  blocks = @even.first()?.size else return []
+  if blocks - 2 * @outside < 4 { return [] }
+  (even, odd) = (Profile(@even, @outside), Profile(@odd, @outside))
+  var marks = List<Mark>()
+  for at in 2..=blocks - 2 {
+    if not is_marked(even, odd, at, @block) { continue }
+    (from, to) = (@time(at - 2), @time(at + 2))
+    if edit marks.last() is some(last) and from <= last.to {
+      last.to = to
+    } else {
+      marks.push(Mark { from, to })
+    }
+  }
+
+  (left, right) = (@time(@outside), @time(blocks - @outside))
+  if marks.count(mark => left <= mark.from and mark.to <= right) > max_marks { marks.clear() }
+  marks
+}
+
+fn Tiers.time(self, block: Size) -> Size { @start + block * @block }
+
+// One direction's tiers.
+data Profile { tiers: [List<F64>], usual_step: F64 }
+
+fn Profile.new(tiers: [List<F64>], outside: Size) -> Profile {
+  blocks = tiers[0].size
+  var heights = List<F64>()
+  for at in outside + 2..=blocks - outside - 2 by (blocks - 2 * outside).ceil_div(usual_steps) {
+    heights.push(ranked(tiers.map(tier => step(tier, at)))[tiers.size / 2].abs())
+  }
+
+  Profile { tiers, usual_step: ranked(heights)[3 * heights.size / 4] }
+}
+
+// How much brighter two blocks are than the two before them.
+fn step(light: [F64], at: Size) -> F64 {
+  (light[at] + light[at + 1]) - (light[at - 2] + light[at - 1])
+}
+
+fn ranked(heights: [F64]) -> List<F64> { heights.sorted_by(height => height) }
+
+// A step's height, and roughly how far off that may be.
+data Step { height: F64, error: F64 }
+
+fn Profile.steady_step(self, at: Size) -> Step? {
+  (least, quarter) = (min_steady_step * @usual_step, @tiers.size / 4)
+  sign = try [1.0, -1.0].first_where(sign => {
+    @tiers.count(tier => sign * step(tier, at) <= least) <= quarter
+  })
+
+  steps = ranked(@tiers.map(tier => sign * step(tier, at)))
+  (low, high) = (steps[quarter], steps[steps.size - 1 - quarter])
+  if low < min_steady_share * high { return none }
+  Step { height: sign * (low + high) / 2.0, error: (high - low) / F64(steps.size).sqrt() }
+}
+
+// The even rows weigh twice as much as the odd ones. Lines of a fractional length may start half a
+// sample apart, which moves that much of a sharp step.
+fn is_marked(even: Profile, odd: Profile, at: Size, block: Size) -> Bool {
+  a = even.steady_step(at) else return false
+  b = odd.steady_step(at) else return false
+  allowed = (max_mismatch + 0.25 / F64(block)) * (a.height + 2.0 * b.height).abs()
+  (a.height - 2.0 * b.height).abs() <= allowed + a.error + 2.0 * b.error
+}

@@ -5,6 +5,7 @@ import ./bands { Band, Bands, Span, max_span }
 import ./beads { Match, Slide }
 import ./correlation { Evidence, Grid, Survey }
 import ./frame { Frame, Strip }
+import ./marks { Mark, Tiers }
 import ./spots { Finder, Spot }
 import ./sweep { Layout }
 import ./timing
@@ -83,6 +84,9 @@ pub fn widest_search(layout: Layout) -> Size {
 
 pub fn usual_search(layout: Layout) -> Size { min(widest_search(layout), layout.line_samples / 8) }
 
+// One channel of a frame, and the parts of its lines that are the instrument's.
+data Channel { bands: [Band], marks: [Mark] }
+
 // A channel whose slopes show a delay, which is only right to within a span.
 data Candidate { channel: Size, delay: Int, significance: F64 }
 
@@ -98,17 +102,29 @@ pub type Meter {
   pub readonly pitch: Size,
   bands: Bands,
   surveys: List<Survey>,  // of fine detail in each channel that's searched, if the lines have room
+  tiers: List<Tiers>,  // of each channel that's searched
+  marks: List<List<Mark>>,  // in every channel
   finders: List<Finder>,
   scanner: Scanner,
 }
 
 pub fn Meter.new(search: Search, rows: Size, channels: Size) -> Meter {
   line_samples = search.layout.line_samples
+  summed = Bands(rows, line_samples, search.unused_margin(), channels)
+  tiers = Tiers(
+    summed.channels[0].size,
+    line_samples,
+    search.margin(),
+    search.unused_margin(),
+    search.span(1),
+  )
   Meter {
     search,
     pitch: bands.pitch(rows),
-    bands: Bands(rows, line_samples, search.margin(), channels),
+    bands: summed,
     surveys: search.channels.filter_map(_ => Survey(try search.grid(1, search.max_delay))),
+    tiers: List.filled(search.channels.size, tiers),
+    marks: List.filled(channels, []),
     finders: search.channels.map(channel => Finder(channel)),
     scanner: Scanner(line_samples),
   }
@@ -118,6 +134,7 @@ pub fn Meter.new(search: Search, rows: Size, channels: Size) -> Meter {
 // `finish`.
 pub fn Meter.start(edit self, edit frame: any Frame) {
   for edit survey in @surveys { survey.restart() }
+  for edit tiers in @tiers { tiers.restart() }
   spots.start(edit @finders, edit frame, edit @scanner)
 }
 
@@ -133,9 +150,16 @@ pub fn Meter.finish(edit self, edit frame: any Frame) -> Measurement? {
 }
 
 fn Meter.best_reading(edit self, edit frame: any Frame) -> Reading? {
-  by_slopes = @search.by_slopes(@bands.channels, edit @surveys)
+  for i, tiers in @tiers { @marks[@search.channels[i]] = tiers.marks() }
+  by_slopes = @search.by_slopes(channels_of(@bands, @marks), edit @surveys)
   if by_slopes is none { @find_other_spots(edit frame) }
-  @search.decide(by_slopes, @bands.channels, @finders)
+  @search.decide(by_slopes, channels_of(@bands, @marks), @finders)
+}
+
+fn channels_of(summed: Bands, marked: [List<Mark>]) -> List<Channel> {
+  var channels = List<Channel>()
+  for i, own in summed.channels { channels.push(Channel { bands: own, marks: marked[i] }) }
+  channels
 }
 
 // Measures a frame that isn't being drawn, all in one call.
@@ -147,7 +171,8 @@ pub fn Meter.measure_whole(edit self, edit frame: any Frame) -> Showing? {
   }
 
   Reading { measurement, channel, coarseness, .. } = try @best_reading(edit frame)
-  grid = @search.grid(coarseness, @search.max_delay) else panic("a reading has a grid")
+  grid =
+    @search.grid(coarseness, @search.max_delay, @marks[channel]) else panic("a reading has a grid")
   products = @bands.channels[channel].map(band => grid.product(band, measurement.delay))
   ranked = List.filled_by(products.size, index => index).sorted_by(index => -products[index])
   last_even_row = (rows - 1) / 2 * 2
@@ -162,6 +187,9 @@ pub fn Meter.measure_whole(edit self, edit frame: any Frame) -> Showing? {
 fn Meter.add_band(edit self, index: Size, strip: Strip) {
   @bands.set(index, strip)
   for i, edit survey in @surveys { survey.add(@bands.channels[@search.channels[i]][index]) }
+  for i, edit tiers in @tiers {
+    tiers.add(index, @bands.channels[@search.channels[i]][index])
+  }
 }
 
 // With no delay to check, the beads have to show one, so they're all needed.
@@ -178,12 +206,7 @@ fn Meter.find_other_spots(edit self, edit frame: any Frame) {
 // Slopes suit a picture with much in it, and show a dim one through its noise. A few small beads
 // hardly move them, so beads are matched one by one. But grain can pass for beads, so a match
 // has to earn its say.
-fn Search.decide(
-  self,
-  from_slopes: Reading?,
-  channels: [List<Band>],
-  finders: [Finder],
-) -> Reading? {
+fn Search.decide(self, from_slopes: Reading?, channels: [Channel], finders: [Finder]) -> Reading? {
   var by_slopes = from_slopes, by_beads = List<(Reading, Match)>()
   for finder in finders {
     channel = finder.channel
@@ -202,8 +225,9 @@ fn Search.decide(
   by_beads.sort_by(((reading, _)) => reading.error)
   for (hoped, matched) in by_beads {
     if not has_its_say(hoped, matched, by_slopes) { continue }
-    grid = @grid(1, @max_delay) else panic("a reading has a grid")
-    correlation = grid.correlation_at(channels[hoped.channel], hoped.measurement.delay)
+    own = channels[hoped.channel]
+    grid = @grid(1, @max_delay, own.marks) else panic("a reading has a grid")
+    correlation = grid.correlation_at(own.bands, hoped.measurement.delay)
     reading = Reading { ..hoped, measurement: Measurement { ..hoped.measurement, correlation } }
     if has_its_say(reading, matched, by_slopes) { return reading }
   }
@@ -236,13 +260,13 @@ fn overrules(by_beads: Reading, matched: Match, by_slopes: Reading) -> Bool {
 
 // Whether beads that give no reading show that the slopes lined up one of them with another. If
 // they might be grain, the whole frame has to match at their delay too, and on a peak of its own.
-fn Search.discredits(self, matched: Match, by_slopes: Reading, channel: [Band]) -> Bool {
+fn Search.discredits(self, matched: Match, by_slopes: Reading, channel: Channel) -> Bool {
   if matched.is_certain { return true }
   found = by_slopes.measurement
   delay = matched.delay.round().to_int() else panic("beads vote within a line either way")
-  grid = @grid(by_slopes.coarseness, max(@max_delay, delay.abs())) else return false
+  grid = @grid(by_slopes.coarseness, max(@max_delay, delay.abs()), channel.marks) else return false
   (delay - found.delay).abs() > grid.span
-    and grid.correlation_at(channel, delay) >= min_share_of_slopes_match * found.correlation
+    and grid.correlation_at(channel.bands, delay) >= min_share_of_slopes_match * found.correlation
 }
 
 // Returns none if the beads mesh beyond the search, or about as well at several delays. The
@@ -266,14 +290,19 @@ fn Search.by_beads(self, found: [Spot]) -> Match? {
 }
 
 // Fine detail is tried first, as it's more exact. Coarser detail shows through more noise.
-fn Search.by_slopes(self, channels: [List<Band>], edit fine: [Survey]) -> Reading? {
+fn Search.by_slopes(self, channels: [Channel], edit fine: [Survey]) -> Reading? {
+  for i, edit survey in fine {
+    channel = channels[@channels[i]]
+    survey.redo_without(channel.marks, channel.bands)
+  }
+
   if @clearest(channels, edit fine) is some(best) { return @refine(channels, best, 1) }
   grid = try @grid(coarse, @max_delay)
-  var surveys = @channels.map(channel => grid.survey(channels[channel]))
+  var surveys = @channels.map(i => grid.without(channels[i].marks).survey(channels[i].bands))
   @refine(channels, try @clearest(channels, edit surveys), coarse)
 }
 
-fn Search.clearest(self, channels: [List<Band>], edit surveys: [Survey]) -> Candidate? {
+fn Search.clearest(self, channels: [Channel], edit surveys: [Survey]) -> Candidate? {
   var candidates = List<Candidate>()
   for i, edit survey in surveys {
     if candidate(edit survey, channels, @channels[i]) is some(found) { candidates.push(found) }
@@ -288,11 +317,13 @@ fn Search.margin(self) -> Size { timing.delay_limit(@layout) / 2 }
 // No delay in the search brings in the samples that are this close to a line's ends.
 pub fn Search.unused_margin(self) -> Size { max(@margin() - @max_delay - 1, 0) }
 
-fn Search.grid(self, coarseness: Int, max_delay: Size) -> Grid? {
-  span = coarseness * (@layout.line_samples / 256).clamp(2, max_span / 4)
+fn Search.span(self, coarseness: Int) -> Span {
+  coarseness * (@layout.line_samples / 256).clamp(2, max_span / 4)
+}
 
+fn Search.grid(self, coarseness: Int, max_delay: Size, marked: [Mark] = []) -> Grid? {
   // Looking one delay further shows whether the best one in range is really a peak.
-  Grid.of(@layout.line_samples, @margin(), span, max_delay + 1)
+  (try Grid.of(@layout.line_samples, @margin(), @span(coarseness), max_delay + 1)).without(marked)
 }
 
 // Returns none for a delay that's beyond the search.
@@ -301,11 +332,12 @@ fn Search.whole_delay(self, fine_delay: F64) -> Int? {
 }
 
 // Looks closely at the delays around a rough one.
-fn Search.refine(self, channels: [List<Band>], rough: Candidate, coarseness: Int) -> Reading? {
-  grid = try @grid(coarseness, @max_delay)
+fn Search.refine(self, channels: [Channel], rough: Candidate, coarseness: Int) -> Reading? {
+  channel = channels[rough.channel]
+  grid = try @grid(coarseness, @max_delay, channel.marks)
   reach = 3 * grid.span / 2 + 1
   low = max(rough.delay - reach, -grid.reach)
-  curve = grid.close_up(channels[rough.channel], low, min(rough.delay + reach, grid.reach))
+  curve = grid.close_up(channel.bands, low, min(rough.delay + reach, grid.reach))
   peak = try inner_peak(curve)
   fine_delay = F64(low) + try middle_of_top(curve, peak)
   delay = try @whole_delay(fine_delay)
@@ -342,7 +374,7 @@ fn middle_of_top(curve: [F64], peak: Size) -> F64? {
 
 // A peak that passes every test against a survey's ceilings would pass against the heights below
 // them.
-fn candidate(edit survey: Survey, channels: [List<Band>], channel: Size) -> Candidate? {
+fn candidate(edit survey: Survey, channels: [Channel], channel: Size) -> Candidate? {
   curve = survey.curve()
   if clear_peak(survey, curve, channels, channel) is some(found) {
     survey.expect_peak(curve, found.delay + survey.grid.reach)
@@ -350,24 +382,24 @@ fn candidate(edit survey: Survey, channels: [List<Band>], channel: Size) -> Cand
   }
 
   if survey.is_complete() { return none }
-  survey.complete(channels[channel])
+  survey.complete(channels[channel].bands)
   candidate(edit survey, channels, channel)
 }
 
-fn clear_peak(survey: Survey, curve: [F64], channels: [List<Band>], channel: Size) -> Candidate? {
+fn clear_peak(survey: Survey, curve: [F64], channels: [Channel], channel: Size) -> Candidate? {
   grid = survey.grid
   peak = try inner_peak(curve)
   delay = peak - grid.reach
   if not survey.is_exact_around(delay) { return none }
 
   correlation = curve[peak]
-  evidence = survey.evidence(channels[channel], delay)
+  evidence = survey.evidence(channels[channel].bands, delay)
   if evidence.support < min_support { return none }
   if correlation < min_share_of_same_way_match * evidence.same_way_match { return none }
 
   significance = evidence.support / max(1.0 - correlation * correlation, resolution).sqrt()
   if significance < min_significance or has_rival(curve, peak, grid.span, evidence) { return none }
-  if may_be_interference(survey, curve, peak, evidence, channels[channel]) { return none }
+  if may_be_interference(survey, curve, peak, evidence, channels[channel].bands) { return none }
 
   Candidate { channel, delay, significance }
 }

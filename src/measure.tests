@@ -762,3 +762,17 @@ test "whatever the instrument adds is too blank by itself, and doesn't spoil a c
     expect (found.fine_delay - 20.0).abs() < 4.0
   }
 }
+
+test "a frame's marks don't carry over to the next, and nor do dropped delays to a marked one" {
+  layout = Layout(:sine, 768, 64, 0.9)
+  search = Search { layout, max_delay: widest_search(layout), channels: [0] }
+  lines = List.filled_by(24, row => Line { start: row * 768, direction: :rightward })
+  var meter = Meter(search, 24, 1)
+  for (delay, gain) in [(9.0, 0.0), (9.0, 0.1), (-90.0, 5.0), (9.0, 5.0), (9.0, 0.0), (70.0, 0.0)] {
+    light = scan(spots(1, 12, 24, 0.01), 768, 24, delay)
+    bytes = digitize([microscope.with_glitch(light, 768.0, 390.0, 2.0, gain)], 5.0, 1)
+    frame = Strip { bytes, format: Format {}, lines }
+    found = meter.measure(frame)
+    expect found == search.measure(frame) and found?.delay == delay.to_int()
+  }
+}

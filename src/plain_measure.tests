@@ -2,8 +2,10 @@
 // their numbers are explained there.
 import ./beads { Match }
 import ./frame { Strip }
+import ./marks { Mark }
 import ./measure { Measurement }
 import ./plain_beads { Slide }
+import ./plain_marks
 import ./plain_slopes { Band, Evidence, Grid }
 import ./plain_spots
 import ./sweep { Layout }
@@ -45,8 +47,9 @@ pub fn Search.measure_pool(
   half: fn(Int, Size) -> List<List<Int>>,
 ) -> Measurement? {
   reading = try @reading(overlay)
-  (grid, delay) = (try @grid(reading.coarseness, @max_delay), reading.measurement.delay)
-  whole = grid.slopes(plain_slopes.bands(overlay, @layout.line_samples, reading.channel), delay)
+  summed = plain_slopes.bands(overlay, @layout.line_samples, reading.channel)
+  (grid, delay) = (try @grid(reading.coarseness, @max_delay, summed), reading.measurement.delay)
+  whole = grid.slopes(summed, delay)
   a = grid.slopes(plain_slopes.bands_of(half(0, reading.channel)), delay)
   b = grid.slopes(plain_slopes.bands_of(half(1, reading.channel)), delay)
   order = List
@@ -118,7 +121,7 @@ fn Search.discredits(self, matched: Match, by_slopes: Reading, channel: [Band]) 
   if matched.is_certain { return true }
   found = by_slopes.measurement
   delay = matched.delay.round().to_int() else panic("beads vote within a line either way")
-  grid = @grid(by_slopes.coarseness, max(@max_delay, delay.abs())) else return false
+  grid = @grid(by_slopes.coarseness, max(@max_delay, delay.abs()), channel) else return false
   (delay - found.delay).abs() > grid.span
     and grid.close_up(channel, delay, delay)[0] >= min_share_of_slopes_match * found.correlation
 }
@@ -126,7 +129,7 @@ fn Search.discredits(self, matched: Match, by_slopes: Reading, channel: [Band]) 
 fn Search.reading_of(self, matched: Match, channels: [List<Band>], channel: Size) -> Reading? {
   if matched.has_rival or matched.has_close_second { return none }
   delay = try @whole_delay(matched.delay)
-  grid = try @grid(1, @max_delay)
+  grid = try @grid(1, @max_delay, channels[channel])
   correlation = grid.close_up(channels[channel], delay, delay)[0]
   measurement = Measurement { delay, fine_delay: matched.delay, correlation }
   Reading { channel, measurement, error: matched.error }
@@ -142,9 +145,12 @@ fn Search.by_beads(self, frame: Strip, channel: Size, enough: F64) -> Match? {
 
 fn Search.by_slopes(self, channels: [List<Band>]) -> Reading? {
   for coarseness in [1, 4] {
-    grid = try @grid(coarseness, @max_delay)
-    candidates = @channels.filter_map(channel => candidate(grid, channels, channel))
+    candidates = @channels.filter_map(channel => {
+      candidate(try @grid(coarseness, @max_delay, channels[channel]), channels, channel)
+    })
+
     if candidates.max_by(found => found.significance) is some(best) {
+      grid = try @grid(coarseness, @max_delay, channels[best.channel])
       measurement = try @refine(grid, channels[best.channel], best.delay)
       error = F64(grid.span) / best.significance
       return Reading { channel: best.channel, measurement, error, coarseness }
@@ -154,10 +160,17 @@ fn Search.by_slopes(self, channels: [List<Band>]) -> Reading? {
   none
 }
 
-fn Search.grid(self, coarseness: Int, max_delay: Size) -> Grid? {
-  span = coarseness * (@layout.line_samples / 256).clamp(2, 1024)
+fn Search.span(self) -> Size { (@layout.line_samples / 256).clamp(2, 1024) }
 
-  Grid.of(@layout.line_samples, timing.delay_limit(@layout) / 2, span, max_delay + 1)
+fn Search.marks(self, channel: [Band]) -> List<Mark> {
+  margin = timing.delay_limit(@layout) / 2
+  plain_marks.find(channel, @layout.line_samples, margin, max(margin - @max_delay - 1, 0), @span())
+}
+
+fn Search.grid(self, coarseness: Int, max_delay: Size, channel: [Band]) -> Grid? {
+  (margin, span) = (timing.delay_limit(@layout) / 2, coarseness * @span())
+  whole = try Grid.of(@layout.line_samples, margin, span, max_delay + 1)
+  Grid { ..whole, marks: @marks(channel) }
 }
 
 fn Search.whole_delay(self, fine_delay: F64) -> Int? {

@@ -1,0 +1,74 @@
+// The plain version of src/marks.stet, which has to give just the same answers. The rules and their
+// numbers are explained there.
+import ./marks { Mark }
+import ./plain_slopes { Band }
+
+// The blocks that are looked at start at each of `times`. `inside` of them are in the picture.
+data Blocks { times: List<Size>, size: Size, first_inside: Size, inside: Int }
+
+pub fn find(
+  channel: [Band],
+  line_samples: Size,
+  margin: Size,
+  start: Size,
+  size: Size,
+) -> List<Mark> {
+  times: List<Size> = List.filled_by((line_samples - 2 * start) / size, i => start + i * size)
+  first_inside = (margin - start) / size
+  blocks = Blocks { times, size, first_inside, inside: times.size - 2 * first_inside }
+  if channel.is_empty() or blocks.inside < 4 { return [] }
+  (even, odd) = (tiers(channel.map(band => band.even)), tiers(channel.map(band => band.odd)))
+  (even_usual, odd_usual) = (blocks.usual(even), blocks.usual(odd))
+
+  var found = List<Mark>()
+  for time in times[2..times.size - 1] {
+    (a, a_error) = steady(blocks.steps(even, time), even_usual) else continue
+    (b, b_error) = steady(blocks.steps(odd, time), odd_usual) else continue
+    allowed = (0.1 + 0.25 / F64(size)) * (a + 2.0 * b).abs()
+    if (a - 2.0 * b).abs() > allowed + a_error + 2.0 * b_error { continue }
+    is_new = found.all(mark => mark.to < time - 2 * size)
+    from = if is_new { time - 2 * size } else { found.remove(found.size - 1).from }
+    found.push(Mark { from, to: time + 2 * size })
+  }
+
+  picture = times[first_inside..][..blocks.inside]
+  if found.count(mark => picture[0] <= mark.from and mark.to <= picture[picture.size - 1] + size)
+      > 4 {
+    found.clear()
+  }
+
+  found
+}
+
+// The running sums of each tier.
+fn tiers(bands: [List<Int>]) -> List<List<Int>> {
+  height = bands.size.ceil_div(16)
+  bands[..bands.size / height * height].chunks(height)
+    .map(tier => { List.filled_by(tier[0].size, i => tier.sum(sums => sums[i])) })
+}
+
+// From the lowest to the highest.
+fn Blocks.steps(self, sums: [List<Int>], time: Size) -> List<Int> {
+  sums.map(tier => tier[time + 2 * @size] - 2 * tier[time] + tier[time - 2 * @size]).sorted()
+}
+
+fn Blocks.usual(self, sums: [List<Int>]) -> F64 {
+  var heights = List<Int>()
+  for i in 2..@inside - 1 by @inside.ceil_div(32) {
+    heights.push(@steps(sums, @times[@first_inside + i])[sums.size / 2].abs())
+  }
+
+  F64(heights.sorted()[3 * heights.size / 4])
+}
+
+// A steady step's height and its error.
+fn steady(steps: [Int], usual: F64) -> (F64, F64)? {
+  (lower, upper) = (F64(steps[steps.size / 4]), F64(steps[steps.size - 1 - steps.size / 4]))
+  rises = lower > 2.5 * usual and lower >= 0.4 * upper
+  falls = upper < -2.5 * usual and upper <= 0.4 * lower
+  if rises or falls {
+    ((lower + upper) / 2.0, (upper - lower) / F64(steps.size).sqrt())
+  } else {
+    none
+  }
+}
