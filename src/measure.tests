@@ -776,3 +776,21 @@ test "a frame's marks don't carry over to the next, and nor do dropped delays to
     expect found == search.measure(frame) and found?.delay == delay.to_int()
   }
 }
+
+// Large cells on a dark field, some of which lie across the edges of the picture.
+fn error_in_cut(number: Int) -> F64? {
+  var rng = random.new(u64(number))
+  (line_samples, delay) = (rng.between(600, 1200), between(edit rng, -60.0, 60.0))
+  scene = Scene.spots(List.filled_by(5, i => {
+    x = if i < 2 { F64(i) + between(edit rng, -0.1, 0.1) } else { rng.float() }
+    (x, between(edit rng, 0.0, 64.0), between(edit rng, 0.05, 0.1))
+  }))
+
+  light = badly_blanked(edit rng, scan(scene, line_samples, 64, delay), line_samples)
+  found = try measured_twice([count_photons(light, 100.0, edit rng)], line_samples, 1)
+  (found.fine_delay - delay).abs()
+}
+
+test "cells that the laser's blanking cuts through aren't lined up by their cut edges" {
+  expect (error_in_cut(each(2, 3, 16)) else panic("not measured")) < 3.0
+}
