@@ -794,3 +794,9 @@ fn error_in_cut(number: Int) -> F64? {
 test "cells that the laser's blanking cuts through aren't lined up by their cut edges" {
   expect (error_in_cut(each(2, 3, 16)) else panic("not measured")) < 3.0
 }
+
+test "wherever the blanking cuts through cells, a measured delay is theirs" {
+  set_time_limit(120s)
+  errors = List.filled_by(80, number => number).filter_map(number => error_in_cut(number))
+  expect errors.size >= 70 and errors.all(error => error < 4.0)
+}
