@@ -26,6 +26,16 @@ const max_mismatch = 0.1
 // Any more marks inside the picture are the bars of a grid that's its own mirror image.
 const max_marks = 4
 
+// A cut is this many times the usual step, and at most a 32nd of a line inside the picture.
+const min_cut_step = 5.0
+const cuts_within = 32
+
+// As shares of a cut's height: how much of it comes in two blocks, and how much the light may
+// change all the way outside it and just inside it.
+const min_cut_sharpness = 0.8
+const max_change_outside = 0.125
+const max_change_inside = 0.6
+
 // Adds up one channel's bands as they come, since they soon leave the cache.
 pub type Tiers {
   line_samples: Size,
@@ -73,6 +83,7 @@ simd fn add_blocks(sums: [u32], block: Size, edit light: [F64]) {
   }
 }
 
+// A mark may overlap another.
 pub fn Tiers.marks(self) -> List<Mark> {
   blocks = @even.first()?.size else return []
   if blocks - 2 * @outside < 4 { return [] }
@@ -90,6 +101,19 @@ pub fn Tiers.marks(self) -> List<Mark> {
 
   (left, right) = (@time(@outside), @time(blocks - @outside))
   if marks.count(mark => left <= mark.from and mark.to <= right) > max_marks { marks.clear() }
+
+  depth = @outside + @line_samples / cuts_within / @block
+  for profile in [even, odd] {
+    light = profile.mean_light()
+    if cut(light, depth, profile.usual_step) is some(dark) {
+      marks.push(Mark { from: 0, to: @time(dark) })
+    }
+
+    if cut(light.reversed(), depth, profile.usual_step) is some(dark) {
+      marks.push(Mark { from: @time(blocks - dark), to: @line_samples })
+    }
+  }
+
   marks
 }
 
@@ -106,6 +130,10 @@ fn Profile.new(tiers: [List<F64>], outside: Size) -> Profile {
   }
 
   Profile { tiers, usual_step: ranked(heights)[3 * heights.size / 4] }
+}
+
+fn Profile.mean_light(self) -> List<F64> {
+  List.filled_by(@tiers[0].size, block => @tiers.sum(tier => tier[block]) / F64(@tiers.size))
 }
 
 // How much brighter two blocks are than the two before them.
@@ -137,4 +165,24 @@ fn is_marked(even: Profile, odd: Profile, at: Size, block: Size) -> Bool {
   b = odd.steady_step(at) else return false
   allowed = (max_mismatch + 0.25 / F64(block)) * (a.height + 2.0 * b.height).abs()
   (a.height - 2.0 * b.height).abs() <= allowed + a.error + 2.0 * b.error
+}
+
+// Blanking also cuts through things that only light a few lines. Returns how many blocks it darkens
+// or cuts, if the light is level from the start of the line, and then jumps and stays.
+fn cut(light: [F64], depth: Size, usual_step: F64) -> Size? {
+  var low = light[0], high = light[0]
+  for at in 1..min(depth, light.size - 8) {
+    (low, high) = (min(low, light[at]), max(high, light[at]))
+    height = light[at + 3] - light[at]
+    if 2.0 * height.abs() > min_cut_step * usual_step
+        and high - low < max_change_outside * height.abs()
+        and (light[at + 2] - light[at]) / height > min_cut_sharpness
+        and light[at + 4..at + 8].all(inside => {
+          (inside - light[at + 3]).abs() < max_change_inside * height.abs()
+        }) {
+      return at + 3
+    }
+  }
+
+  none
 }

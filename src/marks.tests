@@ -55,3 +55,15 @@ test "a cell in the middle isn't marked, and nor is a grid that's its own mirror
   cell = scan_beads([Bead { time: 300.0, width: 20.0, top: 0, peaks }], size, 33, 0.0)
   expect marks_in(each(cell, fibres([150.0, 240.0, 300.0, 360.0, 450.0]))).is_empty()
 }
+
+test "a cut near an end of the picture is marked from there outward, and a bead or a cell isn't" {
+  cell =
+    scan_beads([Bead { time: 80.0, width: 90.0, top: 4, peaks: [1.0; 6].list() }], size, 33, 0.0)
+  found = marks_in(blanked(cell, 600.0, 90.0, 530.0))
+  expect [0, 90, 530, 599].all(time => is_in(found, time))
+  expect found.all(mark => mark.to < 100 or mark.from > 520)
+
+  bead =
+    scan_beads([Bead { time: 90.0, width: 4.0, top: 4, peaks: [1.0; 6].list() }], size, 33, 0.0)
+  expect marks_in(cell).is_empty() and marks_in(bead).is_empty()
+}

@@ -37,6 +37,16 @@ pub fn find(
     found.clear()
   }
 
+  depth = first_inside + line_samples / 32 / size
+  for (sums, usual) in [(even, even_usual), (odd, odd_usual)] {
+    light =
+      times.map(time => F64(sums.sum(tier => tier[time + size] - tier[time])) / F64(sums.size))
+    if cut(light, depth, usual) is some(dark) { found.push(Mark { from: 0, to: times[dark] }) }
+    if cut(light.reversed(), depth, usual) is some(dark) {
+      found.push(Mark { from: times[times.size - dark], to: line_samples })
+    }
+  }
+
   found
 }
 
@@ -71,4 +81,17 @@ fn steady(steps: [Int], usual: F64) -> (F64, F64)? {
   } else {
     none
   }
+}
+
+fn cut(light: [F64], depth: Size, usual: F64) -> Size? {
+  for at in 1..depth {
+    if at + 8 >= light.size { break }
+    height = light[at + 3] - light[at]
+    is_level = light[..=at].all(a => light[..=at].all(b => a - b < height.abs() / 8.0))
+    stays = light[at + 4..at + 8].all(later => (later - light[at + 3]).abs() < 0.6 * height.abs())
+    jumps = height.abs() > 2.5 * usual and (light[at + 2] - light[at]) / height > 0.8
+    if is_level and jumps and stays { return at + 3 }
+  }
+
+  none
 }
