@@ -27,6 +27,9 @@ pub const weak_glitch_at_minus_14: [u8] = embed "recordings/weak-glitch-at-minus
 pub const blanked_glow: [u8] = embed "recordings/blanked-glow.gz"
 pub const blanked_cells_at_60: [u8] = embed "recordings/blanked-cells-at-60.gz"
 
+// Eight frames, with lines of 256 samples. All but the first are shuttered.
+pub const shuttered_glitch: [u8] = embed "recordings/shuttered-glitch.gz"
+
 // Every sample has 26 levels of noise, above 9,025.
 pub fn recording(file: [u8]) -> List<u8> {
   var rng = random.new(1), bytes = List<u8>()

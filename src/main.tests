@@ -697,3 +697,14 @@ test "an even glow is too blank, though the laser is blanked late" with scenario
 test "clear cells get their own delay, though the laser is blanked late" with scenarios {
   expect_one_delay(grainy.blanked_cells_at_60, "--lines 32", 60)
 }
+
+test "shuttered frames with a glitch and stray photons borrow, alone or in pools" with scenarios {
+  pool = each(1, 2, 8)
+  with_tool(() => {
+    write_file("in", grainy.recording(grainy.shuttered_glitch))
+    expect run_command("in out {scanned} --pool {pool}") == CommandResult {
+      stdout: "Straightened 8 frames, with a delay of 5.\n"
+        + "7 frames were too blank to measure, and borrowed a delay: see delays.csv.\n",
+    }
+  })
+}
