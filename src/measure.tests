@@ -800,3 +800,20 @@ test "wherever the blanking cuts through cells, a measured delay is theirs" {
   errors = List.filled_by(80, number => number).filter_map(number => error_in_cut(number))
   expect errors.size >= 70 and errors.all(error => error < 4.0)
 }
+
+test "any glitch among any stray photons is too blank" {
+  set_time_limit(120s)
+  for number in 0..400 {
+    var rng = random.new(u64(number))
+    (line_samples, height) = (rng.between(256, 600), rng.between(24, 48))
+    (length, width) = (F64(line_samples), rng.between(1, 3))
+    var light = List.filled(line_samples * height, 0.0)
+    for _ in 0..rng.between(height / 4, 3 * height) {
+      light[rng.below(light.size - width)..][..width].fill(between(edit rng, 1.0, 3.0))
+    }
+
+    (time, gain) = (length * between(edit rng, 0.44, 0.56), between(edit rng, 0.1, 2.0))
+    spoiled = microscope.with_glitch(light, length, time, between(edit rng, 0.7, 4.0), gain)
+    expect measured_twice([spoiled], line_samples, 1) is none
+  }
+}
