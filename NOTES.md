@@ -11,8 +11,6 @@ None.
 4. A delay that's reported as measured or pooled makes the specimen's lines mesh, and not those of
    something that the instrument added, however small, sparse or grainy the specimen is. That's only
    promised if the true delay is within the search.
-   One fault breaks this, and is to be mended separately: a
-   frame of a glitch and stray photons should be too blank, and is sometimes measured.
 5. A frame that's too blank to measure, alone or in its pool, takes the delay of the nearest frame
    that's measured or pooled, and I'm told.
 6. My recording and my earlier results are never overwritten, and a failed run leaves nothing that

@@ -3,6 +3,8 @@
 // A glitch, or an edge of the laser's blanking, meshes with itself as well as any specimen does.
 // But it follows the clock and not the beam, so it's at the same time in both directions.
 import ./bands { Band }
+import ./places { Places }
+import ./spots { Spot }
 
 // The samples in `from..to` of every line.
 pub data Mark { from: Size, to: Size }
@@ -118,6 +120,22 @@ pub fn Tiers.marks(self) -> List<Mark> {
 }
 
 fn Tiers.time(self, block: Size) -> Size { @start + block * @block }
+
+// Leaves out the spots that the instrument made. A bead may be in a mark too, but it isn't at the
+// same time in the next line. A wide glitch is only marked at its two sides.
+pub fn other_spots(spots: [Spot], marks: [Mark], line_samples: Size) -> List<Spot> {
+  if marks.is_empty() { return spots }
+  places = Places(spots, line_samples)
+  spots.filter(spot => {
+    is_inside = [spot.time - spot.width / 2.0, spot.time + spot.width / 2.0].all(side => {
+      marks.any(mark => F64(mark.from) <= side <= F64(mark.to))
+    })
+
+    reach = 1.0 + spot.width / 5.0
+    not (is_inside
+      and [spot.row - 1, spot.row + 1].any(row => places.has_near(row, spot.time, reach)))
+  })
+}
 
 // One direction's tiers.
 data Profile { tiers: [List<F64>], usual_step: F64 }

@@ -210,7 +210,7 @@ fn Search.decide(self, from_slopes: Reading?, channels: [Channel], finders: [Fin
   var by_slopes = from_slopes, by_beads = List<(Reading, Match)>()
   for finder in finders {
     channel = finder.channel
-    matched = @by_beads(finder.spots) else continue
+    matched = @by_beads(finder.spots, channels[channel].marks) else continue
     if @reading_of(matched, channel) is some(reading) {
       by_beads.push((reading, matched))
     } else if by_slopes is some(slopes)
@@ -278,11 +278,13 @@ fn Search.reading_of(self, matched: Match, channel: Size) -> Reading? {
   Reading { channel, measurement, error: matched.error }
 }
 
-fn Search.by_beads(self, found: [Spot]) -> Match? {
+fn Search.by_beads(self, found: [Spot], marked: [Mark]) -> Match? {
+  unmarked = marks.other_spots(found, marked, @layout.line_samples)
+
   // A delay moves the picture's edge up to half as far into the turnaround.
   margin = (timing.delay_limit(@layout) - @max_delay) / 2
   Slide {
-    spots: found,
+    spots: unmarked,
     line_samples: @layout.line_samples,
     margin,
     max_delay: @max_delay,

@@ -2,6 +2,7 @@
 // numbers are explained there.
 import ./marks { Mark }
 import ./plain_slopes { Band }
+import ./spots { Spot }
 
 // The blocks that are looked at start at each of `times`. `inside` of them are in the picture.
 data Blocks { times: List<Size>, size: Size, first_inside: Size, inside: Int }
@@ -94,4 +95,21 @@ fn cut(light: [F64], depth: Size, usual: F64) -> Size? {
   }
 
   none
+}
+
+pub fn other_spots(spots: [Spot], marked: [Mark], line_samples: Size) -> List<Spot> {
+  var kept = List<Spot>()
+  for spot in spots {
+    (left, right) = (spot.time - spot.width / 2.0, spot.time + spot.width / 2.0)
+    is_glitch = marked.any(mark => F64(mark.from) <= left <= F64(mark.to))
+      and marked.any(mark => F64(mark.from) <= right <= F64(mark.to))
+      and spots.any(other => {
+        apart = F64((other.row - spot.row) * line_samples) + other.time - spot.time
+        (apart.abs() - F64(line_samples)).abs() <= 1.0 + spot.width / 5.0
+      })
+
+    if not is_glitch { kept.push(spot) }
+  }
+
+  kept
 }

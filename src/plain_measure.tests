@@ -81,7 +81,7 @@ fn Search.reading(self, frame: Strip) -> Reading? {
   enough = if by_slopes is none { F64.infinity() } else { enough_to_check }
   var by_beads = List<(Reading, Match)>()
   for channel in @channels {
-    matched = @by_beads(frame, channel, enough) else continue
+    matched = @by_beads(frame, channel, enough, @marks(channels[channel])) else continue
     if @reading_of(matched, channels, channel) is some(reading) {
       if is_convincing(matched, reading.measurement.correlation) {
         by_beads.push((reading, matched))
@@ -135,9 +135,10 @@ fn Search.reading_of(self, matched: Match, channels: [List<Band>], channel: Size
   Reading { channel, measurement, error: matched.error }
 }
 
-fn Search.by_beads(self, frame: Strip, channel: Size, enough: F64) -> Match? {
+fn Search.by_beads(self, frame: Strip, channel: Size, enough: F64, marked: [Mark]) -> Match? {
   line_samples = @layout.line_samples
-  found = plain_spots.find(frame, line_samples, channel, enough)
+  lit = plain_spots.find(frame, line_samples, channel, enough)
+  found = plain_marks.other_spots(lit, marked, line_samples)
 
   margin = (timing.delay_limit(@layout) - @max_delay) / 2
   Slide { spots: found, line_samples, margin, max_delay: @max_delay }.line_up()
