@@ -30,6 +30,10 @@ pub const blanked_cells_at_60: [u8] = embed "recordings/blanked-cells-at-60.gz"
 // Eight frames, with lines of 256 samples. All but the first are shuttered.
 pub const shuttered_glitch: [u8] = embed "recordings/shuttered-glitch.gz"
 
+// A calibration grid on each kind of sweep, with lines of 900 samples.
+pub const straight_grid: [u8] = embed "recordings/straight-grid.gz"
+pub const sine_grid_at_20: [u8] = embed "recordings/sine-grid-at-20.gz"
+
 // Every sample has 26 levels of noise, above 9,025.
 pub fn recording(file: [u8]) -> List<u8> {
   var rng = random.new(1), bytes = List<u8>()

@@ -708,3 +708,15 @@ test "shuttered frames with a glitch and stray photons borrow, alone or in pools
     }
   })
 }
+
+test "a grid on a straight sweep, which several delays fit equally well, is too blank"
+    with scenarios {
+  expect_too_blank(
+    grainy.straight_grid,
+    each("--lines 64", "--lines 32 --pool 2") + " --sweep steady",
+  )
+}
+
+test "a grid on a sine sweep is measured" with scenarios {
+  expect_one_delay(grainy.sine_grid_at_20, "--lines 32", 20)
+}
