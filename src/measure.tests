@@ -686,8 +686,13 @@ test "a row of beads doesn't get a delay halfway between two that fit" {
 }
 
 // Measures a frame, and checks that against the plain version.
-fn measured_twice(channels: [List<F64>], line_samples: Size, seed: u64) -> Measurement? {
-  layout = Layout(:sine, line_samples, 64, 0.9)
+fn measured_twice(
+  channels: [List<F64>],
+  line_samples: Size,
+  seed: u64,
+  shape: sweep.Shape = :sine,
+) -> Measurement? {
+  layout = Layout(shape, line_samples, 64, 0.9)
   frame = Strip {
     bytes: digitize(channels, slide_noise, seed),
     format: Format { channels: channels.size },
@@ -815,5 +820,50 @@ test "any glitch among any stray photons is too blank" {
     (time, gain) = (length * between(edit rng, 0.44, 0.56), between(edit rng, 0.1, 2.0))
     spoiled = microscope.with_glitch(light, length, time, between(edit rng, 0.7, 4.0), gain)
     expect measured_twice([spoiled], line_samples, 1) is none
+  }
+}
+
+test "a row of beads isn't lined up with its neighbors because a glitch hides one" {
+  set_time_limit(120s)
+  for number in 0..150 {
+    var rng = random.new(u64(number))
+    (spacing, delay) = (between(edit rng, 14.0, 30.0), between(edit rng, -60.0, 60.0))
+    beads = List.filled_by(rng.between(8, 16), i => {
+      Bead { time: 330.0 + spacing * F64(i), width: 4.0, top: 5, peaks: [0.4, 0.9, 1.0, 0.9, 0.4] }
+    })
+
+    (time, gain) = (between(edit rng, 470.0, 550.0), between(edit rng, 0.2, 3.0))
+    light = microscope.with_glitch(scan_beads(beads, 1024, 32, delay), 1024.0, time, 2.0, gain)
+    if measured_twice([light], 1024, 1) is some(found) {
+      expect (found.fine_delay - delay).abs() < 1.0
+    }
+  }
+}
+
+// The squares are small enough that at least two delays in the search fit.
+test "no grid on a straight sweep is measured a whole square out" {
+  set_time_limit(120s)
+  straight = sweep.Shape.measured(sweep.Trace.parse("0\n1"))
+  for number in 0..150 {
+    var rng = random.new(u64(number))
+    grating = microscope.Grating {
+      period: between(edit rng, 0.025, 0.1),
+      bar: between(edit rng, 0.08, 0.3),
+      phase: rng.float(),
+      slant: if rng.chance(0.5) { 0.0 } else { between(edit rng, -0.0005, 0.0005) },
+      rows_apart: between(edit rng, 8.0, 60.0),
+    }
+
+    (line_samples, delay) = (rng.between(600, 1200), between(edit rng, -45.0, 45.0))
+    clean = grating.scan_straight(line_samples, 40, delay)
+    light = if rng.chance(0.3) {
+      clean
+    } else {
+      count_photons(clean, 100.0 * rng.float(), edit rng)
+    }
+
+    if measured_twice([light], line_samples, 1, straight) is some(found) {
+      expect (found.fine_delay - delay).abs() < 2.0
+    }
   }
 }

@@ -143,3 +143,19 @@ pub fn blanked(light: [F64], line_length: F64, on: F64, off: F64) -> List<F64> {
 fn time_in_line(sample: Size, line_length: F64) -> F64 {
   F64(sample) - line_length * (F64(sample) / line_length).floor()
 }
+
+// Bars that are `period` apart across the whole travel, and `bar` of that wide. They move `slant`
+// to the left in each row. Level bars cross them every `rows_apart`.
+pub data Grating { period: F64, bar: F64, phase: F64, slant: F64, rows_apart: F64 }
+
+// Like `scan`, but on a straight sweep.
+pub fn Grating.scan_straight(self, line_samples: Size, rows: Size, delay: F64) -> List<F64> {
+  List.filled_by(rows * line_samples, i => {
+    (time, row) = ((F64(i) + 0.5 - delay / 2.0) / F64(line_samples), F64(i / line_samples))
+    x = (time - 2.0 * (time / 2.0).round()).abs() + @slant * row
+    [x / @period + @phase, row / @rows_apart]
+        .map(turns => bell(1.67 * (turns - turns.round()) / @bar))
+        .max_by(level => level)
+      else panic("there are two")
+  })
+}
