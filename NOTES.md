@@ -12,7 +12,8 @@ None.
    something that the instrument added, however small, sparse or grainy the specimen is. That's only
    promised if the true delay is within the search.
 5. A frame that's too blank to measure, alone or in its pool, takes the delay of the nearest frame
-   that's measured or pooled, and I'm told.
+   that's measured or pooled, and I'm told. That includes one with nothing to line up, and one that
+   several delays fit equally well.
 6. My recording and my earlier results are never overwritten, and a failed run leaves nothing that
    looks like a finished picture.
 7. Pooling only chooses delays. Each page of a stack is exactly what `--delay` gives with that frame's
@@ -56,9 +57,8 @@ None.
   overflow. Each core holds a frame's pictures in memory, and sums of its lines. Those take about
   half as much as a 512-line frame, and up to twice as much as a short one.
 - A delay can't exceed twice the shorter turnaround, and a search can't exceed a quarter of a line.
-- A frame counts as too blank if it has under three lines, if several delays fit it equally well,
-  or if its delay is beyond the search. Grainy beads show that only if the whole frame matches at
-  their delay too.
+- A frame counts as too blank if it has under three lines, or if its delay is beyond the search. Grainy
+  beads show that only if the whole frame matches at their delay too.
 - Where a channel's beads and the rest of its picture disagree about the delay, the beads decide only
   if they're smooth and account for nearly all that stands out. Otherwise they may be grain.
 - Grainy beads count only if the whole frame bears out their delay, or they're small and nearly all

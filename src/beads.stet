@@ -29,6 +29,11 @@ const max_certain_spread = 1.25
 const min_certain_share = 0.9
 const far_fainter = 0.1
 
+// A grid's lines have at least this many evenly spaced spots, whose squares cover this share of
+// them.
+const min_grid_spots = 6
+const min_grid_share = 0.95
+
 // A streak is steady through this many rows from the top of a frame. It may be interference, so it
 // can back a delay that a bead votes for, but has no say of its own.
 const streak_rows = 14
@@ -38,7 +43,7 @@ pub data Match {
   tolerance: F64,          // the beads can't tell it from a delay that's this close
   error: F64,              // roughly how far off the delay may be
   has_rival: Bool,         // another delay fits as well
-  has_close_second: Bool,  // another fits so nearly as well that grain may have decided
+  has_close_second: Bool,  // another fits so nearly as well that chance may have decided
   meshed_share: F64,       // of the light in all but the faintest spots
   is_certain: Bool,
 }
@@ -119,7 +124,7 @@ fn Indexed.confirm(self, crossings: [Crossing], voters: Size, winner: F64) -> Ma
     tolerance,
     error: 1.5 * scatter / F64(agreeing.size).sqrt(),
     has_rival: has_rival(backers, delay),
-    has_close_second: not is_smooth and has_close_second(backers, bright, delay),
+    has_close_second: @is_grid(agreeing, delay) or has_close_second(backers, bright, delay),
     meshed_share,
     is_certain,
   }
@@ -323,7 +328,7 @@ fn has_rival(backers: [read Crossing], delay: F64) -> Bool {
 }
 
 // In a long row of beads, only those at its ends tell the delay from one that lines each bead up
-// with its neighbor. Grain can cost the true delay as many votes, even a backer's.
+// with its neighbor. Grain or a glitch can cost the true delay as many votes, even a backer's.
 fn has_close_second(backers: [read Crossing], bright: [Crossing], delay: F64) -> Bool {
   backers[..min_crossings].any(backer => {
     own = backer.nearest(delay).delay
@@ -344,6 +349,32 @@ fn is_close(crossings: [Crossing], delay: F64, shift: F64) -> Bool {
 
   lost = crossings.count(crossing => crossing.fits(delay + shift) and not crossing.fits(delay))
   F64(won - lost) <= min_lead * F64(2 * lost).sqrt()
+}
+
+// A row that runs right across the line has no ends, so the delays that are a square apart fit it
+// equally well. Only the turns tell them apart, and there a bar runs into its own mirror image.
+fn Indexed.is_grid(self, agreeing: [read Crossing], delay: F64) -> Bool {
+  var gaps = agreeing.filter_map(crossing => {
+    own = crossing.nearest(delay).delay
+    (try crossing.votes.first_where(vote => vote.delay > own + crossing.width)).delay - own
+  })
+
+  if 2 * gaps.size <= agreeing.size { return false }
+  gaps.sort_by(gap => gap)
+  spacing = gaps[gaps.size / 2]
+  var repeating = 0, full = 0
+  for crossing in agreeing {
+    if not (crossing.fits(delay - spacing) or crossing.fits(delay + spacing)) { continue }
+    repeating += 1
+    row = @spots[crossing.nearest(delay).spot].row
+    in_row = crossing.votes.filter(vote => @spots[vote.spot].row == row)
+    length = in_row[in_row.size - 1].delay - in_row[0].delay + 2.0 * spacing
+    full += Int(
+      in_row.size >= min_grid_spots and length >= min_grid_share * F64(@slide.line_samples)
+    )
+  }
+
+  3 * repeating >= 2 * agreeing.size and 3 * full >= repeating
 }
 
 // Whether most spots with this much light mesh.
@@ -381,8 +412,10 @@ fn Indexed.is_meshed(self, spot: Spot, delay: F64) -> Bool {
   [spot.row - 1, spot.row + 1].any(row => @places.has_near(row, mirrored, leeway(spot.width)))
 }
 
+// A spot at a line's very end may be half of one, which would mesh with its other half.
 fn Indexed.is_in_picture(self, spot: Spot) -> Bool {
-  F64(@slide.margin) <= spot.time <= F64(@slide.line_samples - @slide.margin)
+  margin = max(F64(@slide.margin), spot.width)
+  margin <= spot.time <= F64(@slide.line_samples) - margin
 }
 
 // The lowest row is tried first, since it's the likeliest to be empty or not to have been searched.

@@ -24,6 +24,9 @@ const min_share_of_same_way_match = 0.7
 // Standard errors by which the best delay has to beat all those that aren't close to it.
 const min_lead = 3.0
 
+// A delay that's over this many spans from the best one is on another peak.
+const separate_spans = 4
+
 // A ripple fills every cell, so it has at least this share of the support that they could give at
 // its correlation.
 const min_ripple_fill = 0.6
@@ -420,8 +423,12 @@ fn has_rival(curve: [F64], peak: Size, span: Span, evidence: Evidence) -> Bool {
 
   // A rival's own top may fall between two whole delays, and be missed by this much.
   hidden = sharpness(curve, peak) / 4.0
+
+  // A separate peak, as a grid has, doesn't share this one's noise, so it takes more beating.
+  apart = in_doubt - min_lead * standard_error * curve[peak]
   for i, height in curve {
-    if (i - peak).abs() > span and height + hidden > in_doubt { return true }
+    least = if (i - peak).abs() > separate_spans * span { apart } else { in_doubt }
+    if (i - peak).abs() > span and height + hidden > least { return true }
   }
 
   false

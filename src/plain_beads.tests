@@ -18,7 +18,7 @@ pub data Slide { spots: [Spot], line_samples: Size, margin: Size, max_delay: Siz
 
 data Crossing { light: F64, width: F64, votes: List<Vote> }
 
-data Vote { delay: F64, light: F64, is_grainy: Bool }
+data Vote { delay: F64, row: Size, light: F64, is_grainy: Bool }
 
 pub fn Slide.line_up(self) -> Match? {
   crossings = @crossings()
@@ -66,7 +66,7 @@ fn Slide.elect(self, crossings: [Crossing], voters: Size) -> Match? {
     tolerance,
     error: 1.5 * scatter / F64(agreeing.size).sqrt(),
     has_rival: has_rival(backers, delay),
-    has_close_second: not is_smooth and has_close_second(backers, bright, delay),
+    has_close_second: @is_grid(agreeing, delay) or has_close_second(backers, bright, delay),
     meshed_share,
     is_certain,
   }
@@ -101,7 +101,7 @@ fn Slide.crossing(self, above: Size, below: Size, light: F64) -> Crossing? {
 
     delay = @position(middle.row - upper.row - 1, middle.time) - mirrored
     if above < i < below or delay.abs() <= F64(@max_delay) {
-      votes.push(Vote { delay, light: middle.light, is_grainy: middle.is_grainy })
+      votes.push(Vote { delay, row: middle.row, light: middle.light, is_grainy: middle.is_grainy })
     }
   }
 
@@ -179,6 +179,27 @@ fn has_close_second(backers: [Crossing], bright: [Crossing], delay: F64) -> Bool
   false
 }
 
+fn Slide.is_grid(self, agreeing: [Crossing], delay: F64) -> Bool {
+  var gaps = List<F64>()
+  for crossing in agreeing {
+    own = crossing.nearest(delay).delay
+    later = crossing.votes.filter(vote => vote.delay > own + crossing.width)
+    if not later.is_empty() { gaps.push(later[0].delay - own) }
+  }
+
+  if gaps.size <= agreeing.size / 2 { return false }
+  spacing = gaps.sorted_by(gap => gap)[gaps.size / 2]
+  repeating =
+    agreeing.filter(crossing => [-spacing, spacing].any(shift => crossing.fits(delay + shift)))
+  full = repeating.count(crossing => {
+    row = crossing.votes.filter(vote => vote.row == crossing.nearest(delay).row)
+    row.size >= 6
+      and row[row.size - 1].delay - row[0].delay + 2.0 * spacing >= 0.95 * F64(@line_samples)
+  })
+
+  3 * repeating.size >= 2 * agreeing.size and 3 * full >= repeating.size
+}
+
 fn Slide.meshes(self, delay: F64, min_light: F64) -> Bool {
   bright = @bright_spots(min_light)
   F64(bright.count(spot => @is_meshed(spot, delay))) >= min_share_of_spots * F64(bright.size)
@@ -206,7 +227,7 @@ fn Slide.is_meshed(self, spot: Spot, delay: F64) -> Bool {
 }
 
 fn Slide.is_in_picture(self, spot: Spot) -> Bool {
-  F64(@margin) <= spot.time <= F64(@line_samples - @margin)
+  [F64(@margin), spot.width].all(margin => margin <= spot.time <= F64(@line_samples) - margin)
 }
 
 fn Slide.is_streak(self, spot: Spot) -> Bool {

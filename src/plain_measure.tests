@@ -235,6 +235,10 @@ fn has_rival(curve: [F64], peak: Size, span: Int, evidence: Evidence) -> Bool {
   hidden = sharpness(curve, peak) / 4.0
   for i, height in curve {
     if (i - peak).abs() > span and height + hidden > in_doubt { return true }
+    if (i - peak).abs() > 4 * span
+        and height + hidden > in_doubt - min_lead * standard_error * curve[peak] {
+      return true
+    }
   }
 
   false
