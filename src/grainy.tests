@@ -34,6 +34,9 @@ pub const shuttered_glitch: [u8] = embed "recordings/shuttered-glitch.gz"
 pub const straight_grid: [u8] = embed "recordings/straight-grid.gz"
 pub const sine_grid_at_20: [u8] = embed "recordings/sine-grid-at-20.gz"
 
+// Beads whose signal repeats 20 samples later, at 30% of its height. Its lines have 900 samples.
+pub const echo_at_20: [u8] = embed "recordings/echo-at-20.gz"
+
 // Every sample has 26 levels of noise, above 9,025.
 pub fn recording(file: [u8]) -> List<u8> {
   var rng = random.new(1), bytes = List<u8>()

@@ -720,3 +720,7 @@ test "a grid on a straight sweep, which several delays fit equally well, is too 
 test "a grid on a sine sweep is measured" with scenarios {
   expect_one_delay(grainy.sine_grid_at_20, "--lines 32", 20)
 }
+
+test "bright beads aren't lined up with their echoes" with scenarios {
+  expect_one_delay(grainy.echo_at_20, "--lines 32", 20)
+}
