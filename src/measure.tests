@@ -867,3 +867,32 @@ test "no grid on a straight sweep is measured a whole square out" {
     }
   }
 }
+
+// A slide with an echo of up to 30%, from `nearest` to `farthest` of the beads' widths behind them.
+// Returns it with the echo's lag, and what's measured.
+fn echoed(number: Int, nearest: F64, farthest: F64) -> (Specimen, Size, Measurement?) {
+  var rng = random.new(u64(number))
+  var slide = draw_slide(edit rng, 3 + number % 4)
+  slide.arrange(:scattered, edit rng)
+  lag = (slide.width * between(edit rng, nearest, farthest)).round().to_int_clamped(1, 999)
+  share = if rng.chance(0.5) { 0.3 } else { between(edit rng, 0.1, 0.3) }
+  light = microscope.with_echo(slide.light(), lag, share)
+  (slide, lag, measured_twice([light], slide.line_samples, 1))
+}
+
+// A bead isn't separate if another's echo falls on it.
+test "separate bright beads with any echo of up to 30% get their own delay" {
+  set_time_limit(120s)
+  for number in 0..300 {
+    (slide, lag, found) = echoed(number, 3.0, 15.0)
+    are_separate = slide.beads.all(bead => {
+      slide.beads.all(other => (bead.time + F64(lag) - other.time).abs() >= 2.0 * slide.width)
+    })
+
+    if are_separate {
+      expect slide.meshes_at(found?.delay else panic("not measured"))
+    } else if found is some(own) {
+      expect (own.fine_delay - slide.delay).abs() < slide.width / 2.0
+    }
+  }
+}

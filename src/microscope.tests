@@ -159,3 +159,8 @@ pub fn Grating.scan_straight(self, line_samples: Size, rows: Size, delay: F64) -
       else panic("there are two")
   })
 }
+
+// The signal repeats `lag` samples later, at this share of its height.
+pub fn with_echo(light: [F64], lag: Size, share: F64) -> List<F64> {
+  List.filled_by(light.size, i => light[i] + share * (light.get(i - lag) else 0.0))
+}

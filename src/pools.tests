@@ -152,3 +152,15 @@ test "a pool's delay is the specimen's, and not that of a glitch or the laser's 
     expect (error_in(spoiled, rows, delay) else panic("not measured")) < 2.0
   }
 }
+
+test "a pool of beads isn't lined up with their echoes" {
+  for number in 0..12 {
+    var rng = random.new(u64(number))
+    scene = Scene.spots(List.filled_by(4, i => {
+      (between(edit rng, 0.2, 0.8), 3.0 + 5.0 * F64(i) + rng.float(), 0.012)
+    }))
+
+    light = microscope.with_echo(film(List.filled(4, scene), length, 24, 11.0), 25, 0.3)
+    expect (error_in(light, 24, 11.0) else panic("not measured")) < 1.0
+  }
+}
