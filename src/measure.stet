@@ -4,6 +4,7 @@ import ./background { Scanner }
 import ./bands { Band, Bands, Span, max_span }
 import ./beads { Match, Slide }
 import ./correlation { Evidence, Grid, Survey }
+import ./echoes
 import ./frame { Frame, Strip }
 import ./marks { Mark, Tiers }
 import ./spots { Finder, Spot }
@@ -287,7 +288,7 @@ fn Search.by_beads(self, found: [Spot], marked: [Mark]) -> Match? {
   // A delay moves the picture's edge up to half as far into the turnaround.
   margin = (timing.delay_limit(@layout) - @max_delay) / 2
   Slide {
-    spots: unmarked,
+    spots: echoes.removed(unmarked, @layout.line_samples),
     line_samples: @layout.line_samples,
     margin,
     max_delay: @max_delay,

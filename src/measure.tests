@@ -896,3 +896,21 @@ test "separate bright beads with any echo of up to 30% get their own delay" {
     }
   }
 }
+
+test "the faint last line of a row of beads isn't taken for the echo of the line before" {
+  beads =
+    [154.0, 173.0, 192.0].map(time => Bead { time, width: 2.5, top: 2, peaks: [0.3, 1.0, 0.3] })
+  expect measured_twice([scan_beads(beads, 1024, 16, 35.0)], 1024, 1)?.delay == 35
+}
+
+test "a faint neighbor that every bead has isn't taken for an echo" {
+  (gap, share) = (each(-30.0, 15.0), each(0.1, 0.3))
+  light = three_beads(4, 4.0, 16, 21.0)
+  neighbors = [300.0, 450.0, 700.0].map(time => {
+    Bead { time: time + gap, width: 4.0, top: 4, peaks: [0.5, 1.0, 0.5] }
+  })
+
+  faint = scan_beads(neighbors, 1024, 16, 21.0)
+  both = List.filled_by(light.size, i => 5.0 * (light[i] + share * faint[i]))
+  expect measured_twice([both], 1024, 1)?.delay == 21
+}

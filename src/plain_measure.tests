@@ -5,6 +5,7 @@ import ./frame { Strip }
 import ./marks { Mark }
 import ./measure { Measurement }
 import ./plain_beads { Slide }
+import ./plain_echoes
 import ./plain_marks
 import ./plain_slopes { Band, Evidence, Grid }
 import ./plain_spots
@@ -138,7 +139,7 @@ fn Search.reading_of(self, matched: Match, channels: [List<Band>], channel: Size
 fn Search.by_beads(self, frame: Strip, channel: Size, enough: F64, marked: [Mark]) -> Match? {
   line_samples = @layout.line_samples
   lit = plain_spots.find(frame, line_samples, channel, enough)
-  found = plain_marks.other_spots(lit, marked, line_samples)
+  found = plain_echoes.removed(plain_marks.other_spots(lit, marked, line_samples), line_samples)
 
   margin = (timing.delay_limit(@layout) - @max_delay) / 2
   Slide { spots: found, line_samples, margin, max_delay: @max_delay }.line_up()
