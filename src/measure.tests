@@ -914,3 +914,16 @@ test "a faint neighbor that every bead has isn't taken for an echo" {
   both = List.filled_by(light.size, i => 5.0 * (light[i] + share * faint[i]))
   expect measured_twice([both], 1024, 1)?.delay == 21
 }
+
+test "an echo that runs into its bead seldom drags the delay along, and never by a bead's width" {
+  set_time_limit(120s)
+  var meshed = 0
+  for number in 0..200 {
+    (slide, _, found) = echoed(number, 0.3, 3.0)
+    own = found else continue
+    expect (own.fine_delay - slide.delay).abs() < slide.width
+    meshed += Int(slide.meshes_at(own.delay))
+  }
+
+  expect meshed >= 180
+}
