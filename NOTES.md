@@ -65,6 +65,8 @@ None.
   mesh. Then they also decide over a channel that's less clear than theirs.
 - A long, evenly spaced row of grainy beads may borrow, if grain could account for its delay's lead
   over the one that lines each bead up with its neighbor.
+- If the brightest beads all trail the same way in time, as with a close echo or a slow amplifier, it's
+  their tops that are lined up, and not their centers.
 - A bead has to be brighter than its background, and under about an eighth of a line across. It lights
   a line if that has a fifth of its peak. Beads aren't looked for in a line whose dark things stand
   out more than its bright ones.

@@ -23,8 +23,52 @@ const max_share = 0.45
 // Two spots' echoes may differ by this factor.
 const max_difference = 1.5
 
+// An echo that's within this many widths of its spot may run into it, or not, as the samples fall.
+const close_widths = 3.0
+
+// It makes the spot lean by over this share of its width, and more than sampling alone can.
+const min_lean = 1.0 / 30.0
+const sampling_lean = 0.15
+
+// Three quarters of the witnesses have to lean, none by this many times as much as another.
+const max_lean_difference = 2.0
+
 // The spots are in the order that they were recorded, and stay so.
 pub fn removed(spots: [Spot], line_samples: Size) -> List<Spot> {
+  whole = with_close_echoes(spots)
+  if not lean_alike(brightest(whole)) { return without_copies(spots, line_samples) }
+
+  // The echo's bump isn't grain, since it's the same on all of them.
+  tops = whole.map(spot => Spot { ..spot, time: spot.time - spot.lean, is_grainy: false })
+  without_copies(tops, line_samples)
+}
+
+// Adds each spot that may be a close echo to the lean of the one before it.
+fn with_close_echoes(spots: [Spot]) -> List<Spot> {
+  var whole = List<Spot>()
+  for spot in spots {
+    if edit whole.last() is some(last)
+        and last.row == spot.row
+        and spot.time - last.time < close_widths * last.width
+        and spot.light <= max_share * last.light {
+      pull = (spot.time - last.time) * spot.light / (last.light + spot.light)
+      last = Spot { ..last, time: last.time + pull, lean: last.lean + pull }
+    } else {
+      whole.push(spot)
+    }
+  }
+
+  whole
+}
+
+fn lean_alike(witnesses: [Spot]) -> Bool {
+  leaning = witnesses.filter(spot => spot.lean > max(min_lean * spot.width, sampling_lean))
+  leaning.size >= min_witnesses
+    and 4 * leaning.size >= 3 * witnesses.size
+    and leaning.all(spot => leaning.all(other => other.lean < max_lean_difference * spot.lean))
+}
+
+fn without_copies(spots: [Spot], line_samples: Size) -> List<Spot> {
   witnesses = brightest(spots)
   if witnesses.size < min_witnesses { return spots }
   found = Indexed { spots, places: Places(spots, line_samples), line_samples }

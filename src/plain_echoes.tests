@@ -4,11 +4,42 @@ import ./spots { Spot }
 
 data Signal { spots: [Spot], line_samples: Size }
 
+pub fn removed(spots: [Spot], line_samples: Size) -> List<Spot> {
+  var whole = List<Spot>(), next = 0
+  while next < spots.size {
+    var spot = spots[next]
+    next += 1
+    for later in spots[next..] {
+      gap = later.time - spot.time
+      if later.row != spot.row or gap >= 3.0 * spot.width or later.light > 0.45 * spot.light {
+        break
+      }
+
+      pull = gap * later.light / (spot.light + later.light)
+      (spot.time, spot.lean, next) = (spot.time + pull, spot.lean + pull, next + 1)
+    }
+
+    whole.push(spot)
+  }
+
+  all = witnesses_of(whole)
+  leans = all
+    .filter(spot => spot.lean > (1.0 / 30.0) * spot.width and spot.lean > 0.15)
+    .map(spot => spot.lean)
+    .sorted_by(lean => lean)
+  if leans.size < 3 or 4 * leans.size < 3 * all.size or leans[leans.size - 1] >= 2.0 * leans[0] {
+    return without_copies(spots, line_samples)
+  }
+
+  for edit spot in whole { (spot.time, spot.is_grainy) = (spot.time - spot.lean, false) }
+  without_copies(whole, line_samples)
+}
+
 fn witnesses_of(spots: [Spot]) -> List<Spot> {
   spots.filter(spot => not spot.is_spike).sorted_by(spot => -spot.light).first_items(8).list()
 }
 
-pub fn removed(spots: [Spot], line_samples: Size) -> List<Spot> {
+fn without_copies(spots: [Spot], line_samples: Size) -> List<Spot> {
   (signal, witnesses) = (Signal { spots, line_samples }, witnesses_of(spots))
   if witnesses.size < 3 { return spots }
   var tried = List<(F64, Int)>()

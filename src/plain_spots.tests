@@ -109,6 +109,7 @@ fn joined(a: Spot, b: Spot) -> Spot {
     part.light * (part.width.powi(2) + (width_in_deviations * (part.time - time)).powi(2))
   })
 
+  brighter = if b.light > a.light { b } else { a }
   Spot {
     row: a.row,
     time,
@@ -117,6 +118,7 @@ fn joined(a: Spot, b: Spot) -> Spot {
     is_spike: a.is_spike and b.is_spike,
     is_faint: a.is_faint and b.is_faint,
     is_grainy: true,
+    lean: time - (brighter.time - brighter.lean),
   }
 }
 
@@ -161,6 +163,8 @@ fn describe(row: Size, heights: [F32], start: Size, threshold: F32) -> Spot {
     if signed > heights[peak] { peak = i }
   }
 
+  top = heights.map(height => F64(max(height - 0.4 * heights[peak], 0.0)))
+  top_center = List.filled_by(top.size, i => top[i] * F64(i)).sum() / top.sum()
   center = moment / light
   shoulder = max(heights.get(peak - 1) else 0.0, heights.get(peak + 1) else 0.0)
   Spot {
@@ -171,5 +175,6 @@ fn describe(row: Size, heights: [F32], start: Size, threshold: F32) -> Spot {
     is_spike: shoulder < spike_share * heights[peak],
     is_faint: heights[peak] < 2.0 * threshold,
     is_grainy: climb - F64(heights[peak]) > grain_share * light,
+    lean: center - top_center,
   }
 }

@@ -25,6 +25,9 @@ const spike_share = 0.2
 // share of its light.
 const grain_share = 0.025
 
+// A spot's top is what's above this share of its peak, which an echo isn't.
+const top_share = 0.4
+
 // A bell curve's width at half its height, in standard deviations.
 const width_in_deviations = 2.355
 
@@ -37,6 +40,7 @@ pub data Spot {
   is_spike: Bool,
   is_faint: Bool = false,  // its peak is under twice what it takes to be lit
   is_grainy: Bool = false,
+  lean: F64 = 0.0,  // how much later its center is than that of its top
 }
 
 // One channel's spots in the rows that have been searched, in the order that they were recorded.
@@ -133,6 +137,7 @@ fn joined(a: Spot, b: Spot) -> Spot {
     is_spike: a.is_spike and b.is_spike,
     is_faint: a.is_faint and b.is_faint,
     is_grainy: true,
+    lean: time - if a.light >= b.light { a.time - a.lean } else { b.time - b.lean },
   }
 }
 
@@ -175,6 +180,13 @@ inline fn describe(row: Size, heights: [F32], start: Size, threshold: F32) -> Sp
     peak_height = if signed > peak_height { signed } else { peak_height }
   }
 
+  var top_light = 0.0, top_moment = 0.0
+  for i, height in heights {
+    above = F64(light_of(height - top_share * peak_height))
+    top_light += above
+    top_moment += above * F64(i)
+  }
+
   center = moment / light
   variance = second_moment / light - center * center
   (left, right) = (heights.get(peak - 1) else 0.0, heights.get(peak + 1) else 0.0)
@@ -187,5 +199,6 @@ inline fn describe(row: Size, heights: [F32], start: Size, threshold: F32) -> Sp
     is_spike: (if left > right { left } else { right }) < spike_share * peak_height,
     is_faint: peak_height < 2.0 * threshold,
     is_grainy: climb - F64(peak_height) > grain_share * light,
+    lean: center - top_moment / top_light,
   }
 }
