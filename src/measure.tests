@@ -841,7 +841,7 @@ test "a row of beads isn't lined up with its neighbors because a glitch hides on
 }
 
 // The squares are small enough that at least two delays in the search fit.
-test "no grid on a straight sweep is measured a whole square out" {
+test "any grid that fills the line of a straight sweep is too blank" {
   set_time_limit(120s)
   straight = sweep.Shape.measured(sweep.Trace.parse("0\n1"))
   for number in 0..150 {
@@ -862,9 +862,7 @@ test "no grid on a straight sweep is measured a whole square out" {
       count_photons(clean, 100.0 * rng.float(), edit rng)
     }
 
-    if measured_twice([light], line_samples, 1, straight) is some(found) {
-      expect (found.fine_delay - delay).abs() < 2.0
-    }
+    expect measured_twice([light], line_samples, 1, straight) is none
   }
 }
 
