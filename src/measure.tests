@@ -691,8 +691,9 @@ fn measured_twice(
   line_samples: Size,
   seed: u64,
   shape: sweep.Shape = :sine,
+  fill: F64 = 0.9,
 ) -> Measurement? {
-  layout = Layout(shape, line_samples, 64, 0.9)
+  layout = Layout(shape, line_samples, 64, fill)
   frame = Strip {
     bytes: digitize(channels, slide_noise, seed),
     format: Format { channels: channels.size },
@@ -924,4 +925,21 @@ test "an echo that runs into its bead seldom drags the delay along, and never by
   }
 
   expect meshed >= 180
+}
+
+test "a grid isn't measured a square out if just the straight middle of a sine sweep is kept" {
+  set_time_limit(120s)
+  for number in 0..60 {
+    var rng = random.new(u64(number))
+    (period, phase) = (between(edit rng, 0.025, 0.1), rng.float())
+    bars = List.filled_by(40, i => (period * (phase + F64(i)), 0.0, 0.1 * period))
+    (fill, delay) = (between(edit rng, 0.15, 0.3), between(edit rng, -80.0, 80.0))
+
+    // A level bar at the top keeps the others from being streaks.
+    var light = scan(:fibres(bars), 900, 32, delay)
+    light[..4 * 900].fill(1.0)
+    grainy = count_photons(light, 100.0, edit rng)
+    error = (measured_twice([grainy], 900, 1, fill: fill)?.fine_delay else delay) - delay
+    expect error.abs() < 2.0
+  }
 }
