@@ -30,9 +30,10 @@ const min_certain_share = 0.9
 const far_fainter = 0.1
 
 // A grid's lines have at least this many evenly spaced spots, whose squares cover this share of
-// them.
+// them, or this many times the picture. A narrow picture only has the straight middle of a sine.
 const min_grid_spots = 6
 const min_grid_share = 0.95
+const min_grid_pictures = 2.0
 
 // A streak is steady through this many rows from the top of a frame. It may be interference, so it
 // can back a delay that a bead votes for, but has no say of its own.
@@ -362,6 +363,8 @@ fn Indexed.is_grid(self, agreeing: [read Crossing], delay: F64) -> Bool {
   if 2 * gaps.size <= agreeing.size { return false }
   gaps.sort_by(gap => gap)
   spacing = gaps[gaps.size / 2]
+  pictured = F64(@slide.line_samples - 2 * @slide.margin)
+  across = min(min_grid_share * F64(@slide.line_samples), min_grid_pictures * pictured)
   var repeating = 0, full = 0
   for crossing in agreeing {
     if not (crossing.fits(delay - spacing) or crossing.fits(delay + spacing)) { continue }
@@ -369,9 +372,7 @@ fn Indexed.is_grid(self, agreeing: [read Crossing], delay: F64) -> Bool {
     row = @spots[crossing.nearest(delay).spot].row
     in_row = crossing.votes.filter(vote => @spots[vote.spot].row == row)
     length = in_row[in_row.size - 1].delay - in_row[0].delay + 2.0 * spacing
-    full += Int(
-      in_row.size >= min_grid_spots and length >= min_grid_share * F64(@slide.line_samples)
-    )
+    full += Int(in_row.size >= min_grid_spots and length >= across)
   }
 
   3 * repeating >= 2 * agreeing.size and 3 * full >= repeating

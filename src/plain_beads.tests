@@ -193,8 +193,9 @@ fn Slide.is_grid(self, agreeing: [Crossing], delay: F64) -> Bool {
     agreeing.filter(crossing => [-spacing, spacing].any(shift => crossing.fits(delay + shift)))
   full = repeating.count(crossing => {
     row = crossing.votes.filter(vote => vote.row == crossing.nearest(delay).row)
+    length = row[row.size - 1].delay - row[0].delay + 2.0 * spacing
     row.size >= 6
-      and row[row.size - 1].delay - row[0].delay + 2.0 * spacing >= 0.95 * F64(@line_samples)
+      and (length >= 0.95 * F64(@line_samples) or length >= F64(2 * @line_samples - 4 * @margin))
   })
 
   3 * repeating.size >= 2 * agreeing.size and 3 * full >= repeating.size
