@@ -10,7 +10,7 @@ None.
 3. Nothing from one detector channel ever shows up in another channel's picture.
 4. A delay that's reported as measured or pooled makes the specimen's lines mesh, and not those of
    something that the instrument added, however small, sparse or grainy the specimen is. That's only
-   promised if the true delay is within the search.
+   promised if the true delay is within the search, and within the limits that README.md gives.
 5. A frame that's too blank to measure, alone or in its pool, takes the delay of the nearest frame
    that's measured or pooled, and I'm told. That includes one with nothing to line up, and one that
    several delays fit equally well.
