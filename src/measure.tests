@@ -254,6 +254,14 @@ test "three or more bright beads are measured" (seed: u64, arrangement: Arrangem
   expect slide.meshes_at(found.delay)
 }
 
+test "a tall bead in the exact middle, which looks like a glitch, still counts beside two others" {
+  beads = [(512.0, 1, 14), (567.0, 9, 3), (171.0, 13, 3)].map(((time, top, height)) => {
+    Bead { time, width: 2.0, top, peaks: List.filled(height, 1.0) }
+  })
+
+  expect measured_twice([scan_beads(beads, 1024, 16, 119.0)], 1024, 1)?.delay == 119
+}
+
 test "beads that mesh beyond the search aren't lined up with their neighbors" {
   beads = [400.0, 500.0, 600.0].map(time => {
     Bead { time, width: 10.0, top: 2, peaks: List.filled(30, 1.0) }
