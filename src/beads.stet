@@ -94,6 +94,15 @@ pub fn Slide.line_up(self) -> Match? {
   }
 }
 
+// Whether these spots are at most one bead short of showing a delay by themselves.
+pub fn Slide.bears_out(self, delay: F64) -> Bool {
+  indexed = Indexed { slide: self, spots: @spots, places: Places(@spots, @line_samples) }
+  lights =
+    indexed.crossings().filter(crossing => crossing.fits(delay)).map(crossing => crossing.light)
+  faintest = lights.get(min_crossings - 2) else return false
+  faintest > 0.0 and indexed.meshes(delay, faintest)
+}
+
 // Checks the delay that most of the first `voters` crossings fit against the rest.
 fn Indexed.confirm(self, crossings: [Crossing], voters: Size, winner: F64) -> Match? {
   backers = fitting(crossings[..voters], winner)

@@ -282,17 +282,20 @@ fn Search.reading_of(self, matched: Match, channel: Size) -> Reading? {
   Reading { channel, measurement, error: matched.error }
 }
 
+// What looks like a glitch may be a tall bead, so it can make up the numbers if others bear it out.
 fn Search.by_beads(self, found: [Spot], marked: [Mark]) -> Match? {
   unmarked = marks.other_spots(found, marked, @layout.line_samples)
+  others = echoes.removed(unmarked, @layout.line_samples)
+  matched = @slide(others).line_up()
+  if matched is not none or unmarked.size == found.size { return matched }
+  with_marked = try @slide(echoes.removed(found, @layout.line_samples)).line_up()
+  if @slide(others).bears_out(with_marked.delay) { with_marked } else { none }
+}
 
+fn Search.slide(self, found: [Spot]) -> Slide {
   // A delay moves the picture's edge up to half as far into the turnaround.
   margin = (timing.delay_limit(@layout) - @max_delay) / 2
-  Slide {
-    spots: echoes.removed(unmarked, @layout.line_samples),
-    line_samples: @layout.line_samples,
-    margin,
-    max_delay: @max_delay,
-  }.line_up()
+  Slide { spots: found, line_samples: @layout.line_samples, margin, max_delay: @max_delay }
 }
 
 // Fine detail is tried first, as it's more exact. Coarser detail shows through more noise.

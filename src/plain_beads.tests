@@ -37,6 +37,11 @@ pub fn Slide.line_up(self) -> Match? {
   @elect(crossings, crossings.size) else narrow_win
 }
 
+pub fn Slide.bears_out(self, delay: F64) -> Bool {
+  agreeing = @crossings().filter(crossing => crossing.light > 0.0 and crossing.fits(delay))
+  agreeing.size >= 2 and @meshes(delay, agreeing[1].light)
+}
+
 fn Slide.elect(self, crossings: [Crossing], voters: Size) -> Match? {
   winner = @most_voted(crossings[..voters])
   backers = crossings[..voters].filter(crossing => crossing.fits(winner))

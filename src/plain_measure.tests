@@ -142,7 +142,10 @@ fn Search.by_beads(self, frame: Strip, channel: Size, enough: F64, marked: [Mark
   found = plain_echoes.removed(plain_marks.other_spots(lit, marked, line_samples), line_samples)
 
   margin = (timing.delay_limit(@layout) - @max_delay) / 2
-  Slide { spots: found, line_samples, margin, max_delay: @max_delay }.line_up()
+  slide = Slide { spots: found, line_samples, margin, max_delay: @max_delay }
+  if slide.line_up() is some(matched) { return matched }
+  matched = try Slide { ..slide, spots: plain_echoes.removed(lit, line_samples) }.line_up()
+  if slide.bears_out(matched.delay) { matched } else { none }
 }
 
 fn Search.by_slopes(self, channels: [List<Band>]) -> Reading? {
