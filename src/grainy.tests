@@ -37,6 +37,19 @@ pub const sine_grid_at_20: [u8] = embed "recordings/sine-grid-at-20.gz"
 // Beads whose signal repeats 20 samples later, at 30% of its height. Its lines have 900 samples.
 pub const echo_at_20: [u8] = embed "recordings/echo-at-20.gz"
 
+// Line scans, in frames of 24 lines of 900 samples. The first three have cells in their first
+// channel, and something near the middle of the second.
+pub const walls_at_21: [u8] = embed "recordings/walls-at-21.gz"
+pub const bars_at_15: [u8] = embed "recordings/bars-at-15.gz"
+pub const filled_vessel_at_16: [u8] = embed "recordings/filled-vessel-at-16.gz"
+pub const walls_among_cells_at_28: [u8] = embed "recordings/walls-among-cells-at-28.gz"
+pub const dim_walls_at_5: [u8] = embed "recordings/dim-walls-at-5.gz"  // four frames
+pub const side_vessel_at_minus_12: [u8] = embed "recordings/side-vessel-at-minus-12.gz"
+
+// Frames of the same size, with glitches that look like a vessel's walls.
+pub const two_glitches: [u8] = embed "recordings/two-glitches.gz"
+pub const two_glitches_on_cells_at_18: [u8] = embed "recordings/two-glitches-on-cells-at-18.gz"
+
 // Every sample has 26 levels of noise, above 9,025.
 pub fn recording(file: [u8]) -> List<u8> {
   var rng = random.new(1), bytes = List<u8>()

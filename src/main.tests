@@ -724,3 +724,48 @@ test "a grid on a sine sweep is measured" with scenarios {
 test "bright beads aren't lined up with their echoes" with scenarios {
   expect_one_delay(grainy.echo_at_20, "--lines 32", 20)
 }
+
+test "a vessel near the middle doesn't spoil the cells in another channel" with scenarios {
+  (file, delay) =
+    each((grainy.walls_at_21, 21), (grainy.bars_at_15, 15), (grainy.filled_vessel_at_16, 16))
+  expect_one_delay(file, "--lines 24 --channels 2", delay)
+}
+
+test "walls near the middle don't spoil the cells that they're among" with scenarios {
+  expect_one_delay(grainy.walls_among_cells_at_28, "--lines 24", 28)
+}
+
+fn expect_own_delay_or_too_blank(file: [u8], settings: Str, delay: Int) {
+  with_tool(() => {
+    write_file("in", grainy.recording(file))
+    outcome = run_command("{troubled} {settings}")
+    if outcome.exit_code == 3 {
+      expect outcome.stderr.contains("clear delay") and has_no_stack()
+    } else {
+      expect outcome.exit_code == 0 and outcome.stdout.contains(" with a delay of {delay}.\n")
+    }
+  })
+}
+
+test "walls near the middle get their own delay, or are too blank" with scenarios {
+  settings = "--lines 24 --channels 2 --measure-channel 2"
+  expect_own_delay_or_too_blank(grainy.walls_at_21, settings, 21)
+}
+
+test "so does a pool of dim ones, which can be given its delay" with scenarios {
+  expect_own_delay_or_too_blank(grainy.dim_walls_at_5, "--lines 24 --pool 4", 5)
+  with_tool(() => {
+    write_file("in", grainy.recording(grainy.dim_walls_at_5))
+    expect run_command("{troubled} --lines 24 --delay 5")
+      == CommandResult { stdout: "Straightened 4 frames, with a delay of 5.\n" }
+  })
+}
+
+test "a vessel that's off to one side is measured" with scenarios {
+  expect_one_delay(grainy.side_vessel_at_minus_12, "--lines 24", -12)
+}
+
+test "two glitches are too blank, and don't spoil cells" with scenarios {
+  expect_too_blank(grainy.two_glitches, "--lines 24")
+  expect_one_delay(grainy.two_glitches_on_cells_at_18, "--lines 24", 18)
+}
