@@ -12,6 +12,10 @@ pub type Scene =
   | slanted_edges
   | level_stripes
   | grating(F64)  // its period
+  | upright(List<Bar>)
+
+// What a line scan crosses in every line. It's level for `core` on each side of x, and then fades.
+pub data Bar { x: F64, core: F64 = 0.0, blur: F64, height: F64 = 1.0 }
 
 pub fn spots(seed: u64, count: Size, rows: Size, radius: F64) -> Scene {
   var rng = random.new(seed)
@@ -41,6 +45,8 @@ fn Scene.brightness(self, x: F64, row: Int) -> F64 {
     :slanted_edges => (1.0 + (60.0 * (0.04 - (x - 0.3 - 0.012 * F64(row)).abs())).tanh()) / 2.0
     :level_stripes => F64(row / 3 % 2)
     :grating(period) => (1.0 + (2.0 * pi * x / period).sin()) / 2.0
+    :upright(bars) =>
+      bars.sum(bar => bar.height * bell(max((x - bar.x).abs() - bar.core, 0.0) / bar.blur))
   }
 }
 
@@ -163,4 +169,23 @@ pub fn Grating.scan_straight(self, line_samples: Size, rows: Size, delay: F64) -
 // The signal repeats `lag` samples later, at this share of its height.
 pub fn with_echo(light: [F64], lag: Size, share: F64) -> List<F64> {
   List.filled_by(light.size, i => light[i] + share * (light.get(i - lag) else 0.0))
+}
+
+pub type Vessel = walls | filled | three_bars
+
+// One that's inside the picture. Most are near its middle, as if they were centered by eye.
+pub fn Vessel.draw(self, edit rng: random.Rng) -> Scene {
+  x = 0.5 + 0.25 * (2.0 * rng.float() - 1.0).powi(7) + 0.008 * (rng.float() - 0.5)
+  (radius, blur) = (0.03 + 0.12 * rng.float(), 0.003 + 0.012 * rng.float().powi(2))
+  sides: List<F64> = match self {
+    :filled => return :upright([Bar { x, core: radius, blur }])
+    :walls => [-1.0, 1.0]
+    :three_bars => [-1.0, 0.0, 1.0]
+  }
+
+  :upright(sides.map(side => Bar {
+    x: x + side * radius,
+    blur,
+    height: 1.0 - 0.6 * rng.float().powi(2),
+  }))
 }

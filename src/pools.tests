@@ -1,7 +1,7 @@
 import math
 import random
 import system { FakeDisk }
-import ./microscope { Scene, count_photons, digitize, film }
+import ./microscope { Scene, Vessel, count_photons, digitize, film }
 import ./samples { Format }
 import ./sweep { Layout }
 import ./timing { Timing }
@@ -163,4 +163,21 @@ test "a pool of beads isn't lined up with their echoes" {
     light = microscope.with_echo(film(List.filled(4, scene), length, 24, 11.0), 25, 0.3)
     expect (error_in(light, 24, 11.0) else panic("not measured")) < 1.0
   }
+}
+
+test "wherever a dim vessel is in the picture, a pooled delay is its own" {
+  set_time_limit(120s)
+  vessel = each(Vessel.all)
+  var count = 0
+  for number in 0..150 {
+    var rng = random.new(u64(number))
+    (scene, delay) = (vessel.draw(edit rng), between(edit rng, -30.0, 30.0))
+    light = film(List.filled(4, scene), length, 24, delay)
+    dim = count_photons(light, between(edit rng, 1.0, 5.0), edit rng)
+    error = error_in(dim, 24, delay) else continue
+    expect error < 2.5
+    count += 1
+  }
+
+  expect count >= 30  // Most are so near the middle that they may be too blank.
 }
