@@ -3,6 +3,7 @@
 // A glitch, or an edge of the laser's blanking, meshes with itself as well as any specimen does.
 // But it follows the clock and not the beam, so it's at the same time in both directions.
 import ./bands { Band }
+import ./edges { Edges }
 import ./places { Places }
 import ./spots { Spot }
 
@@ -12,11 +13,12 @@ pub data Mark { from: Size, to: Size }
 // The bands are added up in at most this many tiers, so that a faint mark shows in a tall frame.
 const max_tiers = 16
 
-// In three quarters of the tiers, a steady step is over this many times the line's usual step. So a
-// glow or a ripple, which slopes nearly everywhere, has none.
-const min_steady_step = 2.5
+// In three quarters of the tiers, an upright step is over this many times the line's usual step. So
+// a glow or a ripple, which slopes nearly everywhere, has none.
+const min_upright_step = 2.5
 
-// Its lower quartile is at least this share of its upper one, as a tall cell's isn't.
+// It's steady if its lower quartile is at least this share of its upper one, as a tall cell's
+// isn't.
 const min_steady_share = 0.4
 
 // The usual step is the upper quartile of up to this many, each the median of its tiers.
@@ -90,20 +92,7 @@ pub fn Tiers.marks(self) -> List<Mark> {
   blocks = @even.first()?.size else return []
   if blocks - 2 * @outside < 4 { return [] }
   (even, odd) = (Profile(@even, @outside), Profile(@odd, @outside))
-  var marks = List<Mark>()
-  for at in 2..=blocks - 2 {
-    if not is_marked(even, odd, at, @block) { continue }
-    (from, to) = (@time(at - 2), @time(at + 2))
-    if edit marks.last() is some(last) and from <= last.to {
-      last.to = to
-    } else {
-      marks.push(Mark { from, to })
-    }
-  }
-
-  (left, right) = (@time(@outside), @time(blocks - @outside))
-  if marks.count(mark => left <= mark.from and mark.to <= right) > max_marks { marks.clear() }
-
+  var marks = @edge_marks(even, odd)
   depth = @outside + @line_samples / cuts_within / @block
   for profile in [even, odd] {
     light = profile.mean_light()
@@ -113,6 +102,42 @@ pub fn Tiers.marks(self) -> List<Mark> {
 
     if cut(light.reversed(), depth, profile.usual_step) is some(dark) {
       marks.push(Mark { from: @time(blocks - dark), to: @line_samples })
+    }
+  }
+
+  marks
+}
+
+fn Tiers.edge_marks(self, even: Profile, odd: Profile) -> List<Mark> {
+  blocks = @even[0].size
+  var alike = List<Size>()
+  for at in 2..=blocks - 2 {
+    if is_alike(even, odd, at, @block) { alike.push(at) }
+  }
+
+  if alike.is_empty() { return [] }
+  edges = Edges { even: even.upright_heights(1.0), odd: odd.upright_heights(2.0) }
+  var is_left_out = List.filled(blocks + 1, false)
+  for at in alike {
+    if edges.shared_around(at) is some((from, to)) { is_left_out[from..to].fill(true) }
+  }
+
+  marks = @covering(is_left_out)
+  (left, right) = (@time(@outside), @time(blocks - @outside))
+  if marks.count(mark => left <= mark.from and mark.to <= right) > max_marks { return [] }
+  marks
+}
+
+// The samples that some steps are worked out from.
+fn Tiers.covering(self, is_left_out: [Bool]) -> List<Mark> {
+  var marks = List<Mark>()
+  for at in 0..is_left_out.size {
+    if not is_left_out[at] { continue }
+    (from, to) = (@time(at - 2), @time(at + 2))
+    if edit marks.last() is some(last) and from <= last.to {
+      last.to = to
+    } else {
+      marks.push(Mark { from, to })
     }
   }
 
@@ -162,25 +187,36 @@ fn step(light: [F64], at: Size) -> F64 {
 fn ranked(heights: [F64]) -> List<F64> { heights.sorted_by(height => height) }
 
 // A step's height, and roughly how far off that may be.
-data Step { height: F64, error: F64 }
+data Step { height: F64, error: F64, is_steady: Bool }
 
-fn Profile.steady_step(self, at: Size) -> Step? {
-  (least, quarter) = (min_steady_step * @usual_step, @tiers.size / 4)
+fn Profile.upright_step(self, at: Size) -> Step? {
+  (least, quarter) = (min_upright_step * @usual_step, @tiers.size / 4)
   sign = try [1.0, -1.0].first_where(sign => {
     @tiers.count(tier => sign * step(tier, at) <= least) <= quarter
   })
 
   steps = ranked(@tiers.map(tier => sign * step(tier, at)))
   (low, high) = (steps[quarter], steps[steps.size - 1 - quarter])
-  if low < min_steady_share * high { return none }
-  Step { height: sign * (low + high) / 2.0, error: (high - low) / F64(steps.size).sqrt() }
+  Step {
+    height: sign * (low + high) / 2.0,
+    error: (high - low) / F64(steps.size).sqrt(),
+    is_steady: low >= min_steady_share * high,
+  }
+}
+
+fn Profile.upright_heights(self, weight: F64) -> List<F64> {
+  blocks = @tiers[0].size
+  List.filled_by(blocks + 1, at => {
+    if 2 <= at <= blocks - 2 { weight * (@upright_step(at)?.height else 0.0) } else { 0.0 }
+  })
 }
 
 // The even rows weigh twice as much as the odd ones. Lines of a fractional length may start half a
 // sample apart, which moves that much of a sharp step.
-fn is_marked(even: Profile, odd: Profile, at: Size, block: Size) -> Bool {
-  a = even.steady_step(at) else return false
-  b = odd.steady_step(at) else return false
+fn is_alike(even: Profile, odd: Profile, at: Size, block: Size) -> Bool {
+  a = even.upright_step(at) else return false
+  b = odd.upright_step(at) else return false
+  if not (a.is_steady and b.is_steady) { return false }
   allowed = (max_mismatch + 0.25 / F64(block)) * (a.height + 2.0 * b.height).abs()
   (a.height - 2.0 * b.height).abs() <= allowed + a.error + 2.0 * b.error
 }

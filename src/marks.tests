@@ -50,6 +50,18 @@ test "an upright fibre isn't marked, unless it's its own mirror image" {
   expect is_in(marks_in(fibres([300.0])), 300)
 }
 
+test "nor is one that's only near the middle, though its edges cross their mirror images" {
+  time = each(297.5, 302.0, 303.0)
+  wide = Bead { time, width: 10.0, top: 0, peaks: List.filled(33, 1.0) }
+  expect marks_in(scan_beads([wide], size, 33, 0.0)).is_empty()
+}
+
+test "all of a broad edge is marked, and not just where the two directions cross" {
+  wide = Bead { time: 301.0, width: 30.0, top: 0, peaks: List.filled(33, 1.0) }
+  found = marks_in(scan_beads([wide], size, 33, 0.0))
+  for time in 270..330 { expect is_in(found, time) }
+}
+
 test "a cell in the middle isn't marked, and nor is a grid that's its own mirror image" {
   peaks = List.filled_by(33, row => (-((F64(row) - 16.0) / 9.0).powi(2)).exp())
   cell = scan_beads([Bead { time: 300.0, width: 20.0, top: 0, peaks }], size, 33, 0.0)

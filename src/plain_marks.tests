@@ -7,6 +7,9 @@ import ./spots { Spot }
 // The blocks that are looked at start at each of `times`. `inside` of them are in the picture.
 data Blocks { times: List<Size>, size: Size, first_inside: Size, inside: Int }
 
+// The two directions' upright steps at one time.
+data Place { time: Size, even: F64, odd: F64, is_alike: Bool }
+
 pub fn find(
   channel: [Band],
   line_samples: Size,
@@ -21,17 +24,27 @@ pub fn find(
   (even, odd) = (tiers(channel.map(band => band.even)), tiers(channel.map(band => band.odd)))
   (even_usual, odd_usual) = (blocks.usual(even), blocks.usual(odd))
 
-  var found = List<Mark>()
+  var places = List<Place>()
   for time in times[2..times.size - 1] {
-    (a, a_error) = steady(blocks.steps(even, time), even_usual) else continue
-    (b, b_error) = steady(blocks.steps(odd, time), odd_usual) else continue
-    allowed = (0.1 + 0.25 / F64(size)) * (a + 2.0 * b).abs()
-    if (a - 2.0 * b).abs() > allowed + a_error + 2.0 * b_error { continue }
-    is_new = found.all(mark => mark.to < time - 2 * size)
-    from = if is_new { time - 2 * size } else { found.remove(found.size - 1).from }
-    found.push(Mark { from, to: time + 2 * size })
+    (a, b) = (blocks.steps(even, time), blocks.steps(odd, time))
+    is_alike = steady(a, even_usual) is some((p, p_error))
+      and steady(b, odd_usual) is some((q, q_error))
+      and (p - 2.0 * q).abs()
+        <= (0.1 + 0.25 / F64(size)) * (p + 2.0 * q).abs() + p_error + 2.0 * q_error
+    places.push(Place {
+      time,
+      even: upright(a, even_usual),
+      odd: 2.0 * upright(b, odd_usual),
+      is_alike,
+    })
   }
 
+  var shared = List<Size>()
+  for i, place in places {
+    if place.is_alike { shared.extend(shared_edge(places, i)) }
+  }
+
+  var found = joined(shared.sorted(), size)
   picture = times[first_inside..][..blocks.inside]
   if found.count(mark => picture[0] <= mark.from and mark.to <= picture[picture.size - 1] + size)
       > 4 {
@@ -46,6 +59,28 @@ pub fn find(
     if cut(light.reversed(), depth, usual) is some(dark) {
       found.push(Mark { from: times[times.size - dark], to: line_samples })
     }
+  }
+
+  found
+}
+
+// The times of the edge around a place, or none of them if the two directions don't share it.
+fn shared_edge(places: [Place], i: Size) -> List<Size> {
+  is_off =
+    places.map(other => other.even / places[i].even <= 0.1 and other.odd / places[i].even <= 0.1)
+  from = (is_off[..i].find_last_where(off => off) else -1) + 1
+  edge = places[from..i + (is_off[i..].find(true) else places.size - i)]
+  energy = edge.sum(place => place.even * place.even + place.odd * place.odd)
+  if 2.0 * edge.sum(place => place.even * place.odd) < 0.75 * energy { return [] }
+  edge.map(place => place.time)
+}
+
+fn joined(times: [Size], size: Size) -> List<Mark> {
+  var found = List<Mark>()
+  for time in times {
+    is_new = found.all(mark => mark.to < time - 2 * size)
+    from = if is_new { time - 2 * size } else { found.remove(found.size - 1).from }
+    found.push(Mark { from, to: time + 2 * size })
   }
 
   found
@@ -70,6 +105,11 @@ fn Blocks.usual(self, sums: [List<Int>]) -> F64 {
   }
 
   F64(heights.sorted()[3 * heights.size / 4])
+}
+
+fn upright(steps: [Int], usual: F64) -> F64 {
+  (lower, upper) = (F64(steps[steps.size / 4]), F64(steps[steps.size - 1 - steps.size / 4]))
+  if lower > 2.5 * usual or upper < -2.5 * usual { (lower + upper) / 2.0 } else { 0.0 }
 }
 
 // A steady step's height and its error.
