@@ -122,10 +122,22 @@ fn Tiers.edge_marks(self, even: Profile, odd: Profile) -> List<Mark> {
     if edges.shared_around(at) is some((from, to)) { is_left_out[from..to].fill(true) }
   }
 
-  marks = @covering(is_left_out)
+  var marks = @covering(is_left_out)
   (left, right) = (@time(@outside), @time(blocks - @outside))
   if marks.count(mark => left <= mark.from and mark.to <= right) > max_marks { return [] }
-  marks
+
+  // A mark may be part of the specimen, or lie on top of it, so its mirror image has to go too.
+  widest_search = @line_samples / 4 / @block + 1
+  loop {
+    is_hidden = List.filled_by(blocks + 1, at => {
+      marks.any(mark => mark.from < @time(at) + 2 * @block and @time(at) - 2 * @block < mark.to)
+    })
+
+    images = edges.mirror_images(is_hidden, widest_search)
+    if images.is_empty() { return marks }
+    for at in images { is_left_out[at] = true }
+    marks = @covering(is_left_out)
+  }
 }
 
 // The samples that some steps are worked out from.

@@ -62,6 +62,18 @@ test "all of a broad edge is marked, and not just where the two directions cross
   for time in 270..330 { expect is_in(found, time) }
 }
 
+test "if a glitch hides one wall of a vessel in both directions, the other is marked too" {
+  walls = fibres([250.0, 357.0])
+  expect marks_in(walls).is_empty()
+  found = marks_in(with_glitch(walls, 600.0, 246.0, 5.0, 9.0))
+  expect is_in(found, 350) and is_in(found, 357)
+}
+
+test "a vessel that's off to one side isn't marked along with a glitch" {
+  found = marks_in(with_glitch(fibres([150.0, 240.0]), 600.0, each(200.0, 290.0, 330.0), 2.0, 9.0))
+  expect found.size == 1 and [150, 240, 360, 450].all(time => not is_in(found, time))
+}
+
 test "a cell in the middle isn't marked, and nor is a grid that's its own mirror image" {
   peaks = List.filled_by(33, row => (-((F64(row) - 16.0) / 9.0).powi(2)).exp())
   cell = scan_beads([Bead { time: 300.0, width: 20.0, top: 0, peaks }], size, 33, 0.0)

@@ -51,6 +51,13 @@ pub fn find(
     found.clear()
   }
 
+  loop {
+    images = blocks.mirror_images(places, found, line_samples)
+    if images.is_empty() { break }
+    shared.extend(images)
+    found = joined(shared.sorted(), size)
+  }
+
   depth = first_inside + line_samples / 32 / size
   for (sums, usual) in [(even, even_usual), (odd, odd_usual)] {
     light =
@@ -73,6 +80,40 @@ fn shared_edge(places: [Place], i: Size) -> List<Size> {
   energy = edge.sum(place => place.even * place.even + place.odd * place.odd)
   if 2.0 * edge.sum(place => place.even * place.odd) < 0.75 * energy { return [] }
   edge.map(place => place.time)
+}
+
+fn Blocks.mirror_images(self, places: [Place], marks: [Mark], line_samples: Size) -> List<Size> {
+  (start, end) = (@times[0], @times[0] + @times.size * @size)
+  kept = places.filter(
+    place => (place.even != 0.0 or place.odd != 0.0) and not @is_hidden(place.time, marks)
+  )
+  total = kept.sum(place => place.even * place.even + place.odd * place.odd)
+  reach = line_samples / 4 / @size + 1
+  var found = List<Size>()
+  for delay in -reach..=reach {
+    var even = 0.0, odd = 0.0, meshed = 0.0, times = List<Size>()
+    for place in kept {
+      opposite = start + end + delay * @size - place.time
+      if start <= opposite <= end and @is_hidden(opposite, marks) {
+        (even, odd) = (even + place.even * place.even, odd + place.odd * place.odd)
+        times.push(place.time)
+      }
+
+      if kept.first_where(other => other.time == opposite) is some(other) {
+        meshed -= 2.0 * place.even * other.odd
+      }
+    }
+
+    if (even * odd).sqrt() > total / 8.0 and even + odd + meshed > 0.8 * total {
+      found.extend(times)
+    }
+  }
+
+  found
+}
+
+fn Blocks.is_hidden(self, time: Int, marks: [Mark]) -> Bool {
+  not marks.all(mark => time + 2 * @size <= mark.from or mark.to <= time - 2 * @size)
 }
 
 fn joined(times: [Size], size: Size) -> List<Mark> {
