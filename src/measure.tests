@@ -1028,3 +1028,23 @@ test "wherever a vessel is, clear cells around it or in another channel give the
   // A filled vessel's grain can drown the cells in its own channel.
   expect blank <= Int(vessel is :filled and not is_apart)
 }
+
+// Grain makes one of them look like a string of beads, and leaves the others as streaks.
+fn error_in_thin_bars(number: Int) -> F64? {
+  var rng = random.new(u64(number))
+  (first, spacing) = (between(edit rng, 200.0, 250.0), between(edit rng, 20.0, 40.0))
+  (width, delay) = (between(edit rng, 1.5, 3.0), between(edit rng, -20.0, 20.0))
+  bars = List.filled_by(rng.between(2, 3), i => {
+    peaks = List.filled(24, between(edit rng, 0.35, 1.0))
+    Bead { time: first + spacing * F64(i), width, top: 0, peaks }
+  })
+
+  light = count_photons(scan_beads(bars, 512, 24, delay), between(edit rng, 8.0, 40.0), edit rng)
+  ((try measured([light], slide_noise, 1, 512)).fine_delay - delay).abs()
+}
+
+test "thin, grainy walls aren't lined up with each other as if they were beads" {
+  set_time_limit(120s)
+  errors = List.filled_by(700, number => number).filter_map(number => error_in_thin_bars(number))
+  expect errors.size > 500 and errors.all(error => error < 2.0)
+}
