@@ -391,7 +391,7 @@ fn Indexed.is_grid(self, agreeing: [read Crossing], delay: F64) -> Bool {
 fn Indexed.meshes(self, delay: F64, min_light: F64) -> Bool {
   var bright = 0, meshed = 0
   for spot in @spots {
-    if not @is_bright(spot, min_light) { continue }
+    if not @is_bright(spot, min_light) or @is_streak(spot) { continue }
     bright += 1
     meshed += Int(@is_meshed(spot, delay))
   }
@@ -399,6 +399,7 @@ fn Indexed.meshes(self, delay: F64, min_light: F64) -> Bool {
   F64(meshed) >= min_share_of_spots * F64(bright)
 }
 
+// Streaks count here. They may be a vessel's walls, and the beads just a grainy part of one.
 fn Indexed.meshed_share(self, delay: F64, min_light: F64) -> F64 {
   var bright = 0.0, meshed = 0.0
   for spot in @spots {
@@ -411,9 +412,7 @@ fn Indexed.meshed_share(self, delay: F64, min_light: F64) -> F64 {
 }
 
 inline fn Indexed.is_bright(self, spot: Spot, min_light: F64) -> Bool {
-  ((spot.light >= min_light) & (not spot.is_spike))
-    and @is_in_picture(spot)
-    and not @is_streak(spot)
+  ((spot.light >= min_light) & (not spot.is_spike)) and @is_in_picture(spot)
 }
 
 // Whether a spot touches one in the line above or below.

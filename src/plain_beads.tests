@@ -207,7 +207,7 @@ fn Slide.is_grid(self, agreeing: [Crossing], delay: F64) -> Bool {
 }
 
 fn Slide.meshes(self, delay: F64, min_light: F64) -> Bool {
-  bright = @bright_spots(min_light)
+  bright = @bright_spots(min_light).filter(spot => not @is_streak(spot))
   F64(bright.count(spot => @is_meshed(spot, delay))) >= min_share_of_spots * F64(bright.size)
 }
 
@@ -219,9 +219,7 @@ fn Slide.meshed_share(self, delay: F64, min_light: F64) -> F64 {
 }
 
 fn Slide.bright_spots(self, min_light: F64) -> List<Spot> {
-  @spots.filter(spot => {
-    spot.light >= min_light and not spot.is_spike and @is_in_picture(spot) and not @is_streak(spot)
-  })
+  @spots.filter(spot => spot.light >= min_light and not spot.is_spike and @is_in_picture(spot))
 }
 
 fn Slide.is_meshed(self, spot: Spot, delay: F64) -> Bool {
