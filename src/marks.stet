@@ -158,6 +158,10 @@ fn Tiers.covering(self, is_left_out: [Bool]) -> List<Mark> {
 
 fn Tiers.time(self, block: Size) -> Size { @start + block * @block }
 
+pub fn Mark.touches(self, spot: Spot) -> Bool {
+  F64(@from) <= spot.time + spot.width / 2.0 and spot.time - spot.width / 2.0 <= F64(@to)
+}
+
 // Leaves out the spots that the instrument made. A bead may be in a mark too, but it isn't at the
 // same time in the next line. A wide glitch is only marked at its two sides.
 pub fn other_spots(spots: [Spot], marks: [Mark], line_samples: Size) -> List<Spot> {

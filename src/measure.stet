@@ -282,14 +282,21 @@ fn Search.reading_of(self, matched: Match, channel: Size) -> Reading? {
   Reading { channel, measurement, error: matched.error }
 }
 
-// What looks like a glitch may be a tall bead, so it can make up the numbers if others bear it out.
+// What looks like a glitch may be a tall bead, so it can make up the numbers. But what's left of a
+// marked wall may look like beads, so the spots that are clear of the marks have to bear a match
+// out.
 fn Search.by_beads(self, found: [Spot], marked: [Mark]) -> Match? {
   unmarked = marks.other_spots(found, marked, @layout.line_samples)
   others = echoes.removed(unmarked, @layout.line_samples)
-  matched = @slide(others).line_up()
-  if matched is not none or unmarked.size == found.size { return matched }
-  with_marked = try @slide(echoes.removed(found, @layout.line_samples)).line_up()
-  if @slide(others).bears_out(with_marked.delay) { with_marked } else { none }
+  var matched = @slide(others).line_up()
+  if marked.is_empty() { return matched }
+  if matched is none and unmarked.size < found.size {
+    matched = @slide(echoes.removed(found, @layout.line_samples)).line_up()
+  }
+
+  delay = (try matched).delay
+  clear = others.filter(spot => not marked.any(mark => mark.touches(spot)))
+  if @slide(clear).bears_out(delay) { matched } else { none }
 }
 
 fn Search.slide(self, found: [Spot]) -> Slide {

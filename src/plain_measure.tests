@@ -143,9 +143,14 @@ fn Search.by_beads(self, frame: Strip, channel: Size, enough: F64, marked: [Mark
 
   margin = (timing.delay_limit(@layout) - @max_delay) / 2
   slide = Slide { spots: found, line_samples, margin, max_delay: @max_delay }
-  if slide.line_up() is some(matched) { return matched }
-  matched = try Slide { ..slide, spots: plain_echoes.removed(lit, line_samples) }.line_up()
-  if slide.bears_out(matched.delay) { matched } else { none }
+  if marked.is_empty() { return slide.line_up() }
+  all = plain_echoes.removed(lit, line_samples)
+  matched = try (slide.line_up() else Slide { ..slide, spots: all }.line_up())
+  clear = found.filter(spot => marked.all(mark => {
+    spot.time + spot.width / 2.0 < F64(mark.from) or F64(mark.to) < spot.time - spot.width / 2.0
+  }))
+
+  if Slide { ..slide, spots: clear }.bears_out(matched.delay) { matched } else { none }
 }
 
 fn Search.by_slopes(self, channels: [List<Band>]) -> Reading? {
