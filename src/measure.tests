@@ -1048,3 +1048,24 @@ test "thin, grainy walls aren't lined up with each other as if they were beads" 
   errors = List.filled_by(700, number => number).filter_map(number => error_in_thin_bars(number))
   expect errors.size > 500 and errors.all(error => error < 2.0)
 }
+
+// Cells, and a brighter row of beads that several delays fit. It's `late` samples behind them.
+fn cells_and_row(number: Int, late: F64) -> (List<F64>, List<F64>, F64) {
+  var rng = random.new(u64(number))
+  (spacing, delay) = (between(edit rng, 20.0, 50.0), between(edit rng, -40.0, 40.0))
+  (width, first) = (between(edit rng, 3.0, 8.0), between(edit rng, 0.0, 100.0))
+  beads = List
+    .filled_by(30, i => first + spacing * F64(i))
+    .filter(time => time < 600.0 - first)
+    .map(time => Bead { time, width, top: 2, peaks: List.filled(20, 1.0) })
+  light = scan_beads(beads, 600, 24, delay + late)
+  row = count_photons(light, between(edit rng, 5.0, 60.0), edit rng)
+  clean = scan(spots(u64(100 + number), 12, 24, 0.04), 600, 24, delay)
+  (count_photons(clean, between(edit rng, 2.0, 10.0), edit rng), row, delay)
+}
+
+test "cells are measured beside a clearer channel whose beads throw its slopes into doubt" {
+  (cells, row, delay) = cells_and_row(606, 0.0)
+  found = measured_twice([cells, row], 600, 1) else panic("not measured")
+  expect (found.fine_delay - delay).abs() < 2.5
+}

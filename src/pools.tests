@@ -12,9 +12,15 @@ const length = 512.25
 
 // Measures all of a recording's frames as one pool. With an odd height, they start either way.
 fn pooled(light: List<F64>, rows: Size, noise: F64 = 3.0) -> Measurement? {
-  Fs.files["in"] = digitize([light], noise, 1)
-  source = Recording.open("in", Format {}, Timing { line_length: 512.25, rows })
-  search = Search { layout: Layout(:sine, 512, 64, 0.9), max_delay: 64, channels: [0] }
+  pooled_in([light], rows, noise)
+}
+
+fn pooled_in(lights: [List<F64>], rows: Size, noise: F64) -> Measurement? {
+  Fs.files["in"] = digitize(lights, noise, 1)
+  format = Format { channels: lights.size }
+  source = Recording.open("in", format, Timing { line_length: 512.25, rows })
+  channels = List<Size>.filled_by(lights.size, channel => channel)
+  search = Search { layout: Layout(:sine, 512, 64, 0.9), max_delay: 64, channels }
   measure_all(source, search, [List.filled_by(source.frames, frame => frame)])[0]
 }
 
@@ -180,4 +186,22 @@ test "wherever a dim vessel is in the picture, a pooled delay is its own" {
   }
 
   expect count >= 30  // Most are so near the middle that they may be too blank.
+}
+
+// Thin beads that go to and fro in one channel, and dim cells that are still in the other.
+fn error_beside_movement(number: Int) -> F64? {
+  var rng = random.new(u64(number))
+  places = List.filled_by(20, _ => (between(edit rng, 0.2, 0.6), F64(2 * rng.between(1, 11))))
+  scenes: List<Scene> = List.filled_by(8, frame => {
+    :spots(places.map(((x, row)) => (x + 0.03 * F64(frame % 2), row + F64(frame % 2), 0.005)))
+  })
+
+  moving = count_photons(film(scenes, length, 24, 11.0), 20.0, edit rng)
+  cells = film(List.filled(8, Specimen.cells.scene(u64(100 + number))), length, 24, 11.0)
+  found = try pooled_in([moving, count_photons(cells, 0.4, edit rng)], 24, 3.0)
+  (found.fine_delay - 12.0).abs()
+}
+
+test "still cells are pooled beside a clearer channel that only shows movement" {
+  expect (error_beside_movement(2) else panic("not measured")) < 1.5
 }
