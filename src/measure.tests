@@ -1069,3 +1069,27 @@ test "cells are measured beside a clearer channel whose beads throw its slopes i
   found = measured_twice([cells, row], 600, 1) else panic("not measured")
   expect (found.fine_delay - delay).abs() < 2.5
 }
+
+test "a frame is measured whenever one of its channels would be, whatever is in the other" {
+  set_time_limit(120s)
+  for number in 0..150 {
+    (cells, row, _) = cells_and_row(number, F64(number))
+    var channels = [cells, row].list()
+    channels.swap(0, number % 2)
+    layout = Layout(:sine, 600, 64, 0.9)
+    lines = List.filled_by(24, line => Line { start: line * 600, direction: :rightward })
+    frame = Strip {
+      bytes: digitize(channels, slide_noise, 1),
+      format: Format { channels: 2 },
+      lines,
+    }
+
+    choices: List<List<Size>> = [[0], [1], [0, 1]]
+    shows = choices.map(chosen => {
+      Search { layout, max_delay: usual_search(layout), channels: chosen }.measure(frame)
+        is not none
+    })
+
+    expect shows[2] == (shows[0] or shows[1])
+  }
+}

@@ -205,3 +205,10 @@ fn error_beside_movement(number: Int) -> F64? {
 test "still cells are pooled beside a clearer channel that only shows movement" {
   expect (error_beside_movement(2) else panic("not measured")) < 1.5
 }
+
+test "whatever moves in one channel, a pool gets the delay of still cells in another" {
+  set_time_limit(120s)
+  for number in 0..40 {
+    expect (error_beside_movement(number) else panic("not measured")) < 1.5
+  }
+}
