@@ -155,9 +155,14 @@ pub fn Meter.finish(edit self, edit frame: any Frame) -> Measurement? {
 
 fn Meter.best_reading(edit self, edit frame: any Frame) -> Reading? {
   for i, tiers in @tiers { @marks[@search.channels[i]] = tiers.marks() }
-  by_slopes = @search.by_slopes(channels_of(@bands, @marks), edit @surveys)
-  if by_slopes is none { @find_other_spots(edit frame) }
-  @search.decide(by_slopes, channels_of(@bands, @marks), @finders)
+  var doubted = List<Size>()
+  found = @search.with_slopes(channels_of(@bands, @marks), edit @surveys, @finders, edit doubted)
+  if found is not none { return found }
+
+  @find_other_spots(edit frame)
+  channels = channels_of(@bands, @marks)
+  matches = @search.matches(channels, @finders).filter(((channel, _)) => not doubted.has(channel))
+  @search.decide(none, channels, matches)
 }
 
 fn channels_of(summed: Bands, marked: [List<Mark>]) -> List<Channel> {
@@ -210,19 +215,14 @@ fn Meter.find_other_spots(edit self, edit frame: any Frame) {
 // Slopes suit a picture with much in it, and show a dim one through its noise. A few small beads
 // hardly move them, so beads are matched one by one. But grain can pass for beads, so a match
 // has to earn its say.
-fn Search.decide(self, from_slopes: Reading?, channels: [Channel], finders: [Finder]) -> Reading? {
-  var by_slopes = from_slopes, by_beads = List<(Reading, Match)>()
-  for finder in finders {
-    channel = finder.channel
-    matched = @by_beads(finder.spots, channels[channel].marks) else continue
-    if @reading_of(matched, channel) is some(reading) {
-      by_beads.push((reading, matched))
-    } else if by_slopes is some(slopes)
-        and slopes.channel == channel
-        and @discredits(matched, slopes, channels[channel]) {
-      by_slopes = none
-    }
-  }
+fn Search.decide(
+  self,
+  by_slopes: Reading?,
+  channels: [Channel],
+  matches: [(Size, Match)],
+) -> Reading? {
+  var by_beads =
+    matches.filter_map(((channel, matched)) => (try @reading_of(matched, channel), matched))
 
   // A correlation takes a pass over the whole frame, so it's only worked out for a reading that
   // would win if it were high enough.
@@ -265,6 +265,7 @@ fn overrules(by_beads: Reading, matched: Match, by_slopes: Reading) -> Bool {
 // Whether beads that give no reading show that the slopes lined up one of them with another. If
 // they might be grain, the whole frame has to match at their delay too, and on a peak of its own.
 fn Search.discredits(self, matched: Match, by_slopes: Reading, channel: Channel) -> Bool {
+  if @reading_of(matched, by_slopes.channel) is not none { return false }
   if matched.is_certain { return true }
   found = by_slopes.measurement
   delay = matched.delay.round().to_int() else panic("beads vote within a line either way")
@@ -280,6 +281,13 @@ fn Search.reading_of(self, matched: Match, channel: Size) -> Reading? {
   delay = try @whole_delay(matched.delay)
   measurement = Measurement { delay, fine_delay: matched.delay, correlation: F64.infinity() }
   Reading { channel, measurement, error: matched.error }
+}
+
+// Each channel whose beads agree on a delay.
+fn Search.matches(self, channels: [Channel], finders: [Finder]) -> List<(Size, Match)> {
+  finders.filter_map(finder => {
+    (finder.channel, try @by_beads(finder.spots, channels[finder.channel].marks))
+  })
 }
 
 // What looks like a glitch may be a tall bead, so it can make up the numbers. But what's left of a
@@ -305,26 +313,54 @@ fn Search.slide(self, found: [Spot]) -> Slide {
   Slide { spots: found, line_samples: @layout.line_samples, margin, max_delay: @max_delay }
 }
 
-// Fine detail is tried first, as it's more exact. Coarser detail shows through more noise.
-fn Search.by_slopes(self, channels: [Channel], edit fine: [Survey]) -> Reading? {
+// Decides from the clearest channel whose slopes hold up, and adds those that their own beads
+// discredit to `doubted`. Fine detail is tried first, as it's more exact. Coarser detail shows
+// through more noise.
+fn Search.with_slopes(
+  self,
+  channels: [Channel],
+  edit fine: [Survey],
+  finders: [Finder],
+  edit doubted: List<Size>,
+) -> Reading? {
+  var sharp = List<Candidate>()
   for i, edit survey in fine {
     channel = channels[@channels[i]]
     survey.redo_without(channel.marks, channel.bands)
+    if candidate(edit survey, channels, @channels[i]) is some(found) { sharp.push(found) }
   }
 
-  if @clearest(channels, edit fine) is some(best) { return @refine(channels, best, 1) }
+  if @follow_up(sharp, 1, channels, finders, edit doubted) is some(found) { return found }
   grid = try @grid(coarse, @max_delay)
-  var surveys = @channels.map(i => grid.without(channels[i].marks).survey(channels[i].bands))
-  @refine(channels, try @clearest(channels, edit surveys), coarse)
+  blurry = @channels.filter(i => sharp.all(tried => tried.channel != i)).filter_map(i => {
+    var survey = grid.without(channels[i].marks).survey(channels[i].bands)
+    candidate(edit survey, channels, i)
+  })
+
+  @follow_up(blurry, coarse, channels, finders, edit doubted)
 }
 
-fn Search.clearest(self, channels: [Channel], edit surveys: [Survey]) -> Candidate? {
-  var candidates = List<Candidate>()
-  for i, edit survey in surveys {
-    if candidate(edit survey, channels, @channels[i]) is some(found) { candidates.push(found) }
+fn Search.follow_up(
+  self,
+  candidates: [Candidate],
+  coarseness: Int,
+  channels: [Channel],
+  finders: [Finder],
+  edit doubted: List<Size>,
+) -> Reading? {
+  if candidates.is_empty() { return none }
+  matches = @matches(channels, finders)
+  for rough in candidates.sorted_by(rough => -rough.significance) {
+    by_slopes = @refine(channels, rough, coarseness) else continue
+    is_doubted = matches.any(((channel, matched)) => {
+      channel == rough.channel and @discredits(matched, by_slopes, channels[channel])
+    })
+
+    if not is_doubted { return @decide(by_slopes, channels, matches) }
+    doubted.push(rough.channel)
   }
 
-  try candidates.max_by(found => found.significance)
+  none
 }
 
 // The shorter turnaround. Slopes aren't compared this close to a line's ends.

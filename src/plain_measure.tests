@@ -78,20 +78,25 @@ fn Search.reading(self, frame: Strip) -> Reading? {
     plain_slopes.bands(frame, @layout.line_samples, channel)
   })
 
-  var by_slopes = @by_slopes(channels)
+  var by_slopes: Reading? = none, doubted = List<Size>()
+  for slopes in @by_slopes(channels) {
+    own = channels[slopes.channel]
+    if @by_beads(frame, slopes.channel, enough_to_check, @marks(own)) is some(matched)
+        and @reading_of(matched, channels, slopes.channel) is none
+        and @discredits(matched, slopes, own) {
+      doubted.push(slopes.channel)
+    } else {
+      by_slopes = slopes
+      break
+    }
+  }
+
   enough = if by_slopes is none { F64.infinity() } else { enough_to_check }
   var by_beads = List<(Reading, Match)>()
-  for channel in @channels {
+  for channel in @channels.filter(channel => not doubted.has(channel)) {
     matched = @by_beads(frame, channel, enough, @marks(channels[channel])) else continue
-    if @reading_of(matched, channels, channel) is some(reading) {
-      if is_convincing(matched, reading.measurement.correlation) {
-        by_beads.push((reading, matched))
-      }
-    } else if by_slopes is some(slopes)
-        and slopes.channel == channel
-        and @discredits(matched, slopes, channels[channel]) {
-      by_slopes = none
-    }
+    reading = @reading_of(matched, channels, channel) else continue
+    if is_convincing(matched, reading.measurement.correlation) { by_beads.push((reading, matched)) }
   }
 
   if by_slopes is some(slopes) {
@@ -153,21 +158,24 @@ fn Search.by_beads(self, frame: Strip, channel: Size, enough: F64, marked: [Mark
   if Slide { ..slide, spots: clear }.bears_out(matched.delay) { matched } else { none }
 }
 
-fn Search.by_slopes(self, channels: [List<Band>]) -> Reading? {
+// In the order that they're tried.
+fn Search.by_slopes(self, channels: [List<Band>]) -> List<Reading> {
+  var readings = List<Reading>(), tried = List<Size>()
   for coarseness in [1, 4] {
-    candidates = @channels.filter_map(channel => {
+    candidates = @channels.filter(channel => not tried.has(channel)).filter_map(channel => {
       candidate(try @grid(coarseness, @max_delay, channels[channel]), channels, channel)
     })
 
-    if candidates.max_by(found => found.significance) is some(best) {
-      grid = try @grid(coarseness, @max_delay, channels[best.channel])
-      measurement = try @refine(grid, channels[best.channel], best.delay)
-      error = F64(grid.span) / best.significance
-      return Reading { channel: best.channel, measurement, error, coarseness }
+    for rough in candidates.sorted_by(found => -found.significance) {
+      tried.push(rough.channel)
+      grid = @grid(coarseness, @max_delay, channels[rough.channel]) else panic("it has a grid")
+      measurement = @refine(grid, channels[rough.channel], rough.delay) else continue
+      error = F64(grid.span) / rough.significance
+      readings.push(Reading { channel: rough.channel, measurement, error, coarseness })
     }
   }
 
-  none
+  readings
 }
 
 fn Search.span(self) -> Size { (@layout.line_samples / 256).clamp(2, 1024) }
