@@ -70,7 +70,9 @@ pub fn Search.measure_pool(
     }
   }
 
-  if between - within > 2.0 * variance.sqrt() { none } else { reading.measurement }
+  if between - within <= 2.0 * variance.sqrt() { return reading.measurement }
+  rest = @channels.filter(channel => channel != reading.channel)
+  Search { ..self, channels: rest }.measure_pool(overlay, half)
 }
 
 fn Search.reading(self, frame: Strip) -> Reading? {

@@ -22,7 +22,15 @@ fn measure_pool(source: Recording, search: Search, pool: [Size]) -> Measurement?
 
   if pool.size < 2 { return none }
   var overlay = Overlay(source, pool, search.unused_margin())
-  var meter = Meter(search, overlay.rows(), source.format.channels)
-  shown = try meter.measure_whole(edit overlay)
-  if movement.explains(shown, source, overlay.frames) { none } else { shown.measurement }
+  var rest = search
+  while not rest.channels.is_empty() {
+    var meter = Meter(rest, overlay.rows(), source.format.channels)
+    shown = try meter.measure_whole(edit overlay)
+    if not movement.explains(shown, source, overlay.frames) { return shown.measurement }
+
+    // What's in another channel may be still.
+    rest.channels.retain(channel => channel != shown.channel)
+  }
+
+  none
 }
