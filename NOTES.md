@@ -9,8 +9,9 @@ None.
 2. My pixel totals are exactly those that a plain, sample-by-sample version gets.
 3. Nothing from one detector channel ever shows up in another channel's picture.
 4. A delay that's reported as measured or pooled makes the specimen's lines mesh, and not those of
-   something that the instrument added, however small, sparse or grainy the specimen is. That's only
-   promised if the true delay is within the search, and within the limits that README.md gives.
+   something that the instrument added, however small, sparse or grainy the specimen is, and wherever
+   it is in the picture. That's only promised if the true delay is within the search, and within the
+   limits that README.md gives.
 5. A frame that's too blank to measure, alone or in its pool, takes the delay of the nearest frame
    that's measured or pooled, and I'm told. That includes one with nothing to line up, and one that
    several delays fit equally well.
@@ -23,6 +24,7 @@ None.
    told that they were pooled.
 10. The stacks, the table and the chart are the same with `--projection` as without it.
 11. A projection shows each frame as it is in the finished stack, on any number of cores.
+12. A channel that can't show the delay never spoils one that can, in a frame or in a pool.
 
 ## Other rules that a user would notice
 - The stream is bare 16-bit samples, and the return sweep is taken to mirror the outward one.
@@ -35,7 +37,8 @@ None.
 - Memory doesn't grow with `--pool`, and a pooled run takes up to about twice as long as one without,
   or a little more with `--pool 2`.
 - A pool shows no delay if its odd frames only mesh with its even ones, and not by themselves. That
-  looks like movement, so a pool of two frames with a jump between them may show none.
+  looks like movement, so a pool of two frames with a jump between them may show none. Its other
+  channels are still tried.
 - If frames of just three lines start both ways, a pool is measured from those that start as its first
   one does. They all share that delay.
 - A pool's correlation is that of its frames' sum, so it may be above 0.7, or below their own.
@@ -60,7 +63,8 @@ None.
 - A frame counts as too blank if it has under three lines, or if its delay is beyond the search. Grainy
   beads show that only if the whole frame matches at their delay too.
 - Where a channel's beads and the rest of its picture disagree about the delay, the beads decide only
-  if they're smooth and account for nearly all that stands out. Otherwise they may be grain.
+  if they're smooth and account for nearly all that stands out, streaks included. Otherwise they may be
+  grain.
 - Grainy beads count only if the whole frame bears out their delay, or they're small and nearly all
   mesh. Then they also decide over a channel that's less clear than theirs.
 - A long, evenly spaced row of grainy beads may borrow, if grain could account for its delay's lead
@@ -73,8 +77,10 @@ None.
 - A frame of nothing but streaks that are steady for 13 lines from its top is measured as fibres are,
   and may borrow.
 - What's steady from top to bottom and is its own mirror image can't be told from a glitch or a ripple
-  in the electronics. So a frame of nothing but an upright fibre or a glow in the exact middle of the
-  picture is too blank, and a short frame of one dim cell there may be. A sharp grating is measured.
+  in the electronics. So a frame of nothing but a glow in the exact middle of the picture is too blank,
+  and a short frame of one dim cell there may be. A sharp grating is measured.
+- If part of a channel's lines is left out as the instrument's, its beads only count if two that are
+  clear of that part agree.
 - The correlation in delays.csv is that of the whole frame, less what was left out as the instrument's.
   So it may be low for a few beads on a noisy background, even though they were measured well.
 - A last frame that's cut short is left out, with a warning, and the run still succeeds.
