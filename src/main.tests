@@ -4,9 +4,9 @@ import server/scenarios {
   CommandResult, main_host, read_file, read_file_bytes, run_command, start_command, write_file,
 }
 import ./chart_reader
-import ./grainy
 import ./microscope { Scene }
 import ./plain
+import ./recordings
 import ./scans
 import ./slides
 
@@ -320,7 +320,7 @@ test "a slide of a few beads gets the delay at which its lines mesh" with scenar
   )
 
   with_tool(() => {
-    write_file("in", slides.recording(slide, line_samples, 16))
+    write_file("in", slides.stream(slide, line_samples, 16))
     expect run_command("in out --line-samples {line_samples} --lines 16 --width 512")
       == CommandResult { stdout: "Straightened 1 frame, with a delay of {delay}.\n" }
   })
@@ -328,7 +328,7 @@ test "a slide of a few beads gets the delay at which its lines mesh" with scenar
 
 test "beads are measured beside a dark channel, and a dark frame borrows from them" with scenarios {
   with_tool(() => {
-    write_file("in", slides.recording(slides.with_a_dark_frame, 1024, 45, channels: 2))
+    write_file("in", slides.stream(slides.with_a_dark_frame, 1024, 45, channels: 2))
     settings = "--line-samples 1024 --lines 15 --width 512 --channels 2 --first-line leftward"
     expect run_command("in out {settings}") == CommandResult {
       stdout: "Straightened 3 frames, with delays from -8 to -5.\n"
@@ -342,24 +342,24 @@ test "beads are measured beside a dark channel, and a dark frame borrows from th
 test "beads that mesh beyond the search, and stray photons, are too blank" with scenarios {
   with_tool(() => {
     command = "in out --line-samples 1024 --lines 16 --width 512"
-    write_file("in", slides.recording(slides.meshes_at_20, 1024, 16))
+    write_file("in", slides.stream(slides.meshes_at_20, 1024, 16))
     expect_refusal("{command} --max-delay 10", 3, "no frame shows a clear delay")
-    write_file("in", slides.recording(slides.stray_photons, 1024, 16))
+    write_file("in", slides.stream(slides.stray_photons, 1024, 16))
     expect_refusal(command, 3, "no frame shows a clear delay")
   })
 }
 
 test "grainy cells, fibres and beads get the delay at which their lines mesh" with scenarios {
   (file, settings, delay) = each(
-    (grainy.cells_at_17, "--line-samples 4096 --lines 16", 17),
-    (grainy.cells_at_minus_23, "--line-samples 4096 --lines 16", -23),
-    (grainy.cells_at_40, "--line-samples 4096 --lines 24", 40),
-    (grainy.fibres_at_minus_12, "--line-samples 4096 --lines 24", -12),
-    (grainy.beads_at_minus_35, "--line-samples 2048 --lines 16", -35),
+    (recordings.cells_at_17, "--line-samples 4096 --lines 16", 17),
+    (recordings.cells_at_minus_23, "--line-samples 4096 --lines 16", -23),
+    (recordings.cells_at_40, "--line-samples 4096 --lines 24", 40),
+    (recordings.fibres_at_minus_12, "--line-samples 4096 --lines 24", -12),
+    (recordings.beads_at_minus_35, "--line-samples 2048 --lines 16", -35),
   )
 
   with_tool(() => {
-    write_file("in", grainy.recording(file))
+    write_file("in", recordings.stream(file))
     expect run_command("in out {settings} --width 256")
       == CommandResult { stdout: "Straightened 1 frame, with a delay of {delay}.\n" }
   })
@@ -369,7 +369,7 @@ test "a grainy second channel leaves the delay that the bright one shows" with s
   settings = "--line-samples 2048 --lines 24 --width 256 --channels 2"
   choice = each("", " --measure-channel 1")
   with_tool(() => {
-    write_file("in", grainy.recording(grainy.bright_and_grainy_at_31))
+    write_file("in", recordings.stream(recordings.bright_and_grainy_at_31))
     expect run_command("in out {settings}{choice}")
       == CommandResult { stdout: "Straightened 1 frame, with a delay of 31.\n" }
   })
@@ -396,7 +396,7 @@ fn rows_of(runs: [(Int, Str)]) -> List<Text> {
 
 test "frames that are too dim alone show their delay together" with scenarios {
   with_tool(() => {
-    write_file("in", grainy.recording(grainy.pool_dim))
+    write_file("in", recordings.stream(recordings.pool_dim))
     expect_refusal("in out {scanned}", 3, "try --pool")
     expect_refusal("in out {scanned} --pool 8 --max-delay 5", 3, "delay of up to 5 samples")
     expect run_command("in out {scanned} --pool 8") == CommandResult {
@@ -408,18 +408,22 @@ test "frames that are too dim alone show their delay together" with scenarios {
 
 test "each group has its own pool, which leaves out its clear frames" with scenarios {
   (file, size, expected) = each(
-    (grainy.pool_drift, 8, rows_of([(8, "-6,pooled,"), (11, "-3,pooled,")])),
-    (grainy.pool_shut, 8, rows_of([(8, "5,pooled,"), (8, "5,borrowed,8")])),
-    (grainy.pool_mixed, 10, rows_of([(1, "20,measured,"), (8, "7,pooled,"), (1, "20,measured,")])),
+    (recordings.pool_drift, 8, rows_of([(8, "-6,pooled,"), (11, "-3,pooled,")])),
+    (recordings.pool_shut, 8, rows_of([(8, "5,pooled,"), (8, "5,borrowed,8")])),
     (
-      grainy.pool_bright,
+      recordings.pool_mixed,
+      10,
+      rows_of([(1, "20,measured,"), (8, "7,pooled,"), (1, "20,measured,")]),
+    ),
+    (
+      recordings.pool_bright,
       4,
       rows_of([(1, "4,measured,"), (1, "4,borrowed,1"), (1, "11,borrowed,4"), (1, "11,measured,")]),
     ),
   )
 
   with_tool(() => {
-    write_file("in", grainy.recording(file))
+    write_file("in", recordings.stream(file))
     expect run_command("in out {scanned} --pool {size}").exit_code == 0
     expect reported("out") == expected
   })
@@ -429,7 +433,7 @@ test "frames that start either way are pooled, in the channel that shows it" wit
   command = "in out --line-samples 256 --lines 31 --width 64 --channels 2 --pool 50"
   choice = each("", " --measure-channel 2")
   with_tool(() => {
-    write_file("in", grainy.recording(grainy.pool_odd))
+    write_file("in", recordings.stream(recordings.pool_odd))
     expect_refusal("{command} --measure-channel 1", 3, "no frame shows a clear delay")
     expect run_command("{command}{choice}").exit_code == 0
     expect reported("out") == rows_of([(10, "12,pooled,")])
@@ -549,7 +553,7 @@ test "the projection of one frame is the same file as its stack" with scenarios 
 
 test "the projection's line comes last in the summary, if the run finds a delay" with scenarios {
   with_tool(() => {
-    write_file("in", grainy.recording(grainy.pool_shut))
+    write_file("in", recordings.stream(recordings.pool_shut))
     expect run_command("in shut {scanned} --pool 8 --projection") == CommandResult {
       stdout: "Straightened 16 frames, with a delay of 5.\n"
         + "8 frames shared a pooled delay: see delays.csv.\n"
@@ -557,7 +561,7 @@ test "the projection's line comes last in the summary, if the run finds a delay"
         + "Projected 16 frames into one picture for each channel.\n",
     }
 
-    write_file("in", grainy.recording(grainy.pool_dim))
+    write_file("in", recordings.stream(recordings.pool_dim))
     expect_refusal("in out {scanned} --projection", 3, "try --pool")
     expect run_command("in out {scanned} --pool 8 --pixel total --projection") == CommandResult {
       stdout: "Straightened 8 frames, with a delay of 9.\n"
@@ -668,7 +672,7 @@ const troubled = "in out --line-samples 900 --width 128"
 
 fn expect_one_delay(file: [u8], settings: Str, delay: Int) {
   with_tool(() => {
-    write_file("in", grainy.recording(file))
+    write_file("in", recordings.stream(file))
     expect run_command("{troubled} {settings}")
       == CommandResult { stdout: "Straightened 1 frame, with a delay of {delay}.\n" }
   })
@@ -676,32 +680,32 @@ fn expect_one_delay(file: [u8], settings: Str, delay: Int) {
 
 fn expect_too_blank(file: [u8], settings: Str) {
   with_tool(() => {
-    write_file("in", grainy.recording(file))
+    write_file("in", recordings.stream(file))
     expect_refusal("{troubled} {settings}", 3, "no frame shows a clear delay")
   })
 }
 
 test "cells with a glitch get their own delay, and don't spoil a clean channel" with scenarios {
   choice = each("", " --measure-channel 1", " --measure-channel 2")
-  expect_one_delay(grainy.glitch_on_cells_at_20, "--lines 64 --channels 2{choice}", 20)
+  expect_one_delay(recordings.glitch_on_cells_at_20, "--lines 64 --channels 2{choice}", 20)
 }
 
 test "a weak glitch does no harm" with scenarios {
-  expect_one_delay(grainy.weak_glitch_at_minus_14, "--lines 32", -14)
+  expect_one_delay(recordings.weak_glitch_at_minus_14, "--lines 32", -14)
 }
 
 test "an even glow is too blank, though the laser is blanked late" with scenarios {
-  expect_too_blank(grainy.blanked_glow, "--lines 128")
+  expect_too_blank(recordings.blanked_glow, "--lines 128")
 }
 
 test "clear cells get their own delay, though the laser is blanked late" with scenarios {
-  expect_one_delay(grainy.blanked_cells_at_60, "--lines 32", 60)
+  expect_one_delay(recordings.blanked_cells_at_60, "--lines 32", 60)
 }
 
 test "shuttered frames with a glitch and stray photons borrow, alone or in pools" with scenarios {
   pool = each(1, 2, 8)
   with_tool(() => {
-    write_file("in", grainy.recording(grainy.shuttered_glitch))
+    write_file("in", recordings.stream(recordings.shuttered_glitch))
     expect run_command("in out {scanned} --pool {pool}") == CommandResult {
       stdout: "Straightened 8 frames, with a delay of 5.\n"
         + "7 frames were too blank to measure, and borrowed a delay: see delays.csv.\n",
@@ -712,32 +716,35 @@ test "shuttered frames with a glitch and stray photons borrow, alone or in pools
 test "a grid on a straight sweep, which several delays fit equally well, is too blank"
     with scenarios {
   expect_too_blank(
-    grainy.straight_grid,
+    recordings.straight_grid,
     each("--lines 64", "--lines 32 --pool 2") + " --sweep steady",
   )
 }
 
 test "a grid on a sine sweep is measured" with scenarios {
-  expect_one_delay(grainy.sine_grid_at_20, "--lines 32", 20)
+  expect_one_delay(recordings.sine_grid_at_20, "--lines 32", 20)
 }
 
 test "bright beads aren't lined up with their echoes" with scenarios {
-  expect_one_delay(grainy.echo_at_20, "--lines 32", 20)
+  expect_one_delay(recordings.echo_at_20, "--lines 32", 20)
 }
 
 test "a vessel near the middle doesn't spoil the cells in another channel" with scenarios {
-  (file, delay) =
-    each((grainy.walls_at_21, 21), (grainy.bars_at_15, 15), (grainy.filled_vessel_at_16, 16))
+  (file, delay) = each(
+    (recordings.walls_at_21, 21),
+    (recordings.bars_at_15, 15),
+    (recordings.filled_vessel_at_16, 16),
+  )
   expect_one_delay(file, "--lines 24 --channels 2", delay)
 }
 
 test "walls near the middle don't spoil the cells that they're among" with scenarios {
-  expect_one_delay(grainy.walls_among_cells_at_28, "--lines 24", 28)
+  expect_one_delay(recordings.walls_among_cells_at_28, "--lines 24", 28)
 }
 
 fn expect_own_delay_or_too_blank(file: [u8], settings: Str, delay: Int) {
   with_tool(() => {
-    write_file("in", grainy.recording(file))
+    write_file("in", recordings.stream(file))
     outcome = run_command("{troubled} {settings}")
     if outcome.exit_code == 3 {
       expect outcome.stderr.contains("clear delay") and has_no_stack()
@@ -749,23 +756,23 @@ fn expect_own_delay_or_too_blank(file: [u8], settings: Str, delay: Int) {
 
 test "walls near the middle get their own delay, or are too blank" with scenarios {
   settings = "--lines 24 --channels 2 --measure-channel 2"
-  expect_own_delay_or_too_blank(grainy.walls_at_21, settings, 21)
+  expect_own_delay_or_too_blank(recordings.walls_at_21, settings, 21)
 }
 
 test "so does a pool of dim ones, which can be given its delay" with scenarios {
-  expect_own_delay_or_too_blank(grainy.dim_walls_at_5, "--lines 24 --pool 4", 5)
+  expect_own_delay_or_too_blank(recordings.dim_walls_at_5, "--lines 24 --pool 4", 5)
   with_tool(() => {
-    write_file("in", grainy.recording(grainy.dim_walls_at_5))
+    write_file("in", recordings.stream(recordings.dim_walls_at_5))
     expect run_command("{troubled} --lines 24 --delay 5")
       == CommandResult { stdout: "Straightened 4 frames, with a delay of 5.\n" }
   })
 }
 
 test "a vessel that's off to one side is measured" with scenarios {
-  expect_one_delay(grainy.side_vessel_at_minus_12, "--lines 24", -12)
+  expect_one_delay(recordings.side_vessel_at_minus_12, "--lines 24", -12)
 }
 
 test "two glitches are too blank, and don't spoil cells" with scenarios {
-  expect_too_blank(grainy.two_glitches, "--lines 24")
-  expect_one_delay(grainy.two_glitches_on_cells_at_18, "--lines 24", 18)
+  expect_too_blank(recordings.two_glitches, "--lines 24")
+  expect_one_delay(recordings.two_glitches_on_cells_at_18, "--lines 24", 18)
 }

@@ -1,5 +1,5 @@
-// Recordings of bead slides that a facility sent in, for tests. Each line of one is a row, a time,
-// and the heights of the samples from there on, in steps of 256. The rest is background.
+// Simulated recordings of bead slides, for tests. Each line of one is a row, a time, and the
+// heights of the samples from there on, in steps of 256. The rest is background.
 import random
 
 // 16 lines of 1,024 samples.
@@ -133,7 +133,7 @@ pub const stray_photons = """
   """
 
 // The beads are in the last channel. Every sample has 26 levels of noise, above 9,025.
-pub fn recording(slide: Str, line_samples: Size, rows: Size, channels: Size = 1) -> List<u8> {
+pub fn stream(slide: Str, line_samples: Size, rows: Size, channels: Size = 1) -> List<u8> {
   var rng = random.new(1)
   var samples = List.filled_by(line_samples * rows * channels, _ => 9025 + rng.below(26))
   for line in slide.lines() {

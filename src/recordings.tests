@@ -1,9 +1,9 @@
-// Recordings of grainy specimens that a facility sent in, for tests. Each file has a byte for every
+// Simulated recordings from the tickets, for tests. Each file in recordings/ has a byte for every
 // sample, which is its height in steps of 256.
 import gzip
 import random
 
-// Each is one frame, of lines that are 4,096 samples long.
+// Grainy specimens. Each is one frame, of lines that are 4,096 samples long.
 pub const cells_at_17: [u8] = embed "recordings/cells-at-17.gz"
 pub const cells_at_minus_23: [u8] = embed "recordings/cells-at-minus-23.gz"
 pub const cells_at_40: [u8] = embed "recordings/cells-at-40.gz"
@@ -51,7 +51,7 @@ pub const two_glitches: [u8] = embed "recordings/two-glitches.gz"
 pub const two_glitches_on_cells_at_18: [u8] = embed "recordings/two-glitches-on-cells-at-18.gz"
 
 // Every sample has 26 levels of noise, above 9,025.
-pub fn recording(file: [u8]) -> List<u8> {
+pub fn stream(file: [u8]) -> List<u8> {
   var rng = random.new(1), bytes = List<u8>()
   for height in gzip.decompress(file) {
     bytes.put_le16(u16(9025 + rng.below(26) + 256 * Int(height)))
