@@ -4,10 +4,11 @@ import server/scenarios {
   CommandResult, main_host, read_file, read_file_bytes, run_command, start_command, write_file,
 }
 import ./chart_reader
+import ./measure { Measurement }
 import ./microscope { Scene }
 import ./plain
 import ./recordings
-import ./scans
+import ./scans { Scan }
 import ./slides
 
 // Two frames of two lines, each with six samples.
@@ -21,12 +22,15 @@ fn stream_of(values: [Int]) -> List<u8> {
 
 fn counting(count: Size) -> List<u8> { stream_of(List.filled_by(count, i => 10 * i)) }
 
-fn with_tool(scene: fn()) {
+// Starts a machine that has the stream in "in", and a straight sweep's shape in "steady".
+fn with_stream(stream: [u8], scene: fn()) {
   scenarios.run(main, autostart: false, files: [("steady", "0\n1\n")], () => {
-    write_file("in", counting(24))
+    write_file("in", stream)
     scene()
   })
 }
+
+fn with_tool(scene: fn()) { with_stream(counting(24), scene) }
 
 // Follows a classic TIFF's chain of directories, and returns each page's pixels as 16-bit numbers.
 fn pages(path: Str, is_signed: Bool = false) -> List<List<Int>> {
@@ -208,8 +212,44 @@ test "whatever delay was guessed for a frame, its pictures have the reported one
   })
 }
 
+// This frame of a drawn scan can always be measured.
+const clear_frame = 4
+
+// A scan whose delay wanders, and in which about this share of the frames are blank.
+fn draw_scan(
+  edit rng: random.Rng,
+  frames: Size,
+  blank_share: F64,
+  rows: (Size, Size),
+  max_channels: Size,
+) -> Scan {
+  usual = rng.between(-3, 3)
+  lags: List<Int?> = List.filled_by(frames, frame => {
+    if frame != clear_frame and rng.chance(blank_share) { none } else { usual + rng.between(-1, 1) }
+  })
+
+  (height, channels) = (rng.between(rows.0, rows.1), rng.between(1, max_channels))
+  length = scans.lengths[rng.below(scans.lengths.size)]
+  scans.draw(edit rng, height, channels, length, lags)
+}
+
+// Swaps from `least` to 70% of each other frame's samples for noise, so that some are pooled.
+fn dim_all_but_one(edit scan: Scan, edit rng: random.Rng, least: F64) {
+  for frame in 0..scan.frames {
+    if frame != clear_frame {
+      scan.speckle(edit rng, frame, least + (0.7 - least) * rng.float())
+    }
+  }
+}
+
+// Tries the orders in which the cores could do their work.
+fn straighten_in_any_order(cores: Int, settings: Str) {
+  command = "STET_CORES={cores} in out {settings}"
+  simulate(only: [], () => { expect run_command(command).exit_code == 0 })
+}
+
 // The reliable frame that's nearest, found by looking further and further either way.
-fn nearest(found: [measure.Measurement?], frame: Size) -> Int {
+fn nearest(found: [Measurement?], frame: Size) -> Int {
   for distance in 0..found.size {
     for other in [frame - distance, frame + distance] {
       if found.get(other) is some(some(_)) { return other }
@@ -219,38 +259,59 @@ fn nearest(found: [measure.Measurement?], frame: Size) -> Int {
   panic("no frame is reliable")
 }
 
+// Each frame's measurement and status, by the plain versions and the rules as README.md gives them.
+fn plainly_pooled(scan: Scan, size: Size) -> List<(Measurement?, Text)> {
+  var found = List<(Measurement?, Text)>()
+  while found.size < scan.frames {
+    (first, left) = (found.size, scan.frames - found.size)
+    var pool = List<Size>()
+    for frame in first..first + if left < 2 * size { left } else { size } {
+      own = scan.plain_measurement(frame)
+      found.push((own, "measured"))
+      if (own?.correlation else 0.0) < 0.7 { pool.push(frame) }
+    }
+
+    together = scan.plain_pooled(pool) else continue
+    for frame in pool { found[frame] = (together, "pooled") }
+  }
+
+  found
+}
+
+// Checks the table, the chart and every page of totals against each frame's measurement and status.
+fn expect_plain_results(scan: Scan, found: [(Measurement?, Text)]) {
+  table = (read_file("out/delays.csv") else panic("the table is missing")).lines()[1..]
+  chart = chart_reader.frames_in(read_file("out/drift.svg") else panic("the chart is missing"))
+  stacks = List.filled_by(scan.format.channels, channel => pages("out/channel-{channel + 1}.tif"))
+  expect table.size == scan.frames and chart.size == scan.frames
+  expect stacks.all(stack => stack.size == scan.frames)
+  for frame, (own, status) in found {
+    lender = nearest(found.map(((measurement, _)) => measurement), frame)
+    delay = found[lender].0?.delay else panic("it's reliable")
+    expect table[frame]
+      == "{frame + 1},{delay}," + match own {
+        some(shown) => "{status},,{shown.fine_delay.to_fixed(2)},{shown.correlation.to_fixed(3)}"
+        none => "borrowed,{lender + 1},,"
+      }
+
+    expect chart[frame].delay == delay
+    expect (chart[frame].cross is not none) == (own is none)
+    expect (chart[frame].diamond is not none) == (status == "pooled")
+    for channel, stack in stacks {
+      expect stream_of(stack[frame]) == scan.plain_page(frame, channel, delay)
+    }
+  }
+}
+
 test "in any order of the cores, the pictures, table and chart have the plain delays" (seed: u64)
     with scenarios {
   set_time_limit(120s)
   var rng = random.new(seed)
-  usual = rng.between(-3, 3)
-  lags: List<Int?> = List.filled_by(9, frame => {
-    if frame != 4 and rng.chance(0.35) { none } else { usual + rng.between(-1, 1) }
-  })
-
-  (rows, channels, length) = (rng.between(8, 13), rng.between(1, 5), rng.below(scans.lengths.size))
-  scan = scans.draw(edit rng, rows, channels, scans.lengths[length], lags)
-  found = List.filled_by(lags.size, frame => scan.plain_measurement(frame))
-  command = "STET_CORES={rng.between(1, 4)} in out {scan.options()} --pixel total"
-  with_tool(() => {
-    write_file("in", scan.stream)
-    simulate(only: [], () => { expect run_command(command).exit_code == 0 })
-    table = reported("out")
-    chart = chart_reader.frames_in(read_file("out/drift.svg") else panic("the chart is missing"))
-    stacks = List.filled_by(channels, channel => pages("out/channel-{channel + 1}.tif"))
-    expect table.size == lags.size
-      and chart.size == lags.size
-      and stacks.all(stack => stack.size == lags.size)
-    for frame, own in found {
-      lender = nearest(found, frame)
-      delay = found[lender]?.delay else panic("it's reliable")
-      expect table[frame]
-        == "{frame + 1},{delay}," + if own is none { "borrowed,{lender + 1}" } else { "measured," }
-      expect (chart[frame].delay, chart[frame].cross is not none) == (delay, own is none)
-      for channel, stack in stacks {
-        expect stream_of(stack[frame]) == scan.plain_page(frame, channel, delay)
-      }
-    }
+  scan = draw_scan(edit rng, frames: 9, blank_share: 0.35, rows: (8, 13), max_channels: 5)
+  (found, cores) = (plainly_pooled(scan, 1), rng.between(1, 4))
+  with_stream(scan.stream, () => {
+    straighten_in_any_order(cores, "{scan.options()} --pixel total")
+    expect_plain_results(scan, found)
   })
 }
 
@@ -376,7 +437,7 @@ test "a grainy second channel leaves the delay that the bright one shows" with s
 }
 
 test "the summary counts the pooled frames, and then those that borrowed" {
-  found = measure.Measurement { delay: 5, fine_delay: 5.1, correlation: 0.5 }
+  found = Measurement { delay: 5, fine_delay: 5.1, correlation: 0.5 }
   expect summary([:borrowed(5, 1), :pooled(found), :pooled(found)]) == """
     Straightened 3 frames, with a delay of 5.
     2 frames shared a pooled delay: see delays.csv.
@@ -449,68 +510,18 @@ test "more pooling is only suggested if there's more than one group" with scenar
   })
 }
 
-// Each frame's measurement and status, by the plain versions and the rules as README.md gives them.
-fn plainly_pooled(
-  scan: scans.Scan,
-  frames: Size,
-  size: Size,
-) -> List<(measure.Measurement?, Text)> {
-  var found = List<(measure.Measurement?, Text)>()
-  while found.size < frames {
-    (first, left) = (found.size, frames - found.size)
-    var pool = List<Size>()
-    for frame in first..first + if left < 2 * size { left } else { size } {
-      own = scan.plain_measurement(frame)
-      found.push((own, "measured"))
-      if (own?.correlation else 0.0) < 0.7 { pool.push(frame) }
-    }
-
-    together = scan.plain_pooled(pool) else continue
-    for frame in pool { found[frame] = (together, "pooled") }
-  }
-
-  found
-}
-
 test "with any --pool and order of the cores, the delays and pictures are the plain ones" (
   seed: u64,
 ) with scenarios {
   set_time_limit(120s)
   var rng = random.new(seed)
-  usual = rng.between(-3, 3)
-  lags: List<Int?> = List.filled_by(11, frame => {
-    if frame != 4 and rng.chance(0.25) { none } else { usual + rng.between(-1, 1) }
-  })
-
-  (rows, channels, length) = (rng.between(10, 15), rng.between(1, 3), rng.below(scans.lengths.size))
-  var scan = scans.draw(edit rng, rows, channels, scans.lengths[length], lags)
-  for frame in 0..lags.size {
-    if frame != 4 { scan.speckle(edit rng, frame, 0.2 + 0.5 * rng.float()) }
-  }
-
+  var scan = draw_scan(edit rng, frames: 11, blank_share: 0.25, rows: (10, 15), max_channels: 3)
+  dim_all_but_one(edit scan, edit rng, least: 0.2)
   size = rng.between(1, 6)
-  found = plainly_pooled(scan, lags.size, size)
-  command = "STET_CORES={rng.between(1, 4)} in out {scan.options()} --pixel total --pool {size}"
-  with_tool(() => {
-    write_file("in", scan.stream)
-    simulate(only: [], () => { expect run_command(command).exit_code == 0 })
-    table = read_file("out/delays.csv") else panic("the table is missing")
-    chart = chart_reader.frames_in(read_file("out/drift.svg") else panic("the chart is missing"))
-    stacks = List.filled_by(channels, channel => pages("out/channel-{channel + 1}.tif"))
-    for frame, (own, status) in found {
-      lender = nearest(found.map(((measurement, _)) => measurement), frame)
-      delay = found[lender].0?.delay else panic("it's reliable")
-      expect table.lines()[frame + 1]
-        == "{frame + 1},{delay}," + match own {
-          some(shown) => "{status},,{shown.fine_delay.to_fixed(2)},{shown.correlation.to_fixed(3)}"
-          none => "borrowed,{lender + 1},,"
-        }
-
-      expect (chart[frame].delay, chart[frame].diamond is not none) == (delay, status == "pooled")
-      for channel, stack in stacks {
-        expect stream_of(stack[frame]) == scan.plain_page(frame, channel, delay)
-      }
-    }
+  (found, cores) = (plainly_pooled(scan, size), rng.between(1, 4))
+  with_stream(scan.stream, () => {
+    straighten_in_any_order(cores, "{scan.options()} --pixel total --pool {size}")
+    expect_plain_results(scan, found)
   })
 }
 
@@ -604,25 +615,15 @@ test "a projection has each frame at its reported delay, and changes no other fi
     with scenarios {
   set_time_limit(120s)
   var rng = random.new(seed)
-  usual = rng.between(-3, 3)
-  lags: List<Int?> = List.filled_by(7, frame => {
-    if frame != 4 and rng.chance(0.25) { none } else { usual + rng.between(-1, 1) }
-  })
-
-  (rows, channels, length) = (rng.between(10, 26), rng.between(1, 3), rng.below(scans.lengths.size))
-  var scan = scans.draw(edit rng, rows, channels, scans.lengths[length], lags)
-  for frame in 0..lags.size {
-    if frame != 4 { scan.speckle(edit rng, frame, 0.7 * rng.float()) }
-  }
-
+  var scan = draw_scan(edit rng, frames: 7, blank_share: 0.25, rows: (10, 26), max_channels: 3)
+  dim_all_but_one(edit scan, edit rng, least: 0.0)
   is_mean = rng.chance(0.5)
   settings = "{scan.options()} --pool {rng.between(1, 4)}"
     + if is_mean { "" } else { " --pixel total" }
-  command = "STET_CORES={rng.between(1, 4)} in out {settings} --projection"
-  with_tool(() => {
-    write_file("in", scan.stream)
+  (channels, cores) = (scan.format.channels, rng.between(1, 4))
+  with_stream(scan.stream, () => {
     expect run_command("in without {settings}").exit_code == 0
-    simulate(only: [], () => { expect run_command(command).exit_code == 0 })
+    straighten_in_any_order(cores, "{settings} --projection")
     stacks = List.filled_by(channels, channel => "channel-{channel + 1}.tif")
     for name in stacks + ["delays.csv", "drift.svg"] {
       expect read_file_bytes("out/{name}") == read_file_bytes("without/{name}")

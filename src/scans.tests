@@ -12,7 +12,14 @@ import ./timing { Direction, Line, LineLength, Timing }
 pub const lengths: List<LineLength> = [150.5, 160, 171.3, 203.9, 217, 256.1]
 
 // A stream, and its settings. Lines are `tenths / 10` samples apart.
-pub data Scan { stream: List<u8>, format: Format, timing: Timing, tenths: Size, layout: Layout }
+pub data Scan {
+  stream: List<u8>,
+  frames: Size,
+  format: Format,
+  timing: Timing,
+  tenths: Size,
+  layout: Layout,
+}
 
 pub fn Scan.lines(self, frame: Size) -> List<Line> {
   List.filled_by(@timing.rows, row => {
@@ -46,6 +53,7 @@ pub fn draw(
   ticks = timing.start + lags.size * (rows + timing.flyback) * tenths / 10
   var scan = Scan {
     stream: rng.bytes(2 * channels * ticks).map(byte => byte % 4),
+    frames: lags.size,
     format: Format { channels, is_signed: rng.chance(0.5) },
     timing,
     tenths,
