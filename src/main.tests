@@ -7,7 +7,7 @@ import ./chart_reader
 import ./measure { Measurement }
 import ./microscope { Scene }
 import ./plain
-import ./recordings
+import ./recordings { unpacked }
 import ./scans { Scan }
 import ./slides
 
@@ -65,8 +65,7 @@ test "alternate lines are reversed, and the turnarounds are dropped" with scenar
 }
 
 test "a delay, a start, flyback and a leftward first line all move the windows" with scenarios {
-  with_tool(() => {
-    write_file("in", counting(31))
+  with_stream(counting(31), () => {
     expect run_command("{tiny} --delay -2 --start 1 --flyback 1 --first-line leftward")
       == CommandResult { stdout: "Straightened 2 frames, with a delay of -2.\n" }
     expect pages("out/channel-1.tif") == [[35, 15, 75, 95], [195, 215, 275, 255]]
@@ -74,8 +73,7 @@ test "a delay, a start, flyback and a leftward first line all move the windows" 
 }
 
 test "each channel gets its own stack, of signed totals if asked" with scenarios {
-  with_tool(() => {
-    write_file("in", stream_of(List.filled_by(24, i => if i % 2 == 0 { 7 } else { -3 })))
+  with_stream(stream_of(List.filled_by(24, i => if i % 2 == 0 { 7 } else { -3 })), () => {
     expect run_command("{tiny} --delay 0 --channels 2 --signed --pixel total").exit_code == 0
     expect pages("out/channel-1.tif", true) == [[14, 0, 14, 0, 14, 0, 14, 0]]
     expect pages("out/channel-2.tif", true) == [[-6, -1, -6, -1, -6, -1, -6, -1]]
@@ -83,8 +81,7 @@ test "each channel gets its own stack, of signed totals if asked" with scenarios
 }
 
 test "a frame that was cut short is reported" with scenarios {
-  with_tool(() => {
-    write_file("in", counting(24)[..47])
+  with_stream(counting(24)[..47], () => {
     expect run_command("{tiny} --delay 0") == CommandResult {
       stdout: "Straightened 1 frame, with a delay of 0.\n",
       stderr: "straighten: ignored the last 23 bytes, less than a frame\n",
@@ -97,6 +94,32 @@ fn expect_refusal(arguments: Str, exit_code: u8, message: Str) {
   expect (outcome.exit_code, outcome.stdout) == (exit_code, "")
   expect outcome.stderr.contains(message)
   expect has_no_stack()
+}
+
+// Each of these runs the command once, on a new machine.
+fn expect_summary(stream: [u8], settings: Str, stdout: Str) {
+  with_stream(stream, () => {
+    expect run_command("in out {settings}") == CommandResult { stdout }
+  })
+}
+
+fn expect_one_delay(stream: [u8], settings: Str, delay: Int) {
+  expect_summary(stream, settings, "Straightened 1 frame, with a delay of {delay}.\n")
+}
+
+fn expect_too_blank(stream: [u8], settings: Str) {
+  with_stream(stream, () => expect_refusal("in out {settings}", 3, "no frame shows a clear delay"))
+}
+
+fn expect_own_delay_or_too_blank(stream: [u8], settings: Str, delay: Int) {
+  with_stream(stream, () => {
+    outcome = run_command("in out {settings}")
+    if outcome.exit_code == 3 {
+      expect outcome.stderr.contains("clear delay") and has_no_stack()
+    } else {
+      expect outcome.exit_code == 0 and outcome.stdout.contains(" with a delay of {delay}.\n")
+    }
+  })
 }
 
 test "settings that can't work are refused" with scenarios {
@@ -162,8 +185,7 @@ fn reported(folder: Str) -> List<Text> {
 }
 
 test "each frame is straightened with the delay that's reported for it" with scenarios {
-  with_tool(() => {
-    write_file("in", microscope.digitize([drifting([none, 6, none, none, -9])], 20.0, 1))
+  with_stream(microscope.digitize([drifting([none, 6, none, none, -9])], 20.0, 1), () => {
     expect run_command("in out {scanned}") == CommandResult {
       stdout: "Straightened 5 frames, with delays from -9 to 6.\n"
         + "3 frames were too blank to measure, and borrowed a delay: see delays.csv.\n",
@@ -192,8 +214,7 @@ test "whatever delay was guessed for a frame, its pictures have the reported one
   stream = microscope.digitize([drifting(delays)], 20.0, seed)
   samples = plain.channel_of(stream, Format {}, 0)
   layout = Layout(:sine, 256, 64, 0.9)
-  with_tool(() => {
-    write_file("in", stream)
+  with_stream(stream, () => {
     expect run_command("in out {scanned} --pixel total").exit_code == 0
     written = pages("out/channel-1.tif")
     for frame, row in reported("out") {
@@ -316,8 +337,7 @@ test "in any order of the cores, the pictures, table and chart have the plain de
 }
 
 test "the delay can be taken from one channel alone" with scenarios {
-  with_tool(() => {
-    write_file("in", microscope.digitize([drifting([4]), drifting([10])], 20.0, 1))
+  with_stream(microscope.digitize([drifting([4]), drifting([10])], 20.0, 1), () => {
     for (channel, delay) in [(1, 4), (2, 10)] {
       command = "in out{channel} {scanned} --channels 2 --measure-channel {channel}"
       expect run_command(command).exit_code == 0
@@ -327,8 +347,7 @@ test "the delay can be taken from one channel alone" with scenarios {
 }
 
 test "with no frame to borrow from, the run fails, and can be tried again" with scenarios {
-  with_tool(() => {
-    write_file("in", microscope.digitize([drifting([none, 50])], 20.0, 1))
+  with_stream(microscope.digitize([drifting([none, 50])], 20.0, 1), () => {
     expect_refusal("in out {scanned}", 3, "no frame shows a clear delay of up to 32 samples")
     expect run_command("in out {scanned} --max-delay 64").exit_code == 0
     expect reported("out") == ["1,50,borrowed,2", "2,50,measured,"]
@@ -340,16 +359,14 @@ test "any small recording and settings end with an answer or a message" (seed: u
   command = "in out --line-samples {rng.between(2, 40)}.{rng.below(10)} --lines {rng.between(1, 9)}"
     + " --width {rng.between(1, 4)} --fill 0.{rng.between(3, 9)} --channels {rng.between(1, 5)}"
     + " --flyback {rng.below(3)} --start {rng.below(9)} --pool {each(1, rng.between(2, 6))}"
-  with_tool(() => {
-    write_file("in", rng.bytes(rng.below(4000)))
+  with_stream(rng.bytes(rng.below(4000)), () => {
     outcome = run_command(command)
     expect outcome.exit_code == 0 or (outcome.exit_code is 2 | 3 and has_no_stack())
   })
 }
 
 test "frames that are read in batches stay in order" with scenarios {
-  with_tool(() => {
-    write_file("in", counting(650))
+  with_stream(counting(650), () => {
     command = "in out --line-samples 6.5 --lines 1 --width 1 --sweep steady --fill 1 --delay 0"
     expect run_command(command).exit_code == 0
     expect pages("out/channel-1.tif").map(page => page[0])
@@ -380,16 +397,12 @@ test "a slide of a few beads gets the delay at which its lines mesh" with scenar
     (slides.meshes_at_20, 1024, 20),
   )
 
-  with_tool(() => {
-    write_file("in", slides.stream(slide, line_samples, 16))
-    expect run_command("in out --line-samples {line_samples} --lines 16 --width 512")
-      == CommandResult { stdout: "Straightened 1 frame, with a delay of {delay}.\n" }
-  })
+  settings = "--line-samples {line_samples} --lines 16 --width 512"
+  expect_one_delay(slides.stream(slide, line_samples, 16), settings, delay)
 }
 
 test "beads are measured beside a dark channel, and a dark frame borrows from them" with scenarios {
-  with_tool(() => {
-    write_file("in", slides.stream(slides.with_a_dark_frame, 1024, 45, channels: 2))
+  with_stream(slides.stream(slides.with_a_dark_frame, 1024, 45, channels: 2), () => {
     settings = "--line-samples 1024 --lines 15 --width 512 --channels 2 --first-line leftward"
     expect run_command("in out {settings}") == CommandResult {
       stdout: "Straightened 3 frames, with delays from -8 to -5.\n"
@@ -401,13 +414,9 @@ test "beads are measured beside a dark channel, and a dark frame borrows from th
 }
 
 test "beads that mesh beyond the search, and stray photons, are too blank" with scenarios {
-  with_tool(() => {
-    command = "in out --line-samples 1024 --lines 16 --width 512"
-    write_file("in", slides.stream(slides.meshes_at_20, 1024, 16))
-    expect_refusal("{command} --max-delay 10", 3, "no frame shows a clear delay")
-    write_file("in", slides.stream(slides.stray_photons, 1024, 16))
-    expect_refusal(command, 3, "no frame shows a clear delay")
-  })
+  settings = "--line-samples 1024 --lines 16 --width 512"
+  expect_too_blank(slides.stream(slides.meshes_at_20, 1024, 16), "{settings} --max-delay 10")
+  expect_too_blank(slides.stream(slides.stray_photons, 1024, 16), settings)
 }
 
 test "grainy cells, fibres and beads get the delay at which their lines mesh" with scenarios {
@@ -419,21 +428,91 @@ test "grainy cells, fibres and beads get the delay at which their lines mesh" wi
     (recordings.beads_at_minus_35, "--line-samples 2048 --lines 16", -35),
   )
 
-  with_tool(() => {
-    write_file("in", recordings.stream(file))
-    expect run_command("in out {settings} --width 256")
-      == CommandResult { stdout: "Straightened 1 frame, with a delay of {delay}.\n" }
-  })
+  expect_one_delay(unpacked(file), "{settings} --width 256", delay)
 }
 
 test "a grainy second channel leaves the delay that the bright one shows" with scenarios {
   settings = "--line-samples 2048 --lines 24 --width 256 --channels 2"
   choice = each("", " --measure-channel 1")
-  with_tool(() => {
-    write_file("in", recordings.stream(recordings.bright_and_grainy_at_31))
-    expect run_command("in out {settings}{choice}")
-      == CommandResult { stdout: "Straightened 1 frame, with a delay of 31.\n" }
-  })
+  expect_one_delay(unpacked(recordings.bright_and_grainy_at_31), "{settings}{choice}", 31)
+}
+
+const long_lines = "--line-samples 900 --width 128"
+
+test "cells with a glitch get their own delay, and don't spoil a clean channel" with scenarios {
+  choice = each("", " --measure-channel 1", " --measure-channel 2")
+  expect_one_delay(
+    unpacked(recordings.glitch_on_cells_at_20),
+    "{long_lines} --lines 64 --channels 2{choice}",
+    20,
+  )
+}
+
+test "a weak glitch does no harm" with scenarios {
+  expect_one_delay(unpacked(recordings.weak_glitch_at_minus_14), "{long_lines} --lines 32", -14)
+}
+
+test "an even glow is too blank, though the laser is blanked late" with scenarios {
+  expect_too_blank(unpacked(recordings.blanked_glow), "{long_lines} --lines 128")
+}
+
+test "clear cells get their own delay, though the laser is blanked late" with scenarios {
+  expect_one_delay(unpacked(recordings.blanked_cells_at_60), "{long_lines} --lines 32", 60)
+}
+
+test "shuttered frames with a glitch and stray photons borrow, alone or in pools" with scenarios {
+  pool = each(1, 2, 8)
+  stdout = "Straightened 8 frames, with a delay of 5.\n"
+    + "7 frames were too blank to measure, and borrowed a delay: see delays.csv.\n"
+  expect_summary(unpacked(recordings.shuttered_glitch), "{scanned} --pool {pool}", stdout)
+}
+
+test "a grid on a straight sweep, which several delays fit equally well, is too blank"
+    with scenarios {
+  frames = each("--lines 64", "--lines 32 --pool 2")
+  settings = "{long_lines} {frames} --sweep steady"
+  expect_too_blank(unpacked(recordings.straight_grid), settings)
+}
+
+test "a grid on a sine sweep is measured" with scenarios {
+  expect_one_delay(unpacked(recordings.sine_grid_at_20), "{long_lines} --lines 32", 20)
+}
+
+test "bright beads aren't lined up with their echoes" with scenarios {
+  expect_one_delay(unpacked(recordings.echo_at_20), "{long_lines} --lines 32", 20)
+}
+
+test "a vessel near the middle doesn't spoil the cells in another channel" with scenarios {
+  (file, delay) = each(
+    (recordings.walls_at_21, 21),
+    (recordings.bars_at_15, 15),
+    (recordings.filled_vessel_at_16, 16),
+  )
+  expect_one_delay(unpacked(file), "{long_lines} --lines 24 --channels 2", delay)
+}
+
+test "walls near the middle don't spoil the cells that they're among" with scenarios {
+  expect_one_delay(unpacked(recordings.walls_among_cells_at_28), "{long_lines} --lines 24", 28)
+}
+
+test "walls near the middle get their own delay, or are too blank" with scenarios {
+  settings = "{long_lines} --lines 24 --channels 2 --measure-channel 2"
+  expect_own_delay_or_too_blank(unpacked(recordings.walls_at_21), settings, 21)
+}
+
+test "so does a pool of dim ones, which can be given its delay" with scenarios {
+  (stream, settings) = (unpacked(recordings.dim_walls_at_5), "{long_lines} --lines 24")
+  expect_own_delay_or_too_blank(stream, "{settings} --pool 4", 5)
+  expect_summary(stream, "{settings} --delay 5", "Straightened 4 frames, with a delay of 5.\n")
+}
+
+test "a vessel that's off to one side is measured" with scenarios {
+  expect_one_delay(unpacked(recordings.side_vessel_at_minus_12), "{long_lines} --lines 24", -12)
+}
+
+test "two glitches are too blank, and don't spoil cells" with scenarios {
+  expect_too_blank(unpacked(recordings.two_glitches), "{long_lines} --lines 24")
+  expect_one_delay(unpacked(recordings.two_glitches_on_cells_at_18), "{long_lines} --lines 24", 18)
 }
 
 test "the summary counts the pooled frames, and then those that borrowed" {
@@ -456,8 +535,7 @@ fn rows_of(runs: [(Int, Str)]) -> List<Text> {
 }
 
 test "frames that are too dim alone show their delay together" with scenarios {
-  with_tool(() => {
-    write_file("in", recordings.stream(recordings.pool_dim))
+  with_stream(unpacked(recordings.pool_dim), () => {
     expect_refusal("in out {scanned}", 3, "try --pool")
     expect_refusal("in out {scanned} --pool 8 --max-delay 5", 3, "delay of up to 5 samples")
     expect run_command("in out {scanned} --pool 8") == CommandResult {
@@ -483,8 +561,7 @@ test "each group has its own pool, which leaves out its clear frames" with scena
     ),
   )
 
-  with_tool(() => {
-    write_file("in", recordings.stream(file))
+  with_stream(unpacked(file), () => {
     expect run_command("in out {scanned} --pool {size}").exit_code == 0
     expect reported("out") == expected
   })
@@ -493,8 +570,7 @@ test "each group has its own pool, which leaves out its clear frames" with scena
 test "frames that start either way are pooled, in the channel that shows it" with scenarios {
   command = "in out --line-samples 256 --lines 31 --width 64 --channels 2 --pool 50"
   choice = each("", " --measure-channel 2")
-  with_tool(() => {
-    write_file("in", recordings.stream(recordings.pool_odd))
+  with_stream(unpacked(recordings.pool_odd), () => {
     expect_refusal("{command} --measure-channel 1", 3, "no frame shows a clear delay")
     expect run_command("{command}{choice}").exit_code == 0
     expect reported("out") == rows_of([(10, "12,pooled,")])
@@ -503,8 +579,7 @@ test "frames that start either way are pooled, in the channel that shows it" wit
 
 test "more pooling is only suggested if there's more than one group" with scenarios {
   (size, advice) = each((1, "try --pool, "), (2, "try a larger --pool, "), (3, ""), (1 << 62, ""))
-  with_tool(() => {
-    write_file("in", counting(60))
+  with_stream(counting(60), () => {
     expect_refusal("{tiny} --pool {size}", 3, "check the timing, {advice}raise --max-delay")
     expect run_command("{tiny} --pool 1 --delay 0").exit_code == 0
   })
@@ -535,8 +610,7 @@ test "a projection has the mean or the total of every whole frame" with scenario
 
   stdout = "Straightened 2 frames, with a delay of 0.\n"
     + "Projected 2 frames into one picture for each channel.\n"
-  with_tool(() => {
-    write_file("in", stream)
+  with_stream(stream, () => {
     expect run_command("in out {two_pixels}") == CommandResult { stdout, stderr }
     expect pages("out/projection-1.tif") == [[16_705, 16_708]]
     expect run_command("in totals {two_pixels} --pixel total --signed")
@@ -548,8 +622,7 @@ test "a projection has the mean or the total of every whole frame" with scenario
 
 test "the projection of one frame is the same file as its stack" with scenarios {
   pixel = each("", " --signed", " --pixel total", " --signed --pixel total")
-  with_tool(() => {
-    write_file("in", "AABACACADADAAAAA")
+  with_stream("AABACACADADAAAAA", () => {
     expect run_command("in out {two_pixels} --channels 2{pixel}") == CommandResult {
       stdout: "Straightened 1 frame, with a delay of 0.\n"
         + "Projected 1 frame into one picture for each channel.\n",
@@ -563,8 +636,7 @@ test "the projection of one frame is the same file as its stack" with scenarios 
 }
 
 test "the projection's line comes last in the summary, if the run finds a delay" with scenarios {
-  with_tool(() => {
-    write_file("in", recordings.stream(recordings.pool_shut))
+  with_stream(unpacked(recordings.pool_shut), () => {
     expect run_command("in shut {scanned} --pool 8 --projection") == CommandResult {
       stdout: "Straightened 16 frames, with a delay of 5.\n"
         + "8 frames shared a pooled delay: see delays.csv.\n"
@@ -572,7 +644,7 @@ test "the projection's line comes last in the summary, if the run finds a delay"
         + "Projected 16 frames into one picture for each channel.\n",
     }
 
-    write_file("in", recordings.stream(recordings.pool_dim))
+    write_file("in", unpacked(recordings.pool_dim))
     expect_refusal("in out {scanned} --projection", 3, "try --pool")
     expect run_command("in out {scanned} --pool 8 --pixel total --projection") == CommandResult {
       stdout: "Straightened 8 frames, with a delay of 9.\n"
@@ -591,8 +663,7 @@ fn at_levels(levels: [Int]) -> List<u8> {
 
 test "a projected total that needs over 32 bits is refused, but its mean isn't" with scenarios {
   (level, sign) = each((65_535, ""), (32_767, " --signed"), (-32_768, " --signed"))
-  with_tool(() => {
-    write_file("in", at_levels([level, level, level]))
+  with_stream(at_levels([level, level, level]), () => {
     message = "straighten: a projected total doesn't fit in 32 bits: use --pixel mean\n"
     expect_refusal("in out {one_pixel}{sign} --pixel total", 2, message)
     expect run_command("in out {one_pixel}{sign}").exit_code == 0
@@ -601,8 +672,7 @@ test "a projected total that needs over 32 bits is refused, but its mean isn't" 
 }
 
 test "a projected total may use all 32 bits, and go beyond them on the way" with scenarios {
-  with_tool(() => {
-    write_file("in", at_levels([65_535, 65_535, 1]))
+  with_stream(at_levels([65_535, 65_535, 1]), () => {
     expect run_command("in out {one_pixel} --pixel total").exit_code == 0
     expect pages("out/projection-1.tif") == [[0x8000, 0xffff]]
     write_file("in", at_levels([-32_768, -32_768, -32_768, 32_767, 1]))
@@ -667,113 +737,4 @@ test "a disk with room for all but the projection is left with no picture" with 
       expect read_file_bytes("full/{name}") is none
     }
   })
-}
-
-const troubled = "in out --line-samples 900 --width 128"
-
-fn expect_one_delay(file: [u8], settings: Str, delay: Int) {
-  with_tool(() => {
-    write_file("in", recordings.stream(file))
-    expect run_command("{troubled} {settings}")
-      == CommandResult { stdout: "Straightened 1 frame, with a delay of {delay}.\n" }
-  })
-}
-
-fn expect_too_blank(file: [u8], settings: Str) {
-  with_tool(() => {
-    write_file("in", recordings.stream(file))
-    expect_refusal("{troubled} {settings}", 3, "no frame shows a clear delay")
-  })
-}
-
-test "cells with a glitch get their own delay, and don't spoil a clean channel" with scenarios {
-  choice = each("", " --measure-channel 1", " --measure-channel 2")
-  expect_one_delay(recordings.glitch_on_cells_at_20, "--lines 64 --channels 2{choice}", 20)
-}
-
-test "a weak glitch does no harm" with scenarios {
-  expect_one_delay(recordings.weak_glitch_at_minus_14, "--lines 32", -14)
-}
-
-test "an even glow is too blank, though the laser is blanked late" with scenarios {
-  expect_too_blank(recordings.blanked_glow, "--lines 128")
-}
-
-test "clear cells get their own delay, though the laser is blanked late" with scenarios {
-  expect_one_delay(recordings.blanked_cells_at_60, "--lines 32", 60)
-}
-
-test "shuttered frames with a glitch and stray photons borrow, alone or in pools" with scenarios {
-  pool = each(1, 2, 8)
-  with_tool(() => {
-    write_file("in", recordings.stream(recordings.shuttered_glitch))
-    expect run_command("in out {scanned} --pool {pool}") == CommandResult {
-      stdout: "Straightened 8 frames, with a delay of 5.\n"
-        + "7 frames were too blank to measure, and borrowed a delay: see delays.csv.\n",
-    }
-  })
-}
-
-test "a grid on a straight sweep, which several delays fit equally well, is too blank"
-    with scenarios {
-  expect_too_blank(
-    recordings.straight_grid,
-    each("--lines 64", "--lines 32 --pool 2") + " --sweep steady",
-  )
-}
-
-test "a grid on a sine sweep is measured" with scenarios {
-  expect_one_delay(recordings.sine_grid_at_20, "--lines 32", 20)
-}
-
-test "bright beads aren't lined up with their echoes" with scenarios {
-  expect_one_delay(recordings.echo_at_20, "--lines 32", 20)
-}
-
-test "a vessel near the middle doesn't spoil the cells in another channel" with scenarios {
-  (file, delay) = each(
-    (recordings.walls_at_21, 21),
-    (recordings.bars_at_15, 15),
-    (recordings.filled_vessel_at_16, 16),
-  )
-  expect_one_delay(file, "--lines 24 --channels 2", delay)
-}
-
-test "walls near the middle don't spoil the cells that they're among" with scenarios {
-  expect_one_delay(recordings.walls_among_cells_at_28, "--lines 24", 28)
-}
-
-fn expect_own_delay_or_too_blank(file: [u8], settings: Str, delay: Int) {
-  with_tool(() => {
-    write_file("in", recordings.stream(file))
-    outcome = run_command("{troubled} {settings}")
-    if outcome.exit_code == 3 {
-      expect outcome.stderr.contains("clear delay") and has_no_stack()
-    } else {
-      expect outcome.exit_code == 0 and outcome.stdout.contains(" with a delay of {delay}.\n")
-    }
-  })
-}
-
-test "walls near the middle get their own delay, or are too blank" with scenarios {
-  settings = "--lines 24 --channels 2 --measure-channel 2"
-  expect_own_delay_or_too_blank(recordings.walls_at_21, settings, 21)
-}
-
-test "so does a pool of dim ones, which can be given its delay" with scenarios {
-  expect_own_delay_or_too_blank(recordings.dim_walls_at_5, "--lines 24 --pool 4", 5)
-  with_tool(() => {
-    write_file("in", recordings.stream(recordings.dim_walls_at_5))
-    expect run_command("{troubled} --lines 24 --delay 5")
-      == CommandResult { stdout: "Straightened 4 frames, with a delay of 5.\n" }
-  })
-}
-
-test "a vessel that's off to one side is measured" with scenarios {
-  expect_one_delay(recordings.side_vessel_at_minus_12, "--lines 24", -12)
-}
-
-test "two glitches are too blank, and don't spoil cells" with scenarios {
-  expect_too_blank(recordings.two_glitches, "--lines 24")
-  expect_one_delay(recordings.two_glitches_on_cells_at_18, "--lines 24", 18)
 }

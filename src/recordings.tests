@@ -50,8 +50,8 @@ pub const side_vessel_at_minus_12: [u8] = embed "recordings/side-vessel-at-minus
 pub const two_glitches: [u8] = embed "recordings/two-glitches.gz"
 pub const two_glitches_on_cells_at_18: [u8] = embed "recordings/two-glitches-on-cells-at-18.gz"
 
-// Every sample has 26 levels of noise, above 9,025.
-pub fn stream(file: [u8]) -> List<u8> {
+// The stream that a file stands for. Every sample has 26 levels of noise, above 9,025.
+pub fn unpacked(file: [u8]) -> List<u8> {
   var rng = random.new(1), bytes = List<u8>()
   for height in gzip.decompress(file) {
     bytes.put_le16(u16(9025 + rng.below(26) + 256 * Int(height)))

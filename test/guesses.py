@@ -32,10 +32,6 @@ def record(channels, lags):
     pathlib.Path("in").write_bytes(samples.tobytes())
 
 
-def files(folder):
-    return {path.name: path.read_bytes() for path in pathlib.Path(folder).iterdir()}
-
-
 for channels in [1, 2, 3, 5]:
     lags = [None if rng.random() < 0.3 else frame // 30 * 3 + rng.randint(0, 1) for frame in range(FRAMES)]
     record(channels, lags)
@@ -44,7 +40,7 @@ for channels in [1, 2, 3, 5]:
     for cores in [1, 2, 4, 7]:
         os.environ["STET_CORES"] = str(cores)
         stacks.straighten(f"in {channels}-on-{cores} {settings}")
-        assert files(f"{channels}-on-{cores}") == files(f"{channels}-on-1"), (channels, cores)
+        assert stacks.files(f"{channels}-on-{cores}") == stacks.files(f"{channels}-on-1"), (channels, cores)
 
     table = stacks.delays(f"{channels}-on-7")
     assert [row["status"] for row in table] == ["borrowed" if lag is None else "measured" for lag in lags]

@@ -2,7 +2,6 @@
 """Pools dim frames of a real size on real threads, and more tiny ones than a 32-bit total can take."""
 import array
 import os
-import pathlib
 import random
 import subprocess
 import sys
@@ -27,23 +26,18 @@ with open("in", "wb") as stream:
             samples[(LINE - 1 - place if line % 2 else place) + LAG] += 1
         stream.write(samples.tobytes())
 
-
-def files(folder):
-    return {path.name: path.read_bytes() for path in pathlib.Path(folder).iterdir()}
-
-
 assert subprocess.run([os.environ["PROGRAM"], "in", "alone", *SETTINGS.split()]).returncode == 3
 
 # With three cores or more, they share each pool's adding up.
 for cores in [1, 2, 7]:
     os.environ["STET_CORES"] = str(cores)
     stacks.straighten(f"in on-{cores} {SETTINGS} --pool 16")
-    assert files(f"on-{cores}") == files("on-1"), cores
+    assert stacks.files(f"on-{cores}") == stacks.files("on-1"), cores
 
 found = [(row["delay"], row["status"]) for row in stacks.delays("on-7")]
 assert found == [(str(2 * LAG), "pooled")] * FRAMES, found
 stacks.straighten(f"in given {SETTINGS} --delay {2 * LAG}")
-assert files("given")["channel-1.tif"] == files("on-7")["channel-1.tif"]
+assert stacks.files("given")["channel-1.tif"] == stacks.files("on-7")["channel-1.tif"]
 
 # Faint stripes in heavy noise. Over all these frames, their totals lie on both sides of 2^32.
 MANY = 70_000

@@ -15,10 +15,6 @@ SETTINGS = f"--line-samples {LINE} --lines {ROWS} --width {WIDTH} --channels 2 -
 rng = random.Random(1)
 
 
-def files(folder):
-    return {path.name: path.read_bytes() for path in pathlib.Path(folder).iterdir()}
-
-
 def pixels(path):
     return [stacks.pixels(page) for page in stacks.pages(path)]
 
@@ -37,12 +33,12 @@ with open("in", "wb") as stream:
 
 for value in ["total", "mean"]:
     stacks.straighten(f"in {value} {SETTINGS} --pixel {value}")
-    without = files(value)
+    without = stacks.files(value)
     for cores in [1, 2, 7, 64]:  # With 64, they divide the frames and not the rows.
         os.environ["STET_CORES"] = str(cores)
         stacks.straighten(f"in {value}-on-{cores} {SETTINGS} --pixel {value} --projection")
-        found = files(f"{value}-on-{cores}")
-        assert found == files(f"{value}-on-1"), (value, cores)
+        found = stacks.files(f"{value}-on-{cores}")
+        assert found == stacks.files(f"{value}-on-1"), (value, cores)
         del found["projection-1.tif"], found["projection-2.tif"]
         assert found == without, (value, cores)
 

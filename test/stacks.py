@@ -1,12 +1,17 @@
 """Helpers for the scripts: running the built program, and reading what it writes."""
 import csv
 import os
+import pathlib
 import struct
 import subprocess
 
 
 def straighten(arguments):
     subprocess.run([os.environ["PROGRAM"], *arguments.split()], check=True)
+
+
+def files(folder):
+    return {path.name: path.read_bytes() for path in pathlib.Path(folder).iterdir()}
 
 
 def delays(folder):
