@@ -346,6 +346,35 @@ test "the delay can be taken from one channel alone" with scenarios {
   })
 }
 
+test "fractional lines with flyback are measured, and a second run leaves their files as they were"
+    with scenarios {
+  command = "in out --line-samples 400.5 --lines 24 --flyback 3 --start 7 --width 64"
+    + " --channels 3 --signed"
+  names = ["channel-1.tif", "channel-2.tif", "channel-3.tif", "delays.csv", "drift.svg"]
+  with_stream(unpacked(recordings.three_channels), () => {
+    expect run_command(command) == CommandResult {
+      stdout: "Straightened 3 frames, with delays from 11 to 15.\n"
+        + "1 frame was too blank to measure, and borrowed a delay: see delays.csv.\n",
+    }
+
+    expect reported("out") == ["1,11,measured,", "2,11,borrowed,1", "3,15,measured,"]
+    before = names.map(name => read_file_bytes("out/{name}") else panic("{name} is missing"))
+    again = run_command("{command} --delay 11")
+    expect (again.exit_code, again.stdout) == (1, "") and again.stderr.contains("empty")
+    for i, name in names { expect read_file_bytes("out/{name}") == before[i] }
+  })
+}
+
+test "a lopsided sweep is measured, and its shorter turnaround limits the delay" with scenarios {
+  command = "in out --line-samples 600 --lines 24 --width 64 --sweep volts"
+  with_stream(unpacked(recordings.lopsided_sweep_at_minus_9), () => {
+    write_file("volts", "# volts\n\n2.51\n2.23\n1.17\n-0.41\n-1.93\n-2.48\n")
+    expect_refusal("{command} --delay 109", 2, "from -108 to 108")
+    expect run_command(command)
+      == CommandResult { stdout: "Straightened 1 frame, with a delay of -9.\n" }
+  })
+}
+
 test "with no frame to borrow from, the run fails, and can be tried again" with scenarios {
   with_stream(microscope.digitize([drifting([none, 50])], 20.0, 1), () => {
     expect_refusal("in out {scanned}", 3, "no frame shows a clear delay of up to 32 samples")
@@ -448,6 +477,11 @@ test "cells with a glitch get their own delay, and don't spoil a clean channel" 
   )
 }
 
+test "beads beside a glitch get their own delay" with scenarios {
+  stream = unpacked(recordings.glitch_on_beads_at_minus_17)
+  expect_one_delay(stream, "{long_lines} --lines 32", -17)
+}
+
 test "a weak glitch does no harm" with scenarios {
   expect_one_delay(unpacked(recordings.weak_glitch_at_minus_14), "{long_lines} --lines 32", -14)
 }
@@ -543,6 +577,12 @@ test "frames that are too dim alone show their delay together" with scenarios {
         + "8 frames shared a pooled delay: see delays.csv.\n",
     }
   })
+}
+
+test "dim frames with a glitch show their own delay together" with scenarios {
+  stdout = "Straightened 8 frames, with a delay of 8.\n"
+    + "8 frames shared a pooled delay: see delays.csv.\n"
+  expect_summary(unpacked(recordings.pool_glitch), "{scanned} --pool 8", stdout)
 }
 
 test "each group has its own pool, which leaves out its clear frames" with scenarios {
@@ -678,6 +718,23 @@ test "a projected total may use all 32 bits, and go beyond them on the way" with
     write_file("in", at_levels([-32_768, -32_768, -32_768, 32_767, 1]))
     expect run_command("STET_CORES=1 in signed {one_pixel} --pixel total --signed").exit_code == 0
     expect pages("signed/projection-1.tif") == [[0, 0x8000]]
+  })
+}
+
+test "one sample more in each frame can put a signed projected total beyond 32 bits"
+    with scenarios {
+  settings = "--lines 1 --width 1 --fill 1 --delay 0 --signed --pixel total --projection"
+  with_stream(stream_of(List.filled(3 * 22_106, 32_382)), () => {
+    expect_refusal("in out --line-samples 22106 {settings}", 2, "32 bits")
+    expect ["delays.csv", "drift.svg"].all(name => read_file_bytes("out/{name}") is none)
+    expect run_command("in out --line-samples 22105 {settings}") == CommandResult {
+      stdout: "Straightened 3 frames, with a delay of 0.\n"
+        + "Projected 3 frames into one picture for each channel.\n",
+      stderr: "straighten: ignored the last 6 bytes, less than a frame\n",
+    }
+
+    expect pages("out/projection-1.tif").map(page => stream_of(page))
+      == [u32(2_147_412_330).le_bytes().list()]
   })
 }
 

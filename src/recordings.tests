@@ -15,6 +15,7 @@ pub const beads_at_minus_35: [u8] = embed "recordings/beads-at-minus-35.gz"
 
 // These have several frames to pool, with lines of 256 samples.
 pub const pool_dim: [u8] = embed "recordings/pool-dim.gz"
+pub const pool_glitch: [u8] = embed "recordings/pool-glitch.gz"
 pub const pool_drift: [u8] = embed "recordings/pool-drift.gz"
 pub const pool_odd: [u8] = embed "recordings/pool-odd.gz"
 pub const pool_mixed: [u8] = embed "recordings/pool-mixed.gz"
@@ -24,6 +25,7 @@ pub const pool_bright: [u8] = embed "recordings/pool-bright.gz"
 // These have lines of 900 samples. The first has two channels, and a glitch in the second.
 pub const glitch_on_cells_at_20: [u8] = embed "recordings/glitch-on-cells-at-20.gz"
 pub const weak_glitch_at_minus_14: [u8] = embed "recordings/weak-glitch-at-minus-14.gz"
+pub const glitch_on_beads_at_minus_17: [u8] = embed "recordings/glitch-on-beads-at-minus-17.gz"
 pub const blanked_glow: [u8] = embed "recordings/blanked-glow.gz"
 pub const blanked_cells_at_60: [u8] = embed "recordings/blanked-cells-at-60.gz"
 
@@ -49,6 +51,12 @@ pub const side_vessel_at_minus_12: [u8] = embed "recordings/side-vessel-at-minus
 // Frames of the same size, with glitches that look like a vessel's walls.
 pub const two_glitches: [u8] = embed "recordings/two-glitches.gz"
 pub const two_glitches_on_cells_at_18: [u8] = embed "recordings/two-glitches-on-cells-at-18.gz"
+
+// Three frames of three channels, with lines of 400.5 samples, flyback and a late start.
+pub const three_channels: [u8] = embed "recordings/three-channels.gz"
+
+// One frame from a sweep that's slower on one side, with lines of 600 samples.
+pub const lopsided_sweep_at_minus_9: [u8] = embed "recordings/lopsided-sweep-at-minus-9.gz"
 
 // The stream that a file stands for. Every sample has 26 levels of noise, above 9,025.
 pub fn unpacked(file: [u8]) -> List<u8> {
