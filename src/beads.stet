@@ -41,11 +41,14 @@ const streak_rows = 14
 
 pub data Match {
   delay: F64,
-  tolerance: F64,          // the beads can't tell it from a delay that's this close
-  error: F64,              // roughly how far off the delay may be
-  has_rival: Bool,         // another delay fits as well
-  has_close_second: Bool,  // another fits so nearly as well that chance may have decided
-  meshed_share: F64,       // of the light in all but the faintest spots
+  tolerance: F64,   // the beads can't tell it from a delay that's this close
+  error: F64,       // roughly how far off the delay may be
+  has_rival: Bool,  // another delay fits as well
+
+  // Chance may have decided, since another delay fits nearly as well, or the spots are a
+  // calibration grid that fills the line, and so fit just as well a square out.
+  is_narrow_win: Bool,
+  meshed_share: F64,  // of the light in all but the faintest spots
   is_certain: Bool,
 }
 
@@ -54,7 +57,7 @@ pub data Match {
 pub data Slide { spots: [Spot], line_samples: Size, margin: Size, max_delay: Size }
 
 // A slide, with what makes its spots quick to look up.
-data Indexed { slide: Slide, spots: [Spot], places: Places }
+data IndexedSlide { slide: Slide, spots: [Spot], places: Places }
 
 // Two spots at the same time with one line between them, and the votes of that line.
 data Crossing {
@@ -75,7 +78,7 @@ type Middles { all: List<Middle>, before: List<Size> }
 // too few. The brightest crossings vote first, since the faintest may be noise. A narrow win isn't
 // a delay to use, but it's returned if there's no other, since it may show the slopes to be wrong.
 pub fn Slide.line_up(self) -> Match? {
-  indexed = Indexed { slide: self, spots: @spots, places: Places(@spots, @line_samples) }
+  indexed = IndexedSlide { slide: self, spots: @spots, places: Places(@spots, @line_samples) }
   crossings = indexed.crossings()
   if crossings.size < min_crossings { return none }
 
@@ -85,7 +88,7 @@ pub fn Slide.line_up(self) -> Match? {
     for crossing in crossings[counted..voters] { tally.add(crossing) }
     found = indexed.confirm(crossings, voters, tally.most_voted())
     if found is some(winner) and not winner.has_rival {
-      if not winner.has_close_second { return winner }
+      if not winner.is_narrow_win { return winner }
       narrow_win = winner
     }
 
@@ -96,7 +99,7 @@ pub fn Slide.line_up(self) -> Match? {
 
 // Whether these spots are at most one bead short of showing a delay by themselves.
 pub fn Slide.bears_out(self, delay: F64) -> Bool {
-  indexed = Indexed { slide: self, spots: @spots, places: Places(@spots, @line_samples) }
+  indexed = IndexedSlide { slide: self, spots: @spots, places: Places(@spots, @line_samples) }
   lights =
     indexed.crossings().filter(crossing => crossing.fits(delay)).map(crossing => crossing.light)
   faintest = lights.get(min_crossings - 2) else return false
@@ -104,7 +107,7 @@ pub fn Slide.bears_out(self, delay: F64) -> Bool {
 }
 
 // Checks the delay that most of the first `voters` crossings fit against the rest.
-fn Indexed.confirm(self, crossings: [Crossing], voters: Size, winner: F64) -> Match? {
+fn IndexedSlide.confirm(self, crossings: [Crossing], voters: Size, winner: F64) -> Match? {
   backers = fitting(crossings[..voters], winner)
   if backers.size < min_crossings or backers[0].light == 0.0 { return none }
   (rough, _) = consensus(backers, winner)
@@ -134,7 +137,7 @@ fn Indexed.confirm(self, crossings: [Crossing], voters: Size, winner: F64) -> Ma
     tolerance,
     error: 1.5 * scatter / F64(agreeing.size).sqrt(),
     has_rival: has_rival(backers, delay),
-    has_close_second: @is_grid(agreeing, delay) or has_close_second(backers, bright, delay),
+    is_narrow_win: @is_grid(agreeing, delay) or has_close_second(backers, bright, delay),
     meshed_share,
     is_certain,
   }
@@ -161,7 +164,7 @@ fn most_fit(crossings: [Crossing], delay: F64) -> Bool {
 }
 
 // The one with the most light comes first.
-simd fn Indexed.crossings(self) -> List<Crossing> {
+simd fn IndexedSlide.crossings(self) -> List<Crossing> {
   var pairs = List<(Size, Size, F64)>()
   for above in @indexes_where(
     upper => @places.has_near(upper.row + 2, upper.time, pair_reach(upper))
@@ -181,7 +184,7 @@ simd fn Indexed.crossings(self) -> List<Crossing> {
     .filter_map(((above, below, light)) => @crossing(above, below, light, middles, edit room))
 }
 
-fn Indexed.middles(self) -> Middles {
+fn IndexedSlide.middles(self) -> Middles {
   var before = List<Size>.filled(@spots.size + 1, 0)
   for i, spot in @spots {
     before[i + 1] = before[i] + Int(not (spot.is_spike | spot.is_faint))
@@ -204,7 +207,7 @@ inline fn Middles.between(self, from: Size, to: Size) -> [Middle] {
 inline fn pair_reach(upper: Spot) -> F64 { 1.5 + upper.width / 2.0 }
 
 // Every index is stored, and then kept or overwritten, since a branch would be hard to predict.
-inline fn Indexed.indexes_where(self, is_wanted: fn(Spot) -> Bool) -> List<Size> {
+inline fn IndexedSlide.indexes_where(self, is_wanted: fn(Spot) -> Bool) -> List<Size> {
   var found = List<Size>.filled(@spots.size, 0), count = 0
   for i, spot in @spots {
     found[count] = i
@@ -216,7 +219,7 @@ inline fn Indexed.indexes_where(self, is_wanted: fn(Spot) -> Bool) -> List<Size>
 }
 
 // Returns none if nothing between the two spots could be the middle of a bead.
-inline fn Indexed.crossing(
+inline fn IndexedSlide.crossing(
   self,
   above: Size,
   below: Size,
@@ -363,7 +366,7 @@ fn is_close(crossings: [Crossing], delay: F64, shift: F64) -> Bool {
 
 // A row that runs right across the line has no ends, so the delays that are a square apart fit it
 // equally well. Only the turns tell them apart, and there a bar runs into its own mirror image.
-fn Indexed.is_grid(self, agreeing: [read Crossing], delay: F64) -> Bool {
+fn IndexedSlide.is_grid(self, agreeing: [read Crossing], delay: F64) -> Bool {
   var gaps = agreeing.filter_map(crossing => {
     own = crossing.nearest(delay).delay
     (try crossing.votes.first_where(vote => vote.delay > own + crossing.width)).delay - own
@@ -388,7 +391,7 @@ fn Indexed.is_grid(self, agreeing: [read Crossing], delay: F64) -> Bool {
 }
 
 // Whether most spots with this much light mesh.
-fn Indexed.meshes(self, delay: F64, min_light: F64) -> Bool {
+fn IndexedSlide.meshes(self, delay: F64, min_light: F64) -> Bool {
   var bright = 0, meshed = 0
   for spot in @spots {
     if not @is_bright(spot, min_light) or @is_streak(spot) { continue }
@@ -400,7 +403,7 @@ fn Indexed.meshes(self, delay: F64, min_light: F64) -> Bool {
 }
 
 // Streaks count here. They may be a vessel's walls, and the beads just a grainy part of one.
-fn Indexed.meshed_share(self, delay: F64, min_light: F64) -> F64 {
+fn IndexedSlide.meshed_share(self, delay: F64, min_light: F64) -> F64 {
   var bright = 0.0, meshed = 0.0
   for spot in @spots {
     if not @is_bright(spot, min_light) { continue }
@@ -411,24 +414,24 @@ fn Indexed.meshed_share(self, delay: F64, min_light: F64) -> F64 {
   if bright == 0.0 { 0.0 } else { meshed / bright }
 }
 
-inline fn Indexed.is_bright(self, spot: Spot, min_light: F64) -> Bool {
+inline fn IndexedSlide.is_bright(self, spot: Spot, min_light: F64) -> Bool {
   ((spot.light >= min_light) & (not spot.is_spike)) and @is_in_picture(spot)
 }
 
 // Whether a spot touches one in the line above or below.
-fn Indexed.is_meshed(self, spot: Spot, delay: F64) -> Bool {
+fn IndexedSlide.is_meshed(self, spot: Spot, delay: F64) -> Bool {
   mirrored = F64(@slide.line_samples) - spot.time + delay
   [spot.row - 1, spot.row + 1].any(row => @places.has_near(row, mirrored, leeway(spot.width)))
 }
 
 // A spot at a line's very end may be half of one, which would mesh with its other half.
-fn Indexed.is_in_picture(self, spot: Spot) -> Bool {
+fn IndexedSlide.is_in_picture(self, spot: Spot) -> Bool {
   margin = max(F64(@slide.margin), spot.width)
   margin <= spot.time <= F64(@slide.line_samples) - margin
 }
 
 // The lowest row is tried first, since it's the likeliest to be empty or not to have been searched.
-fn Indexed.is_streak(self, spot: Spot) -> Bool {
+fn IndexedSlide.is_streak(self, spot: Spot) -> Bool {
   for pair in reverse 0..streak_rows / 2 {
     (from, to) = @places.near(2 * pair + spot.row % 2, spot.time, leeway(spot.width))
     if @spots[from..to].all(other => other.light < spot.light / 2.0) { return false }

@@ -30,7 +30,7 @@ test "three beads give their delay, even beyond the search, and two don't" {
     tolerance: 0.375,
     error: 0.0,
     has_rival: false,
-    has_close_second: false,
+    is_narrow_win: false,
     meshed_share: 1.0,
     is_certain: true,
   }

@@ -8,9 +8,9 @@ import ./bands { Band, Span, slope }
 import ./marks { Mark }
 import ./products { Adjacent, Strided, side_by_side, stretch }
 
-// The odd rows' slopes are compared at `cells` times, which are `span` apart, with those of the
-// even rows, at every delay from `-reach` to `reach`.
-pub type Grid {
+// Where slopes are compared. The odd rows' are taken at `cells` times, which are `span` apart like
+// a comb's teeth, and are compared with the even rows' at every delay from `-reach` to `reach`.
+pub type Comb {
   line_samples: Size,
   pub readonly span: Span,
   pub readonly reach: Size,
@@ -20,59 +20,59 @@ pub type Grid {
 }
 
 // Leaves out `margin` samples at each end of the line. Returns none if that leaves no room.
-pub fn Grid.of(line_samples: Size, margin: Size, span: Span, reach: Size) -> Grid? {
+pub fn Comb.of(line_samples: Size, margin: Size, span: Span, reach: Size) -> Comb? {
   first = max(margin, reach) + span
   if 2 * first > line_samples { return none }
-  Grid { line_samples, span, reach, first, cells: (line_samples - 2 * first) / span + 1 }
+  Comb { line_samples, span, reach, first, cells: (line_samples - 2 * first) / span + 1 }
 }
 
 // Also leaves out every slope that has a marked sample in it, and at each delay, the one that it's
 // compared with. Otherwise a delay that puts mark on mark would have more left to match.
-pub fn Grid.without(self, marks: [Mark]) -> Grid {
+pub fn Comb.without(self, marks: [Mark]) -> Comb {
   if marks.is_empty() { return self }
   var kept = List.filled(@line_samples + 1, F32(1))
   for mark in marks {
     kept[max(mark.from - @span + 1, 0)..min(mark.to + @span, kept.size)].fill(0.0)
   }
 
-  Grid { ..self, kept }
+  Comb { ..self, kept }
 }
 
-fn Grid.weight(self, time: Int) -> F32 {
+fn Comb.weight(self, time: Int) -> F32 {
   if @kept.is_empty() { 1.0 } else { @kept[time] }
 }
 
 // Zeroes the values that are left out. They're for times that are `step` apart, from `first` on.
-simd fn Grid.leave_out(self, first: Int, step: Int, edit values: [F32]) {
+simd fn Comb.leave_out(self, first: Int, step: Int, edit values: [F32]) {
   if @kept.is_empty() { return }
   for i, edit value in values { value *= @kept[first + i * step] }
 }
 
-fn Grid.leave_out_even(self, delay: Int, edit values: [F32]) {
+fn Comb.leave_out_even(self, delay: Int, edit values: [F32]) {
   @leave_out(@first + delay, 1, edit values)
 }
 
-fn Grid.leave_out_odd(self, step: Int, edit values: [F32]) {
+fn Comb.leave_out_odd(self, step: Int, edit values: [F32]) {
   @leave_out(@line_samples - @first, -step, edit values)
 }
 
-fn Grid.delays(self) -> Size { 2 * @reach + 1 }
+fn Comb.delays(self) -> Size { 2 * @reach + 1 }
 
 // From the first cell's time to the last one's.
-fn Grid.extent(self) -> Size { (@cells - 1) * @span }
+fn Comb.extent(self) -> Size { (@cells - 1) * @span }
 
 // The times in the even and in the odd rows whose slopes a cell compares.
-pub fn Grid.times(self, cell: Size, delay: Int) -> (Int, Int) {
+pub fn Comb.times(self, cell: Size, delay: Int) -> (Int, Int) {
   (@first + cell * @span + delay, @line_samples - @first - cell * @span)
 }
 
-pub fn Grid.compares(self, cell: Size, delay: Int) -> Bool {
+pub fn Comb.compares(self, cell: Size, delay: Int) -> Bool {
   (even, odd) = @times(cell, delay)
   @weight(even) * @weight(odd) > 0.0
 }
 
 // What one band adds to the match at a delay.
-pub fn Grid.product(self, band: Band, delay: Int) -> F64 {
+pub fn Comb.product(self, band: Band, delay: Int) -> F64 {
   var total = 0.0
   for cell in 0..@cells {
     if not @compares(cell, delay) { continue }
@@ -84,10 +84,10 @@ pub fn Grid.product(self, band: Band, delay: Int) -> F64 {
 }
 
 // The sums that the even rows' slopes come from, for the first cell at this delay and onward.
-fn Grid.even_sums(self, band: Band, delay: Int) -> [u32] { band.even[@first + delay - @span..] }
+fn Comb.even_sums(self, band: Band, delay: Int) -> [u32] { band.even[@first + delay - @span..] }
 
 // The odd rows go the other way, so the first cell's slope comes from the end of these.
-fn Grid.odd_sums(self, band: Band) -> [u32] {
+fn Comb.odd_sums(self, band: Band) -> [u32] {
   band.odd[..=@line_samples - @first + @span - band.odd_from]
 }
 
@@ -99,7 +99,7 @@ fn Grid.odd_sums(self, band: Band) -> [u32] {
 // delays around its peak, and gives only a ceiling for the others. If that settles nothing, it can
 // be completed.
 pub type Survey {
-  pub readonly grid: Grid,
+  pub readonly comb: Comb,
   products: Strided,
   even_squares: List<F32>,
   odd_squares: List<F32>,
@@ -121,17 +121,17 @@ const caution = 1.25
 const min_early_share = 0.1
 const max_early_share = 0.85
 
-pub fn Survey.new(grid: Grid) -> Survey {
+pub fn Survey.new(comb: Comb) -> Survey {
   Survey {
-    grid,
-    products: Strided(grid.cells, grid.span, grid.delays()),
-    even_squares: List.filled(grid.extent() + grid.delays(), 0.0),
-    odd_squares: List.filled(grid.cells, 0.0),
-    edges: List.filled(grid.cells + 2, 0),
+    comb,
+    products: Strided(comb.cells, comb.span, comb.delays()),
+    even_squares: List.filled(comb.extent() + comb.delays(), 0.0),
+    odd_squares: List.filled(comb.cells, 0.0),
+    edges: List.filled(comb.cells + 2, 0),
   }
 }
 
-pub fn Grid.survey(self, channel: [Band]) -> Survey {
+pub fn Comb.survey(self, channel: [Band]) -> Survey {
   var survey = Survey(self)
   for band in channel { survey.add(band) }
   survey
@@ -143,12 +143,12 @@ pub fn Survey.redo_without(edit self, marks: [Mark], channel: [Band]) {
   if marks.is_empty() { return }
   @restart()
   @focus = none
-  @grid = @grid.without(marks)
+  @comb = @comb.without(marks)
   for band in channel { @add(band) }
 }
 
 pub fn Survey.restart(edit self) {
-  @grid.kept.clear()
+  @comb.kept.clear()
   @products.clear()
   @even_squares.fill(0.0)
   @odd_squares.fill(0.0)
@@ -157,24 +157,24 @@ pub fn Survey.restart(edit self) {
 }
 
 pub fn Survey.add(edit self, band: Band) {
-  grid = @grid
+  comb = @comb
   @products.load((edit odd, edit even) => {
-    fill_slopes(grid.even_sums(band, -grid.reach), grid.span, edit even, edit @even_squares)
-    fill_reversed_cells(grid.odd_sums(band), grid.span, edit @edges, edit odd, edit @odd_squares)
-    grid.leave_out_even(-grid.reach, edit even)
-    grid.leave_out_odd(grid.span, edit odd)
+    fill_slopes(comb.even_sums(band, -comb.reach), comb.span, edit even, edit @even_squares)
+    fill_reversed_cells(comb.odd_sums(band), comb.span, edit @edges, edit odd, edit @odd_squares)
+    comb.leave_out_even(-comb.reach, edit even)
+    comb.leave_out_odd(comb.span, edit odd)
     @odd_slopes.extend(odd)
   })
 
   if @narrowed is some(early) { return @products.add(early.from, early.to) }
-  @products.add(0, grid.delays())
+  @products.add(0, comb.delays())
   focus = @focus else return
   odd_energy = energy_of(@odd_squares)
   if odd_energy >= focus.energy {
     @narrowed = Narrowing {
       from: focus.from,
       to: focus.to,
-      bands: @odd_slopes.size / grid.cells,
+      bands: @odd_slopes.size / comb.cells,
       even_squares: @even_squares,
       odd_energy,
     }
@@ -184,16 +184,16 @@ pub fn Survey.add(edit self, band: Band) {
 // Adds what narrowing left out, in the order that it would have had. `channel` has all the bands.
 pub fn Survey.complete(edit self, channel: [Band]) {
   early = @narrowed.take() else return
-  grid = @grid
+  comb = @comb
   var unwanted = early.even_squares
   for b in early.bands..channel.size {
     @products.load((edit odd, edit even) => {
-      fill_slopes(grid.even_sums(channel[b], -grid.reach), grid.span, edit even, edit unwanted)
-      odd.copy_from(@odd_slopes.chunk(b, grid.cells))
+      fill_slopes(comb.even_sums(channel[b], -comb.reach), comb.span, edit even, edit unwanted)
+      odd.copy_from(@odd_slopes.chunk(b, comb.cells))
     })
 
     @products.add(0, early.from)
-    @products.add(early.to, grid.delays())
+    @products.add(early.to, comb.delays())
   }
 
   @focus = none
@@ -204,7 +204,7 @@ pub fn Survey.is_complete(self) -> Bool { @narrowed is none }
 // Whether the curve is exact at a delay, and at the one on each side.
 pub fn Survey.is_exact_around(self, delay: Int) -> Bool {
   early = @narrowed else return true
-  early.from < delay + @grid.reach < early.to - 1
+  early.from < delay + @comb.reach < early.to - 1
 }
 
 // The correlation of the slopes at each delay from `-reach` up. It's 0 where there are no slopes.
@@ -212,24 +212,24 @@ pub fn Survey.is_exact_around(self, delay: Int) -> Bool {
 // wherever it is in a cell. At a delay that the survey has left, it's a ceiling for the
 // correlation.
 pub fn Survey.curve(self) -> List<F64> {
-  if not @grid.kept.is_empty() {
-    return @grid.kept_correlations(
+  if not @comb.kept.is_empty() {
+    return @comb.kept_correlations(
       @products.totals(),
       @even_squares,
       @odd_squares,
-      -@grid.reach,
-      @grid.span,
+      -@comb.reach,
+      @comb.span,
     )
   }
 
-  (energies, odd_energy) = (@grid.energies(@even_squares), energy_of(@odd_squares))
+  (energies, odd_energy) = (@comb.energies(@even_squares), energy_of(@odd_squares))
   var curve = correlations(@products.totals(), energies, odd_energy)
   early = @narrowed else return curve
 
   // The later bands can't match better than perfectly. This is four times what rounding can hide.
-  rounding = F64(@grid.cells + @odd_slopes.size / @grid.cells + 2) / F64(1 << 22)
+  rounding = F64(@comb.cells + @odd_slopes.size / @comb.cells + 2) / F64(1 << 22)
   later_odd = 1.0 - early.odd_energy / odd_energy + rounding
-  for i, early_energy in @grid.energies(early.even_squares) {
+  for i, early_energy in @comb.energies(early.even_squares) {
     if early.from <= i < early.to or energies[i] == 0.0 or odd_energy == 0.0 { continue }
     later_even = 1.0 - F64(early_energy) / F64(energies[i]) + rounding
     curve[i] += (later_even * later_odd).sqrt() + 2.0 * rounding
@@ -241,7 +241,7 @@ pub fn Survey.curve(self) -> List<F64> {
 // Expects the next frame to be like this one, whose `curve` has a clear peak. It only affects
 // speed.
 pub fn Survey.expect_peak(edit self, curve: [F64], peak: Size) {
-  reach = 2 * @grid.span
+  reach = 2 * @comb.span
   (from, to) = @products.widened(max(peak - reach, 0), min(peak + reach + 1, curve.size))
   rival = max(curve[..from].max() else 0.0, curve[to..].max() else 0.0)
 
@@ -257,7 +257,7 @@ pub fn Survey.expect_peak(edit self, curve: [F64], peak: Size) {
 }
 
 // At each delay, the sum of the squares that fall on the cells.
-fn Grid.energies(self, even_squares: [F32]) -> List<F32> {
+fn Comb.energies(self, even_squares: [F32]) -> List<F32> {
   var sums = Strided(@cells, @span, @delays())
   sums.load((edit ones, edit squares) => {
     ones.fill(1.0)
@@ -270,7 +270,7 @@ fn Grid.energies(self, even_squares: [F32]) -> List<F32> {
 
 // If some slopes are left out, each direction's energy only counts where the other's is kept. The
 // delays start at `low`, and the odd rows' squares are `step` apart.
-fn Grid.kept_correlations(
+fn Comb.kept_correlations(
   self,
   totals: [F32],
   even_squares: [F32],
@@ -283,7 +283,7 @@ fn Grid.kept_correlations(
   List.filled_by(totals.size, i => normalized(F64(totals[i]), F64(even[i]), F64(odd[i])))
 }
 
-fn Grid.kept_sums(self, odd: [F32], even: [F32], low: Int, step: Size) -> List<F32> {
+fn Comb.kept_sums(self, odd: [F32], even: [F32], low: Int, step: Size) -> List<F32> {
   delays = even.size - (odd.size - 1) * step
   var sums = Strided(odd.size, step, delays)
   sums.load((edit weights, edit values) => {
@@ -300,7 +300,7 @@ fn Grid.kept_sums(self, odd: [F32], even: [F32], low: Int, step: Size) -> List<F
 fn energy_of(squares: [F32]) -> F64 { squares.sum(square => F64(square)) }
 
 // The correlation at each delay from `low` to `high`, with the slopes compared at every sample.
-pub fn Grid.close_up(self, channel: [Band], low: Int, high: Int) -> List<F64> {
+pub fn Comb.close_up(self, channel: [Band], low: Int, high: Int) -> List<F64> {
   require -@reach <= low <= high <= @reach
 
   (times, delays) = (@extent() + 1, high - low + 1)
@@ -331,7 +331,7 @@ pub fn Grid.close_up(self, channel: [Band], low: Int, high: Int) -> List<F64> {
 
 // The same for just one delay. Each band's sum has to wait for its last term, so several bands go
 // side by side, a stretch of the line at a time.
-pub fn Grid.correlation_at(self, channel: [Band], delay: Int) -> F64 {
+pub fn Comb.correlation_at(self, channel: [Band], delay: Int) -> F64 {
   require -@reach <= delay <= @reach
 
   if not @kept.is_empty() { return @close_up(channel, delay, delay)[0] }
@@ -431,21 +431,21 @@ pub data Evidence {
 
 // `channel` has the bands that were added.
 pub simd fn Survey.evidence(self, channel: [Band], delay: Int) -> Evidence {
-  require -@grid.reach <= delay <= @grid.reach
+  require -@comb.reach <= delay <= @comb.reach
 
-  cells = @grid.cells
+  cells = @comb.cells
   var total = 0.0, squared_products = 0.0, same_way = 0.0, energy = 0.0
   var edges = List.filled(cells + 2, u32(0)), darkness = List.filled(cells, F32(0))
-  weights = List.filled_by(cells, cell => @grid.weight(@grid.times(cell, delay).0))
+  weights = List.filled_by(cells, cell => @comb.weight(@comb.times(cell, delay).0))
   for b, band in channel {
-    pick_edges(@grid.even_sums(band, delay), 0, @grid.span, edit edges)
+    pick_edges(@comb.even_sums(band, delay), 0, @comb.span, edit edges)
     odd_slopes = @odd_slopes.chunk(b, cells)
     above = if b > 0 { @odd_slopes.chunk(b - 1, cells) } else { darkness[..] }
 
     // The bands have left the cache by now, so the next one is fetched during these sums.
-    next = @grid.even_sums(channel[min(b + 1, channel.size - 1)], delay)
+    next = @comb.even_sums(channel[min(b + 1, channel.size - 1)], delay)
     for cell in 0..cells {
-      next.prefetch(cell * @grid.span)
+      next.prefetch(cell * @comb.span)
       odd = F64(odd_slopes[cell])
       product = odd * F64(weights[cell] * slope(edges, cell + 1, 1))
       total += product
@@ -465,12 +465,12 @@ pub simd fn Survey.evidence(self, channel: [Band], delay: Int) -> Evidence {
 // Interference that keeps time with the lines is near 1 or -1. A specimen isn't, unless it's the
 // same from top to bottom and is its own mirror image. `channel` has the bands that were added.
 pub fn Survey.unreversed_match(self, channel: [Band]) -> F64 {
-  grid = @grid
+  comb = @comb
   var product = 0.0, even_energy = 0.0, odd_energy = 0.0
   for b, band in channel {
-    for cell, reversed in @odd_slopes.chunk((b + channel.size / 2) % channel.size, grid.cells) {
-      time = grid.times(cell, 0).1
-      even = F64(grid.weight(time) * slope(band.even, time, grid.span))
+    for cell, reversed in @odd_slopes.chunk((b + channel.size / 2) % channel.size, comb.cells) {
+      time = comb.times(cell, 0).1
+      even = F64(comb.weight(time) * slope(band.even, time, comb.span))
       odd = -F64(reversed)
       product += even * odd
       even_energy += even * even

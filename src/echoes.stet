@@ -71,10 +71,10 @@ fn lean_alike(witnesses: [Spot]) -> Bool {
 fn without_copies(spots: [Spot], line_samples: Size) -> List<Spot> {
   witnesses = brightest(spots)
   if witnesses.size < min_witnesses { return spots }
-  found = Indexed { spots, places: Places(spots, line_samples), line_samples }
-  echo = found.best_echo(witnesses) else return spots
+  search = EchoSearch { spots, places: Places(spots, line_samples), line_samples }
+  echo = search.best_echo(witnesses) else return spots
   spots.filter(spot => {
-    not found.near(spot, -echo.lag, spot.width / 2.0)
+    not search.near(spot, -echo.lag, spot.width / 2.0)
       .any(source => spot.light <= max_share * source.light)
   })
 }
@@ -91,14 +91,15 @@ fn brightest(spots: [Spot]) -> List<Spot> {
   found
 }
 
-data Indexed { spots: [Spot], places: Places, line_samples: Size }
+// The spots that an echo is looked for in, with what makes them quick to look up.
+data EchoSearch { spots: [Spot], places: Places, line_samples: Size }
 
 // The signal repeats `lag` samples later, with this share of its light.
 data Echo { lag: F64, share: F64 }
 
 // Tries the faint spots that are up to half a line after one of the very brightest. One in the next
 // line may be the bead's own edge.
-fn Indexed.best_echo(self, witnesses: [Spot]) -> Echo? {
+fn EchoSearch.best_echo(self, witnesses: [Spot]) -> Echo? {
   var best: Echo? = none, best_lead = 0
   reach = F64(@line_samples) / 4.0
   for source in witnesses[..min_witnesses] {
@@ -116,7 +117,7 @@ fn Indexed.best_echo(self, witnesses: [Spot]) -> Echo? {
 
 // This is above zero if the witnesses bear an echo out. One speaks against it if it has such a spot
 // before it too, or is among the brighter half and has nothing after it that could hide one.
-fn Indexed.lead(self, echo: Echo, witnesses: [Spot]) -> Int {
+fn EchoSearch.lead(self, echo: Echo, witnesses: [Spot]) -> Int {
   backing = witnesses.count(spot => @has_copy(spot, echo.lag, echo.share))
   if backing < min_witnesses { return 0 }
   against = witnesses.count(spot => {
@@ -127,14 +128,14 @@ fn Indexed.lead(self, echo: Echo, witnesses: [Spot]) -> Int {
   backing - min_majority * against
 }
 
-fn Indexed.has_copy(self, spot: Spot, lag: F64, share: F64) -> Bool {
+fn EchoSearch.has_copy(self, spot: Spot, lag: F64, share: F64) -> Bool {
   @near(spot, lag, spot.width / 5.0).any(other => {
     share / max_difference <= other.light / spot.light <= share * max_difference
   })
 }
 
 // The spots that are `lag` after one, give or take `reach` and a sample.
-fn Indexed.near(self, spot: Spot, lag: F64, reach: F64) -> [Spot] {
+fn EchoSearch.near(self, spot: Spot, lag: F64, reach: F64) -> [Spot] {
   (from, to) = @places.near(spot.row, spot.time + lag, 1.0 + reach)
   @spots[from..to]
 }

@@ -91,16 +91,16 @@ simd fn add_blocks(sums: [u32], block: Size, edit light: [F64]) {
 pub fn Tiers.marks(self) -> List<Mark> {
   blocks = @even.first()?.size else return []
   if blocks - 2 * @outside < 4 { return [] }
-  (even, odd) = (Profile(@even, @outside), Profile(@odd, @outside))
+  (even, odd) = (OneWay(@even, @outside), OneWay(@odd, @outside))
   var marks = @edge_marks(even, odd)
   depth = @outside + @line_samples / cuts_within / @block
-  for profile in [even, odd] {
-    light = profile.mean_light()
-    if cut(light, depth, profile.usual_step) is some(dark) {
+  for one_way in [even, odd] {
+    light = one_way.mean_light()
+    if cut(light, depth, one_way.usual_step) is some(dark) {
       marks.push(Mark { from: 0, to: @time(dark) })
     }
 
-    if cut(light.reversed(), depth, profile.usual_step) is some(dark) {
+    if cut(light.reversed(), depth, one_way.usual_step) is some(dark) {
       marks.push(Mark { from: @time(blocks - dark), to: @line_samples })
     }
   }
@@ -108,7 +108,7 @@ pub fn Tiers.marks(self) -> List<Mark> {
   marks
 }
 
-fn Tiers.edge_marks(self, even: Profile, odd: Profile) -> List<Mark> {
+fn Tiers.edge_marks(self, even: OneWay, odd: OneWay) -> List<Mark> {
   blocks = @even[0].size
   var alike = List<Size>()
   for at in 2..=blocks - 2 {
@@ -164,7 +164,7 @@ pub fn Mark.touches(self, spot: Spot) -> Bool {
 
 // Leaves out the spots that the instrument made. A bead may be in a mark too, but it isn't at the
 // same time in the next line. A wide glitch is only marked at its two sides.
-pub fn other_spots(spots: [Spot], marks: [Mark], line_samples: Size) -> List<Spot> {
+pub fn without_glitches(spots: [Spot], marks: [Mark], line_samples: Size) -> List<Spot> {
   if marks.is_empty() { return spots }
   places = Places(spots, line_samples)
   spots.filter(spot => {
@@ -179,19 +179,19 @@ pub fn other_spots(spots: [Spot], marks: [Mark], line_samples: Size) -> List<Spo
 }
 
 // One direction's tiers.
-data Profile { tiers: [List<F64>], usual_step: F64 }
+data OneWay { tiers: [List<F64>], usual_step: F64 }
 
-fn Profile.new(tiers: [List<F64>], outside: Size) -> Profile {
+fn OneWay.new(tiers: [List<F64>], outside: Size) -> OneWay {
   blocks = tiers[0].size
   var heights = List<F64>()
   for at in outside + 2..=blocks - outside - 2 by (blocks - 2 * outside).ceil_div(usual_steps) {
     heights.push(ranked(tiers.map(tier => step(tier, at)))[tiers.size / 2].abs())
   }
 
-  Profile { tiers, usual_step: ranked(heights)[3 * heights.size / 4] }
+  OneWay { tiers, usual_step: ranked(heights)[3 * heights.size / 4] }
 }
 
-fn Profile.mean_light(self) -> List<F64> {
+fn OneWay.mean_light(self) -> List<F64> {
   List.filled_by(@tiers[0].size, block => @tiers.sum(tier => tier[block]) / F64(@tiers.size))
 }
 
@@ -205,7 +205,7 @@ fn ranked(heights: [F64]) -> List<F64> { heights.sorted_by(height => height) }
 // A step's height, and roughly how far off that may be.
 data Step { height: F64, error: F64, is_steady: Bool }
 
-fn Profile.upright_step(self, at: Size) -> Step? {
+fn OneWay.upright_step(self, at: Size) -> Step? {
   (least, quarter) = (min_upright_step * @usual_step, @tiers.size / 4)
   sign = try [1.0, -1.0].first_where(sign => {
     @tiers.count(tier => sign * step(tier, at) <= least) <= quarter
@@ -220,7 +220,7 @@ fn Profile.upright_step(self, at: Size) -> Step? {
   }
 }
 
-fn Profile.upright_heights(self, weight: F64) -> List<F64> {
+fn OneWay.upright_heights(self, weight: F64) -> List<F64> {
   blocks = @tiers[0].size
   List.filled_by(blocks + 1, at => {
     if 2 <= at <= blocks - 2 { weight * (@upright_step(at)?.height else 0.0) } else { 0.0 }
@@ -229,7 +229,7 @@ fn Profile.upright_heights(self, weight: F64) -> List<F64> {
 
 // The even rows weigh twice as much as the odd ones. Lines of a fractional length may start half a
 // sample apart, which moves that much of a sharp step.
-fn is_alike(even: Profile, odd: Profile, at: Size, block: Size) -> Bool {
+fn is_alike(even: OneWay, odd: OneWay, at: Size, block: Size) -> Bool {
   a = even.upright_step(at) else return false
   b = odd.upright_step(at) else return false
   if not (a.is_steady and b.is_steady) { return false }

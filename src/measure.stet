@@ -3,7 +3,7 @@
 import ./background { Scanner }
 import ./bands { Band, Bands, Span, max_span }
 import ./beads { Match, Slide }
-import ./correlation { Evidence, Grid, Survey }
+import ./correlation { Evidence, Comb, Survey }
 import ./echoes
 import ./frame { Frame, Strip }
 import ./marks { Mark, Tiers }
@@ -98,7 +98,7 @@ data Candidate { channel: Size, delay: Int, significance: F64 }
 data Reading { channel: Size, measurement: Measurement, error: F64, coarseness: Int = 1 }
 
 // What shows a measurement. `bands` has each one's top and end rows, with the best match first.
-pub data Showing { measurement: Measurement, channel: Size, grid: Grid, bands: List<(Size, Size)> }
+pub data Showing { measurement: Measurement, channel: Size, comb: Comb, bands: List<(Size, Size)> }
 
 // Measures one frame after another, in the same memory.
 pub type Meter {
@@ -126,7 +126,7 @@ pub fn Meter.new(search: Search, rows: Size, channels: Size) -> Meter {
     search,
     pitch: bands.pitch(rows),
     bands: summed,
-    surveys: search.channels.filter_map(_ => Survey(try search.grid(1, search.max_delay))),
+    surveys: search.channels.filter_map(_ => Survey(try search.comb(1, search.max_delay))),
     tiers: List.filled(search.channels.size, tiers),
     marks: List.filled(channels, []),
     finders: search.channels.map(channel => Finder(channel)),
@@ -159,7 +159,7 @@ fn Meter.best_reading(edit self, edit frame: any Frame) -> Reading? {
   found = @search.with_slopes(channels_of(@bands, @marks), edit @surveys, @finders, edit doubted)
   if found is not none { return found }
 
-  @find_other_spots(edit frame)
+  @search_remaining_rows(edit frame)
   channels = channels_of(@bands, @marks)
   matches = @search.matches(channels, @finders).filter(((channel, _)) => not doubted.has(channel))
   @search.decide(none, channels, matches)
@@ -180,15 +180,15 @@ pub fn Meter.measure_whole(edit self, edit frame: any Frame) -> Showing? {
   }
 
   Reading { measurement, channel, coarseness, .. } = try @best_reading(edit frame)
-  grid =
-    @search.grid(coarseness, @search.max_delay, @marks[channel]) else panic("a reading has a grid")
-  products = @bands.channels[channel].map(band => grid.product(band, measurement.delay))
+  comb =
+    @search.comb(coarseness, @search.max_delay, @marks[channel]) else panic("a reading has a comb")
+  products = @bands.channels[channel].map(band => comb.product(band, measurement.delay))
   ranked = List.filled_by(products.size, index => index).sorted_by(index => -products[index])
   last_even_row = (rows - 1) / 2 * 2
   Showing {
     measurement,
     channel,
-    grid,
+    comb,
     bands: ranked.map(index => (index * @pitch, min((index + 1) * @pitch, last_even_row) + 1)),
   }
 }
@@ -202,7 +202,7 @@ fn Meter.add_band(edit self, index: Size, strip: Strip) {
 }
 
 // With no delay to check, the beads have to show one, so they're all needed.
-fn Meter.find_other_spots(edit self, edit frame: any Frame) {
+fn Meter.search_remaining_rows(edit self, edit frame: any Frame) {
   rows = frame.rows()
   first = @finders.map(finder => finder.rows_searched).min() else rows
   for top in first..rows by @pitch {
@@ -230,8 +230,8 @@ fn Search.decide(
   for (hoped, matched) in by_beads {
     if not has_its_say(hoped, matched, by_slopes) { continue }
     own = channels[hoped.channel]
-    grid = @grid(1, @max_delay, own.marks) else panic("a reading has a grid")
-    correlation = grid.correlation_at(own.bands, hoped.measurement.delay)
+    comb = @comb(1, @max_delay, own.marks) else panic("a reading has a comb")
+    correlation = comb.correlation_at(own.bands, hoped.measurement.delay)
     reading = Reading { ..hoped, measurement: Measurement { ..hoped.measurement, correlation } }
     if has_its_say(reading, matched, by_slopes) { return reading }
   }
@@ -269,15 +269,15 @@ fn Search.discredits(self, matched: Match, by_slopes: Reading, channel: Channel)
   if matched.is_certain { return true }
   found = by_slopes.measurement
   delay = matched.delay.round().to_int() else panic("beads vote within a line either way")
-  grid = @grid(by_slopes.coarseness, max(@max_delay, delay.abs()), channel.marks) else return false
-  (delay - found.delay).abs() > grid.span
-    and grid.correlation_at(channel.bands, delay) >= min_share_of_slopes_match * found.correlation
+  comb = @comb(by_slopes.coarseness, max(@max_delay, delay.abs()), channel.marks) else return false
+  (delay - found.delay).abs() > comb.span
+    and comb.correlation_at(channel.bands, delay) >= min_share_of_slopes_match * found.correlation
 }
 
 // Returns none if the beads mesh beyond the search, or about as well at several delays. The
 // reading's correlation isn't known yet, and is given as infinite.
 fn Search.reading_of(self, matched: Match, channel: Size) -> Reading? {
-  if matched.has_rival or matched.has_close_second or @grid(1, @max_delay) is none { return none }
+  if matched.has_rival or matched.is_narrow_win or @comb(1, @max_delay) is none { return none }
   delay = try @whole_delay(matched.delay)
   measurement = Measurement { delay, fine_delay: matched.delay, correlation: F64.infinity() }
   Reading { channel, measurement, error: matched.error }
@@ -294,7 +294,7 @@ fn Search.matches(self, channels: [Channel], finders: [Finder]) -> List<(Size, M
 // marked wall may look like beads, so the spots that are clear of the marks have to bear a match
 // out.
 fn Search.by_beads(self, found: [Spot], marked: [Mark]) -> Match? {
-  unmarked = marks.other_spots(found, marked, @layout.line_samples)
+  unmarked = marks.without_glitches(found, marked, @layout.line_samples)
   others = echoes.removed(unmarked, @layout.line_samples)
   var matched = @slide(others).line_up()
   if marked.is_empty() { return matched }
@@ -331,9 +331,9 @@ fn Search.with_slopes(
   }
 
   if @follow_up(sharp, 1, channels, finders, edit doubted) is some(found) { return found }
-  grid = try @grid(coarse, @max_delay)
+  comb = try @comb(coarse, @max_delay)
   blurry = @channels.filter(i => sharp.all(tried => tried.channel != i)).filter_map(i => {
-    var survey = grid.without(channels[i].marks).survey(channels[i].bands)
+    var survey = comb.without(channels[i].marks).survey(channels[i].bands)
     candidate(edit survey, channels, i)
   })
 
@@ -373,9 +373,9 @@ fn Search.span(self, coarseness: Int) -> Span {
   coarseness * (@layout.line_samples / 256).clamp(2, max_span / 4)
 }
 
-fn Search.grid(self, coarseness: Int, max_delay: Size, marked: [Mark] = []) -> Grid? {
+fn Search.comb(self, coarseness: Int, max_delay: Size, marked: [Mark] = []) -> Comb? {
   // Looking one delay further shows whether the best one in range is really a peak.
-  (try Grid.of(@layout.line_samples, @margin(), @span(coarseness), max_delay + 1)).without(marked)
+  (try Comb.of(@layout.line_samples, @margin(), @span(coarseness), max_delay + 1)).without(marked)
 }
 
 // Returns none for a delay that's beyond the search.
@@ -386,17 +386,17 @@ fn Search.whole_delay(self, fine_delay: F64) -> Int? {
 // Looks closely at the delays around a rough one.
 fn Search.refine(self, channels: [Channel], rough: Candidate, coarseness: Int) -> Reading? {
   channel = channels[rough.channel]
-  grid = try @grid(coarseness, @max_delay, channel.marks)
-  reach = 3 * grid.span / 2 + 1
-  low = max(rough.delay - reach, -grid.reach)
-  curve = grid.close_up(channel.bands, low, min(rough.delay + reach, grid.reach))
+  comb = try @comb(coarseness, @max_delay, channel.marks)
+  reach = 3 * comb.span / 2 + 1
+  low = max(rough.delay - reach, -comb.reach)
+  curve = comb.close_up(channel.bands, low, min(rough.delay + reach, comb.reach))
   peak = try inner_peak(curve)
   fine_delay = F64(low) + try middle_of_top(curve, peak)
   delay = try @whole_delay(fine_delay)
   Reading {
     channel: rough.channel,
     measurement: Measurement { delay, fine_delay, correlation: curve[peak] },
-    error: F64(grid.span) / rough.significance,
+    error: F64(comb.span) / rough.significance,
     coarseness,
   }
 }
@@ -429,7 +429,7 @@ fn middle_of_top(curve: [F64], peak: Size) -> F64? {
 fn candidate(edit survey: Survey, channels: [Channel], channel: Size) -> Candidate? {
   curve = survey.curve()
   if clear_peak(survey, curve, channels, channel) is some(found) {
-    survey.expect_peak(curve, found.delay + survey.grid.reach)
+    survey.expect_peak(curve, found.delay + survey.comb.reach)
     return found
   }
 
@@ -439,9 +439,9 @@ fn candidate(edit survey: Survey, channels: [Channel], channel: Size) -> Candida
 }
 
 fn clear_peak(survey: Survey, curve: [F64], channels: [Channel], channel: Size) -> Candidate? {
-  grid = survey.grid
+  comb = survey.comb
   peak = try inner_peak(curve)
-  delay = peak - grid.reach
+  delay = peak - comb.reach
   if not survey.is_exact_around(delay) { return none }
 
   correlation = curve[peak]
@@ -450,7 +450,10 @@ fn clear_peak(survey: Survey, curve: [F64], channels: [Channel], channel: Size) 
   if correlation < min_share_of_same_way_match * evidence.same_way_match { return none }
 
   significance = evidence.support / max(1.0 - correlation * correlation, resolution).sqrt()
-  if significance < min_significance or has_rival(curve, peak, grid.span, evidence) { return none }
+  if significance < min_significance or is_contested(curve, peak, comb.span, evidence) {
+    return none
+  }
+
   if may_be_interference(survey, curve, peak, evidence, channels[channel].bands) { return none }
 
   Candidate { channel, delay, significance }
@@ -463,7 +466,7 @@ fn sharpness(curve: [F64], peak: Size) -> F64 {
 
 // Whether a delay that's over a span away does nearly as well, as with a ripple or a smooth glow,
 // or the curve may still be rising where the search ends.
-fn has_rival(curve: [F64], peak: Size, span: Span, evidence: Evidence) -> Bool {
+fn is_contested(curve: [F64], peak: Size, span: Span, evidence: Evidence) -> Bool {
   standard_error = (1.0 - curve[peak]) * curve[peak] / evidence.support
   in_doubt = curve[peak] - min_lead * standard_error - resolution
   if curve[0] > in_doubt or curve[curve.size - 1] > in_doubt { return true }
@@ -492,7 +495,7 @@ fn may_be_interference(
 ) -> Bool {
   reach = curve.size / 16
   around = curve[max(peak - reach, 0)..=min(peak + reach, curve.size - 1)]
-  full_support = F64(survey.grid.cells * channel.size).sqrt()
+  full_support = F64(survey.comb.cells * channel.size).sqrt()
   is_like_ripple = evidence.support > min_ripple_fill * curve[peak] * full_support
     and around.all(height => height > 0.0)
   is_like_glitch = evidence.support < max_glitch_fill * full_support

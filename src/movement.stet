@@ -42,11 +42,11 @@ pub fn explains(shown: Showing, source: Recording, frames: [Size]) -> Bool {
 
 // The even and the odd rows' slopes in each cell, from one band's totals.
 fn slopes_of(totals: [u32], source: Recording, shown: Showing) -> List<(F64, F64)> {
-  (channels, span) = (source.format.channels, shown.grid.span)
+  (channels, span) = (source.format.channels, shown.comb.span)
   rows = totals.chunks(source.timing.line_samples() * channels).list()
-  List.filled_by(shown.grid.cells, cell => {
-    if not shown.grid.compares(cell, shown.measurement.delay) { return (0.0, 0.0) }
-    (even_time, odd_time) = shown.grid.times(cell, shown.measurement.delay)
+  List.filled_by(shown.comb.cells, cell => {
+    if not shown.comb.compares(cell, shown.measurement.delay) { return (0.0, 0.0) }
+    (even_time, odd_time) = shown.comb.times(cell, shown.measurement.delay)
     var even = 0, odd = 0
     for n, row in rows {
       time = if n % 2 == 0 { even_time } else { odd_time }

@@ -27,7 +27,7 @@ pub fn Slide.line_up(self) -> Match? {
   var voters = min_crossings, narrow_win: Match? = none
   while voters < crossings.size {
     if @elect(crossings, voters) is some(found) and not found.has_rival {
-      if not found.has_close_second { return found }
+      if not found.is_narrow_win { return found }
       narrow_win = found
     }
 
@@ -71,7 +71,7 @@ fn Slide.elect(self, crossings: [Crossing], voters: Size) -> Match? {
     tolerance,
     error: 1.5 * scatter / F64(agreeing.size).sqrt(),
     has_rival: has_rival(backers, delay),
-    has_close_second: @is_grid(agreeing, delay) or has_close_second(backers, bright, delay),
+    is_narrow_win: @is_grid(agreeing, delay) or has_close_second(backers, bright, delay),
     meshed_share,
     is_certain,
   }

@@ -178,7 +178,7 @@ fn cut(light: [F64], depth: Size, usual: F64) -> Size? {
   none
 }
 
-pub fn other_spots(spots: [Spot], marked: [Mark], line_samples: Size) -> List<Spot> {
+pub fn without_glitches(spots: [Spot], marked: [Mark], line_samples: Size) -> List<Spot> {
   var kept = List<Spot>()
   for spot in spots {
     (left, right) = (spot.time - spot.width / 2.0, spot.time + spot.width / 2.0)

@@ -7,7 +7,7 @@ import ./measure { Measurement }
 import ./plain_beads { Slide }
 import ./plain_echoes
 import ./plain_marks
-import ./plain_slopes { Band, Evidence, Grid }
+import ./plain_slopes { Band, Evidence, Comb }
 import ./plain_spots
 import ./sweep { Layout }
 import ./timing
@@ -49,16 +49,16 @@ pub fn Search.measure_pool(
 ) -> Measurement? {
   reading = try @reading(overlay)
   summed = plain_slopes.bands(overlay, @layout.line_samples, reading.channel)
-  (grid, delay) = (try @grid(reading.coarseness, @max_delay, summed), reading.measurement.delay)
-  whole = grid.slopes(summed, delay)
-  a = grid.slopes(plain_slopes.bands_of(half(0, reading.channel)), delay)
-  b = grid.slopes(plain_slopes.bands_of(half(1, reading.channel)), delay)
+  (comb, delay) = (try @comb(reading.coarseness, @max_delay, summed), reading.measurement.delay)
+  whole = comb.slopes(summed, delay)
+  a = comb.slopes(plain_slopes.bands_of(half(0, reading.channel)), delay)
+  b = comb.slopes(plain_slopes.bands_of(half(1, reading.channel)), delay)
   order = List
     .filled_by(whole.size, band => band)
     .sorted_by(band => -whole[band].sum(((even, odd)) => even * odd))
   var within = 0.0, between = 0.0, variance = 0.0
   for rank, band in order {
-    for cell in 0..grid.cells {
+    for cell in 0..comb.cells {
       (p, q) = (a[band][cell], b[band][cell])
       within += p.0 * p.1 + q.0 * q.1
       between += p.0 * q.1 + q.0 * p.1
@@ -129,16 +129,16 @@ fn Search.discredits(self, matched: Match, by_slopes: Reading, channel: [Band]) 
   if matched.is_certain { return true }
   found = by_slopes.measurement
   delay = matched.delay.round().to_int() else panic("beads vote within a line either way")
-  grid = @grid(by_slopes.coarseness, max(@max_delay, delay.abs()), channel) else return false
-  (delay - found.delay).abs() > grid.span
-    and grid.close_up(channel, delay, delay)[0] >= min_share_of_slopes_match * found.correlation
+  comb = @comb(by_slopes.coarseness, max(@max_delay, delay.abs()), channel) else return false
+  (delay - found.delay).abs() > comb.span
+    and comb.close_up(channel, delay, delay)[0] >= min_share_of_slopes_match * found.correlation
 }
 
 fn Search.reading_of(self, matched: Match, channels: [List<Band>], channel: Size) -> Reading? {
-  if matched.has_rival or matched.has_close_second { return none }
+  if matched.has_rival or matched.is_narrow_win { return none }
   delay = try @whole_delay(matched.delay)
-  grid = try @grid(1, @max_delay, channels[channel])
-  correlation = grid.close_up(channels[channel], delay, delay)[0]
+  comb = try @comb(1, @max_delay, channels[channel])
+  correlation = comb.close_up(channels[channel], delay, delay)[0]
   measurement = Measurement { delay, fine_delay: matched.delay, correlation }
   Reading { channel, measurement, error: matched.error }
 }
@@ -146,7 +146,8 @@ fn Search.reading_of(self, matched: Match, channels: [List<Band>], channel: Size
 fn Search.by_beads(self, frame: Strip, channel: Size, enough: F64, marked: [Mark]) -> Match? {
   line_samples = @layout.line_samples
   lit = plain_spots.find(frame, line_samples, channel, enough)
-  found = plain_echoes.removed(plain_marks.other_spots(lit, marked, line_samples), line_samples)
+  found =
+    plain_echoes.removed(plain_marks.without_glitches(lit, marked, line_samples), line_samples)
 
   margin = (timing.delay_limit(@layout) - @max_delay) / 2
   slide = Slide { spots: found, line_samples, margin, max_delay: @max_delay }
@@ -165,14 +166,14 @@ fn Search.by_slopes(self, channels: [List<Band>]) -> List<Reading> {
   var readings = List<Reading>(), tried = List<Size>()
   for coarseness in [1, 4] {
     candidates = @channels.filter(channel => not tried.has(channel)).filter_map(channel => {
-      candidate(try @grid(coarseness, @max_delay, channels[channel]), channels, channel)
+      candidate(try @comb(coarseness, @max_delay, channels[channel]), channels, channel)
     })
 
     for rough in candidates.sorted_by(found => -found.significance) {
       tried.push(rough.channel)
-      grid = @grid(coarseness, @max_delay, channels[rough.channel]) else panic("it has a grid")
-      measurement = @refine(grid, channels[rough.channel], rough.delay) else continue
-      error = F64(grid.span) / rough.significance
+      comb = @comb(coarseness, @max_delay, channels[rough.channel]) else panic("it has a comb")
+      measurement = @refine(comb, channels[rough.channel], rough.delay) else continue
+      error = F64(comb.span) / rough.significance
       readings.push(Reading { channel: rough.channel, measurement, error, coarseness })
     }
   }
@@ -187,20 +188,20 @@ fn Search.marks(self, channel: [Band]) -> List<Mark> {
   plain_marks.find(channel, @layout.line_samples, margin, max(margin - @max_delay - 1, 0), @span())
 }
 
-fn Search.grid(self, coarseness: Int, max_delay: Size, channel: [Band]) -> Grid? {
+fn Search.comb(self, coarseness: Int, max_delay: Size, channel: [Band]) -> Comb? {
   (margin, span) = (timing.delay_limit(@layout) / 2, coarseness * @span())
-  whole = try Grid.of(@layout.line_samples, margin, span, max_delay + 1)
-  Grid { ..whole, marks: @marks(channel) }
+  whole = try Comb.of(@layout.line_samples, margin, span, max_delay + 1)
+  Comb { ..whole, marks: @marks(channel) }
 }
 
 fn Search.whole_delay(self, fine_delay: F64) -> Int? {
   fine_delay.round().to_int(-@max_delay, @max_delay)
 }
 
-fn Search.refine(self, grid: Grid, channel: [Band], rough: Int) -> Measurement? {
-  reach = 3 * grid.span / 2 + 1
-  low = max(rough - reach, -grid.reach)
-  curve = grid.close_up(channel, low, min(rough + reach, grid.reach))
+fn Search.refine(self, comb: Comb, channel: [Band], rough: Int) -> Measurement? {
+  reach = 3 * comb.span / 2 + 1
+  low = max(rough - reach, -comb.reach)
+  curve = comb.close_up(channel, low, min(rough + reach, comb.reach))
   peak = try inner_peak(curve)
   fine_delay = F64(low) + try middle_of_top(curve, peak)
   Measurement { delay: try @whole_delay(fine_delay), fine_delay, correlation: curve[peak] }
@@ -226,18 +227,21 @@ fn middle_of_top(curve: [F64], peak: Size) -> F64? {
   (rise + fall) / 2.0
 }
 
-fn candidate(grid: Grid, channels: [List<Band>], channel: Size) -> Candidate? {
-  curve = grid.curve(channels[channel])
+fn candidate(comb: Comb, channels: [List<Band>], channel: Size) -> Candidate? {
+  curve = comb.curve(channels[channel])
   peak = try inner_peak(curve)
-  delay = peak - grid.reach
+  delay = peak - comb.reach
   correlation = curve[peak]
-  evidence = grid.evidence(channels[channel], delay)
+  evidence = comb.evidence(channels[channel], delay)
   if evidence.support < min_support { return none }
   if correlation < min_share_of_same_way_match * evidence.same_way_match { return none }
 
   significance = evidence.support / max(1.0 - correlation * correlation, resolution).sqrt()
-  if significance < min_significance or has_rival(curve, peak, grid.span, evidence) { return none }
-  if may_be_interference(grid, curve, peak, evidence, channels[channel]) { return none }
+  if significance < min_significance or is_contested(curve, peak, comb.span, evidence) {
+    return none
+  }
+
+  if may_be_interference(comb, curve, peak, evidence, channels[channel]) { return none }
 
   Candidate { channel, delay, significance }
 }
@@ -246,7 +250,7 @@ fn sharpness(curve: [F64], peak: Size) -> F64 {
   (curve[peak] - curve[peak - 1]) + (curve[peak] - curve[peak + 1])
 }
 
-fn has_rival(curve: [F64], peak: Size, span: Int, evidence: Evidence) -> Bool {
+fn is_contested(curve: [F64], peak: Size, span: Int, evidence: Evidence) -> Bool {
   standard_error = (1.0 - curve[peak]) * curve[peak] / evidence.support
   in_doubt = curve[peak] - min_lead * standard_error - resolution
   if curve[0] > in_doubt or curve[curve.size - 1] > in_doubt { return true }
@@ -264,7 +268,7 @@ fn has_rival(curve: [F64], peak: Size, span: Int, evidence: Evidence) -> Bool {
 }
 
 fn may_be_interference(
-  grid: Grid,
+  comb: Comb,
   curve: [F64],
   peak: Size,
   evidence: Evidence,
@@ -275,8 +279,8 @@ fn may_be_interference(
     if 16 * (i - peak).abs() <= curve.size and height <= 0.0 { is_broad = false }
   }
 
-  full_support = F64(grid.cells * channel.size).sqrt()
-  unreversed = grid.unreversed_match(channel).abs()
+  full_support = F64(comb.cells * channel.size).sqrt()
+  unreversed = comb.unreversed_match(channel).abs()
   standard_error = (1.0 - unreversed * unreversed) / full_support
   slack = interference_slack * (1.0 - unreversed) * unreversed
   fills_lines = evidence.support > min_ripple_fill * curve[peak] * full_support

@@ -47,7 +47,7 @@ fn slope(sums: [Int], at: Int, span: Int) -> F32 {
   F32(sums[at + span] - 2 * sums[at] + sums[at - span])
 }
 
-pub data Grid {
+pub data Comb {
   line_samples: Size,
   span: Int,
   reach: Size,
@@ -56,29 +56,29 @@ pub data Grid {
   marks: List<Mark> = [],
 }
 
-pub fn Grid.of(line_samples: Size, margin: Size, span: Int, reach: Size) -> Grid? {
+pub fn Comb.of(line_samples: Size, margin: Size, span: Int, reach: Size) -> Comb? {
   first = max(margin, reach) + span
   if 2 * first > line_samples { return none }
-  Grid { line_samples, span, reach, first, cells: (line_samples - 2 * first) / span + 1 }
+  Comb { line_samples, span, reach, first, cells: (line_samples - 2 * first) / span + 1 }
 }
 
-fn Grid.keeps(self, time: Int) -> Bool {
+fn Comb.keeps(self, time: Int) -> Bool {
   @marks.all(mark => time + @span <= mark.from or mark.to <= time - @span)
 }
 
-fn Grid.slope(self, sums: [Int], time: Int) -> F32 {
+fn Comb.slope(self, sums: [Int], time: Int) -> F32 {
   if @keeps(time) { slope(sums, time, @span) } else { 0.0 }
 }
 
-pub fn Grid.curve(self, channel: [Band]) -> List<F64> {
+pub fn Comb.curve(self, channel: [Band]) -> List<F64> {
   @correlate(channel, -@reach, @reach, @span)
 }
 
-pub fn Grid.close_up(self, channel: [Band], low: Int, high: Int) -> List<F64> {
+pub fn Comb.close_up(self, channel: [Band], low: Int, high: Int) -> List<F64> {
   @correlate(channel, low, high, 1)
 }
 
-fn Grid.correlate(self, channel: [Band], low: Int, high: Int, step: Int) -> List<F64> {
+fn Comb.correlate(self, channel: [Band], low: Int, high: Int, step: Int) -> List<F64> {
   extent = (@cells - 1) * @span
   var products = List.filled(high - low + 1, F32(0))
   var even_squares = List.filled(extent + products.size, F32(0))
@@ -118,7 +118,7 @@ fn normalized(product: F64, energy: F64, other_energy: F64) -> F64 {
 }
 
 // The even and the odd rows' slopes, in each cell of each band.
-pub fn Grid.slopes(self, channel: [Band], delay: Int) -> List<List<(F64, F64)>> {
+pub fn Comb.slopes(self, channel: [Band], delay: Int) -> List<List<(F64, F64)>> {
   channel.map(band => List.filled_by(@cells, cell => {
     time = @first + cell * @span
     if not (@keeps(time + delay) and @keeps(@line_samples - time)) { return (0.0, 0.0) }
@@ -128,7 +128,7 @@ pub fn Grid.slopes(self, channel: [Band], delay: Int) -> List<List<(F64, F64)>> 
 
 pub data Evidence { support: F64, same_way_match: F64 }
 
-pub fn Grid.evidence(self, channel: [Band], delay: Int) -> Evidence {
+pub fn Comb.evidence(self, channel: [Band], delay: Int) -> Evidence {
   var products = 0.0, squared_products = 0.0, same_way = 0.0, energy = 0.0
   var above = List.filled(@cells, 0.0)
   for band in channel {
@@ -149,7 +149,7 @@ pub fn Grid.evidence(self, channel: [Band], delay: Int) -> Evidence {
   }
 }
 
-pub fn Grid.unreversed_match(self, channel: [Band]) -> F64 {
+pub fn Comb.unreversed_match(self, channel: [Band]) -> F64 {
   var product = 0.0, even_energy = 0.0, odd_energy = 0.0
   for b, band in channel {
     distant = channel[(b + channel.size / 2) % channel.size]
