@@ -5,7 +5,7 @@
 import cpu/simd512
 import ./places { Places }
 import ./running { RunningSum }
-import ./spots { Spot }
+import ./spots { Spot, leeway }
 
 // Three beads give this many crossings, even if each lights only three lines.
 const min_crossings = 3
@@ -254,10 +254,6 @@ inline fn IndexedSlide.crossing(
   if count == 0 { return none }
   Crossing { light, width: max(upper.width, lower.width), votes: room[..count].list() }
 }
-
-// How far a vote may be from the true delay. A line of a fractional length starts up to a sample
-// early, and shot noise moves a wide spot.
-fn leeway(width: F64) -> F64 { 1.0 + width / 5.0 }
 
 // The earlier vote wins a tie.
 fn Crossing.nearest(self, delay: F64) -> Vote {

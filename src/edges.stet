@@ -15,10 +15,21 @@ const min_explained_share = 0.8
 // upright. The first and the last are 0.
 pub data Edges { even: List<F64>, odd: List<F64> }
 
+// Whether each step is part of an edge that's at the same time in both directions. Only the edges
+// around the steps that are `alike` in both can be.
+pub fn Edges.shared(self, alike: [Size]) -> List<Bool> {
+  var is_shared = List.filled(@even.size, false)
+  for at in alike {
+    if @shared_around(at) is some((from, to)) { is_shared[from..to].fill(true) }
+  }
+
+  is_shared
+}
+
 // Returns the range of the edge that a step is part of, if it's at the same time in both
 // directions. Two edges that are only close to each other have one step alike too, where they
 // cross.
-pub fn Edges.shared_around(self, at: Size) -> (Size, Size)? {
+fn Edges.shared_around(self, at: Size) -> (Size, Size)? {
   var from = at, to = at + 1
   while @continues(at, from - 1) { from -= 1 }
   while @continues(at, to) { to += 1 }

@@ -5,13 +5,16 @@
 import ./bands { Band }
 import ./edges { Edges }
 import ./places { Places }
-import ./spots { Spot }
+import ./spots { Spot, leeway }
 
 // The samples in `from..to` of every line.
 pub data Mark { from: Size, to: Size }
 
 // The bands are added up in at most this many tiers, so that a faint mark shows in a tall frame.
 const max_tiers = 16
+
+// A band's even rows weigh this many times as much as its odd ones, as src/bands.stet adds them up.
+const even_weight = 2.0
 
 // In three quarters of the tiers, an upright step is over this many times the line's usual step. So
 // a glow or a ripple, which slopes nearly everywhere, has none.
@@ -89,55 +92,54 @@ simd fn add_blocks(sums: [u32], block: Size, edit light: [F64]) {
 
 // A mark may overlap another.
 pub fn Tiers.marks(self) -> List<Mark> {
-  blocks = @even.first()?.size else return []
-  if blocks - 2 * @outside < 4 { return [] }
-  (even, odd) = (OneWay(@even, @outside), OneWay(@odd, @outside))
+  if @even.is_empty() or @blocks() - 2 * @outside < 4 { return [] }
+  (even, odd) = (OneWay(@even, @outside, 1.0), OneWay(@odd, @outside, even_weight))
   var marks = @edge_marks(even, odd)
-  depth = @outside + @line_samples / cuts_within / @block
-  for one_way in [even, odd] {
-    light = one_way.mean_light()
-    if cut(light, depth, one_way.usual_step) is some(dark) {
-      marks.push(Mark { from: 0, to: @time(dark) })
-    }
-
-    if cut(light.reversed(), depth, one_way.usual_step) is some(dark) {
-      marks.push(Mark { from: @time(blocks - dark), to: @line_samples })
-    }
-  }
-
+  for one_way in [even, odd] { marks.append(@cut_marks(one_way)) }
   marks
 }
 
+// The edges that are at the same time in both directions, and whatever may be their mirror images.
 fn Tiers.edge_marks(self, even: OneWay, odd: OneWay) -> List<Mark> {
-  blocks = @even[0].size
+  alike = @alike_steps(even, odd)
+  if alike.is_empty() { return [] }
+  edges = Edges { even: even.upright_heights(), odd: odd.upright_heights() }
+  is_shared = edges.shared(alike)
+  if @are_bars_of_a_grid(@covering(is_shared)) { return [] }
+  @with_mirror_images(edges, is_shared)
+}
+
+fn Tiers.alike_steps(self, even: OneWay, odd: OneWay) -> List<Size> {
   var alike = List<Size>()
-  for at in 2..=blocks - 2 {
+  for at in 2..=@blocks() - 2 {
     if is_alike(even, odd, at, @block) { alike.push(at) }
   }
 
-  if alike.is_empty() { return [] }
-  edges = Edges { even: even.upright_heights(1.0), odd: odd.upright_heights(2.0) }
-  var is_left_out = List.filled(blocks + 1, false)
-  for at in alike {
-    if edges.shared_around(at) is some((from, to)) { is_left_out[from..to].fill(true) }
-  }
+  alike
+}
 
-  var marks = @covering(is_left_out)
-  (left, right) = (@time(@outside), @time(blocks - @outside))
-  if marks.count(mark => left <= mark.from and mark.to <= right) > max_marks { return [] }
+fn Tiers.are_bars_of_a_grid(self, marks: [Mark]) -> Bool {
+  (left, right) = (@time(@outside), @time(@blocks() - @outside))
+  marks.count(mark => left <= mark.from and mark.to <= right) > max_marks
+}
 
-  // A mark may be part of the specimen, or lie on top of it, so its mirror image has to go too.
+// A mark may be part of the specimen, or lie on top of it, so its mirror image has to go too. That
+// may hide part of another edge, so this goes on until there are no more.
+fn Tiers.with_mirror_images(self, edges: Edges, take is_left_out: List<Bool>) -> List<Mark> {
   widest_search = @line_samples / 4 / @block + 1
   loop {
-    is_hidden = List.filled_by(blocks + 1, at => {
-      marks.any(mark => mark.from < @time(at) + 2 * @block and @time(at) - 2 * @block < mark.to)
-    })
-
-    images = edges.mirror_images(is_hidden, widest_search)
+    marks = @covering(is_left_out)
+    images = edges.mirror_images(@hidden_by(marks), widest_search)
     if images.is_empty() { return marks }
     for at in images { is_left_out[at] = true }
-    marks = @covering(is_left_out)
   }
+}
+
+// Whether each step is worked out from a marked sample.
+fn Tiers.hidden_by(self, marks: [Mark]) -> List<Bool> {
+  List.filled_by(@blocks() + 1, at => {
+    marks.any(mark => mark.from < @time(at) + 2 * @block and @time(at) - 2 * @block < mark.to)
+  })
 }
 
 // The samples that some steps are worked out from.
@@ -156,6 +158,22 @@ fn Tiers.covering(self, is_left_out: [Bool]) -> List<Mark> {
   marks
 }
 
+// Each end of the line, as far in as the laser's blanking cuts through something there.
+fn Tiers.cut_marks(self, one_way: OneWay) -> List<Mark> {
+  (light, depth) = (one_way.mean_light(), @outside + @line_samples / cuts_within / @block)
+  var marks = List<Mark>()
+  if cut(light, depth, one_way.usual_step) is some(dark) {
+    marks.push(Mark { from: 0, to: @time(dark) })
+  }
+
+  if cut(light.reversed(), depth, one_way.usual_step) is some(dark) {
+    marks.push(Mark { from: @time(@blocks() - dark), to: @line_samples })
+  }
+
+  marks
+}
+
+fn Tiers.blocks(self) -> Size { @even[0].size }
 fn Tiers.time(self, block: Size) -> Size { @start + block * @block }
 
 pub fn Mark.touches(self, spot: Spot) -> Bool {
@@ -172,23 +190,24 @@ pub fn without_glitches(spots: [Spot], marks: [Mark], line_samples: Size) -> Lis
       marks.any(mark => F64(mark.from) <= side <= F64(mark.to))
     })
 
-    reach = 1.0 + spot.width / 5.0
+    reach = leeway(spot.width)
     not (is_inside
       and [spot.row - 1, spot.row + 1].any(row => places.has_near(row, spot.time, reach)))
   })
 }
 
-// One direction's tiers.
-data OneWay { tiers: [List<F64>], usual_step: F64 }
+// One direction's tiers. Its upright steps are multiplied by `gain`, so that the two directions'
+// can be compared.
+data OneWay { tiers: [List<F64>], usual_step: F64, gain: F64 }
 
-fn OneWay.new(tiers: [List<F64>], outside: Size) -> OneWay {
+fn OneWay.new(tiers: [List<F64>], outside: Size, gain: F64) -> OneWay {
   blocks = tiers[0].size
   var heights = List<F64>()
   for at in outside + 2..=blocks - outside - 2 by (blocks - 2 * outside).ceil_div(usual_steps) {
     heights.push(ranked(tiers.map(tier => step(tier, at)))[tiers.size / 2].abs())
   }
 
-  OneWay { tiers, usual_step: ranked(heights)[3 * heights.size / 4] }
+  OneWay { tiers, usual_step: ranked(heights)[3 * heights.size / 4], gain }
 }
 
 fn OneWay.mean_light(self) -> List<F64> {
@@ -214,27 +233,27 @@ fn OneWay.upright_step(self, at: Size) -> Step? {
   steps = ranked(@tiers.map(tier => sign * step(tier, at)))
   (low, high) = (steps[quarter], steps[steps.size - 1 - quarter])
   Step {
-    height: sign * (low + high) / 2.0,
-    error: (high - low) / F64(steps.size).sqrt(),
+    height: @gain * sign * (low + high) / 2.0,
+    error: @gain * (high - low) / F64(steps.size).sqrt(),
     is_steady: low >= min_steady_share * high,
   }
 }
 
-fn OneWay.upright_heights(self, weight: F64) -> List<F64> {
+fn OneWay.upright_heights(self) -> List<F64> {
   blocks = @tiers[0].size
   List.filled_by(blocks + 1, at => {
-    if 2 <= at <= blocks - 2 { weight * (@upright_step(at)?.height else 0.0) } else { 0.0 }
+    if 2 <= at <= blocks - 2 { @upright_step(at)?.height else 0.0 } else { 0.0 }
   })
 }
 
-// The even rows weigh twice as much as the odd ones. Lines of a fractional length may start half a
-// sample apart, which moves that much of a sharp step.
+// Whether both directions have a steady step of about the same height. Lines of a fractional length
+// may start half a sample apart, which moves that much of a sharp step.
 fn is_alike(even: OneWay, odd: OneWay, at: Size, block: Size) -> Bool {
   a = even.upright_step(at) else return false
   b = odd.upright_step(at) else return false
   if not (a.is_steady and b.is_steady) { return false }
-  allowed = (max_mismatch + 0.25 / F64(block)) * (a.height + 2.0 * b.height).abs()
-  (a.height - 2.0 * b.height).abs() <= allowed + a.error + 2.0 * b.error
+  allowed = (max_mismatch + 0.25 / F64(block)) * (a.height + b.height).abs()
+  (a.height - b.height).abs() <= allowed + a.error + b.error
 }
 
 // Blanking also cuts through things that only light a few lines. Returns how many blocks it darkens

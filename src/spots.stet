@@ -43,6 +43,10 @@ pub data Spot {
   lean: F64 = 0.0,  // how much later its center is than that of its top
 }
 
+// How far a spot of this width may be from where it's expected. A line of a fractional length
+// starts up to a sample early, and shot noise moves a wide spot.
+pub fn leeway(width: F64) -> F64 { 1.0 + width / 5.0 }
+
 // One channel's spots in the rows that have been searched, in the order that they were recorded.
 pub type Finder {
   pub readonly channel: Size,
