@@ -16,8 +16,11 @@ pub type Comb {
   pub readonly reach: Size,
   first: Size,
   pub readonly cells: Size,
-  kept: List<F32> = [],  // 0 at each time whose slope is left out, or empty if none is
+  gaps: List<Gap> = [],
 }
+
+// The slopes at the times in `from..to` are left out, in both directions.
+data Gap { from: Int, to: Int }
 
 // Leaves out `margin` samples at each end of the line. Returns none if that leaves no room.
 pub fn Comb.of(line_samples: Size, margin: Size, span: Span, reach: Size) -> Comb? {
@@ -29,32 +32,32 @@ pub fn Comb.of(line_samples: Size, margin: Size, span: Span, reach: Size) -> Com
 // Also leaves out every slope that has a marked sample in it, and at each delay, the one that it's
 // compared with. Otherwise a delay that puts mark on mark would have more left to match.
 pub fn Comb.without(self, marks: [Mark]) -> Comb {
-  if marks.is_empty() { return self }
-  var kept = List.filled(@line_samples + 1, F32(1))
-  for mark in marks {
-    kept[max(mark.from - @span + 1, 0)..min(mark.to + @span, kept.size)].fill(0.0)
+  gaps = marks.map(mark => Gap { from: mark.from - @span + 1, to: mark.to + @span })
+  Comb { ..self, gaps: @gaps + gaps }
+}
+
+fn Comb.keeps(self, time: Int) -> Bool { not @gaps.any(gap => gap.from <= time < gap.to) }
+
+// Zeroes the values that are in a gap. They're for times that are `step` apart, from `start` on.
+fn Comb.leave_out_onward(self, start: Int, step: Size, edit values: [F32]) {
+  for gap in @gaps { zero(gap.from - start, gap.to - start, step, edit values) }
+}
+
+// The same for times that go back from `start`, as the odd rows' do.
+fn Comb.leave_out_backward(self, start: Int, step: Size, edit values: [F32]) {
+  for gap in @gaps {
+    zero(start - gap.to + 1, start - gap.from + 1, step, edit values)
   }
-
-  Comb { ..self, kept }
 }
 
-fn Comb.weight(self, time: Int) -> F32 {
-  if @kept.is_empty() { 1.0 } else { @kept[time] }
+// Zeroes each value whose index, times `step`, is in `from..to`.
+fn zero(from: Int, to: Int, step: Size, edit values: [F32]) {
+  (first, end) = (max(from, 0).ceil_div(step), max(to, 0).ceil_div(step))
+  values[min(first, values.size)..min(end, values.size)].fill(0.0)
 }
 
-// Zeroes the values that are left out. They're for times that are `step` apart, from `first` on.
-simd fn Comb.leave_out(self, first: Int, step: Int, edit values: [F32]) {
-  if @kept.is_empty() { return }
-  for i, edit value in values { value *= @kept[first + i * step] }
-}
-
-fn Comb.leave_out_even(self, delay: Int, edit values: [F32]) {
-  @leave_out(@first + delay, 1, edit values)
-}
-
-fn Comb.leave_out_odd(self, step: Int, edit values: [F32]) {
-  @leave_out(@line_samples - @first, -step, edit values)
-}
+// The first cell's time in the odd rows.
+fn Comb.last(self) -> Int { @line_samples - @first }
 
 fn Comb.delays(self) -> Size { 2 * @reach + 1 }
 
@@ -63,12 +66,12 @@ fn Comb.extent(self) -> Size { (@cells - 1) * @span }
 
 // The times in the even and in the odd rows whose slopes a cell compares.
 pub fn Comb.times(self, cell: Size, delay: Int) -> (Int, Int) {
-  (@first + cell * @span + delay, @line_samples - @first - cell * @span)
+  (@first + cell * @span + delay, @last() - cell * @span)
 }
 
 pub fn Comb.compares(self, cell: Size, delay: Int) -> Bool {
   (even, odd) = @times(cell, delay)
-  @weight(even) * @weight(odd) > 0.0
+  @keeps(even) and @keeps(odd)
 }
 
 // What one band adds to the match at a delay.
@@ -87,8 +90,20 @@ pub fn Comb.product(self, band: Band, delay: Int) -> F64 {
 fn Comb.even_sums(self, band: Band, delay: Int) -> [u32] { band.even[@first + delay - @span..] }
 
 // The odd rows go the other way, so the first cell's slope comes from the end of these.
-fn Comb.odd_sums(self, band: Band) -> [u32] {
-  band.odd[..=@line_samples - @first + @span - band.odd_from]
+fn Comb.odd_sums(self, band: Band) -> [u32] { band.odd[..=@last() + @span - band.odd_from] }
+
+// Works out the even rows' slope at every time, from the first cell's at this delay onward, and
+// adds its square to `squares`. Only the slopes have their gaps left out.
+fn Comb.fill_even(self, band: Band, delay: Int, edit slopes: [F32], edit squares: [F32]) {
+  fill_slopes(@even_sums(band, delay), @span, edit slopes, edit squares)
+  @leave_out_onward(@first + delay, 1, edit slopes)
+}
+
+// The same for the odd rows, going back from `skipped` samples before the first cell's time.
+fn Comb.fill_odd(self, band: Band, skipped: Size, edit slopes: [F32], edit squares: [F32]) {
+  sums = @odd_sums(band)
+  fill_reversed_slopes(sums[..sums.size - skipped], @span, edit slopes, edit squares)
+  @leave_out_backward(@last() - skipped, 1, edit slopes)
 }
 
 // Compares one channel's slopes in each cell, at every delay. It takes the bands one at a time, so
@@ -137,18 +152,16 @@ pub fn Comb.survey(self, channel: [Band]) -> Survey {
   survey
 }
 
-// A frame's marks aren't known until all of its bands have been added, so this adds them again. It
-// doesn't narrow, since the ceilings only hold if every slope counts.
-pub fn Survey.redo_without(edit self, marks: [Mark], channel: [Band]) {
-  if marks.is_empty() { return }
-  @restart()
-  @focus = none
-  @comb = @comb.without(marks)
-  for band in channel { @add(band) }
+// Surveys the same bands again without their marks, which aren't known until all have been added.
+// The new survey doesn't narrow, since the ceilings only hold if every slope counts.
+pub fn Survey.without(self, marks: [Mark], channel: [Band]) -> Survey {
+  @comb.without(marks).survey(channel)
 }
 
+// Expects what another survey of the same frame does of the next one. It only affects speed.
+pub fn Survey.expect_like(edit self, other: Survey) { @focus = other.focus }
+
 pub fn Survey.restart(edit self) {
-  @comb.kept.clear()
   @products.clear()
   @even_squares.fill(0.0)
   @odd_squares.fill(0.0)
@@ -159,10 +172,9 @@ pub fn Survey.restart(edit self) {
 pub fn Survey.add(edit self, band: Band) {
   comb = @comb
   @products.load((edit odd, edit even) => {
-    fill_slopes(comb.even_sums(band, -comb.reach), comb.span, edit even, edit @even_squares)
+    comb.fill_even(band, -comb.reach, edit even, edit @even_squares)
     fill_reversed_cells(comb.odd_sums(band), comb.span, edit @edges, edit odd, edit @odd_squares)
-    comb.leave_out_even(-comb.reach, edit even)
-    comb.leave_out_odd(comb.span, edit odd)
+    comb.leave_out_backward(comb.last(), comb.span, edit odd)
     @odd_slopes.extend(odd)
   })
 
@@ -188,7 +200,7 @@ pub fn Survey.complete(edit self, channel: [Band]) {
   var unwanted = early.even_squares
   for b in early.bands..channel.size {
     @products.load((edit odd, edit even) => {
-      fill_slopes(comb.even_sums(channel[b], -comb.reach), comb.span, edit even, edit unwanted)
+      comb.fill_even(channel[b], -comb.reach, edit even, edit unwanted)
       odd.copy_from(@odd_slopes.chunk(b, comb.cells))
     })
 
@@ -212,24 +224,16 @@ pub fn Survey.is_exact_around(self, delay: Int) -> Bool {
 // wherever it is in a cell. At a delay that the survey has left, it's a ceiling for the
 // correlation.
 pub fn Survey.curve(self) -> List<F64> {
-  if not @comb.kept.is_empty() {
-    return @comb.kept_correlations(
-      @products.totals(),
-      @even_squares,
-      @odd_squares,
-      -@comb.reach,
-      @comb.span,
-    )
-  }
-
-  (energies, odd_energy) = (@comb.energies(@even_squares), energy_of(@odd_squares))
-  var curve = correlations(@products.totals(), energies, odd_energy)
+  pairing = Pairing { low: -@comb.reach, delays: @comb.delays(), step: @comb.span }
+  energies = @comb.even_energies(pairing, @even_squares)
+  var curve = correlations(@products.totals(), energies, @comb.odd_energies(pairing, @odd_squares))
   early = @narrowed else return curve
 
   // The later bands can't match better than perfectly. This is four times what rounding can hide.
   rounding = F64(@comb.cells + @odd_slopes.size / @comb.cells + 2) / F64(1 << 22)
+  odd_energy = energy_of(@odd_squares)
   later_odd = 1.0 - early.odd_energy / odd_energy + rounding
-  for i, early_energy in @comb.energies(early.even_squares) {
+  for i, early_energy in @comb.even_energies(pairing, early.even_squares) {
     if early.from <= i < early.to or energies[i] == 0.0 or odd_energy == 0.0 { continue }
     later_even = 1.0 - F64(early_energy) / F64(energies[i]) + rounding
     curve[i] += (later_even * later_odd).sqrt() + 2.0 * rounding
@@ -256,44 +260,39 @@ pub fn Survey.expect_peak(edit self, curve: [F64], peak: Size) {
   }
 }
 
-// At each delay, the sum of the squares that fall on the cells.
-fn Comb.energies(self, even_squares: [F32]) -> List<F32> {
-  var sums = Strided(@cells, @span, @delays())
-  sums.load((edit ones, edit squares) => {
-    ones.fill(1.0)
-    squares.copy_from(even_squares)
-  })
+// The odd rows' slopes are `step` apart, and meet the even rows' at `delays` delays from `low` up.
+data Pairing { low: Int, delays: Size, step: Size }
 
-  sums.add(0, @delays())
-  sums.totals()
+// At each delay, the sum of the squares of the even rows' slopes that are compared there.
+fn Comb.even_energies(self, pairing: Pairing, squares: [F32]) -> List<F32> {
+  @paired_sums(pairing, (edit odd, edit even) => {
+    odd.fill(1.0)
+    even.copy_from(squares)
+  })
 }
 
-// If some slopes are left out, each direction's energy only counts where the other's is kept. The
-// delays start at `low`, and the odd rows' squares are `step` apart.
-fn Comb.kept_correlations(
-  self,
-  totals: [F32],
-  even_squares: [F32],
-  odd_squares: [F32],
-  low: Int,
-  step: Size,
-) -> List<F64> {
-  even = @kept_sums(List.filled(odd_squares.size, 1.0), even_squares, low, step)
-  odd = @kept_sums(odd_squares, List.filled(even_squares.size, 1.0), low, step)
-  List.filled_by(totals.size, i => normalized(F64(totals[i]), F64(even[i]), F64(odd[i])))
-}
-
-fn Comb.kept_sums(self, odd: [F32], even: [F32], low: Int, step: Size) -> List<F32> {
-  delays = even.size - (odd.size - 1) * step
-  var sums = Strided(odd.size, step, delays)
-  sums.load((edit weights, edit values) => {
-    weights.copy_from(odd)
-    values.copy_from(even)
-    @leave_out_odd(step, edit weights)
-    @leave_out_even(low, edit values)
+// The same for the odd rows. With no gaps, all of theirs are compared at every delay.
+fn Comb.odd_energies(self, pairing: Pairing, squares: [F32]) -> List<F64> {
+  if @gaps.is_empty() { return List.filled(pairing.delays, energy_of(squares)) }
+  sums = @paired_sums(pairing, (edit odd, edit even) => {
+    odd.copy_from(squares)
+    even.fill(1.0)
   })
 
-  sums.add(0, delays)
+  sums.map(sum => F64(sum))
+}
+
+// At each delay, the sum of the products of the odd and the even values that `fill` sets. A pair
+// only counts if neither is in a gap.
+fn Comb.paired_sums(self, pairing: Pairing, fill: fn(edit [F32], edit [F32])) -> List<F32> {
+  var sums = Strided(@extent() / pairing.step + 1, pairing.step, pairing.delays)
+  sums.load((edit odd, edit even) => {
+    fill(edit odd, edit even)
+    @leave_out_backward(@last(), pairing.step, edit odd)
+    @leave_out_onward(@first + pairing.low, 1, edit even)
+  })
+
+  sums.add(0, pairing.delays)
   sums.totals()
 }
 
@@ -309,24 +308,12 @@ pub fn Comb.close_up(self, channel: [Band], low: Int, high: Int) -> List<F64> {
   var sums = Adjacent(times, delays)
   for band in channel {
     sums.add((edit odd, edit even) => {
-      fill_slopes(@even_sums(band, low), @span, edit even, edit even_squares)
-      fill_reversed_slopes(@odd_sums(band), @span, edit odd, edit odd_squares)
-      @leave_out_even(low, edit even)
-      @leave_out_odd(1, edit odd)
+      @fill_even(band, low, edit even, edit even_squares)
+      @fill_odd(band, 0, edit odd, edit odd_squares)
     })
   }
 
-  totals = sums.finish()
-  if not @kept.is_empty() {
-    return @kept_correlations(totals, even_squares, odd_squares, low, 1)
-  }
-
-  sums.add((edit ones, edit squares) => {
-    ones.fill(1.0)
-    squares.copy_from(even_squares)
-  })
-
-  correlations(totals, sums.finish(), energy_of(odd_squares))
+  @close_correlations(low, sums.finish(), even_squares, odd_squares)
 }
 
 // The same for just one delay. Each band's sum has to wait for its last term, so several bands go
@@ -334,7 +321,6 @@ pub fn Comb.close_up(self, channel: [Band], low: Int, high: Int) -> List<F64> {
 pub fn Comb.correlation_at(self, channel: [Band], delay: Int) -> F64 {
   require -@reach <= delay <= @reach
 
-  if not @kept.is_empty() { return @close_up(channel, delay, delay)[0] }
   times = @extent() + 1
   var even_squares = List.filled(times, F32(0)), odd_squares = copy even_squares, product = F32(0)
   var even = [[F32(0); stretch]; side_by_side], odd = copy even
@@ -343,14 +329,8 @@ pub fn Comb.correlation_at(self, channel: [Band], delay: Int) -> F64 {
     for from in 0..times by stretch {
       size = min(stretch, times - from)
       for b, band in group {
-        (ahead, behind) = (@even_sums(band, delay), @odd_sums(band))
-        fill_slopes(ahead[from..], @span, edit even[b][..size], edit even_squares[from..][..size])
-        fill_reversed_slopes(
-          behind[..behind.size - from],
-          @span,
-          edit odd[b][..size],
-          edit odd_squares[from..][..size],
-        )
+        @fill_even(band, delay + from, edit even[b][..size], edit even_squares[from..][..size])
+        @fill_odd(band, from, edit odd[b][..size], edit odd_squares[from..][..size])
       }
 
       products.add_side_by_side(odd, even, size, edit sums)
@@ -359,11 +339,26 @@ pub fn Comb.correlation_at(self, channel: [Band], delay: Int) -> F64 {
     for sum in sums[..group.size] { product += sum }
   }
 
-  correlations([product], [even_squares.sum()], energy_of(odd_squares))[0]
+  @close_correlations(delay, [product], even_squares, odd_squares)[0]
 }
 
-simd fn correlations(totals: [F32], even_energies: [F32], odd_energy: F64) -> List<F64> {
-  List.filled_by(totals.size, i => normalized(F64(totals[i]), F64(even_energies[i]), odd_energy))
+// From the totals of the products at every sample, for the delays from `low` up.
+fn Comb.close_correlations(
+  self,
+  low: Int,
+  totals: [F32],
+  even_squares: [F32],
+  odd_squares: [F32],
+) -> List<F64> {
+  pairing = Pairing { low, delays: totals.size, step: 1 }
+  correlations(totals, @even_energies(pairing, even_squares), @odd_energies(pairing, odd_squares))
+}
+
+simd fn correlations(totals: [F32], even_energies: [F32], odd_energies: [F64]) -> List<F64> {
+  List.filled_by(
+    totals.size,
+    i => normalized(F64(totals[i]), F64(even_energies[i]), odd_energies[i]),
+  )
 }
 
 fn normalized(product: F64, energy: F64, other_energy: F64) -> F64 {
@@ -436,7 +431,8 @@ pub simd fn Survey.evidence(self, channel: [Band], delay: Int) -> Evidence {
   cells = @comb.cells
   var total = 0.0, squared_products = 0.0, same_way = 0.0, energy = 0.0
   var edges = List.filled(cells + 2, u32(0)), darkness = List.filled(cells, F32(0))
-  weights = List.filled_by(cells, cell => @comb.weight(@comb.times(cell, delay).0))
+  var weights = List.filled(cells, F32(1))
+  @comb.leave_out_onward(@comb.first + delay, @comb.span, edit weights)
   for b, band in channel {
     pick_edges(@comb.even_sums(band, delay), 0, @comb.span, edit edges)
     odd_slopes = @odd_slopes.chunk(b, cells)
@@ -467,10 +463,12 @@ pub simd fn Survey.evidence(self, channel: [Band], delay: Int) -> Evidence {
 pub fn Survey.unreversed_match(self, channel: [Band]) -> F64 {
   comb = @comb
   var product = 0.0, even_energy = 0.0, odd_energy = 0.0
+  var weights = List.filled(comb.cells, F32(1))
+  comb.leave_out_backward(comb.last(), comb.span, edit weights)
   for b, band in channel {
     for cell, reversed in @odd_slopes.chunk((b + channel.size / 2) % channel.size, comb.cells) {
       time = comb.times(cell, 0).1
-      even = F64(comb.weight(time) * slope(band.even, time, comb.span))
+      even = F64(weights[cell] * slope(band.even, time, comb.span))
       odd = -F64(reversed)
       product += even * odd
       even_energy += even * even

@@ -325,9 +325,7 @@ fn Search.with_slopes(
 ) -> Reading? {
   var sharp = List<Candidate>()
   for i, edit survey in fine {
-    channel = channels[@channels[i]]
-    survey.redo_without(channel.marks, channel.bands)
-    if candidate(edit survey, channels, @channels[i]) is some(found) { sharp.push(found) }
+    if fine_candidate(edit survey, channels, @channels[i]) is some(found) { sharp.push(found) }
   }
 
   if @follow_up(sharp, 1, channels, finders, edit doubted) is some(found) { return found }
@@ -422,6 +420,16 @@ fn middle_of_top(curve: [F64], peak: Size) -> F64? {
   rise = F64(first) - (curve[first] - level) / (curve[first] - curve[first - 1])
   fall = F64(last) + (curve[last] - level) / (curve[last] - curve[last + 1])
   (rise + fall) / 2.0
+}
+
+// `running` was added to as the bands came, before the marks were known.
+fn fine_candidate(edit running: Survey, channels: [Channel], channel: Size) -> Candidate? {
+  own = channels[channel]
+  if own.marks.is_empty() { return candidate(edit running, channels, channel) }
+  var survey = running.without(own.marks, own.bands)
+  found = candidate(edit survey, channels, channel)
+  running.expect_like(survey)
+  found
 }
 
 // A peak that passes every test against a survey's ceilings would pass against the heights below
