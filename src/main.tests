@@ -5,7 +5,7 @@ import server/scenarios {
 }
 import ./chart_reader
 import ./measure { Measurement }
-import ./microscope { Scene }
+import ./microscope { Scene, between }
 import ./plain
 import ./recordings { unpacked }
 import ./scans { Scan }
@@ -257,9 +257,7 @@ fn draw_scan(
 // Swaps from `least` to 70% of each other frame's samples for noise, so that some are pooled.
 fn dim_all_but_one(edit scan: Scan, edit rng: random.Rng, least: F64) {
   for frame in 0..scan.frames {
-    if frame != clear_frame {
-      scan.speckle(edit rng, frame, least + (0.7 - least) * rng.float())
-    }
+    if frame != clear_frame { scan.speckle(edit rng, frame, between(edit rng, least, 0.7)) }
   }
 }
 

@@ -1,59 +1,18 @@
-// Finds a frame's delay, and decides whether to trust it. A wrong delay that's reported as measured
-// does more harm than a borrowed one, so a frame has to pass every test here.
+// Finds a frame's delay, and decides whether to trust it.
 import ./background { Scanner }
 import ./bands { Band, Bands, Span, max_span }
 import ./beads { Match, Slide }
-import ./correlation { Evidence, Comb, Survey }
+import ./correlation { Comb, Survey }
 import ./echoes
 import ./frame { Frame, Strip }
 import ./marks { Mark, Tiers }
+import ./peaks { Peak }
 import ./spots { Finder, Spot }
 import ./sweep { Layout }
 import ./timing
 
-// Standard errors by which a match has to beat chance. The best of a thousand delays in pure noise
-// seldom passes 4.5, but a recording has many blank frames: 6.5 let about one in 100,000 through.
-const min_significance = 7.5
-
-// A photon or two that happen to line up can match perfectly, but can't give this much support.
-const min_support = 2.0
-
-// At the true delay, lines match about as well as lines that go the same way. A chance alignment of
-// real objects, as when the true delay is out of range, falls well short of that.
-const min_share_of_same_way_match = 0.7
-
-// Standard errors by which the best delay has to beat all those that aren't close to it.
-const min_lead = 3.0
-
-// A delay that's over this many spans from the best one is on another peak.
-const separate_spans = 4
-
-// A ripple fills every cell, so it has at least this share of the support that they could give at
-// its correlation.
-const min_ripple_fill = 0.6
-
-// A glitch fills few, so it has under this share of what they could give at best. It's steady, so
-// each band matches the next at least this share as well as the two directions match.
-const max_glitch_fill = 0.6
-const min_glitch_steadiness = 0.5
-
-// Such interference matches about as well if no line is reversed. A peak has to beat that match by
-// this many standard errors, and by this share of what it leaves unmatched.
-const min_lead_over_interference = 4.0
-const interference_slack = 1.0 / 3.0
-
 // Coarse detail is this many times as wide as fine detail.
 const coarse = 4
-
-// Correlations that are closer than this may differ only by rounding.
-const resolution = 1e-5
-
-// The top of a peak has over this share of its height, and of its rise above the delays around it.
-const top_share = 0.97
-const top_share_of_rise = 0.75
-
-// It's two tops if it dips by over this many times its own height between them.
-const max_dip = 3.0
 
 // To check a delay that the slopes show, spots that cover this many samples are plenty. Finding all
 // of those in a picture of cells would take several times as long as the rest of the work.
@@ -388,8 +347,8 @@ fn Search.refine(self, channels: [Channel], rough: Candidate, coarseness: Int) -
   reach = 3 * comb.span / 2 + 1
   low = max(rough.delay - reach, -comb.reach)
   curve = comb.close_up(channel.bands, low, min(rough.delay + reach, comb.reach))
-  peak = try inner_peak(curve)
-  fine_delay = F64(low) + try middle_of_top(curve, peak)
+  peak = try peaks.inner_peak(curve)
+  fine_delay = F64(low) + try peaks.middle_of_top(curve, peak)
   delay = try @whole_delay(fine_delay)
   Reading {
     channel: rough.channel,
@@ -397,29 +356,6 @@ fn Search.refine(self, channels: [Channel], rough: Candidate, coarseness: Int) -
     error: F64(comb.span) / rough.significance,
     coarseness,
   }
-}
-
-// Returns none if the curve is highest at an end, where it may still be rising.
-fn inner_peak(curve: [F64]) -> Size? {
-  peak = curve.find_max_by(height => height) else panic("a curve has at least one delay")
-  if peak == 0 or peak == curve.size - 1 { none } else { peak }
-}
-
-// The point halfway between a peak's two sides. A thin, slanted fibre gives a flat top, whose
-// highest point could be anywhere on it. Returns none for two tops, as a row of beads may give,
-// since the lines don't mesh between them.
-fn middle_of_top(curve: [F64], peak: Size) -> F64? {
-  base = max(curve[0], curve[curve.size - 1])
-  top = max(top_share * curve[peak], base + top_share_of_rise * (curve[peak] - base))
-  level = max(base, min(top, min(curve[peak - 1], curve[peak + 1])))
-  first = try curve.find_where(height => height > level)
-  last = try curve.find_last_where(height => height > level)
-  dip = level - (curve[first..=last].min() else panic("the top has a delay"))
-  if dip > max_dip * (curve[peak] - top) { return none }
-
-  rise = F64(first) - (curve[first] - level) / (curve[first] - curve[first - 1])
-  fall = F64(last) + (curve[last] - level) / (curve[last] - curve[last + 1])
-  (rise + fall) / 2.0
 }
 
 // `running` was added to as the bands came, before the marks were known.
@@ -432,86 +368,7 @@ fn fine_candidate(edit running: Survey, channels: [Channel], channel: Size) -> C
   found
 }
 
-// A peak that passes every test against a survey's ceilings would pass against the heights below
-// them.
 fn candidate(edit survey: Survey, channels: [Channel], channel: Size) -> Candidate? {
-  curve = survey.curve()
-  if clear_peak(survey, curve, channels, channel) is some(found) {
-    survey.expect_peak(curve, found.delay + survey.comb.reach)
-    return found
-  }
-
-  if survey.is_complete() { return none }
-  survey.complete(channels[channel].bands)
-  candidate(edit survey, channels, channel)
-}
-
-fn clear_peak(survey: Survey, curve: [F64], channels: [Channel], channel: Size) -> Candidate? {
-  comb = survey.comb
-  peak = try inner_peak(curve)
-  delay = peak - comb.reach
-  if not survey.is_exact_around(delay) { return none }
-
-  correlation = curve[peak]
-  evidence = survey.evidence(channels[channel].bands, delay)
-  if evidence.support < min_support { return none }
-  if correlation < min_share_of_same_way_match * evidence.same_way_match { return none }
-
-  significance = evidence.support / max(1.0 - correlation * correlation, resolution).sqrt()
-  if significance < min_significance or is_contested(curve, peak, comb.span, evidence) {
-    return none
-  }
-
-  if may_be_interference(survey, curve, peak, evidence, channels[channel].bands) { return none }
-
+  Peak { delay, significance } = try peaks.find(edit survey, channels[channel].bands)
   Candidate { channel, delay, significance }
-}
-
-// This is above zero, since the peak is the first of the highest points.
-fn sharpness(curve: [F64], peak: Size) -> F64 {
-  (curve[peak] - curve[peak - 1]) + (curve[peak] - curve[peak + 1])
-}
-
-// Whether a delay that's over a span away does nearly as well, as with a ripple or a smooth glow,
-// or the curve may still be rising where the search ends.
-fn is_contested(curve: [F64], peak: Size, span: Span, evidence: Evidence) -> Bool {
-  standard_error = (1.0 - curve[peak]) * curve[peak] / evidence.support
-  in_doubt = curve[peak] - min_lead * standard_error - resolution
-  if curve[0] > in_doubt or curve[curve.size - 1] > in_doubt { return true }
-
-  // A rival's own top may fall between two whole delays, and be missed by this much.
-  hidden = sharpness(curve, peak) / 4.0
-
-  // A separate peak, as a grid has, doesn't share this one's noise, so it takes more beating.
-  apart = in_doubt - min_lead * standard_error * curve[peak]
-  for i, height in curve {
-    least = if (i - peak).abs() > separate_spans * span { apart } else { in_doubt }
-    if (i - peak).abs() > span and height + hidden > least { return true }
-  }
-
-  false
-}
-
-// A glitch in every line has no rival, and nor has a slow ripple, whose next peak is beyond the
-// search. That makes its own peak broad. Only a frame that looks like one of those is checked.
-fn may_be_interference(
-  survey: Survey,
-  curve: [F64],
-  peak: Size,
-  evidence: Evidence,
-  channel: [Band],
-) -> Bool {
-  reach = curve.size / 16
-  around = curve[max(peak - reach, 0)..=min(peak + reach, curve.size - 1)]
-  full_support = F64(survey.comb.cells * channel.size).sqrt()
-  is_like_ripple = evidence.support > min_ripple_fill * curve[peak] * full_support
-    and around.all(height => height > 0.0)
-  is_like_glitch = evidence.support < max_glitch_fill * full_support
-    and evidence.same_way_match > min_glitch_steadiness * curve[peak]
-  if not (is_like_ripple or is_like_glitch) { return false }
-
-  unreversed = survey.unreversed_match(channel).abs()
-  standard_error = (1.0 - unreversed * unreversed) / full_support
-  slack = interference_slack * (1.0 - unreversed) * unreversed
-  curve[peak] < unreversed + min_lead_over_interference * standard_error + slack + resolution
 }

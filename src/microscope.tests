@@ -2,6 +2,10 @@
 import math { pi }
 import random
 
+pub fn between(edit rng: random.Rng, low: F64, high: F64) -> F64 {
+  low + (high - low) * rng.float()
+}
+
 // x runs from 0 to 1 across the beam's whole travel.
 pub type Scene =
   | dark

@@ -1,7 +1,7 @@
 import math
 import random
 import system { FakeDisk }
-import ./microscope { Scene, Vessel, count_photons, digitize, film }
+import ./microscope { Scene, Vessel, between, count_photons, digitize, film }
 import ./samples { Format }
 import ./sweep { Layout }
 import ./timing { Timing }
@@ -23,8 +23,6 @@ fn pooled_in(lights: [List<F64>], rows: Size, noise: F64) -> Measurement? {
   search = Search { layout: Layout(:sine, 512, 64, 0.9), max_delay: 64, channels }
   measure_all(source, search, [List.filled_by(source.frames, frame => frame)])[0]
 }
-
-fn between(edit rng: random.Rng, low: F64, high: F64) -> F64 { low + (high - low) * rng.float() }
 
 table Specimen | photons: F64 {
   cells        | 0.12
