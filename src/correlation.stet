@@ -29,6 +29,13 @@ pub fn Comb.of(line_samples: Size, margin: Size, span: Span, reach: Size) -> Com
   Comb { line_samples, span, reach, first, cells: (line_samples - 2 * first) / span + 1 }
 }
 
+// The same comb, but with fewer cells if that's what it takes to reach this far. Returns none if
+// that leaves no room.
+pub fn Comb.reaching(self, reach: Size) -> Comb? {
+  widened = try Comb.of(@line_samples, @first - @span, @span, max(@reach, reach))
+  Comb { ..widened, gaps: @gaps }
+}
+
 // Also leaves out every slope that has a marked sample in it, and at each delay, the one that it's
 // compared with. Otherwise a delay that puts mark on mark would have more left to match.
 pub fn Comb.without(self, marks: [Mark]) -> Comb {

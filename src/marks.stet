@@ -183,7 +183,6 @@ pub fn Mark.touches(self, spot: Spot) -> Bool {
 // Leaves out the spots that the instrument made. A bead may be in a mark too, but it isn't at the
 // same time in the next line. A wide glitch is only marked at its two sides.
 pub fn without_glitches(spots: [Spot], marks: [Mark], line_samples: Size) -> List<Spot> {
-  if marks.is_empty() { return spots }
   places = Places(spots, line_samples)
   spots.filter(spot => {
     is_inside = [spot.time - spot.width / 2.0, spot.time + spot.width / 2.0].all(side => {

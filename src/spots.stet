@@ -100,6 +100,22 @@ pub fn search(edit finders: [Finder], strip: Strip, top: Size, enough: F64, edit
   }
 }
 
+// Has each finder go on from where it stopped to the bottom of the frame, `pitch` rows at a time.
+pub fn search_remaining_rows(
+  edit finders: [Finder],
+  edit frame: any Frame,
+  pitch: Size,
+  edit scanner: Scanner,
+) {
+  rows = frame.rows()
+  first = finders.map(finder => finder.rows_searched).min() else rows
+  for top in first..rows by pitch {
+    frame.with_strip(top, min(top + pitch, rows), strip => {
+      search(edit finders, strip, top, F64.infinity(), edit scanner)
+    })
+  }
+}
+
 simd fn add_spots(row: Size, scanner: Scanner, threshold: F32, edit spots: List<Spot>) {
   for run in 0..scanner.runs() {
     (start, heights) = scanner.run(run)
