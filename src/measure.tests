@@ -1,98 +1,57 @@
 import math
 import random
-import ./frame { Strip }
+import ./measure_tests/shots { Shot, error_of }
 import ./microscope {
-  Bead, Scene, Vessel, between, count_photons, digitize, scan, scan_beads, spots,
+  Bead, Scene, Vessel, between, count_photons, scan, scan_beads, spots, with_glitch,
 }
-import ./plain_measure
-import ./samples { Format }
-import ./timing { Line }
 
 const size = 256
 const rows = 32
-
-fn Meter.take_in(edit self, whole: Strip) {
-  var frame = whole
-  @start(edit frame)
-  for top in 0..whole.lines.size by @pitch {
-    frame.with_strip(top, min(top + @pitch + 1, whole.lines.size), strip => @add(top, strip))
-  }
-}
-
-fn Meter.measure(edit self, whole: Strip) -> Measurement? {
-  var frame = whole
-  @take_in(whole)
-  @finish(edit frame)
-}
-
-fn Search.measure(self, whole: Strip) -> Measurement? {
-  var meter = Meter(self, whole.lines.size, whole.format.channels)
-  meter.measure(whole)
-}
-
-fn measured(
-  channels: [List<F64>],
-  noise: F64,
-  seed: u64 = 1,
-  line_samples: Size = size,
-  max_delay: Size? = none,
-) -> Measurement? {
-  layout = Layout(:sine, line_samples, 64, 0.9)
-  bytes = digitize(channels, noise, seed)
-  lines = List.filled_by(channels[0].size / line_samples, row => Line {
-    start: row * line_samples,
-    direction: if row % 2 == 0 { :rightward } else { :leftward },
-  })
-
-  search = Search {
-    layout,
-    max_delay: max_delay else usual_search(layout),
-    channels: List.filled_by(channels.size, channel => channel),
-  }
-
-  search.measure(Strip { bytes, format: Format { channels: channels.size }, lines })
-}
 
 fn cells(seed: u64) -> Scene { spots(seed, 12, rows, 0.025) }
 
 test "any delay in range is found, to a fraction of a sample" (seed: u64) {
   delay = 64.0 * random.new(seed).float() - 32.0
-  found = measured([scan(cells(seed), size, rows, delay)], 20.0, seed) else panic("not measured")
+  light = scan(cells(seed), size, rows, delay)
+  found = Shot([light], size, noise: 20.0, seed: seed).measure() else panic("not measured")
   expect (found.fine_delay - delay).abs() < 0.3
   expect (F64(found.delay) - found.fine_delay).abs() <= 0.5
 }
 
 test "the ends of the range are found, and the delays just past them aren't" {
   (delay, expected) = each((32.0, some(32)), (-32.0, some(-32)), (33.0, none), (-33.0, none))
-  expect measured([scan(cells(1), size, rows, delay)], 0.0)?.delay == expected
+  expect Shot([scan(cells(1), size, rows, delay)], size, noise: 0.0).measure()?.delay == expected
 }
 
 test "a frame that starts leftward has the same delay" {
-  expect measured([copy scan(cells(1), size, rows, 7.0)[size..]], 20.0)?.delay == 7
+  light = copy scan(cells(1), size, rows, 7.0)[size..]
+  expect Shot([light], size, noise: 20.0).measure()?.delay == 7
 }
 
 test "a slanted edge isn't mistaken for a delay" {
-  expect measured([scan(:slanted_edges, size, rows, -5.0)], 5.0)?.delay == -5
+  expect Shot([scan(:slanted_edges, size, rows, -5.0)], size, noise: 5.0).measure()?.delay == -5
 }
 
 test "one bright bead is enough" {
-  expect measured([scan(:spots([(0.4, 15.0, 0.03)]), size, rows, 9.0)], 2.0)?.delay == 9
+  light = scan(:spots([(0.4, 15.0, 0.03)]), size, rows, 9.0)
+  expect Shot([light], size, noise: 2.0).measure()?.delay == 9
 }
 
 test "a dim frame is measured from its coarser detail" {
-  found = measured([scan(spots(1, 12, rows, 0.05), size, rows, 9.0)], 400.0) else panic("blank")
+  light = scan(spots(1, 12, rows, 0.05), size, rows, 9.0)
+  found = Shot([light], size, noise: 400.0).measure() else panic("not measured")
   expect (found.delay - 9).abs() <= 1
 }
 
 test "a blank channel doesn't spoil a good one" {
   (dark, lit) = (scan(:dark, size, rows, 0.0), scan(cells(2), size, rows, -12.0))
-  expect measured(each([dark, lit], [lit, dark]), 20.0)?.delay == -12
+  expect Shot(each([dark, lit], [lit, dark]), size, noise: 20.0).measure()?.delay == -12
 }
 
 test "a frame with nothing to line up is too blank" {
-  expect measured([scan(each(Scene.dark, :level_stripes), size, rows, 6.0)], each(0.0, 30.0))
-    is none
-  expect measured([scan(cells(1), size, 2, 6.0)], 0.0) is none
+  light = scan(each(Scene.dark, :level_stripes), size, rows, 6.0)
+  expect Shot([light], size, noise: each(0.0, 30.0)).measure() is none
+  expect Shot([scan(cells(1), size, 2, 6.0)], size, noise: 0.0).measure() is none
 }
 
 test "noise is too blank, even if the amplifier smooths it" (seed: u64, smoothing: u8) {
@@ -102,20 +61,20 @@ test "noise is too blank, even if the amplifier smooths it" (seed: u64, smoothin
     level
   })
 
-  expect measured([light], 0.0) is none
+  expect Shot([light], size, noise: 0.0).measure() is none
 }
 
 test "two stray photons that line up are too blank" {
   var light = scan(:dark, size, rows, 0.0)
   light[4 * size + 100] = 1.0
   light[5 * size + 160] = 1.0
-  expect measured([light], 0.0) is none
+  expect Shot([light], size, noise: 0.0).measure() is none
 }
 
 test "a ripple from the electronics, which matches at many delays, isn't trusted" {
   period = each(8.0, 12.8, 16.0, 25.6)
   ripple = List.filled_by(size * rows, i => (2.0 * math.pi * F64(i) / period).sin())
-  expect measured([ripple], each(0.0, 50.0)) is none
+  expect Shot([ripple], size, noise: each(0.0, 50.0)).measure() is none
 }
 
 // The scanner's own electronics give a ripple with a whole number of `turns` in every two lines.
@@ -127,8 +86,8 @@ fn ripple(turns: F64, phase: F64, line_samples: Size = size, height: Size = rows
 
 test "a ripple that's too slow to match twice within the search isn't trusted either" {
   slow = ripple(each(7.0, 8.0), 1.0)
-  expect measured([slow], 20.0) is none
-  expect measured([slow, scan(cells(2), size, rows, -12.0)], 20.0)?.delay == -12
+  expect Shot([slow], size, noise: 20.0).measure() is none
+  expect Shot([slow, scan(cells(2), size, rows, -12.0)], size, noise: 20.0).measure()?.delay == -12
 }
 
 fn measured_in_ripple(seed: u64) -> Measurement? {
@@ -137,7 +96,7 @@ fn measured_in_ripple(seed: u64) -> Measurement? {
   turns = F64(rng.between(1, 1 << rng.between(2, 6))) + between(edit rng, -0.002, 0.002)
   light = ripple(turns, between(edit rng, 0.0, 7.0), line_samples, height)
   (noise, max_delay) = (1000.0 * rng.float().powi(3), rng.between(0, line_samples / 4))
-  measured([light], noise, seed, line_samples, max_delay)
+  Shot([light], line_samples, noise, seed, max_delay: max_delay).measure()
 }
 
 test "any ripple that keeps time with the lines is too blank, in any search" (seed: u64) {
@@ -148,17 +107,10 @@ test "a noisy ripple in a short frame doesn't get through on a lucky peak" {
   expect measured_in_ripple(each(10_883_903_243_465_605_606, 14_011_774_098_905_757_665)) is none
 }
 
-// A pulse from the line clock, at the same time in every line.
-fn glitch(time: F64, width: F64, line_samples: Size = size, height: Size = rows) -> List<F64> {
-  List.filled_by(
-    line_samples * height,
-    i => (-((F64(i % line_samples) - time) / width).powi(2)).exp(),
-  )
-}
-
 test "a glitch near the middle of every line is too blank, and doesn't spoil another channel" {
-  expect measured([glitch(135.0, 1.5)], 10.0) is none
-  expect measured([glitch(135.0, 1.5), scan(cells(2), size, rows, -12.0)], 10.0)?.delay == -12
+  glitch = with_glitch(scan(:dark, size, rows, 0.0), F64(size), 135.0, 1.5, 1.0)
+  expect Shot([glitch], size).measure() is none
+  expect Shot([glitch, scan(cells(2), size, rows, -12.0)], size).measure()?.delay == -12
 }
 
 test "any glitch that comes at the same time in every line is too blank" (seed: u64) {
@@ -166,21 +118,20 @@ test "any glitch that comes at the same time in every line is too blank" (seed: 
   (line_samples, height) = (rng.between(256, 1500), rng.between(14, 40))
   (time, width) = (F64(line_samples) * between(edit rng, 0.4, 0.6), between(edit rng, 0.5, 20.0))
   gain = between(edit rng, -2.0, 2.0)
-  light = glitch(time, width, line_samples, height).map(level => gain * level)
-  expect measured([light], 100.0 * rng.float(), seed, line_samples) is none
+  light = with_glitch(List.filled(line_samples * height, 0.0), F64(line_samples), time, width, gain)
+  expect Shot([light], line_samples, noise: 100.0 * rng.float(), seed: seed).measure() is none
 }
 
 test "a grating is measured, since the sweep's slowing tells its bars apart" {
-  expect measured([scan(:grating(0.08), size, rows, 11.0)], 20.0)?.delay == 11
+  expect Shot([scan(:grating(0.08), size, rows, 11.0)], size, noise: 20.0).measure()?.delay == 11
 }
 
 test "a delay that's out of range isn't replaced by a chance match" (seed: u64) {
   delay = 40.0 + 30.0 * random.new(seed).float()
-  expect measured([scan(cells(seed), size, rows, delay)], 20.0, seed) is none
+  light = scan(cells(seed), size, rows, delay)
+  expect Shot([light], size, noise: 20.0, seed: seed).measure() is none
 }
 
-// With this noise, a bead is bright if its peak is at least 0.5.
-const slide_noise = 10.0
 const slide_rows = 16
 
 data Specimen { line_samples: Size, width: F64, beads: List<Bead>, delay: F64 }
@@ -213,7 +164,7 @@ fn draw_slide(edit rng: random.Rng, count: Size) -> Specimen {
 fn Specimen.light(self) -> List<F64> { scan_beads(@beads, @line_samples, slide_rows, @delay) }
 
 fn Specimen.measured(self, light: List<F64>, seed: u64) -> Measurement? {
-  measured([light], slide_noise, seed, @line_samples)
+  Shot([light], @line_samples, seed: seed).measure()
 }
 
 fn Specimen.meshes_at(self, delay: Int) -> Bool {
@@ -259,7 +210,7 @@ test "a tall bead in the exact middle, which looks like a glitch, still counts b
     Bead { time, width: 2.0, top, peaks: List.filled(height, 1.0) }
   })
 
-  expect measured_twice([scan_beads(beads, 1024, 16, 119.0)], 1024, 1)?.delay == 119
+  expect Shot([scan_beads(beads, 1024, 16, 119.0)], 1024).measure_against_plain()?.delay == 119
 }
 
 test "beads that mesh beyond the search aren't lined up with their neighbors" {
@@ -267,7 +218,7 @@ test "beads that mesh beyond the search aren't lined up with their neighbors" {
     Bead { time, width: 10.0, top: 2, peaks: List.filled(30, 1.0) }
   })
 
-  expect measured([scan_beads(beads, 1024, 34, 190.0)], slide_noise, 1, 1024) is none
+  expect Shot([scan_beads(beads, 1024, 34, 190.0)], 1024).measure() is none
 }
 
 test "beads get no wrong delay, wherever the right one is" (seed: u64, arrangement: Arrangement) {
@@ -285,7 +236,7 @@ test "beads beyond the search in one channel don't spoil another" {
   beads =
     [80.0, 110.0, 170.0].map(time => Bead { time, width: 3.0, top: 4, peaks: [0.5, 1.0, 0.5] })
   channels = [scan_beads(beads, size, rows, 50.0), scan(cells(2), size, rows, -12.0)]
-  expect measured(channels, slide_noise)?.delay == -12
+  expect Shot(channels, size).measure()?.delay == -12
 }
 
 test "a train of pulses is too blank" {
@@ -296,7 +247,7 @@ test "a train of pulses is too blank" {
       (-((turns - turns.round()) * period).powi(2) / 3.0).exp()
     })
 
-    expect measured([pulses], slide_noise, u64(start), 1024) is none
+    expect Shot([pulses], 1024, seed: u64(start)).measure() is none
   }
 }
 
@@ -304,7 +255,7 @@ test "one bead that lights five lines is enough, and so are two that light four"
   five = [Bead { time: 300.0, width: 2.0, top: 3, peaks: [0.1, 0.3, 0.5, 0.3, 0.1] }].list()
   fours = [300.0, 650.0].map(time => Bead { time, width: 2.0, top: 3, peaks: [0.1, 0.5, 0.5, 0.1] })
   light = scan_beads(each(five, fours), 1024, slide_rows, 21.0)
-  expect measured([light], slide_noise, 1, 1024)?.delay == 21
+  expect Shot([light], 1024).measure()?.delay == 21
 }
 
 // Frames with shot noise are as short as a facility records, since that leaves the least to go on.
@@ -340,8 +291,7 @@ fn grainy(edit rng: random.Rng, scene: Scene, delay: F64, photons: F64) -> List<
 }
 
 fn error_in(channels: [List<F64>], delay: F64, seed: u64) -> F64? {
-  found = try measured(channels, grainy_noise, seed, grainy_size)
-  (found.fine_delay - delay).abs()
+  error_of(Shot(channels, grainy_size, grainy_noise, seed).measure(), delay)
 }
 
 fn error_in_crowded(seed: u64, tissue: Tissue) -> F64? {
@@ -404,7 +354,7 @@ test "grainy beads that mesh beyond the search aren't lined up with their neighb
 
   var rng = random.new(each(0..5))
   light = count_photons(scan_beads(beads, 1024, 34, 190.0), 6.0, edit rng)
-  expect measured([light], grainy_noise, 1, 1024) is none
+  expect Shot([light], 1024, grainy_noise).measure() is none
 }
 
 // A frame of any kind that the tests above draw, on lines of any length.
@@ -442,25 +392,20 @@ test "any frame gets just the plain version's measurement" (seed: u64, is_signed
   delay = F64(max_delay) * between(edit rng, -1.3, 1.3)
   channels =
     List.filled_by(rng.between(1, 3), _ => draw_light(edit rng, line_samples, height, delay))
-  frame = Strip {
-    bytes: digitize(channels, 30.0 * rng.float().powi(2), seed),
-    format: Format { channels: channels.size, is_signed },
-    lines: List.filled_by(height, row => Line { start: row * line_samples, direction: :rightward }),
-  }
-
+  noise = 30.0 * rng.float().powi(2)
   skipped = rng.below(min(channels.size, 2))
   searched: List<Size> = List.filled_by(channels.size - skipped, i => skipped + i)
-  expect Search { layout, max_delay, channels: searched }.measure(frame)
-    == plain_measure.Search { layout, max_delay, channels: searched }.measure(frame)
+  search = Search { layout, max_delay, channels: searched }
+  shot = Shot.for_search(search, channels, noise, seed, is_signed)
+  expect shot.measure() == shot.measure_plainly()
 }
 
 test "a frame's measurement doesn't depend on the frames before it" (seed: u64) {
   set_time_limit(120s)
   var rng = random.new(seed)
   layout = Layout(:sine, 768, 64, 0.9)
-  (max_delay, channels) = (widest_search(layout), List<Size>.filled(1, 0))
-  var meter = Meter(Search { layout, max_delay, channels }, 24, 1)
-  lines = List.filled_by(24, row => Line { start: row * 768, direction: :rightward })
+  search = Search { layout, max_delay: widest_search(layout), channels: [0] }
+  var meter = Meter(search, 24, 1)
   var delay = 0.0
   for _ in 0..5 {
     delay = if rng.chance(0.7) { delay + rng.normal() } else { between(edit rng, -200.0, 200.0) }
@@ -470,10 +415,8 @@ test "a frame's measurement doesn't depend on the frames before it" (seed: u64) 
       draw_light(edit rng, 768, 24, delay)
     }
 
-    bytes = digitize([light], 20.0, seed)
-    frame = Strip { bytes, format: Format {}, lines }
-    expected = plain_measure.Search { layout, max_delay, channels }.measure(frame)
-    expect meter.measure(frame) == expected
+    shot = Shot.for_search(search, [light], 20.0, seed)
+    expect shot.measure_with(edit meter) == shot.measure_plainly()
   }
 }
 
@@ -488,7 +431,7 @@ test "beads on a steep glow in the middle of the picture aren't taken for a ripp
     level += 5.0 * (math.pi * (F64(i) - 10.0) / 1024.0).sin().powi(2)
   }
 
-  expect measured([light], 5.0, 1, 1024)?.delay == 21
+  expect Shot([light], 1024, noise: 5.0).measure()?.delay == 21
 }
 
 test "if the slopes show nothing, beads are looked for below any number of stray photons" {
@@ -497,7 +440,7 @@ test "if the slopes show nothing, beads are looked for below any number of stray
     if i % 5 == 0 and rng.chance(0.5) { light[i] = 0.1 + 0.2 * rng.float() }
   }
 
-  expect measured([light], 0.0, 1, 1024)?.delay == 21
+  expect Shot([light], 1024, noise: 0.0).measure()?.delay == 21
 }
 
 test "of two channels of beads, the one whose votes agree better gives the delay" {
@@ -512,7 +455,7 @@ test "of two channels of beads, the one whose votes agree better gives the delay
   }
 
   even = three_beads(4, 3.0, 16, 20.0)
-  expect measured(each([even, uneven], [uneven, even]), 0.0, 1, 1024)?.delay == 20
+  expect Shot(each([even, uneven], [uneven, even]), 1024, noise: 0.0).measure()?.delay == 20
 }
 
 // One channel of a frame of sharp stripes, whose rows mesh at `early` above row `change`, and at
@@ -568,28 +511,24 @@ fn expect_no_memory(
     channels: List.filled_by(channels - skipped, i => skipped + i),
   }
 
-  format = Format { channels, is_signed: rng.chance(0.5) }
-  lines = List.filled_by(height, row => Line { start: row * line_samples, direction: :rightward })
+  is_signed = rng.chance(0.5)
   usual = List.filled_by(channels, _ => rng.between(-max_delay, max_delay))
-  clear = digitize(
-    usual.map(delay => Stripes { early: delay, late: delay }.light(edit rng, line_samples, height)),
-    0.0,
-    seed,
-  )
-  expected = search.measure(Strip { bytes: clear, format, lines })
+  steady =
+    usual.map(delay => Stripes { early: delay, late: delay }.light(edit rng, line_samples, height))
+  clear = Shot.for_search(search, steady, 0.0, seed, is_signed)
+  expected = clear.measure()
 
   var meter = Meter(search, height, channels)
   for _ in 0..surprises {
-    expect meter.measure(Strip { bytes: clear, format, lines }) == expected
-    lights = usual.map(
-      delay => draw_stripes(edit rng, delay, max_delay, height)
-        .light(edit rng, line_samples, height)
-    )
-    bytes = digitize(lights, 0.0, seed)
-    var frame = Strip { bytes, format, lines }
-    meter.take_in(frame)
+    expect clear.measure_with(edit meter) == expected
+    lights = usual.map(delay => {
+      draw_stripes(edit rng, delay, max_delay, height).light(edit rng, line_samples, height)
+    })
+
+    surprise = Shot.for_search(search, lights, 0.0, seed, is_signed)
+    surprise.add_to(edit meter)
     narrowed += Int(meter.surveys.any(survey => not survey.is_complete()))
-    expect meter.finish(edit frame) == search.measure(frame)
+    expect surprise.finish_in(edit meter) == surprise.measure()
   }
 
   narrowed
@@ -666,29 +605,6 @@ test "a row of beads doesn't get a delay halfway between two that fit" {
   expect (error_in_row(each(263, 502, 708)) else 0.0) < 2.0
 }
 
-// Measures a frame, and checks that against the plain version.
-fn measured_twice(
-  channels: [List<F64>],
-  line_samples: Size,
-  seed: u64,
-  shape: sweep.Shape = :sine,
-  fill: F64 = 0.9,
-) -> Measurement? {
-  layout = Layout(shape, line_samples, 64, fill)
-  frame = Strip {
-    bytes: digitize(channels, slide_noise, seed),
-    format: Format { channels: channels.size },
-    lines: List.filled_by(channels[0].size / line_samples, row => {
-      Line { start: row * line_samples, direction: :rightward }
-    }),
-  }
-
-  (max_delay, all) = (usual_search(layout), List<Size>.filled_by(channels.size, i => i))
-  found = Search { layout, max_delay, channels: all }.measure(frame)
-  expect found == plain_measure.Search { layout, max_delay, channels: all }.measure(frame)
-  found
-}
-
 // The laser is meant to be on for the middle 90% of a sine's travel, and is a little early or late.
 fn badly_blanked(edit rng: random.Rng, light: [F64], line_samples: Size) -> List<F64> {
   length = F64(line_samples)
@@ -705,7 +621,7 @@ fn Trouble.spoil(self, edit rng: random.Rng, light: [F64], line_samples: Size) -
     :glitch => {
       (time, width) = (length * between(edit rng, 0.45, 0.55), between(edit rng, 0.7, 8.0))
       gain = between(edit rng, -1.0, 1.0).powi(3) * 8.0
-      microscope.with_glitch(count_photons(light, 10.0, edit rng), length, time, width, gain)
+      with_glitch(count_photons(light, 10.0, edit rng), length, time, width, gain)
     }
     :blanking => {
       glow = between(edit rng, 0.2, 3.0)
@@ -726,7 +642,7 @@ test "whatever the instrument adds to every line, a measured delay is the specim
     delay = between(edit rng, -60.0, 60.0)
     scene = spots(u64(100 + number), 12, height, between(edit rng, 0.02, 0.06))
     light = trouble.spoil(edit rng, scan(scene, line_samples, height, delay), line_samples)
-    found = measured_twice([light], line_samples, 1) else continue
+    found = Shot([light], line_samples).measure_against_plain() else continue
     expect (found.fine_delay - delay).abs() < 4.0
     count += 1
   }
@@ -741,11 +657,11 @@ test "whatever the instrument adds is too blank by itself, and doesn't spoil a c
     var rng = random.new(u64(number))
     (line_samples, height) = (rng.between(600, 1200), rng.between(16, 160))
     empty = trouble.spoil(edit rng, scan(:dark, line_samples, height, 0.0), line_samples)
-    expect measured_twice([empty], line_samples, 1) is none
+    expect Shot([empty], line_samples).measure_against_plain() is none
 
     clean = scan(spots(u64(100 + number), 12, height, 0.03), line_samples, height, 20.0)
     channels = [trouble.spoil(edit rng, clean, line_samples), count_photons(clean, 10.0, edit rng)]
-    found = measured(channels, slide_noise, 1, line_samples) else panic("not measured")
+    found = Shot(channels, line_samples).measure() else panic("not measured")
     expect (found.fine_delay - 20.0).abs() < 4.0
   }
 }
@@ -753,14 +669,12 @@ test "whatever the instrument adds is too blank by itself, and doesn't spoil a c
 test "a frame's marks don't carry over to the next, and nor do dropped delays to a marked one" {
   layout = Layout(:sine, 768, 64, 0.9)
   search = Search { layout, max_delay: widest_search(layout), channels: [0] }
-  lines = List.filled_by(24, row => Line { start: row * 768, direction: :rightward })
   var meter = Meter(search, 24, 1)
   for (delay, gain) in [(9.0, 0.0), (9.0, 0.1), (-90.0, 5.0), (9.0, 5.0), (9.0, 0.0), (70.0, 0.0)] {
     light = scan(spots(1, 12, 24, 0.01), 768, 24, delay)
-    bytes = digitize([microscope.with_glitch(light, 768.0, 390.0, 2.0, gain)], 5.0, 1)
-    frame = Strip { bytes, format: Format {}, lines }
-    found = meter.measure(frame)
-    expect found == search.measure(frame) and found?.delay == delay.to_int()
+    shot = Shot.for_search(search, [with_glitch(light, 768.0, 390.0, 2.0, gain)], 5.0, 1)
+    found = shot.measure_with(edit meter)
+    expect found == shot.measure() and found?.delay == delay.to_int()
   }
 }
 
@@ -774,8 +688,8 @@ fn error_in_cut(number: Int) -> F64? {
   }))
 
   light = badly_blanked(edit rng, scan(scene, line_samples, 64, delay), line_samples)
-  found = try measured_twice([count_photons(light, 100.0, edit rng)], line_samples, 1)
-  (found.fine_delay - delay).abs()
+  shot = Shot([count_photons(light, 100.0, edit rng)], line_samples)
+  error_of(shot.measure_against_plain(), delay)
 }
 
 test "cells that the laser's blanking cuts through aren't lined up by their cut edges" {
@@ -800,8 +714,8 @@ test "any glitch among any stray photons is too blank" {
     }
 
     (time, gain) = (length * between(edit rng, 0.44, 0.56), between(edit rng, 0.1, 2.0))
-    spoiled = microscope.with_glitch(light, length, time, between(edit rng, 0.7, 4.0), gain)
-    expect measured_twice([spoiled], line_samples, 1) is none
+    spoiled = with_glitch(light, length, time, between(edit rng, 0.7, 4.0), gain)
+    expect Shot([spoiled], line_samples).measure_against_plain() is none
   }
 }
 
@@ -815,8 +729,8 @@ test "a row of beads isn't lined up with its neighbors because a glitch hides on
     })
 
     (time, gain) = (between(edit rng, 470.0, 550.0), between(edit rng, 0.2, 3.0))
-    light = microscope.with_glitch(scan_beads(beads, 1024, 32, delay), 1024.0, time, 2.0, gain)
-    if measured_twice([light], 1024, 1) is some(found) {
+    light = with_glitch(scan_beads(beads, 1024, 32, delay), 1024.0, time, 2.0, gain)
+    if Shot([light], 1024).measure_against_plain() is some(found) {
       expect (found.fine_delay - delay).abs() < 1.0
     }
   }
@@ -844,7 +758,7 @@ test "any grid that fills the line of a straight sweep is too blank" {
       count_photons(clean, 100.0 * rng.float(), edit rng)
     }
 
-    expect measured_twice([light], line_samples, 1, straight) is none
+    expect Shot([light], line_samples, shape: straight).measure_against_plain() is none
   }
 }
 
@@ -857,7 +771,7 @@ fn echoed(number: Int, nearest: F64, farthest: F64) -> (Specimen, Size, Measurem
   lag = (slide.width * between(edit rng, nearest, farthest)).round().to_int_clamped(1, 999)
   share = if rng.chance(0.5) { 0.3 } else { between(edit rng, 0.1, 0.3) }
   light = microscope.with_echo(slide.light(), lag, share)
-  (slide, lag, measured_twice([light], slide.line_samples, 1))
+  (slide, lag, Shot([light], slide.line_samples).measure_against_plain())
 }
 
 // A bead isn't separate if another's echo falls on it.
@@ -880,7 +794,7 @@ test "separate bright beads with any echo of up to 30% get their own delay" {
 test "the faint last line of a row of beads isn't taken for the echo of the line before" {
   beads =
     [154.0, 173.0, 192.0].map(time => Bead { time, width: 2.5, top: 2, peaks: [0.3, 1.0, 0.3] })
-  expect measured_twice([scan_beads(beads, 1024, 16, 35.0)], 1024, 1)?.delay == 35
+  expect Shot([scan_beads(beads, 1024, 16, 35.0)], 1024).measure_against_plain()?.delay == 35
 }
 
 test "a faint neighbor that every bead has isn't taken for an echo" {
@@ -892,7 +806,7 @@ test "a faint neighbor that every bead has isn't taken for an echo" {
 
   faint = scan_beads(neighbors, 1024, 16, 21.0)
   both = List.filled_by(light.size, i => 5.0 * (light[i] + share * faint[i]))
-  expect measured_twice([both], 1024, 1)?.delay == 21
+  expect Shot([both], 1024).measure_against_plain()?.delay == 21
 }
 
 test "an echo that runs into its bead seldom drags the delay along, and never by a bead's width" {
@@ -920,8 +834,8 @@ test "a grid isn't measured a square out if just the straight middle of a sine s
     var light = scan(:fibres(bars), 900, 32, delay)
     light[..4 * 900].fill(1.0)
     grainy = count_photons(light, 100.0, edit rng)
-    error = (measured_twice([grainy], 900, 1, fill: fill)?.fine_delay else delay) - delay
-    expect error.abs() < 2.0
+    found = Shot([grainy], 900, fill: fill).measure_against_plain()
+    expect (error_of(found, delay) else 0.0) < 2.0
   }
 }
 
@@ -945,13 +859,8 @@ fn LineScan.new(edit rng: random.Rng, vessel: Vessel) -> LineScan {
 
 // The plain version is slow, so it only checks one frame in ten.
 fn LineScan.error_in(self, channels: [List<F64>], number: Int) -> F64? {
-  found = if number % 10 == 0 {
-    measured_twice(channels, @line_samples, 1)
-  } else {
-    measured(channels, slide_noise, 1, @line_samples)
-  }
-
-  ((try found).fine_delay - @delay).abs()
+  shot = Shot(channels, @line_samples)
+  error_of(if number % 10 == 0 { shot.measure_against_plain() } else { shot.measure() }, @delay)
 }
 
 test "wherever a vessel is in the picture, a measured delay is its own" {
@@ -1013,7 +922,7 @@ fn error_in_thin_bars(number: Int) -> F64? {
   })
 
   light = count_photons(scan_beads(bars, 512, 24, delay), between(edit rng, 8.0, 40.0), edit rng)
-  ((try measured([light], slide_noise, 1, 512)).fine_delay - delay).abs()
+  error_of(Shot([light], 512).measure(), delay)
 }
 
 test "thin, grainy walls aren't lined up with each other as if they were beads" {
@@ -1039,7 +948,7 @@ fn cells_and_row(number: Int, late: F64) -> (List<F64>, List<F64>, F64) {
 
 test "cells are measured beside a clearer channel whose beads throw its slopes into doubt" {
   (cells, row, delay) = cells_and_row(606, 0.0)
-  found = measured_twice([cells, row], 600, 1) else panic("not measured")
+  found = Shot([cells, row], 600).measure_against_plain() else panic("not measured")
   expect (found.fine_delay - delay).abs() < 2.5
 }
 
@@ -1049,18 +958,10 @@ test "a frame is measured whenever one of its channels would be, whatever is in 
     (cells, row, _) = cells_and_row(number, F64(number))
     var channels = [cells, row].list()
     channels.swap(0, number % 2)
-    layout = Layout(:sine, 600, 64, 0.9)
-    lines = List.filled_by(24, line => Line { start: line * 600, direction: :rightward })
-    frame = Strip {
-      bytes: digitize(channels, slide_noise, 1),
-      format: Format { channels: 2 },
-      lines,
-    }
-
+    shot = Shot(channels, 600)
     choices: List<List<Size>> = [[0], [1], [0, 1]]
     shows = choices.map(chosen => {
-      Search { layout, max_delay: usual_search(layout), channels: chosen }.measure(frame)
-        is not none
+      Shot { ..shot, search: Search { ..shot.search, channels: chosen } }.measure() is not none
     })
 
     expect shows[2] == (shows[0] or shows[1])
