@@ -5,7 +5,8 @@
 part proofs/drawing
 
 import ./frame { Frame, Strip }
-import ./measure { Measurement, Meter }
+import ./measure { Measurement }
+import ./meter { Meter }
 import ./picture { Canvas, Straightener }
 import ./recording { Reader, Recording }
 import ./results { Results }

@@ -4,7 +4,7 @@
 // the next. If it has moved meanwhile, the overlay looks just as if there were a delay. But a real
 // delay also meshes every other frame by themselves, about as well as it meshes those with the
 // rest.
-import ./measure { Showing }
+import ./meter { Showing }
 import ./overlay
 import ./recording { Recording }
 

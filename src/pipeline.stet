@@ -6,7 +6,8 @@ import tasks
 import ./drawing { Outcome, measure_frame, write_frame }
 import ./drift { Choice }
 import ./groups { GroupSize }
-import ./measure { Meter, Search }
+import ./measure { Search }
+import ./meter { Meter }
 import ./picture { Straightener }
 import ./pools
 import ./recording { Recording }

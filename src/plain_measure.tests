@@ -1,5 +1,5 @@
-// The plain version of src/measure.stet, which has to give just the same answers. The rules and
-// their numbers are explained there.
+// The plain version of measure, meter, readings, peaks and decision, which have to give just the
+// same answers. The rules and their numbers are explained there.
 import ./beads { Match }
 import ./frame { Strip }
 import ./marks { Mark }

@@ -1,6 +1,7 @@
 // Finds the delay that each pool's frames show together, on all cores.
 import cores
-import ./measure { Measurement, Meter, Search }
+import ./measure { Measurement, Search }
+import ./meter { Meter }
 import ./movement
 import ./overlay { Overlay }
 import ./recording { Recording }

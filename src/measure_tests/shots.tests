@@ -1,6 +1,7 @@
 // Records a simulated frame and measures it, for the tests of measuring.
 import ../frame { Strip }
-import ../measure { Measurement, Meter, Search, usual_search }
+import ../measure { Measurement, Search, usual_search }
+import ../meter { Meter }
 import ../microscope { digitize }
 import ../plain_measure
 import ../samples { Format }
