@@ -222,15 +222,47 @@ test "beads that mesh beyond the search aren't lined up with their neighbors" {
   expect Shot([scan_beads(beads, 1024, 34, 190.0)], 1024).measure() is none
 }
 
-test "beads get no wrong delay, wherever the right one is" (seed: u64, arrangement: Arrangement) {
+// Three to six beads on a faint ripple. Their delay is up to `searches` times the widest that's
+// searched. Returns them with what's measured.
+fn rippled(seed: u64, arrangement: Arrangement, searches: F64) -> (Specimen, Measurement?) {
   var rng = random.new(seed)
   var slide = draw_slide(edit rng, 3 + Int(seed % 4))
   slide.arrange(arrangement, edit rng)
-  slide.delay *= 2.5
+  slide.delay *= searches
   var light = slide.light()
   (ripple, period) = (between(edit rng, 0.0, 0.01), between(edit rng, 5.0, 100.0))
   for i, edit level in light { level += ripple * (2.0 * math.pi * F64(i) / period).sin() }
-  if slide.measured(light, seed) is some(found) { expect slide.meshes_at(found.delay) }
+  (slide, slide.measured(light, seed))
+}
+
+test "within the search, beads get no wrong delay" (seed: u64, arrangement: Arrangement) {
+  (slide, found) = rippled(seed, arrangement, 1.0)
+  if found is some(own) { expect slide.meshes_at(own.delay) }
+}
+
+// README.md gives these limits. About 1 row in 100 is lined up with its neighbors, and the ripple
+// gives 1 column in 5,000 a delay, as it does one of these.
+test "beyond the search, beads seldom get a wrong delay, and a row only its neighbor's" {
+  set_time_limit(120s)
+  (arrangement, allowed) = each((Arrangement.scattered, 0), (:in_a_row, 5), (:in_a_column, 1))
+  var beyond = 0, wrong = 0
+  for seed in 0..1000 {
+    (slide, found) = rippled(u64(seed), arrangement, 2.5)
+    is_beyond = slide.delay.abs() > F64(slide.line_samples / 8)
+    beyond += Int(is_beyond)
+    delay = found?.delay else continue
+    if slide.meshes_at(delay) { continue }
+    expect is_beyond and (arrangement is not :in_a_row or slide.meshes_with_a_neighbor_at(delay))
+    wrong += 1
+  }
+
+  expect beyond > 550 and wrong <= allowed
+}
+
+fn Specimen.meshes_with_a_neighbor_at(self, delay: Int) -> Bool {
+  @beads[1..].any(bead => [-1.0, 1.0].any(side => {
+    Specimen { ..self, delay: @delay + side * (bead.time - @beads[0].time) }.meshes_at(delay)
+  }))
 }
 
 test "beads beyond the search in one channel don't spoil another" {
