@@ -1,15 +1,14 @@
 import math
 import random
-import ./measure_tests/shots { Shot, error_of }
-import ./measure_tests/specimens { Tissue, draw_tissue }
 import ./microscope {
   Bead, Scene, Vessel, between, count_photons, scan, scan_beads, spots, with_glitch,
 }
-
-const size = 256
-const rows = 32
-
-fn cells(seed: u64) -> Scene { spots(seed, 12, rows, 0.025) }
+import ./sweep
+import ./measure_tests/shots { Shot, error_of }
+import ./measure_tests/specimens {
+  Arrangement, BeadSlide, Tissue, Trouble, badly_blanked, cells, draw_slide, draw_tissue, error_in,
+  grainy, grainy_noise, grainy_size, rows, size, slide_rows, three_beads,
+}
 
 test "any delay in range is found, to a fraction of a sample" (seed: u64) {
   delay = 64.0 * random.new(seed).float() - 32.0
@@ -133,67 +132,10 @@ test "a delay that's out of range isn't replaced by a chance match" (seed: u64) 
   expect Shot([light], size, noise: 20.0, seed: seed).measure() is none
 }
 
-const slide_rows = 16
-
-data Specimen { line_samples: Size, width: F64, beads: List<Bead>, delay: F64 }
-
-// Separate bright beads, anywhere in the picture, at a delay within the search. Most are as small
-// and as faint as a bright bead may be.
-fn draw_slide(edit rng: random.Rng, count: Size) -> Specimen {
-  line_samples = 512 << rng.below(3)
-  length = F64(line_samples)
-  width = 2.0 + 10.0 * rng.float().powi(3)
-  var beads = List<Bead>()
-  while beads.size < count {
-    time = length * between(edit rng, 0.15, 0.85)
-    if beads.any(other => (other.time - time).abs() < 3.0 * width) { continue }
-    peak = 0.5 + 20.0 * rng.float().powi(4)
-    height = if rng.chance(0.7) { 3 } else { rng.between(4, slide_rows) }
-    (upper, lower) = (between(edit rng, 0.2, 1.0), between(edit rng, 0.2, 1.0))
-    peaks = [upper * peak].list() + List.filled(height - 2, peak) + [lower * peak]
-    beads.push(Bead { time, width, top: rng.between(0, slide_rows - height), peaks })
-  }
-
-  Specimen {
-    line_samples,
-    width,
-    beads,
-    delay: (length / 8.0 - 1.0) * between(edit rng, -1.0, 1.0),
-  }
-}
-
-fn Specimen.light(self) -> List<F64> { scan_beads(@beads, @line_samples, slide_rows, @delay) }
-
-fn Specimen.measured(self, light: List<F64>, seed: u64) -> Measurement? {
-  Shot([light], @line_samples, seed: seed).measure()
-}
-
-fn Specimen.meshes_at(self, delay: Int) -> Bool {
-  (F64(delay) - @delay).abs() <= max(@width / 4.0, 1.0)
-}
-
 test "a measured delay makes the lines mesh, however few and thin the things in them" (seed: u64) {
   var rng = random.new(seed)
   slide = draw_slide(edit rng, 1 + Int(seed % 5))
   if slide.measured(slide.light(), seed) is some(found) { expect slide.meshes_at(found.delay) }
-}
-
-type Arrangement = scattered | in_a_row | in_a_column
-
-// In a row, each bead also lines up with its neighbor, at the wrong delay.
-fn Specimen.arrange(edit self, arrangement: Arrangement, edit rng: random.Rng) {
-  // A frame of nothing but streaks from its top can't be told from interference (see NOTES.md).
-  @beads[0].peaks.truncate(12)
-  first = copy @beads[0]
-  spacing = between(edit rng, 3.0 * @width, 0.7 * F64(@line_samples / @beads.size))
-  match arrangement {
-    :scattered => {}
-    :in_a_row => for i, edit bead in @beads {
-      bead = Bead { ..first, time: 0.15 * F64(@line_samples) + F64(i) * spacing }
-    }
-    :in_a_column =>
-      @beads = List.filled_by(3, i => { Bead { ..first, top: 1 + 5 * i, peaks: first.peaks[..3] } })
-  }
 }
 
 test "three or more bright beads are measured" (seed: u64, arrangement: Arrangement) {
@@ -224,7 +166,7 @@ test "beads that mesh beyond the search aren't lined up with their neighbors" {
 
 // Three to six beads on a faint ripple. Their delay is up to `searches` times the widest that's
 // searched. Returns them with what's measured.
-fn rippled(seed: u64, arrangement: Arrangement, searches: F64) -> (Specimen, Measurement?) {
+fn rippled(seed: u64, arrangement: Arrangement, searches: F64) -> (BeadSlide, Measurement?) {
   var rng = random.new(seed)
   var slide = draw_slide(edit rng, 3 + Int(seed % 4))
   slide.arrange(arrangement, edit rng)
@@ -259,12 +201,6 @@ test "beyond the search, beads seldom get a wrong delay, and a row only its neig
   expect beyond > 550 and wrong <= allowed
 }
 
-fn Specimen.meshes_with_a_neighbor_at(self, delay: Int) -> Bool {
-  @beads[1..].any(bead => [-1.0, 1.0].any(side => {
-    Specimen { ..self, delay: @delay + side * (bead.time - @beads[0].time) }.meshes_at(delay)
-  }))
-}
-
 test "beads beyond the search in one channel don't spoil another" {
   beads =
     [80.0, 110.0, 170.0].map(time => Bead { time, width: 3.0, top: 4, peaks: [0.5, 1.0, 0.5] })
@@ -291,22 +227,8 @@ test "one bead that lights five lines is enough, and so are two that light four"
   expect Shot([light], 1024).measure()?.delay == 21
 }
 
-// Frames with shot noise are as short as a facility records, since that leaves the least to go on.
-const grainy_size = 2048
-const grainy_noise = 3.0
-
 // The search ends at 256. Close to that, a broad peak can't be told from one that's beyond it.
 fn draw_delay(edit rng: random.Rng) -> F64 { between(edit rng, -220.0, 220.0) }
-
-// The scene is on a faint background.
-fn grainy(edit rng: random.Rng, scene: Scene, delay: F64, photons: F64) -> List<F64> {
-  light = scan(scene, grainy_size, slide_rows, delay).map(level => level + 0.02)
-  count_photons(light, photons, edit rng)
-}
-
-fn error_in(channels: [List<F64>], delay: F64, seed: u64) -> F64? {
-  error_of(Shot(channels, grainy_size, grainy_noise, seed).measure(), delay)
-}
 
 fn error_in_crowded(seed: u64, tissue: Tissue) -> F64? {
   var rng = random.new(seed)
@@ -369,11 +291,6 @@ test "grainy beads that mesh beyond the search aren't lined up with their neighb
   var rng = random.new(each(0..5))
   light = count_photons(scan_beads(beads, 1024, 34, 190.0), 6.0, edit rng)
   expect Shot([light], 1024, grainy_noise).measure() is none
-}
-
-fn three_beads(top: Size, width: F64, height: Size, delay: F64) -> List<F64> {
-  beads = [300.0, 450.0, 700.0].map(time => Bead { time, width, top, peaks: [0.5, 1.0, 0.5] })
-  scan_beads(beads, 1024, height, delay)
 }
 
 test "beads on a steep glow in the middle of the picture aren't taken for a ripple" {
@@ -463,32 +380,6 @@ test "of many long rows of grainy beads, most are measured, and under 1 in 50 wr
 
 test "a row of beads doesn't get a delay halfway between two that fit" {
   expect (error_in_row(each(263, 502, 708)) else 0.0) < 2.0
-}
-
-// The laser is meant to be on for the middle 90% of a sine's travel, and is a little early or late.
-fn badly_blanked(edit rng: random.Rng, light: [F64], line_samples: Size) -> List<F64> {
-  length = F64(line_samples)
-  late = length * between(edit rng, -0.015, 0.015)
-  microscope.blanked(light, length, 0.1436 * length + late, 0.8564 * length + late)
-}
-
-type Trouble = glitch | blanking
-
-// Adds grain too. A glitch is near enough to the middle of the line to mesh within the search.
-fn Trouble.spoil(self, edit rng: random.Rng, light: [F64], line_samples: Size) -> List<F64> {
-  length = F64(line_samples)
-  match self {
-    :glitch => {
-      (time, width) = (length * between(edit rng, 0.45, 0.55), between(edit rng, 0.7, 8.0))
-      gain = between(edit rng, -1.0, 1.0).powi(3) * 8.0
-      with_glitch(count_photons(light, 10.0, edit rng), length, time, width, gain)
-    }
-    :blanking => {
-      glow = between(edit rng, 0.2, 3.0)
-      lit = badly_blanked(edit rng, light.map(level => level + glow), line_samples)
-      count_photons(lit, 20.0, edit rng)
-    }
-  }
 }
 
 // Grain alone puts the widest of these cells up to four samples out.
@@ -612,7 +503,7 @@ test "any grid that fills the line of a straight sweep is too blank" {
 
 // A slide with an echo of up to 30%, from `nearest` to `farthest` of the beads' widths behind them.
 // Returns it with the echo's lag, and what's measured.
-fn echoed(number: Int, nearest: F64, farthest: F64) -> (Specimen, Size, Measurement?) {
+fn echoed(number: Int, nearest: F64, farthest: F64) -> (BeadSlide, Size, Measurement?) {
   var rng = random.new(u64(number))
   var slide = draw_slide(edit rng, 3 + number % 4)
   slide.arrange(:scattered, edit rng)
