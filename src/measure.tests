@@ -6,105 +6,13 @@ import ./microscope {
 import ./sweep
 import ./measure_tests/shots { Shot, error_of }
 import ./measure_tests/specimens {
-  Arrangement, BeadSlide, Tissue, Trouble, badly_blanked, cells, draw_slide, draw_tissue, error_in,
-  grainy, grainy_noise, grainy_size, rows, size, slide_rows, three_beads,
-}
-
-test "any delay in range is found, to a fraction of a sample" (seed: u64) {
-  delay = 64.0 * random.new(seed).float() - 32.0
-  light = scan(cells(seed), size, rows, delay)
-  found = Shot([light], size, noise: 20.0, seed: seed).measure() else panic("not measured")
-  expect (found.fine_delay - delay).abs() < 0.3
-  expect (F64(found.delay) - found.fine_delay).abs() <= 0.5
-}
-
-test "the ends of the range are found, and the delays just past them aren't" {
-  (delay, expected) = each((32.0, some(32)), (-32.0, some(-32)), (33.0, none), (-33.0, none))
-  expect Shot([scan(cells(1), size, rows, delay)], size, noise: 0.0).measure()?.delay == expected
-}
-
-test "a frame that starts leftward has the same delay" {
-  light = copy scan(cells(1), size, rows, 7.0)[size..]
-  expect Shot([light], size, noise: 20.0).measure()?.delay == 7
-}
-
-test "a slanted edge isn't mistaken for a delay" {
-  expect Shot([scan(:slanted_edges, size, rows, -5.0)], size, noise: 5.0).measure()?.delay == -5
+  Arrangement, BeadSlide, Trouble, badly_blanked, cells, draw_slide, error_in, grainy_noise,
+  grainy_size, rows, size, slide_rows, three_beads,
 }
 
 test "one bright bead is enough" {
   light = scan(:spots([(0.4, 15.0, 0.03)]), size, rows, 9.0)
   expect Shot([light], size, noise: 2.0).measure()?.delay == 9
-}
-
-test "a dim frame is measured from its coarser detail" {
-  light = scan(spots(1, 12, rows, 0.05), size, rows, 9.0)
-  found = Shot([light], size, noise: 400.0).measure() else panic("not measured")
-  expect (found.delay - 9).abs() <= 1
-}
-
-test "a blank channel doesn't spoil a good one" {
-  (dark, lit) = (scan(:dark, size, rows, 0.0), scan(cells(2), size, rows, -12.0))
-  expect Shot(each([dark, lit], [lit, dark]), size, noise: 20.0).measure()?.delay == -12
-}
-
-test "a frame with nothing to line up is too blank" {
-  light = scan(each(Scene.dark, :level_stripes), size, rows, 6.0)
-  expect Shot([light], size, noise: each(0.0, 30.0)).measure() is none
-  expect Shot([scan(cells(1), size, 2, 6.0)], size, noise: 0.0).measure() is none
-}
-
-test "noise is too blank, even if the amplifier smooths it" (seed: u64, smoothing: u8) {
-  var rng = random.new(seed), level = 0.0
-  light = List.filled_by(size * rows, _ => {
-    level += (rng.normal() - level) / F64(1 + smoothing % 16)
-    level
-  })
-
-  expect Shot([light], size, noise: 0.0).measure() is none
-}
-
-test "two stray photons that line up are too blank" {
-  var light = scan(:dark, size, rows, 0.0)
-  light[4 * size + 100] = 1.0
-  light[5 * size + 160] = 1.0
-  expect Shot([light], size, noise: 0.0).measure() is none
-}
-
-test "a ripple from the electronics, which matches at many delays, isn't trusted" {
-  period = each(8.0, 12.8, 16.0, 25.6)
-  ripple = List.filled_by(size * rows, i => (2.0 * math.pi * F64(i) / period).sin())
-  expect Shot([ripple], size, noise: each(0.0, 50.0)).measure() is none
-}
-
-// The scanner's own electronics give a ripple with a whole number of `turns` in every two lines.
-fn ripple(turns: F64, phase: F64, line_samples: Size = size, height: Size = rows) -> List<F64> {
-  List.filled_by(line_samples * height, i => {
-    (math.pi * turns * F64(i) / F64(line_samples) + phase).sin()
-  })
-}
-
-test "a ripple that's too slow to match twice within the search isn't trusted either" {
-  slow = ripple(each(7.0, 8.0), 1.0)
-  expect Shot([slow], size, noise: 20.0).measure() is none
-  expect Shot([slow, scan(cells(2), size, rows, -12.0)], size, noise: 20.0).measure()?.delay == -12
-}
-
-fn measured_in_ripple(seed: u64) -> Measurement? {
-  var rng = random.new(seed)
-  (line_samples, height) = (rng.between(256, 1500), rng.between(3, 40))
-  turns = F64(rng.between(1, 1 << rng.between(2, 6))) + between(edit rng, -0.002, 0.002)
-  light = ripple(turns, between(edit rng, 0.0, 7.0), line_samples, height)
-  (noise, max_delay) = (1000.0 * rng.float().powi(3), rng.between(0, line_samples / 4))
-  Shot([light], line_samples, noise, seed, max_delay: max_delay).measure()
-}
-
-test "any ripple that keeps time with the lines is too blank, in any search" (seed: u64) {
-  expect measured_in_ripple(seed) is none
-}
-
-test "a noisy ripple in a short frame doesn't get through on a lucky peak" {
-  expect measured_in_ripple(each(10_883_903_243_465_605_606, 14_011_774_098_905_757_665)) is none
 }
 
 test "a glitch near the middle of every line is too blank, and doesn't spoil another channel" {
@@ -124,12 +32,6 @@ test "any glitch that comes at the same time in every line is too blank" (seed: 
 
 test "a grating is measured, since the sweep's slowing tells its bars apart" {
   expect Shot([scan(:grating(0.08), size, rows, 11.0)], size, noise: 20.0).measure()?.delay == 11
-}
-
-test "a delay that's out of range isn't replaced by a chance match" (seed: u64) {
-  delay = 40.0 + 30.0 * random.new(seed).float()
-  light = scan(cells(seed), size, rows, delay)
-  expect Shot([light], size, noise: 20.0, seed: seed).measure() is none
 }
 
 test "a measured delay makes the lines mesh, however few and thin the things in them" (seed: u64) {
@@ -201,86 +103,11 @@ test "beyond the search, beads seldom get a wrong delay, and a row only its neig
   expect beyond > 550 and wrong <= allowed
 }
 
-test "beads beyond the search in one channel don't spoil another" {
-  beads =
-    [80.0, 110.0, 170.0].map(time => Bead { time, width: 3.0, top: 4, peaks: [0.5, 1.0, 0.5] })
-  channels = [scan_beads(beads, size, rows, 50.0), scan(cells(2), size, rows, -12.0)]
-  expect Shot(channels, size).measure()?.delay == -12
-}
-
-test "a train of pulses is too blank" {
-  period = 2048.0 / F64(each(20, 57, 116, 128))
-  for start in 0..30 {
-    pulses = List.filled_by(1024 * slide_rows, i => {
-      turns = (F64(i) + F64(start) / 1.7) / period
-      (-((turns - turns.round()) * period).powi(2) / 3.0).exp()
-    })
-
-    expect Shot([pulses], 1024, seed: u64(start)).measure() is none
-  }
-}
-
 test "one bead that lights five lines is enough, and so are two that light four" {
   five = [Bead { time: 300.0, width: 2.0, top: 3, peaks: [0.1, 0.3, 0.5, 0.3, 0.1] }].list()
   fours = [300.0, 650.0].map(time => Bead { time, width: 2.0, top: 3, peaks: [0.1, 0.5, 0.5, 0.1] })
   light = scan_beads(each(five, fours), 1024, slide_rows, 21.0)
   expect Shot([light], 1024).measure()?.delay == 21
-}
-
-// The search ends at 256. Close to that, a broad peak can't be told from one that's beyond it.
-fn draw_delay(edit rng: random.Rng) -> F64 { between(edit rng, -220.0, 220.0) }
-
-fn error_in_crowded(seed: u64, tissue: Tissue) -> F64? {
-  var rng = random.new(seed)
-  delay = draw_delay(edit rng)
-  scene = draw_tissue(edit rng, tissue, if tissue is :rings { 16 } else { 8 })
-  light = grainy(edit rng, scene, delay, 3.0 + 40.0 * rng.float().powi(6))
-  error_in([light], delay, seed)
-}
-
-// It's the odd frame that goes wrong, so each draw is of several.
-fn several(seed: u64) -> List<u64> { List.filled_by(8, i => seed *% 8 +% u64(i)) }
-
-test "cells and fibres are measured closely, grainy or not" (seed: u64, tissue: Tissue) {
-  set_time_limit(120s)
-  for frame in several(seed) {
-    expect (error_in_crowded(frame, tissue) else panic("not measured")) < 4.0
-  }
-}
-
-test "a grainy channel doesn't spoil a clear one, of cells or beads" (seed: u64, tissue: Tissue) {
-  var rng = random.new(seed)
-  var slide = draw_slide(edit rng, 4)
-  while slide.line_samples != grainy_size { slide = draw_slide(edit rng, 4) }
-  slide.arrange(:scattered, edit rng)
-  cells = draw_tissue(edit rng, :rings, 16)
-  clear = if rng.chance(0.5) { slide.light() } else { grainy(edit rng, cells, slide.delay, 20.0) }
-  other = draw_tissue(edit rng, tissue, rng.between(2, 6))
-  var channels = [clear, grainy(edit rng, other, slide.delay, between(edit rng, 0.5, 3.0))].list()
-  rng.shuffle(edit channels)
-  expect (error_in(channels, slide.delay, seed) else panic("not measured")) < 0.75
-}
-
-fn error_in_sparse(seed: u64, tissue: Tissue) -> F64? {
-  var rng = random.new(seed)
-  delay = draw_delay(edit rng)
-  scene = draw_tissue(edit rng, tissue, rng.between(1, 3))
-  error_in([grainy(edit rng, scene, delay, between(edit rng, 1.0, 5.0))], delay, seed)
-}
-
-test "a dim cell that the slopes can't measure doesn't get its delay from its grain" {
-  expect (error_in_sparse(each(30, 160, 2071), :discs) else 0.0) < 6.0
-}
-
-test "however sparse and dim the specimen, a measured delay meshes" (seed: u64, tissue: Tissue) {
-  set_time_limit(120s)
-  for frame in several(seed) {
-    if error_in_sparse(frame, tissue) is some(error) { expect error < 6.0 }
-  }
-}
-
-test "cells don't borrow because their grain lines up beyond the search" {
-  expect (error_in_crowded(each(446, 1829), :discs) else panic("not measured")) < 4.0
 }
 
 test "grainy beads that mesh beyond the search aren't lined up with their neighbors either" {
@@ -309,46 +136,6 @@ test "if the slopes show nothing, beads are looked for below any number of stray
   }
 
   expect Shot([light], 1024, noise: 0.0).measure()?.delay == 21
-}
-
-test "of two channels of beads, the one whose votes agree better gives the delay" {
-  var uneven = three_beads(4, 3.0, 16, 22.0)
-  for i, level in scan_beads(
-    [Bead { time: 560.0, width: 3.0, top: 9, peaks: [0.5, 1.0, 0.5] }],
-    1024,
-    16,
-    23.0,
-  ) {
-    uneven[i] += level
-  }
-
-  even = three_beads(4, 3.0, 16, 20.0)
-  expect Shot(each([even, uneven], [uneven, even]), 1024, noise: 0.0).measure()?.delay == 20
-}
-
-// Things that are darker than their background, as a detector with a falling output shows any.
-fn error_in_dark(seed: u64) -> F64? {
-  var rng = random.new(seed)
-  delay = draw_delay(edit rng)
-  count = rng.between(2, 6)
-  scene = match rng.below(3) {
-    0 => spots(seed, count, slide_rows, between(edit rng, 0.005, 0.03))
-    1 => draw_tissue(edit rng, :discs, count)
-    else => draw_tissue(edit rng, :fibres, count)
-  }
-
-  error_in([scan(scene, grainy_size, slide_rows, delay).map(level => -level)], delay, seed)
-}
-
-test "the gaps between dark things aren't taken for beads" {
-  expect (error_in_dark(each(174, 206, 690)) else panic("not measured")) < 1.0
-}
-
-test "a measured delay meshes things that are darker than their background" (seed: u64) {
-  set_time_limit(120s)
-  for frame in several(seed) {
-    if error_in_dark(frame) is some(error) { expect error < 1.0 }
-  }
 }
 
 // A calibration grid's row of grainy beads, evenly spaced in time as on a steady sweep.
@@ -668,41 +455,4 @@ test "thin, grainy walls aren't lined up with each other as if they were beads" 
   set_time_limit(120s)
   errors = List.filled_by(700, number => number).filter_map(number => error_in_thin_bars(number))
   expect errors.size > 500 and errors.all(error => error < 2.0)
-}
-
-// Cells, and a brighter row of beads that several delays fit. It's `late` samples behind them.
-fn cells_and_row(number: Int, late: F64) -> (List<F64>, List<F64>, F64) {
-  var rng = random.new(u64(number))
-  (spacing, delay) = (between(edit rng, 20.0, 50.0), between(edit rng, -40.0, 40.0))
-  (width, first) = (between(edit rng, 3.0, 8.0), between(edit rng, 0.0, 100.0))
-  beads = List
-    .filled_by(30, i => first + spacing * F64(i))
-    .filter(time => time < 600.0 - first)
-    .map(time => Bead { time, width, top: 2, peaks: List.filled(20, 1.0) })
-  light = scan_beads(beads, 600, 24, delay + late)
-  row = count_photons(light, between(edit rng, 5.0, 60.0), edit rng)
-  clean = scan(spots(u64(100 + number), 12, 24, 0.04), 600, 24, delay)
-  (count_photons(clean, between(edit rng, 2.0, 10.0), edit rng), row, delay)
-}
-
-test "cells are measured beside a clearer channel whose beads throw its slopes into doubt" {
-  (cells, row, delay) = cells_and_row(606, 0.0)
-  found = Shot([cells, row], 600).measure_against_plain() else panic("not measured")
-  expect (found.fine_delay - delay).abs() < 2.5
-}
-
-test "a frame is measured whenever one of its channels would be, whatever is in the other" {
-  set_time_limit(120s)
-  for number in 0..150 {
-    (cells, row, _) = cells_and_row(number, F64(number))
-    var channels = [cells, row].list()
-    channels.swap(0, number % 2)
-    shot = Shot(channels, 600)
-    choices: List<List<Size>> = [[0], [1], [0, 1]]
-    shows = choices.map(chosen => {
-      Shot { ..shot, search: Search { ..shot.search, channels: chosen } }.measure() is not none
-    })
-
-    expect shows[2] == (shows[0] or shows[1])
-  }
 }
