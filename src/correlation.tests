@@ -171,3 +171,12 @@ test "nothing in a mark changes a correlation, and a perfect match stays perfect
   expect (comb.curve(marked)[30 + delay] - 1.0).abs() < 1e-5
   expect (comb.correlation_at(marked, delay) - 1.0).abs() < 1e-5
 }
+
+test "a comb that's made to reach further is the one for that reach, with its gaps" (seed: u64) {
+  var rng = random.new(seed)
+  (size, margin, span) = (rng.between(100, 140), rng.below(40), rng.between(1, 5))
+  (reach, further, mark) = (rng.below(40), rng.below(80), Mark { from: 45, to: 50 })
+  comb = Comb.of(size, margin, span, reach) else panic("there's room")
+  expect comb.without([mark]).reaching(further)
+    == Comb.of(size, margin, span, max(reach, further))?.without([mark])
+}
