@@ -73,7 +73,7 @@ test "within the search, beads get no wrong delay" (seed: u64, arrangement: Arra
 }
 
 // README.md gives these limits. About 1 row in 100 is lined up with its neighbors, and the ripple
-// gives 1 column in 5,000 a delay, as it does one of these.
+// gives 1 column in 4,500 a delay, as it does one of these.
 test "beyond the search, beads seldom get a wrong delay, and a row only its neighbor's" {
   set_time_limit(120s)
   (arrangement, allowed) = each((Arrangement.scattered, 0), (:in_a_row, 5), (:in_a_column, 1))
