@@ -278,7 +278,8 @@ fn Comb.even_energies(self, pairing: Pairing, squares: [F32]) -> List<F32> {
   })
 }
 
-// The same for the odd rows. With no gaps, all of theirs are compared at every delay.
+// The same for the odd rows. With no gaps, all of theirs are compared at every delay, so one sum
+// serves. That one has more precision, so doing without it would change a correlation's last bits.
 fn Comb.odd_energies(self, pairing: Pairing, squares: [F32]) -> List<F64> {
   if @gaps.is_empty() { return List.filled(pairing.delays, energy_of(squares)) }
   sums = @paired_sums(pairing, (edit odd, edit even) => {
